@@ -1,0 +1,19 @@
+// Who is in which product team.
+import error
+import server/http { Request, Response }
+import server/verbs { Verbs }
+import ./access { Admin }
+import ./slug { Slug }
+import ./state { database, Seat }
+
+pub fn add_routes(edit router: http.Router<Text>) {
+  router.write("PUT /teams/:team/members/:member", add_member)
+}
+
+fn add_member(admin: Admin, request: Request, team: Slug, member: Str) -> Response {
+  database.write(request, admin, (state, tx) => {
+    found = error.found(tx.members.get(member))
+    state.seats.put((team, found.id), Seat {})
+    http.empty(204)
+  })
+}
