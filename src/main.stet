@@ -8,7 +8,7 @@ import server/config
 import server/http
 import server/members
 import server/saved_state
-import ./access
+import ./access { Role }
 import ./accounts
 import ./state { database }
 import ./teams
@@ -29,14 +29,14 @@ fn main() {
   port = settings.port("PORT") else 8080
   http_config = http.Config {
     max_body: 65_536,
-    staff_role: access.admin_rank,
+    staff_role: Role.admin.rank,
     logged_params: ["team", "member"],
   }
 
   // Check the settings first, since opening the data may upgrade it, and that can't be undone.
   http_config.validate(host)
   with saved_state.Store = database.open() {
-    members.add_admin_from_env("ADMIN_NAME", "ADMIN_PASSWORD", database, role: access.admin_rank)
+    members.add_admin_from_env("ADMIN_NAME", "ADMIN_PASSWORD", database, role: Role.admin.rank)
     cores.each(config.core_count(port), _ => {
       http.serve(
         host,

@@ -1,7 +1,7 @@
 // The stored data, and the rules that every change to it has to follow.
 import server/saved_state { Tx }
 import server/store
-import ./access
+import ./access { Role }
 
 // A member's place in a product team. A team exists as soon as it has one.
 pub data Seat {}
@@ -21,6 +21,10 @@ pub State is store.Tables
 
 pub const database = saved_state.Database<State>.new()
 
+pub fn State.teams_of(self, member: Str) -> List<Text> {
+  @seats.all_with_key(it => it.member, member).keys().map(key => key.0)
+}
+
 pub State is saved_state.Stored {
   keeps_members = true
 
@@ -28,7 +32,7 @@ pub State is saved_state.Stored {
     // A new table won't compile until it's listed here.
     State { seats } = after
 
-    is_admin = tx.role >= access.admin_rank
+    is_admin = tx.role >= Role.admin.rank
     seated_by_admin = seats.all_changes(before.seats, (_, _, _) => is_admin)
     tx.guard_rule("only an admin changes who is in a team", seated_by_admin)
   }
