@@ -10,6 +10,7 @@ import server/members
 import server/saved_state
 import ./access { Role }
 import ./accounts
+import ./flaw
 import ./state { database }
 import ./teams
 
@@ -43,7 +44,7 @@ fn main() {
         port,
         http_config,
         sign_in,
-        http.coded_errors,
+        flaw.respond,
         add_routes,
         store: database.upkeep(),
       )

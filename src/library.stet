@@ -1,0 +1,99 @@
+// A set of components in which none contains itself.
+import graph
+import ./design { Component, Layer, Override, Property, max_depth_of_layers }
+import ./flaw { Flaw }
+
+pub const max_components = 2_000
+
+// These count a component's layers again for each instance of it. Without them, ten small
+// components that each hold ten of the next would have ten billion.
+pub const max_component_layers = 1_000
+pub const max_library_layers = 100_000
+
+// Components by name. They're frozen because many releases share each one.
+pub type Components = Map<Text, Frozen<Component>>
+
+// How many layers something has and how deep they go, counting those inside its instances.
+pub data Extent { layers: Int = 0, depth: Int = 0 }
+
+// `rank` is how many components were added before this one.
+type Entry { component: Frozen<Component>, extent: Extent, rank: Int }
+
+pub type Library { entries: Map<Text, Entry> = Map(), layer_count: Int = 0 }
+
+// Orders the names so that each component comes after those that it contains.
+pub fn inner_first(components: Components) -> List<Text> {
+  var uses_of = List<(Text, Text)>()
+  for name, component in components {
+    for layer in component.layers {
+      inner = layer.component() else continue
+      if not components.has(inner) { fail Flaw { kind: :unknown_component, at: inner } }
+      uses_of.push((name, inner))
+    }
+  }
+
+  match graph.dependency_order(components.keys(), uses_of) {
+    :sorted(names) => names
+    :cycle(names) => fail Flaw { kind: :contains_itself, at: (names + [names[0]]).join(" > ") }
+  }
+}
+
+pub fn Library.of(components: Components) -> Library {
+  var library = Library {}
+  for name in inner_first(components) { library.add(name, components[name]) }
+  library
+}
+
+// A component is added once, and may only use those that are already here, so no cycle can form.
+pub fn Library.add(edit self, name: Str, take component: Frozen<Component>) {
+  require not @entries.has(name)
+
+  extent = @measure(component.layers)
+  check_distinct(component.overrides)
+  if extent.layers > max_component_layers { fail Flaw { kind: :too_many_layers, at: name } }
+  if @entries.size >= max_components or @layer_count + extent.layers > max_library_layers {
+    fail Flaw { kind: :library_too_large, at: name }
+  }
+
+  @entries[name] = Entry { component, extent, rank: @entries.size }
+  @layer_count += extent.layers
+}
+
+pub fn Library.get(self, name: Str) -> Frozen<Component>? { @entries.get(name)?.component }
+
+// Fails unless the layers form a tree whose instances are all of this library's components.
+pub fn Library.measure(self, layers: [Layer]) -> Extent {
+  var ids = Set<Text>(), frame_depths = Map<Text, Int>(), total = Extent {}
+  for layer in layers {
+    if not ids.add(layer.id) { fail Flaw { kind: :duplicate_layer, at: layer.id } }
+
+    depth = if layer.parent is some(parent) {
+      1 + (frame_depths.get(parent) else fail Flaw { kind: :bad_parent, at: layer.id })
+    } else {
+      1
+    }
+
+    inside = if layer.content is :instance(inner) {
+      @entries.get(inner)?.extent else fail Flaw { kind: :unknown_component, at: inner }
+    } else {
+      Extent {}
+    }
+
+    if layer.content is :frame { frame_depths[layer.id] = depth }
+    total.layers += 1 + inside.layers
+    total.depth = max(total.depth, depth + inside.depth)
+    if total.depth > max_depth_of_layers { fail Flaw { kind: :too_deep, at: layer.id } }
+  }
+
+  total
+}
+
+// Fails if two overrides set the same thing, since one would hide the other.
+pub fn check_distinct(overrides: [Override]) {
+  var seen = Set<(Text, Property)>()
+  for override in overrides {
+    if not seen.add((override.target, override.set.property())) {
+      fail Flaw { kind: :duplicate_override, at: override.target }
+    }
+  }
+}
