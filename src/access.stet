@@ -1,5 +1,6 @@
 // Who may do what. Handlers ask here, and don't test the caller themselves.
 import server/http
+import server/verbs
 
 // An account's role is stored as its rank, and a higher one includes those below it.
 pub table Role | rank: Int {
@@ -13,3 +14,4 @@ pub fn Role.of_rank(rank: Int) -> Role {
 }
 
 pub type Admin = http.Staff<Text>
+pub type Maintainer = verbs.HasRole<Text, 1>

@@ -10,6 +10,7 @@ import server/members
 import server/saved_state
 import ./access { Role }
 import ./accounts
+import ./drafts
 import ./flaw
 import ./state { database }
 import ./teams
@@ -17,6 +18,7 @@ import ./teams
 fn add_routes(edit router: http.Router<Text>) {
   accounts.add_routes(edit router)
   teams.add_routes(edit router)
+  drafts.add_routes(edit router)
   router.health("/healthz", () => true)
 }
 
@@ -29,9 +31,9 @@ fn main() {
   host = settings.host("HOST") else "127.0.0.1"
   port = settings.port("PORT") else 8080
   http_config = http.Config {
-    max_body: 65_536,
+    max_body: 2 << 20,
     staff_role: Role.admin.rank,
-    logged_params: ["team", "member"],
+    logged_params: ["team", "member", "draft", "component"],
   }
 
   // Check the settings first, since opening the data may upgrade it, and that can't be undone.

@@ -1,5 +1,7 @@
 // Helpers for tests that run the real server on a simulated network, disk and clock.
+import json
 import server/scenarios { TestClient, anonymous, as_user }
+import ./design { Component }
 import ./main
 
 pub fn with_server(scene: fn()) {
@@ -15,3 +17,19 @@ fn enter(route: Str, name: Str) -> Person {
 
 pub fn sign_up(name: Str) -> Person { enter("/join", name) }
 pub fn log_in(name: Str) -> TestClient { enter("/login", name).client }
+
+pub fn new_maintainer(name: Str) -> TestClient {
+  person = sign_up(name)
+  expect log_in("root").put("/members/{person.id}/role", `{"role":"maintainer"}`).status() == 204
+  person.client
+}
+
+// Opens a draft with these components, and returns its path.
+pub fn draft_of(maintainer: TestClient, components: [(Str, Component)]) -> Text {
+  draft = "/drafts/{maintainer.post("/drafts", `{"title":"Changes"}`).text_at("id")}"
+  for (name, component) in components {
+    expect maintainer.put("{draft}/components/{name}", json.encode(component)).status() == 200
+  }
+
+  draft
+}

@@ -21,3 +21,10 @@ test "only an admin changes who is in a team" {
   expect is_allowed("bia", rank, state => state.seats.put(("pix", "bia"), Seat {})) == (rank == 2)
   expect is_allowed("bia", rank, state => state.seats.remove(("pix", "ana"))) == (rank == 2)
 }
+
+test "only a maintainer changes a draft" {
+  rank = each(0..=2)
+  empty = Frozen.of(Component { layers: [] })
+  expect is_allowed("ana", rank, state => state.drafts.put("d", Draft { title: "D" })) == (rank > 0)
+  expect is_allowed("ana", rank, state => state.drafted.put(("d", "button"), empty)) == (rank > 0)
+}

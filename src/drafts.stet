@@ -1,0 +1,95 @@
+// Routes for maintainers to draft changes to the library. Any of them may work on any draft.
+import error
+import json { Json }
+import server/http { Created, Reply, Request, Response }
+import server/verbs { Verbs }
+import ./access { Maintainer }
+import ./design { Component, Title }
+import ./library { Library }
+import ./paging { Page, Wanted }
+import ./slug { Slug }
+import ./state { database, Draft, State }
+
+const max_open_drafts = 100
+
+pub fn add_routes(edit router: http.Router<Text>) {
+  router.write("POST /drafts", create)
+  router.read("GET /drafts", list)
+  router.read("GET /drafts/:draft", show)
+  router.write("DELETE /drafts/:draft", abandon)
+  router.read("GET /drafts/:draft/components/:component", show_component)
+
+  // allow(mass-assignment): a maintainer writes the whole component.
+  router.write("PUT /drafts/:draft/components/:component", put_component)
+  router.write("DELETE /drafts/:draft/components/:component", revert_component)
+}
+
+data DraftView is Json { id: Text, title: Text, revision: Int, components: List<Text> }
+
+fn view(state: State, id: Str) -> DraftView {
+  Draft { title, revision } = error.found(state.drafts.get(id))
+  components = state.drafted.all().under(id).keys().map(key => key.1)
+  DraftView { id, title, revision, components }
+}
+
+data NewDraft is Json { title: Title }
+
+fn create(by: Maintainer, request: Request, new: NewDraft) -> Response {
+  database.write(request, by.caller, (state, tx) => {
+    if state.drafts.size() >= max_open_drafts { fail error.conflict(code: "too_many_drafts") }
+
+    id = tx.new_id()
+    state.drafts.insert(id, Draft { title: new.title })
+    Created(view(state, id)).respond()
+  })
+}
+
+fn list(_: Maintainer, request: Request, wanted: Wanted) -> Page<DraftView> {
+  database.read(request, state => {
+    page = state.drafts.all().page(wanted.from, wanted.limit, (id, _) => view(state, id))
+    Page { items: page.items, next: page.next }
+  })
+}
+
+fn show(_: Maintainer, draft: Str) -> DraftView { view(database.state(), draft) }
+
+fn abandon(by: Maintainer, request: Request, draft: Str) -> Response {
+  database.write(request, by.caller, (state, _) => {
+    _ = error.found(state.drafts.get(draft))
+    state.remove_draft(draft)
+    http.empty(204)
+  })
+}
+
+fn show_component(_: Maintainer, draft: Str, component: Slug) -> Component {
+  error.found(database.state().drafted.get((draft, component))).value
+}
+
+fn put_component(
+  by: Maintainer,
+  request: Request,
+  draft: Str,
+  component: Slug,
+  new: Component,
+) -> Response {
+  database.write(request, by.caller, (state, _) => {
+    _ = error.found(state.drafts.get(draft))
+    state.drafted.put((draft, component), Frozen.of(new))
+    finish_edit(edit state, draft)
+  })
+}
+
+fn revert_component(by: Maintainer, request: Request, draft: Str, component: Slug) -> Response {
+  database.write(request, by.caller, (state, _) => {
+    _ = error.found(state.drafted.get((draft, component)))
+    state.drafted.remove((draft, component))
+    finish_edit(edit state, draft)
+  })
+}
+
+// Refuses an edit that leaves the draft with a flaw, such as a cycle.
+fn finish_edit(edit state: State, id: Str) -> Response {
+  _ = Library.of(state.components_in_draft(id)) catch flaw { fail flaw.to_error() }
+  _ = state.drafts.update(id, draft => { draft.revision += 1 })
+  http.json_of(200, view(state, id))
+}

@@ -1,0 +1,42 @@
+import server/scenarios
+import ./samples { component, instance, layer }
+import ./scenes { draft_of, new_maintainer, sign_up, with_server }
+
+fn button() -> Component { component([layer("label", "Label", :text("Botão"))]) }
+
+test "a maintainer drafts components, and takes them back" with scenarios {
+  with_server(() => {
+    lia = new_maintainer("lia")
+    expect sign_up("ana").client.post("/drafts", `{"title":"Mine"}`).status() == 403
+
+    draft = draft_of(lia, [("button", button()), ("card", component([instance("ok", "button")]))])
+    expect lia.get(draft).json_at("components") == `["button","card"]`
+    expect lia.get("/drafts").int_at("items.0.revision") == 3
+    expect lia.get("{draft}/components/button").body == json.encode(button())
+
+    expect lia.delete("{draft}/components/button").text_at("error") == "unknown_component"
+    expect lia.delete("{draft}/components/card").json_at("components") == `["button"]`
+    expect lia.delete(draft).status() == 204
+    expect lia.get("{draft}/components/button").status() == 404
+    expect lia.put("{draft}/components/button", json.encode(button())).status() == 404
+  })
+}
+
+test "an edit that makes a cycle is refused, and changes nothing" with scenarios {
+  with_server(() => {
+    lia = new_maintainer("lia")
+    draft = draft_of(lia, [("button", button()), ("card", component([instance("ok", "button")]))])
+    refused = lia.put("{draft}/components/button", json.encode(component([instance("c", "card")])))
+    expect refused.status() == 422 and refused.text_at("error") == "contains_itself"
+    expect refused.text_at("at") == "button > card > button"
+    expect lia.get("{draft}/components/button").body == json.encode(button())
+  })
+}
+
+test "there's a limit on open drafts" with scenarios {
+  with_server(() => {
+    lia = new_maintainer("lia")
+    for _ in 0..100 { _ = draft_of(lia, []) }
+    expect lia.post("/drafts", `{"title":"More"}`).text_at("error") == "too_many_drafts"
+  })
+}
