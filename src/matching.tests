@@ -1,0 +1,123 @@
+import ./design { Layer }
+import ./expansion { expand }
+import ./samples { component, instance, layer, library_of }
+
+fn label() -> Layer { layer("label", "Rótulo", :text("Pagar")) }
+fn row() -> Layer { layer("row", "Row", :frame) }
+
+// Matches two versions of a component, which may use a button that has `label`.
+fn matches_of(before: [Layer], after: [Layer]) -> Map<Text, Match> {
+  library = library_of([("button", component([label()]))])
+  match_layers(expand(library, before, []), expand(library, after, []))
+}
+
+fn label_becomes(after: [Layer]) -> Match { matches_of([label()], after)["label"] }
+
+test "a layer that keeps its id is found, even beside a perfect copy of what it was" {
+  changed = layer("label", "Caption", :text("Enviar"), "row")
+  expect label_becomes([Layer { ..label(), id: "twin" }, row(), changed]) == :found("label")
+}
+
+test "a replacement needs two clues of three" {
+  (same_name, same_text, same_place) = (each(true, false), each(true, false), each(true, false))
+  new = layer(
+    "new",
+    if same_name { "Rótulo" } else { "Caption" },
+    :text(if same_text { "Pagar" } else { "Enviar" }),
+    if same_place { none } else { "row" },
+  )
+
+  expect label_becomes([row(), new])
+    == match [same_name, same_text, same_place].count(is_so => is_so) {
+      0 => :lost
+      1 => :uncertain("new")
+      else => :found("new")
+    }
+}
+
+test "names match whatever their case, and however an accent was typed" {
+  expect label_becomes([layer("new", "RO\u{301}TULO", :text("Enviar"))]) == :found("new")
+}
+
+test "a layer never matches one of another kind, even with its id" {
+  expect label_becomes([Layer { ..label(), content: :icon("Pagar") }]) == :lost
+}
+
+test "a layer is followed into a nested component, and back out" {
+  expect label_becomes([instance("label", "button")]) == :found("label/label")
+  expect matches_of([instance("ok", "button")], [label()])["ok/label"] == :found("label")
+}
+
+test "equally good destinations are ambiguous, and a better one wins" {
+  (left, right) = (Layer { ..label(), id: "left" }, Layer { ..label(), id: "right" })
+  expect label_becomes([left, right]) == :ambiguous(["left", "right"])
+  expect label_becomes([Layer { ..left, name: "Other" }, right]) == :found("right")
+
+  many = List.filled_by(30, i => Layer { ..label(), id: "copy{i}" })
+  expect label_becomes(many) == :ambiguous(many[..10].map(each => each.id))
+}
+
+test "when two layers are merged, neither is sure to be the new one" {
+  matches = matches_of([label(), Layer { ..label(), id: "twin" }], [Layer { ..label(), id: "new" }])
+  expect matches["label"] == :uncertain("new") and matches["twin"] == :uncertain("new")
+}
+
+test "a removed layer isn't matched to its neighbor, or to its neighbor's replacement" {
+  hint = layer("hint", "Hint", :text("Pagar"))
+  expect matches_of([label(), hint], [label()])["hint"] == :lost
+
+  matches = matches_of([label(), hint], [Layer { ..label(), id: "new" }])
+  expect matches["label"] == :found("new") and matches["hint"] == :lost
+}
+
+test "each button's label stays in that button" {
+  buttons = [layer("ok", "Button", :instance("button")), layer("no", "Button", :instance("button"))]
+  (before, after) = (component([label()]), component([Layer { ..label(), id: "new" }]))
+  matches = match_layers(
+    expand(library_of([("button", before)]), buttons, []),
+    expand(library_of([("button", after)]), buttons, []),
+  )
+
+  expect matches["ok/label"] == :found("ok/new") and matches["no/label"] == :found("no/new")
+}
+
+// With so few ids, names and contents, generated layers often resemble each other.
+type Few = Int where 0 <= it < 3
+type SketchId = Int where 0 <= it < 6
+data Sketch { name: Few, content: SketchId, is_in_row: Bool }
+
+fn drawn(sketches: Map<SketchId, Sketch>) -> List<Layer> {
+  contents: List<Content> = [
+    :text("A"),
+    :text("A"),
+    :text("B"),
+    :icon("A"),
+    :frame,
+    :instance("button"),
+  ]
+  [row()] + sketches.map((id, sketch) => {
+    layer(
+      "l{id}",
+      "N{sketch.name}",
+      contents[sketch.content],
+      if sketch.is_in_row { "row" } else { none },
+    )
+  })
+}
+
+test "no two layers are found at one, and the layers' order never settles a tie" (
+  before: Map<SketchId, Sketch>,
+  after: Map<SketchId, Sketch>,
+) {
+  matches = matches_of(drawn(before), drawn(after))
+  mirrored = matches_of(drawn(before), [row()] + drawn(after)[1..].reversed())
+  var taken = Set<Text>()
+  for path, each in matches {
+    if each is :found(to) { expect taken.add(to) }
+    if each is :ambiguous(paths) {
+      expect mirrored[path] is :ambiguous(others) and others.sorted() == paths.sorted()
+    } else {
+      expect mirrored[path] == each
+    }
+  }
+}
