@@ -1,0 +1,25 @@
+// An override, along with any doubt about it that a designer has yet to settle.
+import json { Json }
+import ./design { Override, Setting }
+
+pub type Reason =
+  | conflict   // The library changed the very value that it overrides.
+  | ambiguous  // Several layers are equally good destinations.
+  | uncertain  // One layer is the likeliest, but not likely enough.
+  | lost       // Its layer is gone.
+
+// `candidates` are paths of layers that it could go to. Only a conflict has a `library_value`.
+pub data Doubt { reason: Reason, candidates: List<Text> = [], library_value: Setting? = none }
+pub Doubt is Json
+
+// If it isn't showing, `target` is the path that its layer last had.
+pub data Tracked { target: Text, set: Setting, doubt: Doubt? = none }
+
+pub fn Tracked.of(override: Override) -> Tracked {
+  Tracked { target: override.target, set: override.set }
+}
+
+pub fn Tracked.to_override(self) -> Override { Override { target: @target, set: @set } }
+
+// In a conflict there's no doubt about the layer, so the designer's value stays on the screen.
+pub fn Tracked.is_showing(self) -> Bool { @doubt is none or @doubt?.reason == :conflict }

@@ -1,0 +1,158 @@
+// Carries overrides from one library to another. Previews, releases and adoptions all use this.
+import json { Json }
+import ./design { Layer, Setting }
+import ./expansion { Placed, expand_component }
+import ./library { Library }
+import ./matching { Match, match_layers, max_candidates }
+import ./tracked { Doubt, Tracked }
+
+// What became of one of a component's layers. `now` is its successor, if one was found.
+data Fate { successor: Match, was: Placed, now: Placed? }
+
+// Matching a component is the costly part, so it's done once for all who use it, and only the fates
+// that somebody needs are kept. Call `watch` for each override, then `learn`, and then `carry`.
+pub type Update {
+  watched: Map<Text, Set<Text>> = Map(),   // paths, by component
+  fates: Map<(Text, Text), Fate> = Map(),  // by component and path
+}
+
+// A target, split into the instance that it starts at and its path within that one's component.
+data Inside { instance: Text, component: Text, path: Text }
+
+fn split_target(layers: [Layer], target: Str) -> Inside {
+  (instance, some(path)) = target.cut('/') else panic("a target is inside an instance")
+  component = layers.first_where(layer => layer.id == instance)?.component()
+  Inside { instance, path, component: component else panic("a target's instance exists") }
+}
+
+// `layers` are those of the screen or the component that has the override.
+pub fn Update.watch(edit self, layers: [Layer], override: Tracked) {
+  targets = if override.doubt is some(doubt) and not override.is_showing() {
+    doubt.candidates
+  } else {
+    [override.target]
+  }
+
+  for target in targets {
+    inside = split_target(layers, target)
+    _ = @watched.get_or_insert(inside.component, Set()).add(inside.path)
+  }
+}
+
+pub fn Update.learn(edit self, before: Library, after: Library, component: Str) {
+  paths = @watched.get(component) else return
+  (old_layers, new_layers) =
+    (expand_component(before, component), expand_component(after, component))
+  matches = match_layers(old_layers, new_layers)
+  for path in paths {
+    successor = matches[path]
+    now: Placed? = if successor is :found(to) { new_layers[to] } else { none }
+    @fates[(component, path)] = Fate { successor, was: old_layers[path], now }
+  }
+}
+
+pub fn Update.learn_all(edit self, before: Library, after: Library) {
+  for component in @watched.keys() { @learn(before, after, component) }
+}
+
+// The fate of a target, with paths that start at its instance.
+fn Update.fate_of(self, layers: [Layer], target: Str) -> Fate {
+  Inside { instance, component, path } = split_target(layers, target)
+  fate = @fates.get((component, path)) else panic("it was watched and learned")
+  successor: Match = match fate.successor {
+    :found(to) => :found("{instance}/{to}")
+    :ambiguous(paths) => :ambiguous(paths.map(to => "{instance}/{to}"))
+    :uncertain(to) => :uncertain("{instance}/{to}")
+    :lost => :lost
+  }
+
+  Fate { ..fate, successor }
+}
+
+// Returns the override as it is after the update.
+pub fn Update.carry(self, layers: [Layer], override: Tracked) -> Tracked {
+  if override.doubt is some(doubt) and not override.is_showing() {
+    // It goes on waiting for a designer, but the layers that it could go to may have moved.
+    candidates = @follow_all(layers, doubt.candidates)
+    return Tracked { ..override, doubt: Doubt { ..doubt, candidates } }
+  }
+
+  fate = @fate_of(layers, override.target)
+  doubt = match fate.successor {
+    :found(target) => return Tracked { ..override, target, doubt: conflict_of(override, fate) }
+    :ambiguous(candidates) => Doubt { reason: :ambiguous, candidates }
+    :uncertain(candidate) => Doubt { reason: :uncertain, candidates: [candidate] }
+    :lost => Doubt { reason: :lost }
+  }
+
+  Tracked { ..override, doubt }
+}
+
+fn Update.follow_all(self, layers: [Layer], targets: [Text]) -> List<Text> {
+  var paths = Set<Text>()
+  for target in targets {
+    match @fate_of(layers, target).successor {
+      :found(path) | :uncertain(path) => _ = paths.add(path)
+      :ambiguous(several) => paths.extend(several)
+      :lost => {}
+    }
+  }
+
+  copy paths.keys().first_items(max_candidates)
+}
+
+// There's a conflict if the library now has a new value, which isn't the designer's either. One
+// from an earlier update stays until it's settled.
+fn conflict_of(override: Tracked, fate: Fate) -> Doubt? {
+  property = override.set.property()
+  library_value = fate.now?.layer.setting(property)
+  is_new = library_value != fate.was.layer.setting(property) and library_value != override.set
+  if is_new or override.doubt is not none {
+    Doubt { reason: :conflict, library_value }
+  } else {
+    none
+  }
+}
+
+pub type Status = kept | moved | conflict | ambiguous | uncertain | lost
+
+// What an update does to one override. It has a `to` if it's still showing, and a `from_location`
+// if it was before. Locations start inside the instance. Only a screen's overrides have an `id`.
+pub data Change {
+  id: Text? = none,
+  status: Status,
+  set: Setting,
+  from: Text,
+  from_location: Text?,
+  to: Text?,
+  to_location: Text?,
+  candidates: List<Text> = [],
+  library_value: Setting? = none,
+}
+
+pub Change is Json
+
+// `after` is what `carry` returned for `before`.
+pub fn Update.describe(self, layers: [Layer], before: Tracked, after: Tracked) -> Change {
+  fate: Fate? = if before.is_showing() { @fate_of(layers, before.target) } else { none }
+  (from_location, to_location) = (fate?.was.location(), fate?.now?.location())
+  status: Status = match after.doubt?.reason {
+    some(:conflict) => :conflict
+    some(:ambiguous) => :ambiguous
+    some(:uncertain) => :uncertain
+    some(:lost) => :lost
+    none if after.target == before.target and to_location == from_location => :kept
+    none => :moved
+  }
+
+  Change {
+    status,
+    set: after.set,
+    from: before.target,
+    from_location,
+    to: if after.is_showing() { after.target } else { none },
+    to_location,
+    candidates: after.doubt?.candidates else [],
+    library_value: after.doubt?.library_value,
+  }
+}
