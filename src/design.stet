@@ -15,12 +15,13 @@ pub type Words = Text where it.size <= 2_000
 // The name of an icon or a color, which is for the app that draws the screen to interpret.
 pub type Token = Text where 1 <= it.size <= 80
 
-// The ids of the instances that lead to a layer, and then its own, as in "card/pay/label". Frames
-// aren't part of it, so wrapping a layer in one doesn't change its path.
-pub type LayerPath = Text where is_layer_path(it), "must be layer ids, joined by /"
+// A layer's path is the ids of the instances that lead to it, and then its own: "card/pay/label".
+// Frames aren't part of it, so wrapping a layer in one doesn't change its path. An override's
+// target is the path of a layer inside an instance, since one's own layers are simply edited.
+pub type Target = Text where is_target(it), "must be two or more layer ids, joined by /"
 
-pub fn is_layer_path(text: Str) -> Bool {
-  text.count("/") < max_depth_of_layers and text.split('/').all(id => is_slug(id))
+pub fn is_target(text: Str) -> Bool {
+  1 <= text.count("/") < max_depth_of_layers and text.split('/').all(id => is_slug(id))
 }
 
 pub type Content = frame | text(Words) | icon(Token) | instance(Slug)
@@ -41,7 +42,7 @@ pub type Property = text | icon | color | hidden
 pub type Setting = text(Words) | icon(Token) | color(Token) | hidden(Bool)
 pub Setting is Json
 
-pub data Override { target: LayerPath, set: Setting }
+pub data Override { target: Target, set: Setting }
 pub Override is Json
 
 pub type Layers = List<Layer> where it.size <= max_own_layers

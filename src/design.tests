@@ -15,5 +15,5 @@ test "a layer is read from JSON, with defaults" {
   expect json.try_decode<Layer>(`{"id":"a","name":" "}`) is none
 }
 
-expect is_layer_path(each("label", "card/pay/label", "a/".repeat(31) + "a"))
-expect not is_layer_path(each("", "/label", "card//label", "card/", "a/".repeat(32) + "a"))
+expect is_target(each("pay/label", "card/pay/label", "a/".repeat(31) + "a"))
+expect not is_target(each("", "label", "/label", "card//label", "card/", "a/".repeat(32) + "a"))

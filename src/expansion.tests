@@ -34,7 +34,7 @@ test "an override needs a layer that has its property" {
   card = expand_component(card_library(), "card")
   expect has_target(card, Override { target: "ok/label", set: :text("") })
   expect not has_target(card, Override {
-    target: each("ok/row", "ok/gone", "label"),
+    target: each("ok/row", "ok/gone", "gone/label"),
     set: :text(""),
   })
 }

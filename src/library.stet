@@ -4,6 +4,7 @@ import ./design { Component, Layer, Override, Property, max_depth_of_layers }
 import ./flaw { Flaw }
 
 pub const max_components = 2_000
+pub const max_library_overrides = 10_000
 
 // These count a component's layers again for each instance of it. Without them, ten small
 // components that each hold ten of the next would have ten billion.
@@ -19,7 +20,13 @@ pub data Extent { layers: Int = 0, depth: Int = 0 }
 // `rank` is how many components were added before this one.
 type Entry { component: Frozen<Component>, extent: Extent, rank: Int }
 
-pub type Library { entries: Map<Text, Entry> = Map(), layer_count: Int = 0 }
+pub type Library {
+  entries: Map<Text, Entry> = Map(),
+  layer_count: Int = 0,
+  override_count: Int = 0,
+}
+
+pub fn Library.new() -> Library { Library {} }
 
 // Orders the names so that each component comes after those that it contains.
 pub fn inner_first(components: Components) -> List<Text> {
@@ -51,12 +58,15 @@ pub fn Library.add(edit self, name: Str, take component: Frozen<Component>) {
   extent = @measure(component.layers)
   check_distinct(component.overrides)
   if extent.layers > max_component_layers { fail Flaw { kind: :too_many_layers, at: name } }
-  if @entries.size >= max_components or @layer_count + extent.layers > max_library_layers {
-    fail Flaw { kind: :library_too_large, at: name }
-  }
 
-  @entries[name] = Entry { component, extent, rank: @entries.size }
+  has_room = @entries.size < max_components
+    and @layer_count + extent.layers <= max_library_layers
+    and @override_count + component.overrides.size <= max_library_overrides
+  if not has_room { fail Flaw { kind: :library_too_large, at: name } }
+
   @layer_count += extent.layers
+  @override_count += component.overrides.size
+  @entries[name] = Entry { component, extent, rank: @entries.size }
 }
 
 pub fn Library.get(self, name: Str) -> Frozen<Component>? { @entries.get(name)?.component }

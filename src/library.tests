@@ -77,3 +77,11 @@ test "instances count toward the limits on size and depth" {
     ..,
   }
 }
+
+test "a library has limits on its components and its overrides" {
+  overrides = List.filled_by(200, i => Override { target: "a/l{i}", set: :hidden(true) })
+  (count, filler) = each((2_000, component([])), (50, component([], overrides)))
+  var library = Library {}
+  for i in 0..count { library.add("c{i}", Frozen.of(filler)) }
+  expect library.add("last", Frozen.of(filler)) fails Flaw { kind: :library_too_large, .. }
+}

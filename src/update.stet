@@ -16,6 +16,8 @@ pub type Update {
   fates: Map<(Text, Text), Fate> = Map(),  // by component and path
 }
 
+pub fn Update.new() -> Update { Update {} }
+
 // A target, split into the instance that it starts at and its path within that one's component.
 data Inside { instance: Text, component: Text, path: Text }
 

@@ -1,0 +1,77 @@
+// Works out the library that a draft would release. Components override the layers of those that
+// they contain, just as screens do, so their overrides have to be carried over too.
+import json { Json }
+import ./design { Component, Override }
+import ./expansion { expand, has_target }
+import ./library { Components, Library, inner_first }
+import ./tracked { Tracked }
+import ./update { Change, Update }
+
+// What a draft does to one component's overrides, apart from those that are simply kept.
+pub data Effect is Json { component: Text, changes: List<Change> }
+
+// An override that has nowhere to go blocks the release until a maintainer rewrites its component.
+// Until then `library` leaves it out, so that screens can still be previewed.
+pub fn Effect.is_blocking(self) -> Bool { @changes.any(change => change.to is none) }
+
+// `changed` has the components that the release would have to save.
+pub data Proposal { library: Library, changed: Components, effects: List<Effect> }
+
+pub fn propose(released: Components, drafted: Components) -> Proposal {
+  (before, components) = (Library.of(released), overlaid(released, drafted))
+  _ = Library.of(components)  // This finds any flaw before the costly work begins.
+
+  var update = Update()
+  for name, component in released {
+    if drafted.has(name) { continue }
+    for override in component.overrides { update.watch(component.layers, Tracked.of(override)) }
+  }
+
+  var proposal = Proposal { library: Library(), changed: Components(), effects: [] }
+  for name in inner_first(components) {
+    component = components[name]
+    changes = if drafted.has(name) {
+      check_written(proposal.library, component)
+    } else {
+      component.overrides.map(override => carry(update, component, override))
+    }
+
+    overrides = changes.filter_map(change => Override { target: try change.to, set: change.set })
+    next = Frozen.of(Component { layers: component.layers, overrides })
+    proposal.library.add(name, next)
+    update.learn(before, proposal.library, name)
+
+    if released.get(name) != next { proposal.changed[name] = next }
+    effect = Effect { component: name, changes: changes.filter(change => change.status != :kept) }
+    if not effect.changes.is_empty() { proposal.effects.push(effect) }
+  }
+
+  proposal
+}
+
+pub fn overlaid(released: Components, drafted: Components) -> Components {
+  var components = released
+  for name, component in drafted { components[name] = component }
+  components
+}
+
+fn carry(update: Update, component: Component, override: Override) -> Change {
+  before = Tracked.of(override)
+  update.describe(component.layers, before, update.carry(component.layers, before))
+}
+
+// A drafted component's overrides are taken as the maintainer wrote them, and aren't moved.
+fn check_written(library: Library, component: Component) -> List<Change> {
+  layers = expand(library, component.layers, [])
+  component.overrides.map(override => {
+    is_found = has_target(layers, override)
+    Change {
+      status: if is_found { :kept } else { :lost },
+      set: override.set,
+      from: override.target,
+      from_location: none,
+      to: if is_found { override.target } else { none },
+      to_location: none,
+    }
+  })
+}
