@@ -1,6 +1,8 @@
 // Who may do what. Handlers ask here, and don't test the caller themselves.
-import server/http
+import error
+import server/http { SignedIn }
 import server/verbs
+import ./state { State }
 
 // An account's role is stored as its rank, and a higher one includes those below it.
 pub table Role | rank: Int {
@@ -15,3 +17,8 @@ pub fn Role.of_rank(rank: Int) -> Role {
 
 pub type Admin = http.Staff<Text>
 pub type Maintainer = verbs.HasRole<Text, 1>
+
+pub fn check_may_read_library(state: State, caller: SignedIn<Text>) {
+  has_a_place = caller.role >= Role.maintainer.rank or not state.teams_of(caller.id).is_empty()
+  if not has_a_place { fail error.forbidden(code: "not_in_a_team") }
+}

@@ -7,6 +7,7 @@ import ./access { Maintainer }
 import ./design { Component, Title }
 import ./library { Library }
 import ./paging { Page, Wanted }
+import ./proposal { overlaid }
 import ./slug { Slug }
 import ./state { database, Draft, State }
 
@@ -17,6 +18,7 @@ pub fn add_routes(edit router: http.Router<Text>) {
   router.read("GET /drafts", list)
   router.read("GET /drafts/:draft", show)
   router.write("DELETE /drafts/:draft", abandon)
+  router.write("PUT /drafts/:draft/base", set_base)
   router.read("GET /drafts/:draft/components/:component", show_component)
 
   // allow(mass-assignment): a maintainer writes the whole component.
@@ -24,12 +26,12 @@ pub fn add_routes(edit router: http.Router<Text>) {
   router.write("DELETE /drafts/:draft/components/:component", revert_component)
 }
 
-data DraftView is Json { id: Text, title: Text, revision: Int, components: List<Text> }
+data DraftView is Json { id: Text, title: Text, base: Int, revision: Int, components: List<Text> }
 
 fn view(state: State, id: Str) -> DraftView {
-  Draft { title, revision } = error.found(state.drafts.get(id))
+  Draft { title, base, revision } = error.found(state.drafts.get(id))
   components = state.drafted.all().under(id).keys().map(key => key.1)
-  DraftView { id, title, revision, components }
+  DraftView { id, title, base, revision, components }
 }
 
 data NewDraft is Json { title: Title }
@@ -39,7 +41,7 @@ fn create(by: Maintainer, request: Request, new: NewDraft) -> Response {
     if state.drafts.size() >= max_open_drafts { fail error.conflict(code: "too_many_drafts") }
 
     id = tx.new_id()
-    state.drafts.insert(id, Draft { title: new.title })
+    state.drafts.insert(id, Draft { title: new.title, base: state.latest_release() })
     Created(view(state, id)).respond()
   })
 }
@@ -58,6 +60,19 @@ fn abandon(by: Maintainer, request: Request, draft: Str) -> Response {
     _ = error.found(state.drafts.get(draft))
     state.remove_draft(draft)
     http.empty(204)
+  })
+}
+
+data NewBase is Json { release: Int }
+
+// The maintainer says that the draft takes account of everything up to this release.
+fn set_base(by: Maintainer, request: Request, draft: Str, new: NewBase) -> Response {
+  database.write(request, by.caller, (state, _) => {
+    Draft { title, revision, .. } = error.found(state.drafts.get(draft))
+    if not state.releases.has(new.release) { fail error.new(422, code: "unknown_release") }
+
+    state.drafts.put(draft, Draft { title, base: new.release, revision: revision + 1 })
+    http.json_of(200, view(state, draft))
   })
 }
 
@@ -89,7 +104,11 @@ fn revert_component(by: Maintainer, request: Request, draft: Str, component: Slu
 
 // Refuses an edit that leaves the draft with a flaw, such as a cycle.
 fn finish_edit(edit state: State, id: Str) -> Response {
-  _ = Library.of(state.components_in_draft(id)) catch flaw { fail flaw.to_error() }
+  released = state.components_at(state.latest_release())
+  _ = Library.of(overlaid(released, state.components_in_draft(id))) catch flaw {
+    fail flaw.to_error()
+  }
+
   _ = state.drafts.update(id, draft => { draft.revision += 1 })
   http.json_of(200, view(state, id))
 }

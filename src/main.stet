@@ -12,6 +12,7 @@ import ./access { Role }
 import ./accounts
 import ./drafts
 import ./flaw
+import ./releases
 import ./state { database }
 import ./teams
 
@@ -19,6 +20,7 @@ fn add_routes(edit router: http.Router<Text>) {
   accounts.add_routes(edit router)
   teams.add_routes(edit router)
   drafts.add_routes(edit router)
+  releases.add_routes(edit router)
   router.health("/healthz", () => true)
 }
 

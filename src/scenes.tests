@@ -1,6 +1,6 @@
 // Helpers for tests that run the real server on a simulated network, disk and clock.
 import json
-import server/scenarios { TestClient, anonymous, as_user }
+import server/scenarios { Reply, TestClient, anonymous, as_user }
 import ./design { Component }
 import ./main
 
@@ -32,4 +32,13 @@ pub fn draft_of(maintainer: TestClient, components: [(Str, Component)]) -> Text 
   }
 
   draft
+}
+
+pub fn publish(maintainer: TestClient, draft: Str) -> Reply {
+  revision = maintainer.get(draft).int_at("revision")
+  maintainer.post("{draft}/publish", json.object().put("revision", revision).finish())
+}
+
+pub fn release(maintainer: TestClient, components: [(Str, Component)]) {
+  expect publish(maintainer, draft_of(maintainer, components)).status() == 201
 }

@@ -14,8 +14,17 @@ pub SeatIndexes is store.Indexes<(Text, Text), Seat> {
   fn add_keys(edit self, key: (Text, Text), _seat: Seat) { @member.add(key.1) }
 }
 
-// Changes to the library that aren't released yet. `revision` goes up with each edit.
-pub data Draft { title: Title, revision: Int = 1 }
+// Changes to the library that aren't released yet. `base` is the last release that its authors are
+// known to have seen, or 0 for none, and `revision` goes up with each edit.
+pub data Draft { title: Title, base: Int, revision: Int = 1 }
+
+// `versions` gives each component the number of the release that last changed it.
+pub data Release {
+  title: Title,
+  published_by: Text,
+  published_at: Moment,
+  versions: Map<Text, Int>,
+}
 
 pub type State {
   // By team and member.
@@ -23,6 +32,9 @@ pub type State {
 
   pub drafts: store.Table<Text, Draft> = store.Table(),
   pub drafted: store.Table<(Text, Text), Frozen<Component>> = store.Table(),  // by draft and name
+
+  pub releases: store.Table<Int, Release> = store.Table(),                    // numbered from 1
+  pub versions: store.Table<(Text, Int), Frozen<Component>> = store.Table(),  // by name and release
 }
 
 pub State is store.Tables
@@ -43,12 +55,28 @@ pub fn State.remove_draft(edit self, id: Str) {
   _ = @drafted.remove_range(:under(id))
 }
 
+// This is 0 until something is released.
+pub fn State.latest_release(self) -> Int { @releases.size() }
+
+// Release 0 is the empty library.
+pub fn State.components_at(self, number: Int) -> Components {
+  var components = Components()
+  if number == 0 { return components }
+
+  release = @releases.get(number) else panic("releases are never removed")
+  for name, version in release.versions {
+    components[name] = @versions.get((name, version)) else panic("versions are never removed")
+  }
+
+  components
+}
+
 pub State is saved_state.Stored {
   keeps_members = true
 
   fn rules(before: State, after: State, edit tx: Tx) {
     // A new table won't compile until it's listed here.
-    State { seats, drafts, drafted } = after
+    State { seats, drafts, drafted, releases, versions } = after
 
     is_admin = tx.role >= Role.admin.rank
     seated_by_admin = seats.all_changes(before.seats, (_, _, _) => is_admin)
@@ -57,6 +85,12 @@ pub State is saved_state.Stored {
     is_maintainer = tx.role >= Role.maintainer.rank
     by_maintainer = drafts.all_changes(before.drafts, (_, _, _) => is_maintainer)
       and drafted.all_changes(before.drafted, (_, _, _) => is_maintainer)
+      and releases.all_changes(before.releases, (_, _, _) => is_maintainer)
+      and versions.all_changes(before.versions, (_, _, _) => is_maintainer)
     tx.guard_rule("only a maintainer changes the library", by_maintainer)
+
+    releases_are_fixed = releases.all_old_rows(before.releases, _ => false)
+      and versions.all_old_rows(before.versions, _ => false)
+    tx.guard_rule("a release never changes", releases_are_fixed)
   }
 }

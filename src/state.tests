@@ -1,10 +1,17 @@
 // These tests break each rule in `State.rules` on purpose. The routes never do, so nothing else
 // would notice if a rule were weakened or removed.
+import ./design { Layer }
 
 fn sample_state() -> State {
   var state = State {}
   state.seats.put(("pix", "ana"), Seat {})
+  state.releases.put(1, release())
+  state.versions.put(("button", 1), Frozen.of(Component { layers: [] }))
   state
+}
+
+fn release() -> Release {
+  Release { title: "First", published_by: "lia", published_at: Moment.epoch(), versions: Map() }
 }
 
 // Returns whether the rules let this member make this edit to the sample.
@@ -22,9 +29,23 @@ test "only an admin changes who is in a team" {
   expect is_allowed("bia", rank, state => state.seats.remove(("pix", "ana"))) == (rank == 2)
 }
 
-test "only a maintainer changes a draft" {
+test "only a maintainer changes the library" {
   rank = each(0..=2)
   empty = Frozen.of(Component { layers: [] })
-  expect is_allowed("ana", rank, state => state.drafts.put("d", Draft { title: "D" })) == (rank > 0)
+  expect is_allowed("ana", rank, state => state.drafts.put("d", Draft { title: "D", base: 0 }))
+    == (rank > 0)
   expect is_allowed("ana", rank, state => state.drafted.put(("d", "button"), empty)) == (rank > 0)
+  expect is_allowed("ana", rank, state => state.releases.put(2, release())) == (rank > 0)
+  expect is_allowed("ana", rank, state => state.versions.put(("button", 2), empty)) == (rank > 0)
+}
+
+test "a release never changes" {
+  other = Frozen.of(Component { layers: [Layer { id: "a", name: "A" }] })
+  expect not is_allowed("lia", 2, state => state.releases.remove(1))
+  expect not is_allowed("lia", 2, state => state.releases.put(1, Release {
+    ..release(),
+    title: "B",
+  }))
+
+  expect not is_allowed("lia", 2, state => state.versions.put(("button", 1), other))
 }

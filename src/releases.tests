@@ -1,0 +1,78 @@
+import tasks
+import server/scenarios
+import ./design { Override }
+import ./samples { component, instance, layer }
+import ./scenes { draft_of, new_maintainer, sign_up, with_server }
+
+fn button(label_id: Str) -> Component { component([layer(label_id, "Label", :text("Botão"))]) }
+
+fn card(target: Str) -> Component {
+  component([instance("ok", "button")], [Override { target, set: :text("Pagar") }])
+}
+
+test "a release carries components' overrides, and leaves earlier releases alone" with scenarios {
+  with_server(() => {
+    lia = new_maintainer("lia")
+    scenes.release(lia, [
+      ("button", button("label")),
+      ("card", card("ok/label")),
+      ("icon", component([])),
+    ])
+    scenes.release(lia, [("button", button("new"))])
+
+    expect lia.get("/releases/1/components/card").body == json.encode(card("ok/label"))
+    expect lia.get("/releases/2/components/card").body == json.encode(card("ok/new"))
+    expect lia.get("/releases").json_at("items.0.components") == `{"button":2,"card":2,"icon":1}`
+    expect lia.get("/releases/3").status() == 404
+    expect sign_up("stranger").client.get("/releases/1").status() == 403
+  })
+}
+
+test "a draft isn't released if it's empty, edited unseen or strands an override" with scenarios {
+  with_server(() => {
+    lia = new_maintainer("lia")
+    scenes.release(lia, [("button", button("label")), ("card", card("ok/label"))])
+    expect scenes.publish(lia, draft_of(lia, [])).text_at("error") == "nothing_to_release"
+
+    draft = draft_of(lia, [("button", component([]))])
+    expect lia.post("{draft}/publish", `{"revision":1}`).text_at("error") == "stale_revision"
+    expect scenes.publish(lia, draft).text_at("error") == "blocked"
+
+    plain_card = json.encode(component([instance("ok", "button")]))
+    expect lia.put("{draft}/components/card", plain_card).status() == 200
+    for _ in 0..2 {
+      sent = lia.with_header("idempotency-key", "k").post("{draft}/publish", `{"revision":3}`)
+      expect sent.int_at("number") == 2
+    }
+  })
+}
+
+test "two drafts that only make a cycle together can't both be released" with scenarios {
+  with_server(() => {
+    lia = new_maintainer("lia")
+    scenes.release(lia, [("a", component([])), ("b", component([]))])
+    drafts = [
+      draft_of(lia, [("a", component([instance("i", "b")]))]),
+      draft_of(lia, [("b", component([instance("i", "a")]))]),
+    ]
+
+    statuses =
+      simulate(only: [], () => tasks.map_index(2, i => scenes.publish(lia, drafts[i]).status()))
+    expect statuses.count(status => status == 201) == 1
+    loser = drafts[if statuses[0] == 201 { 1 } else { 0 }]
+    expect scenes.publish(lia, loser).text_at("error") == "contains_itself"
+  })
+}
+
+test "a draft doesn't overwrite a component that was released after it began" with scenarios {
+  with_server(() => {
+    lia = new_maintainer("lia")
+    draft = draft_of(lia, [("button", button("mine"))])
+    scenes.release(lia, [("button", button("theirs"))])
+    expect scenes.publish(lia, draft).text_at("error") == "outdated"
+
+    expect lia.put("{draft}/base", `{"release":2}`).status() == 422
+    expect lia.put("{draft}/base", `{"release":1}`).int_at("base") == 1
+    expect scenes.publish(lia, draft).int_at("number") == 2
+  })
+}
