@@ -1,6 +1,7 @@
 // Who may do what. Handlers ask here, and don't test the caller themselves.
 import error
 import server/http { SignedIn }
+import server/saved_state { Tx }
 import server/verbs
 import ./state { State }
 
@@ -21,4 +22,17 @@ pub type Maintainer = verbs.HasRole<Text, 1>
 pub fn check_may_read_library(state: State, caller: SignedIn<Text>) {
   has_a_place = caller.role >= Role.maintainer.rank or not state.teams_of(caller.id).is_empty()
   if not has_a_place { fail error.forbidden(code: "not_in_a_team") }
+}
+
+// Maintainers may look at any team's screens, as they have to in a preview.
+pub fn check_may_see_screens(state: State, caller: SignedIn<Text>, team: Str) {
+  if caller.role < Role.maintainer.rank { check_in_team(state, caller.id, team) }
+}
+
+pub fn check_may_change_screens(state: State, tx: Tx, team: Str) {
+  check_in_team(state, tx.user_id, team)
+}
+
+fn check_in_team(state: State, member: Str, team: Str) {
+  if not state.seats.has((team, member)) { fail error.forbidden(code: "not_in_this_team") }
 }

@@ -12,6 +12,7 @@ pub type Kind =
   | too_many_layers
   | library_too_large
   | duplicate_override
+  | no_target
 
 // `at` names the layer, the component or the cycle that's at fault.
 pub data Flaw { kind: Kind, at: Text }
@@ -25,6 +26,7 @@ table explain(kind: Kind) -> Literal {
   :too_many_layers    => "That's too many layers, counting those inside instances."
   :library_too_large  => "The library would be too large."
   :duplicate_override => "That property of that layer already has an override."
+  :no_target          => "There's no layer at that path, or it doesn't have that property."
 }
 
 pub fn Flaw.to_error(self) -> error.Error {

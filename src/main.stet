@@ -13,6 +13,7 @@ import ./accounts
 import ./drafts
 import ./flaw
 import ./releases
+import ./screens
 import ./state { database }
 import ./teams
 
@@ -21,6 +22,7 @@ fn add_routes(edit router: http.Router<Text>) {
   teams.add_routes(edit router)
   drafts.add_routes(edit router)
   releases.add_routes(edit router)
+  screens.add_routes(edit router)
   router.health("/healthz", () => true)
 }
 
@@ -35,7 +37,7 @@ fn main() {
   http_config = http.Config {
     max_body: 2 << 20,
     staff_role: Role.admin.rank,
-    logged_params: ["team", "member", "draft", "component"],
+    logged_params: ["team", "member", "draft", "component", "screen"],
   }
 
   // Check the settings first, since opening the data may upgrade it, and that can't be undone.

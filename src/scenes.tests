@@ -1,7 +1,7 @@
 // Helpers for tests that run the real server on a simulated network, disk and clock.
 import json
 import server/scenarios { Reply, TestClient, anonymous, as_user }
-import ./design { Component }
+import ./design { Component, Layer, Override }
 import ./main
 
 pub fn with_server(scene: fn()) {
@@ -41,4 +41,27 @@ pub fn publish(maintainer: TestClient, draft: Str) -> Reply {
 
 pub fn release(maintainer: TestClient, components: [(Str, Component)]) {
   expect publish(maintainer, draft_of(maintainer, components)).status() == 201
+}
+
+pub fn new_designer(name: Str, team: Str) -> TestClient {
+  person = sign_up(name)
+  expect log_in("root").put("/teams/{team}/members/{person.id}", "").status() == 204
+  person.client
+}
+
+pub fn screen_json(name: Str, layers: List<Layer>, overrides: List<Override>) -> Text {
+  json.object().put("name", name).put("layers", layers).put("overrides", overrides).finish()
+}
+
+// Saves a screen on the latest release, and returns its path.
+pub fn new_screen(
+  designer: TestClient,
+  team: Str,
+  layers: List<Layer>,
+  overrides: List<Override>,
+) -> Text {
+  reply =
+    designer.post("/teams/{team}/screens", screen_json("Checkout of {team}", layers, overrides))
+  expect reply.status() == 201
+  "/teams/{team}/screens/{reply.text_at("id")}"
 }

@@ -3,7 +3,8 @@ import server/saved_state { Tx }
 import server/store
 import ./access { Role }
 import ./design { Component, Title }
-import ./library { Components }
+import ./library { Components, Library }
+import ./screen { Screen }
 
 // A member's place in a product team. A team exists as soon as it has one.
 pub data Seat {}
@@ -35,6 +36,8 @@ pub type State {
 
   pub releases: store.Table<Int, Release> = store.Table(),                    // numbered from 1
   pub versions: store.Table<(Text, Int), Frozen<Component>> = store.Table(),  // by name and release
+
+  pub screens: store.Table<(Text, Text), Screen> = store.Table(),  // by team and id
 }
 
 pub State is store.Tables
@@ -71,12 +74,16 @@ pub fn State.components_at(self, number: Int) -> Components {
   components
 }
 
+pub fn State.library_at(self, number: Int) -> Library {
+  Library.of(@components_at(number)) catch _ { panic("a release has no flaws") }
+}
+
 pub State is saved_state.Stored {
   keeps_members = true
 
   fn rules(before: State, after: State, edit tx: Tx) {
     // A new table won't compile until it's listed here.
-    State { seats, drafts, drafted, releases, versions } = after
+    State { seats, drafts, drafted, releases, versions, screens } = after
 
     is_admin = tx.role >= Role.admin.rank
     seated_by_admin = seats.all_changes(before.seats, (_, _, _) => is_admin)
@@ -92,5 +99,11 @@ pub State is saved_state.Stored {
     releases_are_fixed = releases.all_old_rows(before.releases, _ => false)
       and versions.all_old_rows(before.versions, _ => false)
     tx.guard_rule("a release never changes", releases_are_fixed)
+
+    by_own_team = screens.all_changes(before.screens, ((team, _), _, _) => {
+      before.seats.has((team, tx.user_id))
+    })
+
+    tx.guard_rule("only its own team changes a screen", by_own_team)
   }
 }

@@ -1,13 +1,20 @@
 // These tests break each rule in `State.rules` on purpose. The routes never do, so nothing else
 // would notice if a rule were weakened or removed.
 import ./design { Layer }
+import ./tracked { Tracked }
 
 fn sample_state() -> State {
   var state = State {}
   state.seats.put(("pix", "ana"), Seat {})
   state.releases.put(1, release())
   state.versions.put(("button", 1), Frozen.of(Component { layers: [] }))
+  state.screens.put(("pix", "s"), screen())
   state
+}
+
+fn screen() -> Screen {
+  overrides = Map.of_pairs([(Text("o"), Tracked { target: "ok/label", set: :text("Pagar") })])
+  Screen { name: "Checkout", release: 1, layers: [], overrides }
 }
 
 fn release() -> Release {
@@ -48,4 +55,11 @@ test "a release never changes" {
   }))
 
   expect not is_allowed("lia", 2, state => state.versions.put(("button", 1), other))
+}
+
+test "only its own team changes a screen, whatever anyone's role" {
+  (member, rank) = (each("ana", "bia", ""), each(0..=2))
+  is_in_team = member == "ana"
+  expect is_allowed(member, rank, state => state.screens.remove(("pix", "s"))) == is_in_team
+  expect is_allowed(member, rank, state => state.screens.put(("pix", "t"), screen())) == is_in_team
 }

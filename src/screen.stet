@@ -1,0 +1,44 @@
+// A product team's screen, which is built on one release of the library.
+import ./design { Layer, Layers, Override, Title }
+import ./expansion { Expansion, expand, has_target }
+import ./flaw { Flaw }
+import ./library { Library, check_distinct }
+import ./tracked { Tracked }
+
+// This counts the layers inside its instances.
+pub const max_screen_layers = 10_000
+
+// `revision` goes up with each change. The overrides are found by their ids.
+pub data Screen {
+  name: Title,
+  release: Int,
+  revision: Int = 1,
+  layers: Layers,
+  overrides: Map<Text, Tracked>,
+}
+
+pub fn Screen.showing(self) -> List<Override> {
+  @overrides.values().filter(it => it.is_showing()).map(it => it.to_override())
+}
+
+pub fn Screen.count_unresolved(self) -> Int { @overrides.count((_, it) => it.doubt is not none) }
+
+// Here and below, `library` is that of the screen's release.
+pub fn Screen.render(self, library: Library) -> Expansion { expand(library, @layers, @showing()) }
+
+// Fails unless the screen can be rendered, with each override that's showing in a place of its own.
+pub fn Screen.check(self, library: Library) {
+  check_layers(library, @layers)
+  (expansion, showing) = (expand(library, @layers, []), @showing())
+  for override in showing {
+    if not has_target(expansion, override) { fail Flaw { kind: :no_target, at: override.target } }
+  }
+
+  check_distinct(showing)
+}
+
+fn check_layers(library: Library, layers: [Layer]) {
+  if library.measure(layers).layers > max_screen_layers {
+    fail Flaw { kind: :too_many_layers, at: "screen" }
+  }
+}

@@ -1,0 +1,135 @@
+// Routes for a product team's screens.
+import error
+import json { Json }
+import server/http { Created, Reply, Request, Response, SignedIn }
+import server/verbs { Verbs }
+import ./access
+import ./design { Content, Layer, Layers, Overrides, Setting, Title }
+import ./paging { Page, Wanted }
+import ./screen { Screen }
+import ./slug { Slug }
+import ./state { database, State }
+import ./tracked { Doubt, Tracked }
+
+const max_screens_in_team = 500
+
+pub fn add_routes(edit router: http.Router<Text>) {
+  router.write("POST /teams/:team/screens", create)
+  router.read("GET /teams/:team/screens", list)
+  router.read("GET /teams/:team/screens/:screen", show)
+  router.read("GET /teams/:team/screens/:screen/rendered", render)
+  router.write("DELETE /teams/:team/screens/:screen", delete)
+}
+
+pub data OverrideView is Json { id: Text, target: Text, set: Setting, doubt: Doubt? }
+
+pub fn OverrideView.of(id: Str, override: Tracked) -> OverrideView {
+  OverrideView { id, target: override.target, set: override.set, doubt: override.doubt }
+}
+
+// Each override is in exactly one of the two lists.
+data ScreenView is Json {
+  id: Text,
+  name: Text,
+  release: Int,
+  revision: Int,
+  layers: List<Layer>,
+  overrides: List<OverrideView>,
+  unresolved: List<OverrideView>,
+}
+
+fn view(id: Str, screen: Screen) -> ScreenView {
+  Screen { name, release, revision, layers, .. } = screen
+  all = screen.overrides.map((key, override) => OverrideView.of(key, override))
+  (overrides, unresolved) =
+    (all.filter(it => it.doubt is none), all.filter(it => it.doubt is not none))
+  ScreenView { id, name, release, revision, layers, overrides, unresolved }
+}
+
+// It's built on the latest release, unless it names one.
+data NewScreen is Json { name: Title, release: Int?, layers: Layers, overrides: Overrides = [] }
+
+fn create(caller: SignedIn<Text>, request: Request, team: Slug, new: NewScreen) -> Response {
+  database.write(request, caller, (state, tx) => {
+    access.check_may_change_screens(state, tx, team)
+    release = new.release else state.latest_release()
+    if not state.releases.has(release) { fail error.new(422, code: "unknown_release") }
+    if state.screens.count_under(team) >= max_screens_in_team {
+      fail error.conflict(code: "too_many_screens")
+    }
+
+    var screen = Screen { name: new.name, release, layers: new.layers, overrides: Map() }
+    for override in new.overrides { screen.overrides[tx.new_id()] = Tracked.of(override) }
+    screen.check(state.library_at(release)) catch flaw { fail flaw.to_error() }
+
+    id = tx.new_id()
+    state.screens.insert((team, id), screen)
+    Created(view(id, screen)).respond()
+  })
+}
+
+pub data ScreenSummary is Json { id: Text, name: Text, release: Int, unresolved: Int }
+
+pub fn ScreenSummary.of(id: Str, screen: Screen) -> ScreenSummary {
+  ScreenSummary {
+    id,
+    name: screen.name,
+    release: screen.release,
+    unresolved: screen.count_unresolved(),
+  }
+}
+
+fn list(
+  caller: SignedIn<Text>,
+  request: Request,
+  team: Slug,
+  wanted: Wanted,
+) -> Page<ScreenSummary> {
+  database.read(request, state => {
+    access.check_may_see_screens(state, caller, team)
+    rows = state.screens.all().under(team)
+    page = rows.page(wanted.from, wanted.limit, ((_, id), screen) => ScreenSummary.of(id, screen))
+    Page { items: page.items, next: page.next }
+  })
+}
+
+fn find_to_see(state: State, caller: SignedIn<Text>, team: Str, id: Str) -> Screen {
+  access.check_may_see_screens(state, caller, team)
+  error.found(state.screens.get((team, id)))
+}
+
+fn show(caller: SignedIn<Text>, team: Slug, screen: Str) -> ScreenView {
+  view(screen, find_to_see(database.state(), caller, team, screen))
+}
+
+data RenderedLayer {
+  path: Text,
+  parent: Text?,
+  name: Text,
+  content: Content,
+  color: Text,
+  hidden: Bool,
+}
+
+data Rendered is Json { release: Int, layers: List<RenderedLayer> }
+
+fn render(caller: SignedIn<Text>, request: Request, team: Slug, screen: Str) -> Rendered {
+  database.read(request, state => {
+    found = find_to_see(state, caller, team, screen)
+    layers = found.render(state.library_at(found.release)).map((path, placed) => {
+      Layer { name, content, color, hidden, .. } = placed.layer
+      RenderedLayer { path, parent: placed.parent, name, content, color, hidden }
+    })
+
+    Rendered { release: found.release, layers }
+  })
+}
+
+fn delete(caller: SignedIn<Text>, request: Request, team: Slug, screen: Str) -> Response {
+  database.write(request, caller, (state, tx) => {
+    access.check_may_change_screens(state, tx, team)
+    _ = error.found(state.screens.get((team, screen)))
+    state.screens.remove((team, screen))
+    http.empty(204)
+  })
+}

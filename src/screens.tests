@@ -1,0 +1,67 @@
+import server/scenarios { TestClient, kill, start }
+import ./design { Override }
+import ./samples { component, instance, layer }
+import ./scenes { new_designer, new_maintainer, new_screen, screen_json, with_server }
+
+fn pagar() -> Override { Override { target: "ok/label", set: :text("Pagar") } }
+
+// Releases a button, and returns a maintainer and a designer in the team "pix".
+fn set_up() -> (TestClient, TestClient) {
+  lia = new_maintainer("lia")
+  scenes.release(lia, [("button", component([layer("label", "Label", :text("Botão"))]))])
+  (lia, new_designer("ana", "pix"))
+}
+
+test "a screen shows its overrides, and stays the same through a release and a crash"
+    with scenarios {
+  with_server(() => {
+    (lia, ana) = set_up()
+    screen = new_screen(ana, "pix", [instance("ok", "button"), instance("no", "button")], [pagar()])
+    (saved, rendered) = (ana.get(screen), ana.get("{screen}/rendered"))
+    expect rendered.text_at("layers.1.path") == "ok/label"
+    expect rendered.text_at("layers.1.content.text") == "Pagar"
+    expect rendered.text_at("layers.3.content.text") == "Botão"
+
+    scenes.release(lia, [("button", component([]))])
+    kill()
+    start([])
+    expect ana.get(screen).body == saved.body
+    expect ana.get("{screen}/rendered").body == rendered.body
+  })
+}
+
+test "a maintainer may see a screen, but only its team may delete it" with scenarios {
+  with_server(() => {
+    ((lia, ana), bia) = (set_up(), new_designer("bia", "cards"))
+    screen = new_screen(ana, "pix", [], [])
+    expect lia.get("/teams/pix/screens").int_at("items.size") == 1
+    expect bia.get(screen).status() == 403 and bia.delete(screen).status() == 403
+    expect lia.delete(screen).status() == 403
+    expect ana.delete(screen).status() == 204 and ana.get(screen).status() == 404
+  })
+}
+
+test "a screen with a flaw is refused" with scenarios {
+  with_server(() => {
+    (_, ana) = set_up()
+    buttons: List<Layer> = [instance("ok", "button")]
+    for (body, code) in [
+      (screen_json("A", [instance("ok", "chip")], []), "unknown_component"),
+      (screen_json("A", [], [pagar()]), "no_target"),
+      (screen_json("A", buttons, [Override { ..pagar(), set: :icon("pix") }]), "no_target"),
+      (screen_json("A", buttons, [pagar(), pagar()]), "duplicate_override"),
+      (Text(`{"name":"A","layers":[],"release":0}`), "unknown_release"),
+    ] {
+      expect ana.post("/teams/pix/screens", body).text_at("error") == code
+    }
+  })
+}
+
+test "a team has at most 500 screens" with scenarios {
+  with_server(() => {
+    (_, ana) = set_up()
+    for _ in 0..500 { _ = new_screen(ana, "pix", [], []) }
+    expect ana.post("/teams/pix/screens", screen_json("A", [], [])).text_at("error")
+      == "too_many_screens"
+  })
+}
