@@ -3,7 +3,7 @@ import ./design { Layer, Layers, Override, Title }
 import ./expansion { Expansion, expand, has_target }
 import ./flaw { Flaw }
 import ./library { Library, check_distinct }
-import ./tracked { Tracked }
+import ./tracked { Doubt, Tracked }
 
 // This counts the layers inside its instances.
 pub const max_screen_layers = 10_000
@@ -41,4 +41,28 @@ fn check_layers(library: Library, layers: [Layer]) {
   if library.measure(layers).layers > max_screen_layers {
     fail Flaw { kind: :too_many_layers, at: "screen" }
   }
+}
+
+// Returns the screen with other layers. An override whose layer is no longer there becomes lost.
+pub fn Screen.with_layers(self, library: Library, take layers: Layers) -> Screen {
+  check_layers(library, layers)
+  expansion = expand(library, layers, [])
+  var overrides = Map<Text, Tracked>()
+  for id, override in @overrides { overrides[id] = retargeted(override, expansion) }
+
+  Screen { ..self, layers, overrides, revision: @revision + 1 }
+}
+
+fn retargeted(override: Tracked, expansion: Expansion) -> Tracked {
+  if override.doubt is some(doubt) and not override.is_showing() {
+    candidates = doubt.candidates.filter(target => {
+      has_target(expansion, Override { target, set: override.set })
+    })
+
+    return Tracked { ..override, doubt: Doubt { ..doubt, candidates } }
+  }
+
+  if has_target(expansion, override.to_override()) { return override }
+
+  Tracked { ..override, doubt: Doubt { reason: :lost } }
 }

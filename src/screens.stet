@@ -2,6 +2,7 @@
 import error
 import json { Json }
 import server/http { Created, Reply, Request, Response, SignedIn }
+import server/saved_state { Tx }
 import server/verbs { Verbs }
 import ./access
 import ./design { Content, Layer, Layers, Overrides, Setting, Title }
@@ -18,6 +19,7 @@ pub fn add_routes(edit router: http.Router<Text>) {
   router.read("GET /teams/:team/screens", list)
   router.read("GET /teams/:team/screens/:screen", show)
   router.read("GET /teams/:team/screens/:screen/rendered", render)
+  router.write("PUT /teams/:team/screens/:screen", rearrange)
   router.write("DELETE /teams/:team/screens/:screen", delete)
 }
 
@@ -125,10 +127,38 @@ fn render(caller: SignedIn<Text>, request: Request, team: Slug, screen: Str) -> 
   })
 }
 
+pub fn find_to_change(state: State, tx: Tx, team: Str, id: Str) -> Screen {
+  access.check_may_change_screens(state, tx, team)
+  error.found(state.screens.get((team, id)))
+}
+
+// The overrides aren't sent, so that a client can't drop one by leaving it out.
+data Rearranged is Json { revision: Int, name: Title, layers: Layers }
+
+fn rearrange(
+  caller: SignedIn<Text>,
+  request: Request,
+  team: Slug,
+  screen: Str,
+  new: Rearranged,
+) -> Response {
+  database.write(request, caller, (state, tx) => {
+    before = find_to_change(state, tx, team, screen)
+    if before.revision != new.revision {
+      fail error.conflict("The screen has changed since that revision.", code: "stale_revision")
+    }
+
+    library = state.library_at(before.release)
+    var after = before.with_layers(library, new.layers) catch flaw { fail flaw.to_error() }
+    after.name = new.name
+    state.screens.put((team, screen), after)
+    http.json_of(200, view(screen, after))
+  })
+}
+
 fn delete(caller: SignedIn<Text>, request: Request, team: Slug, screen: Str) -> Response {
   database.write(request, caller, (state, tx) => {
-    access.check_may_change_screens(state, tx, team)
-    _ = error.found(state.screens.get((team, screen)))
+    _ = find_to_change(state, tx, team, screen)
     state.screens.remove((team, screen))
     http.empty(204)
   })

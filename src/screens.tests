@@ -1,3 +1,4 @@
+import tasks
 import server/scenarios { TestClient, kill, start }
 import ./design { Override }
 import ./samples { component, instance, layer }
@@ -63,5 +64,29 @@ test "a team has at most 500 screens" with scenarios {
     for _ in 0..500 { _ = new_screen(ana, "pix", [], []) }
     expect ana.post("/teams/pix/screens", screen_json("A", [], [])).text_at("error")
       == "too_many_screens"
+  })
+}
+
+test "removing an instance lists its overrides as lost" with scenarios {
+  with_server(() => {
+    (_, ana) = set_up()
+    buttons: List<Layer> = [instance("ok", "button"), instance("no", "button")]
+    screen = new_screen(ana, "pix", buttons, [
+      pagar(),
+      Override { target: "no/label", set: :text("Voltar") },
+    ])
+    edit_json =
+      json.object().put("revision", 1).put("name", "Shorter").put("layers", buttons[1..]).finish()
+
+    // Two designers save from the same revision, and one of them is told.
+    statuses =
+      simulate(only: [], () => tasks.map_index(2, _ => ana.put(screen, edit_json).status()))
+    expect statuses.sorted() == [200, 409]
+
+    after = ana.get(screen)
+    expect after.text_at("name") == "Shorter" and after.text_at("overrides.0.set.text") == "Voltar"
+    expect after.text_at("unresolved.0.set.text") == "Pagar"
+    expect after.text_at("unresolved.0.doubt.reason") == "lost"
+    expect ana.get("{screen}/rendered").int_at("layers.size") == 2
   })
 }
