@@ -12,6 +12,7 @@ import ./access { Role }
 import ./accounts
 import ./drafts
 import ./flaw
+import ./overrides
 import ./releases
 import ./screens
 import ./state { database }
@@ -23,6 +24,7 @@ fn add_routes(edit router: http.Router<Text>) {
   drafts.add_routes(edit router)
   releases.add_routes(edit router)
   screens.add_routes(edit router)
+  overrides.add_routes(edit router)
   router.health("/healthz", () => true)
 }
 
@@ -37,7 +39,7 @@ fn main() {
   http_config = http.Config {
     max_body: 2 << 20,
     staff_role: Role.admin.rank,
-    logged_params: ["team", "member", "draft", "component", "screen"],
+    logged_params: ["team", "member", "draft", "component", "screen", "id"],
   }
 
   // Check the settings first, since opening the data may upgrade it, and that can't be undone.
