@@ -33,6 +33,6 @@ pub fn check_may_change_screens(state: State, tx: Tx, team: Str) {
   check_in_team(state, tx.user_id, team)
 }
 
-fn check_in_team(state: State, member: Str, team: Str) {
+pub fn check_in_team(state: State, member: Str, team: Str) {
   if not state.seats.has((team, member)) { fail error.forbidden(code: "not_in_this_team") }
 }

@@ -10,6 +10,7 @@ import server/members
 import server/saved_state
 import ./access { Role }
 import ./accounts
+import ./adoptions
 import ./drafts
 import ./flaw
 import ./overrides
@@ -25,6 +26,7 @@ fn add_routes(edit router: http.Router<Text>) {
   releases.add_routes(edit router)
   screens.add_routes(edit router)
   overrides.add_routes(edit router)
+  adoptions.add_routes(edit router)
   router.health("/healthz", () => true)
 }
 

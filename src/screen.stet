@@ -23,6 +23,15 @@ pub fn Screen.showing(self) -> List<Override> {
 
 pub fn Screen.count_unresolved(self) -> Int { @overrides.count((_, it) => it.doubt is not none) }
 
+// Whether every override of `earlier` is still here with its value, and unresolved if it was.
+pub fn Screen.keeps_overrides_of(self, earlier: Screen) -> Bool {
+  earlier.overrides.all((id, was) => {
+    @overrides.get(id) is some(now)
+      and now.set == was.set
+      and (was.doubt is none or now.doubt is not none)
+  })
+}
+
 // Here and below, `library` is that of the screen's release.
 pub fn Screen.render(self, library: Library) -> Expansion { expand(library, @layers, @showing()) }
 
@@ -37,7 +46,7 @@ pub fn Screen.check(self, library: Library) {
   check_distinct(showing)
 }
 
-fn check_layers(library: Library, layers: [Layer]) {
+pub fn check_layers(library: Library, layers: [Layer]) {
   if library.measure(layers).layers > max_screen_layers {
     fail Flaw { kind: :too_many_layers, at: "screen" }
   }

@@ -105,5 +105,13 @@ pub State is saved_state.Stored {
     })
 
     tx.guard_rule("only its own team changes a screen", by_own_team)
+
+    // Discarding or settling an override is always a request of its own.
+    nothing_dropped = screens.all_changes(before.screens, (_, old_screen, new_screen) => {
+      (some(was), some(now)) = (old_screen, new_screen) else return true
+      (now.release == was.release and now.layers == was.layers) or now.keeps_overrides_of(was)
+    })
+
+    tx.guard_rule("adopting or rearranging never drops or settles an override", nothing_dropped)
   }
 }

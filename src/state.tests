@@ -1,7 +1,7 @@
 // These tests break each rule in `State.rules` on purpose. The routes never do, so nothing else
 // would notice if a rule were weakened or removed.
 import ./design { Layer }
-import ./tracked { Tracked }
+import ./tracked { Doubt, Tracked }
 
 fn sample_state() -> State {
   var state = State {}
@@ -12,8 +12,12 @@ fn sample_state() -> State {
   state
 }
 
+fn lost() -> Tracked {
+  Tracked { target: "ok/label", set: :text("Pagar"), doubt: Doubt { reason: :lost } }
+}
+
 fn screen() -> Screen {
-  overrides = Map.of_pairs([(Text("o"), Tracked { target: "ok/label", set: :text("Pagar") })])
+  overrides = Map.of_pairs([(Text("o"), lost())])
   Screen { name: "Checkout", release: 1, layers: [], overrides }
 }
 
@@ -62,4 +66,23 @@ test "only its own team changes a screen, whatever anyone's role" {
   is_in_team = member == "ana"
   expect is_allowed(member, rank, state => state.screens.remove(("pix", "s"))) == is_in_team
   expect is_allowed(member, rank, state => state.screens.put(("pix", "t"), screen())) == is_in_team
+}
+
+fn may_save(screen: Screen) -> Bool {
+  is_allowed("ana", 0, state => state.screens.put(("pix", "s"), screen))
+}
+
+test "adopting or rearranging never drops, rewrites or settles an override" {
+  overrides = each(
+    Map<Text, Tracked>(),
+    Map.of_pairs([(Text("o"), Tracked { ..lost(), set: :text("Enviar") })]),
+    Map.of_pairs([(Text("o"), Tracked { ..lost(), doubt: none })]),
+  )
+
+  changed = each(
+    Screen { ..screen(), release: 2 },
+    Screen { ..screen(), layers: [Layer { id: "a", name: "A" }] },
+  )
+  expect may_save(changed) and may_save(Screen { ..screen(), overrides })
+  expect not may_save(Screen { ..changed, overrides })
 }

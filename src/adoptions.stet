@@ -1,0 +1,69 @@
+// The route for a product team to adopt a release.
+import error
+import json { Json }
+import server/http { Request, Response, SignedIn }
+import server/verbs { Verbs }
+import ./access
+import ./adoption { Adoption, Goal }
+import ./flaw { Flaw }
+import ./screen { Screen }
+import ./screens { ScreenSummary }
+import ./slug { Slug }
+import ./state { database, State }
+
+pub fn add_routes(edit router: http.Router<Text>) { router.write("POST /teams/:team/adopt", adopt) }
+
+// Without `screens`, it's for all of the team's. Any that already have the release are left alone.
+data Adopt { release: Int, screens: List<Text>? }
+Adopt is Json { null_is_none = false }
+
+data Adopted is Json { screens: List<ScreenSummary> }
+
+pub fn goal_of(state: State, release: Int) -> Goal {
+  if not state.releases.has(release) { fail error.new(422, code: "unknown_release") }
+
+  Goal { release, library: state.library_at(release) }
+}
+
+// Returns an adoption for each screen that's behind, by its id.
+fn plan_for_team(state: State, team: Str, asked: Adopt) -> Map<Text, Adoption> {
+  goal = goal_of(state, asked.release)
+  wanted = asked.screens else state.screens.all().under(team).keys().map(key => key.1)
+  var behind = Map<Text, Screen>()
+  for id in Set.of(wanted) {
+    screen = state.screens.get((team, id)) else fail error.new(422, code: "unknown_screen")
+    if screen.release < goal.release { behind[id] = screen }
+  }
+
+  adoptions = adoption.plan(state, behind.values(), goal, (planned, _) => planned)
+  var by_id = Map<Text, Adoption>()
+  for at, id in behind.keys() {
+    if adoptions[at].flaw is some(flaw) { fail Flaw { ..flaw, at: id }.to_error() }
+    by_id[id] = adoptions[at]
+  }
+
+  by_id
+}
+
+// The matching is done first, so that other writers needn't wait. Then all are saved, or none.
+fn adopt(caller: SignedIn<Text>, request: Request, team: Slug, asked: Adopt) -> Response {
+  adoptions = database.read(request, state => {
+    access.check_in_team(state, caller.id, team)
+    plan_for_team(state, team, asked)
+  })
+
+  database.write(request, caller, (state, tx) => {
+    access.check_may_change_screens(state, tx, team)
+    for id, planned in adoptions {
+      if state.screens.get((team, id)) != planned.before {
+        fail error.conflict("One of the screens has just changed. Try again.", code: "try_again")
+      }
+
+      state.screens.put((team, id), planned.after)
+    }
+
+    http.json_of(200, Adopted {
+      screens: adoptions.map((id, it) => ScreenSummary.of(id, it.after)),
+    })
+  })
+}
