@@ -14,6 +14,7 @@ import ./adoptions
 import ./drafts
 import ./flaw
 import ./overrides
+import ./previews
 import ./releases
 import ./screens
 import ./state { database }
@@ -27,6 +28,7 @@ fn add_routes(edit router: http.Router<Text>) {
   screens.add_routes(edit router)
   overrides.add_routes(edit router)
   adoptions.add_routes(edit router)
+  previews.add_routes(edit router)
   router.health("/healthz", () => true)
 }
 

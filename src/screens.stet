@@ -6,6 +6,7 @@ import server/saved_state { Tx }
 import server/verbs { Verbs }
 import ./access
 import ./design { Content, Layer, Layers, Overrides, Setting, Title }
+import ./library { Library }
 import ./paging { Page, Wanted }
 import ./screen { Screen }
 import ./slug { Slug }
@@ -95,7 +96,7 @@ fn list(
   })
 }
 
-fn find_to_see(state: State, caller: SignedIn<Text>, team: Str, id: Str) -> Screen {
+pub fn find_to_see(state: State, caller: SignedIn<Text>, team: Str, id: Str) -> Screen {
   access.check_may_see_screens(state, caller, team)
   error.found(state.screens.get((team, id)))
 }
@@ -104,7 +105,7 @@ fn show(caller: SignedIn<Text>, team: Slug, screen: Str) -> ScreenView {
   view(screen, find_to_see(database.state(), caller, team, screen))
 }
 
-data RenderedLayer {
+pub data RenderedLayer {
   path: Text,
   parent: Text?,
   name: Text,
@@ -113,17 +114,21 @@ data RenderedLayer {
   hidden: Bool,
 }
 
-data Rendered is Json { release: Int, layers: List<RenderedLayer> }
+pub data Rendered is Json { release: Int, layers: List<RenderedLayer> }
+
+pub fn Rendered.of(screen: Screen, library: Library) -> Rendered {
+  layers = screen.render(library).map((path, placed) => {
+    Layer { name, content, color, hidden, .. } = placed.layer
+    RenderedLayer { path, parent: placed.parent, name, content, color, hidden }
+  })
+
+  Rendered { release: screen.release, layers }
+}
 
 fn render(caller: SignedIn<Text>, request: Request, team: Slug, screen: Str) -> Rendered {
   database.read(request, state => {
     found = find_to_see(state, caller, team, screen)
-    layers = found.render(state.library_at(found.release)).map((path, placed) => {
-      Layer { name, content, color, hidden, .. } = placed.layer
-      RenderedLayer { path, parent: placed.parent, name, content, color, hidden }
-    })
-
-    Rendered { release: found.release, layers }
+    Rendered.of(found, state.library_at(found.release))
   })
 }
 

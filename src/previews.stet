@@ -1,0 +1,145 @@
+// Routes that show what a draft or a release would do to screens. They change nothing.
+import error
+import json { Json }
+import server/http { Request, SignedIn }
+import server/verbs { Verbs }
+import ./access { Maintainer }
+import ./adoption { Goal }
+import ./adoptions { goal_of }
+import ./flaw { Kind }
+import ./paging { Page, Wanted }
+import ./proposal { Effect }
+import ./releases { outdated_in, proposal_for }
+import ./screen { Screen }
+import ./screens { Rendered }
+import ./slug { Slug }
+import ./state { database, State }
+import ./update { Change }
+
+pub fn add_routes(edit router: http.Router<Text>) {
+  router.read("GET /drafts/:draft/preview", draft_on_library)
+  router.read("GET /drafts/:draft/preview/screens", draft_on_screens)
+  router.read("GET /drafts/:draft/preview/screens/:team/:screen", render_with_draft)
+  router.read("GET /teams/:team/preview/:release/screens", release_on_screens)
+  router.read("GET /teams/:team/preview/:release/screens/:screen", render_with_release)
+}
+
+// A draft can be published if `changed` has something, and `outdated` and `blocked` have nothing.
+data LibraryPreview is Json {
+  revision: Int,
+  changed: List<Text>,
+  outdated: List<Text>,
+  blocked: List<Text>,
+  components: List<Effect>,
+}
+
+fn draft_on_library(_: Maintainer, request: Request, draft: Str) -> LibraryPreview {
+  database.read(request, state => {
+    proposal = proposal_for(state, draft)
+    LibraryPreview {
+      revision: error.found(state.drafts.get(draft)).revision,
+      changed: proposal.changed.keys(),
+      outdated: outdated_in(state, draft),
+      blocked: proposal.effects.filter(it => it.is_blocking()).map(it => it.component),
+      components: proposal.effects,
+    }
+  })
+}
+
+// `release` is the one that the screen is on now. With a `flaw`, it couldn't adopt the update.
+data ScreenPreview is Json {
+  team: Text,
+  id: Text,
+  name: Text,
+  release: Int,
+  flaw: Kind?,
+  changes: List<Change>,
+}
+
+data Row { team: Text, id: Text, screen: Screen }
+
+fn preview_all(state: State, rows: [Row], goal: Goal) -> List<ScreenPreview> {
+  outcomes = adoption.plan(state, rows.map(row => row.screen), goal, (planned, update) => {
+    (planned.flaw?.kind, planned.changes(update))
+  })
+
+  List.filled_by(rows.size, at => {
+    (Row { team, id, screen }, (flaw, changes)) = (rows[at], outcomes[at])
+    ScreenPreview { team, id, name: screen.name, release: screen.release, flaw, changes }
+  })
+}
+
+fn render_adopted(state: State, screen: Screen, goal: Goal) -> Rendered {
+  adopted = adoption.plan(state, [screen], goal, (planned, _) => planned)[0]
+  if adopted.flaw is some(flaw) { fail flaw.to_error() }
+
+  Rendered.of(adopted.after, goal.library)
+}
+
+fn goal_of_draft(state: State, draft: Str) -> Goal {
+  Goal { release: state.latest_release() + 1, library: proposal_for(state, draft).library }
+}
+
+fn draft_on_screens(
+  _: Maintainer,
+  request: Request,
+  draft: Str,
+  wanted: Wanted,
+) -> Page<ScreenPreview> {
+  database.read(request, state => {
+    page = state.screens.all()
+      .page(wanted.from, wanted.limit, ((team, id), screen) => Row { team, id, screen })
+    Page { items: preview_all(state, page.items, goal_of_draft(state, draft)), next: page.next }
+  })
+}
+
+fn render_with_draft(
+  _: Maintainer,
+  request: Request,
+  draft: Str,
+  team: Slug,
+  screen: Str,
+) -> Rendered {
+  database.read(request, state => {
+    render_adopted(
+      state,
+      error.found(state.screens.get((team, screen))),
+      goal_of_draft(state, draft),
+    )
+  })
+}
+
+// Lists the team's screens that are on an earlier release.
+fn release_on_screens(
+  caller: SignedIn<Text>,
+  request: Request,
+  team: Slug,
+  release: Int,
+  wanted: Wanted,
+) -> Page<ScreenPreview> {
+  database.read(request, state => {
+    access.check_may_see_screens(state, caller, team)
+    goal = goal_of(state, release)
+    page = state.screens.all().under(team).page(wanted.from, wanted.limit, ((_, id), screen) => {
+      if screen.release < release { some(Row { team, id, screen }) } else { none }
+    })
+
+    Page { items: preview_all(state, page.items, goal), next: page.next }
+  })
+}
+
+fn render_with_release(
+  caller: SignedIn<Text>,
+  request: Request,
+  team: Slug,
+  release: Int,
+  screen: Str,
+) -> Rendered {
+  database.read(request, state => {
+    found = screens.find_to_see(state, caller, team, screen)
+    goal = goal_of(state, release)
+    if found.release > release { fail error.conflict(code: "older_release") }
+
+    render_adopted(state, found, goal)
+  })
+}
