@@ -1,6 +1,6 @@
 import ./design { Layer }
 import ./expansion { expand }
-import ./samples { component, instance, layer, library_of }
+import ./samples { Sketches, component, drawn, instance, layer, library_of }
 
 fn label() -> Layer { layer("label", "Rótulo", :text("Pagar")) }
 fn row() -> Layer { layer("row", "Row", :frame) }
@@ -81,33 +81,9 @@ test "each button's label stays in that button" {
   expect matches["ok/label"] == :found("ok/new") and matches["no/label"] == :found("no/new")
 }
 
-// With so few ids, names and contents, generated layers often resemble each other.
-type Few = Int where 0 <= it < 3
-type SketchId = Int where 0 <= it < 6
-data Sketch { name: Few, content: SketchId, is_in_row: Bool }
-
-fn drawn(sketches: Map<SketchId, Sketch>) -> List<Layer> {
-  contents: List<Content> = [
-    :text("A"),
-    :text("A"),
-    :text("B"),
-    :icon("A"),
-    :frame,
-    :instance("button"),
-  ]
-  [row()] + sketches.map((id, sketch) => {
-    layer(
-      "l{id}",
-      "N{sketch.name}",
-      contents[sketch.content],
-      if sketch.is_in_row { "row" } else { none },
-    )
-  })
-}
-
 test "no two layers are found at one, and the layers' order never settles a tie" (
-  before: Map<SketchId, Sketch>,
-  after: Map<SketchId, Sketch>,
+  before: Sketches,
+  after: Sketches,
 ) {
   matches = matches_of(drawn(before), drawn(after))
   mirrored = matches_of(drawn(before), [row()] + drawn(after)[1..].reversed())

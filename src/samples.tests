@@ -17,3 +17,30 @@ pub fn named(components: [(Str, Component)]) -> Components {
 }
 
 pub fn library_of(components: [(Str, Component)]) -> Library { Library.of(named(components)) }
+
+// With so few ids, names and contents, generated layers often resemble each other.
+pub type Few = Int where 0 <= it < 3
+pub type SketchId = Int where 0 <= it < 6
+pub data Sketch { name: Few, content: SketchId, is_in_row: Bool }
+
+pub type Sketches = Map<SketchId, Sketch>
+
+// Returns a frame "row", and then the sketched layers. Some may be instances of "button".
+pub fn drawn(sketches: Sketches) -> List<Layer> {
+  contents: List<Content> = [
+    :text("A"),
+    :text("A"),
+    :text("B"),
+    :icon("A"),
+    :frame,
+    :instance("button"),
+  ]
+  [layer("row", "Row", :frame)] + sketches.map((id, sketch) => {
+    layer(
+      "l{id}",
+      "N{sketch.name}",
+      contents[sketch.content],
+      if sketch.is_in_row { "row" } else { none },
+    )
+  })
+}
