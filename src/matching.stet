@@ -3,7 +3,6 @@
 // A layer that keeps its path and its kind is the same layer, however it's renamed or wrapped. The
 // rest have vanished, and are compared with those that have appeared, by counting clues.
 import unicode
-import ./design { Content }
 import ./expansion { Expansion, Placed }
 
 // A doubtful case lists this many of its candidates at most. A designer may choose any layer.
@@ -18,18 +17,19 @@ pub type Match =
 // Returns a match for each old layer, by its path. No two are found at the same new layer.
 pub fn match_layers(before: Expansion, after: Expansion) -> Map<Text, Match> {
   var matches = Map<Text, Match>(), vanished = List<Profile>(), appeared = List<Newcomer>()
+  var numbering = Numbering {}
   for path, placed in before {
     if is_in(after, path, placed) {
       matches[path] = :found(path)
     } else {
-      vanished.push(profile_of(path, placed, after))
+      vanished.push(profile_of(path, placed, after, edit numbering))
     }
   }
 
   for path, placed in after {
     if is_in(before, path, placed) { continue }
 
-    profile = profile_of(path, placed, after)
+    profile = profile_of(path, placed, after, edit numbering)
     most_clues = vanished.map(gone => count_clues(gone, profile)).max() else 0
     appeared.push(Newcomer { profile, most_clues })
   }
@@ -39,28 +39,63 @@ pub fn match_layers(before: Expansion, after: Expansion) -> Map<Text, Match> {
   matches
 }
 
-fn is_in(expansion: Expansion, path: Str, placed: Placed) -> Bool {
-  expansion.get(path) is some(other) and is_same_kind(other.layer.content, placed.layer.content)
-}
+type Kind = frame | text | icon | instance
 
-fn is_same_kind(a: Content, b: Content) -> Bool {
-  match a {
-    :frame => b is :frame
-    :text(_) => b is :text(_)
-    :icon(_) => b is :icon(_)
-    :instance(_) => b is :instance(_)
+fn kind_of(placed: Placed) -> Kind {
+  match placed.layer.content {
+    :frame => :frame
+    :text(_) => :text
+    :icon(_) => :icon
+    :instance(_) => :instance
   }
 }
 
-// A layer as it's compared. `scope` is what the path of its successor has to begin with.
-data Profile { path: Text, scope: Text, name_key: Text, placed: Placed }
+fn is_in(expansion: Expansion, path: Str, placed: Placed) -> Bool {
+  expansion.get(path) is some(other) and kind_of(other) == kind_of(placed)
+}
+
+// A layer as it's compared. `scope` is what the path of its successor has to begin with. The other
+// texts are replaced by numbers, since a component can take a million comparisons.
+data Profile {
+  path: Text,
+  scope: Text,
+  kind: Kind,
+  id: Int,
+  name: Int,
+  content: Int?,
+  parent: Int,
+  trail: Int,
+}
 
 // `most_clues` is the most that any vanished layer has for this one.
 data Newcomer { profile: Profile, most_clues: Int }
 
-fn profile_of(path: Str, placed: Placed, after: Expansion) -> Profile {
-  name_key = unicode.name_key(placed.layer.name)
-  Profile { path, scope: surviving_scope(path, after), name_key, placed }
+// Gives equal texts equal numbers.
+type Numbering { numbers: Map<Text, Int> = Map() }
+
+fn Numbering.number(edit self, text: Str) -> Int {
+  next = @numbers.size
+  @numbers.get_or_insert(text, next)
+}
+
+fn profile_of(path: Str, placed: Placed, after: Expansion, edit numbering: Numbering) -> Profile {
+  content: Str = match placed.layer.content {
+    :frame => ""
+    :text(words) => words
+    :icon(icon) => icon
+    :instance(component) => component
+  }
+
+  Profile {
+    path,
+    scope: surviving_scope(path, after),
+    kind: kind_of(placed),
+    id: numbering.number(placed.layer.id),
+    name: numbering.number(unicode.name_key(placed.layer.name)),
+    content: if content.is_empty() { none } else { numbering.number(content) },
+    parent: numbering.number(placed.parent else ""),
+    trail: numbering.number(placed.trail),
+  }
 }
 
 // A layer is only looked for inside the innermost of its instances that's still there, so that one
@@ -77,18 +112,14 @@ fn surviving_scope(path: Str, after: Expansion) -> Text {
 
 // Counts the signs that `new` has taken over from `gone`: its name, its content and its place.
 fn count_clues(gone: Profile, new: Profile) -> Int {
-  (was, now) = (gone.placed, new.placed)
-  if not is_same_kind(was.layer.content, now.layer.content) { return 0 }
-  if not new.path.starts_with(gone.scope) { return 0 }
+  if gone.kind != new.kind or not new.path.starts_with(gone.scope) { return 0 }
 
-  // These two are one clue, or any label would be sure to match that of any other new button.
-  same_name = was.layer.id == now.layer.id or gone.name_key == new.name_key
-  same_content = was.layer.content == now.layer.content and has_content(was.layer.content)
-  same_place = was.parent == now.parent or was.trail == now.trail
+  // The id and the name are one clue, or a label would be sure to match that of any new button.
+  same_name = gone.id == new.id or gone.name == new.name
+  same_content = gone.content is not none and gone.content == new.content
+  same_place = gone.parent == new.parent or gone.trail == new.trail
   [same_name, same_content, same_place].count(clue => clue)
 }
-
-fn has_content(content: Content) -> Bool { content != :frame and content != :text("") }
 
 fn choose(gone: Profile, vanished: [Profile], appeared: [Newcomer]) -> Match {
   var most = 0, best = List<Size>()
