@@ -1,4 +1,5 @@
 // The route for a product team to adopt a release.
+import bytes
 import error
 import json { Json }
 import server/http { Request, Response, SignedIn }
@@ -11,9 +12,14 @@ import ./screens { ScreenSummary }
 import ./slug { Slug }
 import ./state { database, State }
 
+// An adoption is saved in one change, which the store limits to 64 MiB. This leaves room for the
+// screens to grow as their doubts are added.
+const max_adoption_bytes = 16 << 20
+
 pub fn add_routes(edit router: http.Router<Text>) { router.write("POST /teams/:team/adopt", adopt) }
 
-// Without `screens`, it's for all of the team's. Any that already have the release are left alone.
+// Without `screens`, it's for all of the team's. Any that are on this release or a later one
+// are left alone.
 data Adopt { release: Int, screens: List<Text>? }
 Adopt is Json { null_is_none = false }
 
@@ -29,10 +35,16 @@ pub fn goal_of(state: State, release: Int) -> Goal {
 fn plan_for_team(state: State, team: Str, asked: Adopt) -> Map<Text, Adoption> {
   goal = goal_of(state, asked.release)
   wanted = asked.screens else state.screens.all().under(team).keys().map(key => key.1)
-  var behind = Map<Text, Screen>()
+  var behind = Map<Text, Screen>(), size = 0
   for id in Set.of(wanted) {
     screen = state.screens.get((team, id)) else fail error.new(422, code: "unknown_screen")
-    if screen.release < goal.release { behind[id] = screen }
+    if screen.release >= goal.release { continue }
+
+    behind[id] = screen
+    size += bytes.encode(screen).size
+    if size > max_adoption_bytes {
+      fail error.new(413, "These are too large to adopt at once. List fewer.", code: "adopt_fewer")
+    }
   }
 
   adoptions = adoption.plan(state, behind.values(), goal, (planned, _) => planned)

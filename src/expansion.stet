@@ -45,6 +45,8 @@ fn place(
 
     if layer.content is :instance(name) {
       inner = library.get(name) else panic("an instance's component is in its library")
+
+      // allow(may-not-terminate): a Library has no cycle, and limits how deep its layers go.
       place(edit expansion, library, inner.layers, inner.overrides, path)
     }
   }

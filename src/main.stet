@@ -23,12 +23,17 @@ import ./teams
 fn add_routes(edit router: http.Router<Text>) {
   accounts.add_routes(edit router)
   teams.add_routes(edit router)
-  drafts.add_routes(edit router)
-  releases.add_routes(edit router)
-  screens.add_routes(edit router)
-  overrides.add_routes(edit router)
-  adoptions.add_routes(edit router)
-  previews.add_routes(edit router)
+
+  // The largest previews take seconds to work out, and are tens of megabytes of JSON.
+  router.with(http.Options { max_body: 2 << 20, cpu: 2s, slow: :finish }, group => {
+    drafts.add_routes(edit group)
+    releases.add_routes(edit group)
+    screens.add_routes(edit group)
+    overrides.add_routes(edit group)
+    adoptions.add_routes(edit group)
+    previews.add_routes(edit group)
+  })
+
   router.health("/healthz", () => true)
 }
 
@@ -41,7 +46,7 @@ fn main() {
   host = settings.host("HOST") else "127.0.0.1"
   port = settings.port("PORT") else 8080
   http_config = http.Config {
-    max_body: 2 << 20,
+    max_body: 65_536,
     staff_role: Role.admin.rank,
     logged_params: ["team", "member", "draft", "component", "screen", "id"],
   }

@@ -1,4 +1,5 @@
 // A product team's screen, which is built on one release of the library.
+import bytes { Bytes }
 import ./design { Layer, Layers, Override, Title }
 import ./expansion { Expansion, expand, has_target }
 import ./flaw { Flaw }
@@ -16,6 +17,8 @@ pub data Screen {
   layers: Layers,
   overrides: Map<Text, Tracked>,
 }
+
+pub Screen is Bytes
 
 pub fn Screen.showing(self) -> List<Override> {
   @overrides.values().filter(it => it.is_showing()).map(it => it.to_override())

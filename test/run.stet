@@ -1,30 +1,137 @@
-// Runs the built server on real sockets and files. The test runner gives the program's path in
-// PROGRAM, and its address in URL.
+// Runs the built server at its limits, on real sockets and files: a library of 100,000 layers that
+// are all replaced at once, and a team with 500 screens of 200 overrides. The test runner gives the
+// program's path in PROGRAM, and its address in URL.
 import exec
-import json { Json }
+import json
 import settings
 import web
-
-data Login is Json { name: Text, password: Text }
-data Session is Json { id: Text, token: Text }
+import /src/design { Component, Layer, Override }
 
 // Starts the server, and waits until it says that it's ready.
 fn start() -> exec.Child {
   program = settings.program("PROGRAM") else panic("PROGRAM isn't set")
-  options = exec.Start { output: :pipe, error: :inherit, overrides: exec.any_environment() }
+  options = exec.Start {
+    output: :pipe,
+    error: :inherit,
+    overrides: exec.any_environment(),
+    settings: [
+      exec.EnvVar { name: "ADMIN_NAME", value: "root" },
+      exec.EnvVar { name: "ADMIN_PASSWORD", value: "a long password" },
+    ],
+  }
+
   :started(server) = exec.start(program, options) else panic("the server didn't start")
   if Exec.stream(server, :output)?.next() is none { panic("the server didn't start") }
   server
 }
 
+fn send(api: web.Client, method: Literal, path: Url, body: Str = "") -> json.Doc {
+  request = web.Request { method, body: :bytes("application/json", copy body.bytes) }
+  json.parse(api.request(path, request).body)
+}
+
+fn fetch(api: web.Client, path: Url) -> json.Doc {
+  json.parse(api.request(path, web.Request { max_body: 100 << 20 }).body)
+}
+
+fn ensure(holds: Bool, what: Literal) {
+  if not holds { panic(what) }
+}
+
+// Drafts a block of 199 texts, and 99 components of 1,000 layers. Every id has `version` in it.
+fn draft_library(api: web.Client, version: Str) -> Text {
+  draft = send(api, "POST", "/drafts", `{"title":"Everything"}`).at("id").text()
+  texts = List.filled_by(199, i => Layer {
+    id: "{version}{i}",
+    name: "L{i}",
+    content: :text("{i}".pad_start(2_000)),
+  })
+
+  _ = send(api, "PUT", "/drafts/{draft}/components/block", json.encode(Component { layers: texts }))
+
+  blocks =
+    List.filled_by(5, i => Layer { id: "{version}{i}", name: "B{i}", content: :instance("block") })
+  hidden =
+    List.filled_by(100, i => Override { target: "{version}0/{version}{i}", set: :hidden(true) })
+  largest = json.encode(Component { layers: blocks, overrides: hidden })
+  for i in 0..99 {
+    _ = send(api, "PUT", "/drafts/{draft}/components/c{i}", largest)
+  }
+
+  draft
+}
+
+fn add_screen(api: web.Client, team: Str, number: Int, words: Str) -> Text {
+  layers = List.filled_by(9, i => Layer {
+    id: "i{i}",
+    name: "I",
+    content: :instance("c{(number * 9 + i) % 99}"),
+  })
+
+  overrides = List.filled_by(200, i => Override {
+    target: "i{i % 9}/old{number % 5}/old{i / 9}",
+    set: :text(words),
+  })
+
+  body = json.object().put("name", "Screen").put("layers", layers).put("overrides", overrides)
+  send(api, "POST", "/teams/{team}/screens", body.finish()).at("id").text()
+}
+
 fn main() {
   url = settings.url("URL") else panic("URL isn't set")
-  var api = web.Client { site: web.site(url) }, server = start()
-  login = json.encode(Login { name: "ana", password: "a long password" })
-  joined = api.post_json<Session>("/join", login)
+  var api = web.Client { site: web.site(url), timeout: 60s }, server = start()
+  session = send(api, "POST", "/login", `{"name":"root","password":"a long password"}`)
+  api.auth = web.bearer_from_secret(session.at("token").text(), url)
+  for team in ["pix", "wordy"] {
+    _ = api.request("/teams/{team}/members/{session.at("id").text()}", web.Request {
+      method: "PUT",
+    })
+  }
+
+  _ = send(api, "POST", "/drafts/{draft_library(api, "old")}/publish", `{"revision":101}`)
+  screens = List.filled_by(500, i => add_screen(api, "pix", i, "Pagar com Pix"))
+  wordy = List.filled_by(50, i => add_screen(api, "wordy", i, "a".repeat(2_000)))
+
+  draft = draft_library(api, "new")
+  ensure(
+    fetch(api, "/drafts/{draft}/preview").at("changed").items().count() == 100,
+    "not all changed",
+  )
+  preview = fetch(api, "/drafts/{draft}/preview/screens?limit=100")
+  for screen in preview.at("items").items() {
+    moved = screen.at("changes").items().filter(it => it.at("status").as_text() == "moved")
+    ensure(moved.size == 200, "an override didn't move")
+  }
+
+  _ = send(api, "POST", "/drafts/{draft}/publish", `{"revision":101}`)
+  _ = send(api, "POST", "/teams/pix/adopt", `{"release":2}`)
+
+  // These are too much for one change, so they go in two.
+  adopt_all = web.Request {
+    method: "POST",
+    body: :bytes("application/json", copy `{"release":2}`.bytes),
+  }
+
+  is_refused =
+    api.send("/teams/wordy/adopt", adopt_all) is :response(response) and response.status == 413
+  ensure(is_refused, "20 MB of screens weren't refused")
+  _ = send(
+    api,
+    "POST",
+    "/teams/wordy/adopt",
+    json.object().put("release", 2).put("screens", wordy[..30]).finish(),
+  )
+  _ = send(api, "POST", "/teams/wordy/adopt", `{"release":2}`)
 
   _ = exec.stop(server, :kill, 0s)
   server = start()
-  if api.post_json<Session>("/login", login).id != joined.id { panic("the account is lost") }
-  if exec.stop(server, :term, 10s) is not :exited(0) { panic("the server didn't stop cleanly") }
+  for (team, screen) in [("pix", screens[499]), ("wordy", wordy[49])] {
+    saved = fetch(api, "/teams/{team}/screens/{screen}")
+    ensure(saved.at("release").int() == 2, "the adoption is lost")
+    ensure(saved.at("overrides").item(199).at("target").text() == "i1/new4/new22", "a move is lost")
+    rendered = fetch(api, "/teams/{team}/screens/{screen}/rendered")
+    ensure(rendered.at("layers").items().count() == 9_009, "a layer is missing")
+  }
+
+  ensure(exec.stop(server, :term, 10s) is :exited(0), "the server didn't stop cleanly")
 }
