@@ -25,6 +25,16 @@ pub type Library {
   layer_count: Int = 0,
   override_count: Int = 0,
 }
+  claim every _, entry in @entries { entry.rank < @entries.size }
+
+  // Whatever a component has an instance of was added before it.
+  claim every _, entry in @entries {
+    every layer in entry.component.layers {
+      if layer.content is :instance(name) {
+        @entries.get(name) is some(inner) and inner.rank < entry.rank
+      }
+    }
+  }
 
 pub fn Library.new() -> Library { Library {} }
 
@@ -46,6 +56,11 @@ pub fn inner_first(components: Components) -> List<Text> {
 }
 
 pub fn Library.of(components: Components) -> Library {
+  // So components that have a cycle are refused, and not left out.
+  tested claim if succeeds {
+    every name, component in components { result.get(name) == component }
+  }
+
   var library = Library {}
   for name in inner_first(components) { library.add(name, components[name]) }
   library
@@ -54,6 +69,7 @@ pub fn Library.of(components: Components) -> Library {
 // A component is added once, and may only use those that are already here, so no cycle can form.
 pub fn Library.add(edit self, name: Str, take component: Frozen<Component>) {
   require not @entries.has(name)
+  claim if succeeds { @get(name) == component }
 
   extent = @measure(component.layers)
   check_distinct(component.overrides)
@@ -71,8 +87,37 @@ pub fn Library.add(edit self, name: Str, take component: Frozen<Component>) {
 
 pub fn Library.get(self, name: Str) -> Frozen<Component>? { @entries.get(name)?.component }
 
+// Whether `outer` has a layer that's an instance of `inner`.
+pub spec fn Library.holds(self, outer: Str, inner: Str) -> Bool {
+  @get(outer) is some(component) and any layer in component.layers { layer.component() == inner }
+}
+
+// If each component in a chain holds the next, the chain never comes back to where it began.
+pub proof fn never_contains_itself(library: Library, chain: [Text]) {
+  require chain.size >= 2, every i in 1..chain.size { library.holds(chain[i - 1], chain[i]) }
+  claim chain[0] != chain[chain.size - 1]
+
+  ranks_fall(library, chain, chain.size - 1)
+}
+
+proof fn ranks_fall(library: Library, chain: [Text], steps: Int) {
+  require 1 <= steps < chain.size
+  require every i in 1..chain.size { library.holds(chain[i - 1], chain[i]) }
+  claim library.entries.get(chain[0]) is some(first)
+    and library.entries.get(chain[steps]) is some(last)
+    and last.rank < first.rank
+
+  if steps > 1 { ranks_fall(library, chain, steps - 1) }
+}
+
 // Fails unless the layers form a tree whose instances are all of this library's components.
 pub fn Library.measure(self, layers: [Layer]) -> Extent {
+  claim if succeeds {
+    every layer in layers {
+      if layer.content is :instance(name) { @entries.has(name) }
+    }
+  }
+
   var ids = Set<Text>(), frame_depths = Map<Text, Int>(), total = Extent {}
   for layer in layers {
     if not ids.add(layer.id) { fail Flaw { kind: :duplicate_layer, at: layer.id } }
