@@ -121,9 +121,42 @@ fn count_clues(gone: Profile, new: Profile) -> Int {
   [same_name, same_content, same_place].count(clue => clue)
 }
 
+spec fn is_clear_winner(gone: Profile, vanished: [Profile], appeared: [Newcomer], at: Int) -> Bool {
+  new = appeared.get(at) else return false
+  clues = count_clues(gone, new.profile)
+  clues >= 2
+    and new.most_clues <= clues
+    and (every i in 0..appeared.size { i == at or count_clues(gone, appeared[i].profile) < clues })
+    and every other in vanished {
+      other.path == gone.path or count_clues(other, new.profile) < clues
+    }
+}
+
 fn choose(gone: Profile, vanished: [Profile], appeared: [Newcomer]) -> Match {
+  // A layer is only found at one that has two clues, and more than any other has. No other vanished
+  // layer may have as many for it, either.
+  claim if result is :found(path) {
+    any at in 0..appeared.size {
+      appeared[at].profile.path == path and is_clear_winner(gone, vanished, appeared, at)
+    }
+  }
+
+  // And such a layer is always found.
+  claim every at in 0..appeared.size {
+    if is_clear_winner(gone, vanished, appeared, at) { result == :found(appeared[at].profile.path) }
+  }
+
   var most = 0, best = List<Size>()
   for at, new in appeared {
+    invariant every i in 0..at { count_clues(gone, appeared[i].profile) <= most }
+    invariant every i in 0..at {
+      if most > 0 and count_clues(gone, appeared[i].profile) == most { best.has(i) }
+    }
+
+    invariant every i in best { i < at and count_clues(gone, appeared[i].profile) == most }
+    invariant most >= 0 and (most == 0) == best.is_empty()
+    invariant best.size < 2 or best[0] != best[1]
+
     clues = count_clues(gone, new.profile)
     if clues > most {
       most = clues
