@@ -16,10 +16,17 @@ pub type Adoption {
   pub readonly after: Screen,
   pub readonly flaw: Flaw?,
 }
+  claim @after.keeps_overrides_of(@before)
 
 pub fn Adoption.new(screen: Screen, update: Update, goal: Goal) -> Adoption {
   var overrides = Map<Text, Tracked>()
-  for id, override in screen.overrides { overrides[id] = update.carry(screen.layers, override) }
+  for id, override in screen.overrides {
+    invariant every key, was in screen.overrides {
+      _rest.has(key) or (overrides.get(key) is some(now) and now.continues(was))
+    }
+
+    overrides[id] = update.carry(screen.layers, override)
+  }
 
   after = Screen { ..screen, release: goal.release, revision: screen.revision + 1, overrides }
   Adoption { before: screen, after, flaw: flaw_in(screen, goal.library) }

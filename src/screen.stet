@@ -26,13 +26,8 @@ pub fn Screen.showing(self) -> List<Override> {
 
 pub fn Screen.count_unresolved(self) -> Int { @overrides.count((_, it) => it.doubt is not none) }
 
-// Whether every override of `earlier` is still here with its value, and unresolved if it was.
 pub fn Screen.keeps_overrides_of(self, earlier: Screen) -> Bool {
-  earlier.overrides.all((id, was) => {
-    @overrides.get(id) is some(now)
-      and now.set == was.set
-      and (was.doubt is none or now.doubt is not none)
-  })
+  earlier.overrides.all((id, was) => @overrides.get(id) is some(now) and now.continues(was))
 }
 
 // Here and below, `library` is that of the screen's release.
@@ -57,10 +52,18 @@ pub fn check_layers(library: Library, layers: [Layer]) {
 
 // Returns the screen with other layers. An override whose layer is no longer there becomes lost.
 pub fn Screen.with_layers(self, library: Library, take layers: Layers) -> Screen {
+  claim if succeeds { result.keeps_overrides_of(self) }
+
   check_layers(library, layers)
   expansion = expand(library, layers, [])
   var overrides = Map<Text, Tracked>()
-  for id, override in @overrides { overrides[id] = retargeted(override, expansion) }
+  for id, override in @overrides {
+    invariant every key, was in @overrides {
+      _rest.has(key) or (overrides.get(key) is some(now) and now.continues(was))
+    }
+
+    overrides[id] = retargeted(override, expansion)
+  }
 
   Screen { ..self, layers, overrides, revision: @revision + 1 }
 }

@@ -98,13 +98,15 @@ pub State is saved_state.Stored {
 
     releases_are_fixed = releases.all_old_rows(before.releases, _ => false)
       and versions.all_old_rows(before.versions, _ => false)
-    tx.guard_rule("a release never changes", releases_are_fixed)
+    kept_releases_are_fixed = tx.keeps_rule("a release never changes", releases_are_fixed)
+    proved require kept_releases_are_fixed
 
     by_own_team = screens.all_changes(before.screens, ((team, _), _, _) => {
       before.seats.has((team, tx.user_id))
     })
 
-    tx.guard_rule("only its own team changes a screen", by_own_team)
+    kept_by_own_team = tx.keeps_rule("only its own team changes a screen", by_own_team)
+    proved require kept_by_own_team
 
     // Discarding or settling an override is always a request of its own.
     nothing_dropped = screens.all_changes(before.screens, (_, old_screen, new_screen) => {
@@ -112,6 +114,8 @@ pub State is saved_state.Stored {
       (now.release == was.release and now.layers == was.layers) or now.keeps_overrides_of(was)
     })
 
-    tx.guard_rule("adopting or rearranging never drops or settles an override", nothing_dropped)
+    kept_nothing_dropped =
+      tx.keeps_rule("adopting or rearranging never drops or settles an override", nothing_dropped)
+    proved require kept_nothing_dropped
   }
 }

@@ -73,6 +73,16 @@ fn Update.fate_of(self, layers: [Layer], target: Str) -> Fate {
 
 // Returns the override as it is after the update.
 pub fn Update.carry(self, layers: [Layer], override: Tracked) -> Tracked {
+  claim result.set == override.set
+  claim if override.doubt is not none { result.doubt is not none }
+
+  // It only shows at the layer that its own was matched to, and otherwise waits for a designer.
+  claim if override.is_showing() and @fate_of(layers, override.target).successor is :found(to) {
+    result.is_showing() and result.target == to
+  } else {
+    result.doubt is not none and not result.is_showing()
+  }
+
   if override.doubt is some(doubt) and not override.is_showing() {
     // It goes on waiting for a designer, but the layers that it could go to may have moved.
     candidates = @follow_all(layers, doubt.candidates)
