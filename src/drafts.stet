@@ -5,6 +5,7 @@ import server/http { Created, Reply, Request, Response }
 import server/verbs { Verbs }
 import ./access { Maintainer }
 import ./design { Component, Title }
+import ./flaw { Flaw }
 import ./library { Library }
 import ./paging { Page, Wanted }
 import ./proposal { overlaid }
@@ -89,26 +90,34 @@ fn put_component(
 ) -> Response {
   database.write(request, by.caller, (state, _) => {
     _ = error.found(state.drafts.get(draft))
-    state.drafted.put((draft, component), Frozen.of(new))
-    finish_edit(edit state, draft)
+    edit_component(edit state, draft, component, Frozen.of(new))
   })
 }
 
 fn revert_component(by: Maintainer, request: Request, draft: Str, component: Slug) -> Response {
   database.write(request, by.caller, (state, _) => {
     _ = error.found(state.drafted.get((draft, component)))
-    state.drafted.remove((draft, component))
-    finish_edit(edit state, draft)
+    edit_component(edit state, draft, component, none)
   })
 }
 
-// Refuses an edit that leaves the draft with a flaw, such as a cycle.
-fn finish_edit(edit state: State, id: Str) -> Response {
-  released = state.components_at(state.latest_release())
-  _ = Library.of(overlaid(released, state.components_in_draft(id))) catch flaw {
-    fail flaw.to_error()
+// Refuses an edit that leaves the draft with a flaw, such as a cycle. But a newer release can give
+// a draft more flaws than one edit could mend, and then the components that it has may be edited.
+fn edit_component(edit state: State, id: Str, name: Str, new: Frozen<Component>?) -> Response {
+  is_repair = state.drafted.has((id, name)) and flaw_in(state, id) is not none
+  match new {
+    some(component) => state.drafted.put((id, name), component)
+    none => state.drafted.remove((id, name))
   }
+
+  if not is_repair and flaw_in(state, id) is some(flaw) { fail flaw.to_error() }
 
   _ = state.drafts.update(id, draft => { draft.revision += 1 })
   http.json_of(200, view(state, id))
+}
+
+fn flaw_in(state: State, id: Str) -> Flaw? {
+  released = state.components_at(state.latest_release())
+  _ = Library.of(overlaid(released, state.components_in_draft(id))) catch flaw { return flaw }
+  none
 }

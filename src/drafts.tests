@@ -40,3 +40,19 @@ test "there's a limit on open drafts" with scenarios {
     expect lia.post("/drafts", `{"title":"More"}`).text_at("error") == "too_many_drafts"
   })
 }
+
+test "a draft that a release has given two cycles can be mended one at a time" with scenarios {
+  with_server(() => {
+    (lia, empty) = (new_maintainer("lia"), component([]))
+    scenes.release(lia, [("a", empty), ("b", empty), ("c", empty)])
+    holds_c = component([instance("c", "c")])
+    draft = draft_of(lia, [("a", holds_c), ("b", holds_c)])
+    scenes.release(lia, [("c", component([instance("a", "a"), instance("b", "b")]))])
+
+    expect lia.put("{draft}/components/d", json.encode(empty)).text_at("error") == "contains_itself"
+    expect lia.put("{draft}/components/a", json.encode(button())).status() == 200
+    expect scenes.publish(lia, draft).text_at("error") == "contains_itself"
+    expect lia.delete("{draft}/components/b").status() == 200
+    expect scenes.publish(lia, draft).status() == 201
+  })
+}
