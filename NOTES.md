@@ -17,5 +17,33 @@
 2. An override with two equally good destinations waits for a designer.
 3. A component never contains itself, directly or through others.
 4. My screen stays as it is until my team edits it or adopts an update.
-5. Adopting a release does to my screen what the preview said.
+5. Adopting a release does to my screen what its preview said.
 6. Only my team changes our screens, and only maintainers change the library.
+
+## Other rules
+- An unresolved override stays so through later adoptions and edits, even if its layer comes back.
+  Its candidates follow their layers, and at most 10 are listed.
+- There's no conflict if the library's new value is the designer's own. A conflict in a component's
+  own override is listed, and doesn't block the release.
+- Names match whatever their case, and however an accent was typed. Frames and empty texts have no
+  content to match.
+- A screen that skips releases is matched straight from its own to the one that it adopts. So a
+  draft's preview of a screen that's behind includes the releases in between.
+- A screen never goes back to an earlier release. An adoption skips those that aren't behind.
+- An adoption saves all of its screens or none. It's refused if one would be too large or too deep,
+  or if they take over 16 MiB together, and the team then names fewer.
+- Removing an instance from a screen makes its overrides lost. Deleting a screen deletes them.
+- Two overrides that are showing can't set the same property of one layer.
+- A released component can't be removed or renamed, since screens may use it.
+- Any maintainer may edit or publish any draft, and an admin is a maintainer too. A drafted
+  component's overrides are taken as written, and aren't moved.
+- A draft is laid over the latest release. If a release after its base changed one of its
+  components, it's outdated until its base is moved.
+- An edit that would give a draft a flaw, such as a cycle, is refused. If a newer release has already
+  given it one, its components can still be edited or taken out.
+- An admin can't remove or demote an admin. Passwords can't be changed or reset.
+- A component or a screen has at most 200 layers and 200 overrides of its own. Counting those inside
+  instances, a component has 1,000 layers, a screen 10,000 and the library 100,000, at most 32 deep.
+- The library has at most 2,000 components, 10,000 overrides and 100 open drafts, and a team has 500
+  screens. A text takes up to 2,000 bytes, a name 120, and an icon or a color 80.
+- The ids of teams, components and layers are 1 to 40 of a-z, 0-9, - and _.

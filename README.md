@@ -1,3 +1,118 @@
 # Component releases that keep overrides
 An HTTP service that publishes a design team's nested components, and shows which overrides would
-survive in every screen that uses them.
+survive in every screen that uses them. Maintainers draft changes, preview them on every screen and
+publish a numbered release. Each product team then adopts it when it's ready, and settles its own
+doubtful cases.
+
+## Running it
+Build it with `stet build`, and start it with the first admin's name and password:
+
+    ADMIN_NAME=root ADMIN_PASSWORD='a long password' tmp/main
+
+It listens on `HOST` and `PORT` (127.0.0.1:8080), and keeps its data in `DATA` (data/). In another
+shell, release a button, use it in a screen, and then split its label in two:
+
+```sh
+field() { python3 -c "import json, sys; print(json.load(sys.stdin)$1)"; }
+url=127.0.0.1:8080
+token=$(curl -s $url/login --json '{"name":"root","password":"a long password"}' | field "['token']")
+api() { curl -s -X "$1" "$url$2" -H "Authorization: Bearer $token" ${3:+--json} ${3:+"$3"}; echo; }
+api PUT "/teams/pix/members/$(api GET /me | field "['id']")"
+
+draft=$(api POST /drafts '{"title":"A button"}' | field "['id']")
+api PUT /drafts/$draft/components/button '{"layers":[
+  {"id":"label","name":"Label","content":{"text":"Botão"}}]}'
+api POST /drafts/$draft/publish '{"revision":2}'
+
+screen=$(api POST /teams/pix/screens '{"name":"Checkout",
+  "layers":[{"id":"pay","name":"Pay","content":{"instance":"button"}}],
+  "overrides":[{"target":"pay/label","set":{"text":"Pagar com Pix"}}]}' | field "['id']")
+
+draft=$(api POST /drafts '{"title":"Two lines"}' | field "['id']")
+api PUT /drafts/$draft/components/button '{"layers":[
+  {"id":"top","name":"Label","content":{"text":"Botão"}},
+  {"id":"bottom","name":"Label","content":{"text":"Botão"}}]}'
+api GET /drafts/$draft/preview/screens    # "ambiguous", between pay/top and pay/bottom
+api POST /drafts/$draft/publish '{"revision":2}'
+
+api POST /teams/pix/adopt '{"release":2}'
+id=$(api GET /teams/pix/screens/$screen | field "['unresolved'][0]['id']")
+api POST /teams/pix/screens/$screen/overrides/$id/settle '{"target":"pay/top"}'
+api GET /teams/pix/screens/$screen/rendered
+```
+
+## Layers and overrides
+A component or a screen is a list of `layers` and a list of `overrides`.
+- A **layer** has an `id` and a `name`, and may have a `color`, `hidden` and a `parent`, which is a
+  frame listed before it. Its `content` is `"frame"` (the default), `{"text":…}`, `{"icon":…}` or
+  `{"instance":COMPONENT}`.
+- An **override** has a `target`, such as `card/pay/label`: the ids of the instances that lead to a
+  layer, and then that layer's. Frames aren't part of it. Its `set` is one of `{"text":…}`,
+  `{"icon":…}`, `{"color":…}` and `{"hidden":…}`. An outer override wins over an inner one.
+
+A draft gives a component's layers in full. **A layer that keeps its path and its kind is the same
+layer,** however it's renamed or wrapped in frames. Any other old layer is compared with the new
+ones of its kind, inside the innermost of its instances that's still there. There are three clues:
+the same id or name, the same content, and the same parent.
+
+| Status | When | Afterward |
+|-|-|-|
+| `kept` | Its layer is where it was | It shows |
+| `moved` | Its layer was renamed or wrapped, or one new layer has two clues or more and beats all the others | It shows there |
+| `conflict` | Its layer was found, but the library changed the value that it overrides | It shows, and is unresolved |
+| `ambiguous` | Several layers are equally good | It's unresolved, with `candidates` |
+| `uncertain` | The best layer has one clue, or fits another old layer just as well | It's unresolved, with that candidate |
+| `lost` | No layer fits, or the best ones fit other old layers better | It's unresolved |
+
+Components' own overrides are carried in the same way as a draft is published. One that has nowhere
+to go blocks the release, until a maintainer rewrites its component in the draft.
+
+## Routes
+Bodies are JSON. Lists take `from` and `limit`, and return `items` and `next`. A failure has an
+`error` code and a `message`, and a flaw such as a cycle also has `at`.
+
+| Who | Route | Body, or what it's for |
+|-|-|-|
+| Anyone | `POST /join`, `POST /login` | `name`, `password` |
+| | `GET /healthz` | |
+| Signed in | `GET /me`, `POST /logout` | |
+| Admin | `GET /members`, `DELETE /members/:member` | |
+| | `PUT /members/:member/role` | `role`: designer, maintainer or admin |
+| | `PUT`, `DELETE /teams/:team/members/:member` | A team exists once it has a member |
+| Maintainer | `GET`, `POST /drafts` | `title` |
+| | `GET`, `DELETE /drafts/:draft` | |
+| | `GET`, `PUT`, `DELETE /drafts/:draft/components/:component` | `layers`, `overrides` |
+| | `PUT /drafts/:draft/base` | `release`: the newest that the draft takes account of |
+| | `GET /drafts/:draft/preview` | What happens to other components, and what's `blocked` or `outdated` |
+| | `GET /drafts/:draft/preview/screens` | What happens to each override of every screen |
+| | `GET /drafts/:draft/preview/screens/:team/:screen` | That screen's layers, as they would be |
+| | `POST /drafts/:draft/publish` | `revision`: the one that was previewed |
+| Maintainer, or in any team | `GET /releases`, `/releases/:release`, `/releases/:release/components/:component` | |
+| Maintainer, or in the team | `GET /teams/:team/screens`, `…/:screen`, `…/:screen/rendered` | |
+| | `GET /teams/:team/preview/:release/screens`, `…/:screen` | The same previews, of a release |
+| In the team | `POST /teams/:team/screens` | `name`, `layers`, `overrides`, and `release` if not the latest |
+| | `PUT`, `DELETE /teams/:team/screens/:screen` | `revision`, `name`, `layers` |
+| | `POST /teams/:team/adopt` | `release`, and `screens` (their ids) if not all |
+| | `POST …/:screen/overrides` | `target`, `set` |
+| | `PUT …/:screen/overrides/:id` | `set` |
+| | `POST …/:screen/overrides/:id/settle` | `target`: any layer that has the property |
+| | `DELETE …/:screen/overrides/:id` | Discards it, so the library's value shows |
+
+## What's proved, and what's tested
+**Proved,** for calls that return, and taking the store's word that it saves what it's given:
+- No route that changes a screen's release or layers drops one of its overrides, changes its value
+  or settles it. That the replies list them all, and that each is drawn, is only tested.
+- A replaced layer is matched only to a new one that has at least two clues and more than any other.
+  An override whose layer isn't matched becomes unresolved and stops showing. Counting the clues,
+  and passing each layer's match to its overrides, are only tested.
+- In a library, which is what every screen is drawn from, no component contains itself, however
+  indirectly. That publishing refuses a draft with a cycle is only tested.
+- No route changes or removes a release, and only a member of a screen's team changes that screen.
+  That it therefore looks the same after a release is only tested.
+
+These are **checked on every change:** only maintainers change the library, and only admins change
+who is in a team.
+
+**Only tested:** that previews agree with adoption, conflicts, the carrying of components' own
+overrides, who may read what, the limits, and requests that race or meet a crash. test/run.stet runs
+the built server with 100,000 layers replaced under 500 screens of 200 overrides each.

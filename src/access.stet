@@ -17,7 +17,7 @@ pub fn Role.of_rank(rank: Int) -> Role {
 }
 
 pub type Admin = http.Staff<Text>
-pub type Maintainer = verbs.HasRole<Text, 1>
+pub type Maintainer = verbs.HasRole<Text, 1>  // 1 is `Role.maintainer.rank`.
 
 pub fn check_may_read_library(state: State, caller: SignedIn<Text>) {
   has_a_place = caller.role >= Role.maintainer.rank or not state.teams_of(caller.id).is_empty()
