@@ -57,6 +57,21 @@ fn plan_for_team(state: State, team: Str, asked: Adopt) -> Map<Text, Adoption> {
   by_id
 }
 
+fn save_all(edit state: State, team: Str, adoptions: Map<Text, Adoption>) {
+  for id, planned in adoptions {
+    invariant every later, _ in _rest {
+      identical(state.screens.row((team, later)), (old state).screens.row((team, later)))
+    }
+
+    if state.screens.get((team, id)) != planned.before {
+      fail error.conflict("One of the screens has just changed. Try again.", code: "try_again")
+    }
+
+    if planned.after.release <= planned.before.release { panic("only those behind are planned") }
+    state.screens.put((team, id), planned.after)
+  }
+}
+
 // The matching is done first, so that other writers needn't wait. Then all are saved, or none.
 fn adopt(caller: SignedIn<Text>, request: Request, team: Slug, asked: Adopt) -> Response {
   adoptions = database.read(request, state => {
@@ -66,14 +81,7 @@ fn adopt(caller: SignedIn<Text>, request: Request, team: Slug, asked: Adopt) -> 
 
   database.write(request, caller, (state, tx) => {
     access.check_may_change_screens(state, tx, team)
-    for id, planned in adoptions {
-      if state.screens.get((team, id)) != planned.before {
-        fail error.conflict("One of the screens has just changed. Try again.", code: "try_again")
-      }
-
-      state.screens.put((team, id), planned.after)
-    }
-
+    save_all(edit state, team, adoptions)
     http.json_of(200, Adopted {
       screens: adoptions.map((id, it) => ScreenSummary.of(id, it.after)),
     })

@@ -31,7 +31,7 @@ fn add(
     if edited.overrides.size >= max_overrides { fail error.conflict(code: "too_many_overrides") }
 
     (id, override) = (tx.new_id(), Tracked { target: new.target, set: new.set })
-    edited.overrides[id] = override
+    if edited.overrides.put(id, override) is not none { panic("a new id isn't in use") }
     save(edit state, team, screen, edited)
     Created(OverrideView.of(id, override)).respond()
   })

@@ -54,6 +54,8 @@ pub fn check_layers(library: Library, layers: [Layer]) {
 pub fn Screen.with_layers(self, library: Library, take layers: Layers) -> Screen {
   claim if succeeds { result.keeps_overrides_of(self) }
 
+  if layers == @layers { return Screen { ..self, revision: @revision + 1 } }
+
   check_layers(library, layers)
   expansion = expand(library, layers, [])
   var overrides = Map<Text, Tracked>()

@@ -108,14 +108,37 @@ pub State is saved_state.Stored {
     kept_by_own_team = tx.keeps_rule("only its own team changes a screen", by_own_team)
     proved require kept_by_own_team
 
-    // Discarding or settling an override is always a request of its own.
     nothing_dropped = screens.all_changes(before.screens, (_, old_screen, new_screen) => {
       (some(was), some(now)) = (old_screen, new_screen) else return true
-      (now.release == was.release and now.layers == was.layers) or now.keeps_overrides_of(was)
+      spares_overrides(was, now)
     })
 
     kept_nothing_dropped =
-      tx.keeps_rule("adopting or rearranging never drops or settles an override", nothing_dropped)
+      tx.keeps_rule("an override is only dropped, rewritten or settled by itself", nothing_dropped)
     proved require kept_nothing_dropped
   }
+}
+
+// Adopting or rearranging keeps every override, and renaming doesn't touch them. Any other edit is
+// to a single override.
+fn spares_overrides(was: Screen, now: Screen) -> Bool {
+  if now.release != was.release or now.layers != was.layers { return now.keeps_overrides_of(was) }
+  if now.overrides == was.overrides { return true }
+
+  now.name == was.name
+    and (was.overrides.any((id, _) => edits_only(was, now, id))
+      or now.overrides.any((id, _) => edits_only(was, now, id)))
+}
+
+// Whether this override was added, discarded, given a value or settled, and no other was touched.
+fn edits_only(was: Screen, now: Screen, id: Str) -> Bool {
+  if was.overrides.get(id) is some(before) and now.overrides.get(id) is some(after) {
+    has_new_value =
+      after.set != before.set and after.target == before.target and after.doubt == before.doubt
+    is_settled = after.set == before.set and before.doubt is not none and after.doubt is none
+    if not has_new_value and not is_settled { return false }
+  }
+
+  was.overrides.all((other, override) => other == id or now.overrides.get(other) == override)
+    and now.overrides.all((other, _) => other == id or was.overrides.has(other))
 }

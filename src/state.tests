@@ -17,7 +17,7 @@ fn lost() -> Tracked {
 }
 
 fn screen() -> Screen {
-  overrides = Map.of_pairs([(Text("o"), lost())])
+  overrides = Map.of_pairs([(Text("o"), lost()), (Text("p"), lost())])
   Screen { name: "Checkout", release: 1, layers: [], overrides }
 }
 
@@ -72,17 +72,46 @@ fn may_save(screen: Screen) -> Bool {
   is_allowed("ana", 0, state => state.screens.put(("pix", "s"), screen))
 }
 
-test "adopting or rearranging never drops, rewrites or settles an override" {
-  overrides = each(
-    Map<Text, Tracked>(),
-    Map.of_pairs([(Text("o"), Tracked { ..lost(), set: :text("Enviar") })]),
-    Map.of_pairs([(Text("o"), Tracked { ..lost(), doubt: none })]),
-  )
+type Edit = add | discard | rewrite | settle
 
+fn edited(take screen: Screen, id: Str, how: Edit) -> Screen {
+  match how {
+    :add => screen.overrides["beside {id}"] = Tracked { target: "ok/{id}", set: :hidden(true) }
+    :discard => screen.overrides.retain((key, _) => key != id)
+    :rewrite => screen.overrides[id].set = :text("Enviar")
+    :settle => screen.overrides[id] = Tracked { target: "ok/{id}", set: screen.overrides[id].set }
+  }
+
+  screen
+}
+
+test "adopting, rearranging or renaming never drops, rewrites or settles an override" {
   changed = each(
     Screen { ..screen(), release: 2 },
     Screen { ..screen(), layers: [Layer { id: "a", name: "A" }] },
+    Screen { ..screen(), name: "Receipt" },
   )
-  expect may_save(changed) and may_save(Screen { ..screen(), overrides })
-  expect not may_save(Screen { ..changed, overrides })
+
+  expect may_save(changed)
+  expect not may_save(edited(changed, "o", each(:discard, :rewrite, :settle)))
+}
+
+test "an edit of one override leaves the others alone" {
+  once = edited(screen(), "o", each(Edit.all))
+  expect may_save(once)
+  expect not may_save(edited(once, "p", each(Edit.all)))
+}
+
+test "settling an override keeps its value, and nothing else moves it" {
+  expect not may_save(edited(edited(screen(), "o", :rewrite), "o", :settle))
+
+  var moved = each(screen(), edited(screen(), "o", :rewrite))
+  moved.overrides["o"].target = "no/label"
+  expect not may_save(moved)
+}
+
+test "a waiting override doesn't begin to show until it's settled" {
+  var shown = Screen { ..screen(), release: each(1, 2) }
+  shown.overrides["o"].doubt = Doubt { reason: :conflict }
+  expect not may_save(shown)
 }

@@ -24,7 +24,10 @@ pub fn Tracked.to_override(self) -> Override { Override { target: @target, set: 
 // In a conflict there's no doubt about the layer, so the designer's value stays on the screen.
 pub fn Tracked.is_showing(self) -> Bool { @doubt is none or @doubt?.reason == :conflict }
 
-// Whether this has the value that `earlier` had, and is still unresolved if that was.
+// Whether this has the value that `earlier` had, is still unresolved if that was, and still waits
+// for the same reason if that wasn't showing.
 pub fn Tracked.continues(self, earlier: Tracked) -> Bool {
-  @set == earlier.set and (earlier.doubt is none or @doubt is not none)
+  @set == earlier.set
+    and (earlier.doubt is none or @doubt is not none)
+    and (earlier.is_showing() or @doubt?.reason == earlier.doubt?.reason)
 }
