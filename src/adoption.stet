@@ -17,6 +17,7 @@ pub type Adoption {
   pub readonly flaw: Flaw?,
 }
   claim @after.keeps_overrides_of(@before)
+  claim @after.name == @before.name and @after.layers == @before.layers
 
 pub fn Adoption.new(screen: Screen, update: Update, goal: Goal) -> Adoption {
   var overrides = Map<Text, Tracked>()

@@ -68,7 +68,7 @@ fn save_all(edit state: State, team: Str, adoptions: Map<Text, Adoption>) {
     }
 
     if planned.after.release <= planned.before.release { panic("only those behind are planned") }
-    state.screens.put((team, id), planned.after)
+    state.save_screen(team, id, planned.after)
   }
 }
 

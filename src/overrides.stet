@@ -95,5 +95,5 @@ fn discard(caller: SignedIn<Text>, request: Request, team: Slug, screen: Str, id
 
 fn save(edit state: State, team: Str, id: Str, screen: Screen) {
   screen.check(state.library_at(screen.release)) catch flaw { fail flaw.to_error() }
-  state.screens.put((team, id), Screen { ..screen, revision: screen.revision + 1 })
+  state.save_screen(team, id, Screen { ..screen, revision: screen.revision + 1 })
 }

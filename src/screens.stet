@@ -66,7 +66,8 @@ fn create(caller: SignedIn<Text>, request: Request, team: Slug, new: NewScreen) 
     screen.check(state.library_at(release)) catch flaw { fail flaw.to_error() }
 
     id = tx.new_id()
-    state.screens.insert((team, id), screen)
+    if state.screens.has((team, id)) { panic("a new id isn't in use") }
+    state.save_screen(team, id, screen)
     Created(view(id, screen)).respond()
   })
 }
@@ -156,7 +157,7 @@ fn rearrange(
     library = state.library_at(before.release)
     var after = before.with_layers(library, new.layers) catch flaw { fail flaw.to_error() }
     after.name = new.name
-    state.screens.put((team, screen), after)
+    state.save_screen(team, screen, after)
     http.json_of(200, view(screen, after))
   })
 }
@@ -164,7 +165,7 @@ fn rearrange(
 fn delete(caller: SignedIn<Text>, request: Request, team: Slug, screen: Str) -> Response {
   database.write(request, caller, (state, tx) => {
     _ = find_to_change(state, tx, team, screen)
-    state.screens.remove((team, screen))
+    state.remove_screen(team, screen)
     http.empty(204)
   })
 }

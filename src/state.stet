@@ -37,7 +37,8 @@ pub type State {
   pub releases: store.Table<Int, Release> = store.Table(),                    // numbered from 1
   pub versions: store.Table<(Text, Int), Frozen<Component>> = store.Table(),  // by name and release
 
-  pub screens: store.Table<(Text, Text), Screen> = store.Table(),  // by team and id
+  // By team and id. package.stet says which modules may save or remove one.
+  pub readonly screens: store.Table<(Text, Text), Screen> = store.Table(),
 }
 
 pub State is store.Tables
@@ -57,6 +58,12 @@ pub fn State.remove_draft(edit self, id: Str) {
   @drafts.remove(id)
   _ = @drafted.remove_range(:under(id))
 }
+
+pub fn State.save_screen(edit self, team: Str, id: Str, take screen: Screen) {
+  @screens.put((team, id), screen)
+}
+
+pub fn State.remove_screen(edit self, team: Str, id: Str) { @screens.remove((team, id)) }
 
 // This is 0 until something is released.
 pub fn State.latest_release(self) -> Int { @releases.size() }
@@ -107,6 +114,30 @@ pub State is saved_state.Stored {
 
     kept_by_own_team = tx.keeps_rule("only its own team changes a screen", by_own_team)
     proved require kept_by_own_team
+
+    // So publishing doesn't touch a screen, even if the maintainer is in its team.
+    by_itself = screens.all_changes(before.screens, (_, _, _) => {
+      seats.all_changes(before.seats, (_, _, _) => false)
+        and drafts.all_changes(before.drafts, (_, _, _) => false)
+        and drafted.all_changes(before.drafted, (_, _, _) => false)
+        and releases.all_changes(before.releases, (_, _, _) => false)
+        and versions.all_changes(before.versions, (_, _, _) => false)
+    })
+
+    kept_by_itself = tx.keeps_rule("changing the library or a team changes no screen", by_itself)
+    proved require kept_by_itself
+
+    edited_or_adopted = screens.all_changes(before.screens, (key, old_screen, new_screen) => {
+      if (old_screen, new_screen) is (some(was), some(now)) and now.release != was.release {
+        now.release > was.release and now.name == was.name and now.layers == was.layers
+      } else {
+        screens.all_changes(before.screens, (other, _, _) => other == key)
+      }
+    })
+
+    kept_edited_or_adopted =
+      tx.keeps_rule("a screen is edited by itself, or adopts a later release", edited_or_adopted)
+    proved require kept_edited_or_adopted
 
     nothing_dropped = screens.all_changes(before.screens, (_, old_screen, new_screen) => {
       (some(was), some(now)) = (old_screen, new_screen) else return true

@@ -8,7 +8,7 @@ fn sample_state() -> State {
   state.seats.put(("pix", "ana"), Seat {})
   state.releases.put(1, release())
   state.versions.put(("button", 1), Frozen.of(Component { layers: [] }))
-  state.screens.put(("pix", "s"), screen())
+  for id in ["s", "other"] { state.save_screen("pix", id, screen()) }
   state
 }
 
@@ -70,6 +70,53 @@ test "only its own team changes a screen, whatever anyone's role" {
 
 fn may_save(screen: Screen) -> Bool {
   is_allowed("ana", 0, state => state.screens.put(("pix", "s"), screen))
+}
+
+test "a change to the library or a team changes no screen, even that of the admin's own team" {
+  (table, empty) = (each(0..5), Frozen.of(Component { layers: [] }))
+  change = each("none", "adopt", "add", "remove")
+  allowed = is_allowed("ana", 2, state => {
+    match table {
+      0 => state.seats.put(("pix", "bia"), Seat {})
+      1 => state.drafts.put("d", Draft { title: "D", base: 0 })
+      2 => state.drafted.put(("d", "button"), empty)
+      3 => state.releases.put(2, release())
+      else => state.versions.put(("button", 2), empty)
+    }
+
+    match change {
+      "adopt" => state.save_screen("pix", "s", Screen { ..screen(), release: 2 })
+      "add" => state.save_screen("pix", "t", screen())
+      "remove" => state.remove_screen("pix", "s")
+      else => {}
+    }
+  })
+
+  expect allowed == (change == "none")
+}
+
+test "only an adoption changes several screens" {
+  (adopted, renamed) = (Screen { ..screen(), release: 2 }, Screen { ..screen(), name: "Receipt" })
+  (first, second) = (each(adopted, renamed), each(some(adopted), some(renamed), none))
+  allowed = is_allowed("ana", 0, state => {
+    state.save_screen("pix", "s", first)
+    match second {
+      some(other) => state.save_screen("pix", "other", other)
+      none => state.remove_screen("pix", "other")
+    }
+  })
+
+  expect allowed == (first == adopted and second == adopted)
+}
+
+test "an adoption never goes back, and doesn't rename or rearrange" {
+  expect not may_save(
+    each(
+      Screen { ..screen(), release: 0 },
+      Screen { ..screen(), release: 2, name: "Receipt" },
+      Screen { ..screen(), release: 2, layers: [Layer { id: "a", name: "A" }] },
+    )
+  )
 }
 
 type Edit = add | discard | rewrite | settle
