@@ -2,6 +2,8 @@
 //
 // A layer that keeps its path and its kind is the same layer, however it's renamed or wrapped. The
 // rest have vanished, and are compared with those that have appeared, by counting clues.
+part matching/rules, matching/proofs
+
 import unicode
 import ./expansion { Expansion, Placed }
 
@@ -16,25 +18,43 @@ pub type Match =
 
 // Returns a match for each old layer, by its path. No two are found at the same new layer.
 pub fn match_layers(before: Expansion, after: Expansion) -> Map<Text, Match> {
-  var matches = Map<Text, Match>(), vanished = List<Profile>(), appeared = List<Newcomer>()
+  claim every path: Text { result.has(path) == before.has(path) }
+  claim every path, successor in result { is_right(before, after, path, successor) }
+
   var numbering = Numbering {}
+  vanished = profiles_of(before, unless_in: after, after, edit numbering)
+  profiles = profiles_of(after, unless_in: before, after, edit numbering)
+  appeared =
+    profiles.map(profile => Newcomer { profile, most_clues: most_clues_for(profile, vanished) })
+  prove every gone in vanished { describes(gone, before, after, numbering) }
+  proof all_give_the_clues(before, after, vanished, profiles, numbering)
+  prove stand_for(vanished, appeared, before, after)
+
+  var matches = Map<Text, Match>()
   for path, placed in before {
-    if is_in(after, path, placed) {
-      matches[path] = :found(path)
-    } else {
-      vanished.push(profile_of(path, placed, after, edit numbering))
+    invariant every key: Text {
+      matches.has(key) == (stays(before, after, key) and not _rest.has(key))
     }
+
+    invariant every key, successor in matches { is_right(before, after, key, successor) }
+
+    if is_in(after, path, placed) { matches[path] = :found(path) }
   }
 
-  for path, placed in after {
-    if is_in(before, path, placed) { continue }
+  for at, gone in vanished {
+    invariant every key: Text {
+      if stays(before, after, key) { matches.has(key) }
+    }
 
-    profile = profile_of(path, placed, after, edit numbering)
-    most_clues = vanished.map(gone => count_clues(gone, profile)).max() else 0
-    appeared.push(Newcomer { profile, most_clues })
+    invariant every i in 0..at { matches.has(vanished[i].path) }
+    invariant every key, successor in matches {
+      before.has(key) and is_right(before, after, key, successor)
+    }
+
+    successor = choose(gone, vanished, appeared)
+    proof choice_is_right(before, after, gone, vanished, appeared, successor)
+    matches[gone.path] = successor
   }
-
-  for gone in vanished { matches[gone.path] = choose(gone, vanished, appeared) }
 
   matches
 }
@@ -72,20 +92,88 @@ data Newcomer { profile: Profile, most_clues: Int }
 
 // Gives equal texts equal numbers.
 type Numbering { numbers: Map<Text, Int> = Map() }
+  claim every _, number in @numbers { number < @numbers.size }
+  claim every text, number in @numbers {
+    every other, its_number in @numbers { (number == its_number) == (text == other) }
+  }
+
+spec fn Numbering.extends(self, earlier: Numbering) -> Bool {
+  every text, number in earlier.numbers { @numbers.get(text) == number }
+}
 
 fn Numbering.number(edit self, text: Str) -> Int {
+  claim @numbers.get(text) == result and @extends(old self)
+
   next = @numbers.size
   @numbers.get_or_insert(text, next)
 }
 
-fn profile_of(path: Str, placed: Placed, after: Expansion, edit numbering: Numbering) -> Profile {
-  content: Str = match placed.layer.content {
+// Profiles those of `layers` that `unless_in` doesn't have.
+fn profiles_of(
+  layers: Expansion,
+  unless_in: Expansion,
+  after: Expansion,
+  edit numbering: Numbering,
+) -> List<Profile> {
+  claim numbering.extends(old numbering)
+  claim every profile in result {
+    describes(profile, layers, after, numbering) and not stays(layers, unless_in, profile.path)
+  }
+
+  claim every path, _ in layers {
+    stays(layers, unless_in, path) or any profile in result { profile.path == path }
+  }
+
+  claim every j in 0..result.size {
+    every i in 0..j { result[i].path != result[j].path }
+  }
+
+  var profiles = List<Profile>()
+  for path, placed in layers {
+    invariant numbering.extends(old numbering)
+    invariant every profile in profiles { describes(profile, layers, after, numbering) }
+    invariant every profile in profiles {
+      not stays(layers, unless_in, profile.path) and not _rest.has(profile.path)
+    }
+
+    invariant every key, _ in layers {
+      _rest.has(key)
+        or stays(layers, unless_in, key)
+        or any profile in profiles { profile.path == key }
+    }
+
+    invariant every j in 0..profiles.size {
+      every i in 0..j { profiles[i].path != profiles[j].path }
+    }
+
+    if not is_in(unless_in, path, placed) {
+      profiles.push(profile_of(path, placed, after, edit numbering))
+    }
+  }
+
+  profiles
+}
+
+fn most_clues_for(new: Profile, vanished: [Profile]) -> Int {
+  claim result == 0 or any gone in vanished { count_clues(gone, new) == result }
+
+  vanished.map(gone => count_clues(gone, new)).max() else 0
+}
+
+fn content_of(placed: Placed) -> Str {
+  match placed.layer.content {
     :frame => ""
     :text(words) => words
     :icon(icon) => icon
     :instance(component) => component
   }
+}
 
+fn profile_of(path: Str, placed: Placed, after: Expansion, edit numbering: Numbering) -> Profile {
+  claim numbering.extends(old numbering)
+  claim result.path == path and is_profile_of(result, placed, after, numbering)
+
+  content = content_of(placed)
   Profile {
     path,
     scope: surviving_scope(path, after),
@@ -101,8 +189,20 @@ fn profile_of(path: Str, placed: Placed, after: Expansion, edit numbering: Numbe
 // A layer is only looked for inside the innermost of its instances that's still there, so that one
 // button's label never moves to the button beside it.
 fn surviving_scope(path: Str, after: Expansion) -> Text {
+  claim path.starts_with(result)
+  claim result.is_empty()
+    or any at, placed in after { placed.layer.content is :instance(_) and result == "{at}/" }
+  claim every at, placed in after {
+    if placed.layer.content is :instance(_) and path.starts_with("{at}/") { at.size < result.size }
+  }
+
   var outer = path
   while outer.cut_last('/') is (instance, some(_)) {
+    invariant path.starts_with(outer)
+    invariant every at, placed in after {
+      if placed.layer.content is :instance(_) and path.starts_with("{at}/") { at.size < outer.size }
+    }
+
     if after.get(instance)?.layer.content is some(:instance(_)) { return "{instance}/" }
     outer = instance
   }
@@ -133,6 +233,10 @@ spec fn is_clear_winner(gone: Profile, vanished: [Profile], appeared: [Newcomer]
 }
 
 fn choose(gone: Profile, vanished: [Profile], appeared: [Newcomer]) -> Match {
+  proved require every j in 0..appeared.size {
+    every i in 0..j { appeared[i].profile.path != appeared[j].profile.path }
+  }
+
   // A layer is only found at one that has two clues, and more than any other has. No other vanished
   // layer may have as many for it, either.
   claim if result is :found(path) {
@@ -146,6 +250,8 @@ fn choose(gone: Profile, vanished: [Profile], appeared: [Newcomer]) -> Match {
     if is_clear_winner(gone, vanished, appeared, at) { result == :found(appeared[at].profile.path) }
   }
 
+  claim is_chosen(gone, vanished, appeared, result)
+
   var most = 0, best = List<Size>()
   for at, new in appeared {
     invariant every i in 0..at { count_clues(gone, appeared[i].profile) <= most }
@@ -155,7 +261,9 @@ fn choose(gone: Profile, vanished: [Profile], appeared: [Newcomer]) -> Match {
 
     invariant every i in best { i < at and count_clues(gone, appeared[i].profile) == most }
     invariant most >= 0 and (most == 0) == best.is_empty()
-    invariant best.size < 2 or best[0] != best[1]
+    invariant every j in 0..best.size {
+      every i in 0..j { best[i] < best[j] }
+    }
 
     clues = count_clues(gone, new.profile)
     if clues > most {

@@ -1,0 +1,172 @@
+// Why a choice among numbered profiles is a right match.
+part of matching
+
+spec fn describes(
+  profile: Profile,
+  layers: Expansion,
+  after: Expansion,
+  numbering: Numbering,
+) -> Bool {
+  opaque
+
+  layers.get(profile.path) is some(placed) and is_profile_of(profile, placed, after, numbering)
+}
+
+spec fn is_profile_of(
+  profile: Profile,
+  placed: Placed,
+  after: Expansion,
+  numbering: Numbering,
+) -> Bool {
+  known_scope(profile.path, after) == profile.scope
+    and profile.kind == kind_of(placed)
+    and numbering.numbers.get(placed.layer.id) == profile.id
+    and known_key(placed.layer.name) is some(key)
+    and numbering.numbers.get(key) == profile.name
+    and (profile.content is none) == content_of(placed).is_empty()
+    and (profile.content is none or numbering.numbers.get(content_of(placed)) == profile.content)
+    and numbering.numbers.get(placed.parent else "") == profile.parent
+    and numbering.numbers.get(placed.trail) == profile.trail
+}
+
+proof fn numbers_give_the_clues(
+  before: Expansion,
+  after: Expansion,
+  gone: Profile,
+  new: Profile,
+  numbering: Numbering,
+) {
+  require describes(gone, before, after, numbering), not stays(before, after, gone.path)
+  require describes(new, after, after, numbering), not stays(after, before, new.path)
+  claim count_clues(gone, new) == clues_for(before, after, gone.path, new.path)
+}
+
+proof fn all_give_the_clues(
+  before: Expansion,
+  after: Expansion,
+  vanished: [Profile],
+  appeared: [Profile],
+  numbering: Numbering,
+) {
+  require every gone in vanished {
+    describes(gone, before, after, numbering) and not stays(before, after, gone.path)
+  }
+
+  require every new in appeared {
+    describes(new, after, after, numbering) and not stays(after, before, new.path)
+  }
+
+  claim every gone in vanished {
+    every new in appeared {
+      count_clues(gone, new) == clues_for(before, after, gone.path, new.path)
+    }
+  } by {
+    numbers_give_the_clues(before, after, gone, new, numbering)
+  }
+}
+
+// Whether comparing these profiles is as good as comparing all of the layers.
+spec fn stand_for(
+  vanished: [Profile],
+  appeared: [Newcomer],
+  before: Expansion,
+  after: Expansion,
+) -> Bool {
+  (every gone in vanished {
+    every new in appeared {
+      count_clues(gone, new.profile) == clues_for(before, after, gone.path, new.profile.path)
+    }
+  })
+    and (every from: Text {
+      every to: Text {
+        if clues_for(before, after, from, to) > 0 {
+          (any gone in vanished { gone.path == from })
+            and any new in appeared { new.profile.path == to }
+        }
+      }
+    })
+    and (every j in 0..appeared.size {
+      every i in 0..j { appeared[i].profile.path != appeared[j].profile.path }
+    })
+    and every new in appeared {
+      new.most_clues == 0
+        or any gone in vanished { count_clues(gone, new.profile) == new.most_clues }
+    }
+}
+
+proof fn choice_is_right(
+  before: Expansion,
+  after: Expansion,
+  gone: Profile,
+  vanished: [Profile],
+  appeared: [Newcomer],
+  successor: Match,
+) {
+  require stand_for(vanished, appeared, before, after),
+    vanished.has(gone),
+    not stays(before, after, gone.path)
+  require is_chosen(gone, vanished, appeared, successor)
+  claim is_right(before, after, gone.path, successor)
+
+  match successor {
+    :found(to) => {
+      prove beats_the_rest(before, after, gone.path, to)
+      prove is_sure(before, after, gone.path, to)
+    }
+    :uncertain(to) => {
+      prove beats_the_rest(before, after, gone.path, to)
+      prove not is_sure(before, after, gone.path, to)
+    }
+    :ambiguous(paths) => { prove lists_tie(before, after, gone.path, paths) }
+    :lost => {
+      prove every to: Text {
+        if is_best(before, after, gone.path, to) {
+          fits_another_better(before, after, gone.path, to)
+        }
+      }
+    }
+  }
+}
+
+spec fn is_top(gone: Profile, appeared: [Newcomer], new: Newcomer) -> Bool {
+  clues = count_clues(gone, new.profile)
+  clues > 0 and every other in appeared { count_clues(gone, other.profile) <= clues }
+}
+
+// This is `is_right`, in terms of profiles.
+spec fn is_chosen(
+  gone: Profile,
+  vanished: [Profile],
+  appeared: [Newcomer],
+  successor: Match,
+) -> Bool {
+  match successor {
+    :found(path) => any at in 0..appeared.size {
+      appeared[at].profile.path == path and is_clear_winner(gone, vanished, appeared, at)
+    }
+    :uncertain(path) => any at in 0..appeared.size {
+      clues = count_clues(gone, appeared[at].profile)
+      appeared[at].profile.path == path
+        and clues > 0
+        and (every i in 0..appeared.size {
+          i == at or count_clues(gone, appeared[i].profile) < clues
+        })
+        and (clues < 2 or any other in vanished {
+          other.path != gone.path and count_clues(other, appeared[at].profile) >= clues
+        })
+    }
+    :ambiguous(paths) => 2 <= paths.size <= 10
+      and (every j in 0..paths.size {
+        every i in 0..j { paths[i] != paths[j] }
+      })
+      and (every path in paths {
+        any new in appeared { new.profile.path == path and is_top(gone, appeared, new) }
+      })
+      and (paths.size == 10 or every new in appeared {
+        if is_top(gone, appeared, new) { paths.has(new.profile.path) }
+      })
+    :lost => every new in appeared {
+      if is_top(gone, appeared, new) { new.most_clues > count_clues(gone, new.profile) }
+    }
+  }
+}

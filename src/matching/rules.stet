@@ -1,0 +1,97 @@
+// What a right match is, in terms of the layers themselves. Only claims use this.
+part of matching
+
+// Whether both have a layer at this path, of the same kind.
+pub spec fn stays(before: Expansion, after: Expansion, path: Str) -> Bool {
+  before.get(path) is some(was) and after.get(path) is some(now) and is_same_kind(was, now)
+}
+
+spec fn is_same_kind(was: Placed, now: Placed) -> Bool {
+  (was.layer.content, now.layer.content) is (:frame, :frame)
+    | (:text(_), :text(_))
+    | (:icon(_), :icon(_))
+    | (:instance(_), :instance(_))
+}
+
+// Counts the clues that the new layer `to` has taken over from the old layer `from`.
+pub spec fn clues_for(before: Expansion, after: Expansion, from: Str, to: Str) -> Int {
+  opaque
+
+  claim result >= 0
+
+  (some(was), some(now)) = (before.get(from), after.get(to)) else return 0
+  if stays(before, after, from) or stays(before, after, to) or not is_same_kind(was, now) {
+    return 0
+  }
+
+  scope = known_scope(from, after) else return 0
+  if not to.starts_with(scope) { return 0 }
+
+  same_name = was.layer.id == now.layer.id or known_key(was.layer.name) == known_key(now.layer.name)
+  same_content =
+    was.layer.content == now.layer.content and was.layer.content is not :frame | :text("")
+  same_place = (was.parent else "") == (now.parent else "") or was.trail == now.trail
+  Int(same_name) + Int(same_content) + Int(same_place)
+}
+
+// To a proof, these are none if the call doesn't return.
+fn known_scope(path: Str, after: Expansion) -> Text? { surviving_scope(path, after) }
+fn known_key(name: Str) -> Text? { unicode.name_key(name) }
+
+// Whether `to` fits `from`, and no new layer fits it better.
+pub spec fn is_best(before: Expansion, after: Expansion, from: Str, to: Str) -> Bool {
+  clues = clues_for(before, after, from, to)
+  clues > 0 and every other: Text { clues_for(before, after, from, other) <= clues }
+}
+
+spec fn beats_the_rest(before: Expansion, after: Expansion, from: Str, to: Str) -> Bool {
+  clues = clues_for(before, after, from, to)
+  clues > 0 and every other: Text { other == to or clues_for(before, after, from, other) < clues }
+}
+
+spec fn is_sure(before: Expansion, after: Expansion, from: Str, to: Str) -> Bool {
+  clues = clues_for(before, after, from, to)
+  clues >= 2 and every rival: Text { rival == from or clues_for(before, after, rival, to) < clues }
+}
+
+pub spec fn fits_another_better(before: Expansion, after: Expansion, from: Str, to: Str) -> Bool {
+  any rival: Text {
+    clues_for(before, after, rival, to) > clues_for(before, after, from, to)
+  }
+}
+
+// Whether these are the layers that tie for best: all of them, or ten if there are more.
+pub spec fn lists_tie(before: Expansion, after: Expansion, from: Str, paths: [Text]) -> Bool {
+  2 <= paths.size <= 10
+    and (every j in 0..paths.size {
+      every i in 0..j { paths[i] != paths[j] }
+    })
+    and (every to in paths { is_best(before, after, from, to) })
+    and (paths.size == 10 or every to: Text {
+      if is_best(before, after, from, to) { paths.has(to) }
+    })
+}
+
+// Whether this is a right match for the old layer `from`.
+pub spec fn is_right(before: Expansion, after: Expansion, from: Str, successor: Match) -> Bool {
+  opaque
+
+  if stays(before, after, from) { return successor is :found(to) and to == from }
+
+  match successor {
+    :found(to) => beats_the_rest(before, after, from, to) and is_sure(before, after, from, to)
+    :uncertain(to) =>
+      beats_the_rest(before, after, from, to) and not is_sure(before, after, from, to)
+    :ambiguous(paths) => lists_tie(before, after, from, paths)
+    :lost => every to: Text {
+      if is_best(before, after, from, to) { fits_another_better(before, after, from, to) }
+    }
+  }
+}
+
+// A layer is only found at one of its own kind, and no two are found at the same one.
+pub proof fn found_apart(before: Expansion, after: Expansion, one: Text, other: Text, to: Text) {
+  require is_right(before, after, one, :found(to)), is_right(before, after, other, :found(to))
+  claim one == other
+  claim before.get(one) is some(was) and after.get(to) is some(now) and is_same_kind(was, now)
+}
