@@ -5,7 +5,7 @@ import ./library { Library }
 import ./screen { Screen, check_layers }
 import ./state { State }
 import ./tracked { Tracked }
-import ./update { Change, Update }
+import ./update { Change, Update, is_carried }
 
 // The library that screens are moving to, and the number that it has or would have as a release.
 pub data Goal { release: Int, library: Library }
@@ -19,11 +19,30 @@ pub type Adoption {
   claim @after.keeps_overrides_of(@before)
   claim @after.name == @before.name and @after.layers == @before.layers
 
-pub fn Adoption.new(screen: Screen, update: Update, goal: Goal) -> Adoption {
+// Whether each override that was showing went where its layer did, or waits if that's in doubt.
+pub spec fn Adoption.is_between(self, from: Library, to: Library) -> Bool {
+  every id, was in @before.overrides {
+    if was.is_showing() {
+      @after.overrides.get(id) is some(now) and is_carried(was, now, @before.layers, from, to)
+    }
+  }
+}
+
+fn Adoption.new(screen: Screen, update: Update, from: Library, goal: Goal) -> Adoption {
+  proved require update.is_between(from, goal.library)
+  claim identical(result.before, screen) and result.after.release == goal.release
+  claim result.is_between(from, goal.library)
+
   var overrides = Map<Text, Tracked>()
   for id, override in screen.overrides {
     invariant every key, was in screen.overrides {
       _rest.has(key) or (overrides.get(key) is some(now) and now.continues(was))
+    }
+
+    invariant every key, was in screen.overrides {
+      if was.is_showing() and not _rest.has(key) {
+        overrides.get(key) is some(now) and is_carried(was, now, screen.layers, from, goal.library)
+      }
     }
 
     overrides[id] = update.carry(screen.layers, override)
@@ -53,20 +72,30 @@ pub fn plan<T: Copy + Owned>(
   goal: Goal,
   finish: fn(Adoption, Update) -> T,
 ) -> List<T> {
+  // Each screen is matched from the library of its own release.
+  claim before Adoption.new(screen, _, from, to) {
+    identical(from, state.library_at(screen.release)) and identical(to, goal)
+  }
+
   var positions_by_release = Map<Int, List<Size>>(), results = Map<Int, T>()
   for at, screen in screens {
+    invariant every release, positions in positions_by_release {
+      every position in positions { screens.get(position)?.release == release }
+    }
+
     positions_by_release.get_or_insert(screen.release, []).push(at)
   }
 
   for release, positions in positions_by_release {
+    from = state.library_at(release)
     var update = Update()
     for at in positions {
       for _, override in screens[at].overrides { update.watch(screens[at].layers, override) }
     }
 
-    update.learn_all(state.library_at(release), goal.library)
+    update.learn_all(from, goal.library)
     for at in positions {
-      results[at] = finish(Adoption(screens[at], update, goal), update)
+      results[at] = finish(Adoption(screens[at], update, from, goal), update)
     }
   }
 

@@ -32,7 +32,7 @@ fn adopted(screen: Screen, before: Library, after: Library) -> Screen {
   var update = Update()
   for _, override in screen.overrides { update.watch(screen.layers, override) }
   update.learn_all(before, after)
-  Adoption(screen, update, Goal { release: screen.release + 1, library: after }).after
+  Adoption(screen, update, before, Goal { release: screen.release + 1, library: after }).after
 }
 
 test "through any releases, each override is on the screen once or is listed as unresolved" (

@@ -1,10 +1,12 @@
 // Carries overrides from one library to another. Previews, releases and adoptions all use this.
 import json { Json }
 import ./design { Layer, Setting }
-import ./expansion { Placed, expand_component }
+import ./expansion { Placed, expand_component, known_layers }
 import ./library { Library }
-import ./matching { Match, match_layers, max_candidates }
-import ./tracked { Doubt, Tracked }
+import ./matching {
+  Match, fits_another_better, is_best, is_right, lists_tie, match_layers, max_candidates,
+}
+import ./tracked { Doubt, Reason, Tracked }
 
 // What became of one of a component's layers. `now` is its successor, if one was found.
 data Fate { successor: Match, was: Placed, now: Placed? }
@@ -18,10 +20,34 @@ pub type Update {
 
 pub fn Update.new() -> Update { Update {} }
 
+// Whether every match that it has learned is right for these two libraries.
+pub spec fn Update.is_between(self, before: Library, after: Library) -> Bool {
+  every (component, path), fate in @fates { fate.is_right_for(component, path, before, after) }
+}
+
+// The same, of those that it has learned since `earlier`.
+spec fn Update.adds_to(self, earlier: Update, before: Library, after: Library) -> Bool {
+  every (component, path), fate in @fates {
+    identical(earlier.fates.get((component, path)), some(fate))
+      or fate.is_right_for(component, path, before, after)
+  }
+}
+
+spec fn Fate.is_right_for(self, name: Str, path: Str, before: Library, after: Library) -> Bool {
+  known_layers(before, name) is some(old_layers)
+    and known_layers(after, name) is some(new_layers)
+    and is_right(old_layers, new_layers, path, @successor)
+}
+
 // A target, split into the instance that it starts at and its path within that one's component.
 data Inside { instance: Text, component: Text, path: Text }
 
 fn split_target(layers: [Layer], target: Str) -> Inside {
+  claim target == "{result.instance}/{result.path}"
+  claim any layer in layers {
+    layer.id == result.instance and layer.component() == result.component
+  }
+
   (instance, some(path)) = target.cut('/') else panic("a target is inside an instance")
   component = layers.first_where(layer => layer.id == instance)?.component()
   Inside { instance, path, component: component else panic("a target's instance exists") }
@@ -42,6 +68,8 @@ pub fn Update.watch(edit self, layers: [Layer], override: Tracked) {
 }
 
 pub fn Update.learn(edit self, before: Library, after: Library, component: Str) {
+  claim @adds_to(old self, before, after)
+
   paths = @watched.get(component) else return
   (old_layers, new_layers) =
     (expand_component(before, component), expand_component(after, component))
@@ -54,6 +82,8 @@ pub fn Update.learn(edit self, before: Library, after: Library, component: Str) 
 }
 
 pub fn Update.learn_all(edit self, before: Library, after: Library) {
+  claim @adds_to(old self, before, after)
+
   for component in @watched.keys() { @learn(before, after, component) }
 }
 
@@ -71,6 +101,70 @@ fn Update.fate_of(self, layers: [Layer], target: Str) -> Fate {
   Fate { ..fate, successor }
 }
 
+fn known_inside(layers: [Layer], target: Str) -> Inside? { split_target(layers, target) }
+
+// Whether `now` is what a showing override becomes, given a right match for its layer.
+pub spec fn is_carried(
+  was: Tracked,
+  now: Tracked,
+  layers: [Layer],
+  before: Library,
+  after: Library,
+) -> Bool {
+  opaque
+
+  inside = known_inside(layers, was.target) else return false
+  old_layers = known_layers(before, inside.component) else return false
+  new_layers = known_layers(after, inside.component) else return false
+  any successor: Match {
+    is_right(old_layers, new_layers, inside.path, successor)
+      and follows(now, inside.instance, successor)
+  }
+}
+
+spec fn follows(override: Tracked, instance: Str, successor: Match) -> Bool {
+  match successor {
+    :found(to) => override.is_showing() and override.target == "{instance}/{to}"
+    :ambiguous(paths) => waits(override, :ambiguous, instance, paths)
+    :uncertain(to) => waits(override, :uncertain, instance, [to])
+    :lost => waits(override, :lost, instance, [])
+  }
+}
+
+spec fn waits(override: Tracked, reason: Reason, instance: Str, candidates: [Text]) -> Bool {
+  doubt = override.doubt else return false
+  doubt.reason == reason
+    and doubt.candidates.size == candidates.size
+    and every i in 0..candidates.size { doubt.candidates[i] == "{instance}/{candidates[i]}" }
+}
+
+// An override with two equally good destinations waits for a designer. It's listed as ambiguous
+// with the tied layers, unless both have more likely taken over from other layers.
+pub proof fn a_tie_waits(
+  was: Tracked,
+  now: Tracked,
+  layers: [Layer],
+  before: Library,
+  after: Library,
+  one: Text,
+  other: Text,
+) {
+  require is_carried(was, now, layers, before, after), one != other
+  claim if known_inside(layers, was.target) is some(inside)
+      and known_layers(before, inside.component) is some(old_layers)
+      and known_layers(after, inside.component) is some(new_layers)
+      and is_best(old_layers, new_layers, inside.path, one)
+      and is_best(old_layers, new_layers, inside.path, other) {
+    (any tied: List<Text> {
+      lists_tie(old_layers, new_layers, inside.path, tied)
+        and waits(now, :ambiguous, inside.instance, tied)
+    })
+      or (waits(now, :lost, inside.instance, [])
+        and fits_another_better(old_layers, new_layers, inside.path, one)
+        and fits_another_better(old_layers, new_layers, inside.path, other))
+  }
+}
+
 // Returns the override as it is after the update.
 pub fn Update.carry(self, layers: [Layer], override: Tracked) -> Tracked {
   claim result.set == override.set
@@ -81,6 +175,14 @@ pub fn Update.carry(self, layers: [Layer], override: Tracked) -> Tracked {
     result.is_showing() and result.target == to
   } else {
     result.doubt is not none and not result.is_showing()
+  }
+
+  claim every before: Library {
+    every after: Library {
+      if override.is_showing() and @is_between(before, after) {
+        is_carried(override, result, layers, before, after)
+      }
+    }
   }
 
   if override.doubt is some(doubt) and not override.is_showing() {
