@@ -25,6 +25,7 @@ pub fn is_target(text: Str) -> Bool {
 }
 
 pub type Content = frame | text(Words) | icon(Token) | instance(Slug)
+pub type Kind = frame | text | icon | instance
 
 // `id` is unique within its component or screen. `parent` is a frame that's listed earlier.
 pub data Layer {
@@ -70,11 +71,32 @@ pub fn Layer.setting(self, property: Property) -> Setting? {
   }
 }
 
-pub fn Layer.accepts(self, setting: Setting) -> Bool { @setting(setting.property()) is not none }
+pub fn Layer.kind(self) -> Kind {
+  match @content {
+    :frame => :frame
+    :text(_) => :text
+    :icon(_) => :icon
+    :instance(_) => :instance
+  }
+}
+
+pub fn Kind.accepts(self, setting: Setting) -> Bool {
+  match setting {
+    :text(_) => self == :text
+    :icon(_) => self == :icon
+    :color(_) | :hidden(_) => true
+  }
+}
+
+pub fn Layer.accepts(self, setting: Setting) -> Bool {
+  claim result == (@setting(setting.property()) is not none)
+
+  @kind().accepts(setting)
+}
 
 pub fn Layer.apply(edit self, setting: Setting) {
   require @accepts(setting)
-  claim @setting(setting.property()) == setting
+  claim @setting(setting.property()) == setting and @kind() == (old self).kind()
   claim every other: Property {
     other == setting.property() or @setting(other) == (old self).setting(other)
   }

@@ -26,6 +26,7 @@ pub type Library {
   override_count: Int = 0,
 }
   claim every _, entry in @entries { entry.rank < @entries.size }
+  claim every _, entry in @entries { has_distinct_ids(entry.component.layers) }
 
   // Whatever a component has an instance of was added before it.
   claim every _, entry in @entries {
@@ -87,6 +88,10 @@ pub fn Library.add(edit self, name: Str, take component: Frozen<Component>) {
 
 pub fn Library.get(self, name: Str) -> Frozen<Component>? { @entries.get(name)?.component }
 
+pub fn Library.layers_of(self, name: Str) -> [Layer]? {
+  (try @entries.get(name)).component.layers[..]
+}
+
 // Whether `outer` has a layer that's an instance of `inner`.
 pub spec fn Library.holds(self, outer: Str, inner: Str) -> Bool {
   @get(outer) is some(component) and any layer in component.layers { layer.component() == inner }
@@ -110,6 +115,12 @@ proof fn ranks_fall(library: Library, chain: [Text], steps: Int) {
   if steps > 1 { ranks_fall(library, chain, steps - 1) }
 }
 
+pub spec fn has_distinct_ids(layers: [Layer]) -> Bool {
+  every j in 0..layers.size {
+    every i in 0..j { layers[i].id != layers[j].id }
+  }
+}
+
 // Fails unless the layers form a tree whose instances are all of this library's components.
 pub fn Library.measure(self, layers: [Layer]) -> Extent {
   claim if succeeds {
@@ -118,8 +129,12 @@ pub fn Library.measure(self, layers: [Layer]) -> Extent {
     }
   }
 
+  claim if succeeds { has_distinct_ids(layers) }
+
   var ids = Set<Text>(), frame_depths = Map<Text, Int>(), total = Extent {}
-  for layer in layers {
+  for at, layer in layers {
+    invariant has_distinct_ids(layers[..at]) and every i in 0..at { ids.has(layers[i].id) }
+
     if not ids.add(layer.id) { fail Flaw { kind: :duplicate_layer, at: layer.id } }
 
     depth = if layer.parent is some(parent) {
@@ -143,10 +158,29 @@ pub fn Library.measure(self, layers: [Layer]) -> Extent {
   total
 }
 
+pub spec fn are_distinct(overrides: [Override]) -> Bool {
+  every j in 0..overrides.size {
+    every i in 0..j {
+      overrides[i].target != overrides[j].target
+        or overrides[i].set.property() != overrides[j].set.property()
+    }
+  }
+}
+
 // Fails if two overrides set the same thing, since one would hide the other.
 pub fn check_distinct(overrides: [Override]) {
+  claim succeeds == are_distinct(overrides)
+
   var seen = Set<(Text, Property)>()
-  for override in overrides {
+  for at, override in overrides {
+    invariant are_distinct(overrides[..at])
+    invariant every i in 0..at { seen.has((overrides[i].target, overrides[i].set.property())) }
+    invariant every (target, property) in seen {
+      any i in 0..at {
+        overrides[i].target == target and overrides[i].set.property() == property
+      }
+    }
+
     if not seen.add((override.target, override.set.property())) {
       fail Flaw { kind: :duplicate_override, at: override.target }
     }

@@ -5,6 +5,7 @@
 part matching/rules, matching/proofs
 
 import unicode
+import ./design { Kind }
 import ./expansion { Expansion, Placed }
 
 // A doubtful case lists this many of its candidates at most. A designer may choose any layer.
@@ -59,19 +60,8 @@ pub fn match_layers(before: Expansion, after: Expansion) -> Map<Text, Match> {
   matches
 }
 
-type Kind = frame | text | icon | instance
-
-fn kind_of(placed: Placed) -> Kind {
-  match placed.layer.content {
-    :frame => :frame
-    :text(_) => :text
-    :icon(_) => :icon
-    :instance(_) => :instance
-  }
-}
-
 fn is_in(expansion: Expansion, path: Str, placed: Placed) -> Bool {
-  expansion.get(path) is some(other) and kind_of(other) == kind_of(placed)
+  expansion.get(path) is some(other) and other.layer.kind() == placed.layer.kind()
 }
 
 // A layer as it's compared. `scope` is what the path of its successor has to begin with. The other
@@ -177,7 +167,7 @@ fn profile_of(path: Str, placed: Placed, after: Expansion, edit numbering: Numbe
   Profile {
     path,
     scope: surviving_scope(path, after),
-    kind: kind_of(placed),
+    kind: placed.layer.kind(),
     id: numbering.number(placed.layer.id),
     name: numbering.number(unicode.name_key(placed.layer.name)),
     content: if content.is_empty() { none } else { numbering.number(content) },

@@ -3,7 +3,8 @@ import bytes { Bytes }
 import ./design { Layer, Layers, Override, Title }
 import ./expansion { Expansion, expand, has_target }
 import ./flaw { Flaw }
-import ./library { Library, check_distinct }
+import ./library { Library, are_distinct, check_distinct, has_distinct_ids }
+import ./paths { can_set, has_place }
 import ./tracked { Doubt, Tracked }
 
 // This counts the layers inside its instances.
@@ -21,6 +22,22 @@ pub data Screen {
 pub Screen is Bytes
 
 pub fn Screen.showing(self) -> List<Override> {
+  claim every _, it in @overrides {
+    if it.is_showing() {
+      any shown in result { shown.target == it.target and shown.set == it.set }
+    }
+  }
+
+  claim every shown in result {
+    any _, it in @overrides {
+      it.is_showing() and shown.target == it.target and shown.set == it.set
+    }
+  }
+
+  claim are_distinct(result) == every id, one in @overrides {
+    every other_id, other in @overrides { id == other_id or not collide(one, other) }
+  }
+
   @overrides.values().filter(it => it.is_showing()).map(it => it.to_override())
 }
 
@@ -30,18 +47,64 @@ pub fn Screen.keeps_overrides_of(self, earlier: Screen) -> Bool {
   earlier.overrides.all((id, was) => @overrides.get(id) is some(now) and now.continues(was))
 }
 
-// Here and below, `library` is that of the screen's release.
-pub fn Screen.render(self, library: Library) -> Expansion { expand(library, @layers, @showing()) }
+// Whether each showing override has a layer and a property to itself, and each waiting one's
+// candidates are there too. Here and below, `library` is that of the screen's release.
+pub spec fn Screen.fits(self, library: Library) -> Bool {
+  opaque
+
+  has_distinct_ids(@layers)
+    and (every layer in @layers {
+      if layer.component() is some(name) { library.get(name) is not none }
+    })
+    and (every _, override in @overrides { has_places(override, library, @layers) })
+    and every id, one in @overrides {
+      every other_id, other in @overrides { id == other_id or not collide(one, other) }
+    }
+}
+
+spec fn has_places(override: Tracked, library: Library, layers: [Layer]) -> Bool {
+  if override.doubt is some(doubt) and doubt.reason != :conflict {
+    every target in doubt.candidates { has_place(library, layers, target, override.set) }
+  } else {
+    has_place(library, layers, override.target, override.set)
+  }
+}
+
+spec fn collide(one: Tracked, other: Tracked) -> Bool {
+  one.is_showing()
+    and other.is_showing()
+    and one.target == other.target
+    and one.set.property() == other.set.property()
+}
+
+pub fn Screen.render(self, library: Library) -> Expansion {
+  // Each override is drawn on its layer, or else is unresolved.
+  claim if @fits(library) {
+    every _, override in @overrides {
+      if override.doubt is none or override.doubt?.reason == :conflict {
+        result.get(override.target) is some(placed)
+          and placed.layer.setting(override.set.property()) == override.set
+      }
+    }
+  }
+
+  expand(library, @layers, @showing())
+}
 
 // Fails unless the screen can be rendered, with each override that's showing in a place of its own.
 pub fn Screen.check(self, library: Library) {
+  claim if succeeds { @fits(library) }
+
   check_layers(library, @layers)
-  (expansion, showing) = (expand(library, @layers, []), @showing())
-  for override in showing {
-    if not has_target(expansion, override) { fail Flaw { kind: :no_target, at: override.target } }
+  for _, override in @overrides {
+    for target in override.places() {
+      if not can_set(library, @layers, target, override.set) {
+        fail Flaw { kind: :no_target, at: target }
+      }
+    }
   }
 
-  check_distinct(showing)
+  check_distinct(@showing())
 }
 
 pub fn check_layers(library: Library, layers: [Layer]) {

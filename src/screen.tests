@@ -23,3 +23,22 @@ test "a screen has at most 10,000 layers" {
     ..,
   }
 }
+
+test "a screen is refused if an override or a candidate has no place, or two share one" {
+  library = library_of([("button", component([layer("label", "Label", :text("Botão"))]))])
+  buttons: List<Layer> = [instance("ok", "button")]
+  mine = Tracked { target: "ok/label", set: :text("Pagar") }
+  gone = each("ok/gone", "no/label", "ok/label/more", "ok")
+  homeless = each(
+    Tracked { ..mine, target: gone },
+    Tracked { ..mine, target: gone, doubt: Doubt { reason: :conflict } },
+    Tracked { ..mine, doubt: Doubt { reason: :ambiguous, candidates: ["ok/label", gone] } },
+  )
+  expect screen_with(buttons, homeless).check(library) fails Flaw { kind: :no_target, .. }
+
+  var screen = screen_with(buttons, mine)
+  screen.overrides["twin"] = Tracked { ..mine, doubt: Doubt { reason: :lost } }
+  expect screen.check(library) succeeds
+  screen.overrides["twin"].doubt = Doubt { reason: :conflict }
+  expect screen.check(library) fails Flaw { kind: :duplicate_override, .. }
+}

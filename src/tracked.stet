@@ -24,6 +24,11 @@ pub fn Tracked.to_override(self) -> Override { Override { target: @target, set: 
 // In a conflict there's no doubt about the layer, so the designer's value stays on the screen.
 pub fn Tracked.is_showing(self) -> Bool { @doubt is none or @doubt?.reason == :conflict }
 
+// The path of its layer if it's showing, and otherwise those of its candidates.
+pub fn Tracked.places(self) -> List<Text> {
+  if @doubt is some(doubt) and not @is_showing() { doubt.candidates } else { [@target] }
+}
+
 // Whether this has the value that `earlier` had, is still unresolved if that was, and still waits
 // for the same reason if that wasn't showing.
 pub fn Tracked.continues(self, earlier: Tracked) -> Bool {

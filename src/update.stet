@@ -55,13 +55,7 @@ fn split_target(layers: [Layer], target: Str) -> Inside {
 
 // `layers` are those of the screen or the component that has the override.
 pub fn Update.watch(edit self, layers: [Layer], override: Tracked) {
-  targets = if override.doubt is some(doubt) and not override.is_showing() {
-    doubt.candidates
-  } else {
-    [override.target]
-  }
-
-  for target in targets {
+  for target in override.places() {
     inside = split_target(layers, target)
     _ = @watched.get_or_insert(inside.component, Set()).add(inside.path)
   }

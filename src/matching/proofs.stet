@@ -19,7 +19,7 @@ spec fn is_profile_of(
   numbering: Numbering,
 ) -> Bool {
   known_scope(profile.path, after) == profile.scope
-    and profile.kind == kind_of(placed)
+    and profile.kind == placed.layer.kind()
     and numbering.numbers.get(placed.layer.id) == profile.id
     and known_key(placed.layer.name) is some(key)
     and numbering.numbers.get(key) == profile.name
