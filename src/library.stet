@@ -58,12 +58,21 @@ pub fn inner_first(components: Components) -> List<Text> {
 
 pub fn Library.of(components: Components) -> Library {
   // So components that have a cycle are refused, and not left out.
-  tested claim if succeeds {
-    every name, component in components { result.get(name) == component }
+  claim if succeeds {
+    every name: Text { result.get(name) == components.get(name) }
   }
 
   var library = Library {}
-  for name in inner_first(components) { library.add(name, components[name]) }
+  for name in inner_first(components) {
+    invariant every added, entry in library.entries { components.get(added) == entry.component }
+
+    library.add(name, components[name])
+  }
+
+  if not components.all((name, _) => library.entries.has(name)) {
+    panic("each one was put in order")
+  }
+
   library
 }
 

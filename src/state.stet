@@ -3,7 +3,8 @@ import server/saved_state { Tx }
 import server/store
 import ./access { Role }
 import ./design { Component, Title }
-import ./library { Components, Library }
+import ./library { Components, Library, never_contains_itself }
+import ./paths { can_set }
 import ./screen { Screen }
 
 // A member's place in a product team. A team exists as soon as it has one.
@@ -68,8 +69,22 @@ pub fn State.remove_screen(edit self, team: Str, id: Str) { @screens.remove((tea
 // This is 0 until something is released.
 pub fn State.latest_release(self) -> Int { @releases.size() }
 
+// A component as it's saved for a release.
+pub spec fn State.component_at(self, number: Int, name: Text) -> Frozen<Component>? {
+  if number == 0 { return none }
+
+  version = @releases.row(number)?.versions.get(name) else return none
+  @versions.row((name, version))
+}
+
+pub spec fn State.has_library(self, number: Int, library: Library) -> Bool {
+  every name: Text { library.get(name) == @component_at(number, name) }
+}
+
 // Release 0 is the empty library.
 pub fn State.components_at(self, number: Int) -> Components {
+  claim every name: Text { result.get(name) == @component_at(number, name) }
+
   var components = Components()
   if number == 0 { return components }
 
@@ -82,7 +97,42 @@ pub fn State.components_at(self, number: Int) -> Components {
 }
 
 pub fn State.library_at(self, number: Int) -> Library {
+  claim @has_library(number, result)
+
   Library.of(@components_at(number)) catch _ { panic("a release has no flaws") }
+}
+
+// Whether the release, as it's saved, is a library in which every override has a target.
+fn State.is_sound(self, number: Int) -> Bool {
+  claim if result {
+    any library: Library { @has_library(number, library) }
+  }
+
+  release = @releases.get(number) else return false
+  if not release.versions.all((name, version) => @versions.has((name, version))) { return false }
+
+  components = @components_at(number)
+  library = Library.of(components) catch _ { return false }
+  components.all((_, component) => {
+    component.overrides.all(it => can_set(library, component.layers, it.target, it.set))
+  })
+}
+
+// If each component of a sound release holds the next, the chain never comes back to its start.
+pub proof fn no_release_has_a_cycle(state: State, number: Int, chain: [Text]) {
+  require chain.size >= 2
+  require every i in 1..chain.size {
+    state.component_at(number, chain[i - 1]) is some(outer)
+      and any layer in outer.layers { layer.component() == chain[i] }
+  }
+
+  claim if state.is_sound(number) { chain[0] != chain[chain.size - 1] }
+
+  prove every library: Library {
+    if state.has_library(number, library) { chain[0] != chain[chain.size - 1] }
+  } by {
+    never_contains_itself(library, chain)
+  }
 }
 
 pub State is saved_state.Stored {
@@ -107,6 +157,13 @@ pub State is saved_state.Stored {
       and versions.all_old_rows(before.versions, _ => false)
     kept_releases_are_fixed = tx.keeps_rule("a release never changes", releases_are_fixed)
     proved require kept_releases_are_fixed
+
+    // A release can't be mended, so it's read back before it's saved.
+    releases_are_sound = releases.all_changes(before.releases, (number, _, _) => {
+      number == before.latest_release() + 1 and after.is_sound(number)
+    })
+
+    tx.guard_rule("a new release comes next, and has no cycle or other flaw", releases_are_sound)
 
     by_own_team = screens.all_changes(before.screens, ((team, _), _, _) => {
       before.seats.has((team, tx.user_id))

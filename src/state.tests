@@ -1,6 +1,7 @@
 // These tests break each rule in `State.rules` on purpose. The routes never do, so nothing else
 // would notice if a rule were weakened or removed.
-import ./design { Layer }
+import ./design { Layer, Override }
+import ./samples { component, instance, named }
 import ./tracked { Doubt, Tracked }
 
 fn sample_state() -> State {
@@ -25,13 +26,17 @@ fn release() -> Release {
   Release { title: "First", published_by: "lia", published_at: Moment.epoch(), versions: Map() }
 }
 
-// Returns whether the rules let this member make this edit to the sample.
-fn is_allowed(member: Str, rank: Int, make_edit: fn(edit State)) -> Bool {
+// Returns the first rule that this member would break by making this edit to the sample.
+fn broken_rule(member: Str, rank: Int, make_edit: fn(edit State)) -> Text? {
   before = sample_state()
   var after = copy before, tx = saved_state.fake_tx(member, Moment.epoch(), rank)
   make_edit(edit after)
   saved_state.run_rules(before, after, edit tx)
-  tx.broken_rule is none
+  "{(try tx.broken_rule).text()}"
+}
+
+fn is_allowed(member: Str, rank: Int, make_edit: fn(edit State)) -> Bool {
+  broken_rule(member, rank, make_edit) is none
 }
 
 test "only an admin changes who is in a team" {
@@ -52,13 +57,46 @@ test "only a maintainer changes the library" {
 
 test "a release never changes" {
   other = Frozen.of(Component { layers: [Layer { id: "a", name: "A" }] })
-  expect not is_allowed("lia", 2, state => state.releases.remove(1))
-  expect not is_allowed("lia", 2, state => state.releases.put(1, Release {
-    ..release(),
-    title: "B",
-  }))
+  how = each(0..3)
+  broken = broken_rule("lia", 2, state => match how {
+    0 => state.releases.remove(1)
+    1 => state.releases.put(1, Release { ..release(), title: "B" })
+    else => state.versions.put(("button", 1), other)
+  })
 
-  expect not is_allowed("lia", 2, state => state.versions.put(("button", 1), other))
+  expect broken == "a release never changes"
+}
+
+// Publishes these, along with the first release's empty button unless they replace it.
+fn may_publish(components: [(Str, Component)]) -> Bool {
+  is_allowed("lia", 1, state => {
+    var next = release()
+    next.versions["button"] = 1
+    for name, saved in named(components) {
+      state.versions.put((name, 2), saved)
+      next.versions[name] = 2
+    }
+
+    state.releases.put(2, next)
+  })
+}
+
+test "a release with a cycle or another flaw isn't saved" {
+  card = component([instance("ok", "button")])
+  expect may_publish([("card", card)])
+  expect not may_publish([("button", card)])
+  expect not may_publish([("card", card), ("button", component([instance("c", "card")]))])
+  expect not may_publish([("card", component([instance("c", "chip")]))])
+
+  homeless = Override { target: "ok/label", set: :hidden(true) }
+  expect not may_publish([("card", Component { ..card, overrides: [homeless] })])
+}
+
+test "a release takes the next number, and names only versions that are saved" {
+  (number, version) = (each(0, 2, 3), each(1, 2))
+  next = Release { ..release(), versions: Map.of_pairs([(Text("button"), version)]) }
+  expect is_allowed("lia", 1, state => state.releases.put(number, next))
+    == (number == 2 and version == 1)
 }
 
 test "only its own team changes a screen, whatever anyone's role" {
