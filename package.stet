@@ -9,3 +9,4 @@ limits src/main.stet
   // A screen stays as it is until its team edits it or adopts an update.
   only src/screens, src/overrides, src/adoptions may use src/state.State.save_screen
   only src/screens may use src/state.State.remove_screen
+  nobody may use saved_state.Tx.skip_proof

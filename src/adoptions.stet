@@ -31,8 +31,17 @@ pub fn goal_of(state: State, release: Int) -> Goal {
   Goal { release, library: state.library_at(release) }
 }
 
-// Returns an adoption for each screen that's behind, by its id.
-fn plan_for_team(state: State, team: Str, asked: Adopt) -> Map<Text, Adoption> {
+// An adoption for each screen that's behind, by its id, and the library that they all fit.
+type Plan { goal: Goal, adoptions: Map<Text, Adoption> }
+  claim every _, planned in @adoptions { reaches(planned, @goal) }
+
+spec fn reaches(planned: Adoption, goal: Goal) -> Bool {
+  planned.before.release < goal.release
+    and planned.after.release == goal.release
+    and planned.after.fits(goal.library)
+}
+
+fn plan_for_team(state: State, team: Str, asked: Adopt) -> Plan {
   goal = goal_of(state, asked.release)
   wanted = asked.screens else state.screens.all().under(team).keys().map(key => key.1)
   var behind = Map<Text, Screen>(), size = 0
@@ -50,15 +59,28 @@ fn plan_for_team(state: State, team: Str, asked: Adopt) -> Map<Text, Adoption> {
   adoptions = adoption.plan(state, behind.values(), goal, (planned, _) => planned)
   var by_id = Map<Text, Adoption>()
   for at, id in behind.keys() {
-    if adoptions[at].flaw is some(flaw) { fail Flaw { ..flaw, at: id }.to_error() }
-    by_id[id] = adoptions[at]
+    invariant every _, it in by_id { reaches(it, goal) }
+
+    planned = adoptions[at]
+    planned.after.check(goal.library) catch flaw { fail Flaw { ..flaw, at: id }.to_error() }
+    if planned.before.release >= goal.release or planned.after.release != goal.release {
+      panic("each was behind, and is planned for the goal")
+    }
+
+    by_id[id] = planned
   }
 
-  by_id
+  Plan { goal, adoptions: by_id }
 }
 
-fn save_all(edit state: State, team: Str, adoptions: Map<Text, Adoption>) {
-  for id, planned in adoptions {
+fn save_all(edit state: State, team: Str, plan: Plan) {
+  // The plan was made from an earlier state.
+  library = state.library_at(plan.goal.release)
+  if library != plan.goal.library { panic("a release never changes") }
+  prove state.has_library(plan.goal.release, plan.goal.library)
+  prove every _, planned in plan.adoptions { state.can_draw(planned.after) }
+
+  for id, planned in plan.adoptions {
     invariant every later, _ in _rest {
       identical(state.screens.row((team, later)), (old state).screens.row((team, later)))
     }
@@ -67,23 +89,22 @@ fn save_all(edit state: State, team: Str, adoptions: Map<Text, Adoption>) {
       fail error.conflict("One of the screens has just changed. Try again.", code: "try_again")
     }
 
-    if planned.after.release <= planned.before.release { panic("only those behind are planned") }
     state.save_screen(team, id, planned.after)
   }
 }
 
 // The matching is done first, so that other writers needn't wait. Then all are saved, or none.
 fn adopt(caller: SignedIn<Text>, request: Request, team: Slug, asked: Adopt) -> Response {
-  adoptions = database.read(request, state => {
+  plan = database.read(request, state => {
     access.check_in_team(state, caller.id, team)
     plan_for_team(state, team, asked)
   })
 
   database.write(request, caller, (state, tx) => {
     access.check_may_change_screens(state, tx, team)
-    save_all(edit state, team, adoptions)
+    save_all(edit state, team, plan)
     http.json_of(200, Adopted {
-      screens: adoptions.map((id, it) => ScreenSummary.of(id, it.after)),
+      screens: plan.adoptions.map((id, it) => ScreenSummary.of(id, it.after)),
     })
   })
 }

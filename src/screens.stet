@@ -157,6 +157,7 @@ fn rearrange(
     library = state.library_at(before.release)
     var after = before.with_layers(library, new.layers) catch flaw { fail flaw.to_error() }
     after.name = new.name
+    after.check(library) catch flaw { fail flaw.to_error() }
     state.save_screen(team, screen, after)
     http.json_of(200, view(screen, after))
   })

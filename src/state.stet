@@ -135,6 +135,15 @@ pub proof fn no_release_has_a_cycle(state: State, number: Int, chain: [Text]) {
   }
 }
 
+// Whether the screen fits the components that are saved for its own release.
+pub spec fn State.can_draw(self, screen: Screen) -> Bool {
+  opaque
+
+  any library: Library {
+    @has_library(screen.release, library) and screen.fits(library)
+  }
+}
+
 pub State is saved_state.Stored {
   keeps_members = true
 
@@ -204,6 +213,16 @@ pub State is saved_state.Stored {
     kept_nothing_dropped =
       tx.keeps_rule("an override is only dropped, rewritten or settled by itself", nothing_dropped)
     proved require kept_nothing_dropped
+
+    // Each showing override of a saved screen has a layer and a property to itself. This is proved
+    // and never run, so that an adoption can check its screens before other writers have to wait.
+    if not tx.skips_proof {
+      proved require every key: (Text, Text) {
+        if screens.row(key) is some(now) and not identical(before.screens.row(key), some(now)) {
+          before.can_draw(now)
+        }
+      }
+    }
   }
 }
 
