@@ -1,16 +1,7 @@
 import ./design { Content, Layer, Override, Setting }
 import ./expansion { expand, has_target }
-import ./library { Components }
 import ./proposal { overlaid, propose }
-import ./samples { Sketches, component, drawn, instance, named }
-
-// A version of a library in which a card may hold buttons.
-data Version { button: Sketches, card: Sketches }
-
-fn components_of(version: Version) -> Components {
-  button = drawn(version.button).filter(layer => layer.component() is none)
-  named([("button", component(button)), ("card", component(drawn(version.card)))])
-}
+import ./samples { Version, component, components_of, instance, named }
 
 // Overrides the color of every inner layer and the words of every text, each with its own value.
 fn fully_overridden(library: Library) -> Screen {

@@ -44,3 +44,11 @@ pub fn drawn(sketches: Sketches) -> List<Layer> {
     )
   })
 }
+
+// A version of a library in which a card may hold buttons.
+pub data Version { button: Sketches, card: Sketches }
+
+pub fn components_of(version: Version) -> Components {
+  button = drawn(version.button).filter(layer => layer.component() is none)
+  named([("button", component(button)), ("card", component(drawn(version.card)))])
+}
