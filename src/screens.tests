@@ -1,5 +1,6 @@
 import tasks
 import server/scenarios { TestClient, kill, start }
+import server/two_worlds
 import ./design { Override }
 import ./samples { component, instance, layer }
 import ./scenes { new_designer, new_maintainer, new_screen, screen_json, with_server }
@@ -88,5 +89,24 @@ test "removing an instance lists its overrides as lost" with scenarios {
     expect after.text_at("unresolved.0.set.text") == "Pagar"
     expect after.text_at("unresolved.0.doubt.reason") == "lost"
     expect ana.get("{screen}/rendered").int_at("layers.size") == 2
+  })
+}
+
+// Every word here is tried in every input of every route, so the scene has as few as it can.
+test "no reply to another team depends on what's in our screen" with scenarios {
+  set_time_limit(5m)
+  two_worlds.run(with_server, worlds => {
+    (ana, bia) = (new_designer("ana", "ana"), new_designer("bia", "bia"))
+    scenes.release(scenes.log_in("root"), [("ana", component([]))])
+    saved = worlds.secretly_either(
+      owner: ana,
+      outsiders: [bia],
+      () => ana.post("/teams/ana/screens", screen_json("ana", [instance("ana", "ana")], [])),
+      () => ana.post("/teams/ana/screens", screen_json("bia", [], [])),
+    )
+
+    overrides = "/teams/ana/screens/{saved.text_at("id")}/overrides"
+    expect bia.post(overrides, `{"target":"ana/ana","set":{"hidden":true}}`).status() == 403
+    expect bia.post("{overrides}/ana/settle", `{"target":"ana/ana"}`).status() == 403
   })
 }
