@@ -59,6 +59,12 @@ fn flaw_in(screen: Screen, library: Library) -> Flaw? {
 
 // Lists what happens to each override. `update` is the one that this was made with.
 pub fn Adoption.changes(self, update: Update) -> List<Change> {
+  claim result.size == @before.overrides.size
+  claim every id, was in @before.overrides {
+    @after.overrides.get(id) is some(now)
+      and any change in result { change.id == id and change.tells(was, now) }
+  }
+
   @before.overrides.map((id, override) => {
     Change { ..update.describe(@before.layers, override, @after.overrides[id]), id }
   })

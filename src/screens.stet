@@ -42,6 +42,12 @@ data ScreenView is Json {
 }
 
 fn view(id: Str, screen: Screen) -> ScreenView {
+  claim result.overrides.size + result.unresolved.size == screen.overrides.size
+  claim every key, it in screen.overrides {
+    list = if it.doubt is none { result.overrides } else { result.unresolved }
+    list.has(OverrideView { id: key, target: it.target, set: it.set, doubt: it.doubt })
+  }
+
   Screen { name, release, revision, layers, .. } = screen
   all = screen.overrides.map((key, override) => OverrideView.of(key, override))
   (overrides, unresolved) =

@@ -240,6 +240,19 @@ pub data Change {
 
 pub Change is Json
 
+// Whether this gives the override's value, where it was, where it shows now and any doubt about it.
+pub spec fn Change.tells(self, was: Tracked, now: Tracked) -> Bool {
+  if @set != now.set or @from != was.target { return false }
+
+  doubt = now.doubt else return @to == now.target and @status is :kept | :moved
+  @candidates == doubt.candidates and @library_value == doubt.library_value and match doubt.reason {
+    :conflict => @status == :conflict and @to == now.target
+    :ambiguous => @status == :ambiguous and @to is none
+    :uncertain => @status == :uncertain and @to is none
+    :lost => @status == :lost and @to is none
+  }
+}
+
 // `after` is what `carry` returned for `before`.
 pub fn Update.describe(self, layers: [Layer], before: Tracked, after: Tracked) -> Change {
   fate: Fate? = if before.is_showing() { @fate_of(layers, before.target) } else { none }
