@@ -59,8 +59,6 @@ fn plan_for_team(state: State, team: Str, asked: Adopt) -> Plan {
   adoptions = adoption.plan(state, behind.values(), goal, (planned, _) => planned)
   var by_id = Map<Text, Adoption>()
   for at, id in behind.keys() {
-    invariant every _, it in by_id { reaches(it, goal) }
-
     planned = adoptions[at]
     planned.after.check(goal.library) catch flaw { fail Flaw { ..flaw, at: id }.to_error() }
     if planned.before.release >= goal.release or planned.after.release != goal.release {

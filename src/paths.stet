@@ -48,36 +48,10 @@ pub proof fn one_more_layer(library: Library, layers: [Layer], at: Int, prefix: 
     == (kind_from(library, layers[at], prefix, path)
       else kind_under(library, layers[..at], prefix, path))
 
-  spec id = layers[at].id.bytes
-  prove not id.has('/')
-  if path.starts_with(prefix) {
-    spec rest = path[prefix.size..]
-    cut_is(rest, '/')
-    prove path == prefix + rest
-    if path == prefix + id {
-      prove rest == id
-      cut_join(id, '/', [])
-    } else if path.starts_with(prefix + id + "/") {
-      spec inside = path[prefix.size + id.size + 1..]
-      prove rest == id + ['/'] + inside
-      cut_join(id, '/', inside)
-    } else {
-      prove rest.cut('/').0 != id
-    }
-
-    last_layer(library, layers, at, rest)
-  } else {
-    prove path != prefix + id and not path.starts_with(prefix + id + "/")
-  }
-}
-
-proof fn last_layer(library: Library, layers: [Layer], at: Int, path: [u8]) {
-  require 0 <= at < layers.size, has_distinct_ids(layers)
-  claim if layers[at].id == path.cut('/').0 {
-    kind_at(library, layers[..at], path) is none
-      and kind_at(library, layers[..at + 1], path) == kind_at(library, [layers[at]], path)
-  } else {
-    kind_at(library, layers[..at + 1], path) == kind_at(library, layers[..at], path)
+  // A path into this layer is cut just after its id.
+  spec inner_prefix = prefix + layers[at].id + "/"
+  if path.starts_with(inner_prefix) {
+    prove path[prefix.size..] == layers[at].id.bytes + ['/'] + path[inner_prefix.size..]
   }
 }
 

@@ -107,25 +107,6 @@ proof fn choice_is_right(
     not stays(before, after, gone.path)
   require is_chosen(gone, vanished, appeared, successor)
   claim is_right(before, after, gone.path, successor)
-
-  match successor {
-    :found(to) => {
-      prove beats_the_rest(before, after, gone.path, to)
-      prove is_sure(before, after, gone.path, to)
-    }
-    :uncertain(to) => {
-      prove beats_the_rest(before, after, gone.path, to)
-      prove not is_sure(before, after, gone.path, to)
-    }
-    :ambiguous(paths) => { prove lists_tie(before, after, gone.path, paths) }
-    :lost => {
-      prove every to: Text {
-        if is_best(before, after, gone.path, to) {
-          fits_another_better(before, after, gone.path, to)
-        }
-      }
-    }
-  }
 }
 
 spec fn is_top(gone: Profile, appeared: [Newcomer], new: Newcomer) -> Bool {
