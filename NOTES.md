@@ -9,6 +9,9 @@
   its layer has the library's value until a designer settles it.
 - **Do screens have drafts of their own?** We take every saved screen to be released. Its team's
   edits show at once, and a library release changes nothing in it until the team adopts.
+- **Should a preview that's out of date stop anything?** A preview is of things as they are then.
+  Adopting isn't refused if the screen has been edited since, and publishing isn't if another draft
+  has since released other components. Both then do what a new preview would say.
 - **Who lets people in?** The spec names no accounts. Anyone may sign up, and sees nothing until an
   admin puts them in a team or makes them a maintainer.
 

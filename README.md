@@ -99,20 +99,58 @@ Bodies are JSON. Lists take `from` and `limit`, and return `items` and `next`. A
 | | `DELETE …/:screen/overrides/:id` | Discards it, so the library's value shows |
 
 ## What's proved, and what's tested
-**Proved,** for calls that return, and taking the store's word that it saves what it's given:
-- No route that changes a screen's release or layers drops one of its overrides, changes its value
-  or settles it. That the replies list them all, and that each is drawn, is only tested.
-- A replaced layer is matched only to a new one that has at least two clues and more than any other.
-  An override whose layer isn't matched becomes unresolved and stops showing. Counting the clues,
-  and passing each layer's match to its overrides, are only tested.
-- In a library, which is what every screen is drawn from, no component contains itself, however
-  indirectly. That publishing refuses a draft with a cycle is only tested.
-- No route changes or removes a release, and only a member of a screen's team changes that screen.
-  That it therefore looks the same after a release is only tested.
+The numbers are those of the rules in NOTES.md. Proofs are for calls that return, and take the
+store's word that it saves what it's given. Those about saved data cover each new change, and not
+rows that an earlier version saved.
 
-These are **checked on every change:** only maintainers change the library, and only admins change
-who is in a team.
+**1. No override disappears.**
+- Proved of every route: adopting and rearranging keep each override and its value, and settle none.
+  Renaming doesn't touch them, and any other edit adds, discards, rewrites or settles just one. That
+  it's the edit that was asked for, and that a screen is only deleted on request, are only tested.
+- Checked at every save, and proved that no route skips the check: each showing override has a layer
+  and a property to itself in its screen's release, and a waiting one's candidates exist. That
+  adopting and rearranging always pass this check is only tested.
+- Proved: drawing such a screen finds the layer of each showing override, and gives it that value.
+  A screen's reply lists each override, as settled or unresolved. That drawing doesn't panic for
+  another reason, and turning either into JSON, are only tested.
 
-**Only tested:** that previews agree with adoption, conflicts, the carrying of components' own
-overrides, who may read what, the limits, and requests that race or meet a crash. test/run.stet runs
-the built server with 100,000 layers replaced under 500 screens of 200 overrides each.
+**2. A tie waits for a designer.**
+- Proved, from the layers of the two releases to the screen that an adoption works out: a showing
+  override stays with a layer that keeps its path and kind. Otherwise it moves only to a layer with
+  two clues or more, which has more than any other and fits no other old layer as well.
+- Proved: in a tie it stops showing, and is `ambiguous` with the tied layers, or ten of them. It may
+  be `lost` instead only if all of those fit other old layers better.
+- Proved of every route: a waiting override doesn't show again until it's settled.
+- Only tested: the names, contents and parents that an instance's layers are given before they're
+  compared, that the route saves the screen as it was worked out, following candidates through
+  later releases, conflicts, and carrying components' own overrides.
+
+**3. No component contains itself.**
+- Checked on every change: a new release is read back, and isn't saved unless it's a library in
+  which every override has a target.
+- Proved: a release that passes has no cycle, however indirect, and nor has any library that a
+  screen is drawn from. That a maintainer is told of a cycle, and that other drafts are published,
+  are only tested.
+
+**4. A screen stays as it is.**
+- Proved of every route: no release is changed or removed, and a change to the library or a team
+  changes no screen. A change edits one screen, or else takes screens to a later release and keeps
+  their names and layers.
+- The compiler lets only the modules for screens, overrides and adoptions save a screen.
+- That a screen therefore looks the same after a release is only tested.
+
+**5. Adopting does what the preview said.**
+- Proved: a preview lists each override with the value, place and doubt that it has in the screen
+  that the preview worked out.
+- That adopting later gives that same screen is only tested. src/histories.tests compares them in
+  generated histories, with skipped releases, and settling and rearranging between adoptions.
+
+**6. Who changes what.**
+- Proved of every route: only a member of a screen's team changes it.
+- Checked on every change: only maintainers change the library, and only admins change who is in a
+  team.
+
+**Also only tested:** that valid requests are accepted, who may read what, that no reply to another
+team depends on what's in a screen, the limits, and requests that race or meet a crash.
+test/run.stet runs the built server with 100,000 layers replaced under 500 screens of 200 overrides
+each.
