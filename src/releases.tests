@@ -1,6 +1,6 @@
 import tasks
 import server/scenarios
-import ./design { Override }
+import ./design { Layer, Override }
 import ./samples { component, instance, layer }
 import ./scenes { draft_of, new_maintainer, sign_up, with_server }
 
@@ -74,5 +74,34 @@ test "a draft doesn't overwrite a component that was released after it began" wi
     expect lia.put("{draft}/base", `{"release":2}`).status() == 422
     expect lia.put("{draft}/base", `{"release":1}`).int_at("base") == 1
     expect scenes.publish(lia, draft).int_at("number") == 2
+  })
+}
+
+test "a component that's rewritten with just its layers keeps its overrides" with scenarios {
+  with_server(() => {
+    lia = new_maintainer("lia")
+    scenes.release(lia, [("button", button("label")), ("card", card("ok/label"))])
+    wrapped: List<Layer> = [
+      layer("row", "Row", :frame),
+      layer("ok", "ok", :instance("button"), "row"),
+    ]
+    draft = draft_of(lia, [])
+    expect lia.put("{draft}/components/card", json.object().put("layers", wrapped).finish())
+        .status()
+      == 200
+    expect scenes.publish(lia, draft).status() == 201
+    expect lia.get("/releases/2/components/card").body
+      == json.encode(component(wrapped, card("ok/label").overrides))
+  })
+}
+
+test "a preview lists an override that the draft takes out of a component" with scenarios {
+  with_server(() => {
+    lia = new_maintainer("lia")
+    scenes.release(lia, [("button", button("label")), ("card", card("ok/label"))])
+    draft = draft_of(lia, [("card", component([instance("ok", "button")]))])
+    expect lia.get("{draft}/preview").json_at("components.0.removed")
+      == json.encode(card("ok/label").overrides)
+    expect scenes.publish(lia, draft).status() == 201
   })
 }
