@@ -1,7 +1,7 @@
 import tasks
 import server/scenarios
 import ./design { Layer, Override }
-import ./samples { component, instance, layer }
+import ./samples { SketchId, Version, component, components_of, instance, layer }
 import ./scenes { draft_of, new_maintainer, sign_up, with_server }
 
 fn button(label_id: Str) -> Component { component([layer(label_id, "Label", :text("Botão"))]) }
@@ -103,5 +103,58 @@ test "a preview lists an override that the draft takes out of a component" with 
     expect lia.get("{draft}/preview").json_at("components.0.removed")
       == json.encode(card("ok/label").overrides)
     expect scenes.publish(lia, draft).status() == 201
+  })
+}
+
+// How a draft treats the card. `kept` picks which of its overrides are sent with its layers.
+type Rewrite = untouched | layers_only | with_overrides(kept: Set<SketchId>)
+
+// The version's components, with a color of its own on each layer inside the card's buttons.
+fn with_overridden_card(version: Version) -> (Component, Component) {
+  drawn = components_of(version)
+  (inner, layers) = (drawn["button"].value, drawn["card"].layers + [instance("ok", "button")])
+  overrides = layers.filter(it => it.component() is not none).flat_map(outer => {
+    inner.layers.map(it => Override {
+      target: "{outer.id}/{it.id}",
+      set: :color("of {outer.id}/{it.id}"),
+    })
+  })
+
+  (inner, component(layers, overrides))
+}
+
+test "whatever a draft does, each override in a component is released or listed in the preview" (
+  first: Version,
+  second: Version,
+  rewrite: Rewrite,
+) with scenarios {
+  with_server(() => {
+    lia = scenes.log_in("root")
+    ((old_button, old_card), (new_button, new_card)) =
+      (with_overridden_card(first), with_overridden_card(second))
+    scenes.release(lia, [("button", old_button), ("card", old_card)])
+    draft = draft_of(lia, [("button", new_button), ("chip", component([]))])
+
+    var sent = old_card.overrides
+    if rewrite is not :untouched {
+      var body = json.object().put("layers", new_card.layers)
+      if rewrite is :with_overrides(kept) {
+        sent = kept.filter_map(at => old_card.overrides.get(at))
+        body = body.put("overrides", sent)
+      }
+
+      expect lia.put("{draft}/components/card", body.finish()).status() == 200
+    }
+
+    preview = lia.get("{draft}/preview")
+    is_released = scenes.publish(lia, draft).status() == 201
+    expect is_released == (preview.int_at("blocked.size") == 0)
+
+    released = lia.get("/releases/2/components/card").body
+    for override in old_card.overrides {
+      value = json.encode(override.set)
+      if is_released { expect released.contains(value) == sent.has(override) }
+      if not sent.has(override) { expect preview.body.contains(value) }
+    }
   })
 }
