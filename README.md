@@ -65,7 +65,9 @@ the same id or name, the same content, and the same parent.
 | `lost` | No layer fits, or the best ones fit other old layers better | It's unresolved |
 
 Components' own overrides are carried in the same way as a draft is published. One that has nowhere
-to go blocks the release, until a maintainer rewrites its component in the draft.
+to go blocks the release, until a maintainer rewrites its component in the draft. A component that's
+sent without `overrides` keeps those that it has. If it's sent with a list that leaves out a released
+one, the draft's preview lists that as `removed`.
 
 ## Routes
 Bodies are JSON. Lists take `from` and `limit`, and return `items` and `next`. A failure has an
@@ -81,9 +83,9 @@ Bodies are JSON. Lists take `from` and `limit`, and return `items` and `next`. A
 | | `PUT`, `DELETE /teams/:team/members/:member` | A team exists once it has a member |
 | Maintainer | `GET`, `POST /drafts` | `title` |
 | | `GET`, `DELETE /drafts/:draft` | |
-| | `GET`, `PUT`, `DELETE /drafts/:draft/components/:component` | `layers`, `overrides` |
+| | `GET`, `PUT`, `DELETE /drafts/:draft/components/:component` | `layers`, and `overrides` to replace them |
 | | `PUT /drafts/:draft/base` | `release`: the newest that the draft takes account of |
-| | `GET /drafts/:draft/preview` | What happens to other components, and what's `blocked` or `outdated` |
+| | `GET /drafts/:draft/preview` | What happens to components' overrides, and what's `blocked` or `outdated` |
 | | `GET /drafts/:draft/preview/screens` | What happens to each override of every screen |
 | | `GET /drafts/:draft/preview/screens/:team/:screen` | That screen's layers, as they would be |
 | | `POST /drafts/:draft/publish` | `revision`: the one that was previewed |

@@ -4,9 +4,9 @@ import json { Json }
 import server/http { Created, Reply, Request, Response }
 import server/verbs { Verbs }
 import ./access { Maintainer }
-import ./design { Component, Title }
+import ./design { Component, Layers, Overrides, Title }
 import ./flaw { Flaw }
-import ./library { Library }
+import ./library { Components, Library }
 import ./paging { Page, Wanted }
 import ./proposal { overlaid }
 import ./slug { Slug }
@@ -21,8 +21,6 @@ pub fn add_routes(edit router: http.Router<Text>) {
   router.write("DELETE /drafts/:draft", abandon)
   router.write("PUT /drafts/:draft/base", set_base)
   router.read("GET /drafts/:draft/components/:component", show_component)
-
-  // allow(mass-assignment): a maintainer writes the whole component.
   router.write("PUT /drafts/:draft/components/:component", put_component)
   router.write("DELETE /drafts/:draft/components/:component", revert_component)
 }
@@ -81,16 +79,24 @@ fn show_component(_: Maintainer, draft: Str, component: Slug) -> Component {
   error.found(database.state().drafted.get((draft, component))).value
 }
 
+// Without `overrides`, the component keeps its own, so that a client can't drop them by accident.
+data NewComponent { layers: Layers, overrides: Overrides? }
+NewComponent is Json { null_is_none = false }
+
 fn put_component(
   by: Maintainer,
   request: Request,
   draft: Str,
   component: Slug,
-  new: Component,
+  new: NewComponent,
 ) -> Response {
   database.write(request, by.caller, (state, _) => {
     _ = error.found(state.drafts.get(draft))
-    edit_component(edit state, draft, component, Frozen.of(new))
+    overrides = new.overrides else components_with(state, draft).get(component)?.overrides else []
+    edit_component(edit state, draft, component, Frozen.of(Component {
+      layers: new.layers,
+      overrides,
+    }))
   })
 }
 
@@ -117,7 +123,11 @@ fn edit_component(edit state: State, id: Str, name: Str, new: Frozen<Component>?
 }
 
 fn flaw_in(state: State, id: Str) -> Flaw? {
-  released = state.components_at(state.latest_release())
-  _ = Library.of(overlaid(released, state.components_in_draft(id))) catch flaw { return flaw }
+  _ = Library.of(components_with(state, id)) catch flaw { return flaw }
   none
+}
+
+// The latest release's components, with the draft's laid over them.
+fn components_with(state: State, draft: Str) -> Components {
+  overlaid(state.components_at(state.latest_release()), state.components_in_draft(draft))
 }

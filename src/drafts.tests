@@ -1,4 +1,5 @@
 import server/scenarios
+import ./design { Override }
 import ./samples { component, instance, layer }
 import ./scenes { draft_of, new_maintainer, sign_up, with_server }
 
@@ -54,5 +55,18 @@ test "a draft that a release has given two cycles can be mended one at a time" w
     expect scenes.publish(lia, draft).text_at("error") == "contains_itself"
     expect lia.delete("{draft}/components/b").status() == 200
     expect scenes.publish(lia, draft).status() == 201
+  })
+}
+
+test "sending just a component's layers keeps the overrides that the draft gave it" with scenarios {
+  with_server(() => {
+    lia = new_maintainer("lia")
+    card =
+      component([instance("ok", "button")], [Override { target: "ok/label", set: :hidden(true) }])
+    draft = draft_of(lia, [("button", button()), ("card", card)])
+    expect lia.put("{draft}/components/card", `{"layers":[],"overrides":null}`).status() == 400
+    expect lia.put("{draft}/components/card", `{"layers":[]}`).status() == 200
+    expect lia.get("{draft}/components/card").body == json.encode(component([], card.overrides))
+    expect lia.get("{draft}/preview").json_at("blocked") == `["card"]`
   })
 }

@@ -7,8 +7,9 @@ import ./library { Components, Library, inner_first }
 import ./tracked { Tracked }
 import ./update { Change, Update }
 
-// What a draft does to one component's overrides, apart from those that are simply kept.
-pub data Effect is Json { component: Text, changes: List<Change> }
+// What a draft does to one component's overrides, apart from those that are simply kept. `removed`
+// has the released ones that a maintainer has taken out.
+pub data Effect is Json { component: Text, changes: List<Change>, removed: List<Override> }
 
 // An override that has nowhere to go blocks the release until a maintainer rewrites its component.
 // Until then `library` leaves it out, so that screens can still be previewed.
@@ -42,8 +43,19 @@ pub fn propose(released: Components, drafted: Components) -> Proposal {
     update.learn(before, proposal.library, name)
 
     if released.get(name) != next { proposal.changed[name] = next }
-    effect = Effect { component: name, changes: changes.filter(change => change.status != :kept) }
-    if not effect.changes.is_empty() { proposal.effects.push(effect) }
+    effect = Effect {
+      component: name,
+      changes: changes.filter(change => change.status != :kept),
+      removed: if released.get(name) is some(was) and drafted.has(name) {
+        removed_from(was, component)
+      } else {
+        []
+      },
+    }
+
+    if not effect.changes.is_empty() or not effect.removed.is_empty() {
+      proposal.effects.push(effect)
+    }
   }
 
   proposal
@@ -74,4 +86,10 @@ fn check_written(library: Library, component: Component) -> List<Change> {
       to_location: none,
     }
   })
+}
+
+// An override that has only been given a new value is still there.
+fn removed_from(released: Component, drafted: Component) -> List<Override> {
+  written = Set.of(drafted.overrides.map(it => (it.target, it.set.property())))
+  released.overrides.filter(it => not written.has((it.target, it.set.property())))
 }
