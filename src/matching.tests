@@ -57,6 +57,20 @@ test "equally good destinations are ambiguous, and a better one wins" {
   expect label_becomes(many) == :ambiguous(many[..10].map(each => each.id))
 }
 
+test "how a frame's name or a text was typed doesn't settle a tie" {
+  (frame_name, words) =
+    each(("AÇÕES", "Botão"), ("Ac\u{327}o\u{303}es", "Botão"), ("Ações", "Bota\u{303}o"))
+  before = [layer("old", "Ações", :frame), layer("label", "Label", :text("Botão"), "old")]
+  after = [
+    layer("left", "Ações", :frame),
+    layer("a", "Label", :text("Botão"), "left"),
+    layer("right", frame_name, :frame),
+    layer("b", "Label", :text(words), "right"),
+  ]
+
+  expect matches_of(before, after)["label"] == :ambiguous(["a", "b"])
+}
+
 test "when two layers are merged, neither is sure to be the new one" {
   matches = matches_of([label(), Layer { ..label(), id: "twin" }], [Layer { ..label(), id: "new" }])
   expect matches["label"] == :uncertain("new") and matches["twin"] == :uncertain("new")
