@@ -1,4 +1,4 @@
-import ./design { Layer }
+import ./design { Content, Layer }
 import ./expansion { expand }
 import ./samples { Sketches, component, drawn, instance, layer, library_of }
 
@@ -110,4 +110,46 @@ test "no two layers are found at one, and the layers' order never settles a tie"
       expect mirrored[path] == each
     }
   }
+}
+
+// Ways to type a name that's the same to a designer. Only accents can vary in a text that's shown.
+type Typing = as_is | separate_accents | capitals | padded
+
+fn retyped(name: Str, how: Typing) -> Text {
+  match how {
+    :as_is => name
+    :separate_accents => unicode.nfd(name)
+    :capitals => unicode.upper(name)
+    :padded => " {name} "
+  }
+}
+
+// Gives the sketched layers accents and a row with this id, and types each in its own way.
+fn typed(sketches: Sketches, row_id: Str, typings: [Typing]) -> List<Layer> {
+  layers = drawn(sketches)
+  List.filled_by(layers.size, at => {
+    (plain, how) = (layers[at], typings.get(at) else :as_is)
+    content: Content = match plain.content {
+      :text(words) => :text(if how == :as_is { "ã{words}" } else { "a\u{303}{words}" })
+      else => plain.content
+    }
+
+    layer(
+      if at == 0 { row_id } else { plain.id },
+      retyped("ação {plain.name}", how),
+      content,
+      if plain.parent is none { none } else { row_id },
+    )
+  })
+}
+
+test "no match depends on how anything was typed" (
+  before: Sketches,
+  after: Sketches,
+  old_typings: [Typing; 7],
+  new_typings: [Typing; 7],
+) {
+  row_id = each("row", "other")
+  expect matches_of(typed(before, "row", old_typings), typed(after, row_id, new_typings))
+    == matches_of(typed(before, "row", []), typed(after, row_id, []))
 }
