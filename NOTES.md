@@ -28,8 +28,8 @@
   Its candidates follow their layers, and at most 10 are listed.
 - There's no conflict if the library's new value is the designer's own. A conflict in a component's
   own override is listed, and doesn't block the release.
-- Names match whatever their case, and however an accent was typed. Frames and empty texts have no
-  content to match.
+- Names match whatever their case, and names and texts however an accent was typed. Frames and empty
+  texts have no content to match.
 - A screen that skips releases is matched straight from its own to the one that it adopts. So a
   draft's preview of a screen that's behind includes the releases in between.
 - A screen never goes back to an earlier release. An adoption skips those that aren't behind.

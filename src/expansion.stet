@@ -1,17 +1,28 @@
 // Works out every layer that a component or a screen shows, with its instances opened up.
+import unicode
 import ./design { Kind, Layer, Override }
 import ./library { Library, are_distinct, has_distinct_ids }
 import ./paths { has_place, kind_at, kind_from, kind_under, one_more_layer }
 
 // A layer where it ends up. `parent` is the path of the frame or the instance that holds it, and
-// `trail` is the names of all those above it, as in "Card / Row / ".
+// `trail` is the names of all those above it in the form that's compared, as in "card / row / ".
 pub data Placed { parent: Text?, trail: Text, layer: Layer }
 
-// Where a designer would look for it, as in "Card / Row / Label".
-pub fn Placed.location(self) -> Text { @trail + @layer.name }
+fn Placed.trail_inside(self) -> Text { "{@trail}{unicode.name_key(@layer.name)} / " }
 
 // Layers by path. Each comes after its parent.
 pub type Expansion = Map<Text, Placed>
+
+// Where a designer would look for a layer, as in "Card / Row / Label".
+pub fn location_of(expansion: Expansion, path: Str) -> Text {
+  var names = List<Str>(), next: Str? = path
+  while next is some(current) {
+    names.push(expansion[current].layer.name)
+    next = expansion[current].parent
+  }
+
+  names.reversed().join(" / ")
+}
 
 // The layers have to have passed `Library.measure`, and each override has to have a target.
 pub fn expand(library: Library, layers: [Layer], overrides: [Override]) -> Expansion {
@@ -94,7 +105,7 @@ fn place(
     spec earlier = expansion
     path = "{prefix}{layer.id}"
     parent: Text? = if layer.parent is some(frame) { "{prefix}{frame}" } else { instance }
-    trail = if parent is some(above) { "{expansion[above].location()} / " } else { "" }
+    trail = if parent is some(above) { expansion[above].trail_inside() } else { "" }
     expansion[path] = Placed { parent, trail, layer }
 
     if layer.content is :instance(name) {

@@ -150,10 +150,10 @@ fn most_clues_for(new: Profile, vanished: [Profile]) -> Int {
   vanished.map(gone => count_clues(gone, new)).max() else 0
 }
 
-fn content_of(placed: Placed) -> Str {
+fn content_of(placed: Placed) -> Text {
   match placed.layer.content {
     :frame => ""
-    :text(words) => words
+    :text(words) => unicode.nfc(words)
     :icon(icon) => icon
     :instance(component) => component
   }
@@ -170,7 +170,7 @@ fn profile_of(path: Str, placed: Placed, after: Expansion, edit numbering: Numbe
     kind: placed.layer.kind(),
     id: numbering.number(placed.layer.id),
     name: numbering.number(unicode.name_key(placed.layer.name)),
-    content: if content.is_empty() { none } else { numbering.number(content) },
+    content: if placed.layer.content is :frame | :text("") { none } else { numbering.number(content) },
     parent: numbering.number(placed.parent else ""),
     trail: numbering.number(placed.trail),
   }

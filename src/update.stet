@@ -1,15 +1,21 @@
 // Carries overrides from one library to another. Previews, releases and adoptions all use this.
 import json { Json }
 import ./design { Layer, Setting }
-import ./expansion { Placed, expand_component, known_layers }
+import ./expansion { Expansion, expand_component, known_layers, location_of }
 import ./library { Library }
 import ./matching {
   Match, fits_another_better, is_best, is_right, lists_tie, match_layers, max_candidates,
 }
 import ./tracked { Doubt, Reason, Tracked }
 
+data Located { layer: Layer, location: Text }
+
+fn Located.at(layers: Expansion, path: Str) -> Located {
+  Located { layer: layers[path].layer, location: location_of(layers, path) }
+}
+
 // What became of one of a component's layers. `now` is its successor, if one was found.
-data Fate { successor: Match, was: Placed, now: Placed? }
+data Fate { successor: Match, was: Located, now: Located? }
 
 // Matching a component is the costly part, so it's done once for all who use it, and only the fates
 // that somebody needs are kept. Call `watch` for each override, then `learn`, and then `carry`.
@@ -70,8 +76,8 @@ pub fn Update.learn(edit self, before: Library, after: Library, component: Str) 
   matches = match_layers(old_layers, new_layers)
   for path in paths {
     successor = matches[path]
-    now: Placed? = if successor is :found(to) { new_layers[to] } else { none }
-    @fates[(component, path)] = Fate { successor, was: old_layers[path], now }
+    now: Located? = if successor is :found(to) { Located.at(new_layers, to) } else { none }
+    @fates[(component, path)] = Fate { successor, was: Located.at(old_layers, path), now }
   }
 }
 
@@ -256,7 +262,7 @@ pub spec fn Change.tells(self, was: Tracked, now: Tracked) -> Bool {
 // `after` is what `carry` returned for `before`.
 pub fn Update.describe(self, layers: [Layer], before: Tracked, after: Tracked) -> Change {
   fate: Fate? = if before.is_showing() { @fate_of(layers, before.target) } else { none }
-  (from_location, to_location) = (fate?.was.location(), fate?.now?.location())
+  (from_location, to_location) = (fate?.was.location, fate?.now?.location)
   status: Status = match after.doubt?.reason {
     some(:conflict) => :conflict
     some(:ambiguous) => :ambiguous

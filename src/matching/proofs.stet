@@ -23,10 +23,19 @@ spec fn is_profile_of(
     and numbering.numbers.get(placed.layer.id) == profile.id
     and known_key(placed.layer.name) is some(key)
     and numbering.numbers.get(key) == profile.name
-    and (profile.content is none) == content_of(placed).is_empty()
-    and (profile.content is none or numbering.numbers.get(content_of(placed)) == profile.content)
+    and (profile.content is none) == (placed.layer.content is :frame | :text(""))
+    and (profile.content is none or has_content(profile, placed, numbering))
     and numbering.numbers.get(placed.parent else "") == profile.parent
     and numbering.numbers.get(placed.trail) == profile.trail
+}
+
+spec fn has_content(profile: Profile, placed: Placed, numbering: Numbering) -> Bool {
+  match placed.layer.content {
+    :frame => false
+    :text(words) => known_words(words) is some(key) and numbering.numbers.get(key) == profile.content
+    :icon(icon) => numbering.numbers.get(icon) == profile.content
+    :instance(component) => numbering.numbers.get(component) == profile.content
+  }
 }
 
 proof fn numbers_give_the_clues(

@@ -28,8 +28,12 @@ pub spec fn clues_for(before: Expansion, after: Expansion, from: Str, to: Str) -
   if not to.starts_with(scope) { return 0 }
 
   same_name = was.layer.id == now.layer.id or known_key(was.layer.name) == known_key(now.layer.name)
-  same_content =
-    was.layer.content == now.layer.content and was.layer.content is not :frame | :text("")
+  same_content = match (was.layer.content, now.layer.content) {
+    (:frame | :text(""), _) | (_, :text("")) => false
+    (:text(words), :text(new_words)) => known_words(words) == known_words(new_words)
+    else => was.layer.content == now.layer.content
+  }
+
   same_place = (was.parent else "") == (now.parent else "") or was.trail == now.trail
   Int(same_name) + Int(same_content) + Int(same_place)
 }
@@ -37,6 +41,7 @@ pub spec fn clues_for(before: Expansion, after: Expansion, from: Str, to: Str) -
 // To a proof, these are none if the call doesn't return.
 fn known_scope(path: Str, after: Expansion) -> Text? { surviving_scope(path, after) }
 fn known_key(name: Str) -> Text? { unicode.name_key(name) }
+fn known_words(words: Str) -> Text? { unicode.nfc(words) }
 
 // Whether `to` fits `from`, and no new layer fits it better.
 pub spec fn is_best(before: Expansion, after: Expansion, from: Str, to: Str) -> Bool {
