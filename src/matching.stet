@@ -170,7 +170,11 @@ fn profile_of(path: Str, placed: Placed, after: Expansion, edit numbering: Numbe
     kind: placed.layer.kind(),
     id: numbering.number(placed.layer.id),
     name: numbering.number(unicode.name_key(placed.layer.name)),
-    content: if placed.layer.content is :frame | :text("") { none } else { numbering.number(content) },
+    content: if placed.layer.content is :frame | :text("") {
+      none
+    } else {
+      numbering.number(content)
+    },
     parent: numbering.number(placed.parent else ""),
     trail: numbering.number(placed.trail),
   }
@@ -202,13 +206,16 @@ fn surviving_scope(path: Str, after: Expansion) -> Text {
 
 // Counts the signs that `new` has taken over from `gone`: its name, its content and its place.
 fn count_clues(gone: Profile, new: Profile) -> Int {
-  if gone.kind != new.kind or not new.path.starts_with(gone.scope) { return 0 }
+  if gone.kind != new.kind { return 0 }
 
   // The id and the name are one clue, or a label would be sure to match that of any new button.
   same_name = gone.id == new.id or gone.name == new.name
   same_content = gone.content is not none and gone.content == new.content
   same_place = gone.parent == new.parent or gone.trail == new.trail
-  [same_name, same_content, same_place].count(clue => clue)
+  clues = [same_name, same_content, same_place].count(clue => clue)
+
+  // Paths can be long, so they're compared last.
+  if clues > 0 and new.path.starts_with(gone.scope) { clues } else { 0 }
 }
 
 spec fn is_clear_winner(gone: Profile, vanished: [Profile], appeared: [Newcomer], at: Int) -> Bool {
@@ -272,6 +279,6 @@ fn choose(gone: Profile, vanished: [Profile], appeared: [Newcomer]) -> Match {
   }
 
   new = appeared[best[0]].profile
-  has_rival = vanished.any(other => other.path != gone.path and count_clues(other, new) >= most)
+  has_rival = vanished.any(other => count_clues(other, new) >= most and other.path != gone.path)
   if most < 2 or has_rival { :uncertain(new.path) } else { :found(new.path) }
 }

@@ -32,7 +32,8 @@ spec fn is_profile_of(
 spec fn has_content(profile: Profile, placed: Placed, numbering: Numbering) -> Bool {
   match placed.layer.content {
     :frame => false
-    :text(words) => known_words(words) is some(key) and numbering.numbers.get(key) == profile.content
+    :text(words) =>
+      known_words(words) is some(key) and numbering.numbers.get(key) == profile.content
     :icon(icon) => numbering.numbers.get(icon) == profile.content
     :instance(component) => numbering.numbers.get(component) == profile.content
   }
