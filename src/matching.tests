@@ -1,4 +1,4 @@
-import ./design { Content, Layer }
+import ./design { Content, Layer, Override }
 import ./expansion { expand }
 import ./samples { Sketches, component, drawn, instance, layer, library_of }
 
@@ -93,6 +93,48 @@ test "each button's label stays in that button" {
   )
 
   expect matches["ok/label"] == :found("ok/new") and matches["no/label"] == :found("no/new")
+}
+
+fn footer() -> Layer { layer("footer", "Footer", :frame) }
+fn pay() -> Layer { layer("pay", "Pay", :instance("button"), "footer") }
+fn cancel() -> Layer { layer("cancel", "Cancel", :instance("button")) }
+
+test "a removed button's label is only suggested for another button" {
+  matches = matches_of([footer(), pay()], [footer(), cancel()])
+  expect matches["pay"] == :uncertain("cancel")
+  expect matches["pay/label"] == :uncertain("cancel/label")
+}
+
+test "a label doesn't go to one button while its button goes to another, or is in a tie" {
+  library = library_of([("button", component([label()]))])
+  go = layer("go", "Confirm", :instance("button"), "footer")
+  (other, its_match) = each(
+    (cancel(), Match.found("go")),
+    (Layer { ..go, id: "cancel" }, Match.ambiguous(["go", "cancel"])),
+  )
+  matches = match_layers(
+    expand(library, [footer(), pay()], []),
+    expand(
+      library,
+      [footer(), go, other],
+      [Override { target: "go/label", set: :text("Confirmar") }],
+    ),
+  )
+
+  expect matches["pay"] == its_match
+  expect matches["pay/label"] == :uncertain("cancel/label")
+}
+
+test "a label follows a button that's replaced, or wrapped in a new component" {
+  library = library_of([("button", component([label()])), ("bar", component([footer(), pay()]))])
+  (after, path) = each(
+    ([footer(), Layer { ..pay(), id: "go" }], "go/label"),
+    ([footer(), instance("bar", "bar")], "bar/pay/label"),
+    ([footer(), instance("pay", "bar")], "pay/pay/label"),
+  )
+
+  matches = match_layers(expand(library, [footer(), pay()], []), expand(library, after, []))
+  expect matches["pay/label"] == :found(path)
 }
 
 test "no two layers are found at one, and the layers' order never settles a tie" (
