@@ -7,6 +7,7 @@ part matching/rules, matching/proofs
 import unicode
 import ./design { Kind }
 import ./expansion { Expansion, Placed }
+import ./slug { Slug }
 
 // A doubtful case lists this many of its candidates at most. A designer may choose any layer.
 pub const max_candidates = 10
@@ -37,7 +38,7 @@ pub fn match_layers(before: Expansion, after: Expansion) -> Map<Text, Match> {
       matches.has(key) == (stays(before, after, key) and not _rest.has(key))
     }
 
-    invariant every key, successor in matches { is_right(before, after, key, successor) }
+    invariant every key, successor in matches { follows_clues(before, after, key, successor) }
 
     if is_in(after, path, placed) { matches[path] = :found(path) }
   }
@@ -49,7 +50,7 @@ pub fn match_layers(before: Expansion, after: Expansion) -> Map<Text, Match> {
 
     invariant every i in 0..at { matches.has(vanished[i].path) }
     invariant every key, successor in matches {
-      before.has(key) and is_right(before, after, key, successor)
+      before.has(key) and follows_clues(before, after, key, successor)
     }
 
     successor = choose(gone, vanished, appeared)

@@ -195,3 +195,17 @@ test "no match depends on how anything was typed" (
   expect matches_of(typed(before, "row", old_typings), typed(after, row_id, new_typings))
     == matches_of(typed(before, "row", []), typed(after, row_id, []))
 }
+
+test "a button's label is only found in the button that its own was found at" (
+  before: Sketches,
+  after: Sketches,
+) {
+  matches = matches_of(drawn(before), drawn(after))
+  for path, each in matches {
+    if path.cut('/') is (button, some(_))
+        and each is :found(to)
+        and to.cut('/') is (other, some(_)) {
+      expect matches[button] == :found(other)
+    }
+  }
+}

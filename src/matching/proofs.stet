@@ -116,7 +116,7 @@ proof fn choice_is_right(
     vanished.has(gone),
     not stays(before, after, gone.path)
   require is_chosen(gone, vanished, appeared, successor)
-  claim is_right(before, after, gone.path, successor)
+  claim follows_clues(before, after, gone.path, successor)
 }
 
 spec fn is_top(gone: Profile, appeared: [Newcomer], new: Newcomer) -> Bool {
@@ -124,7 +124,7 @@ spec fn is_top(gone: Profile, appeared: [Newcomer], new: Newcomer) -> Bool {
   clues > 0 and every other in appeared { count_clues(gone, other.profile) <= clues }
 }
 
-// This is `is_right`, in terms of profiles.
+// This is `follows_clues`, in terms of profiles.
 spec fn is_chosen(
   gone: Profile,
   vanished: [Profile],

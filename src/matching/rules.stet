@@ -77,8 +77,8 @@ pub spec fn lists_tie(before: Expansion, after: Expansion, from: Str, paths: [Te
     })
 }
 
-// Whether this is a right match for the old layer `from`.
-pub spec fn is_right(before: Expansion, after: Expansion, from: Str, successor: Match) -> Bool {
+// Whether this is what the clues say of the old layer `from`, taken by itself.
+spec fn follows_clues(before: Expansion, after: Expansion, from: Str, successor: Match) -> Bool {
   opaque
 
   if stays(before, after, from) { return successor is :found(to) and to == from }
@@ -91,6 +91,37 @@ pub spec fn is_right(before: Expansion, after: Expansion, from: Str, successor: 
     :lost => every to: Text {
       if is_best(before, after, from, to) { fits_another_better(before, after, from, to) }
     }
+  }
+}
+
+// The component of the instance `outer`, if the layer at `path` is somewhere inside that.
+spec fn component_around(layers: Expansion, outer: Str, path: Str) -> Slug? {
+  if path.starts_with(outer.bytes + "/") { layers.get(outer)?.layer.component() } else { none }
+}
+
+// Whether this would take a layer out of an instance that has vanished, and into another of the
+// same component that isn't clearly its replacement. Their layers are alike whatever they're for.
+spec fn strays(before: Expansion, after: Expansion, from: Str, to: Str) -> Bool {
+  not stays(before, after, from) and any outer, _ in before {
+    any other, _ in after {
+      component_around(before, outer, from) is some(component)
+        and component_around(after, other, to) == component
+        and not stays(before, after, outer)
+        and not follows_clues(before, after, outer, :found(other))
+    }
+  }
+}
+
+// Whether this is a right match for the old layer `from`.
+pub spec fn is_right(before: Expansion, after: Expansion, from: Str, successor: Match) -> Bool {
+  opaque
+
+  match successor {
+    :found(to) =>
+      follows_clues(before, after, from, successor) and not strays(before, after, from, to)
+    :uncertain(to) => follows_clues(before, after, from, successor)
+      or (follows_clues(before, after, from, :found(to)) and strays(before, after, from, to))
+    else => follows_clues(before, after, from, successor)
   }
 }
 
