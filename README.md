@@ -53,7 +53,8 @@ A component or a screen is a list of `layers` and a list of `overrides`.
 A draft gives a component's layers in full. **A layer that keeps its path and its kind is the same
 layer,** however it's renamed or wrapped in frames. Any other old layer is compared with the new
 ones of its kind, inside the innermost of its instances that's still there. There are three clues:
-the same id or name, the same content, and the same parent.
+the same id or name, the same content, and the same parent. Every button's label is like every
+other's, so a layer only moves to another instance of its component if its own instance does too.
 
 | Status | When | Afterward |
 |-|-|-|
@@ -61,7 +62,7 @@ the same id or name, the same content, and the same parent.
 | `moved` | Its layer was renamed or wrapped, or one new layer has two clues or more and beats all the others | It shows there |
 | `conflict` | Its layer was found, but the library changed the value that it overrides | It shows, and is unresolved |
 | `ambiguous` | Several layers are equally good | It's unresolved, with `candidates` |
-| `uncertain` | The best layer has one clue, or fits another old layer just as well | It's unresolved, with that candidate |
+| `uncertain` | The best layer has one clue, fits another old layer just as well, or is in an instance that didn't clearly replace its own | It's unresolved, with that candidate |
 | `lost` | No layer fits, or the best ones fit other old layers better | It's unresolved |
 
 Components' own overrides are carried in the same way as a draft is published. One that has nowhere
@@ -119,7 +120,9 @@ rows that an earlier version saved.
 **2. A tie waits for a designer.**
 - Proved, from the layers of the two releases to the screen that an adoption works out: a showing
   override stays with a layer that keeps its path and kind. Otherwise it moves only to a layer with
-  two clues or more, which has more than any other and fits no other old layer as well.
+  two clues or more, which has more than any other and fits no other old layer as well. If one of
+  its instances has vanished, it moves into another of that component only if the same is true of
+  those two instances.
 - Proved: in a tie it stops showing, and is `ambiguous` with the tied layers, or ten of them. It may
   be `lost` instead only if all of those fit other old layers better.
 - Proved of every route: a waiting override doesn't show again until it's settled.

@@ -1,7 +1,8 @@
 // Matches a component's old layers to its new ones.
 //
 // A layer that keeps its path and its kind is the same layer, however it's renamed or wrapped. The
-// rest have vanished, and are compared with those that have appeared, by counting clues.
+// rest have vanished, and are compared with those that have appeared, by counting clues. A layer
+// only follows those into another instance of the same component if its own instance does too.
 part matching/rules, matching/proofs
 
 import unicode
@@ -22,6 +23,80 @@ pub type Match =
 pub fn match_layers(before: Expansion, after: Expansion) -> Map<Text, Match> {
   claim every path: Text { result.has(path) == before.has(path) }
   claim every path, successor in result { is_right(before, after, path, successor) }
+
+  by_clues = match_by_clues(before, after)
+  var matches = Map<Text, Match>()
+  for path, successor in by_clues {
+    invariant every key: Text {
+      matches.has(key) == (by_clues.has(key) and not _rest.has(key))
+    }
+
+    invariant every key, each in matches { is_right(before, after, key, each) }
+
+    matches[path] = if successor is :found(to)
+        and leaves_its_instance(before, after, by_clues, path, to) {
+      :uncertain(to)
+    } else {
+      successor
+    }
+  }
+
+  matches
+}
+
+// Every button's label is like every other's, so that doesn't say which button it belongs in.
+fn leaves_its_instance(
+  before: Expansion,
+  after: Expansion,
+  by_clues: Map<Text, Match>,
+  from: Str,
+  to: Str,
+) -> Bool {
+  proved require before.has(from) and every path: Text { by_clues.has(path) == before.has(path) }
+  proved require every path, successor in by_clues { follows_clues(before, after, path, successor) }
+  claim result == strays(before, after, from, to)
+
+  prove every outer, successor in by_clues {
+    every other, _ in after {
+      follows_clues(before, after, outer, :found(other)) == (successor == :found(other))
+    }
+  } by {
+    only_one_match(before, after, outer, successor, other)
+  }
+
+  if is_in(after, from, before[from]) { return false }
+
+  destinations = instances_around(after, to)
+  instances_around(before, from).any((outer, component) => {
+    not is_in(after, outer, before[outer]) and destinations.any((other, its_component) => {
+      its_component == component and by_clues[outer] != :found(other)
+    })
+  })
+}
+
+// The component of each instance that a layer is inside, by the instance's path.
+fn instances_around(layers: Expansion, path: Str) -> Map<Text, Slug> {
+  claim every outer: Text { result.get(outer) == component_around(layers, outer, path) }
+
+  var around = Map<Text, Slug>(), inner = path
+  while inner.cut_last('/') is (outer, some(_)) {
+    invariant path.starts_with(inner)
+    invariant every at: Text {
+      around.get(at)
+        == if at.size >= inner.size { component_around(layers, at, path) } else { none }
+    }
+
+    if layers.get(outer)?.layer.component() is some(component) { around[outer] = component }
+    inner = outer
+  }
+
+  around
+}
+
+// Matches each old layer by itself, whatever becomes of the instances around it.
+fn match_by_clues(before: Expansion, after: Expansion) -> Map<Text, Match> {
+  claim every path: Text { result.has(path) == before.has(path) }
+  claim every path, successor in result { follows_clues(before, after, path, successor) }
 
   var numbering = Numbering {}
   vanished = profiles_of(before, unless_in: after, after, edit numbering)
@@ -209,7 +284,7 @@ fn surviving_scope(path: Str, after: Expansion) -> Text {
 fn count_clues(gone: Profile, new: Profile) -> Int {
   if gone.kind != new.kind { return 0 }
 
-  // The id and the name are one clue, or a label would be sure to match that of any new button.
+  // The id and the name are one clue, since one is usually taken from the other.
   same_name = gone.id == new.id or gone.name == new.name
   same_content = gone.content is not none and gone.content == new.content
   same_place = gone.parent == new.parent or gone.trail == new.trail
