@@ -13,6 +13,23 @@ test "an edit forgets the candidates that it removes, and settles nothing" {
     == Tracked { ..waiting, doubt: Doubt { ..doubt, candidates: ["ok/label"] } }
 }
 
+test "when an instance is swapped for another component, a conflict gives that one's value" {
+  library = library_of([
+    ("button", component([layer("label", "Label", :text("Enviar"))])),
+    ("fee", component([layer("label", "Fee", :text("R$ 0,00"))])),
+  ])
+
+  doubt = Doubt { reason: :conflict, library_value: :text("Enviar") }
+  before = screen_with([instance("ok", "button")], Tracked {
+    target: "ok/label",
+    set: :text("Pagar"),
+    doubt,
+  })
+
+  expect before.with_layers(library, [instance("ok", "fee")]).overrides["o"].doubt
+    == Doubt { ..doubt, library_value: :text("R$ 0,00") }
+}
+
 test "a screen has at most 10,000 layers" {
   library = library_of([("list", component(List.filled_by(99, i => layer("l{i}", "L", :frame))))])
   lists = List.filled_by(100, i => instance("i{i}", "list"))
