@@ -52,6 +52,38 @@ test "through any releases, each override is on the screen once or is listed as 
   }
 }
 
+// Whether each conflict gives the value that would show if its override were discarded.
+fn gives_library_values(screen: Screen, library: Library) -> Bool {
+  plain = Screen { ..screen, overrides: Map() }.render(library)
+  screen.overrides.all((_, it) => {
+    it.doubt?.library_value
+      == if it.doubt?.reason == :conflict {
+        plain[it.target].layer.setting(it.set.property())
+      } else {
+        none
+      }
+  })
+}
+
+test "through adoptions and edits, a conflict gives the value that discarding it would show" (
+  versions: [Version; 3],
+) {
+  var library = Library.of(components_of(versions[0]))
+  var screen = fully_overridden(library)
+  for version in versions[1..] {
+    next = Library.of(components_of(version))
+    screen = adopted(screen, library, next)
+    library = next
+    expect gives_library_values(screen, library)
+
+    screen = screen.with_layers(library, [
+      instance("a", each("card", "button")),
+      instance("b", each("card", "button")),
+    ])
+    expect gives_library_values(screen, library)
+  }
+}
+
 test "an update that changes no layer changes no override" (version: Version) {
   library = Library.of(components_of(version))
   screen = fully_overridden(library)
