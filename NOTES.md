@@ -36,6 +36,7 @@
 - An adoption saves all of its screens or none. It's refused if one would be too large or too deep,
   or if they take over 16 MiB together, and the team then names fewer.
 - Removing an instance from a screen makes its overrides lost. Deleting a screen deletes them.
+  Swapping it for another component keeps those whose path and property that one has too.
 - Two overrides that are showing can't set the same property of one layer.
 - A released component can't be removed or renamed, since screens may use it.
 - Any maintainer may edit or publish any draft, and an admin is a maintainer too. A drafted

@@ -142,7 +142,11 @@ fn retargeted(override: Tracked, expansion: Expansion) -> Tracked {
     return Tracked { ..override, doubt: Doubt { ..doubt, candidates } }
   }
 
-  if has_target(expansion, override.to_override()) { return override }
+  if not has_target(expansion, override.to_override()) {
+    return Tracked { ..override, doubt: Doubt { reason: :lost } }
+  }
 
-  Tracked { ..override, doubt: Doubt { reason: :lost } }
+  // Its instance may be of another component now, so a conflict has to give that one's value.
+  library_value = expansion[override.target].layer.setting(override.set.property())
+  Tracked { ..override, doubt: override.doubt.map(conflict => Doubt { ..conflict, library_value }) }
 }
