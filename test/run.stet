@@ -1,42 +1,10 @@
 // Runs the built server at its limits, on real sockets and files: a library of 100,000 layers that
-// are all replaced at once, and a team with 500 screens of 200 overrides. The test runner gives the
-// program's path in PROGRAM, and its address in URL.
+// are all replaced at once, and a team with 500 screens of 200 overrides.
 import exec
 import json
-import settings
 import web
 import /src/design { Component, Layer, Override }
-
-// Starts the server, and waits until it says that it's ready.
-fn start() -> exec.Child {
-  program = settings.program("PROGRAM") else panic("PROGRAM isn't set")
-  options = exec.Start {
-    output: :pipe,
-    error: :inherit,
-    overrides: exec.any_environment(),
-    settings: [
-      exec.EnvVar { name: "ADMIN_NAME", value: "root" },
-      exec.EnvVar { name: "ADMIN_PASSWORD", value: "a long password" },
-    ],
-  }
-
-  :started(server) = exec.start(program, options) else panic("the server didn't start")
-  if Exec.stream(server, :output)?.next() is none { panic("the server didn't start") }
-  server
-}
-
-fn send(api: web.Client, method: Literal, path: Url, body: Str = "") -> json.Doc {
-  request = web.Request { method, body: :bytes("application/json", copy body.bytes) }
-  json.parse(api.request(path, request).body)
-}
-
-fn fetch(api: web.Client, path: Url) -> json.Doc {
-  json.parse(api.request(path, web.Request { max_body: 100 << 20 }).body)
-}
-
-fn ensure(holds: Bool, what: Literal) {
-  if not holds { panic(what) }
-}
+import ./served { ensure, fetch, log_in, send, start }
 
 // Drafts a block of 199 texts, and 99 components of 1,000 layers. Every id has `version` in it.
 fn draft_library(api: web.Client, version: Str) -> Text {
@@ -78,16 +46,8 @@ fn add_screen(api: web.Client, team: Str, number: Int, words: Str) -> Text {
 }
 
 fn main() {
-  url = settings.url("URL") else panic("URL isn't set")
-  var api = web.Client { site: web.site(url), timeout: 60s }, server = start()
-  session = send(api, "POST", "/login", `{"name":"root","password":"a long password"}`)
-  api.auth = web.bearer_from_secret(session.at("token").text(), url)
-  for team in ["pix", "wordy"] {
-    _ = api.request("/teams/{team}/members/{session.at("id").text()}", web.Request {
-      method: "PUT",
-    })
-  }
-
+  var server = start()
+  api = log_in(["pix", "wordy"])
   _ = send(api, "POST", "/drafts/{draft_library(api, "old")}/publish", `{"revision":101}`)
   screens = List.filled_by(500, i => add_screen(api, "pix", i, "Pagar com Pix"))
   wordy = List.filled_by(50, i => add_screen(api, "wordy", i, "a".repeat(2_000)))
