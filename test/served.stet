@@ -6,13 +6,14 @@ import settings
 import web
 
 // Starts the server, and waits until it says that it's ready.
-pub fn start() -> exec.Child {
+pub fn start(data: Setting = "data") -> exec.Child {
   program = settings.program("PROGRAM") else panic("PROGRAM isn't set")
   options = exec.Start {
     output: :pipe,
     error: :inherit,
     overrides: exec.any_environment(),
     settings: [
+      exec.EnvVar { name: "DATA", value: data },
       exec.EnvVar { name: "ADMIN_NAME", value: "root" },
       exec.EnvVar { name: "ADMIN_PASSWORD", value: "a long password" },
     ],
