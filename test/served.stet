@@ -30,7 +30,7 @@ pub fn send(api: web.Client, method: Literal, path: Url, body: Str = "") -> json
 }
 
 pub fn fetch(api: web.Client, path: Url) -> json.Doc {
-  json.parse(api.request(path, web.Request { max_body: 100 << 20 }).body)
+  json.parse(api.request(path, web.Request { max_body: 500 << 20 }).body)
 }
 
 pub fn ensure(holds: Bool, what: Literal) {
