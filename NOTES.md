@@ -33,8 +33,9 @@
 - A screen that skips releases is matched straight from its own to the one that it adopts. So a
   draft's preview of a screen that's behind includes the releases in between.
 - A screen never goes back to an earlier release. An adoption skips those that aren't behind.
-- An adoption saves all of its screens or none. It's refused if one would be too large or too deep,
-  or if they take over 16 MiB together, and the team then names fewer.
+- An adoption saves all of its screens or none. It's refused if one would be too large or too deep.
+  The team has to name fewer if they take over 16 MiB before or 48 MiB after, or matching them takes
+  over 256 MiB of memory or 30 seconds.
 - Removing an instance from a screen makes its overrides lost. Deleting a screen deletes them.
   Swapping it for another component keeps those whose path and property that one has too.
 - Two overrides that are showing can't set the same property of one layer.

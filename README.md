@@ -9,8 +9,9 @@ Build it with `stet build`, and start it with the first admin's name and passwor
 
     ADMIN_NAME=root ADMIN_PASSWORD='a long password' tmp/main
 
-It listens on `HOST` and `PORT` (127.0.0.1:8080), and keeps its data in `DATA` (data/). In another
-shell, release a button, use it in a screen, and then split its label in two:
+It listens on `HOST` and `PORT` (127.0.0.1:8080), and keeps its data in `DATA` (data/). At the
+library's limits, one preview or release can take up to 1 GiB of memory. In another shell,
+release a button, use it in a screen, and then split its label in two:
 
 ```sh
 field() { python3 -c "import json, sys; print(json.load(sys.stdin)$1)"; }
@@ -158,4 +159,4 @@ rows that an earlier version saved.
 **Also only tested:** that valid requests are accepted, who may read what, that no reply to another
 team depends on what's in a screen, the limits, and requests that race or meet a crash.
 test/run.stet runs the built server with 100,000 layers replaced under 500 screens of 200 overrides
-each.
+each, and test/memory.stet runs it on the libraries that take the most memory.

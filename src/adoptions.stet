@@ -2,6 +2,7 @@
 import bytes
 import error
 import json { Json }
+import tasks
 import server/http { Request, Response, SignedIn }
 import server/verbs { Verbs }
 import ./access
@@ -12,9 +13,11 @@ import ./screens { ScreenSummary }
 import ./slug { Slug }
 import ./state { database, State }
 
-// An adoption is saved in one change, which the store limits to 64 MiB. This leaves room for the
-// screens to grow as their doubts are added.
-const max_adoption_bytes = 16 << 20
+// An adoption is saved in one change, which the store limits to 64 MiB. Screens grow as their
+// doubts are added, and even small ones can take a lot of memory to match.
+const max_bytes_before = 16 << 20
+const max_bytes_after = 48 << 20
+const max_memory_to_plan = 256 << 20
 
 pub fn add_routes(edit router: http.Router<Text>) { router.write("POST /teams/:team/adopt", adopt) }
 
@@ -41,6 +44,10 @@ spec fn reaches(planned: Adoption, goal: Goal) -> Bool {
     and planned.after.fits(goal.library)
 }
 
+fn too_large() -> error.Error {
+  error.new(413, "These are too large to adopt at once. List fewer.", code: "adopt_fewer")
+}
+
 fn plan_for_team(state: State, team: Str, asked: Adopt) -> Plan {
   goal = goal_of(state, asked.release)
   wanted = asked.screens else state.screens.all().under(team).keys().map(key => key.1)
@@ -51,12 +58,12 @@ fn plan_for_team(state: State, team: Str, asked: Adopt) -> Plan {
 
     behind[id] = screen
     size += bytes.encode(screen).size
-    if size > max_adoption_bytes {
-      fail error.new(413, "These are too large to adopt at once. List fewer.", code: "adopt_fewer")
-    }
+    if size > max_bytes_before { fail too_large() }
   }
 
   adoptions = adoption.plan(state, behind.values(), goal, (planned, _) => planned)
+  if adoptions.sum(it => bytes.encode(it.after).size) > max_bytes_after { fail too_large() }
+
   var by_id = Map<Text, Adoption>()
   for at, id in behind.keys() {
     planned = adoptions[at]
@@ -93,10 +100,18 @@ fn save_all(edit state: State, team: Str, plan: Plan) {
 
 // The matching is done first, so that other writers needn't wait. Then all are saved, or none.
 fn adopt(caller: SignedIn<Text>, request: Request, team: Slug, asked: Adopt) -> Response {
-  plan = database.read(request, state => {
-    access.check_in_team(state, caller.id, team)
-    plan_for_team(state, team, asked)
-  })
+  plan = tasks.isolated(limits: tasks.Limits { memory: max_memory_to_plan }, () => {
+    database.read(request, state => {
+      access.check_in_team(state, caller.id, team)
+      plan_for_team(state, team, asked)
+    })
+  }) catch tasks.StopReport(stop) {
+    match stop.reason {
+      :memory => fail too_large()
+      :panic => panic("planning an adoption panicked")
+      :cpu | :canceled | :shutdown => fail error.new(503, code: "try_again")
+    }
+  }
 
   database.write(request, caller, (state, tx) => {
     access.check_may_change_screens(state, tx, team)

@@ -24,15 +24,18 @@ fn add_routes(edit router: http.Router<Text>) {
   accounts.add_routes(edit router)
   teams.add_routes(edit router)
 
-  // The largest previews take seconds to work out, and are tens of megabytes of JSON.
-  router.with(http.Options { max_body: 2 << 20, cpu: 2s, slow: :finish }, group => {
-    drafts.add_routes(edit group)
-    releases.add_routes(edit group)
-    screens.add_routes(edit group)
-    overrides.add_routes(edit group)
-    adoptions.add_routes(edit group)
-    previews.add_routes(edit group)
-  })
+  // The largest previews take seconds to work out, and are hundreds of megabytes of JSON.
+  router.with(
+    http.Options { max_body: 2 << 20, cpu: 2s, memory: 1 << 30, slow: :finish },
+    group => {
+      drafts.add_routes(edit group)
+      releases.add_routes(edit group)
+      screens.add_routes(edit group)
+      overrides.add_routes(edit group)
+      adoptions.add_routes(edit group)
+      previews.add_routes(edit group)
+    },
+  )
 
   router.health("/healthz", () => true)
 }

@@ -1,7 +1,7 @@
 // Routes that show what a draft or a release would do to screens. They change nothing.
 import error
 import json { Json }
-import server/http { Request, SignedIn }
+import server/http { Request, Response, SignedIn }
 import server/verbs { Verbs }
 import ./access { Maintainer }
 import ./adoption { Goal }
@@ -33,16 +33,17 @@ data LibraryPreview is Json {
   components: List<Effect>,
 }
 
-fn draft_on_library(_: Maintainer, request: Request, draft: Str) -> LibraryPreview {
+// This reply has no pages, so it's turned into JSON inside the read, where others needn't wait.
+fn draft_on_library(_: Maintainer, request: Request, draft: Str) -> Response {
   database.read(request, state => {
     proposal = proposal_for(state, draft)
-    LibraryPreview {
+    http.json_of(200, LibraryPreview {
       revision: error.found(state.drafts.get(draft)).revision,
       changed: proposal.changed.keys(),
       outdated: outdated_in(state, draft),
       blocked: proposal.effects.filter(it => it.is_blocking()).map(it => it.component),
       components: proposal.effects,
-    }
+    })
   })
 }
 
