@@ -115,7 +115,12 @@ pub fn check_layers(library: Library, layers: [Layer]) {
 
 // Returns the screen with other layers. An override whose layer is no longer there becomes lost.
 pub fn Screen.with_layers(self, library: Library, take layers: Layers) -> Screen {
-  claim if succeeds { result.keeps_overrides_of(self) }
+  claim if succeeds { result.layers == layers and result.keeps_overrides_of(self) }
+
+  // It never moves an override to another layer.
+  claim if succeeds {
+    every id, was in @overrides { result.overrides.get(id)?.target == was.target }
+  }
 
   if layers == @layers { return Screen { ..self, revision: @revision + 1 } }
 
@@ -124,7 +129,7 @@ pub fn Screen.with_layers(self, library: Library, take layers: Layers) -> Screen
   var overrides = Map<Text, Tracked>()
   for id, override in @overrides {
     invariant every key, was in @overrides {
-      _rest.has(key) or (overrides.get(key) is some(now) and now.continues(was))
+      _rest.has(key) or (overrides.get(key) is some(now) and now.continues(was) and now.target == was.target)
     }
 
     overrides[id] = retargeted(override, expansion)
