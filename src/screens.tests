@@ -1,7 +1,7 @@
 import tasks
 import server/scenarios { TestClient, kill, start }
 import server/two_worlds
-import ./design { Override }
+import ./design { Content, Override }
 import ./samples { component, instance, layer }
 import ./scenes { new_designer, new_maintainer, new_screen, screen_json, with_server }
 
@@ -40,6 +40,21 @@ test "a maintainer may see a screen, but only its team may delete it" with scena
     expect bia.get(screen).status() == 403 and bia.delete(screen).status() == 403
     expect lia.delete(screen).status() == 403
     expect ana.delete(screen).status() == 204 and ana.get(screen).status() == 404
+  })
+}
+
+// The access test in main.tests doesn't manage to send this route every kind of layer.
+test "only its team rearranges a screen, whatever kind of layer it's given" with scenarios {
+  content =
+    each(Content.frame, Content.text("Total"), Content.icon("pix"), Content.instance("button"))
+  with_server(() => {
+    ((lia, ana), bia) = (set_up(), new_designer("bia", "cards"))
+    screen = new_screen(ana, "pix", [], [])
+    layers: List<Layer> = [layer("a", "A", content)]
+    body = json.object().put("revision", 1).put("name", "A").put("layers", layers).finish()
+    expect bia.put(screen, body).status() == 403 and lia.put(screen, body).status() == 403
+    expect bia.put(screen.replace("/pix/", "/cards/"), body).status() == 404
+    expect ana.put(screen, body).json_at("layers") == json.encode(layers)
   })
 }
 
