@@ -4,6 +4,8 @@
 - **What makes two destinations "equally good"?** The spec doesn't say how layers are matched. We
   count clues (see README.md), and take equal counts as a tie. An override moves by itself only on
   two clues or more, since a wrong label on a payment screen is worse than a question.
+  Only a layer's own clues can break a tie. So if two buttons are wrapped in a new component, their
+  labels are ambiguous even though each button is found. They could follow their buttons instead.
 - **What does a screen show between adopting and settling?** Adoption isn't held up by doubtful
   cases. An override in conflict goes on showing, and any other unresolved one shows nowhere, so
   its layer has the library's value until a designer settles it.
@@ -11,7 +13,13 @@
   edits show at once, and a library release changes nothing in it until the team adopts.
 - **Should a preview that's out of date stop anything?** A preview is of things as they are then.
   Adopting isn't refused if the screen has been edited since, and publishing isn't if another draft
-  has since released other components. Both then do what a new preview would say.
+  has since released other components. Both then do what a new preview would say, so an override
+  can move without having been in any preview. The alternative is to send what was previewed.
+- **May a draft hold a cycle?** A newer release can give it one, and while it has any flaw, an edit
+  of one of its components is accepted even if that adds another. Such a draft can't be previewed
+  or published. The alternative is to refuse an edit that leaves the edited component in a cycle.
+- **Should taking an override out of a component hold up its release?** We take it to be meant, so
+  the preview lists it as `removed` and nothing more. It could need confirming.
 - **Who lets people in?** The spec names no accounts. Anyone may sign up, and sees nothing until an
   admin puts them in a team or makes them a maintainer.
 

@@ -117,6 +117,8 @@ rows that an earlier version saved.
 - Proved: drawing such a screen finds the layer of each showing override, and gives it that value.
   A screen's reply lists each override, as settled or unresolved. That drawing doesn't panic for
   another reason, and turning either into JSON, are only tested.
+- Only tested: that a component's own overrides are released, block the release or are listed as
+  `removed`.
 
 **2. A tie waits for a designer.**
 - Proved, from the layers of the two releases to the screen that an adoption works out: a showing
@@ -126,10 +128,12 @@ rows that an earlier version saved.
   those two instances.
 - Proved: in a tie it stops showing, and is `ambiguous` with the tied layers, or ten of them. It may
   be `lost` instead only if all of those fit other old layers better.
-- Proved of every route: a waiting override doesn't show again until it's settled.
+- Proved of every route: a waiting override doesn't show again until it's settled. Working out a
+  rearranged screen is proved to move no override to another path.
 - Only tested: the names, contents and parents that an instance's layers are given before they're
-  compared, that the route saves the screen as it was worked out, following candidates through
-  later releases, conflicts, and carrying components' own overrides.
+  compared, that it doesn't matter how those were typed, that the route saves the screen as it was
+  worked out, following candidates through later releases, conflicts, and carrying components' own
+  overrides.
 
 **3. No component contains itself.**
 - Checked on every change: a new release is read back, and isn't saved unless it's a library in
