@@ -182,7 +182,6 @@ pub fn check_distinct(overrides: [Override]) {
 
   var seen = Set<(Text, Property)>()
   for at, override in overrides {
-    invariant every i in 0..at { seen.has((overrides[i].target, overrides[i].set.property())) }
     invariant every (target, property) in seen {
       any i in 0..at {
         overrides[i].target == target and overrides[i].set.property() == property

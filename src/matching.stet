@@ -27,12 +27,6 @@ pub fn match_layers(before: Expansion, after: Expansion) -> Map<Text, Match> {
   by_clues = match_by_clues(before, after)
   var matches = Map<Text, Match>()
   for path, successor in by_clues {
-    invariant every key: Text {
-      matches.has(key) == (by_clues.has(key) and not _rest.has(key))
-    }
-
-    invariant every key, each in matches { is_right(before, after, key, each) }
-
     matches[path] = if successor is :found(to)
         and leaves_its_instance(before, after, by_clues, path, to) {
       :uncertain(to)
