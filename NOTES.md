@@ -49,7 +49,8 @@
 - Two overrides that are showing can't set the same property of one layer.
 - A released component can't be removed or renamed, since screens may use it.
 - Any maintainer may edit or publish any draft, and an admin is a maintainer too. A drafted
-  component's overrides are taken as written, and aren't moved.
+  component's overrides are taken as written, and aren't moved. One that a maintainer has moved by
+  hand is listed as `removed` from its old target.
 - A draft is laid over the latest release. If a release after its base changed one of its
   components, it's outdated until its base is moved.
 - An edit that would give a draft a flaw, such as a cycle, is refused. If a newer release has already
