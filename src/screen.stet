@@ -129,7 +129,8 @@ pub fn Screen.with_layers(self, library: Library, take layers: Layers) -> Screen
   var overrides = Map<Text, Tracked>()
   for id, override in @overrides {
     invariant every key, was in @overrides {
-      _rest.has(key) or (overrides.get(key) is some(now) and now.continues(was) and now.target == was.target)
+      _rest.has(key)
+        or (overrides.get(key) is some(now) and now.continues(was) and now.target == was.target)
     }
 
     overrides[id] = retargeted(override, expansion)
