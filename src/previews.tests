@@ -1,6 +1,8 @@
 import server/scenarios { Reply }
-import ./design { Component, Override }
-import ./samples { component, instance, layer }
+import ./design { Component, Layer, Override }
+import ./samples {
+  cancel_button, card_library, card_overrides, component, instance, layer, pay_button, plain_label,
+}
 import ./scenes {
   draft_of, new_designer, new_maintainer, new_screen, publish, release, with_server,
 }
@@ -98,5 +100,59 @@ test "a draft's preview covers every team's screens, and names the components th
     second = lia.get("{draft}/preview/screens?from={first.text_at("next").percent_encode()}")
     expect column(first, "items", "team") + column(second, "items", "team") == ["cards", "pix"]
     expect scenes.log_in("of-pix").get("{draft}/preview/screens").status() == 403
+  })
+}
+
+fn outcome(change: Change) -> Text {
+  "{change.status} {change.to else change.candidates.join(" ")}".trim()
+}
+
+// Previews a draft on a screen that has the sample card, and says what becomes of each override.
+// A component that has the same overrides has to fare the same, and an adoption has to agree.
+fn card_changes(drafted: [(Str, Component)]) -> List<Change> {
+  (lia, ana) = (new_maintainer("lia"), new_designer("ana", "pix"))
+  page = component([instance("c", "card")], card_overrides())
+  release(lia, card_library() + [("page", page)])
+  screen = new_screen(ana, "pix", page.layers, page.overrides)
+
+  draft = draft_of(lia, drafted)
+  changes = json.decode<List<Change>>(lia.get("{draft}/preview/screens").json_at("items.0.changes"))
+  of_page = lia.get("{draft}/preview").json_at("components.0.changes")
+  expect json.decode<List<Change>>(of_page)
+    == changes.filter(it => it.status != :kept).map(it => Change { ..it, id: none })
+
+  is_blocked = changes.any(it => it.to is none)
+  expect publish(lia, draft).status() == if is_blocked { 409 } else { 201 }
+  if is_blocked { release(lia, drafted + [("page", component([]))]) }
+
+  expect ana.post("/teams/pix/adopt", `{"release":2}`).status() == 200
+  picture = ana.get("{screen}/rendered")
+  for at, value in ["Pagar", "Voltar", "green"] {
+    expect picture.contains(value) == (changes[at].to is not none)
+  }
+
+  changes
+}
+
+test "a removed button's label is only suggested for a chip" with scenarios {
+  with_server(() => {
+    card = component([layer("help", "Help", :instance("chip")), cancel_button()])
+    expect card_changes([("card", card)]).map(outcome)
+      == ["uncertain c/help/label", "kept c/cancel/label", "lost"]
+  })
+}
+
+test "a removed button's label moves out to its card" with scenarios {
+  with_server(() => {
+    expect card_changes([("card", component([plain_label(), cancel_button()]))]).map(outcome)
+      == ["moved c/label", "kept c/cancel/label", "lost"]
+  })
+}
+
+test "the label of a button that's split in two is ambiguous" with scenarios {
+  with_server(() => {
+    twins = ["pay1", "pay2"].map(id => Layer { ..pay_button(), id })
+    expect outcome(card_changes([("card", component(twins + [cancel_button()]))])[0])
+      == "ambiguous c/pay1/label c/pay2/label"
   })
 }

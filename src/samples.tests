@@ -52,3 +52,29 @@ pub fn components_of(version: Version) -> Components {
   button = drawn(version.button).filter(layer => layer.component() is none)
   named([("button", component(button)), ("card", component(drawn(version.card)))])
 }
+
+// A button and a chip that have the same label, and a card that has two buttons.
+pub fn plain_label() -> Layer { layer("label", "Label", :text("Label")) }
+pub fn pay_button() -> Layer { layer("pay", "Pay", :instance("button")) }
+pub fn cancel_button() -> Layer { layer("cancel", "Cancel", :instance("button")) }
+
+pub fn button_with(take label: Layer) -> Component {
+  component([layer("bg", "Background", :frame), label])
+}
+
+pub fn card_library() -> List<(Str, Component)> {
+  [
+    ("button", button_with(plain_label())),
+    ("chip", component([plain_label()])),
+    ("card", component([pay_button(), cancel_button()])),
+  ]
+}
+
+// These are for an instance "c" of that card.
+pub fn card_overrides() -> List<Override> {
+  [
+    Override { target: "c/pay/label", set: :text("Pagar") },
+    Override { target: "c/cancel/label", set: :text("Voltar") },
+    Override { target: "c/pay/bg", set: :color("green") },
+  ]
+}
