@@ -19,16 +19,18 @@ pub type Match =
   | uncertain(Text)        // One fits best, but not well enough to act on.
   | lost
 
-// Returns a match for each old layer, by its path. No two are found at the same new layer.
-pub fn match_layers(before: Expansion, after: Expansion) -> Map<Text, Match> {
-  claim every path: Text { result.has(path) == before.has(path) }
+// By the old layer's path.
+pub type Matches = Map<Text, Match>
+
+// Returns a match for each old layer. No two are found at the same new layer.
+pub fn match_layers(before: Expansion, after: Expansion) -> Matches {
+  claim are_right(before, after, result)
   claim every path, successor in result { is_right(before, after, path, successor) }
 
   by_clues = match_by_clues(before, after)
   var matches = Map<Text, Match>()
   for path, successor in by_clues {
-    matches[path] = if successor is :found(to)
-        and leaves_its_instance(before, after, by_clues, path, to) {
+    matches[path] = if successor is :found(to) and would_stray(before, after, by_clues, path, to) {
       :uncertain(to)
     } else {
       successor
@@ -39,24 +41,15 @@ pub fn match_layers(before: Expansion, after: Expansion) -> Map<Text, Match> {
 }
 
 // Every button's label is like every other's, so that doesn't say which button it belongs in.
-fn leaves_its_instance(
+fn would_stray(
   before: Expansion,
   after: Expansion,
   by_clues: Map<Text, Match>,
   from: Str,
   to: Str,
 ) -> Bool {
-  proved require before.has(from) and every path: Text { by_clues.has(path) == before.has(path) }
-  proved require every path, successor in by_clues { follows_clues(before, after, path, successor) }
-  claim result == strays(before, after, from, to)
-
-  prove every outer, successor in by_clues {
-    every other, _ in after {
-      follows_clues(before, after, outer, :found(other)) == (successor == :found(other))
-    }
-  } by {
-    only_one_match(before, after, outer, successor, other)
-  }
+  claim result
+    == (not stays(before, after, from) and enters_a_twin(before, after, by_clues, from, to))
 
   if is_in(after, from, before[from]) { return false }
 

@@ -161,15 +161,3 @@ spec fn is_chosen(
     }
   }
 }
-
-// If the clues find a layer, they allow no other match for it.
-proof fn only_one_match(
-  before: Expansion,
-  after: Expansion,
-  from: Text,
-  successor: Match,
-  to: Text,
-) {
-  require follows_clues(before, after, from, successor)
-  claim follows_clues(before, after, from, :found(to)) == (successor == :found(to))
-}

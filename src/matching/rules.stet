@@ -94,40 +94,108 @@ spec fn follows_clues(before: Expansion, after: Expansion, from: Str, successor:
   }
 }
 
+spec fn is_inside(path: Str, outer: Str) -> Bool { path.starts_with(outer.bytes + "/") }
+
 // The component of the instance `outer`, if the layer at `path` is somewhere inside that.
 spec fn component_around(layers: Expansion, outer: Str, path: Str) -> Slug? {
-  if path.starts_with(outer.bytes + "/") { layers.get(outer)?.layer.component() } else { none }
+  if is_inside(path, outer) { layers.get(outer)?.layer.component() } else { none }
+}
+
+// Whether this would take a layer whose own instance has vanished to anywhere but inside the one
+// that replaced it, or out into the component or an instance that was already around it.
+spec fn leaves_its_instance(
+  before: Expansion,
+  after: Expansion,
+  matches: Matches,
+  from: Str,
+  to: Str,
+) -> Bool {
+  (own, some(_)) = from.cut_last('/') else return false
+  (holder, some(_)) = to.cut_last('/') else return false
+  not stays(before, after, own)
+    and not (matches.get(own) is some(:found(home)) and is_inside(to, home))
+    and not any outer, _ in before {
+      component_around(before, outer, from) is not none
+        and matches.get(outer) is some(:found(home))
+        and home == holder
+    }
 }
 
 // Whether this would take a layer out of an instance that has vanished, and into another of the
 // same component that isn't clearly its replacement. Their layers are alike whatever they're for.
-spec fn strays(before: Expansion, after: Expansion, from: Str, to: Str) -> Bool {
-  not stays(before, after, from) and any outer, _ in before {
+spec fn enters_a_twin(
+  before: Expansion,
+  after: Expansion,
+  matches: Matches,
+  from: Str,
+  to: Str,
+) -> Bool {
+  any outer, _ in before {
     any other, _ in after {
       component_around(before, outer, from) is some(component)
         and component_around(after, other, to) == component
         and not stays(before, after, outer)
-        and not follows_clues(before, after, outer, :found(other))
+        and matches.get(outer) != some(:found(other))
     }
   }
+}
+
+spec fn strays(before: Expansion, after: Expansion, matches: Matches, from: Str, to: Str) -> Bool {
+  opaque
+
+  not stays(before, after, from)
+    and (leaves_its_instance(before, after, matches, from, to)
+      or enters_a_twin(before, after, matches, from, to))
+}
+
+// Whether this is right for the old layer `from`, given the matches of the instances around it.
+spec fn agrees(
+  before: Expansion,
+  after: Expansion,
+  matches: Matches,
+  from: Str,
+  successor: Match,
+) -> Bool {
+  opaque
+
+  match successor {
+    :found(to) =>
+      follows_clues(before, after, from, successor) and not strays(before, after, matches, from, to)
+    :uncertain(to) => follows_clues(before, after, from, successor)
+      or (follows_clues(before, after, from, :found(to))
+        and strays(before, after, matches, from, to))
+    else => follows_clues(before, after, from, successor)
+  }
+}
+
+// Whether these are a right match for each old layer.
+pub spec fn are_right(before: Expansion, after: Expansion, matches: Matches) -> Bool {
+  opaque
+
+  (every path: Text { matches.has(path) == before.has(path) })
+    and every from, successor in matches { agrees(before, after, matches, from, successor) }
 }
 
 // Whether this is a right match for the old layer `from`.
 pub spec fn is_right(before: Expansion, after: Expansion, from: Str, successor: Match) -> Bool {
   opaque
 
-  match successor {
-    :found(to) =>
-      follows_clues(before, after, from, successor) and not strays(before, after, from, to)
-    :uncertain(to) => follows_clues(before, after, from, successor)
-      or (follows_clues(before, after, from, :found(to)) and strays(before, after, from, to))
-    else => follows_clues(before, after, from, successor)
+  any matches: Matches {
+    are_right(before, after, matches) and matches.get(from) == successor
   }
 }
 
 // A layer is only found at one of its own kind, and no two are found at the same one.
-pub proof fn found_apart(before: Expansion, after: Expansion, one: Text, other: Text, to: Text) {
-  require is_right(before, after, one, :found(to)), is_right(before, after, other, :found(to))
+pub proof fn found_apart(
+  before: Expansion,
+  after: Expansion,
+  matches: Matches,
+  one: Text,
+  other: Text,
+  to: Text,
+) {
+  require are_right(before, after, matches)
+  require matches.get(one) == some(:found(to)), matches.get(other) == some(:found(to))
   claim one == other
   claim before.get(one) is some(was) and after.get(to) is some(now) and is_same_kind(was, now)
 }
