@@ -30,10 +30,13 @@
 4. My screen stays as it is until my team edits it or adopts an update.
 5. Adopting a release does to my screen what its preview said.
 6. Only my team changes our screens, and only maintainers change the library.
+7. My override in a removed button never moves by itself into another button or chip, unless that
+   one clearly replaced it.
 
 ## Other rules
 - An unresolved override stays so through later adoptions and edits, even if its layer comes back.
   Its candidates follow their layers, and at most 10 are listed.
+- An instance that was around a layer still counts as such if it's found at a new path.
 - There's no conflict if the library's new value is the designer's own. A conflict in a component's
   own override is listed, and doesn't block the release.
 - Names match whatever their case, and names and texts however an accent was typed. Frames and empty

@@ -54,8 +54,12 @@ A component or a screen is a list of `layers` and a list of `overrides`.
 A draft gives a component's layers in full. **A layer that keeps its path and its kind is the same
 layer,** however it's renamed or wrapped in frames. Any other old layer is compared with the new
 ones of its kind, inside the innermost of its instances that's still there. There are three clues:
-the same id or name, the same content, and the same parent. Every button's label is like every
-other's, so a layer only moves to another instance of its component if its own instance does too.
+the same id or name, the same content, and the same parent.
+
+Many components have a "Label" that says "Label". So once a layer's own instance is gone from its
+path, the layer only moves to somewhere inside the instance where that was found, or out into a
+component or instance that was already around it. And it only moves into another instance of the
+same component as one that's gone from around it if that's where that one was found.
 
 | Status | When | Afterward |
 |-|-|-|
@@ -123,9 +127,7 @@ rows that an earlier version saved.
 **2. A tie waits for a designer.**
 - Proved, from the layers of the two releases to the screen that an adoption works out: a showing
   override stays with a layer that keeps its path and kind. Otherwise it moves only to a layer with
-  two clues or more, which has more than any other and fits no other old layer as well. If one of
-  its instances has vanished, it moves into another of that component only if the same is true of
-  those two instances.
+  two clues or more, which has more than any other and fits no other old layer as well.
 - Proved: in a tie it stops showing, and is `ambiguous` with the tied layers, or ten of them. It may
   be `lost` instead only if all of those fit other old layers better.
 - Proved of every route: a waiting override doesn't show again until it's settled. Working out a
@@ -159,6 +161,12 @@ rows that an earlier version saved.
 - Proved of every route: only a member of a screen's team changes it.
 - Checked on every change: only maintainers change the library, and only admins change who is in a
   team.
+
+**7. An override stays with its button.**
+- Proved, as far as rule 2 is: if a layer's own instance is gone, its override only moves inside the
+  instance where that was found, or out into one that was around it or into the component itself.
+  If any of its instances is gone, it enters no other of that component but the one that was found.
+- Only tested: the same of components' own overrides.
 
 **Also only tested:** that valid requests are accepted, who may read what, that no reply to another
 team depends on what's in a screen, the limits, and requests that race or meet a crash.

@@ -1,8 +1,8 @@
 // Matches a component's old layers to its new ones.
 //
 // A layer that keeps its path and its kind is the same layer, however it's renamed or wrapped. The
-// rest have vanished, and are compared with those that have appeared, by counting clues. A layer
-// only follows those into another instance of the same component if its own instance does too.
+// rest have vanished, and are compared with those that have appeared, by counting clues. If a
+// layer's instance has vanished too, it only goes where that went, or out into what was around it.
 part matching/rules, matching/proofs
 
 import unicode
@@ -28,35 +28,53 @@ pub fn match_layers(before: Expansion, after: Expansion) -> Matches {
   claim every path, successor in result { is_right(before, after, path, successor) }
 
   by_clues = match_by_clues(before, after)
-  var matches = Map<Text, Match>()
-  for path, successor in by_clues {
-    matches[path] = if successor is :found(to) and would_stray(before, after, by_clues, path, to) {
+  var matches = Matches()
+  for path, _ in before {
+    invariant every key: Text { matches.has(key) == (before.has(key) and not _rest.has(key)) }
+    invariant all_agree(before, after, matches)
+
+    if instance_of(path) is some(own) and not matches.has(own) {
+      panic("an instance comes before its layers")
+    }
+
+    successor: Match = if by_clues[path] is :found(to)
+        and would_stray(before, after, matches, path, to) {
       :uncertain(to)
     } else {
-      successor
+      by_clues[path]
     }
+
+    spec earlier = matches
+    prove agrees(before, after, matches, path, successor)
+    matches[path] = successor
+    proof one_more_agrees(before, after, earlier, matches, path, successor)
   }
 
   matches
 }
 
-// Every button's label is like every other's, so that doesn't say which button it belongs in.
-fn would_stray(
-  before: Expansion,
-  after: Expansion,
-  by_clues: Map<Text, Match>,
-  from: Str,
-  to: Str,
-) -> Bool {
-  claim result
-    == (not stays(before, after, from) and enters_a_twin(before, after, by_clues, from, to))
+// The path of the instance that a layer is directly in, unless it's one of the component's own.
+fn instance_of(path: Str) -> Str? {
+  if path.cut_last('/') is (instance, some(_)) { instance } else { none }
+}
+
+// Many components have a "Label" that says "Label", so that doesn't say which one it belongs in.
+fn would_stray(before: Expansion, after: Expansion, matches: Matches, from: Str, to: Str) -> Bool {
+  claim result == strays(before, after, matches, from, to)
 
   if is_in(after, from, before[from]) { return false }
 
-  destinations = instances_around(after, to)
-  instances_around(before, from).any((outer, component) => {
+  (origins, destinations) = (instances_around(before, from), instances_around(after, to))
+  if (instance_of(from), instance_of(to)) is (some(own), some(holder))
+      and not is_in(after, own, before[own]) {
+    goes_along = matches[own] is :found(home) and to.starts_with("{home}/")
+    goes_out = origins.any((outer, _) => matches[outer] == :found(holder))
+    if not goes_along and not goes_out { return true }
+  }
+
+  origins.any((outer, component) => {
     not is_in(after, outer, before[outer]) and destinations.any((other, its_component) => {
-      its_component == component and by_clues[outer] != :found(other)
+      its_component == component and matches[outer] != :found(other)
     })
   })
 }

@@ -161,3 +161,73 @@ spec fn is_chosen(
     }
   }
 }
+
+// Whether each of the matches so far is right, and comes after those of the instances around it.
+spec fn all_agree(before: Expansion, after: Expansion, matches: Matches) -> Bool {
+  every from, successor in matches {
+    agrees(before, after, matches, from, successor) and has_all_around(matches, from)
+  }
+}
+
+spec fn has_all_around(matches: Matches, path: Str) -> Bool {
+  opaque
+
+  every outer: Text {
+    if is_inside(path, outer) { matches.has(outer) }
+  }
+}
+
+// A match only depends on those of the instances around its layer, so later ones can't spoil it.
+proof fn still_agrees(
+  before: Expansion,
+  after: Expansion,
+  matches: Matches,
+  more: Matches,
+  from: Text,
+  successor: Match,
+) {
+  require agrees(before, after, matches, from, successor), has_all_around(matches, from)
+  require every path, its in matches { more.get(path) == its }
+  claim agrees(before, after, more, from, successor) and has_all_around(more, from)
+
+  prove every outer: Text {
+    if is_inside(from, outer) { more.get(outer) == matches.get(outer) }
+  }
+
+  if from.cut_last('/') is (own, some(_)) { prove is_inside(from, own) }
+  prove every to: Text {
+    strays(before, after, more, from, to) == strays(before, after, matches, from, to)
+  }
+}
+
+proof fn one_more_agrees(
+  before: Expansion,
+  after: Expansion,
+  matches: Matches,
+  more: Matches,
+  path: Text,
+  successor: Match,
+) {
+  require all_agree(before, after, matches), agrees(before, after, matches, path, successor)
+  require not matches.has(path), if path.cut_last('/') is (own, some(_)) { matches.has(own) }
+  require every key: Text {
+    more.get(key) == if key == path { some(successor) } else { matches.get(key) }
+  }
+
+  claim all_agree(before, after, more)
+
+  prove has_all_around(matches, path) by {
+    if path.cut_last('/') is (own, some(_)) {
+      prove has_all_around(matches, own)
+      prove every outer: Text {
+        if is_inside(path, outer) { outer == own or is_inside(own, outer) }
+      }
+    }
+  }
+
+  prove every from, its in more {
+    agrees(before, after, more, from, its) and has_all_around(more, from)
+  } by {
+    still_agrees(before, after, matches, more, from, its)
+  }
+}
