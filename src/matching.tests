@@ -1,4 +1,4 @@
-import ./design { Content, Layer, Override }
+import ./design { Component, Content, Layer, Override }
 import ./expansion { expand, expand_component }
 import ./samples { Few, SketchId, Sketches, component, drawn, instance, layer, library_of }
 
@@ -135,6 +135,97 @@ test "a label follows a button that's replaced, or wrapped in a new component" {
 
   matches = match_layers(expand(library, [footer(), pay()], []), expand(library, after, []))
   expect matches["pay/label"] == :found(path)
+}
+
+// Matches two versions of a component, each with its own version of those that it uses.
+fn matches_with(before: [(Str, Component)], after: [(Str, Component)]) -> Matches {
+  match_layers(
+    expand_component(library_of(before), "outer"),
+    expand_component(library_of(after), "outer"),
+  )
+}
+
+test "layers follow their instance at every depth, however much they've changed" {
+  buttons = component([footer(), pay(), cancel()])
+  cards = component([instance("top", "card"), instance("bottom", "card")])
+  matches = matches_with(
+    [("button", component([label()])), ("card", buttons), ("outer", cards)],
+    [
+      ("button", component([row(), layer("label", "Caption", :text("Enviar"), "row")])),
+      ("card", buttons),
+      ("list", cards),
+      ("outer", component([instance("list", "list")])),
+    ],
+  )
+
+  for path, each in matches { expect each == :found("list/{path}") }
+}
+
+test "a layer doesn't follow its instance to one of another kind" {
+  matches = matches_with(
+    [("button", component([label()])), ("outer", component([cancel()]))],
+    [
+      ("button", component([Layer { ..label(), content: :icon("Pagar") }])),
+      ("outer", component([Layer { ..cancel(), id: "no" }])),
+    ],
+  )
+
+  expect matches["cancel"] == :found("no") and matches["cancel/label"] == :lost
+}
+
+test "a layer that would have moved to where another has followed is only suggested" {
+  send = Layer { ..label(), content: :text("Enviar") }
+  matches = matches_with(
+    [("button", component([label()])), ("outer", component([cancel(), send]))],
+    [
+      ("button", component([send])),
+      ("bar", component([cancel()])),
+      ("outer", component([instance("bar", "bar")])),
+    ],
+  )
+
+  expect matches["cancel/label"] == :found("bar/cancel/label")
+  expect matches["label"] == :uncertain("bar/cancel/label")
+}
+
+test "an instance that's only suggested takes no layer along, and keeps none out" {
+  // The panel's chip is now a button, so the loose button looks more like it than the chip does.
+  (loose, text) = (layer("loose", "Go", :instance("button")), layer("text", "Text", :text("Ir")))
+  (button, panel) = (component([label()]), instance("panel", "panel"))
+  matches = matches_with(
+    [
+      ("button", button),
+      ("chip", component([])),
+      ("panel", component([instance("go", "chip")])),
+      ("outer", component([panel, loose, text])),
+    ],
+    [
+      ("button", component([Layer { ..text, id: "label" }])),
+      ("panel", component([Layer { ..loose, id: "go" }])),
+      ("bar", component([panel])),
+      ("outer", component([instance("bar", "bar")])),
+    ],
+  )
+
+  expect matches["panel/go"] == :found("bar/panel/go")
+  expect matches["loose"] == :uncertain("bar/panel/go") and matches["loose/label"] == :lost
+  expect matches["text"] == :found("bar/panel/go/label")
+}
+
+test "a label moves out into the card that was around it, even if the card has a new id" {
+  matches = matches_with(
+    [
+      ("button", component([label()])),
+      ("card", component([cancel()])),
+      ("outer", component([instance("card", "card")])),
+    ],
+    [
+      ("card", component([label()])),
+      ("outer", component([layer("new", "card", :instance("card"))])),
+    ],
+  )
+
+  expect matches["card/cancel/label"] == :found("new/label")
 }
 
 test "no two layers are found at one, and the layers' order never settles a tie" (

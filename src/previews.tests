@@ -1,7 +1,8 @@
 import server/scenarios { Reply }
 import ./design { Component, Layer, Override }
 import ./samples {
-  cancel_button, card_library, card_overrides, component, instance, layer, pay_button, plain_label,
+  button_with, wrapped_buttons, cancel_button, card_library, card_overrides, component, instance,
+  layer, pay_button, plain_label,
 }
 import ./scenes {
   draft_of, new_designer, new_maintainer, new_screen, publish, release, with_server,
@@ -154,5 +155,26 @@ test "the label of a button that's split in two is ambiguous" with scenarios {
     twins = ["pay1", "pay2"].map(id => Layer { ..pay_button(), id })
     expect outcome(card_changes([("card", component(twins + [cancel_button()]))])[0])
       == "ambiguous c/pay1/label c/pay2/label"
+  })
+}
+
+test "overrides follow two buttons that are wrapped at once" with scenarios {
+  with_server(() => {
+    expect card_changes(wrapped_buttons()).map(outcome)
+      == ["moved c/actions/pay/label", "moved c/actions/cancel/label", "moved c/actions/pay/bg"]
+  })
+}
+
+test "overrides that follow their buttons can still conflict" with scenarios {
+  with_server(() => {
+    reworded = button_with(Layer { ..plain_label(), content: :text("Botão") })
+    changes = card_changes(wrapped_buttons() + [("button", reworded)])
+    expect changes.map(outcome) == [
+      "conflict c/actions/pay/label",
+      "conflict c/actions/cancel/label",
+      "moved c/actions/pay/bg",
+    ]
+
+    expect changes[..2].all(it => it.library_value == :text("Botão"))
   })
 }

@@ -78,3 +78,11 @@ pub fn card_overrides() -> List<Override> {
     Override { target: "c/pay/bg", set: :color("green") },
   ]
 }
+
+// Moves both of the card's buttons into a new component.
+pub fn wrapped_buttons() -> List<(Str, Component)> {
+  [
+    ("actions", component([pay_button(), cancel_button()])),
+    ("card", component([layer("actions", "Actions", :instance("actions"))])),
+  ]
+}

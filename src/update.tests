@@ -1,4 +1,5 @@
-import ./samples { component, instance, layer, library_of }
+import ./design { Component }
+import ./samples { card_library, component, instance, layer, library_of, wrapped_buttons }
 
 fn label() -> Layer { layer("label", "Label", :text("Botão")) }
 fn mine() -> Tracked { Tracked { target: "ok/label", set: :text("Pagar") } }
@@ -67,4 +68,22 @@ test "an ambiguous override still waits when only one candidate is left" {
 test "a weak match is only suggested" {
   (after, change) = carried(mine(), [label()], [layer("fee", "Fee", :text("R$ 0,00"))])
   expect not after.is_showing() and change.status == :uncertain and change.candidates == ["ok/fee"]
+}
+
+// What becomes of a waiting override's one candidate, the label of the sample card's Pay button.
+fn candidates_after(drafted: [(Str, Component)]) -> List<Text> {
+  layers = [instance("c", "card")]
+  waiting = Tracked { ..mine(), doubt: Doubt { reason: :uncertain, candidates: ["c/pay/label"] } }
+  var update = Update {}
+  update.watch(layers, waiting)
+  update.learn_all(library_of(card_library()), library_of(card_library() + drafted))
+
+  later = update.carry(layers, waiting)
+  expect later.doubt?.reason == :uncertain
+  later.places()
+}
+
+test "a waiting override's candidate follows its button, or is suggested elsewhere" {
+  expect candidates_after(wrapped_buttons()) == ["c/actions/pay/label"]
+  expect candidates_after([("card", component([instance("help", "chip")]))]) == ["c/help/label"]
 }
