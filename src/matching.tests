@@ -349,3 +349,48 @@ test "a layer only moves into where its instance was found, or out into one that
       or around(path).any(it => matches[it] == :found(holder))
   }
 }
+
+// The layer with this one's id and kind, in the instance where its own was found.
+fn namesake(before: Expansion, after: Expansion, matches: Matches, path: Str) -> Text? {
+  own = try around(path).first()
+  :found(home) = matches[own] else return none
+  to = "{home}{path[own.size..]}"
+  if after.get(to)?.layer.kind() == before[path].layer.kind() { to } else { none }
+}
+
+// Whether the clues may take a layer there, given where the instances around it were found.
+fn may_move(before: Expansion, after: Expansion, matches: Matches, path: Str, to: Str) -> Bool {
+  (origins, destinations) = (around(path), around(to))
+  belongs = origins.is_empty()
+    or destinations.is_empty()
+    or destinations.any(it => matches[origins[0]] == :found(it))
+    or origins.any(it => matches[it] == :found(destinations[0]))
+  belongs and origins.all(outer => destinations.all(other => {
+    matches[outer] == :found(outer)
+      or matches[outer] == :found(other)
+      or before[outer].layer.content != after[other].layer.content
+  }))
+}
+
+// Expects each match to be just what README.md says, given the others and the layer's own clues.
+fn expect_as_described(before: Expansion, after: Expansion) {
+  matches = match_layers(before, after)
+  followed = Set.of(before.keys().filter_map(path => namesake(before, after, matches, path)))
+  for path, by_clues in match_by_clues(before, after) {
+    if namesake(before, after, matches, path) is some(to) {
+      expect matches[path] == :found(to)
+    } else if by_clues is :found(to)
+        and (followed.has(to) or not may_move(before, after, matches, path, to)) {
+      expect matches[path] == :uncertain(to)
+    } else {
+      expect matches[path] == by_clues
+    }
+  }
+}
+
+test "layers follow their instance, others keep out, and the rest go by their clues" (
+  nesting: Nesting,
+) {
+  (before, after) = nesting.versions()
+  expect_as_described(before, after)
+}

@@ -4,7 +4,8 @@ import ./design { Layer, Setting }
 import ./expansion { Expansion, expand_component, known_layers, location_of }
 import ./library { Library }
 import ./matching {
-  Match, fits_another_better, is_best, is_right, lists_tie, match_layers, max_candidates,
+  Match, fits_another_better, follows_its_instance, is_best, is_right, lists_tie, match_layers,
+  max_candidates,
 }
 import ./tracked { Doubt, Reason, Tracked }
 
@@ -139,7 +140,8 @@ spec fn waits(override: Tracked, reason: Reason, instance: Str, candidates: [Tex
 }
 
 // An override with two equally good destinations waits for a designer. It's listed as ambiguous
-// with the tied layers, unless both have more likely taken over from other layers.
+// with the tied layers, unless both have more likely taken over from other layers. But there's no
+// tie for a layer that follows its instance.
 pub proof fn a_tie_waits(
   was: Tracked,
   now: Tracked,
@@ -162,6 +164,10 @@ pub proof fn a_tie_waits(
       or (waits(now, :lost, inside.instance, [])
         and fits_another_better(old_layers, new_layers, inside.path, one)
         and fits_another_better(old_layers, new_layers, inside.path, other))
+      or any to: Text {
+        follows_its_instance(old_layers, new_layers, inside.path, to)
+          and follows(now, inside.instance, :found(to))
+      }
   }
 }
 

@@ -148,6 +148,46 @@ spec fn strays(before: Expansion, after: Expansion, matches: Matches, from: Str,
       or enters_a_twin(before, after, matches, from, to))
 }
 
+// Whether a layer that has vanished and one that has appeared are of the same kind.
+spec fn may_pair(before: Expansion, after: Expansion, from: Str, to: Str) -> Bool {
+  (some(was), some(now)) = (before.get(from), after.get(to)) else return false
+  is_same_kind(was, now) and not stays(before, after, from) and not stays(before, after, to)
+}
+
+// Whether `to` has the id and kind of `from`, in the instance where that one's own was found.
+spec fn goes_along(
+  before: Expansion,
+  after: Expansion,
+  matches: Matches,
+  from: Str,
+  to: Str,
+) -> Bool {
+  (own, some(id)) = from.cut_last('/') else return false
+  (home, some(its_id)) = to.cut_last('/') else return false
+  id == its_id
+    and may_pair(before, after, from, to)
+    and matches.get(own) is some(:found(place))
+    and place == home
+}
+
+// Whether it would, if an instance around it were found just where its clues say.
+spec fn could_go_along(before: Expansion, after: Expansion, from: Str, to: Str) -> Bool {
+  decreases from.size
+
+  (own, some(id)) = from.cut_last('/') else return false
+  (home, some(its_id)) = to.cut_last('/') else return false
+  id == its_id
+    and may_pair(before, after, from, to)
+    and (follows_clues(before, after, own, :found(home))
+      or could_go_along(before, after, own, home))
+}
+
+spec fn is_contested(before: Expansion, after: Expansion, from: Str, to: Str) -> Bool {
+  opaque
+
+  any rival, _ in before { rival != from and could_go_along(before, after, rival, to) }
+}
+
 // Whether this is right for the old layer `from`, given the matches of the instances around it.
 spec fn agrees(
   before: Expansion,
@@ -158,14 +198,31 @@ spec fn agrees(
 ) -> Bool {
   opaque
 
+  if any to, _ in after { goes_along(before, after, matches, from, to) } {
+    return successor is :found(to) and goes_along(before, after, matches, from, to)
+  }
+
   match successor {
     :found(to) =>
       follows_clues(before, after, from, successor) and not strays(before, after, matches, from, to)
     :uncertain(to) => follows_clues(before, after, from, successor)
       or (follows_clues(before, after, from, :found(to))
-        and strays(before, after, matches, from, to))
+        and (strays(before, after, matches, from, to) or is_contested(before, after, from, to)))
     else => follows_clues(before, after, from, successor)
   }
+}
+
+// Whether the clues have put `from` at a layer that another has followed its instance to.
+spec fn intrudes(
+  before: Expansion,
+  after: Expansion,
+  matches: Matches,
+  from: Str,
+  to: Str,
+) -> Bool {
+  matches.get(from) == some(:found(to))
+    and not goes_along(before, after, matches, from, to)
+    and any rival, _ in matches { goes_along(before, after, matches, rival, to) }
 }
 
 // Whether these are a right match for each old layer.
@@ -173,7 +230,10 @@ pub spec fn are_right(before: Expansion, after: Expansion, matches: Matches) -> 
   opaque
 
   (every path: Text { matches.has(path) == before.has(path) })
-    and every from, successor in matches { agrees(before, after, matches, from, successor) }
+    and (every from, successor in matches { agrees(before, after, matches, from, successor) })
+    and every from, successor in matches {
+      if successor is :found(to) { not intrudes(before, after, matches, from, to) }
+    }
 }
 
 // Whether this is a right match for the old layer `from`.
@@ -182,6 +242,15 @@ pub spec fn is_right(before: Expansion, after: Expansion, from: Str, successor: 
 
   any matches: Matches {
     are_right(before, after, matches) and matches.get(from) == successor
+  }
+}
+
+// Whether `from` is found at `to` because its instance was, whatever its own clues say.
+pub spec fn follows_its_instance(before: Expansion, after: Expansion, from: Str, to: Str) -> Bool {
+  opaque
+
+  any matches: Matches {
+    are_right(before, after, matches) and goes_along(before, after, matches, from, to)
   }
 }
 
@@ -198,4 +267,11 @@ pub proof fn found_apart(
   require matches.get(one) == some(:found(to)), matches.get(other) == some(:found(to))
   claim one == other
   claim before.get(one) is some(was) and after.get(to) is some(now) and is_same_kind(was, now)
+  decreases to.size
+
+  // If both followed their instances, those were found at the same one.
+  if goes_along(before, after, matches, one, to) and goes_along(before, after, matches, other, to) {
+    (own, others_own, home) = (one.cut_last('/').0, other.cut_last('/').0, to.cut_last('/').0)
+    found_apart(before, after, matches, own, others_own, home)
+  }
 }
