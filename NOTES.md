@@ -1,11 +1,6 @@
 # Notes
 
 ## Open questions about the spec
-- **What makes two destinations "equally good"?** The spec doesn't say how layers are matched. We
-  count clues (see README.md), and take equal counts as a tie. An override moves by itself only on
-  two clues or more, since a wrong label on a payment screen is worse than a question.
-  Only a layer's own clues can break a tie. So if two buttons are wrapped in a new component, their
-  labels are ambiguous even though each button is found. They could follow their buttons instead.
 - **What does a screen show between adopting and settling?** Adoption isn't held up by doubtful
   cases. An override in conflict goes on showing, and any other unresolved one shows nowhere, so
   its layer has the library's value until a designer settles it.
@@ -25,7 +20,8 @@
 
 ## Rules that must always hold
 1. None of my overrides silently disappears. Each is carried over or listed as unresolved.
-2. An override with two equally good destinations waits for a designer.
+2. An override with two equally good destinations waits for a designer. One whose layer follows its
+   instance has just one.
 3. A component never contains itself, directly or through others.
 4. My screen stays as it is until my team edits it or adopts an update.
 5. Adopting a release does to my screen what its preview said.
@@ -36,6 +32,11 @@
 ## Other rules
 - An unresolved override stays so through later adoptions and edits, even if its layer comes back.
   Its candidates follow their layers, and at most 10 are listed.
+- Equal counts of clues (see README.md) are a tie. The clues move an override only if it has two or
+  more, since a wrong label on a payment screen is worse than a question.
+- Layers that follow their instance are still counted when the others' clues are compared.
+- If a layer follows its instance to where another would have moved, the outermost such clash is
+  decided first. The loser stays `uncertain`, even if a later clash then displaces the winner.
 - An instance that was around a layer still counts as such if it's found at a new path.
 - There's no conflict if the library's new value is the designer's own. A conflict in a component's
   own override is listed, and doesn't block the release.

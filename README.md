@@ -52,9 +52,11 @@ A component or a screen is a list of `layers` and a list of `overrides`.
   `{"icon":…}`, `{"color":…}` and `{"hidden":…}`. An outer override wins over an inner one.
 
 A draft gives a component's layers in full. **A layer that keeps its path and its kind is the same
-layer,** however it's renamed or wrapped in frames. Any other old layer is compared with the new
-ones of its kind, inside the innermost of its instances that's still there. There are three clues:
-the same id or name, the same content, and the same parent.
+layer,** however it's renamed or wrapped in frames. **Layers follow their instance:** when one is
+found at a new path, a layer with the same id and kind inside it is the same layer, at every depth.
+Any other old layer is compared with the new ones of its kind, inside the innermost of its instances
+that's still there. There are three clues: the same id or name, the same content, and the same
+parent.
 
 Many components have a "Label" that says "Label". So once a layer's own instance is gone from its
 path, the layer only moves to somewhere inside the instance where that was found, or out into a
@@ -64,10 +66,10 @@ same component as one that's gone from around it if that's where that one was fo
 | Status | When | Afterward |
 |-|-|-|
 | `kept` | Its layer is where it was | It shows |
-| `moved` | Its layer was renamed or wrapped, or one new layer has two clues or more and beats all the others | It shows there |
+| `moved` | Its layer was renamed or wrapped or followed its instance, or one new layer has two clues or more and beats all the others | It shows there |
 | `conflict` | Its layer was found, but the library changed the value that it overrides | It shows, and is unresolved |
 | `ambiguous` | Several layers are equally good | It's unresolved, with `candidates` |
-| `uncertain` | The best layer has one clue, fits another old layer just as well, or is in an instance that didn't clearly replace its own | It's unresolved, with that candidate |
+| `uncertain` | The best layer has one clue, fits another old layer just as well, is where another followed its instance to, or is in an instance that didn't clearly replace its own | It's unresolved, with that candidate |
 | `lost` | No layer fits, or the best ones fit other old layers better | It's unresolved |
 
 Components' own overrides are carried in the same way as a draft is published. One that has nowhere
@@ -126,10 +128,14 @@ rows that an earlier version saved.
 
 **2. A tie waits for a designer.**
 - Proved, from the layers of the two releases to the screen that an adoption works out: a showing
-  override stays with a layer that keeps its path and kind. Otherwise it moves only to a layer with
-  two clues or more, which has more than any other and fits no other old layer as well.
+  override stays with a layer that keeps its path and kind, and goes with one that follows its
+  instance. Otherwise it moves only to a layer with two clues or more, which has more than any other,
+  fits no other old layer as well, and isn't one that another has followed its instance to.
 - Proved: in a tie it stops showing, and is `ambiguous` with the tied layers, or ten of them. It may
-  be `lost` instead only if all of those fit other old layers better.
+  be `lost` instead only if all of those fit other old layers better. There's no tie for a layer that
+  follows its instance.
+- Proved: a clear winner is only held back by rule 7, or if another layer could follow its instance
+  there. That the other then really does is only tested.
 - Proved of every route: a waiting override doesn't show again until it's settled. Working out a
   rearranged screen is proved to move no override to another path.
 - Only tested: the names, contents and parents that an instance's layers are given before they're
@@ -165,7 +171,8 @@ rows that an earlier version saved.
 **7. An override stays with its button.**
 - Proved, as far as rule 2 is: if a layer's own instance is gone, its override only moves inside the
   instance where that was found, or out into one that was around it or into the component itself.
-  If any of its instances is gone, it enters no other of that component but the one that was found.
+  Unless it follows its instance, it enters no instance of the same component as one that's gone
+  from around it, but for the one where that was found.
 - Only tested: the same of components' own overrides.
 
 **Also only tested:** that valid requests are accepted, who may read what, that no reply to another

@@ -1,8 +1,10 @@
 // Matches a component's old layers to its new ones.
 //
 // A layer that keeps its path and its kind is the same layer, however it's renamed or wrapped. The
-// rest have vanished, and are compared with those that have appeared, by counting clues. If a
-// layer's instance has vanished too, it only goes where that went, or out into what was around it.
+// rest have vanished. One whose instance is found at a new path follows it, if there's a layer
+// there with its id and kind. The others are compared with those that have appeared, by counting
+// clues. If a layer's instance has vanished too, it only goes where that went, or out into what was
+// around it.
 part matching/rules, matching/proofs
 
 import unicode
@@ -28,6 +30,36 @@ pub fn match_layers(before: Expansion, after: Expansion) -> Matches {
   claim every path, successor in result { is_right(before, after, path, successor) }
 
   by_clues = match_by_clues(before, after)
+  var displaced = Set<Text>()
+  loop {
+    invariant are_contested(before, after, by_clues, displaced)
+
+    matches = match_in_order(before, after, by_clues, displaced)
+    intruders = intruders_in(before, after, matches)
+    proof intruders_are_contested(before, after, by_clues, matches, intruders)
+
+    // A displaced instance takes no layers along, which may leave room for the deeper intruders.
+    depth = intruders.map((_, to) => to.count("/")).min() else return matches
+    for from, to in intruders {
+      invariant are_contested(before, after, by_clues, displaced)
+
+      if to.count("/") == depth { _ = displaced.add(from) }
+    }
+  }
+}
+
+// Matches each layer after the instances around it. The clues only suggest where `displaced` go.
+fn match_in_order(
+  before: Expansion,
+  after: Expansion,
+  by_clues: Matches,
+  displaced: Set<Text>,
+) -> Matches {
+  proved require every path, successor in by_clues { follows_clues(before, after, path, successor) }
+  proved require are_contested(before, after, by_clues, displaced)
+  claim every path: Text { result.has(path) == before.has(path) }
+  claim all_agree(before, after, result)
+
   var matches = Matches()
   for path, _ in before {
     invariant every key: Text { matches.has(key) == (before.has(key) and not _rest.has(key)) }
@@ -37,8 +69,10 @@ pub fn match_layers(before: Expansion, after: Expansion) -> Matches {
       panic("an instance comes before its layers")
     }
 
-    successor: Match = if by_clues[path] is :found(to)
-        and would_stray(before, after, matches, path, to) {
+    successor: Match = if counterpart(before, after, matches, path) is some(to) {
+      :found(to)
+    } else if by_clues[path] is :found(to)
+        and (displaced.has(path) or would_stray(before, after, matches, path, to)) {
       :uncertain(to)
     } else {
       by_clues[path]
@@ -51,6 +85,57 @@ pub fn match_layers(before: Expansion, after: Expansion) -> Matches {
   }
 
   matches
+}
+
+// If a layer's instance was found at a new path, this is the one there with its id and kind.
+fn counterpart(before: Expansion, after: Expansion, matches: Matches, from: Str) -> Text? {
+  claim every to: Text {
+    goes_along(before, after, matches, from, to) == (result == to)
+  }
+
+  (own, some(id)) = from.cut_last('/') else return none
+  :found(home) = matches[own] else return none
+  (was, to) = (before[from], "{home}/{id}")
+  prove to.cut_last('/').0 == home and to.cut_last('/').1 == id
+  has_moved = not is_in(after, from, was) and not is_in(before, to, was)
+  if has_moved and is_in(after, to, was) { to } else { none }
+}
+
+// The layers that are found by their clues where another has followed its instance, and where.
+fn intruders_in(before: Expansion, after: Expansion, matches: Matches) -> Map<Text, Text> {
+  proved require all_agree(before, after, matches)
+  claim every from: Text {
+    every to: Text {
+      (result.get(from) == to) == intrudes(before, after, matches, from, to)
+    }
+  }
+
+  var followed = Set<Text>(), others = Map<Text, Text>()
+  for from, successor in matches {
+    invariant every to: Text {
+      followed.has(to) == any rival, _ in matches {
+        not _rest.has(rival) and goes_along(before, after, matches, rival, to)
+      }
+    }
+
+    invariant every path: Text {
+      every to: Text {
+        (others.get(path) == to)
+          == (matches.get(path) == some(:found(to))
+            and not _rest.has(path)
+            and not goes_along(before, after, matches, path, to))
+      }
+    }
+
+    if counterpart(before, after, matches, from) is some(to) {
+      _ = followed.add(to)
+    } else if successor is :found(to) {
+      others[from] = to
+    }
+  }
+
+  others.retain((_, to) => followed.has(to))
+  others
 }
 
 // The path of the instance that a layer is directly in, unless it's one of the component's own.

@@ -108,9 +108,13 @@ test "a removed button's label is only suggested for another button" {
 test "a label doesn't go to one button while its button goes to another, or is in a tie" {
   library = library_of([("button", component([label()]))])
   go = layer("go", "Confirm", :instance("button"), "footer")
-  (other, its_match) = each(
-    (cancel(), Match.found("go")),
-    (Layer { ..go, id: "cancel" }, Match.ambiguous(["go", "cancel"])),
+  (other, its_match, its_labels_match) = each(
+    (cancel(), Match.found("go"), Match.found("go/label")),
+    (
+      Layer { ..go, id: "cancel" },
+      Match.ambiguous(["go", "cancel"]),
+      Match.uncertain("cancel/label"),
+    ),
   )
   matches = match_layers(
     expand(library, [footer(), pay()], []),
@@ -122,7 +126,7 @@ test "a label doesn't go to one button while its button goes to another, or is i
   )
 
   expect matches["pay"] == its_match
-  expect matches["pay/label"] == :uncertain("cancel/label")
+  expect matches["pay/label"] == its_labels_match
 }
 
 test "a label follows a button that's replaced, or wrapped in a new component" {

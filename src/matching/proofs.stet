@@ -196,6 +196,10 @@ proof fn still_agrees(
 
   if from.cut_last('/') is (own, some(_)) { prove is_inside(from, own) }
   prove every to: Text {
+    goes_along(before, after, more, from, to) == goes_along(before, after, matches, from, to)
+  }
+
+  prove every to: Text {
     strays(before, after, more, from, to) == strays(before, after, matches, from, to)
   }
 }
@@ -230,4 +234,65 @@ proof fn one_more_agrees(
   } by {
     still_agrees(before, after, matches, more, from, its)
   }
+}
+
+// Whether another layer could follow its instance to where the clues put each of these.
+spec fn are_contested(
+  before: Expansion,
+  after: Expansion,
+  by_clues: Matches,
+  paths: Set<Text>,
+) -> Bool {
+  every from in paths {
+    if by_clues.get(from) is some(:found(to)) { is_contested(before, after, from, to) }
+  }
+}
+
+// A chain of layers that follow their instances begins at one that's found by its clues.
+proof fn begins_with_clues(
+  before: Expansion,
+  after: Expansion,
+  matches: Matches,
+  from: Text,
+  to: Text,
+) {
+  require all_agree(before, after, matches), goes_along(before, after, matches, from, to)
+  claim could_go_along(before, after, from, to)
+  decreases from.size
+
+  (own, home) = (from.cut_last('/').0, to.cut_last('/').0)
+  prove agrees(before, after, matches, own, :found(home))
+  if goes_along(before, after, matches, own, home) {
+    begins_with_clues(before, after, matches, own, home)
+  }
+}
+
+proof fn intruders_are_contested(
+  before: Expansion,
+  after: Expansion,
+  by_clues: Matches,
+  matches: Matches,
+  intruders: Map<Text, Text>,
+) {
+  require every path, successor in by_clues { follows_clues(before, after, path, successor) }
+  require all_agree(before, after, matches)
+  require every from, to in intruders { intrudes(before, after, matches, from, to) }
+  claim every from, _ in intruders {
+    if by_clues.get(from) is some(:found(to)) { is_contested(before, after, from, to) }
+  }
+
+  prove every from, to in intruders { follows_clues(before, after, from, :found(to)) }
+  prove every from, to in intruders {
+    if by_clues.get(from) is some(:found(its)) { its == to }
+  }
+
+  prove every rival, _ in matches {
+    every to: Text {
+      if goes_along(before, after, matches, rival, to) { could_go_along(before, after, rival, to) }
+    }
+  } by {
+    begins_with_clues(before, after, matches, rival, to)
+  }
+
+  prove every from, to in intruders { is_contested(before, after, from, to) }
 }
