@@ -1,7 +1,9 @@
 import tasks
 import server/scenarios { Reply, TestClient }
-import ./design { Override }
-import ./samples { component, instance, layer }
+import ./design { Layer, Override }
+import ./samples {
+  button_with, card_library, card_overrides, component, instance, layer, plain_label,
+}
 import ./scenes { new_designer, new_maintainer, new_screen, release, with_server }
 
 fn release_labels(maintainer: TestClient, ids: [Str]) {
@@ -113,5 +115,70 @@ test "whatever fails, an adoption is all or nothing, and a retry finishes it" wi
     for screen in screens {
       expect ana.get(screen).text_at("overrides.0.target") == "ok/new"
     }
+  })
+}
+
+// Gives a designer some screens of the sample card, and then releases a button whose label is
+// "title". Returns the designer and the screens' ids.
+fn cards_behind(count: Size) -> (TestClient, List<Text>) {
+  (lia, ana) = (new_maintainer("lia"), new_designer("ana", "pix"))
+  release(lia, card_library())
+  paths =
+    List.filled_by(count, _ => new_screen(ana, "pix", [instance("c", "card")], card_overrides()))
+  release(lia, [("button", button_with(Layer { ..plain_label(), id: "title" }))])
+  (ana, paths.map(path => ana.get(path).text_at("id")))
+}
+
+fn path_of(id: Str) -> Text { "/teams/pix/screens/{id}" }
+
+fn add_color(designer: TestClient, id: Str) -> Reply {
+  designer.post("{path_of(id)}/overrides", `{"target":"c/pay/label","set":{"color":"red"}}`)
+}
+
+fn adopt_at(designer: TestClient, revisions: [(Text, Int)]) -> Reply {
+  asked = json.object().put("release", 2).put("revisions", Map.of_pairs(revisions))
+  designer.post("/teams/pix/adopt", asked.finish())
+}
+
+fn is_stale(reply: Reply, id: Str) -> Bool {
+  reply.status() == 409 and reply.text_at("error") == "stale_revision" and reply.text_at("at") == id
+}
+
+test "adopting what was previewed is refused once a teammate has edited a screen" with scenarios {
+  with_server(() => {
+    (ana, ids) = cards_behind(2)
+    preview = ana.get("/teams/pix/preview/2/screens")
+    expect add_color(new_designer("bia", "pix"), ids[1]).status() == 201
+    expect is_stale(adopt_at(ana, [(ids[0], 1), (ids[1], 1)]), ids[1])
+    expect ids.all(id => ana.get(path_of(id)).int_at("release") == 1)
+    expect preview.int_at("items.0.revision") == 1 and preview.int_at("items.1.revision") == 1
+
+    again = ana.get("/teams/pix/preview/2/screens")
+    expect again.int_at("items.1.revision") == 2 and again.int_at("items.1.changes.size") == 4
+    expect adopt_at(ana, [(ids[0], 1), (ids[1], 2)]).int_at("screens.size") == 2
+    expect ana.get(path_of(ids[1])).text_at("overrides.3.target") == "c/pay/title"
+  })
+}
+
+test "an adoption by revisions is for just those screens, even if they aren't behind"
+    with scenarios {
+  with_server(() => {
+    (ana, ids) = cards_behind(2)
+    for body in [
+      `{"release":2,"screens":["ID"],"revisions":{"ID":1}}`,
+      `{"release":2,"screens":[],"revisions":{}}`,
+      `{"release":2,"revisions":null}`,
+    ] {
+      expect ana.post("/teams/pix/adopt", body.replace("ID", ids[0])).status() == 400
+    }
+
+    expect adopt_at(ana, []).json_at("screens") == "[]"
+    unknown = adopt_at(ana, [(ids[0], 9), ("x", 1)])
+    expect unknown.status() == 422 and unknown.text_at("error") == "unknown_screen"
+
+    expect adopt_at(ana, [(ids[0], 1)]).int_at("screens.size") == 1
+    expect is_stale(adopt_at(ana, [(ids[1], 1), (ids[0], 1)]), ids[0])
+    expect adopt_at(ana, [(ids[0], 2)]).json_at("screens") == "[]"
+    expect ana.get(path_of(ids[1])).int_at("release") == 1
   })
 }
