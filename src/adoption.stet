@@ -18,6 +18,7 @@ pub type Adoption {
 }
   claim @after.keeps_overrides_of(@before)
   claim @after.name == @before.name and @after.layers == @before.layers
+  claim @after.revision > @before.revision
 
 // Whether each override that was showing went where its layer did, or waits if that's in doubt.
 pub spec fn Adoption.is_between(self, from: Library, to: Library) -> Bool {

@@ -182,3 +182,24 @@ test "an adoption by revisions is for just those screens, even if they aren't be
     expect ana.get(path_of(ids[1])).int_at("release") == 1
   })
 }
+
+test "an edit that races with an adoption by revisions is never adopted unseen" with scenarios {
+  with_server(() => {
+    (ana, ids) = cards_behind(2)
+    bia = new_designer("bia", "pix")
+    replies = simulate(only: [], () => {
+      tasks.map_index(2, i => if i == 0 {
+        adopt_at(ana, [(ids[0], 1), (ids[1], 1)])
+      } else {
+        add_color(bia, ids[1])
+      })
+    })
+
+    // The color's layer is only there before the adoption.
+    is_edited = replies[1].status() == 201
+    expect if is_edited { is_stale(replies[0], ids[1]) } else { replies[0].status() == 200 }
+    for id in ids {
+      expect ana.get(path_of(id)).int_at("release") == if is_edited { 1 } else { 2 }
+    }
+  })
+}

@@ -16,7 +16,8 @@ data Step { screen: Which, how: Edit, pick: u8 }
 type Steps = List<Step> where it.size <= 3
 
 // After the release, `adopters` adopt the one that's `back` before it, and then the steps follow.
-data Round { version: Version, adopters: Set<Which>, back: Which, steps: Steps }
+// With `meanwhile`, they adopt by the previewed revisions, after a teammate has taken those steps.
+data Round { version: Version, adopters: Set<Which>, back: Which, meanwhile: Steps?, steps: Steps }
 
 data Listed is Json {
   id: Text,
@@ -26,7 +27,7 @@ data Listed is Json {
   unresolved: List<OverrideView>,
 }
 
-data Preview is Json { id: Text, release: Int, changes: List<Change> }
+data Preview is Json { id: Text, release: Int, revision: Int, changes: List<Change> }
 
 // A screen as the team last saw it.
 data Seen { listed: Listed, picture: Rendered }
@@ -108,19 +109,40 @@ fn publish_next(lia: TestClient, screens: [Seen], version: Version, number: Int)
   }
 }
 
-fn adopt(lia: TestClient, edit screens: List<Seen>, adopters: [Which], number: Int) {
+fn adopt(
+  lia: TestClient,
+  edit screens: List<Seen>,
+  adopters: [Which],
+  number: Int,
+  meanwhile: Steps?,
+) {
   preview = "/teams/pix/preview/{number}/screens"
   previews = json.decode<List<Preview>>(lia.get(preview).json_at("items"))
   pictures = screens.map(it => lia.get("{preview}/{it.listed.id}").body)
   ids = adopters.map(at => screens[at].listed.id)
-  asked = json.object().put("release", number).put("screens", ids).finish()
-  expect lia.post("/teams/pix/adopt", asked).status() == 200
+  chosen = previews.filter(it => ids.has(it.id))
+  var asked = json.object().put("release", number)
+  asked = if meanwhile is none {
+    asked.put("screens", ids)
+  } else {
+    asked.put("revisions", Map.of(chosen, it => (it.id, it.revision)))
+  }
+
+  previewed = copy screens
+  take_steps(lia, edit screens, meanwhile else [])
+  edited = screens.filter(it => not previewed.has(it)).map(it => it.listed.id)
+  is_stale = chosen.any(it => edited.has(it.id))
+  reply = lia.post("/teams/pix/adopt", asked.finish())
+  expect reply.status() == if is_stale { 409 } else { 200 }
+  if is_stale {
+    expect edited.has(reply.text_at("at")) and ids.has(reply.text_at("at"))
+  }
 
   for at in 0..screens.size {
     (was, now) = (screens[at], look(lia, screens[at].path()))
     promised = previews.first_where(it => it.id == was.listed.id)
     expect (promised is not none) == (was.listed.release < number)
-    if promised is some(it) and ids.has(it.id) {
+    if promised is some(it) and ids.has(it.id) and not is_stale {
       expect it.release == was.listed.release and now.listed.release == number
       expect now.picture == json.decode<Rendered>(pictures[at])
       expect_as_previewed(was.overrides(), now.overrides(), it.changes)
@@ -219,6 +241,17 @@ fn rearrange(lia: TestClient, seen: Seen, pick: Int) -> Seen {
   now
 }
 
+fn take_steps(lia: TestClient, edit screens: List<Seen>, steps: [Step]) {
+  for step in steps {
+    seen = screens[step.screen]
+    screens[step.screen] = if step.how == :rearrange {
+      rearrange(lia, seen, step.pick)
+    } else {
+      edit_override(lia, seen, step)
+    }
+  }
+}
+
 fn run_history(first: Version, rounds: [Round]) {
   lia = log_in("root")
   expect lia.put("/teams/pix/members/{lia.get("/me").text_at("id")}", "").status() == 204
@@ -229,18 +262,11 @@ fn run_history(first: Version, rounds: [Round]) {
   var screens = [1, 3].map(pick => customized(lia, layout(pick)))
   for at, round in rounds {
     publish_next(lia, screens, round.version, at + 2)
-    adopt(lia, edit screens, round.adopters.keys(), at + 2 - round.back)
-    for step in round.steps {
-      seen = screens[step.screen]
-      screens[step.screen] = if step.how == :rearrange {
-        rearrange(lia, seen, step.pick)
-      } else {
-        edit_override(lia, seen, step)
-      }
-    }
+    adopt(lia, edit screens, round.adopters.keys(), at + 2 - round.back, round.meanwhile)
+    take_steps(lia, edit screens, round.steps)
   }
 
-  adopt(lia, edit screens, [0, 1], rounds.size + 1)
+  adopt(lia, edit screens, [0, 1], rounds.size + 1, meanwhile: none)
 }
 
 test "through any history, an adoption does what its preview said and no override goes missing" (

@@ -214,6 +214,15 @@ pub State is saved_state.Stored {
       tx.keeps_rule("an override is only dropped, rewritten or settled by itself", nothing_dropped)
     proved require kept_nothing_dropped
 
+    // So a screen that's still at the revision that was previewed is the one that was previewed.
+    revised = screens.all_changes(before.screens, (_, old_screen, new_screen) => {
+      (some(was), some(now)) = (old_screen, new_screen) else return true
+      now.revision > was.revision
+    })
+
+    kept_revised = tx.keeps_rule("each change to a screen raises its revision", revised)
+    proved require kept_revised
+
     // Each showing override of a saved screen has a layer and a property to itself. This is proved
     // and never run, so that an adoption can check its screens before other writers have to wait.
     if not tx.skips_proof {

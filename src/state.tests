@@ -9,7 +9,10 @@ fn sample_state() -> State {
   state.seats.put(("pix", "ana"), Seat {})
   state.releases.put(1, release())
   state.versions.put(("button", 1), Frozen.of(Component { layers: [] }))
-  for id in ["s", "other"] { state.save_screen("pix", id, screen()) }
+  for id in ["s", "other"] {
+    state.save_screen("pix", id, Screen { ..screen(), revision: 1 })
+  }
+
   state
 }
 
@@ -17,9 +20,10 @@ fn lost() -> Tracked {
   Tracked { target: "ok/label", set: :text("Pagar"), doubt: Doubt { reason: :lost } }
 }
 
+// A screen that's one revision later than the sample's.
 fn screen() -> Screen {
   overrides = Map.of_pairs([(Text("o"), lost()), (Text("p"), lost())])
-  Screen { name: "Checkout", release: 1, layers: [], overrides }
+  Screen { name: "Checkout", release: 1, revision: 2, layers: [], overrides }
 }
 
 fn release() -> Release {
@@ -199,4 +203,9 @@ test "a waiting override doesn't begin to show until it's settled" {
   var shown = Screen { ..screen(), release: each(1, 2) }
   shown.overrides["o"].doubt = Doubt { reason: :conflict }
   expect not may_save(shown)
+}
+
+test "each change to a screen raises its revision" {
+  revision = each(0..=2)
+  expect may_save(Screen { ..screen(), name: "Receipt", revision }) == (revision == 2)
 }
