@@ -6,10 +6,6 @@
   its layer has the library's value until a designer settles it.
 - **Do screens have drafts of their own?** We take every saved screen to be released. Its team's
   edits show at once, and a library release changes nothing in it until the team adopts.
-- **Should a preview that's out of date stop anything?** A preview is of things as they are then.
-  Adopting isn't refused if the screen has been edited since, and publishing isn't if another draft
-  has since released other components. Both then do what a new preview would say, so an override
-  can move without having been in any preview. The alternative is to send what was previewed.
 - **May a draft hold a cycle?** A newer release can give it one, and while it has any flaw, an edit
   of one of its components is accepted even if that adds another. Such a draft can't be previewed
   or published. The alternative is to refuse an edit that leaves the edited component in a cycle.
@@ -24,7 +20,8 @@
    instance has just one.
 3. A component never contains itself, directly or through others.
 4. My screen stays as it is until my team edits it or adopts an update.
-5. Adopting a release does to my screen what its preview said.
+5. Adopting a release does to my screen what its preview said. If I adopt with the revisions that a
+   release's preview gave me, each screen becomes exactly what that preview said, or none changes.
 6. Only my team changes our screens, and only maintainers change the library.
 7. My override in a removed button never moves by itself into another button or chip, unless that
    one clearly replaced it.
@@ -57,6 +54,8 @@
   hand is listed as `removed` from its old target.
 - A draft is laid over the latest release. If a release after its base changed one of its
   components, it's outdated until its base is moved.
+- Publishing isn't refused because another draft has released other components since its preview. It
+  does what a new preview would say.
 - An edit that would give a draft a flaw, such as a cycle, is refused. If a newer release has already
   given it one, its components can still be edited or taken out.
 - An admin can't remove or demote an admin. Passwords can't be changed or reset.

@@ -36,7 +36,8 @@ api PUT /drafts/$draft/components/button '{"layers":[
 api GET /drafts/$draft/preview/screens    # "ambiguous", between pay/top and pay/bottom
 api POST /drafts/$draft/publish '{"revision":2}'
 
-api POST /teams/pix/adopt '{"release":2}'
+revision=$(api GET /teams/pix/preview/2/screens | field "['items'][0]['revision']")
+api POST /teams/pix/adopt '{"release":2,"revisions":{"'$screen'":'$revision'}}'
 id=$(api GET /teams/pix/screens/$screen | field "['unresolved'][0]['id']")
 api POST /teams/pix/screens/$screen/overrides/$id/settle '{"target":"pay/top"}'
 api GET /teams/pix/screens/$screen/rendered
@@ -102,11 +103,19 @@ Bodies are JSON. Lists take `from` and `limit`, and return `items` and `next`. A
 | | `GET /teams/:team/preview/:release/screens`, `…/:screen` | The same previews, of a release |
 | In the team | `POST /teams/:team/screens` | `name`, `layers`, `overrides`, and `release` if not the latest |
 | | `PUT`, `DELETE /teams/:team/screens/:screen` | `revision`, `name`, `layers` |
-| | `POST /teams/:team/adopt` | `release`, and `screens` (their ids) if not all |
+| | `POST /teams/:team/adopt` | `release`, and `revisions` or `screens` (their ids) if not all |
 | | `POST …/:screen/overrides` | `target`, `set` |
 | | `PUT …/:screen/overrides/:id` | `set` |
 | | `POST …/:screen/overrides/:id/settle` | `target`: any layer that has the property |
 | | `DELETE …/:screen/overrides/:id` | Discards it, so the library's value shows |
+
+### Adopting
+Each screen in a list of previews gives its `revision`. To adopt only what you previewed, send those
+as `revisions`, an object from screen ids to revisions. The adoption is then for just those screens,
+so `{}` adopts nothing. If one is at another revision, even one that's no longer behind, the reply is
+409 `stale_revision` with its id as `at`, and no screen changes. An unknown screen is 422
+`unknown_screen`, which comes first. Sending both `revisions` and `screens` is 400. Without
+`revisions`, the screens adopt as they are by then, whatever a teammate has done to them.
 
 ## What's proved, and what's tested
 The numbers are those of the rules in NOTES.md. Proofs are for calls that return, and take the
@@ -160,8 +169,10 @@ rows that an earlier version saved.
 **5. Adopting does what the preview said.**
 - Proved: a preview lists each override with the value, place and doubt that it has in the screen
   that the preview worked out.
-- That adopting later gives that same screen is only tested. src/histories.tests compares them in
-  generated histories, with skipped releases, and settling and rearranging between adoptions.
+- Proved of every route: each change to a screen raises its revision.
+- That adopting later gives that same screen, or with stale `revisions` changes none, is only tested.
+  src/histories.tests compares them in generated histories, with skipped releases, and with edits
+  between adoptions and between a preview and its adoption.
 
 **6. Who changes what.**
 - Proved of every route: only a member of a screen's team changes it.

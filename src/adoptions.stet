@@ -21,9 +21,14 @@ const max_memory_to_plan = 256 << 20
 
 pub fn add_routes(edit router: http.Router<Text>) { router.write("POST /teams/:team/adopt", adopt) }
 
-// Without `screens`, it's for all of the team's. Any that are on this release or a later one
-// are left alone.
-data Adopt { release: Int, screens: List<Text>? }
+// The revision at which each screen was previewed, by its id.
+type Revisions = Map<Text, Int>
+
+// Without `screens` or `revisions`, it's for all of the team's screens. Any that are on this
+// release or a later one are left alone.
+data Adopt { release: Int, screens: List<Text>?, revisions: Revisions? }
+  where screens is none or revisions is none, "can't have both screens and revisions"
+
 Adopt is Json { null_is_none = false }
 
 data Adopted is Json { screens: List<ScreenSummary> }
@@ -48,12 +53,34 @@ fn too_large() -> error.Error {
   error.new(413, "These are too large to adopt at once. List fewer.", code: "adopt_fewer")
 }
 
+fn unknown_screen() -> error.Error { error.new(422, code: "unknown_screen") }
+
+fn check_revisions(state: State, team: Str, asked: Adopt) {
+  revisions = asked.revisions else return
+  if not revisions.all((id, _) => state.screens.has((team, id))) { fail unknown_screen() }
+
+  for id, revision in revisions {
+    if state.screens.read((team, id), screen => screen.revision) != revision {
+      fail error.with_sentence(
+        error.conflict(code: "stale_revision"),
+        "A screen has changed since that revision.",
+        [("at", id)],
+      )
+    }
+  }
+}
+
 fn plan_for_team(state: State, team: Str, asked: Adopt) -> Plan {
   goal = goal_of(state, asked.release)
-  wanted = asked.screens else state.screens.all().under(team).keys().map(key => key.1)
+  check_revisions(state, team, asked)
+  wanted = match asked.revisions {
+    some(revisions) => revisions.keys()
+    none => asked.screens else state.screens.all().under(team).keys().map(key => key.1)
+  }
+
   var behind = Map<Text, Screen>(), size = 0
   for id in Set.of(wanted) {
-    screen = state.screens.get((team, id)) else fail error.new(422, code: "unknown_screen")
+    screen = state.screens.get((team, id)) else fail unknown_screen()
     if screen.release >= goal.release { continue }
 
     behind[id] = screen
@@ -115,6 +142,7 @@ fn adopt(caller: SignedIn<Text>, request: Request, team: Slug, asked: Adopt) -> 
 
   database.write(request, caller, (state, tx) => {
     access.check_may_change_screens(state, tx, team)
+    check_revisions(state, team, asked)  // A screen may have changed during the planning.
     save_all(edit state, team, plan)
     http.json_of(200, Adopted {
       screens: plan.adoptions.map((id, it) => ScreenSummary.of(id, it.after)),

@@ -176,6 +176,11 @@ test "an adoption by revisions is for just those screens, even if they aren't be
     unknown = adopt_at(ana, [(ids[0], 9), ("x", 1)])
     expect unknown.status() == 422 and unknown.text_at("error") == "unknown_screen"
 
+    // Another team can't tell that a screen exists, or what its revision is.
+    bia = new_designer("bia", "cards")
+    theirs = bia.get(new_screen(bia, "cards", [], [])).text_at("id")
+    for revision in [1, 2] { expect adopt_at(ana, [(theirs, revision)]).status() == 422 }
+
     expect adopt_at(ana, [(ids[0], 1)]).int_at("screens.size") == 1
     expect is_stale(adopt_at(ana, [(ids[1], 1), (ids[0], 1)]), ids[0])
     expect adopt_at(ana, [(ids[0], 2)]).json_at("screens") == "[]"

@@ -33,6 +33,7 @@ fn set_up_team(name: Str) -> Customer {
   overrides =
     ["ok/label", "no/label"].map(target => Override { target, set: :text("Pagar {name}") })
   screen = new_screen(designer, name, layers, overrides)
+  copies = List.filled_by(2, _ => new_screen(designer, name, layers, overrides))
 
   // Without the instance "no", its override is lost.
   kept = layers.filter(it => it.id != "no")
@@ -53,6 +54,9 @@ fn set_up_team(name: Str) -> Customer {
 
   release_button(admin, ["top", "bottom"])
   latest = admin.get("/releases").int_at("items.0.number")
+  revisions = Map.of(copies, path => (designer.get(path).text_at("id"), 1))
+  as_seen = json.object().put("release", latest).put("revisions", revisions).finish()
+  expect designer.post("/teams/{name}/adopt", as_seen).status() == 200
   expect designer.post("/teams/{name}/adopt", json.object().put("release", latest).finish())
       .status()
     == 200
@@ -72,7 +76,10 @@ fn set_up_team(name: Str) -> Customer {
 
 test "each route keeps teams apart" with scenarios {
   set_time_limit(5m)
-  access_test.run(with_server, set_up_team, [:shared("/releases/*")])
+  access_test.run(with_server, set_up_team, [
+    :shared("/releases/*"),
+    :shared_input("POST /teams/:team/adopt", "release"),  // Any team may adopt any release.
+  ])
 }
 
 test "no sequence of requests breaks a rule" (seed: request_search.Seed) with scenarios {

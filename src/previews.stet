@@ -47,12 +47,13 @@ fn draft_on_library(_: Maintainer, request: Request, draft: Str) -> Response {
   })
 }
 
-// `release` is the one that the screen is on now. With a `flaw`, it couldn't adopt the update.
+// `release` and `revision` are the screen's now. With a `flaw`, it couldn't adopt the update.
 data ScreenPreview is Json {
   team: Text,
   id: Text,
   name: Text,
   release: Int,
+  revision: Int,
   flaw: Kind?,
   changes: List<Change>,
 }
@@ -66,7 +67,8 @@ fn preview_all(state: State, rows: [Row], goal: Goal) -> List<ScreenPreview> {
 
   List.filled_by(rows.size, at => {
     (Row { team, id, screen }, (flaw, changes)) = (rows[at], outcomes[at])
-    ScreenPreview { team, id, name: screen.name, release: screen.release, flaw, changes }
+    Screen { name, release, revision, .. } = screen
+    ScreenPreview { team, id, name, release, revision, flaw, changes }
   })
 }
 
