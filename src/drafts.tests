@@ -1,6 +1,8 @@
 import server/scenarios
-import ./design { Override }
-import ./samples { component, instance, layer }
+import ./design { Layer, Override }
+import ./samples {
+  cancel_button, card_library, component, instance, layer, pay_button, plain_label,
+}
 import ./scenes { draft_of, new_maintainer, sign_up, with_server }
 
 fn button() -> Component { component([layer("label", "Label", :text("Botão"))]) }
@@ -68,5 +70,44 @@ test "sending just a component's layers keeps the overrides that the draft gave 
     expect lia.put("{draft}/components/card", `{"layers":[]}`).status() == 200
     expect lia.get("{draft}/components/card").body == json.encode(component([], card.overrides))
     expect lia.get("{draft}/preview").json_at("blocked") == `["card"]`
+  })
+}
+
+test "a draft that a release has given a flaw still refuses a component that contains itself"
+    with scenarios {
+  with_server(() => {
+    lia = new_maintainer("lia")
+    scenes.release(lia, card_library())
+    first = draft_of(lia, [("button", component([plain_label(), instance("chip", "chip")]))])
+    card = component([Layer { ..pay_button(), name: "Pay now" }, cancel_button()])
+    chip = component([plain_label(), instance("button", "button")])
+    second = draft_of(lia, [("chip", chip), ("card", card)])
+    expect scenes.publish(lia, first).status() == 201
+
+    path = "{second}/components/card"
+    refused = lia.put(path, json.encode(component(card.layers + [instance("again", "card")])))
+    expect refused.status() == 422 and refused.text_at("error") == "contains_itself"
+    expect refused.text_at("at") == "card > card"
+    expect lia.get(second).int_at("revision") == 3 and lia.get(path).body == json.encode(card)
+
+    renamed = component([card.layers[0], Layer { ..cancel_button(), name: "Go back" }])
+    expect lia.put(path, json.encode(renamed)).status() == 200
+    expect lia.delete("{second}/components/chip").status() == 200
+    expect scenes.publish(lia, second).status() == 201
+  })
+}
+
+test "a component isn't taken out of a flawed draft if its released version is in a cycle"
+    with scenarios {
+  with_server(() => {
+    (lia, empty) = (new_maintainer("lia"), component([]))
+    (holds_a, holds_b) = (component([instance("i", "a")]), component([instance("i", "b")]))
+    scenes.release(lia, [("b", empty), ("a", holds_b), ("x", empty), ("y", empty)])
+    draft = draft_of(lia, [("a", empty), ("b", holds_a), ("x", component([instance("i", "y")]))])
+    scenes.release(lia, [("y", component([instance("i", "x")]))])
+
+    refused = lia.delete("{draft}/components/a")
+    expect refused.status() == 422 and refused.text_at("at") == "a > b > a"
+    expect lia.get(draft).json_at("components") == `["a","b","x"]`
   })
 }
