@@ -6,9 +6,8 @@ import server/verbs { Verbs }
 import ./access { Maintainer }
 import ./design { Component, Layers, Overrides, Title }
 import ./flaw { Flaw }
-import ./library { Components, Library }
+import ./library { Library }
 import ./paging { Page, Wanted }
-import ./proposal { overlaid }
 import ./slug { Slug }
 import ./state { database, Draft, State }
 
@@ -92,7 +91,7 @@ fn put_component(
 ) -> Response {
   database.write(request, by.caller, (state, _) => {
     _ = error.found(state.drafts.get(draft))
-    overrides = new.overrides else components_with(state, draft).get(component)?.overrides else []
+    overrides = new.overrides else state.components_with(draft).get(component)?.overrides else []
     edit_component(edit state, draft, component, Frozen.of(Component {
       layers: new.layers,
       overrides,
@@ -123,11 +122,6 @@ fn edit_component(edit state: State, id: Str, name: Str, new: Frozen<Component>?
 }
 
 fn flaw_in(state: State, id: Str) -> Flaw? {
-  _ = Library.of(components_with(state, id)) catch flaw { return flaw }
+  _ = Library.of(state.components_with(id)) catch flaw { return flaw }
   none
-}
-
-// The latest release's components, with the draft's laid over them.
-fn components_with(state: State, draft: Str) -> Components {
-  overlaid(state.components_at(state.latest_release()), state.components_in_draft(draft))
 }

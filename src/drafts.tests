@@ -1,7 +1,7 @@
 import server/scenarios
 import ./design { Layer, Override }
 import ./samples {
-  cancel_button, card_library, component, instance, layer, pay_button, plain_label,
+  Few, cancel_button, card_library, component, instance, layer, pay_button, plain_label,
 }
 import ./scenes { draft_of, new_maintainer, sign_up, with_server }
 
@@ -109,5 +109,85 @@ test "a component isn't taken out of a flawed draft if its released version is i
     refused = lia.delete("{draft}/components/a")
     expect refused.status() == 422 and refused.text_at("at") == "a > b > a"
     expect lia.get(draft).json_at("components") == `["a","b","x"]`
+  })
+}
+
+// A component is written with instances of these, or else is taken out. Only c0 to c2 are known.
+type Held = Int where 0 <= it < 4
+data Edit { name: Few, holds: Set<Held>?, is_released: Bool }
+
+// What each of the known components holds.
+type Holdings = Map<Int, Set<Held>>
+
+fn is_in_cycle(holdings: Holdings, name: Int) -> Bool {
+  var inside = holdings[name].keys()
+  for _ in 0..holdings.size {
+    inside += inside.flat_map(it => holdings.get(it)?.keys() else [])
+  }
+
+  inside.any(it => it == name)
+}
+
+fn is_flawed(holdings: Holdings) -> Bool {
+  holdings.any((name, holds) => holds.has(3) or is_in_cycle(holdings, name))
+}
+
+fn laid_over(take released: Holdings, drafted: Holdings) -> Holdings {
+  for name, holds in drafted { released[name] = holds }
+  released
+}
+
+fn holding(holds: Set<Held>) -> Component { component(holds.map(it => instance("i{it}", "c{it}"))) }
+
+// Chance seldom gives a draft a cycle, so it begins with one that a release has made.
+fn flawed_start() -> List<Edit> {
+  [
+    Edit { name: 0, holds: Set(), is_released: false },
+    Edit { name: 1, holds: Set.of([2]), is_released: false },
+    Edit { name: 2, holds: Set.of([1]), is_released: true },
+  ]
+}
+
+test "whatever is released meanwhile, no edit leaves its component in a cycle, and repairs work" (
+  edits: [Edit; 12],
+) with scenarios {
+  with_server(() => {
+    lia = scenes.log_in("root")
+    var released: Holdings = Map.of_pairs([(0, Set<Held>()), (1, Set<Held>()), (2, Set<Held>())])
+    var drafted = Holdings()
+    scenes.release(lia, ["c0", "c1", "c2"].map(name => (name, component([]))))
+    draft = draft_of(lia, [])
+    for Edit { name, holds, is_released } in flawed_start() + edits[..] {
+      if is_released {
+        next = laid_over(released, Map.of_pairs([(name, holds else Set())]))
+        if next == released or is_flawed(next) { continue }
+
+        scenes.release(lia, [("c{name}", holding(next[name]))])
+        released = next
+        continue
+      }
+
+      if holds is none and not drafted.has(name) { continue }
+
+      (path, before) = ("{draft}/components/c{name}", lia.get(draft).body)
+      var edited = copy drafted
+      reply = if holds is some(some_holds) {
+        edited[name] = some_holds
+        lia.put(path, json.encode(holding(some_holds)))
+      } else {
+        _ = edited.swap_remove(name)
+        lia.delete(path)
+      }
+
+      after = laid_over(released, edited)
+      is_repair = drafted.has(name) and is_flawed(laid_over(released, drafted))
+      if is_in_cycle(after, name) or (is_flawed(after) and not is_repair) {
+        expect reply.status() == 422 and lia.get(draft).body == before
+        if is_in_cycle(after, name) { expect reply.text_at("error") == "contains_itself" }
+      } else {
+        expect reply.status() == 200
+        drafted = edited
+      }
+    }
   })
 }

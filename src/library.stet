@@ -56,6 +56,18 @@ pub fn inner_first(components: Components) -> List<Text> {
   }
 }
 
+// The shortest chain by which this component contains itself, if it does. Other flaws are ignored.
+pub fn cycle_through(components: Components, name: Str) -> List<Text>? {
+  names = components.keys()
+  numbers = Map.of_pairs(List.filled_by(names.size, at => (names[at], at)))
+  holds = graph.Graph.of(components.values(), (edges, component) => {
+    edges.add_all(component.layers.filter_map(layer => numbers.get(try layer.component())))
+  })
+
+  start = try numbers.get(name)
+  (try holds.shortest_path(start, at => at == start)).map(at => names[at])
+}
+
 pub fn Library.of(components: Components) -> Library {
   // So components that have a cycle are refused, and not left out.
   claim if succeeds {

@@ -3,8 +3,9 @@ import server/saved_state { Tx }
 import server/store
 import ./access { Role }
 import ./design { Component, Title }
-import ./library { Components, Library, never_contains_itself }
+import ./library { Components, Library, cycle_through, never_contains_itself }
 import ./paths { can_set }
+import ./proposal { overlaid }
 import ./screen { Screen }
 
 // A member's place in a product team. A team exists as soon as it has one.
@@ -53,6 +54,11 @@ pub fn State.teams_of(self, member: Str) -> List<Text> {
 // The components that a draft adds or rewrites.
 pub fn State.components_in_draft(self, draft: Str) -> Components {
   Map.of(@drafted.all().under(draft).to_list(), (((_, name), component)) => (name, component))
+}
+
+// The latest release's components, with the draft's laid over them.
+pub fn State.components_with(self, draft: Str) -> Components {
+  overlaid(@components_at(@latest_release()), @components_in_draft(draft))
 }
 
 pub fn State.remove_draft(edit self, id: Str) {
@@ -161,6 +167,13 @@ pub State is saved_state.Stored {
       and releases.all_changes(before.releases, (_, _, _) => is_maintainer)
       and versions.all_changes(before.versions, (_, _, _) => is_maintainer)
     tx.guard_rule("only a maintainer changes the library", by_maintainer)
+
+    // A newer release may still put a draft's components in a cycle.
+    edits_make_no_cycle = drafted.all_changes(before.drafted, ((draft, name), _, _) => {
+      not drafts.has(draft) or cycle_through(after.components_with(draft), name) is none
+    })
+
+    tx.guard_rule("an edit of a draft doesn't leave its component in a cycle", edits_make_no_cycle)
 
     releases_are_fixed = releases.all_old_rows(before.releases, _ => false)
       and versions.all_old_rows(before.versions, _ => false)

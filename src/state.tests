@@ -59,6 +59,16 @@ test "only a maintainer changes the library" {
   expect is_allowed("ana", rank, state => state.versions.put(("button", 2), empty)) == (rank > 0)
 }
 
+test "an edit of a draft doesn't leave its component in a cycle" {
+  inner = each("button", "chip")
+  allowed = is_allowed("lia", 1, state => {
+    state.drafts.put("d", Draft { title: "D", base: 1 })
+    state.drafted.put(("d", "chip"), Frozen.of(component([instance("i", inner)])))
+  })
+
+  expect allowed == (inner == "button")
+}
+
 test "a release never changes" {
   other = Frozen.of(Component { layers: [Layer { id: "a", name: "A" }] })
   how = each(0..3)
