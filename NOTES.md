@@ -6,9 +6,6 @@
   its layer has the library's value until a designer settles it.
 - **Do screens have drafts of their own?** We take every saved screen to be released. Its team's
   edits show at once, and a library release changes nothing in it until the team adopts.
-- **May a draft hold a cycle?** A newer release can give it one, and while it has any flaw, an edit
-  of one of its components is accepted even if that adds another. Such a draft can't be previewed
-  or published. The alternative is to refuse an edit that leaves the edited component in a cycle.
 - **Should taking an override out of a component hold up its release?** We take it to be meant, so
   the preview lists it as `removed` and nothing more. It could need confirming.
 - **Who lets people in?** The spec names no accounts. Anyone may sign up, and sees nothing until an
@@ -18,7 +15,8 @@
 1. None of my overrides silently disappears. Each is carried over or listed as unresolved.
 2. An override with two equally good destinations waits for a designer. One whose layer follows its
    instance has just one.
-3. A component never contains itself, directly or through others.
+3. A component never contains itself, directly or through others. Nothing that I save in a draft
+   makes that component contain itself.
 4. My screen stays as it is until my team edits it or adopts an update.
 5. Adopting a release does to my screen what its preview said. If I adopt with the revisions that a
    release's preview gave me, each screen becomes exactly what that preview said, or none changes.
@@ -57,7 +55,10 @@
 - Publishing isn't refused because another draft has released other components since its preview. It
   does what a new preview would say.
 - An edit that would give a draft a flaw, such as a cycle, is refused. If a newer release has already
-  given it one, its components can still be edited or taken out.
+  given it one, its components can still be edited or taken out, one at a time. It can't be previewed
+  or published until it's mended.
+- An edit that leaves the edited component in a cycle is 422 `contains_itself`, whatever other flaws
+  there are. Taking a component out of the draft is an edit too.
 - An admin can't remove or demote an admin. Passwords can't be changed or reset.
 - A component or a screen has at most 200 layers and 200 overrides of its own. Counting those inside
   instances, a component has 1,000 layers, a screen 10,000 and the library 100,000, at most 32 deep.

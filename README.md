@@ -154,7 +154,8 @@ rows that an earlier version saved.
 
 **3. No component contains itself.**
 - Checked on every change: a new release is read back, and isn't saved unless it's a library in
-  which every override has a target.
+  which every override has a target. An edit of a draft isn't saved if it leaves the edited component
+  in a cycle. Finding that cycle is only tested.
 - Proved: a release that passes has no cycle, however indirect, and nor has any library that a
   screen is drawn from. That a maintainer is told of a cycle, and that other drafts are published,
   are only tested.

@@ -6,7 +6,7 @@ import server/verbs { Verbs }
 import ./access { Maintainer }
 import ./design { Component, Layers, Overrides, Title }
 import ./flaw { Flaw }
-import ./library { Library }
+import ./library { Library, cycle_through }
 import ./paging { Page, Wanted }
 import ./slug { Slug }
 import ./state { database, Draft, State }
@@ -108,6 +108,7 @@ fn revert_component(by: Maintainer, request: Request, draft: Str, component: Slu
 
 // Refuses an edit that leaves the draft with a flaw, such as a cycle. But a newer release can give
 // a draft more flaws than one edit could mend, and then the components that it has may be edited.
+// Even so, the edited one is never left in a cycle.
 fn edit_component(edit state: State, id: Str, name: Str, new: Frozen<Component>?) -> Response {
   is_repair = state.drafted.has((id, name)) and flaw_in(state, id) is not none
   match new {
@@ -115,7 +116,14 @@ fn edit_component(edit state: State, id: Str, name: Str, new: Frozen<Component>?
     none => state.drafted.remove((id, name))
   }
 
-  if not is_repair and flaw_in(state, id) is some(flaw) { fail flaw.to_error() }
+  // A cycle is reported ahead of any other kind of flaw.
+  flaw = if is_repair { none } else { flaw_in(state, id) }
+  if flaw?.kind != :contains_itself
+      and cycle_through(state.components_with(id), name) is some(cycle) {
+    fail Flaw { kind: :contains_itself, at: cycle.join(" > ") }.to_error()
+  }
+
+  if flaw is some(found) { fail found.to_error() }
 
   _ = state.drafts.update(id, draft => { draft.revision += 1 })
   http.json_of(200, view(state, id))
