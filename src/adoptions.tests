@@ -208,3 +208,18 @@ test "an edit that races with an adoption by revisions is never adopted unseen" 
     }
   })
 }
+
+test "a retried adoption gets its first reply, though its screen has been deleted" with scenarios {
+  with_server(() => {
+    (ana, ids) = cards_behind(1)
+    body = each(`{"release":2,"screens":["ID"]}`, `{"release":2,"revisions":{"ID":1}}`)
+    (keyed, asked) = (ana.with_header("idempotency-key", "k"), body.replace("ID", ids[0]))
+    first = keyed.post("/teams/pix/adopt", asked)
+    expect first.int_at("screens.size") == 1
+    expect keyed.post("/teams/pix/adopt", asked).body == first.body
+
+    expect ana.delete(path_of(ids[0])).status() == 204
+    retry = keyed.post("/teams/pix/adopt", asked)
+    expect retry.status() == 200 and retry.body == first.body
+  })
+}
