@@ -1,5 +1,5 @@
 import tasks
-import server/scenarios { Reply, TestClient }
+import server/scenarios { Reply, TestClient, kill, start }
 import ./design { Layer, Override }
 import ./samples {
   button_with, card_library, card_overrides, component, instance, layer, plain_label,
@@ -221,5 +221,76 @@ test "a retried adoption gets its first reply, though its screen has been delete
     expect ana.delete(path_of(ids[0])).status() == 204
     retry = keyed.post("/teams/pix/adopt", asked)
     expect retry.status() == 200 and retry.body == first.body
+  })
+}
+
+// What can happen to a team's screens between an adoption and its retry. A latecomer is a new
+// screen on the first release, which an adoption of all the team's screens would now include.
+type Event = deleted | edited | adopted_further | latecomer | oversized_latecomer | restarted
+
+test "whatever happens to a team's screens, a retry gets the first reply and changes nothing" (
+  events: [Event; 3],
+) with scenarios {
+  body =
+    each(`{"release":2}`, `{"release":2,"screens":["ID"]}`, `{"release":2,"revisions":{"ID":1}}`)
+
+  with_server(() => {
+    (lia, ana) = set_up()
+    screen = checkout(ana, "pix")
+    release(lia, [("button", component(List.filled_by(50, i => layer("l{i}", "L", :frame))))])
+    release_labels(lia, ["label"])
+    keyed = ana.with_header("idempotency-key", "k")
+    asked = body.replace("ID", ana.get(screen).text_at("id"))
+    first = keyed.post("/teams/pix/adopt", asked)
+    expect first.int_at("screens.size") == 1
+
+    for event in events {
+      match event {
+        :deleted => _ = ana.delete(screen)
+        :edited => _ = ana.put(screen, `{"revision":2,"name":"Empty","layers":[]}`)
+        :adopted_further => expect ana.post("/teams/pix/adopt", `{"release":3}`).status() == 200
+        :latecomer | :oversized_latecomer => {
+          layers = List.filled_by(
+            if event == :latecomer { 1 } else { 200 },
+            i => instance("b{i}", "button"),
+          )
+          late = json.object().put("name", "Late").put("release", 1).put("layers", layers)
+          expect ana.post("/teams/pix/screens", late.finish()).status() == 201
+        }
+        :restarted => {
+          kill()
+          start([])
+        }
+      }
+
+      screens = (ana.get("/teams/pix/screens").body, ana.get(screen).body)
+      retry = keyed.post("/teams/pix/adopt", asked)
+      expect retry.status() == 200 and retry.body == first.body
+      expect (ana.get("/teams/pix/screens").body, ana.get(screen).body) == screens
+    }
+  })
+}
+
+test "a retry that races with the first try gets the same reply" with scenarios {
+  with_server(() => {
+    (ana, ids) = cards_behind(1)
+    keyed = ana.with_header("idempotency-key", "k")
+    replies = simulate(only: [], () => tasks.map_index(3, _ => adopt_at(keyed, [(ids[0], 1)])))
+    expect replies.all(it => it.int_at("screens.size") == 1 and it.body == replies[0].body)
+    expect ana.get(path_of(ids[0])).int_at("revision") == 2
+  })
+}
+
+test "a refused adoption doesn't use up its key, and a retry is only for the team" with scenarios {
+  with_server(() => {
+    (_, ids) = cards_behind(1)
+    (root, bia) = (scenes.log_in("root"), scenes.sign_up("bia"))
+    (seat, keyed) = ("/teams/pix/members/{bia.id}", bia.client.with_header("idempotency-key", "k"))
+    expect root.put(seat, "").status() == 204
+    expect is_stale(adopt_at(keyed, [(ids[0], 7)]), ids[0])
+    expect adopt_at(keyed, [(ids[0], 1)]).status() == 200
+
+    expect root.delete(seat).status() == 204
+    expect adopt_at(keyed, [(ids[0], 1)]).status() == 403
   })
 }
