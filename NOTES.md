@@ -43,6 +43,8 @@
 - An adoption saves all of its screens or none. It's refused if one would be too large or too deep.
   The team has to name fewer if they take over 16 MiB before or 48 MiB after, or matching them takes
   over 256 MiB of memory or 30 seconds.
+- An idempotency key is its sender's own, and a retry is refused once they've left the team. If the
+  server was too short of memory to keep a long reply, the retry gets 409 `already_done`.
 - Removing an instance from a screen makes its overrides lost. Deleting a screen deletes them.
   Swapping it for another component keeps those whose path and property that one has too.
 - Two overrides that are showing can't set the same property of one layer.

@@ -117,6 +117,11 @@ so `{}` adopts nothing. If one is at another revision, even one that's no longer
 `unknown_screen`, which comes first. Sending both `revisions` and `screens` is 400. Without
 `revisions`, the screens adopt as they are by then, whatever a teammate has done to them.
 
+To retry safely, send an `Idempotency-Key` header, with a value of your own that's new for each
+adoption: `curl -H "Idempotency-Key: $(uuidgen)" …`. Sending the same key and body again within a day
+gets the first reply and changes nothing, whatever has happened to the screens. Another request with
+that key is 409 `key_reused`. A refused adoption doesn't use up its key.
+
 ## What's proved, and what's tested
 The numbers are those of the rules in NOTES.md. Proofs are for calls that return, and take the
 store's word that it saves what it's given. Those about saved data cover each new change, and not
@@ -188,6 +193,6 @@ rows that an earlier version saved.
 - Only tested: the same of components' own overrides.
 
 **Also only tested:** that valid requests are accepted, who may read what, that no reply to another
-team depends on what's in a screen, the limits, and requests that race or meet a crash.
+team depends on what's in a screen, the limits, retries, and requests that race or meet a crash.
 test/run.stet runs the built server with 100,000 layers replaced under 500 screens of 200 overrides
 each, and test/memory.stet runs it on the libraries that take the most memory.

@@ -125,19 +125,27 @@ fn save_all(edit state: State, team: Str, plan: Plan) {
   }
 }
 
-// The matching is done first, so that other writers needn't wait. Then all are saved, or none.
-fn adopt(caller: SignedIn<Text>, request: Request, team: Slug, asked: Adopt) -> Response {
-  plan = tasks.isolated(limits: tasks.Limits { memory: max_memory_to_plan }, () => {
-    database.read(request, state => {
-      access.check_in_team(state, caller.id, team)
-      plan_for_team(state, team, asked)
-    })
+fn plan_within_limits(request: Request, team: Str, asked: Adopt) -> Plan {
+  tasks.isolated(limits: tasks.Limits { memory: max_memory_to_plan }, () => {
+    database.read(request, state => plan_for_team(state, team, asked))
   }) catch tasks.StopReport(stop) {
     match stop.reason {
       :memory => fail too_large()
       :panic => panic("planning an adoption panicked")
       :cpu | :canceled | :shutdown => fail error.new(503, code: "try_again")
     }
+  }
+}
+
+// The matching is done first, so that other writers needn't wait. Then all are saved, or none.
+fn adopt(caller: SignedIn<Text>, request: Request, team: Slug, asked: Adopt) -> Response {
+  access.check_in_team(database.state(), caller.id, team)
+  plan = plan_within_limits(request, team, asked) catch refusal {
+    // If this is a retry, `write` gives it the first response instead.
+    return database.write(request, caller, (state, tx) => {
+      access.check_may_change_screens(state, tx, team)
+      fail refusal
+    })
   }
 
   database.write(request, caller, (state, tx) => {
