@@ -38,12 +38,15 @@ pub fn match_layers(before: Expansion, after: Expansion) -> Matches {
     intruders = intruders_in(before, after, matches)
     proof intruders_are_contested(before, after, by_clues, matches, intruders)
 
-    // A displaced instance takes no layers along, which may leave room for the deeper intruders.
-    depth = intruders.map((_, to) => to.count("/")).min() else return matches
+    if intruders.is_empty() { return matches }
+
+    // A displaced instance takes no layers along, so a clash inside its destination may go away.
+    clashes = Set.of(intruders.values())
     for from, to in intruders {
       invariant are_contested(before, after, by_clues, displaced)
 
-      if to.count("/") == depth { _ = displaced.add(from) }
+      is_outermost = instances_around(after, to).all((outer, _) => not clashes.has(outer))
+      if is_outermost { _ = displaced.add(from) }
     }
   }
 }
