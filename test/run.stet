@@ -66,6 +66,11 @@ fn main() {
   _ = send(api, "POST", "/drafts/{draft}/publish", `{"revision":101}`)
   _ = send(api, "POST", "/teams/pix/adopt", `{"release":2}`)
 
+  // A whole team's revisions are checked, even though none of its screens is behind now.
+  current = json.object().put("release", 2).put("revisions", Map.of(screens, id => (id, 2)))
+  adopted = send(api, "POST", "/teams/pix/adopt", current.finish())
+  ensure(adopted.at("screens").items().count() == 0, "a screen was adopted twice")
+
   // These are too much for one change, so they go in two.
   adopt_all = web.Request {
     method: "POST",
