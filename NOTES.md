@@ -1,15 +1,7 @@
 # Notes
 
 ## Open questions about the spec
-- **What does a screen show between adopting and settling?** Adoption isn't held up by doubtful
-  cases. An override in conflict goes on showing, and any other unresolved one shows nowhere, so
-  its layer has the library's value until a designer settles it.
-- **Do screens have drafts of their own?** We take every saved screen to be released. Its team's
-  edits show at once, and a library release changes nothing in it until the team adopts.
-- **Should taking an override out of a component hold up its release?** We take it to be meant, so
-  the preview lists it as `removed` and nothing more. It could need confirming.
-- **Who lets people in?** The spec names no accounts. Anyone may sign up, and sees nothing until an
-  admin puts them in a team or makes them a maintainer.
+There are none.
 
 ## Rules that must always hold
 1. None of my overrides silently disappears. Each is carried over or listed as unresolved.
@@ -25,6 +17,8 @@
    one clearly replaced it.
 
 ## Other rules
+- Doubtful cases don't hold up an adoption. An override in conflict goes on showing, and any other
+  unresolved one shows nowhere, so its layer has the library's value until a designer settles it.
 - An unresolved override stays so through later adoptions and edits, even if its layer comes back.
   Its candidates follow their layers, and at most 10 are listed.
 - Equal counts of clues (see README.md) are a tie. The clues move an override only if it has two or
@@ -37,6 +31,7 @@
   own override is listed, and doesn't block the release.
 - Names match whatever their case, and names and texts however an accent was typed. Frames and empty
   texts have no content to match.
+- Screens have no drafts, so every saved one is released, and its team's edits show at once.
 - A screen that skips releases is matched straight from its own to the one that it adopts. So a
   draft's preview of a screen that's behind includes the releases in between.
 - A screen never goes back to an earlier release. An adoption skips those that aren't behind.
@@ -52,15 +47,18 @@
 - Any maintainer may edit or publish any draft, and an admin is a maintainer too. A drafted
   component's overrides are taken as written, and aren't moved. One that a maintainer has moved by
   hand is listed as `removed` from its old target.
+- Taking an override out of a component is listed as `removed`, and needs no confirmation.
 - A draft is laid over the latest release. If a release after its base changed one of its
   components, it's outdated until its base is moved.
 - Publishing isn't refused because another draft has released other components since its preview. It
   does what a new preview would say.
-- An edit that would give a draft a flaw, such as a cycle, is refused. If a newer release has already
-  given it one, its components can still be edited or taken out, one at a time. It can't be previewed
-  or published until it's mended.
+- An edit that would give a draft a flaw, such as a cycle, is refused. If a newer release has
+  already given it one, its components can still be edited or taken out, one at a time. It can't be
+  previewed or published until it's mended.
 - An edit that leaves the edited component in a cycle is 422 `contains_itself`, whatever other flaws
   there are. Taking a component out of the draft is an edit too.
+- Anyone may sign up, and sees nothing until an admin puts them in a team or makes them a
+  maintainer.
 - An admin can't remove or demote an admin. Passwords can't be changed or reset.
 - A component or a screen has at most 200 layers and 200 overrides of its own. Counting those inside
   instances, a component has 1,000 layers, a screen 10,000 and the library 100,000, at most 32 deep.

@@ -61,8 +61,8 @@ parent.
 
 Many components have a "Label" that says "Label". So once a layer's own instance is gone from its
 path, the layer only moves to somewhere inside the instance where that was found, or out into a
-component or instance that was already around it. And it only moves into another instance of the
-same component as one that's gone from around it if that's where that one was found.
+component or instance that was already around it. The clues also never take a layer from a button
+that's gone into another button, or likewise for any component, unless the first was found there.
 
 | Status | When | Afterward |
 |-|-|-|
@@ -75,8 +75,8 @@ same component as one that's gone from around it if that's where that one was fo
 
 Components' own overrides are carried in the same way as a draft is published. One that has nowhere
 to go blocks the release, until a maintainer rewrites its component in the draft. A component that's
-sent without `overrides` keeps those that it has. If it's sent with a list that leaves out a released
-one, the draft's preview lists that as `removed`.
+sent without `overrides` keeps those that it has. If it's sent with a list that leaves out a
+released one, the draft's preview lists that as `removed`.
 
 ## Routes
 Bodies are JSON. Lists take `from` and `limit`, and return `items` and `next`. A failure has an
@@ -112,15 +112,15 @@ Bodies are JSON. Lists take `from` and `limit`, and return `items` and `next`. A
 ### Adopting
 Each screen in a list of previews gives its `revision`. To adopt only what you previewed, send those
 as `revisions`, an object from screen ids to revisions. The adoption is then for just those screens,
-so `{}` adopts nothing. If one is at another revision, even one that's no longer behind, the reply is
-409 `stale_revision` with its id as `at`, and no screen changes. An unknown screen is 422
+so `{}` adopts nothing. If one is at another revision, even one that's no longer behind, the reply
+is 409 `stale_revision` with its id as `at`, and no screen changes. An unknown screen is 422
 `unknown_screen`, which comes first. Sending both `revisions` and `screens` is 400. Without
 `revisions`, the screens adopt as they are by then, whatever a teammate has done to them.
 
-To retry safely, send an `Idempotency-Key` header, with a value of your own that's new for each
-adoption: `curl -H "Idempotency-Key: $(uuidgen)" …`. Sending the same key and body again within a day
-gets the first reply and changes nothing, whatever has happened to the screens. Another request with
-that key is 409 `key_reused`. A refused adoption doesn't use up its key.
+To retry safely, make up a new key for each adoption, such as a UUID, and send it in a header with
+every try: `curl -H "Idempotency-Key: $key" …`. Sending the same key and body again within a day
+gets the first reply and changes nothing, whatever has happened to the screens. A different request
+with that key is 409 `key_reused`. A refused adoption doesn't use up its key.
 
 ## What's proved, and what's tested
 The numbers are those of the rules in NOTES.md. Proofs are for calls that return, and take the
@@ -143,11 +143,11 @@ rows that an earlier version saved.
 **2. A tie waits for a designer.**
 - Proved, from the layers of the two releases to the screen that an adoption works out: a showing
   override stays with a layer that keeps its path and kind, and goes with one that follows its
-  instance. Otherwise it moves only to a layer with two clues or more, which has more than any other,
-  fits no other old layer as well, and isn't one that another has followed its instance to.
+  instance. Otherwise it moves only to a layer with two clues or more, which has more than any
+  other, fits no other old layer as well, and isn't one that another has followed its instance to.
 - Proved: in a tie it stops showing, and is `ambiguous` with the tied layers, or ten of them. It may
-  be `lost` instead only if all of those fit other old layers better. There's no tie for a layer that
-  follows its instance.
+  be `lost` instead only if all of those fit other old layers better. There's no tie for a layer
+  that follows its instance.
 - Proved: a clear winner is only held back by rule 7, or if another layer could follow its instance
   there. That the other then really does is only tested.
 - Proved of every route: a waiting override doesn't show again until it's settled. Working out a
@@ -159,8 +159,8 @@ rows that an earlier version saved.
 
 **3. No component contains itself.**
 - Checked on every change: a new release is read back, and isn't saved unless it's a library in
-  which every override has a target. An edit of a draft isn't saved if it leaves the edited component
-  in a cycle. Finding that cycle is only tested.
+  which every override has a target. An edit of a draft isn't saved if it leaves the edited
+  component in a cycle. Finding that cycle is only tested.
 - Proved: a release that passes has no cycle, however indirect, and nor has any library that a
   screen is drawn from. That a maintainer is told of a cycle, and that other drafts are published,
   are only tested.
@@ -176,9 +176,9 @@ rows that an earlier version saved.
 - Proved: a preview lists each override with the value, place and doubt that it has in the screen
   that the preview worked out.
 - Proved of every route: each change to a screen raises its revision.
-- That adopting later gives that same screen, or with stale `revisions` changes none, is only tested.
-  src/histories.tests compares them in generated histories, with skipped releases, and with edits
-  between adoptions and between a preview and its adoption.
+- That adopting later gives that same screen, or with stale `revisions` changes none, is only
+  tested. src/histories.tests compares them in generated histories, with skipped releases, and with
+  edits between adoptions and between a preview and its adoption.
 
 **6. Who changes what.**
 - Proved of every route: only a member of a screen's team changes it.
