@@ -43,8 +43,6 @@ pub fn match_layers(before: Expansion, after: Expansion) -> Matches {
     // A displaced instance takes no layers along, so a clash inside its destination may go away.
     clashes = Set.of(intruders.values())
     for from, to in intruders {
-      invariant are_contested(before, after, by_clues, displaced)
-
       is_outermost = instances_around(after, to).all((outer, _) => not clashes.has(outer))
       if is_outermost { _ = displaced.add(from) }
     }
@@ -66,6 +64,8 @@ fn match_in_order(
   var matches = Matches()
   for path, _ in before {
     invariant every key: Text { matches.has(key) == (before.has(key) and not _rest.has(key)) }
+
+    // Each match so far stays right, since it only rests on those of the instances around it.
     invariant all_agree(before, after, matches)
 
     if instance_of(path) is some(own) and not matches.has(own) {

@@ -194,11 +194,6 @@ proof fn still_agrees(
     if is_inside(from, outer) { more.get(outer) == matches.get(outer) }
   }
 
-  if from.cut_last('/') is (own, some(_)) { prove is_inside(from, own) }
-  prove every to: Text {
-    goes_along(before, after, more, from, to) == goes_along(before, after, matches, from, to)
-  }
-
   prove every to: Text {
     strays(before, after, more, from, to) == strays(before, after, matches, from, to)
   }
@@ -220,14 +215,7 @@ proof fn one_more_agrees(
 
   claim all_agree(before, after, more)
 
-  prove has_all_around(matches, path) by {
-    if path.cut_last('/') is (own, some(_)) {
-      prove has_all_around(matches, own)
-      prove every outer: Text {
-        if is_inside(path, outer) { outer == own or is_inside(own, outer) }
-      }
-    }
-  }
+  prove has_all_around(matches, path)
 
   prove every from, its in more {
     agrees(before, after, more, from, its) and has_all_around(more, from)
@@ -261,7 +249,6 @@ proof fn begins_with_clues(
   decreases from.size
 
   (own, home) = (from.cut_last('/').0, to.cut_last('/').0)
-  prove agrees(before, after, matches, own, :found(home))
   if goes_along(before, after, matches, own, home) {
     begins_with_clues(before, after, matches, own, home)
   }
@@ -282,9 +269,6 @@ proof fn intruders_are_contested(
   }
 
   prove every from, to in intruders { follows_clues(before, after, from, :found(to)) }
-  prove every from, to in intruders {
-    if by_clues.get(from) is some(:found(its)) { its == to }
-  }
 
   prove every rival, _ in matches {
     every to: Text {
@@ -293,6 +277,4 @@ proof fn intruders_are_contested(
   } by {
     begins_with_clues(before, after, matches, rival, to)
   }
-
-  prove every from, to in intruders { is_contested(before, after, from, to) }
 }
