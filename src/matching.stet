@@ -155,9 +155,9 @@ fn would_stray(before: Expansion, after: Expansion, matches: Matches, from: Str,
   (origins, destinations) = (instances_around(before, from), instances_around(after, to))
   if (instance_of(from), instance_of(to)) is (some(own), some(holder))
       and not is_in(after, own, before[own]) {
-    goes_along = matches[own] is :found(home) and to.starts_with("{home}/")
+    goes_inside = matches[own] is :found(home) and to.starts_with("{home}/")
     goes_out = origins.any((outer, _) => matches[outer] == :found(holder))
-    if not goes_along and not goes_out { return true }
+    if not goes_inside and not goes_out { return true }
   }
 
   origins.any((outer, component) => {
