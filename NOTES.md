@@ -1,12 +1,19 @@
 # Notes
 
 ## Open questions about the spec
-There are none.
+1. Does a skipped release's replacement count if its component only came inside my instance in a
+   later release? For now it doesn't. It counts if the component was inside at any release from my
+   screen's up to and including the one that states it.
+2. Do two components disagree if the outer one lists an instance, and the inner one lists a layer
+   inside that? For now they don't, so the layer goes where the inner one says. They disagree if
+   they list the same layer, or give two layers the same replacement.
+3. With `{"box":"panel","pay":"panel/pay"}`, does an entry put `pay/label` inside `panel`, though it
+   wasn't in `box`? For now it does: only the innermost replacement around a place keeps others out.
 
 ## Rules that must always hold
 1. None of my overrides silently disappears. Each is carried over or listed as unresolved.
 2. An override with two equally good destinations waits for a designer. One whose layer follows its
-   instance has just one.
+   instance, or has a stated replacement, has just one.
 3. A component never contains itself, directly or through others. Nothing that I save in a draft
    makes that component contain itself.
 4. My screen stays as it is until my team edits it or adopts an update.
@@ -14,7 +21,11 @@ There are none.
    release's preview gave me, each screen becomes exactly what that preview said, or none changes.
 6. Only my team changes our screens, and only maintainers change the library.
 7. My override in a removed button never moves by itself into another button or chip, unless that
-   one clearly replaced it.
+   one clearly replaced it, or a maintainer stated the move.
+8. If a replacement applies to my layer, that release takes my override there or leaves it
+   unresolved. It never shows it on another layer, or gives that place to another layer's override.
+9. Skipping a release never skips its replacements.
+10. Where no replacements are stated, layers are matched by their paths, instances and clues alone.
 
 ## Other rules
 - Doubtful cases don't hold up an adoption. An override in conflict goes on showing, and any other
@@ -27,13 +38,20 @@ There are none.
 - If a layer follows its instance to where another would have moved, the outermost such clash is
   decided first. The loser stays `uncertain`, even if a later clash then displaces the winner.
 - An instance that was around a layer still counts as such if it's found at a new path.
+- Listed layers and their replacements are still counted when the others' clues are compared. But
+  the layers inside a listed instance have no rivals from outside it.
+- If two components give different layers one replacement, the one that's outer in the new release
+  wins, and the other's layer is `uncertain`. An entry that an outer one overrules for the same
+  layer keeps nothing out of its replacement.
+- A layer that's `uncertain` for being in a replacement's way stays so, even if a later clash stops
+  that replacement from applying. The clashes with the outermost component's entries come first.
 - There's no conflict if the library's new value is the designer's own. A conflict in a component's
   own override is listed, and doesn't block the release.
 - Names match whatever their case, and names and texts however an accent was typed. Frames and empty
   texts have no content to match.
 - Screens have no drafts, so every saved one is released, and its team's edits show at once.
-- A screen that skips releases is matched straight from its own to the one that it adopts. So a
-  draft's preview of a screen that's behind includes the releases in between.
+- A draft's preview of a screen that's behind includes the releases in between. If an override stops
+  showing at a release on the way, its `target` is the path that it had just before that.
 - A screen never goes back to an earlier release. An adoption skips those that aren't behind.
 - An adoption saves all of its screens or none. It's refused if one would be too large or too deep.
   The team has to name fewer if they take over 16 MiB before or 48 MiB after, or matching them takes
@@ -45,8 +63,9 @@ There are none.
 - Two overrides that are showing can't set the same property of one layer.
 - A released component can't be removed or renamed, since screens may use it.
 - Any maintainer may edit or publish any draft, and an admin is a maintainer too. A drafted
-  component's overrides are taken as written, and aren't moved. One that a maintainer has moved by
-  hand is listed as `removed` from its old target.
+  component's overrides are taken as written, and aren't moved, even by replacements. One that a
+  maintainer has moved by hand is listed as `removed` from its old target.
+- Taking a component out of a draft takes its replacements too. A new component can have none.
 - Taking an override out of a component is listed as `removed`, and needs no confirmation.
 - A draft is laid over the latest release. If a release after its base changed one of its
   components, it's outdated until its base is moved.
@@ -54,7 +73,7 @@ There are none.
   does what a new preview would say.
 - An edit that would give a draft a flaw, such as a cycle, is refused. If a newer release has
   already given it one, its components can still be edited or taken out, one at a time. It can't be
-  previewed or published until it's mended.
+  previewed or published, or list what's `unmatched`, until it's mended.
 - An edit that leaves the edited component in a cycle is 422 `contains_itself`, whatever other flaws
   there are. Taking a component out of the draft is an edit too.
 - Anyone may sign up, and sees nothing until an admin puts them in a team or makes them a
