@@ -8,6 +8,7 @@ import ./design { Component, Layers, Overrides, Title }
 import ./flaw { Flaw }
 import ./library { Library, cycle_through }
 import ./paging { Page, Wanted }
+import ./replacement { Replacements, check_stated }
 import ./slug { Slug }
 import ./state { database, Draft, State }
 
@@ -74,12 +75,23 @@ fn set_base(by: Maintainer, request: Request, draft: Str, new: NewBase) -> Respo
   })
 }
 
-fn show_component(_: Maintainer, draft: Str, component: Slug) -> Component {
-  error.found(database.state().drafted.get((draft, component))).value
+pub data ComponentView { layers: Layers, overrides: Overrides, replacements: Replacements }
+pub ComponentView is Json
+
+pub fn ComponentView.of(component: Component, take replacements: Replacements?) -> ComponentView {
+  Component { layers, overrides } = component
+  ComponentView { layers, overrides, replacements: replacements else Map() }
+}
+
+fn show_component(_: Maintainer, draft: Str, component: Slug) -> ComponentView {
+  state = database.state()
+  drafted = error.found(state.drafted.get((draft, component)))
+  ComponentView.of(drafted.value, state.drafted_replacements.get((draft, component)))
 }
 
 // Without `overrides`, the component keeps its own, so that a client can't drop them by accident.
-data NewComponent { layers: Layers, overrides: Overrides? }
+// Likewise without `replacements`, it keeps those that it has in this draft.
+data NewComponent { layers: Layers, overrides: Overrides?, replacements: Replacements? }
 NewComponent is Json { null_is_none = false }
 
 fn put_component(
@@ -92,28 +104,40 @@ fn put_component(
   database.write(request, by.caller, (state, _) => {
     _ = error.found(state.drafts.get(draft))
     overrides = new.overrides else state.components_with(draft).get(component)?.overrides else []
-    edit_component(edit state, draft, component, Frozen.of(Component {
-      layers: new.layers,
-      overrides,
-    }))
+    drafted = Frozen.of(Component { layers: new.layers, overrides })
+    replacements =
+      new.replacements else state.drafted_replacements.get((draft, component)) else Map()
+    edit_component(edit state, draft, component, drafted, replacements)
   })
 }
 
 fn revert_component(by: Maintainer, request: Request, draft: Str, component: Slug) -> Response {
   database.write(request, by.caller, (state, _) => {
     _ = error.found(state.drafted.get((draft, component)))
-    edit_component(edit state, draft, component, none)
+    edit_component(edit state, draft, component, none, Map())
   })
 }
 
 // Refuses an edit that leaves the draft with a flaw, such as a cycle. But a newer release can give
 // a draft more flaws than one edit could mend, and then the components that it has may be edited.
 // Even so, the edited one is never left in a cycle.
-fn edit_component(edit state: State, id: Str, name: Str, new: Frozen<Component>?) -> Response {
+fn edit_component(
+  edit state: State,
+  id: Str,
+  name: Str,
+  new: Frozen<Component>?,
+  replacements: Replacements,
+) -> Response {
   is_repair = state.drafted.has((id, name)) and flaw_in(state, id) is not none
   match new {
     some(component) => state.drafted.put((id, name), component)
     none => state.drafted.remove((id, name))
+  }
+
+  if replacements.is_empty() {
+    state.drafted_replacements.remove((id, name))
+  } else {
+    state.drafted_replacements.put((id, name), replacements)
   }
 
   // A cycle is reported ahead of any other kind of flaw.
@@ -130,6 +154,10 @@ fn edit_component(edit state: State, id: Str, name: Str, new: Frozen<Component>?
 }
 
 fn flaw_in(state: State, id: Str) -> Flaw? {
-  _ = Library.of(state.components_with(id)) catch flaw { return flaw }
+  library = Library.of(state.components_with(id)) catch flaw { return flaw }
+  stated = state.stated_in_draft(id)
+  if stated.is_empty() { return none }
+
+  check_stated(stated, state.library_at(state.latest_release()), library) catch flaw { return flaw }
   none
 }

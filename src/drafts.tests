@@ -3,7 +3,7 @@ import ./design { Layer, Override }
 import ./samples {
   Few, cancel_button, card_library, component, instance, layer, pay_button, plain_label,
 }
-import ./scenes { draft_of, new_maintainer, sign_up, with_server }
+import ./scenes { draft_of, new_maintainer, sign_up, stating, with_server }
 
 fn button() -> Component { component([layer("label", "Label", :text("Botão"))]) }
 
@@ -15,7 +15,7 @@ test "a maintainer drafts components, and takes them back" with scenarios {
     draft = draft_of(lia, [("button", button()), ("card", component([instance("ok", "button")]))])
     expect lia.get(draft).json_at("components") == `["button","card"]`
     expect lia.get("/drafts").int_at("items.0.revision") == 3
-    expect lia.get("{draft}/components/button").body == json.encode(button())
+    expect lia.get("{draft}/components/button").body == stating(button(), `{}`)
 
     expect lia.delete("{draft}/components/button").text_at("error") == "unknown_component"
     expect lia.delete("{draft}/components/card").json_at("components") == `["button"]`
@@ -32,7 +32,7 @@ test "an edit that makes a cycle is refused, and changes nothing" with scenarios
     refused = lia.put("{draft}/components/button", json.encode(component([instance("c", "card")])))
     expect refused.status() == 422 and refused.text_at("error") == "contains_itself"
     expect refused.text_at("at") == "button > card > button"
-    expect lia.get("{draft}/components/button").body == json.encode(button())
+    expect lia.get("{draft}/components/button").body == stating(button(), `{}`)
   })
 }
 
@@ -68,7 +68,7 @@ test "sending just a component's layers keeps the overrides that the draft gave 
     draft = draft_of(lia, [("button", button()), ("card", card)])
     expect lia.put("{draft}/components/card", `{"layers":[],"overrides":null}`).status() == 400
     expect lia.put("{draft}/components/card", `{"layers":[]}`).status() == 200
-    expect lia.get("{draft}/components/card").body == json.encode(component([], card.overrides))
+    expect lia.get("{draft}/components/card").body == stating(component([], card.overrides), `{}`)
     expect lia.get("{draft}/preview").json_at("blocked") == `["card"]`
   })
 }
@@ -88,7 +88,7 @@ test "a draft that a release has given a flaw still refuses a component that con
     refused = lia.put(path, json.encode(component(card.layers + [instance("again", "card")])))
     expect refused.status() == 422 and refused.text_at("error") == "contains_itself"
     expect refused.text_at("at") == "card > card"
-    expect lia.get(second).int_at("revision") == 3 and lia.get(path).body == json.encode(card)
+    expect lia.get(second).int_at("revision") == 3 and lia.get(path).body == stating(card, `{}`)
 
     renamed = component([card.layers[0], Layer { ..cancel_button(), name: "Go back" }])
     expect lia.put(path, json.encode(renamed)).status() == 200

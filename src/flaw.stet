@@ -13,6 +13,7 @@ pub type Kind =
   | library_too_large
   | duplicate_override
   | no_target
+  | bad_replacement
 
 // `at` names the layer, the component or the cycle that's at fault.
 pub data Flaw { kind: Kind, at: Text }
@@ -27,6 +28,7 @@ table explain(kind: Kind) -> Literal {
   :library_too_large  => "The library would be too large."
   :duplicate_override => "That property of that layer already has an override."
   :no_target          => "There's no layer at that path, or it doesn't have that property."
+  :bad_replacement    => "A replacement pairs one released layer with one drafted layer of its kind."
 }
 
 pub fn Flaw.to_error(self) -> error.Error {

@@ -22,15 +22,22 @@ pub spec fn has_place(library: Library, layers: [Layer], target: Str, set: Setti
 pub fn can_set(library: Library, layers: [Layer], target: Str, set: Setting) -> Bool {
   claim result == has_place(library, layers, target, set)
 
+  find_kind(library, layers, target) is some(kind) and kind.accepts(set)
+}
+
+// The kind of the layer at `target`, if there is one.
+pub fn find_kind(library: Library, layers: [Layer], target: Str) -> Kind? {
+  claim result == kind_at(library, layers, target)
+
   var level = layers, path = target
   loop {
     invariant kind_at(library, level, path) == kind_at(library, layers, target)
 
     (id, rest) = path.cut('/')
-    layer = level.first_where(it => it.id == id) else return false
-    path = rest else return layer.accepts(set)
-    :instance(name) = layer.content else return false
-    level = library.layers_of(name) else return false
+    layer = level.first_where(it => it.id == id) else return none
+    path = rest else return layer.kind()
+    :instance(name) = layer.content else return none
+    level = library.layers_of(name) else return none
   }
 }
 

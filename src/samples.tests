@@ -86,3 +86,20 @@ pub fn wrapped_buttons() -> List<(Str, Component)> {
     ("card", component([layer("actions", "Actions", :instance("actions"))])),
   ]
 }
+
+// The library that the tests of replacements begin with.
+pub fn botao() -> Layer { layer("label", "Label", :text("Botão")) }
+pub fn two_buttons() -> Component { component([pay_button(), cancel_button()]) }
+pub fn text_with(id: Str) -> Component { component([layer(id, "Text", :text("Texto"))]) }
+
+pub fn checkout_library() -> List<(Str, Component)> {
+  [("button", button_with(botao())), ("text", text_with("value")), ("card", two_buttons())]
+}
+
+// These are that library's button, after something has been done to its label.
+pub fn label_as(id: Str) -> Component { button_with(Layer { ..botao(), id }) }
+
+pub fn label_extracted() -> Component {
+  layers = button_with(layer("label", "Label", :instance("text"))).layers
+  component(layers, [Override { target: "label/value", set: :text("Botão") }])
+}

@@ -34,6 +34,22 @@ pub fn draft_of(maintainer: TestClient, components: [(Str, Component)]) -> Text 
   draft
 }
 
+// A component's JSON, with these replacements.
+pub fn stating(component: Component, replacements: Str) -> Text {
+  json.encode(component).trim_suffix("}") + `,"replacements":` + replacements + "}"
+}
+
+pub fn restate(
+  maintainer: TestClient,
+  draft: Str,
+  name: Str,
+  component: Component,
+  replacements: Str,
+) {
+  reply = maintainer.put("{draft}/components/{name}", stating(component, replacements))
+  expect reply.status() == 200
+}
+
 pub fn publish(maintainer: TestClient, draft: Str) -> Reply {
   revision = maintainer.get(draft).int_at("revision")
   maintainer.post("{draft}/publish", json.object().put("revision", revision).finish())

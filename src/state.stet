@@ -6,6 +6,7 @@ import ./design { Component, Title }
 import ./library { Components, Library, cycle_through, never_contains_itself }
 import ./paths { can_set }
 import ./proposal { overlaid }
+import ./replacement { Replacements, Stated }
 import ./screen { Screen }
 
 // A member's place in a product team. A team exists as soon as it has one.
@@ -39,6 +40,10 @@ pub type State {
   pub releases: store.Table<Int, Release> = store.Table(),                    // numbered from 1
   pub versions: store.Table<(Text, Int), Frozen<Component>> = store.Table(),  // by name and release
 
+  // Replacements belong to one draft or release, while a component is shared by later releases too.
+  // These are by draft and name, and have no row for a component that states none.
+  pub drafted_replacements: store.Table<(Text, Text), Replacements> = store.Table(),
+
   // By team and id. package.stet says which modules may save or remove one.
   pub readonly screens: store.Table<(Text, Text), Screen> = store.Table(),
 }
@@ -56,6 +61,10 @@ pub fn State.components_in_draft(self, draft: Str) -> Components {
   Map.of(@drafted.all().under(draft).to_list(), (((_, name), component)) => (name, component))
 }
 
+pub fn State.stated_in_draft(self, draft: Str) -> Stated {
+  Map.of(@drafted_replacements.all().under(draft).to_list(), (((_, name), its)) => (name, its))
+}
+
 // The latest release's components, with the draft's laid over them.
 pub fn State.components_with(self, draft: Str) -> Components {
   overlaid(@components_at(@latest_release()), @components_in_draft(draft))
@@ -64,6 +73,7 @@ pub fn State.components_with(self, draft: Str) -> Components {
 pub fn State.remove_draft(edit self, id: Str) {
   @drafts.remove(id)
   _ = @drafted.remove_range(:under(id))
+  _ = @drafted_replacements.remove_range(:under(id))
 }
 
 pub fn State.save_screen(edit self, team: Str, id: Str, take screen: Screen) {
@@ -155,7 +165,7 @@ pub State is saved_state.Stored {
 
   fn rules(before: State, after: State, edit tx: Tx) {
     // A new table won't compile until it's listed here.
-    State { seats, drafts, drafted, releases, versions, screens } = after
+    State { seats, drafts, drafted, releases, versions, drafted_replacements, screens } = after
 
     is_admin = tx.role >= Role.admin.rank
     seated_by_admin = seats.all_changes(before.seats, (_, _, _) => is_admin)
@@ -166,6 +176,7 @@ pub State is saved_state.Stored {
       and drafted.all_changes(before.drafted, (_, _, _) => is_maintainer)
       and releases.all_changes(before.releases, (_, _, _) => is_maintainer)
       and versions.all_changes(before.versions, (_, _, _) => is_maintainer)
+      and drafted_replacements.all_changes(before.drafted_replacements, (_, _, _) => is_maintainer)
     tx.guard_rule("only a maintainer changes the library", by_maintainer)
 
     // A newer release may still put a draft's components in a cycle.
@@ -201,6 +212,7 @@ pub State is saved_state.Stored {
         and drafted.all_changes(before.drafted, (_, _, _) => false)
         and releases.all_changes(before.releases, (_, _, _) => false)
         and versions.all_changes(before.versions, (_, _, _) => false)
+        and drafted_replacements.all_changes(before.drafted_replacements, (_, _, _) => false)
     })
 
     kept_by_itself = tx.keeps_rule("changing the library or a team changes no screen", by_itself)

@@ -1,5 +1,6 @@
 // These tests break each rule in `State.rules` on purpose. The routes never do, so nothing else
 // would notice if a rule were weakened or removed.
+import json
 import ./design { Layer, Override }
 import ./samples { component, instance, named }
 import ./tracked { Doubt, Tracked }
@@ -30,6 +31,8 @@ fn release() -> Release {
   Release { title: "First", published_by: "lia", published_at: Moment.epoch(), versions: Map() }
 }
 
+fn gone() -> Replacements { json.decode<Replacements>(`{"label":null}`) }
+
 // Returns the first rule that this member would break by making this edit to the sample.
 fn broken_rule(member: Str, rank: Int, make_edit: fn(edit State)) -> Text? {
   before = sample_state()
@@ -57,6 +60,8 @@ test "only a maintainer changes the library" {
   expect is_allowed("ana", rank, state => state.drafted.put(("d", "button"), empty)) == (rank > 0)
   expect is_allowed("ana", rank, state => state.releases.put(2, release())) == (rank > 0)
   expect is_allowed("ana", rank, state => state.versions.put(("button", 2), empty)) == (rank > 0)
+  expect is_allowed("ana", rank, state => state.drafted_replacements.put(("d", "button"), gone()))
+    == (rank > 0)
 }
 
 test "an edit of a draft doesn't leave its component in a cycle" {
@@ -125,7 +130,7 @@ fn may_save(screen: Screen) -> Bool {
 }
 
 test "a change to the library or a team changes no screen, even that of the admin's own team" {
-  (table, empty) = (each(0..5), Frozen.of(Component { layers: [] }))
+  (table, empty) = (each(0..6), Frozen.of(Component { layers: [] }))
   change = each("none", "adopt", "add", "remove")
   allowed = is_allowed("ana", 2, state => {
     match table {
@@ -133,6 +138,7 @@ test "a change to the library or a team changes no screen, even that of the admi
       1 => state.drafts.put("d", Draft { title: "D", base: 0 })
       2 => state.drafted.put(("d", "button"), empty)
       3 => state.releases.put(2, release())
+      4 => state.drafted_replacements.put(("d", "button"), gone())
       else => state.versions.put(("button", 2), empty)
     }
 

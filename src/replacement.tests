@@ -1,0 +1,98 @@
+import json
+import server/scenarios { Reply, TestClient }
+import ./samples { checkout_library, label_as, label_extracted, text_with, two_buttons }
+import ./scenes { draft_of, new_maintainer, publish, release, restate, stating, with_server }
+
+// Gives the scene a maintainer, and an empty draft over the first release.
+fn with_draft(scene: fn(TestClient, Str)) {
+  with_server(() => {
+    lia = new_maintainer("lia")
+    release(lia, checkout_library())
+    scene(lia, draft_of(lia, []))
+  })
+}
+
+fn bad_key(reply: Reply) -> Text {
+  expect reply.status() == 422 and reply.text_at("error") == "bad_replacement"
+  reply.text_at("at")
+}
+
+test "a drafted component keeps its replacements until it's sent others or taken out"
+    with scenarios {
+  with_draft((lia, draft) => {
+    (path, entries) = ("{draft}/components/button", `{"label":"label/value","bg":null}`)
+    restate(lia, draft, "button", label_extracted(), entries)
+    expect lia.put(path, json.encode(label_extracted())).status() == 200
+    expect lia.get(path).body == stating(label_extracted(), entries)
+
+    other = draft_of(lia, [("button", label_extracted())])
+    expect lia.get("{other}/components/button").json_at("replacements") == `{}`
+
+    if each(true, false) {
+      restate(lia, draft, "button", label_extracted(), `{}`)
+    } else {
+      expect lia.delete(path).status() == 200
+      expect lia.put(path, json.encode(label_extracted())).status() == 200
+    }
+
+    expect lia.get(path).json_at("replacements") == `{}`
+  })
+}
+
+test "a missing layer, a change of kind or a shared replacement is a flaw" with scenarios {
+  with_draft((lia, draft) => {
+    for (name, component, entries, key) in [
+      ("button", label_as("label"), `{"nope":"label"}`, "nope"),
+      ("button", label_as("label"), `{"nope":null}`, "nope"),
+      ("button", label_as("label"), `{"nope":"nope"}`, "nope"),
+      ("button", label_as("label"), `{"label":"nope"}`, "label"),
+      ("button", label_as("label"), `{"label":"bg"}`, "label"),
+      ("button", label_as("title"), `{"title":"title"}`, "title"),
+      ("card", two_buttons(), `{"pay":"pay","cancel":"pay"}`, "cancel"),
+      ("card", two_buttons(), `{"pay/label/value":null}`, "pay/label/value"),
+      ("new", label_as("label"), `{"label":"label"}`, "label"),
+    ] {
+      expect bad_key(lia.put("{draft}/components/{name}", stating(component, entries))) == key
+    }
+
+    expect lia.get(draft).int_at("revision") == 1
+  })
+}
+
+fn nulls(count: Size) -> Text {
+  "\{" + List.filled_by(count, i => "\"l{i}\":null").join(",") + "}"
+}
+
+test "a malformed path or over 200 replacements is a bad request" with scenarios {
+  with_draft((lia, draft) => {
+    path = "{draft}/components/button"
+    malformed: List<Text> = [
+      `{"label":"a//b"}`,
+      `{"label":""}`,
+      `{"a//b":"label"}`,
+      `{"Label":null}`,
+      `{"label":1}`,
+      `[]`,
+      "null",
+      nulls(201),
+    ]
+    for entries in malformed {
+      expect lia.put(path, stating(label_as("label"), entries)).status() == 400
+    }
+
+    expect bad_key(lia.put(path, stating(label_as("label"), nulls(200)))) == "l0"
+    expect lia.get(draft).int_at("revision") == 1
+  })
+}
+
+test "an edit that spoils another component's replacement is refused" with scenarios {
+  with_draft((lia, draft) => {
+    text = "{draft}/components/text"
+    restate(lia, draft, "button", label_extracted(), `{"label":"label/value"}`)
+    expect bad_key(lia.put(text, json.encode(text_with("words")))) == "label"
+    expect lia.get(draft).int_at("revision") == 2
+
+    restate(lia, draft, "card", two_buttons(), `{"pay/label":"pay/label/value"}`)
+    expect bad_key(lia.delete("{draft}/components/button")) == "pay/label"
+  })
+}
