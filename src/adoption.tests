@@ -94,7 +94,7 @@ test "a component's overrides fare just as a screen's would" (first: Version, se
   library = Library.of(components_of(first))
   screen = fully_overridden(library)
   page = named([("page", component(screen.layers, screen.showing()))])
-  proposal = propose(overlaid(components_of(first), page), components_of(second))
+  proposal = propose(overlaid(components_of(first), page), components_of(second), Map())
 
   showing = adopted(screen, library, proposal.library).showing()
   expect proposal.library.get("page")?.overrides == showing

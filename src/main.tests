@@ -3,13 +3,19 @@ import json
 import server/access_test { Customer }
 import server/request_search
 import server/scenarios { TestClient, anonymous }
-import ./design { Layer, Override, Setting }
+import ./design { Component, Layer, Override, Setting }
 import ./samples { component, instance, layer }
-import ./scenes { draft_of, log_in, new_designer, new_screen, release, sign_up, with_server }
+import ./scenes {
+  draft_of, log_in, new_designer, new_screen, release, restate, sign_up, with_server,
+}
+
+fn button_of(label_ids: [Str]) -> Component {
+  labels = label_ids.map(id => layer(id, "Label", :text("Botão")))
+  component(labels + [layer("icon", "Icon", :icon("arrow"))])
+}
 
 fn release_button(admin: TestClient, label_ids: [Str]) {
-  labels = label_ids.map(id => layer(id, "Label", :text("Botão")))
-  release(admin, [("button", component(labels + [layer("icon", "Icon", :icon("arrow"))]))])
+  release(admin, [("button", button_of(label_ids))])
 }
 
 fn layers_of_each_kind() -> List<Layer> {
@@ -63,7 +69,8 @@ fn set_up_team(name: Str) -> Customer {
 
   release_button(admin, ["top"])
   of_top = ["ok/top", "no/top"].map(target => Override { target, set: :hidden(true) })
-  _ = draft_of(admin, [("card", component(layers, of_top))])
+  draft = draft_of(admin, [("card", component(layers, of_top))])
+  restate(admin, draft, "button", button_of(["top"]), `{"top":"top","icon":null}`)
   expect designer.get("/teams/{name}/preview/{latest + 1}/screens").contains(name)
 
   Customer {

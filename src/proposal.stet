@@ -4,6 +4,7 @@ import json { Json }
 import ./design { Component, Override }
 import ./expansion { expand, has_target }
 import ./library { Components, Library, inner_first }
+import ./replacement { Stated, check_stated }
 import ./tracked { Tracked }
 import ./update { Change, Update }
 
@@ -15,12 +16,15 @@ pub data Effect is Json { component: Text, changes: List<Change>, removed: List<
 // Until then `library` leaves it out, so that screens can still be previewed.
 pub fn Effect.is_blocking(self) -> Bool { @changes.any(change => change.to is none) }
 
-// `changed` has the components that the release would have to save.
-pub data Proposal { library: Library, changed: Components, effects: List<Effect> }
+// `changed` has the components that the release would have to save. One that states replacements is
+// among them, even if it's otherwise the same.
+pub data Proposal { library: Library, changed: Components, stated: Stated, effects: List<Effect> }
 
-pub fn propose(released: Components, drafted: Components) -> Proposal {
+pub fn propose(released: Components, drafted: Components, stated: Stated) -> Proposal {
   (before, components) = (Library.of(released), overlaid(released, drafted))
-  _ = Library.of(components)  // This finds any flaw before the costly work begins.
+
+  // This finds any flaw before the costly work begins.
+  check_stated(stated, before, Library.of(components))
 
   var update = Update()
   for name, component in released {
@@ -28,7 +32,7 @@ pub fn propose(released: Components, drafted: Components) -> Proposal {
     for override in component.overrides { update.watch(component.layers, Tracked.of(override)) }
   }
 
-  var proposal = Proposal { library: Library(), changed: Components(), effects: [] }
+  var proposal = Proposal { library: Library(), changed: Components(), stated, effects: [] }
   for name in inner_first(components) {
     component = components[name]
     changes = if drafted.has(name) {
@@ -42,7 +46,7 @@ pub fn propose(released: Components, drafted: Components) -> Proposal {
     proposal.library.add(name, next)
     update.learn(before, proposal.library, name)
 
-    if released.get(name) != next { proposal.changed[name] = next }
+    if released.get(name) != next or stated.has(name) { proposal.changed[name] = next }
     effect = Effect {
       component: name,
       changes: changes.filter(change => change.status != :kept),

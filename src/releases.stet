@@ -4,10 +4,11 @@ import json { Json }
 import server/http { Created, Reply, Request, Response, SignedIn }
 import server/verbs { Verbs }
 import ./access { Maintainer }
-import ./design { Component }
+import ./drafts { ComponentView }
 import ./library { Components }
 import ./paging { Page, Wanted }
 import ./proposal { Proposal, propose }
+import ./replacement { Stated }
 import ./slug { Slug }
 import ./state { database, Release, State }
 
@@ -22,7 +23,9 @@ pub fn add_routes(edit router: http.Router<Text>) {
 pub fn proposal_for(state: State, draft: Str) -> Proposal {
   _ = error.found(state.drafts.get(draft))
   released = state.components_at(state.latest_release())
-  propose(released, state.components_in_draft(draft)) catch flaw { fail flaw.to_error() }
+  propose(released, state.components_in_draft(draft), state.stated_in_draft(draft)) catch flaw {
+    fail flaw.to_error()
+  }
 }
 
 // The draft's components that someone else has changed since its base, and that it would overwrite.
@@ -34,7 +37,7 @@ pub fn outdated_in(state: State, draft: Str) -> List<Text> {
 }
 
 // The next release, worked out before the change that saves it so that other writers needn't wait.
-data Plan { number: Int, changed: Components }
+data Plan { number: Int, changed: Components, stated: Stated }
 
 fn plan_release(state: State, draft: Str, revision: Int) -> Plan {
   check_revision(state, draft, revision)
@@ -42,14 +45,14 @@ fn plan_release(state: State, draft: Str, revision: Int) -> Plan {
     fail error.conflict("A newer release has changed some of these components.", code: "outdated")
   }
 
-  Proposal { changed, effects, .. } = proposal_for(state, draft)
+  Proposal { changed, stated, effects, .. } = proposal_for(state, draft)
   if effects.any(effect => effect.is_blocking()) {
     fail error.conflict("Some components have overrides with nowhere to go.", code: "blocked")
   }
 
   if changed.is_empty() { fail error.conflict(code: "nothing_to_release") }
 
-  Plan { number: state.latest_release() + 1, changed }
+  Plan { number: state.latest_release() + 1, changed, stated }
 }
 
 fn check_revision(state: State, draft: Str, revision: Int) {
@@ -68,7 +71,7 @@ fn publish(by: Maintainer, request: Request, draft: Str, asked: Publish) -> Resp
   })
 
   database.write(request, by.caller, (state, tx) => {
-    Plan { number, changed } = error.found(planned)
+    Plan { number, changed, stated } = error.found(planned)
     check_revision(state, draft, asked.revision)
     if state.latest_release() + 1 != number {
       fail error.conflict("Another draft was just released. Try again.", code: "try_again")
@@ -79,6 +82,8 @@ fn publish(by: Maintainer, request: Request, draft: Str, asked: Publish) -> Resp
       state.versions.insert((name, number), component)
       versions[name] = number
     }
+
+    for name, replacements in stated { state.replacements.insert((number, name), replacements) }
 
     title = error.found(state.drafts.get(draft)).title
     release = Release { title, published_by: tx.user_id, published_at: tx.now, versions }
@@ -120,8 +125,9 @@ fn show(caller: SignedIn<Text>, release: Int) -> ReleaseView {
   view(release, find_release(database.state(), caller, release))
 }
 
-fn show_component(caller: SignedIn<Text>, release: Int, component: Slug) -> Component {
+fn show_component(caller: SignedIn<Text>, release: Int, component: Slug) -> ComponentView {
   state = database.state()
   version = error.found(find_release(state, caller, release).versions.get(component))
-  (state.versions.get((component, version)) else panic("versions are never removed")).value
+  saved = state.versions.get((component, version)) else panic("versions are never removed")
+  ComponentView.of(saved.value, state.replacements.get((release, component)))
 }

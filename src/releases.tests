@@ -1,8 +1,8 @@
 import tasks
 import server/scenarios
-import ./design { Layer, Override }
+import ./design { Component, Layer, Override }
 import ./samples { SketchId, Version, component, components_of, instance, layer }
-import ./scenes { draft_of, new_maintainer, sign_up, with_server }
+import ./scenes { draft_of, new_maintainer, sign_up, stating, with_server }
 
 fn button(label_id: Str) -> Component { component([layer(label_id, "Label", :text("Botão"))]) }
 
@@ -20,8 +20,8 @@ test "a release carries components' overrides, and leaves earlier releases alone
     ])
     scenes.release(lia, [("button", button("new"))])
 
-    expect lia.get("/releases/1/components/card").body == json.encode(card("ok/label"))
-    expect lia.get("/releases/2/components/card").body == json.encode(card("ok/new"))
+    expect lia.get("/releases/1/components/card").body == stating(card("ok/label"), `{}`)
+    expect lia.get("/releases/2/components/card").body == stating(card("ok/new"), `{}`)
     expect lia.get("/releases").json_at("items.0.components") == `{"button":2,"card":2,"icon":1}`
     expect lia.get("/releases/3").status() == 404
     expect sign_up("stranger").client.get("/releases/1").status() == 403
@@ -91,7 +91,7 @@ test "a component that's rewritten with just its layers keeps its overrides" wit
       == 200
     expect scenes.publish(lia, draft).status() == 201
     expect lia.get("/releases/2/components/card").body
-      == json.encode(component(wrapped, card("ok/label").overrides))
+      == stating(component(wrapped, card("ok/label").overrides), `{}`)
   })
 }
 

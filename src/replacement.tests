@@ -96,3 +96,37 @@ test "an edit that spoils another component's replacement is refused" with scena
     expect bad_key(lia.delete("{draft}/components/button")) == "pay/label"
   })
 }
+
+test "a newer release can spoil a replacement, until the draft is mended" with scenarios {
+  with_draft((lia, draft) => {
+    restate(lia, draft, "card", two_buttons(), `{"pay/label":"cancel/label"}`)
+    release(lia, [("button", label_as("title"))])
+    for reply in [
+      lia.get("{draft}/preview"),
+      lia.get("{draft}/preview/screens"),
+      publish(lia, draft),
+    ] {
+      expect bad_key(reply) == "pay/label"
+    }
+
+    restate(lia, draft, "card", two_buttons(), `{"pay/title":"cancel/title"}`)
+    expect publish(lia, draft).status() == 201
+  })
+}
+
+test "replacements are a change by themselves, and belong to their one release" with scenarios {
+  with_draft((lia, draft) => {
+    other = draft_of(lia, [("button", label_as("title"))])
+    restate(lia, draft, "button", label_as("label"), `{"label":null}`)
+    restate(lia, draft, "card", two_buttons(), `{}`)
+    expect lia.get("{draft}/preview").json_at("changed") == `["button"]`
+    expect publish(lia, draft).int_at("components.button") == 2
+    expect lia.get("{other}/preview").json_at("outdated") == `["button"]`
+
+    release(lia, [("new", text_with("value")), ("button", label_as("label"))])
+    for (number, entries) in [(1, `{}`), (2, `{"label":null}`), (3, `{}`)] {
+      expect lia.get("/releases/{number}/components/button").body
+        == stating(label_as("label"), entries)
+    }
+  })
+}

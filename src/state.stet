@@ -41,8 +41,9 @@ pub type State {
   pub versions: store.Table<(Text, Int), Frozen<Component>> = store.Table(),  // by name and release
 
   // Replacements belong to one draft or release, while a component is shared by later releases too.
-  // These are by draft and name, and have no row for a component that states none.
+  // These are by draft or release and then name, and have no row for a component that states none.
   pub drafted_replacements: store.Table<(Text, Text), Replacements> = store.Table(),
+  pub replacements: store.Table<(Int, Text), Replacements> = store.Table(),
 
   // By team and id. package.stet says which modules may save or remove one.
   pub readonly screens: store.Table<(Text, Text), Screen> = store.Table(),
@@ -112,6 +113,10 @@ pub fn State.components_at(self, number: Int) -> Components {
   components
 }
 
+pub fn State.stated_at(self, number: Int) -> Stated {
+  Map.of(@replacements.all().under(number).to_list(), (((_, name), its)) => (name, its))
+}
+
 pub fn State.library_at(self, number: Int) -> Library {
   claim @has_library(number, result)
 
@@ -165,7 +170,16 @@ pub State is saved_state.Stored {
 
   fn rules(before: State, after: State, edit tx: Tx) {
     // A new table won't compile until it's listed here.
-    State { seats, drafts, drafted, releases, versions, drafted_replacements, screens } = after
+    State {
+      seats,
+      drafts,
+      drafted,
+      releases,
+      versions,
+      drafted_replacements,
+      replacements,
+      screens,
+    } = after
 
     is_admin = tx.role >= Role.admin.rank
     seated_by_admin = seats.all_changes(before.seats, (_, _, _) => is_admin)
@@ -177,6 +191,7 @@ pub State is saved_state.Stored {
       and releases.all_changes(before.releases, (_, _, _) => is_maintainer)
       and versions.all_changes(before.versions, (_, _, _) => is_maintainer)
       and drafted_replacements.all_changes(before.drafted_replacements, (_, _, _) => is_maintainer)
+      and replacements.all_changes(before.replacements, (_, _, _) => is_maintainer)
     tx.guard_rule("only a maintainer changes the library", by_maintainer)
 
     // A newer release may still put a draft's components in a cycle.
@@ -188,6 +203,10 @@ pub State is saved_state.Stored {
 
     releases_are_fixed = releases.all_old_rows(before.releases, _ => false)
       and versions.all_old_rows(before.versions, _ => false)
+      and replacements.all_changes(before.replacements, ((number, _), _, _) => {
+        number > before.latest_release()
+      })
+
     kept_releases_are_fixed = tx.keeps_rule("a release never changes", releases_are_fixed)
     proved require kept_releases_are_fixed
 
@@ -213,6 +232,7 @@ pub State is saved_state.Stored {
         and releases.all_changes(before.releases, (_, _, _) => false)
         and versions.all_changes(before.versions, (_, _, _) => false)
         and drafted_replacements.all_changes(before.drafted_replacements, (_, _, _) => false)
+        and replacements.all_changes(before.replacements, (_, _, _) => false)
     })
 
     kept_by_itself = tx.keeps_rule("changing the library or a team changes no screen", by_itself)

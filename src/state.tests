@@ -62,6 +62,8 @@ test "only a maintainer changes the library" {
   expect is_allowed("ana", rank, state => state.versions.put(("button", 2), empty)) == (rank > 0)
   expect is_allowed("ana", rank, state => state.drafted_replacements.put(("d", "button"), gone()))
     == (rank > 0)
+  expect is_allowed("ana", rank, state => state.replacements.put((2, "button"), gone()))
+    == (rank > 0)
 }
 
 test "an edit of a draft doesn't leave its component in a cycle" {
@@ -76,10 +78,11 @@ test "an edit of a draft doesn't leave its component in a cycle" {
 
 test "a release never changes" {
   other = Frozen.of(Component { layers: [Layer { id: "a", name: "A" }] })
-  how = each(0..3)
+  how = each(0..4)
   broken = broken_rule("lia", 2, state => match how {
     0 => state.releases.remove(1)
     1 => state.releases.put(1, Release { ..release(), title: "B" })
+    2 => state.replacements.put((1, "button"), gone())
     else => state.versions.put(("button", 1), other)
   })
 
@@ -130,7 +133,7 @@ fn may_save(screen: Screen) -> Bool {
 }
 
 test "a change to the library or a team changes no screen, even that of the admin's own team" {
-  (table, empty) = (each(0..6), Frozen.of(Component { layers: [] }))
+  (table, empty) = (each(0..7), Frozen.of(Component { layers: [] }))
   change = each("none", "adopt", "add", "remove")
   allowed = is_allowed("ana", 2, state => {
     match table {
@@ -139,6 +142,7 @@ test "a change to the library or a team changes no screen, even that of the admi
       2 => state.drafted.put(("d", "button"), empty)
       3 => state.releases.put(2, release())
       4 => state.drafted_replacements.put(("d", "button"), gone())
+      5 => state.replacements.put((2, "button"), gone())
       else => state.versions.put(("button", 2), empty)
     }
 
