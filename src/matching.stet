@@ -142,7 +142,7 @@ fn intruders_in(before: Expansion, after: Expansion, matches: Matches) -> Map<Te
 }
 
 // The path of the instance that a layer is directly in, unless it's one of the component's own.
-fn instance_of(path: Str) -> Str? {
+pub fn instance_of(path: Str) -> Str? {
   if path.cut_last('/') is (instance, some(_)) { instance } else { none }
 }
 

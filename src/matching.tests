@@ -1,6 +1,6 @@
 import ./design { Component, Content, Layer, Override }
 import ./expansion { expand, expand_component }
-import ./samples { Few, SketchId, Sketches, component, drawn, instance, layer, library_of }
+import ./samples { Nesting, Sketches, around, component, drawn, instance, layer, library_of }
 
 fn label() -> Layer { layer("label", "Rótulo", :text("Pagar")) }
 fn row() -> Layer { layer("row", "Row", :frame) }
@@ -303,42 +303,6 @@ test "a button's label is only found in the button that its own was found at" (
       expect matches[button] == :found(other)
     }
   }
-}
-
-// Four components, each of which may hold those before it. Their layers have few ids and names.
-data Part { name: Few, content: SketchId }
-type Parts = Map<Few, Part>
-data Nesting { parts: [Parts; 4], rewritten: [Parts?; 4] }
-
-fn outermost(components: [Parts]) -> Expansion {
-  var library = library_of([])
-  for level, parts in components {
-    layers = parts.map((id, part) => {
-      content: Content = if part.content < 2 or level == 0 {
-        :text("T{part.content % 2}")
-      } else {
-        :instance("c{part.content % level}")
-      }
-
-      layer("l{id}", "N{part.name}", content)
-    })
-
-    library.add("c{level}", Frozen.of(component(layers)))
-  }
-
-  expand_component(library, "c{components.size - 1}")
-}
-
-// The outermost component's layers before and after.
-fn Nesting.versions(self) -> (Expansion, Expansion) {
-  rewritten = List.filled_by(4, at => @rewritten[at] else @parts[at])
-  (outermost(@parts), outermost(rewritten))
-}
-
-// The paths of the instances around a layer, from its own outward.
-fn around(path: Str) -> List<Text> {
-  ids = path.split('/').list()
-  List.filled_by(ids.size - 1, up => ids[..ids.size - 1 - up].join("/"))
 }
 
 test "a layer only moves into where its instance was found, or out into one that was around it" (

@@ -1,6 +1,9 @@
 // Short ways to write layers and libraries in tests.
+import json
 import ./design { Component, Content, Layer, Override }
+import ./expansion { Expansion, expand_component }
 import ./library { Components, Library }
+import ./replacement { Stated }
 
 pub fn layer(id: Str, name: Str, content: Content, parent: Str? = none) -> Layer {
   Layer { id, name, content, parent }
@@ -53,6 +56,77 @@ pub fn components_of(version: Version) -> Components {
   named([("button", component(button)), ("card", component(drawn(version.card)))])
 }
 
+// Four components, each of which may hold those before it. Their layers have few ids and names.
+pub data Part { name: Few, content: SketchId }
+pub type Parts = Map<Few, Part>
+pub data Nesting { parts: [Parts; 4], rewritten: [Parts?; 4] }
+
+fn nested_library(components: [Parts]) -> Library {
+  var library = library_of([])
+  for level, parts in components {
+    layers = parts.map((id, part) => {
+      content: Content = if part.content < 2 or level == 0 {
+        :text("T{part.content % 2}")
+      } else {
+        :instance("c{part.content % level}")
+      }
+
+      layer("l{id}", "N{part.name}", content)
+    })
+
+    library.add("c{level}", Frozen.of(component(layers)))
+  }
+
+  library
+}
+
+pub fn Nesting.libraries(self) -> (Library, Library) {
+  rewritten = List.filled_by(4, at => @rewritten[at] else @parts[at])
+  (nested_library(@parts), nested_library(rewritten))
+}
+
+// The outermost component's layers before and after.
+pub fn Nesting.versions(self) -> (Expansion, Expansion) {
+  (before, after) = @libraries()
+  (expand_component(before, "c3"), expand_component(after, "c3"))
+}
+
+// Chooses a component, one of its old layers, and one of the new ones that could replace that.
+pub data Pick { component: u8, from: u8, to: u8 }
+pub type Picks = List<Pick> where it.size <= 6
+
+pub fn picked(picks: [Pick], names: [Str], before: Library, after: Library) -> Stated {
+  var stated = Stated()
+  for pick in picks {
+    name = names[Int(pick.component) % names.size]
+    (old_layers, new_layers) = (expand_component(before, name), expand_component(after, name))
+    if old_layers.is_empty() { continue }
+
+    from = old_layers.keys()[Int(pick.from) % old_layers.size]
+    var replacements = stated.get(name) else Map()
+    free = new_layers.keys().filter(to => {
+      new_layers[to].layer.kind() == old_layers[from].layer.kind()
+        and replacements.all((_, taken) => taken != to)
+    })
+
+    replacements[from] = if free.get(Int(pick.to) % (free.size + 1)) is some(to) {
+      to
+    } else {
+      none
+    }
+
+    stated[name] = replacements
+  }
+
+  stated
+}
+
+// The paths of the instances around a layer, from its own outward.
+pub fn around(path: Str) -> List<Text> {
+  ids = path.split('/').list()
+  List.filled_by(ids.size - 1, up => ids[..ids.size - 1 - up].join("/"))
+}
+
 // A button and a chip that have the same label, and a card that has two buttons.
 pub fn plain_label() -> Layer { layer("label", "Label", :text("Label")) }
 pub fn pay_button() -> Layer { layer("pay", "Pay", :instance("button")) }
@@ -103,3 +177,13 @@ pub fn label_extracted() -> Component {
   layers = button_with(layer("label", "Label", :instance("text"))).layers
   component(layers, [Override { target: "label/value", set: :text("Botão") }])
 }
+
+pub fn label_split() -> Component {
+  component(label_as("top").layers + [Layer { ..botao(), id: "bottom" }])
+}
+
+pub fn label_rebuilt(words: Str) -> Component {
+  button_with(layer("rotulo", "Rótulo", :text(words), "bg"))
+}
+
+pub fn stated_of(text: Str) -> Stated { json.decode<Stated>(text) }
