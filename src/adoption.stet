@@ -100,7 +100,7 @@ pub fn plan<T: Copy + Owned>(
       for _, override in screens[at].overrides { update.watch(screens[at].layers, override) }
     }
 
-    update.learn_all(from, goal.library)
+    update.learn_all(from, goal.library, Map())
     for at in positions {
       results[at] = finish(Adoption(screens[at], update, from, goal), update)
     }

@@ -22,7 +22,7 @@ fn fully_overridden(library: Library) -> Screen {
 fn adopted(screen: Screen, before: Library, after: Library) -> Screen {
   var update = Update()
   for _, override in screen.overrides { update.watch(screen.layers, override) }
-  update.learn_all(before, after)
+  update.learn_all(before, after, Map())
   Adoption(screen, update, before, Goal { release: screen.release + 1, library: after }).after
 }
 

@@ -44,7 +44,7 @@ pub fn propose(released: Components, drafted: Components, stated: Stated) -> Pro
     overrides = changes.filter_map(change => Override { target: try change.to, set: change.set })
     next = Frozen.of(Component { layers: component.layers, overrides })
     proposal.library.add(name, next)
-    update.learn(before, proposal.library, name)
+    update.learn(before, proposal.library, stated, name)
 
     if released.get(name) != next or stated.has(name) { proposal.changed[name] = next }
     effect = Effect {

@@ -1,6 +1,9 @@
 import json
 import server/scenarios { Reply, TestClient }
-import ./samples { checkout_library, label_as, label_extracted, text_with, two_buttons }
+import ./design { Override }
+import ./samples {
+  checkout_library, component, label_rebuilt, label_as, label_extracted, text_with, two_buttons,
+}
 import ./scenes { draft_of, new_maintainer, publish, release, restate, stating, with_server }
 
 // Gives the scene a maintainer, and an empty draft over the first release.
@@ -41,7 +44,7 @@ test "a drafted component keeps its replacements until it's sent others or taken
 
 test "a missing layer, a change of kind or a shared replacement is a flaw" with scenarios {
   with_draft((lia, draft) => {
-    for (name, component, entries, key) in [
+    for (name, drafted, entries, key) in [
       ("button", label_as("label"), `{"nope":"label"}`, "nope"),
       ("button", label_as("label"), `{"nope":null}`, "nope"),
       ("button", label_as("label"), `{"nope":"nope"}`, "nope"),
@@ -52,7 +55,7 @@ test "a missing layer, a change of kind or a shared replacement is a flaw" with 
       ("card", two_buttons(), `{"pay/label/value":null}`, "pay/label/value"),
       ("new", label_as("label"), `{"label":"label"}`, "label"),
     ] {
-      expect bad_key(lia.put("{draft}/components/{name}", stating(component, entries))) == key
+      expect bad_key(lia.put("{draft}/components/{name}", stating(drafted, entries))) == key
     }
 
     expect lia.get(draft).int_at("revision") == 1
@@ -128,5 +131,27 @@ test "replacements are a change by themselves, and belong to their one release" 
       expect lia.get("/releases/{number}/components/button").body
         == stating(label_as("label"), entries)
     }
+  })
+}
+
+test "a replacement gives a component's own override somewhere to go" with scenarios {
+  with_draft((lia, draft) => {
+    ok = Override { target: "pay/label", set: :text("OK") }
+    release(lia, [("card", component(two_buttons().layers, [ok]))])
+    for entries in [`{}`, `{"label":null}`] {
+      restate(lia, draft, "button", label_rebuilt("Continuar"), entries)
+      expect lia.get("{draft}/preview").json_at("blocked") == `["card"]`
+    }
+
+    restate(lia, draft, "button", label_rebuilt("Continuar"), `{"label":"rotulo"}`)
+    preview = lia.get("{draft}/preview")
+    expect preview.json_at("blocked") == "[]"
+    expect preview.text_at("components.0.changes.0.status") == "conflict"
+    expect preview.text_at("components.0.changes.0.to") == "pay/rotulo"
+
+    expect publish(lia, draft).status() == 201
+    card = lia.get("/releases/3/components/card")
+    expect card.text_at("overrides.0.target") == "pay/rotulo"
+      and card.json_at("replacements") == `{}`
   })
 }

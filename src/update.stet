@@ -1,12 +1,13 @@
 // Carries overrides from one library to another. Previews, releases and adoptions all use this.
 import json { Json }
 import ./design { Layer, Setting }
-import ./expansion { Expansion, expand_component, known_layers, location_of }
+import ./expansion { Expansion, known_layers, location_of }
 import ./library { Library }
 import ./matching {
-  Match, fits_another_better, follows_its_instance, is_best, is_right, lists_tie, match_layers,
-  max_candidates,
+  Match, fits_another_better, follows_its_instance, is_best, is_right, lists_tie, max_candidates,
 }
+import ./replacement { Stated }
+import ./replacing { Versions, match_as_stated }
 import ./tracked { Doubt, Reason, Tracked }
 
 data Located { layer: Layer, location: Text }
@@ -68,24 +69,23 @@ pub fn Update.watch(edit self, layers: [Layer], override: Tracked) {
   }
 }
 
-pub fn Update.learn(edit self, before: Library, after: Library, component: Str) {
+pub fn Update.learn(edit self, before: Library, after: Library, stated: Stated, component: Str) {
   claim @adds_to(old self, before, after)
 
   paths = @watched.get(component) else return
-  (old_layers, new_layers) =
-    (expand_component(before, component), expand_component(after, component))
-  matches = match_layers(old_layers, new_layers)
+  versions = Versions.of(component, before, after)
+  matches = match_as_stated(versions, stated).matches
   for path in paths {
     successor = matches[path]
-    now: Located? = if successor is :found(to) { Located.at(new_layers, to) } else { none }
-    @fates[(component, path)] = Fate { successor, was: Located.at(old_layers, path), now }
+    now: Located? = if successor is :found(to) { Located.at(versions.after, to) } else { none }
+    @fates[(component, path)] = Fate { successor, was: Located.at(versions.before, path), now }
   }
 }
 
-pub fn Update.learn_all(edit self, before: Library, after: Library) {
+pub fn Update.learn_all(edit self, before: Library, after: Library, stated: Stated) {
   claim @adds_to(old self, before, after)
 
-  for component in @watched.keys() { @learn(before, after, component) }
+  for component in @watched.keys() { @learn(before, after, stated, component) }
 }
 
 // The fate of a target, with paths that start at its instance.

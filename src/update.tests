@@ -1,5 +1,7 @@
 import ./design { Component }
-import ./samples { card_library, component, instance, layer, library_of, wrapped_buttons }
+import ./samples {
+  card_library, component, instance, layer, library_of, stated_of, wrapped_buttons,
+}
 
 fn label() -> Layer { layer("label", "Label", :text("Botão")) }
 fn mine() -> Tracked { Tracked { target: "ok/label", set: :text("Pagar") } }
@@ -12,6 +14,7 @@ fn carried(override: Tracked, before: [Layer], after: [Layer]) -> (Tracked, Chan
   update.learn_all(
     library_of([("button", component(before))]),
     library_of([("button", component(after))]),
+    Stated(),
   )
   carried_over = update.carry(layers, override)
   (carried_over, update.describe(layers, override, carried_over))
@@ -71,12 +74,16 @@ test "a weak match is only suggested" {
 }
 
 // What becomes of a waiting override's one candidate, the label of the sample card's Pay button.
-fn candidates_after(drafted: [(Str, Component)]) -> List<Text> {
+fn candidates_after(drafted: [(Str, Component)], stated: Str = `{}`) -> List<Text> {
   layers = [instance("c", "card")]
   waiting = Tracked { ..mine(), doubt: Doubt { reason: :uncertain, candidates: ["c/pay/label"] } }
   var update = Update {}
   update.watch(layers, waiting)
-  update.learn_all(library_of(card_library()), library_of(card_library() + drafted))
+  update.learn_all(
+    library_of(card_library()),
+    library_of(card_library() + drafted),
+    stated_of(stated),
+  )
 
   later = update.carry(layers, waiting)
   expect later.doubt?.reason == :uncertain
@@ -86,4 +93,9 @@ fn candidates_after(drafted: [(Str, Component)]) -> List<Text> {
 test "a waiting override's candidate follows its button, or is suggested elsewhere" {
   expect candidates_after(wrapped_buttons()) == ["c/actions/pay/label"]
   expect candidates_after([("card", component([instance("help", "chip")]))]) == ["c/help/label"]
+}
+
+test "a waiting override's candidate goes to its replacement, and the override still waits" {
+  expect candidates_after([], `{"card":{"pay":"cancel"}}`) == ["c/cancel/label"]
+  expect candidates_after([], `{"button":{"label":null}}`).is_empty()
 }
