@@ -1,56 +1,55 @@
 // Moves screens to a newer library. A preview and a real adoption are the same work, and differ
 // only in what's done with the result.
 import ./flaw { Flaw }
+import ./itinerary { Goal, Travelers, legs_to }
 import ./library { Library }
 import ./screen { Screen, check_layers }
 import ./state { State }
 import ./tracked { Tracked }
-import ./update { Change, Update, is_carried }
-
-// The library that screens are moving to, and the number that it has or would have as a release.
-pub data Goal { release: Int, library: Library }
+import ./update { Change, Locations, Update }
 
 // `flaw` says why `after` can't be saved, if the new components make it too large or too deep.
 pub type Adoption {
   pub readonly before: Screen,
   pub readonly after: Screen,
   pub readonly flaw: Flaw?,
+  locations: Map<Text, Locations> = Map(),  // by the override's id
 }
   claim @after.keeps_overrides_of(@before)
   claim @after.name == @before.name and @after.layers == @before.layers
   claim @after.revision > @before.revision
 
-// Whether each override that was showing went where its layer did, or waits if that's in doubt.
-pub spec fn Adoption.is_between(self, from: Library, to: Library) -> Bool {
-  every id, was in @before.overrides {
-    if was.is_showing() {
-      @after.overrides.get(id) is some(now) and is_carried(was, now, @before.layers, from, to)
-    }
-  }
+// Its overrides are as they were until it takes its legs.
+fn Adoption.new(screen: Screen, goal: Goal) -> Adoption {
+  claim identical(result.before, screen) and result.after.release == goal.release
+
+  after = Screen { ..screen, release: goal.release, revision: screen.revision + 1 }
+  Adoption { before: screen, after, flaw: flaw_in(screen, goal.library) }
 }
 
-fn Adoption.new(screen: Screen, update: Update, from: Library, goal: Goal) -> Adoption {
-  proved require update.is_between(from, goal.library)
-  claim identical(result.before, screen) and result.after.release == goal.release
-  claim result.is_between(from, goal.library)
-
-  var overrides = Map<Text, Tracked>()
-  for id, override in screen.overrides {
-    invariant every key, was in screen.overrides {
-      _rest.has(key) or (overrides.get(key) is some(now) and now.continues(was))
-    }
-
-    invariant every key, was in screen.overrides {
-      if was.is_showing() and not _rest.has(key) {
-        overrides.get(key) is some(now) and is_carried(was, now, screen.layers, from, goal.library)
-      }
-    }
-
-    overrides[id] = update.carry(screen.layers, override)
+// The ids of the overrides in those of its instances that are among the travelers.
+fn Adoption.overrides_of(self, travelers: Travelers) -> Set<Text> {
+  components = travelers.get(@before.release) else return Set()
+  var instances = Set<Text>(), ids = Set<Text>()
+  for layer in @before.layers {
+    if layer.component() is some(name) and components.has(name) { _ = instances.add(layer.id) }
   }
 
-  after = Screen { ..screen, release: goal.release, revision: screen.revision + 1, overrides }
-  Adoption { before: screen, after, flaw: flaw_in(screen, goal.library) }
+  for id, override in @before.overrides {
+    if instances.has(override.instance()) { _ = ids.add(id) }
+  }
+
+  ids
+}
+
+fn Adoption.carry(edit self, id: Str, update: Update) {
+  @after.overrides[id] = update.carry(@before.layers, @after.overrides[id])
+}
+
+// Keeps where the override was before its first leg, and where it will be after this one.
+fn Adoption.locate(edit self, id: Str, update: Update) {
+  next = update.locate(@before.layers, @after.overrides[id])
+  @locations.get_or_insert(id, next).to = next.to
 }
 
 fn flaw_in(screen: Screen, library: Library) -> Flaw? {
@@ -58,8 +57,8 @@ fn flaw_in(screen: Screen, library: Library) -> Flaw? {
   none
 }
 
-// Lists what happens to each override. `update` is the one that this was made with.
-pub fn Adoption.changes(self, update: Update) -> List<Change> {
+// Lists what happens to each override. It has to have been planned with locations.
+pub fn Adoption.changes(self) -> List<Change> {
   claim result.size == @before.overrides.size
   claim every id, was in @before.overrides {
     @after.overrides.get(id) is some(now)
@@ -67,44 +66,37 @@ pub fn Adoption.changes(self, update: Update) -> List<Change> {
   }
 
   @before.overrides.map((id, override) => {
-    Change { ..update.describe(@before.layers, override, @after.overrides[id]), id }
+    Change { ..Change.of(override, @after.overrides[id], @locations.get(id) else Locations {}), id }
   })
 }
 
-// Returns what `finish` makes of each screen's adoption, in the screens' order. Those on the same
-// release share one update, and only one update is in memory at a time.
-pub fn plan<T: Copy + Owned>(
+// Returns each screen's adoption, in the screens' order. All who take a leg share one update, and
+// only one update is in memory at a time. Locations can be long, and only `changes` needs them.
+pub fn plan(
   state: State,
   screens: [Screen],
   goal: Goal,
-  finish: fn(Adoption, Update) -> T,
-) -> List<T> {
-  // Each screen is matched from the library of its own release.
-  claim before Adoption.new(screen, _, from, to) {
-    identical(from, state.library_at(screen.release)) and identical(to, goal)
-  }
-
-  var positions_by_release = Map<Int, List<Size>>(), results = Map<Int, T>()
-  for at, screen in screens {
-    invariant every release, positions in positions_by_release {
-      every position in positions { screens.get(position)?.release == release }
-    }
-
-    positions_by_release.get_or_insert(screen.release, []).push(at)
-  }
-
-  for release, positions in positions_by_release {
-    from = state.library_at(release)
+  with_locations: Bool = false,
+) -> List<Adoption> {
+  var adoptions = screens.map(screen => Adoption(screen, goal))
+  legs = legs_to(state, screens, goal)
+  for leg in legs.keys().sorted() {
     var update = Update()
-    for at in positions {
-      for _, override in screens[at].overrides { update.watch(screens[at].layers, override) }
+    for adoption in adoptions {
+      for id in adoption.overrides_of(legs[leg]) {
+        update.watch(adoption.before.layers, adoption.after.overrides[id])
+      }
     }
 
-    update.learn_all(from, goal.library, Map())
-    for at in positions {
-      results[at] = finish(Adoption(screens[at], update, from, goal), update)
+    (from, to) = (state.library_at(leg.from), goal.library_on_way(state, leg.to))
+    update.learn_all(from, to, goal.stated_for(state, leg))
+    for edit adoption in adoptions {
+      for id in adoption.overrides_of(legs[leg]) {
+        if with_locations { adoption.locate(id, update) }
+        adoption.carry(id, update)
+      }
     }
   }
 
-  List.filled_by(screens.size, at => results[at])
+  adoptions
 }

@@ -1,7 +1,10 @@
+import ./adoptions { goal_of }
 import ./design { Content, Layer, Override, Setting }
-import ./expansion { expand, has_target }
+import ./expansion { expand, has_target, location_of }
 import ./proposal { overlaid, propose }
-import ./samples { Version, component, components_of, instance, named }
+import ./replacement { Stated }
+import ./samples { Picks, Version, component, components_of, instance, named, picked }
+import ./state { Release, empty_state }
 
 // Overrides the color of every inner layer and the words of every text, each with its own value.
 fn fully_overridden(library: Library) -> Screen {
@@ -19,11 +22,27 @@ fn fully_overridden(library: Library) -> Screen {
   Screen { name: "Checkout", release: 1, layers, overrides }
 }
 
+fn State.add_release(edit self, library: Library, stated: Stated) {
+  (number, names) = (@latest_release() + 1, ["button", "card"])
+  for name in names {
+    @versions.put((name, number), library.get(name) else panic("each version has both"))
+  }
+
+  for name, replacements in stated { @replacements.put((number, name), replacements) }
+  versions = Map.of(names, name => (Text(name), number))
+  @releases.put(number, Release {
+    title: "Next",
+    published_by: "lia",
+    published_at: Moment.epoch(),
+    versions,
+  })
+}
+
 fn adopted(screen: Screen, before: Library, after: Library) -> Screen {
-  var update = Update()
-  for _, override in screen.overrides { update.watch(screen.layers, override) }
-  update.learn_all(before, after, Map())
-  Adoption(screen, update, before, Goal { release: screen.release + 1, library: after }).after
+  var state = empty_state()
+  state.add_release(before, Stated())
+  goal = Goal { release: 2, library: after, stated: Stated() }
+  plan(state, [Screen { ..screen, release: 1 }], goal)[0].after
 }
 
 test "through any releases, each override is on the screen once or is listed as unresolved" (
@@ -99,4 +118,75 @@ test "a component's overrides fare just as a screen's would" (first: Version, se
   showing = adopted(screen, library, proposal.library).showing()
   expect proposal.library.get("page")?.overrides == showing
   expect proposal.effects.any(it => it.is_blocking()) == (showing.size < screen.overrides.size)
+}
+
+// Matches one override straight across, without any planning.
+fn carried(
+  state: State,
+  layers: [Layer],
+  override: Tracked,
+  from: Int,
+  to: Int,
+  stated: Stated,
+) -> Tracked {
+  var update = Update()
+  update.watch(layers, override)
+  update.learn_all(state.library_at(from), state.library_at(to), stated)
+  update.carry(layers, override)
+}
+
+// What becomes of an override if its team adopts each release that has replacements for anything
+// that its instance has held, and the release before that one, and then the latest.
+fn step_by_step(state: State, screen: Screen, take override: Tracked) -> Tracked {
+  own = screen.layers.filter(it => override.target.starts_with("{it.id}/"))
+  var held = Set<Text>(), reached = screen.release
+  for number in screen.release..=state.latest_release() {
+    for _, placed in expand(state.library_at(number), own, []) {
+      if placed.layer.component() is some(name) { _ = held.add(name) }
+    }
+
+    stated = state.stated_at(number)
+    if number > screen.release and stated.any((name, _) => held.has(name)) {
+      override = carried(state, own, override, reached, number - 1, Stated())
+      override = carried(state, own, override, number - 1, number, stated)
+      reached = number
+    }
+  }
+
+  carried(state, own, override, reached, state.latest_release(), Stated())
+}
+
+fn location_in(state: State, screen: Screen, id: Str) -> Text? {
+  if not screen.overrides[id].is_showing() { return none }
+
+  layers = screen.render(state.library_at(screen.release))
+
+  // It starts inside the instance.
+  location_of(layers, screen.overrides[id].target).cut_text(" / ").1
+}
+
+test "screens on any releases end as if they had stopped for just the replacements that concern them" (
+  first: Version,
+  later: [(Version, Picks?); 4],
+) {
+  var state = empty_state(), library = Library.of(components_of(first)), screens = List<Screen>()
+  state.add_release(library, Stated())
+  for (version, picks) in later {
+    screens.push(Screen { ..fully_overridden(library), release: state.latest_release() })
+    next = Library.of(components_of(version))
+    state.add_release(next, picked(picks else [], ["button", "card"], library, next))
+    library = next
+  }
+
+  for adoption in plan(state, screens, goal_of(state, 5), with_locations: true) {
+    adoption.after.check(library)
+    changes = adoption.changes()
+    expect changes.filter_map(it => it.id) == adoption.before.overrides.keys()
+    for at, id in adoption.before.overrides.keys() {
+      was = adoption.before.overrides[id]
+      expect adoption.after.overrides[id] == step_by_step(state, adoption.before, was)
+      expect changes[at].from_location == location_in(state, adoption.before, id)
+      expect changes[at].to_location == location_in(state, adoption.after, id)
+    }
+  }
 }

@@ -6,8 +6,9 @@ import tasks
 import server/http { Request, Response, SignedIn }
 import server/verbs { Verbs }
 import ./access
-import ./adoption { Adoption, Goal }
+import ./adoption { Adoption }
 import ./flaw { Flaw }
+import ./itinerary { Goal }
 import ./screen { Screen }
 import ./screens { ScreenSummary }
 import ./slug { Slug }
@@ -36,7 +37,7 @@ data Adopted is Json { screens: List<ScreenSummary> }
 pub fn goal_of(state: State, release: Int) -> Goal {
   if not state.releases.has(release) { fail error.new(422, code: "unknown_release") }
 
-  Goal { release, library: state.library_at(release) }
+  Goal { release, library: state.library_at(release), stated: state.stated_at(release) }
 }
 
 // An adoption for each screen that's behind, by its id, and the library that they all fit.
@@ -88,7 +89,7 @@ fn plan_for_team(state: State, team: Str, asked: Adopt) -> Plan {
     if size > max_bytes_before { fail too_large() }
   }
 
-  adoptions = adoption.plan(state, behind.values(), goal, (planned, _) => planned)
+  adoptions = adoption.plan(state, behind.values(), goal)
   if adoptions.sum(it => bytes.encode(it.after).size) > max_bytes_after { fail too_large() }
 
   var by_id = Map<Text, Adoption>()

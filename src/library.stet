@@ -113,6 +113,20 @@ pub fn Library.layers_of(self, name: Str) -> [Layer]? {
   (try @entries.get(name)).component.layers[..]
 }
 
+// This component, and all that it contains at any depth.
+pub fn Library.components_in(self, name: Str) -> Set<Text> {
+  var found = Set<Text>(), pending: List<Text> = [name]
+  while pending.pop() is some(next) {
+    if not found.add(next) { continue }
+
+    for layer in @entries[next].component.layers {
+      if layer.component() is some(inner) { pending.push(inner) }
+    }
+  }
+
+  found
+}
+
 // Whether `outer` has a layer that's an instance of `inner`.
 pub spec fn Library.holds(self, outer: Str, inner: Str) -> Bool {
   @get(outer) is some(component) and any layer in component.layers { layer.component() == inner }

@@ -4,11 +4,12 @@ import json { Json }
 import server/http { Request, Response, SignedIn }
 import server/verbs { Verbs }
 import ./access { Maintainer }
-import ./adoption { Goal }
+import ./adoption
 import ./adoptions { goal_of }
 import ./flaw { Kind }
+import ./itinerary { Goal }
 import ./paging { Page, Wanted }
-import ./proposal { Effect }
+import ./proposal { Effect, Proposal }
 import ./releases { outdated_in, proposal_for }
 import ./screen { Screen }
 import ./screens { Rendered }
@@ -61,26 +62,25 @@ data ScreenPreview is Json {
 data Row { team: Text, id: Text, screen: Screen }
 
 fn preview_all(state: State, rows: [Row], goal: Goal) -> List<ScreenPreview> {
-  outcomes = adoption.plan(state, rows.map(row => row.screen), goal, (planned, update) => {
-    (planned.flaw?.kind, planned.changes(update))
-  })
-
+  planned = adoption.plan(state, rows.map(row => row.screen), goal, with_locations: true)
   List.filled_by(rows.size, at => {
-    (Row { team, id, screen }, (flaw, changes)) = (rows[at], outcomes[at])
+    Row { team, id, screen } = rows[at]
+    (flaw, changes) = (planned[at].flaw?.kind, planned[at].changes())
     Screen { name, release, revision, .. } = screen
     ScreenPreview { team, id, name, release, revision, flaw, changes }
   })
 }
 
 fn render_adopted(state: State, screen: Screen, goal: Goal) -> Rendered {
-  adopted = adoption.plan(state, [screen], goal, (planned, _) => planned)[0]
+  adopted = adoption.plan(state, [screen], goal)[0]
   if adopted.flaw is some(flaw) { fail flaw.to_error() }
 
   Rendered.of(adopted.after, goal.library)
 }
 
 fn goal_of_draft(state: State, draft: Str) -> Goal {
-  Goal { release: state.latest_release() + 1, library: proposal_for(state, draft).library }
+  Proposal { library, stated, .. } = proposal_for(state, draft)
+  Goal { release: state.latest_release() + 1, library, stated }
 }
 
 fn draft_on_screens(

@@ -1,10 +1,16 @@
 import json
 import server/scenarios { Reply, TestClient }
-import ./design { Override }
+import ./design { Layer, Override }
 import ./samples {
-  checkout_library, component, label_rebuilt, label_as, label_extracted, text_with, two_buttons,
+  botao, card_overrides, instance, label_split, layer, checkout_library, component, label_rebuilt,
+  label_as, label_extracted, text_with, two_buttons,
 }
-import ./scenes { draft_of, new_maintainer, publish, release, restate, stating, with_server }
+import ./scenes {
+  draft_of, new_designer, new_maintainer, new_screen, publish, release, restate, stating,
+  with_server,
+}
+import ./screens { Rendered }
+import ./update { Change }
 
 // Gives the scene a maintainer, and an empty draft over the first release.
 fn with_draft(scene: fn(TestClient, Str)) {
@@ -153,5 +159,149 @@ test "a replacement gives a component's own override somewhere to go" with scena
     card = lia.get("/releases/3/components/card")
     expect card.text_at("overrides.0.target") == "pay/rotulo"
       and card.json_at("replacements") == `{}`
+  })
+}
+
+// A team's screen with one card, which says "Pagar" on one button and "Voltar" on the other.
+data Checkout { designer: TestClient, path: Text }
+
+fn Checkout.new(team: Str) -> Checkout {
+  designer = new_designer("of-{team}", team)
+  path = new_screen(designer, team, [instance("c", "card")], copy card_overrides()[..2])
+  Checkout { designer, path }
+}
+
+fn Checkout.adopt(self, number: Int) {
+  asked = json.object().put("release", number).finish()
+  expect @designer.post("{@path.cut_text("/screens/").0}/adopt", asked).status() == 200
+}
+
+// The paths of the layers that say this.
+fn Checkout.saying(self, words: Str) -> List<Text> {
+  rendered = json.decode<Rendered>(@designer.get("{@path}/rendered").body)
+  rendered.layers.filter(it => it.content == :text(words)).map(it => it.path)
+}
+
+// The status of each of the first screen's overrides, and then its place or its candidates.
+fn fates(preview: Reply) -> Text {
+  changes = json.decode<List<Change>>(preview.json_at("items.0.changes"))
+  changes.map(it => Text("{it.status} {it.to else it.candidates.join(" ")}".trim())).join(", ")
+}
+
+test "overrides follow a label into a text component, once their team adopts" with scenarios {
+  with_draft((lia, draft) => {
+    checkout = Checkout("pix")
+    restate(lia, draft, "button", label_extracted(), `{"label":"label/value"}`)
+    expect fates(lia.get("{draft}/preview/screens"))
+      == "moved c/pay/label/value, moved c/cancel/label/value"
+
+    expect publish(lia, draft).status() == 201
+    expect checkout.saying("Pagar") == ["c/pay/label"]
+    checkout.adopt(2)
+    expect checkout.saying("Pagar") == ["c/pay/label/value"]
+  })
+}
+
+test "overrides leave a label whose id is reused" with scenarios {
+  with_draft((lia, draft) => {
+    _ = Checkout("pix")
+    legal = samples.button_with(Layer { ..botao(), name: "Legal" })
+    button = component(legal.layers + [layer("main", "Label", :text("Continuar"))])
+    restate(lia, draft, "button", button, `{"label":"main"}`)
+    preview = lia.get("{draft}/preview/screens")
+    expect fates(preview) == "conflict c/pay/main, conflict c/cancel/main"
+    expect preview.text_at("items.0.changes.{each(0, 1)}.library_value.text") == "Continuar"
+
+    restate(lia, draft, "button", button, `{"label":null}`)
+    expect fates(lia.get("{draft}/preview/screens")) == "lost, lost"
+  })
+}
+
+test "overrides go with a listed button, and give way to one that takes their button's place"
+    with scenarios {
+  with_draft((lia, draft) => {
+    _ = Checkout("pix")
+    restate(lia, draft, "button", label_as("title"), `{}`)
+    restate(lia, draft, "card", two_buttons(), `{"pay":"cancel","cancel":"pay"}`)
+    expect fates(lia.get("{draft}/preview/screens")) == "moved c/cancel/title, moved c/pay/title"
+
+    restate(lia, draft, "card", two_buttons(), `{"pay":"cancel"}`)
+    expect fates(lia.get("{draft}/preview/screens"))
+      == "moved c/cancel/title, uncertain c/cancel/title"
+  })
+}
+
+test "a replacement settles a tie, and the card's wins over the button's" with scenarios {
+  with_draft((lia, draft) => {
+    _ = Checkout("pix")
+    restate(lia, draft, "button", label_split(), `{"label":"top"}`)
+    expect fates(lia.get("{draft}/preview/screens")) == "moved c/pay/top, moved c/cancel/top"
+
+    restate(lia, draft, "card", two_buttons(), `{"pay/label":"pay/bottom"}`)
+    expect fates(lia.get("{draft}/preview/screens")) == "moved c/pay/bottom, moved c/cancel/top"
+  })
+}
+
+test "a replacement only conflicts where the value that was overridden has changed" with scenarios {
+  with_draft((lia, draft) => {
+    ok = Override { target: "pay/label", set: :text("OK") }
+    release(lia, [("card", component(two_buttons().layers, [ok]))])
+    _ = Checkout("pix")
+    restate(lia, draft, "button", label_rebuilt("Continuar"), `{"label":"rotulo"}`)
+    expect fates(lia.get("{draft}/preview/screens"))
+      == "moved c/pay/rotulo, conflict c/cancel/rotulo"
+  })
+}
+
+test "skipping a release doesn't skip its replacements" with scenarios {
+  with_draft((lia, _) => {
+    checkout = Checkout("pix")
+    release(lia, [("button", label_as("title"))])
+    (draft, layers) = (draft_of(lia, []), label_rebuilt("Botão").layers + [botao()])
+    restate(lia, draft, "button", component(layers), `{"title":"rotulo"}`)
+    expect publish(lia, draft).status() == 201
+    release(lia, [
+      ("button", component([layers[0], Layer { ..layers[1], id: "caption" }, layers[2]])),
+    ])
+
+    preview = lia.get("/teams/pix/preview/4/screens")
+    expect fates(preview) == "moved c/pay/caption, moved c/cancel/caption"
+    expect preview.text_at("items.0.changes.0.from") == "c/pay/label"
+    checkout.adopt(4)
+    expect checkout.saying("Pagar") == ["c/pay/caption"]
+  })
+}
+
+test "a release's replacements aren't applied again to a screen that's on it" with scenarios {
+  with_draft((lia, draft) => {
+    checkout = Checkout("pix")
+    restate(lia, draft, "card", two_buttons(), `{"pay":"cancel","cancel":"pay"}`)
+    expect publish(lia, draft).status() == 201
+    checkout.adopt(2)
+    expect lia.get(checkout.path.replace("/screens/", "/preview/2/screens/")).body
+      == lia.get("{checkout.path}/rendered").body
+
+    release(lia, [("new", text_with("value"))])
+    checkout.adopt(3)
+    expect checkout.saying("Pagar") == ["c/cancel/label"]
+  })
+}
+
+test "a waiting override's candidates are replaced, whether or not its team stopped for the tie"
+    with scenarios {
+  with_draft((lia, _) => {
+    (prompt, late) = (Checkout("pix"), Checkout("boleto"))
+    release(lia, [("button", label_split())])
+    prompt.adopt(2)
+    draft = draft_of(lia, [])
+    restate(lia, draft, "button", label_rebuilt("Continuar"), `{"top":"rotulo","bottom":null}`)
+    expect publish(lia, draft).status() == 201
+
+    for checkout in [prompt, late] {
+      checkout.adopt(3)
+      expect checkout.saying("Pagar").is_empty()
+      expect lia.get(checkout.path).json_at("unresolved.0.doubt")
+        == `{"reason":"ambiguous","candidates":["c/pay/rotulo"]}`
+    }
   })
 }

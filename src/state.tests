@@ -5,6 +5,9 @@ import ./design { Layer, Override }
 import ./samples { component, instance, named }
 import ./tracked { Doubt, Tracked }
 
+// Other modules can't build one.
+pub fn empty_state() -> State { State {} }
+
 fn sample_state() -> State {
   var state = State {}
   state.seats.put(("pix", "ana"), Seat {})

@@ -265,10 +265,23 @@ pub spec fn Change.tells(self, was: Tracked, now: Tracked) -> Bool {
   }
 }
 
+// Where a designer would look for an override's layer before and after, while it's showing.
+pub data Locations { from: Text? = none, to: Text? = none }
+
+pub fn Update.locate(self, layers: [Layer], override: Tracked) -> Locations {
+  if not override.is_showing() { return Locations {} }
+
+  fate = @fate_of(layers, override.target)
+  Locations { from: fate.was.location, to: fate.now?.location }
+}
+
 // `after` is what `carry` returned for `before`.
 pub fn Update.describe(self, layers: [Layer], before: Tracked, after: Tracked) -> Change {
-  fate: Fate? = if before.is_showing() { @fate_of(layers, before.target) } else { none }
-  (from_location, to_location) = (fate?.was.location, fate?.now?.location)
+  Change.of(before, after, @locate(layers, before))
+}
+
+pub fn Change.of(before: Tracked, after: Tracked, locations: Locations) -> Change {
+  (from_location, to_location) = (locations.from, locations.to)
   status: Status = match after.doubt?.reason {
     some(:conflict) => :conflict
     some(:ambiguous) => :ambiguous
