@@ -19,6 +19,7 @@ import ./releases
 import ./screens
 import ./state { database }
 import ./teams
+import ./unmatched
 
 fn add_routes(edit router: http.Router<Text>) {
   accounts.add_routes(edit router)
@@ -34,6 +35,7 @@ fn add_routes(edit router: http.Router<Text>) {
       overrides.add_routes(edit group)
       adoptions.add_routes(edit group)
       previews.add_routes(edit group)
+      unmatched.add_routes(edit group)
     },
   )
 

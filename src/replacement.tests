@@ -13,7 +13,7 @@ import ./screens { Rendered }
 import ./update { Change }
 
 // Gives the scene a maintainer, and an empty draft over the first release.
-fn with_draft(scene: fn(TestClient, Str)) {
+pub fn with_draft(scene: fn(TestClient, Str)) {
   with_server(() => {
     lia = new_maintainer("lia")
     release(lia, checkout_library())
@@ -111,6 +111,7 @@ test "a newer release can spoil a replacement, until the draft is mended" with s
     restate(lia, draft, "card", two_buttons(), `{"pay/label":"cancel/label"}`)
     release(lia, [("button", label_as("title"))])
     for reply in [
+      lia.get("{draft}/components/card/unmatched"),
       lia.get("{draft}/preview"),
       lia.get("{draft}/preview/screens"),
       publish(lia, draft),

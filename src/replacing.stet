@@ -25,6 +25,11 @@ data Entry { from: Text, to: Text?, depth: Int }
 // `entries` gives a layer its own entry, or else that of the innermost listed instance around it.
 pub type Outcome { pub readonly matches: Matches = Map(), entries: Map<Text, Entry> = Map() }
 
+// Whether this layer is lost because it, or an instance around it, is listed with no replacement.
+pub fn Outcome.is_stated_lost(self, path: Str) -> Bool {
+  @entries.get(path) is some(entry) and entry.to is none
+}
+
 // Returns a match for each old layer. No two are found at the same new layer.
 pub fn match_as_stated(versions: Versions, stated: Stated) -> Outcome {
   usual = match_layers(versions.before, versions.after)

@@ -1,0 +1,56 @@
+// The route that shows maintainers which layers they may want to state replacements for.
+import error
+import json { Json }
+import server/http { Request }
+import server/verbs { Verbs }
+import ./access { Maintainer }
+import ./matching { Match }
+import ./paging { Page, Wanted }
+import ./releases { proposal_for }
+import ./replacing { Outcome, Versions, match_as_stated }
+import ./slug { Slug }
+import ./state { database }
+import ./tracked { Reason }
+
+pub fn add_routes(edit router: http.Router<Text>) {
+  router.read("GET /drafts/:draft/components/:component/unmatched", list)
+}
+
+data Unmatched is Json { from: Text, status: Reason, candidates: List<Text> }
+
+fn Unmatched.of(from: Str, successor: Match) -> Unmatched? {
+  match successor {
+    :found(_) => none
+    :ambiguous(candidates) => Unmatched { from, status: :ambiguous, candidates }
+    :uncertain(candidate) => Unmatched { from, status: :uncertain, candidates: [candidate] }
+    :lost => Unmatched { from, status: :lost, candidates: [] }
+  }
+}
+
+fn list(
+  _: Maintainer,
+  request: Request,
+  draft: Str,
+  component: Slug,
+  wanted: Wanted,
+) -> Page<Unmatched> {
+  database.read(request, state => {
+    _ = error.found(state.drafted.get((draft, component)))
+    (released, proposal) = (state.library_at(state.latest_release()), proposal_for(state, draft))
+    if released.get(component) is none { return Page<Unmatched> { items: [], next: none } }
+
+    versions = Versions.of(component, released, proposal.library)
+    page_of(match_as_stated(versions, proposal.stated), wanted)
+  })
+}
+
+// A cursor is an old layer's path, so stating replacements between pages doesn't shift the rest. As
+// in other lists, one that isn't known gets the first page.
+fn page_of(outcome: Outcome, wanted: Wanted) -> Page<Unmatched> {
+  paths = outcome.matches.keys()
+  start = paths.find(wanted.from) else 0
+  rest = paths[start..]
+    .filter(path => not outcome.is_stated_lost(path))
+    .filter_map(path => Unmatched.of(path, outcome.matches[path]))
+  Page { items: copy rest.first_items(wanted.limit), next: rest.get(wanted.limit)?.from }
+}
