@@ -229,7 +229,7 @@ fn match_by_clues(before: Expansion, after: Expansion) -> Map<Text, Match> {
   matches
 }
 
-fn is_in(expansion: Expansion, path: Str, placed: Placed) -> Bool {
+pub fn is_in(expansion: Expansion, path: Str, placed: Placed) -> Bool {
   expansion.get(path) is some(other) and other.layer.kind() == placed.layer.kind()
 }
 

@@ -4,7 +4,7 @@
 // that. Any other is matched as usual. A layer that then ends up in another's place is uncertain.
 import ./expansion { Expansion, Placed, expand_component }
 import ./library { Library }
-import ./matching { Match, Matches, instance_of, match_layers }
+import ./matching { Match, Matches, instance_of, is_in, match_layers }
 import ./replacement { Stated }
 
 // One component's layers in two libraries.
@@ -18,32 +18,44 @@ pub fn Versions.of(component: Str, before: Library, after: Library) -> Versions 
   }
 }
 
-// A replacement that applies, with its paths in the component that's being matched. `depth` is how
-// many instances lead to the component that states it, among the new layers.
-data Entry { from: Text, to: Text?, depth: Int }
+// A replacement that applies, with its paths in the component that's being matched. `home` is what
+// the new paths begin with inside the component that states it, such as "card/".
+data Entry { from: Text, to: Text?, home: Text }
 
-// `entries` gives a layer its own entry, or else that of the innermost listed instance around it.
-pub type Outcome { pub readonly matches: Matches = Map(), entries: Map<Text, Entry> = Map() }
+type Entries = Map<Text, Entry>
+
+// The entry at this path, or else at that of the innermost instance around it that has one.
+fn innermost(entries: Entries, path: Str) -> Entry? {
+  var place = path
+  while not entries.has(place) { place = try instance_of(place) }
+  entries[place]
+}
+
+// Both are by the old layer's path.
+pub type Outcome { pub readonly matches: Matches, listed: Entries }
 
 // Whether this layer is lost because it, or an instance around it, is listed with no replacement.
 pub fn Outcome.is_stated_lost(self, path: Str) -> Bool {
-  @entries.get(path) is some(entry) and entry.to is none
+  innermost(@listed, path) is some(entry) and entry.to is none
 }
 
 // Returns a match for each old layer. No two are found at the same new layer.
 pub fn match_as_stated(versions: Versions, stated: Stated) -> Outcome {
   usual = match_layers(versions.before, versions.after)
-  if stated.is_empty() { return Outcome { matches: usual } }
+  if stated.is_empty() { return Outcome { matches: usual, listed: Entries() } }
 
   var barred = Set<(Text, Text)>(), insides = Insides()
   loop {
     outcome = match_in_order(versions, stated, usual, barred, edit insides)
     clashes = clashes_in(outcome)
+    if clashes.is_empty() { return outcome }
 
-    // A barred instance isn't found, so its component's entries and their clashes go away.
-    outermost = clashes.map(clash => clash.depth).min() else return outcome
+    // A barred instance isn't found, so a clash with an entry that's stated inside it may go away.
+    contested = Set.of(clashes.map(clash => "{clash.to}/"))
     for clash in clashes {
-      if clash.depth == outermost { _ = barred.add((clash.from, clash.to)) }
+      if not contested.any(place => clash.home.starts_with(place)) {
+        _ = barred.add((clash.from, clash.to))
+      }
     }
   }
 }
@@ -56,60 +68,45 @@ fn match_in_order(
   barred: Set<(Text, Text)>,
   edit insides: Insides,
 ) -> Outcome {
-  var matches = Matches(), entries = Map<Text, Entry>()
-  for path, _ in versions.before {
-    var entry = entry_for(versions, stated, matches, path)
-    if instance_of(path) is some(own) {
-      if not matches.has(own) { panic("an instance comes before its layers") }
-      if entry is none { entry = entries.get(own) }
+  var matches = Matches(), listed = Entries()
+  add_entries(edit listed, stated, versions.component, start: "", home: "")
+  for path, placed in versions.before {
+    if instance_of(path) is some(own) and not matches.has(own) {
+      panic("an instance comes before its layers")
     }
 
-    successor = match entry {
-      some(it) => follow(versions, it, path, edit insides)
+    unhindered = match innermost(listed, path) {
+      some(entry) => follow(versions, entry, path, edit insides)
       none => usual[path]
     }
 
-    matches[path] = if successor is :found(to) and barred.has((path, to)) {
+    successor: Match = if unhindered is :found(to) and barred.has((path, to)) {
       :uncertain(to)
     } else {
-      successor
+      unhindered
     }
 
-    if entry is some(it) { entries[path] = it }
+    matches[path] = successor
+    if successor is :found(to)
+        and placed.layer.component() is some(component)
+        and versions.after[to].layer.component() == component {
+      add_entries(edit listed, stated, component, start: "{path}/", home: "{to}/")
+    }
   }
 
-  Outcome { matches, entries }
+  Outcome { matches, listed }
 }
 
-// The entry of the outermost component that lists this layer.
-fn entry_for(versions: Versions, stated: Stated, matches: Matches, from: Str) -> Entry? {
-  if stated.get(versions.component) is some(own) and own.get(from) is some(to) {
-    return Entry { from, to, depth: 0 }
+// Lists a component's entries where its old paths begin with `start`, and its new ones with `home`.
+// An outer component has listed its own by now, and those win.
+fn add_entries(edit listed: Entries, stated: Stated, component: Str, start: Str, home: Str) {
+  replacements = stated.get(component) else return
+  for key, replacement in replacements {
+    from = "{start}{key}"
+    if not listed.has(from) {
+      listed[from] = Entry { from, to: replacement.map(to => "{home}{to}"), home }
+    }
   }
-
-  var entry: Entry? = none, inner = from
-  while instance_of(inner) is some(outer) {
-    entry = entry_through(versions, stated, matches, outer, from) else entry
-    inner = outer
-  }
-
-  entry
-}
-
-// What the component of an instance around this layer states for it, if that applies.
-fn entry_through(
-  versions: Versions,
-  stated: Stated,
-  matches: Matches,
-  instance: Str,
-  from: Str,
-) -> Entry? {
-  component = try versions.before[instance].layer.component()
-  replacement = try (try stated.get(component)).get(from[instance.size + 1..])
-  :found(home) = matches[instance] else return none
-  if versions.after[home].layer.component() != component { return none }
-
-  Entry { from, to: replacement.map(to => "{home}/{to}"), depth: 1 + home.count("/") }
 }
 
 // The matches inside each listed instance, by its path and its replacement's. In them, both of
@@ -122,6 +119,10 @@ const stand_in = "i"
 fn follow(versions: Versions, entry: Entry, path: Str, edit insides: Insides) -> Match {
   home = entry.to else return :lost
   if path == entry.from { return :found(home) }
+
+  // Most keep their path within the instance, which takes no comparing.
+  namesake = rebased(path, entry.from, home)
+  if is_in(versions.after, namesake, versions.before[path]) { return :found(namesake) }
 
   if not insides.has((entry.from, home)) {
     insides[(entry.from, home)] =
@@ -154,36 +155,36 @@ fn by_itself(layers: Expansion, instance: Str) -> Expansion {
 // Replaces the start of a path.
 fn rebased(path: Str, start: Str, new_start: Str) -> Text { "{new_start}{path[start.size..]}" }
 
-// A layer that's found at or inside the replacement of an entry of this depth, which isn't its own.
-data Clash { from: Text, to: Text, depth: Int }
+// A layer that's found at another's replacement, or inside that of an instance that it wasn't in.
+// `home` is that of the entry whose way it's in.
+data Clash { from: Text, to: Text, home: Text }
 
 fn clashes_in(outcome: Outcome) -> List<Clash> {
-  owners = owners_in(outcome.entries)
+  owners = owners_in(outcome.listed)
   var clashes = List<Clash>()
   for from, successor in outcome.matches {
     :found(to) = successor else continue
-    if owner_of(owners, to) is some(owner) and outcome.entries.get(from)?.from != owner.from {
-      clashes.push(Clash { from, to, depth: owner.depth })
+    owner = innermost(owners, to) else continue
+    belongs = if owners.has(to) {
+      from == owner.from
+    } else {
+      innermost(outcome.listed, from) == owner
     }
+
+    if not belongs { clashes.push(Clash { from, to, home: owner.home }) }
   }
 
   clashes
 }
 
-// The entry that wins each replacement, which is the outermost component's.
-fn owners_in(entries: Map<Text, Entry>) -> Map<Text, Entry> {
-  var owners = Map<Text, Entry>()
-  for _, entry in entries {
+// The entry that wins each replacement, which is the outermost component's, by the new path.
+fn owners_in(listed: Entries) -> Entries {
+  var owners = Entries()
+  for _, entry in listed {
     to = entry.to else continue
-    if not (owners.get(to) is some(rival) and rival.depth <= entry.depth) { owners[to] = entry }
+    is_beaten = owners.get(to) is some(rival) and rival.home.size <= entry.home.size
+    if not is_beaten { owners[to] = entry }
   }
 
   owners
-}
-
-// The owner of the innermost replacement that this new layer is, or is inside.
-fn owner_of(owners: Map<Text, Entry>, to: Str) -> Entry? {
-  var place = to
-  while not owners.has(place) { place = try instance_of(place) }
-  owners[place]
 }
