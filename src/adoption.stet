@@ -1,30 +1,39 @@
 // Moves screens to a newer library. A preview and a real adoption are the same work, and differ
 // only in what's done with the result.
 import ./flaw { Flaw }
-import ./itinerary { Goal, Travelers, legs_to }
+import ./itinerary { Goal, Leg, Travelers, legs_to }
 import ./library { Library }
+import ./replacement { Stated }
 import ./screen { Screen, check_layers }
 import ./state { State }
 import ./tracked { Tracked }
-import ./update { Change, Locations, Update }
+import ./update { Change, Locations, Update, is_carried }
 
 // `flaw` says why `after` can't be saved, if the new components make it too large or too deep.
 pub type Adoption {
   pub readonly before: Screen,
   pub readonly after: Screen,
   pub readonly flaw: Flaw?,
-  locations: Map<Text, Locations> = Map(),  // by the override's id
+
+  // These are by the override's id.
+  reached: Map<Text, Int> = Map(),
+  locations: Map<Text, Locations>?,
 }
   claim @after.keeps_overrides_of(@before)
   claim @after.name == @before.name and @after.layers == @before.layers
   claim @after.revision > @before.revision
 
 // Its overrides are as they were until it takes its legs.
-fn Adoption.new(screen: Screen, goal: Goal) -> Adoption {
+fn Adoption.new(screen: Screen, goal: Goal, with_locations: Bool) -> Adoption {
   claim identical(result.before, screen) and result.after.release == goal.release
 
   after = Screen { ..screen, release: goal.release, revision: screen.revision + 1 }
-  Adoption { before: screen, after, flaw: flaw_in(screen, goal.library) }
+  Adoption {
+    before: screen,
+    after,
+    flaw: flaw_in(screen, goal.library),
+    locations: if with_locations { Map() } else { none },
+  }
 }
 
 // The ids of the overrides in those of its instances that are among the travelers.
@@ -42,14 +51,40 @@ fn Adoption.overrides_of(self, travelers: Travelers) -> Set<Text> {
   ids
 }
 
-fn Adoption.carry(edit self, id: Str, update: Update) {
+// A leg, with all that its matching needs.
+data Step { leg: Leg, before: Library, after: Library, stated: Stated }
+
+fn Adoption.carry(edit self, id: Str, update: Update, step: Step) {
+  require @release_of(id) == step.leg.from
+  proved require update.is_between(step.before, step.after, step.stated)
+
+  // If it was showing, it goes where its layer did, or waits if that's in doubt. No other changes.
+  claim every key, was in (old self).after.overrides {
+    @after.overrides.get(key) is some(now)
+      and if key == id {
+        not was.is_showing()
+          or is_carried(was, now, @before.layers, step.before, step.after, step.stated)
+      } else {
+        now == was
+      }
+  }
+
+  // It keeps its location from before its first leg, and after its last.
+  if edit @locations is some(locations) {
+    next = update.locate(@before.layers, @after.overrides[id])
+    locations.get_or_insert(id, next).to = next.to
+  }
+
   @after.overrides[id] = update.carry(@before.layers, @after.overrides[id])
+  @reached[id] = step.leg.to
 }
 
-// Keeps where the override was before its first leg, and where it will be after this one.
-fn Adoption.locate(edit self, id: Str, update: Update) {
-  next = update.locate(@before.layers, @after.overrides[id])
-  @locations.get_or_insert(id, next).to = next.to
+// The release that an override has been carried to so far.
+fn Adoption.release_of(self, id: Str) -> Int { @reached.get(id) else @before.release }
+
+// An override with neither a layer nor a candidate has nothing to carry.
+fn Adoption.has_arrived(self) -> Bool {
+  @after.overrides.all((id, it) => @release_of(id) == @after.release or it.places().is_empty())
 }
 
 fn flaw_in(screen: Screen, library: Library) -> Flaw? {
@@ -57,7 +92,7 @@ fn flaw_in(screen: Screen, library: Library) -> Flaw? {
   none
 }
 
-// Lists what happens to each override. It has to have been planned with locations.
+// Lists what happens to each override.
 pub fn Adoption.changes(self) -> List<Change> {
   claim result.size == @before.overrides.size
   claim every id, was in @before.overrides {
@@ -65,8 +100,9 @@ pub fn Adoption.changes(self) -> List<Change> {
       and any change in result { change.id == id and change.tells(was, now) }
   }
 
+  locations = @locations else panic("a preview is planned with locations")
   @before.overrides.map((id, override) => {
-    Change { ..Change.of(override, @after.overrides[id], @locations.get(id) else Locations {}), id }
+    Change { ..Change.of(override, @after.overrides[id], locations.get(id) else Locations {}), id }
   })
 }
 
@@ -78,25 +114,45 @@ pub fn plan(
   goal: Goal,
   with_locations: Bool = false,
 ) -> List<Adoption> {
-  var adoptions = screens.map(screen => Adoption(screen, goal))
+  var adoptions = screens.map(screen => Adoption(screen, goal, with_locations))
   legs = legs_to(state, screens, goal)
-  for leg in legs.keys().sorted() {
-    var update = Update()
-    for adoption in adoptions {
-      for id in adoption.overrides_of(legs[leg]) {
-        update.watch(adoption.before.layers, adoption.after.overrides[id])
-      }
-    }
+  for leg in legs.keys().sorted() { take_leg(edit adoptions, legs[leg], leg, state, goal) }
 
-    (from, to) = (state.library_at(leg.from), goal.library_on_way(state, leg.to))
-    update.learn_all(from, to, goal.stated_for(state, leg))
-    for edit adoption in adoptions {
-      for id in adoption.overrides_of(legs[leg]) {
-        if with_locations { adoption.locate(id, update) }
-        adoption.carry(id, update)
-      }
+  if not adoptions.all(it => it.has_arrived()) { panic("an instance's legs end at the goal") }
+  adoptions
+}
+
+fn take_leg(
+  edit adoptions: List<Adoption>,
+  travelers: Travelers,
+  leg: Leg,
+  state: State,
+  goal: Goal,
+) {
+  // A leg is matched between the libraries of its own releases, with its own replacements.
+  claim before Adoption.carry(_, _, _, step) {
+    step.leg == leg
+      and identical(step.before, state.library_at(leg.from))
+      and identical(step.after, goal.library_on_way(state, leg.to))
+      and identical(step.stated, goal.stated_for(state, leg))
+  }
+
+  var update = Update()
+  for adoption in adoptions {
+    for id in adoption.overrides_of(travelers) {
+      update.watch(adoption.before.layers, adoption.after.overrides[id])
     }
   }
 
-  adoptions
+  step = Step {
+    leg,
+    before: state.library_at(leg.from),
+    after: goal.library_on_way(state, leg.to),
+    stated: goal.stated_for(state, leg),
+  }
+
+  update.learn_all(step.before, step.after, step.stated)
+  for edit adoption in adoptions {
+    for id in adoption.overrides_of(travelers) { adoption.carry(id, update, step) }
+  }
 }

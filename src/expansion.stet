@@ -45,9 +45,6 @@ pub fn expand_component(library: Library, name: Str) -> Expansion {
   expand(library, component.layers, component.overrides)
 }
 
-// To a proof, this is none if the call doesn't return.
-pub fn known_layers(library: Library, name: Str) -> Expansion? { expand_component(library, name) }
-
 // Whether the override's layer is here, and has the property that it sets.
 pub fn has_target(expansion: Expansion, override: Override) -> Bool {
   expansion.get(override.target) is some(placed) and placed.layer.accepts(override.set)

@@ -55,9 +55,41 @@ pub fn legs_to(state: State, screens: [Screen], goal: Goal) -> Map<Leg, Traveler
 // A release with replacements for a component, or for one that was inside it as late as `held_at`.
 data Stop { release: Int, held_at: Int }
 
+spec fn Stop.concerns(self, start: Int) -> Bool { start < @release and start <= @held_at }
+
+spec fn are_in_order(stops: [Stop]) -> Bool {
+  every j in 0..stops.size {
+    every i in 0..j { stops[i].release < stops[j].release }
+  }
+}
+
+spec fn has_own_leg(legs: [Leg], release: Int) -> Bool {
+  any leg in legs { leg.from == release - 1 and leg.to == release }
+}
+
 fn legs_between(start: Int, end: Int, stops: [Stop]) -> List<Leg> {
+  // Each release that concerns the instance has a leg to itself. With none, it goes straight
+  // across.
+  claim if are_in_order(stops) {
+    every stop in stops {
+      if stop.concerns(start) { has_own_leg(result, stop.release) }
+    }
+  }
+
+  claim if start < end and every stop in stops { not stop.concerns(start) } {
+    result == [Leg { from: start, to: end }]
+  }
+
   var legs = List<Leg>(), reached = start
-  for stop in stops {
+  for at, stop in stops {
+    invariant (reached == start and legs.is_empty())
+      or any i in 0..at { stops[i].concerns(start) and stops[i].release == reached }
+    invariant if are_in_order(stops) {
+      every i in 0..at {
+        if stops[i].concerns(start) { has_own_leg(legs, stops[i].release) }
+      }
+    }
+
     if stop.release <= reached or stop.held_at < start { continue }
 
     if reached < stop.release - 1 { legs.push(Leg { from: reached, to: stop.release - 1 }) }

@@ -2,9 +2,13 @@
 //
 // A listed layer goes to its replacement, and those inside it are only matched with those inside
 // that. Any other is matched as usual. A layer that then ends up in another's place is uncertain.
+part replacing/rules, replacing/proofs
+
 import ./expansion { Expansion, Placed, expand_component }
 import ./library { Library }
-import ./matching { Match, Matches, instance_of, is_in, match_layers }
+import ./matching {
+  Match, Matches, has_all_around, instance_of, is_in, is_inside, is_right, match_layers,
+}
 import ./replacement { Stated }
 
 // One component's layers in two libraries.
@@ -26,8 +30,16 @@ type Entries = Map<Text, Entry>
 
 // The entry at this path, or else at that of the innermost instance around it that has one.
 fn innermost(entries: Entries, path: Str) -> Entry? {
+  claim if entries.has(path) { result == entries.get(path) }
+  claim if result is not none { is_covered(entries, path) }
+
   var place = path
-  while not entries.has(place) { place = try instance_of(place) }
+  while not entries.has(place) {
+    invariant place == path or (is_inside(path, place) and not entries.has(path))
+
+    place = try instance_of(place)
+  }
+
   entries[place]
 }
 
@@ -41,6 +53,8 @@ pub fn Outcome.is_stated_lost(self, path: Str) -> Bool {
 
 // Returns a match for each old layer. No two are found at the same new layer.
 pub fn match_as_stated(versions: Versions, stated: Stated) -> Outcome {
+  claim every from, successor in result.matches { is_as_stated(versions, stated, from, successor) }
+
   usual = match_layers(versions.before, versions.after)
   if stated.is_empty() { return Outcome { matches: usual, listed: Entries() } }
 
@@ -48,6 +62,7 @@ pub fn match_as_stated(versions: Versions, stated: Stated) -> Outcome {
   loop {
     outcome = match_in_order(versions, stated, usual, barred, edit insides)
     clashes = clashes_in(outcome)
+    prove if clashes.is_empty() { heeds_all(versions, stated, outcome) }
     if clashes.is_empty() { return outcome }
 
     // A barred instance isn't found, so a clash with an entry that's stated inside it may go away.
@@ -68,9 +83,21 @@ fn match_in_order(
   barred: Set<(Text, Text)>,
   edit insides: Insides,
 ) -> Outcome {
+  proved require every path, successor in usual {
+    is_right(versions.before, versions.after, path, successor)
+  }
+
+  claim lists_all(versions, stated, result.matches, result.listed)
+  claim every from, successor in result.matches { heeds(versions, result.listed, from, successor) }
+
   var matches = Matches(), listed = Entries()
   add_entries(edit listed, stated, versions.component, start: "", home: "")
+  prove is_use(versions, matches, versions.component, "", "")
   for path, placed in versions.before {
+    invariant every key, _ in matches { not _rest.has(key) and has_all_around(matches, key) }
+    invariant lists_all(versions, stated, matches, listed)
+    invariant every from, its in matches { heeds(versions, listed, from, its) }
+
     if instance_of(path) is some(own) and not matches.has(own) {
       panic("an instance comes before its layers")
     }
@@ -86,12 +113,30 @@ fn match_in_order(
       unhindered
     }
 
+    prove heeds(versions, listed, path, successor)
+    spec earlier = Outcome { matches, listed }
     matches[path] = successor
     if successor is :found(to)
         and placed.layer.component() is some(component)
         and versions.after[to].layer.component() == component {
       add_entries(edit listed, stated, component, start: "{path}/", home: "{to}/")
+      proof one_more_use(
+        versions,
+        stated,
+        earlier,
+        matches,
+        listed,
+        path,
+        to,
+        component,
+        "{path}/",
+        "{to}/",
+      )
+    } else {
+      proof no_more_uses(versions, stated, earlier, matches, path, successor)
     }
+
+    proof one_more_heeds(versions, earlier, matches, listed, path, successor)
   }
 
   Outcome { matches, listed }
@@ -100,8 +145,15 @@ fn match_in_order(
 // Lists a component's entries where its old paths begin with `start`, and its new ones with `home`.
 // An outer component has listed its own by now, and those win.
 fn add_entries(edit listed: Entries, stated: Stated, component: Str, start: Str, home: Str) {
+  claim adds_entries(listed, old listed, stated, component, start, home)
+
   replacements = stated.get(component) else return
   for key, replacement in replacements {
+    invariant only_adds(listed, old listed, stated, component, start, home)
+    invariant every done, _ in replacements {
+      _rest.has(done) or any path, _ in listed { path == start.bytes + done }
+    }
+
     from = "{start}{key}"
     if not listed.has(from) {
       listed[from] = Entry { from, to: replacement.map(to => "{home}{to}"), home }
@@ -117,6 +169,8 @@ const stand_in = "i"
 
 // Matches the entry's layer, or an unlisted one inside it.
 fn follow(versions: Versions, entry: Entry, path: Str, edit insides: Insides) -> Match {
+  claim if path == entry.from { obeys(entry, result) }
+
   home = entry.to else return :lost
   if path == entry.from { return :found(home) }
 
@@ -160,9 +214,21 @@ fn rebased(path: Str, start: Str, new_start: Str) -> Text { "{new_start}{path[st
 data Clash { from: Text, to: Text, home: Text }
 
 fn clashes_in(outcome: Outcome) -> List<Clash> {
+  proved require every from, entry in outcome.listed { entry.from == from }
+  claim if result.is_empty() { keeps_places(outcome) }
+
   owners = owners_in(outcome.listed)
   var clashes = List<Clash>()
   for from, successor in outcome.matches {
+    invariant every path, its in outcome.matches {
+      if clashes.is_empty()
+          and not _rest.has(path)
+          and its is :found(place)
+          and owners.get(place) is some(entry) {
+        entry.from == path
+      }
+    }
+
     :found(to) = successor else continue
     owner = innermost(owners, to) else continue
     belongs = if owners.has(to) {
@@ -179,6 +245,14 @@ fn clashes_in(outcome: Outcome) -> List<Clash> {
 
 // The entry that wins each replacement, which is the outermost component's, by the new path.
 fn owners_in(listed: Entries) -> Entries {
+  claim every to, owner in result {
+    owner.to == to and any _, entry in listed { entry == owner }
+  }
+
+  claim every _, entry in listed {
+    if entry.to is some(to) { result.has(to) }
+  }
+
   var owners = Entries()
   for _, entry in listed {
     to = entry.to else continue

@@ -1,13 +1,13 @@
 // Carries overrides from one library to another. Previews, releases and adoptions all use this.
 import json { Json }
 import ./design { Layer, Setting }
-import ./expansion { Expansion, known_layers, location_of }
+import ./expansion { Expansion, location_of }
 import ./library { Library }
 import ./matching {
-  Match, fits_another_better, follows_its_instance, is_best, is_right, lists_tie, max_candidates,
+  Match, fits_another_better, follows_its_instance, is_best, lists_tie, max_candidates,
 }
 import ./replacement { Stated }
-import ./replacing { Versions, match_as_stated }
+import ./replacing { Versions, is_as_stated, is_replaced, match_as_stated, others_are_usual }
 import ./tracked { Doubt, Reason, Tracked }
 
 data Located { layer: Layer, location: Text }
@@ -28,23 +28,42 @@ pub type Update {
 
 pub fn Update.new() -> Update { Update {} }
 
-// Whether every match that it has learned is right for these two libraries.
-pub spec fn Update.is_between(self, before: Library, after: Library) -> Bool {
-  every (component, path), fate in @fates { fate.is_right_for(component, path, before, after) }
-}
-
-// The same, of those that it has learned since `earlier`.
-spec fn Update.adds_to(self, earlier: Update, before: Library, after: Library) -> Bool {
+// Whether every match that it has learned is right for these two libraries and replacements.
+pub spec fn Update.is_between(self, before: Library, after: Library, stated: Stated) -> Bool {
   every (component, path), fate in @fates {
-    identical(earlier.fates.get((component, path)), some(fate))
-      or fate.is_right_for(component, path, before, after)
+    fate.is_right_for(component, path, before, after, stated)
   }
 }
 
-spec fn Fate.is_right_for(self, name: Str, path: Str, before: Library, after: Library) -> Bool {
-  known_layers(before, name) is some(old_layers)
-    and known_layers(after, name) is some(new_layers)
-    and is_right(old_layers, new_layers, path, @successor)
+// The same, of those that it has learned since `earlier`.
+spec fn Update.adds_to(
+  self,
+  earlier: Update,
+  before: Library,
+  after: Library,
+  stated: Stated,
+) -> Bool {
+  every (component, path), fate in @fates {
+    identical(earlier.fates.get((component, path)), some(fate))
+      or fate.is_right_for(component, path, before, after, stated)
+  }
+}
+
+spec fn Fate.is_right_for(
+  self,
+  name: Str,
+  path: Str,
+  before: Library,
+  after: Library,
+  stated: Stated,
+) -> Bool {
+  known_versions(name, before, after) is some(versions)
+    and is_as_stated(versions, stated, path, @successor)
+}
+
+// To a proof, this is none if the call doesn't return.
+fn known_versions(name: Str, before: Library, after: Library) -> Versions? {
+  Versions.of(name, before, after)
 }
 
 // A target, split into the instance that it starts at and its path within that one's component.
@@ -70,7 +89,7 @@ pub fn Update.watch(edit self, layers: [Layer], override: Tracked) {
 }
 
 pub fn Update.learn(edit self, before: Library, after: Library, stated: Stated, component: Str) {
-  claim @adds_to(old self, before, after)
+  claim @adds_to(old self, before, after, stated)
 
   paths = @watched.get(component) else return
   versions = Versions.of(component, before, after)
@@ -83,7 +102,7 @@ pub fn Update.learn(edit self, before: Library, after: Library, stated: Stated, 
 }
 
 pub fn Update.learn_all(edit self, before: Library, after: Library, stated: Stated) {
-  claim @adds_to(old self, before, after)
+  claim @adds_to(old self, before, after, stated)
 
   for component in @watched.keys() { @learn(before, after, stated, component) }
 }
@@ -111,14 +130,14 @@ pub spec fn is_carried(
   layers: [Layer],
   before: Library,
   after: Library,
+  stated: Stated,
 ) -> Bool {
   opaque
 
   inside = known_inside(layers, was.target) else return false
-  old_layers = known_layers(before, inside.component) else return false
-  new_layers = known_layers(after, inside.component) else return false
+  versions = known_versions(inside.component, before, after) else return false
   any successor: Match {
-    is_right(old_layers, new_layers, inside.path, successor)
+    is_as_stated(versions, stated, inside.path, successor)
       and follows(now, inside.instance, successor)
   }
 }
@@ -141,33 +160,40 @@ spec fn waits(override: Tracked, reason: Reason, instance: Str, candidates: [Tex
 
 // An override with two equally good destinations waits for a designer. It's listed as ambiguous
 // with the tied layers, unless both have more likely taken over from other layers. But there's no
-// tie for a layer that follows its instance.
+// tie for a layer that follows its instance, and this leaves out one that a replacement covers.
 pub proof fn a_tie_waits(
   was: Tracked,
   now: Tracked,
   layers: [Layer],
   before: Library,
   after: Library,
+  stated: Stated,
   one: Text,
   other: Text,
 ) {
-  require is_carried(was, now, layers, before, after), one != other
+  require is_carried(was, now, layers, before, after, stated), one != other
   claim if known_inside(layers, was.target) is some(inside)
-      and known_layers(before, inside.component) is some(old_layers)
-      and known_layers(after, inside.component) is some(new_layers)
-      and is_best(old_layers, new_layers, inside.path, one)
-      and is_best(old_layers, new_layers, inside.path, other) {
+      and known_versions(inside.component, before, after) is some(versions)
+      and not is_replaced(versions, stated, inside.path)
+      and is_best(versions.before, versions.after, inside.path, one)
+      and is_best(versions.before, versions.after, inside.path, other) {
     (any tied: List<Text> {
-      lists_tie(old_layers, new_layers, inside.path, tied)
+      lists_tie(versions.before, versions.after, inside.path, tied)
         and waits(now, :ambiguous, inside.instance, tied)
     })
       or (waits(now, :lost, inside.instance, [])
-        and fits_another_better(old_layers, new_layers, inside.path, one)
-        and fits_another_better(old_layers, new_layers, inside.path, other))
+        and fits_another_better(versions.before, versions.after, inside.path, one)
+        and fits_another_better(versions.before, versions.after, inside.path, other))
       or any to: Text {
-        follows_its_instance(old_layers, new_layers, inside.path, to)
-          and follows(now, inside.instance, :found(to))
+        follows_its_instance(versions.before, versions.after, inside.path, to)
+          and (follows(now, inside.instance, :found(to))
+            or (not stated.is_empty() and follows(now, inside.instance, :uncertain(to))))
       }
+  }
+
+  if known_inside(layers, was.target) is some(inside)
+      and known_versions(inside.component, before, after) is some(versions) {
+    others_are_usual(versions, stated, inside.path)
   }
 }
 
@@ -185,8 +211,10 @@ pub fn Update.carry(self, layers: [Layer], override: Tracked) -> Tracked {
 
   claim every before: Library {
     every after: Library {
-      if override.is_showing() and @is_between(before, after) {
-        is_carried(override, result, layers, before, after)
+      every stated: Stated {
+        if override.is_showing() and @is_between(before, after, stated) {
+          is_carried(override, result, layers, before, after, stated)
+        }
       }
     }
   }

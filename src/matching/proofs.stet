@@ -169,7 +169,7 @@ spec fn all_agree(before: Expansion, after: Expansion, matches: Matches) -> Bool
   }
 }
 
-spec fn has_all_around(matches: Matches, path: Str) -> Bool {
+pub spec fn has_all_around(matches: Matches, path: Str) -> Bool {
   opaque
 
   every outer: Text {

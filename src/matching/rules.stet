@@ -94,7 +94,7 @@ spec fn follows_clues(before: Expansion, after: Expansion, from: Str, successor:
   }
 }
 
-spec fn is_inside(path: Str, outer: Str) -> Bool { path.starts_with(outer.bytes + "/") }
+pub spec fn is_inside(path: Str, outer: Str) -> Bool { path.starts_with(outer.bytes + "/") }
 
 // The component of the instance `outer`, if the layer at `path` is somewhere inside that.
 spec fn component_around(layers: Expansion, outer: Str, path: Str) -> Slug? {
