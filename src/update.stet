@@ -5,6 +5,7 @@ import ./expansion { Expansion, location_of }
 import ./library { Library }
 import ./matching {
   Match, fits_another_better, follows_its_instance, is_best, lists_tie, max_candidates,
+  ties_are_respected,
 }
 import ./replacement { Stated }
 import ./replacing { Versions, is_as_stated, is_replaced, match_as_stated, others_are_usual }
@@ -192,8 +193,11 @@ pub proof fn a_tie_waits(
   }
 
   if known_inside(layers, was.target) is some(inside)
-      and known_versions(inside.component, before, after) is some(versions) {
+      and known_versions(inside.component, before, after) is some(versions)
+      and is_best(versions.before, versions.after, inside.path, one)
+      and is_best(versions.before, versions.after, inside.path, other) {
     others_are_usual(versions, stated, inside.path)
+    ties_are_respected(versions.before, versions.after, inside.path, one, other)
   }
 }
 

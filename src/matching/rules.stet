@@ -254,6 +254,31 @@ pub spec fn follows_its_instance(before: Expansion, after: Expansion, from: Str,
   }
 }
 
+// Whether this lists a tie, or else has a reason not to.
+pub spec fn respects_tie(before: Expansion, after: Expansion, from: Str, successor: Match) -> Bool {
+  match successor {
+    :found(to) => follows_its_instance(before, after, from, to)
+    :ambiguous(tied) => lists_tie(before, after, from, tied)
+    :uncertain(_) => false
+    :lost => every to: Text {
+      if is_best(before, after, from, to) { fits_another_better(before, after, from, to) }
+    }
+  }
+}
+
+pub proof fn ties_are_respected(
+  before: Expansion,
+  after: Expansion,
+  from: Text,
+  one: Text,
+  other: Text,
+) {
+  require one != other, is_best(before, after, from, one), is_best(before, after, from, other)
+  claim every successor: Match {
+    if is_right(before, after, from, successor) { respects_tie(before, after, from, successor) }
+  }
+}
+
 // A layer is only found at one of its own kind, and no two are found at the same one.
 pub proof fn found_apart(
   before: Expansion,
