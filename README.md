@@ -11,7 +11,7 @@ Build it with `stet build`, and start it with the first admin's name and passwor
 
 It listens on `HOST` and `PORT` (127.0.0.1:8080), and keeps its data in `DATA` (data/). At the
 library's limits, one preview or release can take up to 1 GiB of memory. In another shell,
-release a button, use it in a screen, and then split its label in two:
+release a button, use it in a screen, split its label in two, and then rebuild it:
 
 ```sh
 field() { python3 -c "import json, sys; print(json.load(sys.stdin)$1)"; }
@@ -40,7 +40,17 @@ revision=$(api GET /teams/pix/preview/2/screens | field "['items'][0]['revision'
 api POST /teams/pix/adopt '{"release":2,"revisions":{"'$screen'":'$revision'}}'
 id=$(api GET /teams/pix/screens/$screen | field "['unresolved'][0]['id']")
 api POST /teams/pix/screens/$screen/overrides/$id/settle '{"target":"pay/top"}'
-api GET /teams/pix/screens/$screen/rendered
+
+draft=$(api POST /drafts '{"title":"A caption"}' | field "['id']")
+layers='[{"id":"caption","name":"Caption","content":{"text":"Botão"}}]'
+api PUT /drafts/$draft/components/button '{"layers":'$layers'}'
+api GET /drafts/$draft/components/button/unmatched    # top and bottom are "uncertain"
+api PUT /drafts/$draft/components/button '{"layers":'$layers',
+  "replacements":{"top":"caption","bottom":null}}'
+api POST /drafts/$draft/publish '{"revision":3}'
+
+api POST /teams/pix/adopt '{"release":3}'
+api GET /teams/pix/screens/$screen/rendered    # pay/caption says "Pagar com Pix"
 ```
 
 ## Layers and overrides
@@ -78,6 +88,33 @@ to go blocks the release, until a maintainer rewrites its component in the draft
 sent without `overrides` keeps those that it has. If it's sent with a list that leaves out a
 released one, the draft's preview lists that as `removed`.
 
+### Replacements
+A maintainer can overrule all of that matching, by sending a drafted component with up to 200
+`replacements`, such as `{"label":"label/value","badge":null}`. A key is a layer's path within that
+component in the latest release, and its value is a path in the draft, or `null` for none. Without
+the field, the component keeps those that it has in this draft. A missing layer, a change of kind or
+two keys with one replacement is the flaw `bad_replacement`. A component with replacements counts as
+changed. They belong to that one release, and reading it at any other shows `{}`.
+
+1. A listed layer is found at its replacement, even if its old path is still there, and its status
+   is as usual. With `null`, it's `lost`.
+2. Unlisted layers inside a listed instance are matched only against those inside its replacement,
+   as if the instance had kept its path. With `null`, they're `lost`.
+3. Replacements apply wherever the component is used, if its instance is found and is still of that
+   component. Where two components disagree, the outer one wins.
+4. A layer that would end up at another's replacement, or inside the replacement of an instance that
+   it wasn't in, is `uncertain` with that candidate, unless a winning entry puts it there.
+
+These also apply to components' own overrides, and to the candidates of waiting ones, which still
+wait. A component's `unmatched` lists its released layers that would be `ambiguous`, `uncertain` or
+`lost`, in drawing order, apart from those that are lost by a `null`.
+
+A screen that skips releases is matched straight from its own to the one that it adopts. But a
+release on the way, or a previewed draft, may have replacements for an instance's component, or for
+one that has been inside it since the screen's release. That instance's overrides then end as if the
+team had adopted the release before, then that one, and then gone on, settling nothing. Only the
+final screen has to fit the limits.
+
 ## Routes
 Bodies are JSON. Lists take `from` and `limit`, and return `items` and `next`. A failure has an
 `error` code and a `message`, and a flaw such as a cycle also has `at`.
@@ -92,7 +129,8 @@ Bodies are JSON. Lists take `from` and `limit`, and return `items` and `next`. A
 | | `PUT`, `DELETE /teams/:team/members/:member` | A team exists once it has a member |
 | Maintainer | `GET`, `POST /drafts` | `title` |
 | | `GET`, `DELETE /drafts/:draft` | |
-| | `GET`, `PUT`, `DELETE /drafts/:draft/components/:component` | `layers`, and `overrides` to replace them |
+| | `GET`, `PUT`, `DELETE /drafts/:draft/components/:component` | `layers`, and `overrides` or `replacements` to replace those |
+| | `GET /drafts/:draft/components/:component/unmatched` | The `from`, `status` and `candidates` of each layer that isn't found |
 | | `PUT /drafts/:draft/base` | `release`: the newest that the draft takes account of |
 | | `GET /drafts/:draft/preview` | What happens to components' overrides, and what's `blocked` or `outdated` |
 | | `GET /drafts/:draft/preview/screens` | What happens to each override of every screen |
@@ -141,7 +179,11 @@ rows that an earlier version saved.
   `removed`.
 
 **2. A tie waits for a designer.**
-- Proved, from the layers of the two releases to the screen that an adoption works out: a showing
+- An adoption carries an override in *legs*, each from one release straight to another. These proofs
+  are for each leg. That the legs join up, from the screen's release to the adopted one, is checked
+  on every call. They leave out layers that are listed, or inside a listed instance. And in a leg
+  with replacements, they allow any layer to be `uncertain` where it would have been found.
+- Proved, from the layers of the two releases to the override that a leg works out: a showing
   override stays with a layer that keeps its path and kind, and goes with one that follows its
   instance. Otherwise it moves only to a layer with two clues or more, which has more than any
   other, fits no other old layer as well, and isn't one that another has followed its instance to.
@@ -166,9 +208,9 @@ rows that an earlier version saved.
   are only tested.
 
 **4. A screen stays as it is.**
-- Proved of every route: no release is changed or removed, and a change to the library or a team
-  changes no screen. A change edits one screen, or else takes screens to a later release and keeps
-  their names and layers.
+- Proved of every route: no release is changed, removed or given other replacements, and a change to
+  the library or a team changes no screen. A change edits one screen, or else takes screens to a
+  later release and keeps their names and layers.
 - The compiler lets only the modules for screens, overrides and adoptions save a screen.
 - That a screen therefore looks the same after a release is only tested.
 
@@ -190,9 +232,28 @@ rows that an earlier version saved.
   instance where that was found, or out into one that was around it or into the component itself.
   Unless it follows its instance, it enters no instance of the same component as one that's gone
   from around it, but for the one where that was found.
-- Only tested: the same of components' own overrides.
+- Only tested: the same of components' own overrides, and of those inside a listed instance.
+
+**8. A replacement is heeded.**
+- Proved for each leg: if any replacement applies to a layer, its showing override goes where one of
+  those says, or is unresolved. No layer is found at that place unless it's listed there, and only
+  one is.
+- Only tested, against the rules written out slowly in src/replacing.tests: that the outer component
+  wins, what becomes of the layers inside a listed instance, and that a layer only gives way when
+  it's in another's place.
+
+**9. Skipping a release doesn't skip its replacements.**
+- Proved: given in order the releases whose replacements concern an instance, each gets a leg to
+  itself, and a leg is matched with its own libraries and replacements.
+- Finding those releases, and sending each override along its instance's legs, are only tested.
+  src/adoption.tests compares generated histories with going a step at a time.
+
+**10. Without replacements, the usual matching decides.**
+- Proved: in a leg that has none, rules 2 and 7 hold for every layer with no such allowance, and an
+  instance that no release was found to concern gets a single leg.
 
 **Also only tested:** that valid requests are accepted, who may read what, that no reply to another
 team depends on what's in a screen, the limits, retries, and requests that race or meet a crash.
 test/run.stet runs the built server with 100,000 layers replaced under 500 screens of 200 overrides
-each, and test/memory.stet runs it on the libraries that take the most memory.
+each, and then with 20,000 stated replacements. test/memory.stet runs it on the libraries that take
+the most memory.
