@@ -1,5 +1,6 @@
 // Runs the built server at its limits, on real sockets and files: a library of 100,000 layers that
-// are all replaced at once, and a team with 500 screens of 200 overrides.
+// are all replaced at once, a team with 500 screens of 200 overrides, and then a release that
+// states 20,000 replacements.
 import exec
 import json
 import web
@@ -43,6 +44,42 @@ fn add_screen(api: web.Client, team: Str, number: Int, words: Str) -> Text {
 
   body = json.object().put("name", "Screen").put("layers", layers).put("overrides", overrides)
   send(api, "POST", "/teams/{team}/screens", body.finish()).at("id").text()
+}
+
+// Sends a released component again, with each of these paths replaced by the next in its group.
+fn rotate(api: web.Client, draft: Str, name: Str, groups: [List<Text>]) {
+  var replacements = Map<Text, Text>()
+  for paths in groups {
+    for at, path in paths { replacements[path] = paths[(at + 1) % paths.size] }
+  }
+
+  layers = fetch(api, "/releases/2/components/{name}").at("layers").decode<List<Layer>>()
+  body = json.object().put("layers", layers).put("replacements", replacements)
+  _ = send(api, "PUT", "/drafts/{draft}/components/{name}", body.finish())
+}
+
+// Each block takes the place of the next, and so does each text within a block.
+fn adopt_replacements(api: web.Client, screens: [Text]) {
+  draft = send(api, "POST", "/drafts", `{"title":"Shifted"}`).at("id").text()
+  rotate(api, draft, "block", [List.filled_by(199, i => "new{i}")])
+  groups = [List.filled_by(5, i => "new{i}"), List.filled_by(195, i => "new1/new{i}")]
+  for i in 0..99 { rotate(api, draft, "c{i}", groups) }
+
+  unmatched = fetch(api, "/drafts/{draft}/components/c0/unmatched?limit=100")
+  ensure(unmatched.at("items").items().count() == 100, "the displaced texts aren't listed")
+  _ = send(api, "POST", "/drafts/{draft}/publish", `{"revision":101}`)
+
+  // Each conflict keeps the library's 2,000 bytes, so these are too much for one change.
+  for batch in screens.chunks(100) {
+    asked = json.object().put("release", 3).put("screens", batch).finish()
+    adopted = send(api, "POST", "/teams/pix/adopt", asked)
+    ensure(adopted.at("screens").items().count() == 100, "a screen wasn't adopted")
+  }
+
+  saved = fetch(api, "/teams/pix/screens/{screens[499]}")
+  last = saved.at("unresolved").item(199)
+  ensure(last.at("target").text() == "i1/new0/new23", "a replacement wasn't followed")
+  ensure(last.at("doubt").at("reason").text() == "conflict", "a new value isn't a conflict")
 }
 
 fn main() {
@@ -98,5 +135,6 @@ fn main() {
     ensure(rendered.at("layers").items().count() == 9_009, "a layer is missing")
   }
 
+  adopt_replacements(api, screens)
   ensure(exec.stop(server, :term, 10s) is :exited(0), "the server didn't stop cleanly")
 }
