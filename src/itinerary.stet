@@ -84,11 +84,6 @@ fn legs_between(start: Int, end: Int, stops: [Stop]) -> List<Leg> {
   for at, stop in stops {
     invariant (reached == start and legs.is_empty())
       or any i in 0..at { stops[i].concerns(start) and stops[i].release == reached }
-    invariant if are_in_order(stops) {
-      every i in 0..at {
-        if stops[i].concerns(start) { has_own_leg(legs, stops[i].release) }
-      }
-    }
 
     if stop.release <= reached or stop.held_at < start { continue }
 

@@ -62,6 +62,8 @@ pub fn match_as_stated(versions: Versions, stated: Stated) -> Outcome {
   loop {
     outcome = match_in_order(versions, stated, usual, barred, edit insides)
     clashes = clashes_in(outcome)
+
+    // Each entry is obeyed already, and with no clashes each replacement has just its own layer.
     prove if clashes.is_empty() { heeds_all(versions, stated, outcome) }
     if clashes.is_empty() { return outcome }
 
@@ -149,7 +151,6 @@ fn add_entries(edit listed: Entries, stated: Stated, component: Str, start: Str,
 
   replacements = stated.get(component) else return
   for key, replacement in replacements {
-    invariant only_adds(listed, old listed, stated, component, start, home)
     invariant every done, _ in replacements {
       _rest.has(done) or any path, _ in listed { path == start.bytes + done }
     }

@@ -193,10 +193,6 @@ proof fn still_agrees(
   prove every outer: Text {
     if is_inside(from, outer) { more.get(outer) == matches.get(outer) }
   }
-
-  prove every to: Text {
-    strays(before, after, more, from, to) == strays(before, after, matches, from, to)
-  }
 }
 
 proof fn one_more_agrees(

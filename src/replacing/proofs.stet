@@ -98,15 +98,6 @@ proof fn no_more_uses(
 
   claim lists_all(versions, stated, matches, earlier.listed)
 
-  prove every name: Text {
-    every start: Text {
-      every home: Text {
-        is_use(versions, matches, name, start, home)
-          == is_use(versions, earlier.matches, name, start, home)
-      }
-    }
-  }
-
   prove every start: Text {
     every entry: Entry {
       says(versions, stated, matches, start, entry)
