@@ -9,6 +9,9 @@
    they list the same layer, or give two layers the same replacement.
 3. With `{"box":"panel","pay":"panel/pay"}`, does an entry put `pay/label` inside `panel`, though it
    wasn't in `box`? For now it does: only the innermost replacement around a place keeps others out.
+4. If the card is drafted with `{"pay":"cancel","cancel":"pay"}` and without `overrides`, should its
+   own override on `pay/label` move? For now it doesn't, since a drafted component's overrides are
+   taken as written. Its maintainer has to send it at `cancel/label`, and nothing warns them.
 
 ## Rules that must always hold
 1. None of my overrides silently disappears. Each is carried over or listed as unresolved.

@@ -105,9 +105,10 @@ changed. They belong to that one release, and reading it at any other shows `{}`
 4. A layer that would end up at another's replacement, or inside the replacement of an instance that
    it wasn't in, is `uncertain` with that candidate, unless a winning entry puts it there.
 
-These also apply to components' own overrides, and to the candidates of waiting ones, which still
-wait. A component's `unmatched` lists its released layers that would be `ambiguous`, `uncertain` or
-`lost`, in drawing order, apart from those that are lost by a `null`.
+These also apply to the candidates of waiting overrides, which still wait, and to components' own
+overrides. But a drafted component's are taken as written, so its maintainer has to move those. A
+component's `unmatched` lists its released layers that would be `ambiguous`, `uncertain` or `lost`,
+in drawing order, apart from those that are lost by a `null`.
 
 A screen that skips releases is matched straight from its own to the one that it adopts. But a
 release on the way, or a previewed draft, may have replacements for an instance's component, or for

@@ -163,6 +163,22 @@ test "a replacement gives a component's own override somewhere to go" with scena
   })
 }
 
+test "a drafted component's own overrides are taken as written, even with replacements"
+    with scenarios {
+  with_draft((lia, draft) => {
+    ok = Override { target: "pay/label", set: :text("OK") }
+    release(lia, [("card", component(two_buttons().layers, [ok]))])
+    expect lia.put("{draft}/base", `{"release":2}`).status() == 200
+    swapped = json.object()
+      .put("layers", two_buttons().layers)
+      .object("replacements", json.object().put("pay", "cancel").put("cancel", "pay"))
+    expect lia.put("{draft}/components/card", swapped.finish()).status() == 200
+
+    expect publish(lia, draft).status() == 201
+    expect lia.get("/releases/3/components/card").text_at("overrides.0.target") == "pay/label"
+  })
+}
+
 // A team's screen with one card, which says "Pagar" on one button and "Voltar" on the other.
 data Checkout { designer: TestClient, path: Text }
 
