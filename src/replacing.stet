@@ -53,7 +53,12 @@ pub fn Outcome.is_stated_lost(self, path: Str) -> Bool {
 
 // Returns a match for each old layer. No two are found at the same new layer.
 pub fn match_as_stated(versions: Versions, stated: Stated) -> Outcome {
-  claim every from, successor in result.matches { is_as_stated(versions, stated, from, successor) }
+  claim stated.is_empty() or heeds_all(versions, stated, result)
+  claim if stated.is_empty() {
+    every from, successor in result.matches {
+      is_right(versions.before, versions.after, from, successor)
+    }
+  }
 
   usual = match_layers(versions.before, versions.after)
   if stated.is_empty() { return Outcome { matches: usual, listed: Entries() } }
@@ -89,6 +94,7 @@ fn match_in_order(
     is_right(versions.before, versions.after, path, successor)
   }
 
+  claim every path, _ in versions.before { result.matches.has(path) }
   claim lists_all(versions, stated, result.matches, result.listed)
   claim every from, successor in result.matches { heeds(versions, result.listed, from, successor) }
 
@@ -97,6 +103,7 @@ fn match_in_order(
   prove is_use(versions, matches, versions.component, "", "")
   for path, placed in versions.before {
     invariant every key, _ in matches { not _rest.has(key) and has_all_around(matches, key) }
+    invariant every key, _ in versions.before { _rest.has(key) or matches.has(key) }
     invariant lists_all(versions, stated, matches, listed)
     invariant every from, its in matches { heeds(versions, listed, from, its) }
 

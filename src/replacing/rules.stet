@@ -102,14 +102,21 @@ spec fn keeps_places(outcome: Outcome) -> Bool {
 spec fn heeds_all(versions: Versions, stated: Stated, outcome: Outcome) -> Bool {
   opaque
 
-  lists_all(versions, stated, outcome.matches, outcome.listed)
+  (every path, _ in versions.before { outcome.matches.has(path) })
+    and lists_all(versions, stated, outcome.matches, outcome.listed)
     and keeps_places(outcome)
     and every from, successor in outcome.matches {
       heeds(versions, outcome.listed, from, successor)
     }
 }
 
-// Whether this is a right match for the old layer `from`, given what's stated.
+// To a proof, this is none if the call doesn't return.
+fn known_outcome(versions: Versions, stated: Stated) -> Outcome? {
+  match_as_stated(versions, stated)
+}
+
+// Whether this is a right match for the old layer `from`, given what's stated. Which entries apply
+// depends on the other layers' matches, so all of them have to come from the same outcome.
 pub spec fn is_as_stated(versions: Versions, stated: Stated, from: Str, successor: Match) -> Bool {
   opaque
 
@@ -117,16 +124,16 @@ pub spec fn is_as_stated(versions: Versions, stated: Stated, from: Str, successo
     return is_right(versions.before, versions.after, from, successor)
   }
 
-  any outcome: Outcome {
-    heeds_all(versions, stated, outcome) and outcome.matches.get(from) == successor
-  }
+  outcome = known_outcome(versions, stated) else return false
+  heeds_all(versions, stated, outcome) and outcome.matches.get(from) == successor
 }
 
 // Whether a replacement applies to this layer, or to an instance around it.
 pub spec fn is_replaced(versions: Versions, stated: Stated, from: Str) -> Bool {
   opaque
 
-  not stated.is_empty() and any outcome: Outcome {
-    heeds_all(versions, stated, outcome) and is_covered(outcome.listed, from)
-  }
+  outcome = known_outcome(versions, stated) else return false
+  not stated.is_empty()
+    and heeds_all(versions, stated, outcome)
+    and is_covered(outcome.listed, from)
 }
