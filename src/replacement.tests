@@ -180,9 +180,9 @@ test "a drafted component's own overrides are taken as written, even with replac
 }
 
 // A team's screen with one card, which says "Pagar" on one button and "Voltar" on the other.
-data Checkout { designer: TestClient, path: Text }
+pub data Checkout { designer: TestClient, path: Text }
 
-fn Checkout.new(team: Str) -> Checkout {
+pub fn Checkout.new(team: Str) -> Checkout {
   designer = new_designer("of-{team}", team)
   path = new_screen(designer, team, [instance("c", "card")], copy card_overrides()[..2])
   Checkout { designer, path }
@@ -200,7 +200,7 @@ fn Checkout.saying(self, words: Str) -> List<Text> {
 }
 
 // The status of each of the first screen's overrides, and then its place or its candidates.
-fn fates(preview: Reply) -> Text {
+pub fn fates(preview: Reply) -> Text {
   changes = json.decode<List<Change>>(preview.json_at("items.0.changes"))
   changes.map(it => Text("{it.status} {it.to else it.candidates.join(" ")}".trim())).join(", ")
 }

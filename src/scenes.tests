@@ -50,6 +50,18 @@ pub fn restate(
   expect reply.status() == 200
 }
 
+// Sends a component without `overrides`.
+pub fn send_layers(
+  maintainer: TestClient,
+  draft: Str,
+  name: Str,
+  layers: List<Layer>,
+  replacements: Str = `{}`,
+) {
+  body = `{"layers":` + json.encode(layers) + `,"replacements":` + replacements + "}"
+  expect maintainer.put("{draft}/components/{name}", body).status() == 200
+}
+
 pub fn publish(maintainer: TestClient, draft: Str) -> Reply {
   revision = maintainer.get(draft).int_at("revision")
   maintainer.post("{draft}/publish", json.object().put("revision", revision).finish())

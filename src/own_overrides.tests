@@ -1,0 +1,155 @@
+// What a draft's replacements do to the overrides that a drafted component has of its own.
+import json
+import server/scenarios { Reply, TestClient, kill, start }
+import ./design { Layer, Override }
+import ./proposal { Effect }
+import ./replacement { Checkout, fates }
+import ./samples {
+  botao, button_with, cancel_button, component, instance, label_as, label_rebuilt, layer,
+  pay_button, two_buttons,
+}
+import ./scenes {
+  draft_of, new_designer, new_maintainer, new_screen, publish, release, send_layers, with_server,
+}
+import ./screens { Rendered }
+
+fn labels_at(confirm: Str, cancel: Str) -> List<Override> {
+  [
+    Override { target: confirm, set: :text("Confirmar") },
+    Override { target: cancel, set: :text("Cancelar") },
+  ]
+}
+
+fn released_labels() -> List<Override> { labels_at("pay/label", "cancel/label") }
+
+// Gives the scene a maintainer, and an empty draft over a release whose card labels its buttons.
+fn with_labeled_card(scene: fn(TestClient, Str)) {
+  with_server(() => {
+    lia = new_maintainer("lia")
+    card = component(two_buttons().layers, released_labels())
+    release(lia, [("button", button_with(botao())), ("card", card)])
+    scene(lia, draft_of(lia, []))
+  })
+}
+
+const swap = `{"pay":"cancel","cancel":"pay"}`
+
+fn swapped() -> List<Layer> {
+  [Layer { ..pay_button(), id: "cancel" }, Layer { ..cancel_button(), id: "pay" }]
+}
+
+fn framed() -> List<Layer> { two_buttons().layers + [layer("row", "Row", :frame)] }
+
+// A button whose label's id has gone to a legal notice.
+fn with_notice() -> List<Layer> {
+  button_with(layer("label", "Legal", :text("Termos"))).layers + [Layer { ..botao(), id: "main" }]
+}
+
+fn overrides_in(component: Reply) -> List<Override> {
+  json.decode<List<Override>>(component.json_at("overrides"))
+}
+
+// What the draft's preview says of the card's labels, and then whether the card is blocked.
+fn told(lia: TestClient, draft: Str) -> Text {
+  preview = lia.get("{draft}/preview")
+  var lines = List<Text>()
+  for effect in json.decode<List<Effect>>(preview.json_at("components")) {
+    for it in effect.changes {
+      :text(words) = it.set else panic("the card only sets texts")
+      lines.push("{words} {it.status} {it.to else it.candidates.join(" ")}".trim())
+    }
+
+    for it in effect.removed { lines.push("{it.target} removed") }
+  }
+
+  if preview.json_at("blocked") == `["card"]` { lines.push("blocked") }
+  lines.join(", ")
+}
+
+test "buttons that swap ids keep their labels" with scenarios {
+  with_labeled_card((lia, draft) => {
+    _ = Checkout("pix")
+    for step in ["send", "send again", "restart"] {
+      if step == "restart" {
+        kill()
+        start([])
+      } else {
+        send_layers(lia, draft, "card", swapped(), swap)
+      }
+
+      expect told(lia, draft) == "Confirmar moved cancel/label, Cancelar moved pay/label"
+      expect fates(lia.get("{draft}/preview/screens")) == "moved c/cancel/label, moved c/pay/label"
+    }
+
+    expect publish(lia, draft).status() == 201
+    expect overrides_in(lia.get("/releases/2/components/card"))
+      == labels_at("cancel/label", "pay/label")
+  })
+}
+
+test "a drafted card's labels leave an id that's reused, whichever is sent first" with scenarios {
+  with_labeled_card((lia, draft) => {
+    is_card_first = each(true, false)
+    if is_card_first { send_layers(lia, draft, "card", framed()) }
+    send_layers(lia, draft, "button", with_notice(), `{"label":"main"}`)
+    if not is_card_first { send_layers(lia, draft, "card", framed()) }
+    expect told(lia, draft) == "Confirmar moved pay/main, Cancelar moved cancel/main"
+
+    expect publish(lia, draft).status() == 201
+    screen = new_screen(new_designer("ana", "pix"), "pix", [instance("c", "card")], [])
+    drawn = Map.of(
+      json.decode<Rendered>(lia.get("{screen}/rendered").body).layers,
+      it => (it.path, it.content),
+    )
+    expect drawn["c/pay/main"] == :text("Confirmar") and drawn["c/pay/label"] == :text("Termos")
+  })
+}
+
+test "the labels are back where they were once the replacement is taken out" with scenarios {
+  with_labeled_card((lia, draft) => {
+    send_layers(lia, draft, "button", with_notice(), `{"label":"main"}`)
+    send_layers(lia, draft, "card", framed())
+    expect lia.delete("{draft}/components/button").status() == 200
+    expect told(lia, draft) == ""
+    expect overrides_in(lia.get("{draft}/components/card")) == released_labels()
+  })
+}
+
+test "a button that's given a new id keeps its label" with scenarios {
+  with_labeled_card((lia, draft) => {
+    layers: List<Layer> = [Layer { ..pay_button(), id: "primary" }, cancel_button()]
+    send_layers(lia, draft, "card", layers, `{"pay":"primary"}`)
+    expect told(lia, draft) == "Confirmar moved primary/label"
+    expect publish(lia, draft).status() == 201
+  })
+}
+
+test "a conflict in a drafted card's label is listed, and doesn't block" with scenarios {
+  with_labeled_card((lia, draft) => {
+    _ = Checkout("pix")
+    send_layers(lia, draft, "card", framed())
+    send_layers(lia, draft, "button", label_rebuilt("Continuar").layers, `{"label":"rotulo"}`)
+    expect told(lia, draft) == "Confirmar conflict pay/rotulo, Cancelar conflict cancel/rotulo"
+    expect lia.get("{draft}/preview")
+        .text_at("components.0.changes.{each(0, 1)}.library_value.text")
+      == "Continuar"
+    expect fates(lia.get("{draft}/preview/screens")) == "moved c/pay/rotulo, moved c/cancel/rotulo"
+  })
+}
+
+test "a label whose button is in another's way blocks the release" with scenarios {
+  with_labeled_card((lia, draft) => {
+    send_layers(lia, draft, "card", two_buttons().layers, `{"pay":"cancel"}`)
+    expect told(lia, draft)
+      == "Confirmar moved cancel/label, Cancelar uncertain cancel/label, blocked"
+    expect publish(lia, draft).text_at("error") == "blocked"
+  })
+}
+
+test "with nothing stated, a drafted card's labels aren't moved" with scenarios {
+  with_labeled_card((lia, draft) => {
+    send_layers(lia, draft, "card", framed())
+    send_layers(lia, draft, "button", label_as("title").layers)
+    expect told(lia, draft) == "Confirmar lost, Cancelar lost, blocked"
+  })
+}
