@@ -1,11 +1,11 @@
 // What a draft's replacements do to the overrides that a drafted component has of its own.
 import json
 import server/scenarios { Reply, TestClient, kill, start }
-import ./design { Layer, Override }
+import ./design { Component, Content, Layer, Override }
 import ./proposal { Effect }
 import ./replacement { Checkout, fates }
 import ./samples {
-  botao, button_with, cancel_button, component, instance, label_as, label_rebuilt, layer,
+  Few, botao, button_with, cancel_button, component, instance, label_as, label_rebuilt, layer,
   pay_button, two_buttons,
 }
 import ./scenes {
@@ -151,5 +151,89 @@ test "with nothing stated, a drafted card's labels aren't moved" with scenarios 
     send_layers(lia, draft, "card", framed())
     send_layers(lia, draft, "button", label_as("title").layers)
     expect told(lia, draft) == "Confirmar lost, Cancelar lost, blocked"
+  })
+}
+
+// Three components of three layers, "c0" to "c2". The last layer of each is a text, and the others
+// are instances of the component before it, if there is one. A layer keeps its name in a draft.
+type Id = Int where 0 <= it < 4
+data Place { level: Few, layer: Few }
+
+fn nested_layer(level: Int, at: Int, id: Int) -> Layer {
+  content: Content = if level == 0 or at == 2 { :text("Texto") } else { :instance("c{level - 1}") }
+  layer("l{id}", "N{at}", content)
+}
+
+// The ways from a component down to each of its texts.
+fn ways_from(level: Int) -> List<List<Place>> {
+  [0, 1, 2].flat_map(at => {
+    first: List<Place> = [Place { level, layer: at }]
+    if level == 0 or at == 2 { [first] } else { ways_from(level - 1).map(rest => first + rest) }
+  })
+}
+
+// Gives each inner text words that say which layer they were meant for.
+fn labels_of(level: Int, id_of: fn(Place) -> Int) -> List<Override> {
+  ways_from(level).filter(way => way.size > 1).map(way => Override {
+    target: way.map(it => "l{id_of(it)}").join("/"),
+    set: :text("For {way}"),
+  })
+}
+
+fn nested(level: Int) -> Component {
+  layers = List.filled_by(3, at => nested_layer(level, at, at))
+  component(layers, labels_of(level, it => it.layer))
+}
+
+// These ids go to a component's first layers, and the unused ones go to the rest.
+data Redraft { level: Few, ids: Set<Id> }
+
+fn Redraft.id_of(self, at: Int) -> Int {
+  (@ids.keys() + [0, 1, 2, 3].filter_map(id => if @ids.has(id) { none } else { Id.of(id) }))[at]
+}
+
+// Sends the component with a frame added, and states what became of each id that has changed.
+fn Redraft.send(self, lia: TestClient, draft: Str, dropped: Place?) {
+  var layers: List<Layer> = [layer("row", "Row", :frame)], replacements = Map<Text, Text?>()
+  for at in 0..3 {
+    if dropped == Place { level: @level, layer: at } {
+      replacements["l{at}"] = none
+      continue
+    }
+
+    layers.push(nested_layer(@level, at, @id_of(at)))
+    if @id_of(at) != at { replacements["l{at}"] = "l{@id_of(at)}" }
+  }
+
+  send_layers(lia, draft, "c{@level}", layers, json.encode(replacements))
+}
+
+test "however ids are restated, each component's overrides stay on their layers or block the release" (
+  redrafts: [Redraft; 4],
+  dropped: Place?,
+) with scenarios {
+  with_server(() => {
+    lia = scenes.log_in("root")
+    release(lia, [("c0", nested(0)), ("c1", nested(1)), ("c2", nested(2))])
+
+    draft = draft_of(lia, [])
+    for redraft in redrafts { redraft.send(lia, draft, dropped) }
+
+    // Only the outermost component's own text isn't overridden.
+    latest = Map.of(redrafts, it => (it.level, it))
+    is_stranding = dropped is some(it)
+      and latest.has(it.level)
+      and it != Place { level: 2, layer: 2 }
+    reply = publish(lia, draft)
+    if is_stranding {
+      expect reply.text_at("error") == "blocked"
+      return
+    }
+
+    expect reply.status() == 201
+    for level in 1..3 {
+      expect overrides_in(lia.get("/releases/2/components/c{level}"))
+        == labels_of(level, it => latest.get(it.level)?.id_of(it.layer) else it.layer)
+    }
   })
 }
