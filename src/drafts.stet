@@ -10,7 +10,7 @@ import ./library { Library, cycle_through }
 import ./paging { Page, Wanted }
 import ./replacement { Replacements, check_stated }
 import ./slug { Slug }
-import ./state { database, Draft, State }
+import ./state { database, Draft, State, Unsent }
 
 const max_open_drafts = 100
 
@@ -107,37 +107,39 @@ fn put_component(
     drafted = Frozen.of(Component { layers: new.layers, overrides })
     replacements =
       new.replacements else state.drafted_replacements.get((draft, component)) else Map()
-    edit_component(edit state, draft, component, drafted, replacements)
+    is_unsent = new.overrides is none
+      and (state.unsent_overrides.has((draft, component))
+        or not state.drafted.has((draft, component)))
+    edit_component(edit state, draft, component, Rewrite {
+      component: drafted,
+      replacements,
+      is_unsent,
+    })
   })
 }
 
 fn revert_component(by: Maintainer, request: Request, draft: Str, component: Slug) -> Response {
   database.write(request, by.caller, (state, _) => {
     _ = error.found(state.drafted.get((draft, component)))
-    edit_component(edit state, draft, component, none, Map())
+    edit_component(edit state, draft, component, none)
   })
 }
+
+// All that a draft holds for one component.
+data Rewrite { component: Frozen<Component>, replacements: Replacements, is_unsent: Bool }
 
 // Refuses an edit that leaves the draft with a flaw, such as a cycle. But a newer release can give
 // a draft more flaws than one edit could mend, and then the components that it has may be edited.
 // Even so, the edited one is never left in a cycle.
-fn edit_component(
-  edit state: State,
-  id: Str,
-  name: Str,
-  new: Frozen<Component>?,
-  replacements: Replacements,
-) -> Response {
+fn edit_component(edit state: State, id: Str, name: Str, new: Rewrite?) -> Response {
   is_repair = state.drafted.has((id, name)) and flaw_in(state, id) is not none
-  match new {
-    some(component) => state.drafted.put((id, name), component)
-    none => state.drafted.remove((id, name))
-  }
-
-  if replacements.is_empty() {
-    state.drafted_replacements.remove((id, name))
-  } else {
-    state.drafted_replacements.put((id, name), replacements)
+  state.drafted.remove((id, name))
+  state.drafted_replacements.remove((id, name))
+  state.unsent_overrides.remove((id, name))
+  if new is some(Rewrite { component, replacements, is_unsent }) {
+    state.drafted.put((id, name), component)
+    if not replacements.is_empty() { state.drafted_replacements.put((id, name), replacements) }
+    if is_unsent { state.unsent_overrides.put((id, name), Unsent {}) }
   }
 
   // A cycle is reported ahead of any other kind of flaw.

@@ -22,6 +22,9 @@ pub SeatIndexes is store.Indexes<(Text, Text), Seat> {
 // known to have seen, or 0 for none, and `revision` goes up with each edit.
 pub data Draft { title: Title, base: Int, revision: Int = 1 }
 
+// Marks a drafted component that has never been sent with `overrides` in its draft.
+pub data Unsent {}
+
 // `versions` gives each component the number of the release that last changed it.
 pub data Release {
   title: Title,
@@ -36,6 +39,9 @@ pub type State {
 
   pub drafts: store.Table<Text, Draft> = store.Table(),
   pub drafted: store.Table<(Text, Text), Frozen<Component>> = store.Table(),  // by draft and name
+
+  // By draft and name. A list counts as sent without a row here, as in drafts older than the table.
+  pub unsent_overrides: store.Table<(Text, Text), Unsent> = store.Table(),
 
   pub releases: store.Table<Int, Release> = store.Table(),                    // numbered from 1
   pub versions: store.Table<(Text, Int), Frozen<Component>> = store.Table(),  // by name and release
@@ -74,6 +80,7 @@ pub fn State.components_with(self, draft: Str) -> Components {
 pub fn State.remove_draft(edit self, id: Str) {
   @drafts.remove(id)
   _ = @drafted.remove_range(:under(id))
+  _ = @unsent_overrides.remove_range(:under(id))
   _ = @drafted_replacements.remove_range(:under(id))
 }
 
@@ -174,6 +181,7 @@ pub State is saved_state.Stored {
       seats,
       drafts,
       drafted,
+      unsent_overrides,
       releases,
       versions,
       drafted_replacements,
@@ -188,6 +196,7 @@ pub State is saved_state.Stored {
     is_maintainer = tx.role >= Role.maintainer.rank
     by_maintainer = drafts.all_changes(before.drafts, (_, _, _) => is_maintainer)
       and drafted.all_changes(before.drafted, (_, _, _) => is_maintainer)
+      and unsent_overrides.all_changes(before.unsent_overrides, (_, _, _) => is_maintainer)
       and releases.all_changes(before.releases, (_, _, _) => is_maintainer)
       and versions.all_changes(before.versions, (_, _, _) => is_maintainer)
       and drafted_replacements.all_changes(before.drafted_replacements, (_, _, _) => is_maintainer)
@@ -229,6 +238,7 @@ pub State is saved_state.Stored {
       seats.all_changes(before.seats, (_, _, _) => false)
         and drafts.all_changes(before.drafts, (_, _, _) => false)
         and drafted.all_changes(before.drafted, (_, _, _) => false)
+        and unsent_overrides.all_changes(before.unsent_overrides, (_, _, _) => false)
         and releases.all_changes(before.releases, (_, _, _) => false)
         and versions.all_changes(before.versions, (_, _, _) => false)
         and drafted_replacements.all_changes(before.drafted_replacements, (_, _, _) => false)

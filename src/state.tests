@@ -61,6 +61,8 @@ test "only a maintainer changes the library" {
   expect is_allowed("ana", rank, state => state.drafts.put("d", Draft { title: "D", base: 0 }))
     == (rank > 0)
   expect is_allowed("ana", rank, state => state.drafted.put(("d", "button"), empty)) == (rank > 0)
+  expect is_allowed("ana", rank, state => state.unsent_overrides.put(("d", "button"), Unsent {}))
+    == (rank > 0)
   expect is_allowed("ana", rank, state => state.releases.put(2, release())) == (rank > 0)
   expect is_allowed("ana", rank, state => state.versions.put(("button", 2), empty)) == (rank > 0)
   expect is_allowed("ana", rank, state => state.drafted_replacements.put(("d", "button"), gone()))
@@ -136,7 +138,7 @@ fn may_save(screen: Screen) -> Bool {
 }
 
 test "a change to the library or a team changes no screen, even that of the admin's own team" {
-  (table, empty) = (each(0..7), Frozen.of(Component { layers: [] }))
+  (table, empty) = (each(0..8), Frozen.of(Component { layers: [] }))
   change = each("none", "adopt", "add", "remove")
   allowed = is_allowed("ana", 2, state => {
     match table {
@@ -146,6 +148,7 @@ test "a change to the library or a team changes no screen, even that of the admi
       3 => state.releases.put(2, release())
       4 => state.drafted_replacements.put(("d", "button"), gone())
       5 => state.replacements.put((2, "button"), gone())
+      6 => state.unsent_overrides.put(("d", "button"), Unsent {})
       else => state.versions.put(("button", 2), empty)
     }
 
