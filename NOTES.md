@@ -1,17 +1,12 @@
 # Notes
 
 ## Open questions about the spec
-1. Does a skipped release's replacement count if its component only came inside my instance in a
-   later release? For now it doesn't. It counts if the component was inside at any release from my
-   screen's up to and including the one that states it.
-2. Do two components disagree if the outer one lists an instance, and the inner one lists a layer
-   inside that? For now they don't, so the layer goes where the inner one says. They disagree if
-   they list the same layer, or give two layers the same replacement.
-3. With `{"box":"panel","pay":"panel/pay"}`, does an entry put `pay/label` inside `panel`, though it
-   wasn't in `box`? For now it does: only the innermost replacement around a place keeps others out.
-4. If the card is drafted with `{"pay":"cancel","cancel":"pay"}` and without `overrides`, should its
-   own override on `pay/label` move? For now it doesn't, since a drafted component's overrides are
-   taken as written. Its maintainer has to send it at `cancel/label`, and nothing warns them.
+1. Should a drafted component's unsent overrides follow replacements that *another* draft has
+   released since? For now they don't, unless its own draft states some for it, since a draft with
+   none has to behave as before. The draft is `outdated`, and once its base is moved it has the copy
+   from when it was drafted, and its preview lists the ones that were moved as `removed`.
+2. What if a component's override follows its layer out into that component's own layers, as with
+   `{"pay/label":"title"}`? It can't override those, so for now it's `lost` and blocks the release.
 
 ## Rules that must always hold
 1. None of my overrides silently disappears. Each is carried over or listed as unresolved.
@@ -29,6 +24,9 @@
    unresolved. It never shows it on another layer, or gives that place to another layer's override.
 9. Skipping a release never skips its replacements.
 10. Where no replacements are stated, layers are matched by their paths, instances and clues alone.
+11. Unless I write a component's overrides myself, my draft's replacement takes each to its layer's
+    new place, or the release is blocked. It never shows on another layer.
+12. What's published is what the draft's preview said, at that revision and over that release.
 
 ## Other rules
 - Doubtful cases don't hold up an adoption. An override in conflict goes on showing, and any other
@@ -46,6 +44,12 @@
 - If two components give different layers one replacement, the one that's outer in the new release
   wins, and the other's layer is `uncertain`. An entry that an outer one overrules for the same
   layer keeps nothing out of its replacement.
+- Two components disagree only if they list the same layer, or give two layers the same replacement.
+  If the outer one lists an instance, a layer inside that still goes where the inner one says.
+- Only the innermost replacement around a place keeps other layers out. So with
+  `{"box":"panel","pay":"panel/pay"}`, `pay/label` goes inside `panel`, though it wasn't in `box`.
+- A skipped release's replacement counts if its component was inside my instance at any release from
+  my screen's up to and including the one that states it.
 - A layer that's `uncertain` for being in a replacement's way stays so, even if a later clash stops
   that replacement from applying. The clashes with the outermost component's entries come first.
 - There's no conflict if the library's new value is the designer's own. A conflict in a component's
@@ -65,9 +69,9 @@
   Swapping it for another component keeps those whose path and property that one has too.
 - Two overrides that are showing can't set the same property of one layer.
 - A released component can't be removed or renamed, since screens may use it.
-- Any maintainer may edit or publish any draft, and an admin is a maintainer too. A drafted
-  component's overrides are taken as written, and aren't moved, even by replacements. One that a
+- Any maintainer may edit or publish any draft, and an admin is a maintainer too. An override that a
   maintainer has moved by hand is listed as `removed` from its old target.
+- In a draft that was saved before unsent overrides were carried, each list counts as sent.
 - Taking a component out of a draft takes its replacements too. A new component can have none.
 - Taking an override out of a component is listed as `removed`, and needs no confirmation.
 - A draft is laid over the latest release. If a release after its base changed one of its

@@ -1,7 +1,7 @@
 import ./adoptions { goal_of }
 import ./design { Content, Layer, Override, Setting }
 import ./expansion { expand, has_target, location_of }
-import ./proposal { overlaid, propose }
+import ./proposal { Edits, overlaid, propose }
 import ./replacement { Stated }
 import ./samples { Picks, Version, component, components_of, instance, named, picked }
 import ./state { Release, empty_state }
@@ -113,7 +113,8 @@ test "a component's overrides fare just as a screen's would" (first: Version, se
   library = Library.of(components_of(first))
   screen = fully_overridden(library)
   page = named([("page", component(screen.layers, screen.showing()))])
-  proposal = propose(overlaid(components_of(first), page), components_of(second), Map())
+  proposal =
+    propose(overlaid(components_of(first), page), Edits { components: components_of(second) })
 
   showing = adopted(screen, library, proposal.library).showing()
   expect proposal.library.get("page")?.overrides == showing

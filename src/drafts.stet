@@ -6,9 +6,9 @@ import server/verbs { Verbs }
 import ./access { Maintainer }
 import ./design { Component, Layers, Overrides, Title }
 import ./flaw { Flaw }
-import ./library { Library, cycle_through }
+import ./library { cycle_through }
 import ./paging { Page, Wanted }
-import ./replacement { Replacements, check_stated }
+import ./replacement { Replacements }
 import ./slug { Slug }
 import ./state { database, Draft, State, Unsent }
 
@@ -156,10 +156,7 @@ fn edit_component(edit state: State, id: Str, name: Str, new: Rewrite?) -> Respo
 }
 
 fn flaw_in(state: State, id: Str) -> Flaw? {
-  library = Library.of(state.components_with(id)) catch flaw { return flaw }
-  stated = state.stated_in_draft(id)
-  if stated.is_empty() { return none }
-
-  check_stated(stated, state.library_at(state.latest_release()), library) catch flaw { return flaw }
+  released = state.components_at(state.latest_release())
+  _ = state.edits_in(id).laid_over(released) catch flaw { return flaw }
   none
 }

@@ -24,6 +24,11 @@ pub fn location_of(expansion: Expansion, path: Str) -> Text {
   names.reversed().join(" / ")
 }
 
+// The same, but starting inside the instance that the target starts at.
+pub fn location_inside(expansion: Expansion, target: Str) -> Text {
+  location_of(expansion, target).trim_prefix("{location_of(expansion, target.cut('/').0)} / ")
+}
+
 // The layers have to have passed `Library.measure`, and each override has to have a target.
 pub fn expand(library: Library, layers: [Layer], overrides: [Override]) -> Expansion {
   // It has a layer for just the paths that lead to one, and each override shows at its target.

@@ -6,10 +6,11 @@ import ./proposal { Effect }
 import ./replacement { Checkout, fates }
 import ./samples {
   Few, botao, button_with, cancel_button, component, instance, label_as, label_rebuilt, layer,
-  pay_button, two_buttons,
+  pay_button, text_with, two_buttons,
 }
 import ./scenes {
-  draft_of, new_designer, new_maintainer, new_screen, publish, release, send_layers, with_server,
+  draft_of, new_designer, new_maintainer, new_screen, publish, release, restate, send_layers,
+  with_server,
 }
 import ./screens { Rendered }
 
@@ -150,6 +151,72 @@ test "with nothing stated, a drafted card's labels aren't moved" with scenarios 
   with_labeled_card((lia, draft) => {
     send_layers(lia, draft, "card", framed())
     send_layers(lia, draft, "button", label_as("title").layers)
+    expect told(lia, draft) == "Confirmar lost, Cancelar lost, blocked"
+  })
+}
+
+test "a label whose layer becomes one of the card's own has nowhere to go" with scenarios {
+  with_labeled_card((lia, draft) => {
+    // Either a replacement or the clues find Pay's label, once it's taken out of its button.
+    layers: List<Layer> = [botao(), cancel_button()]
+    replacements = each(`{"pay/label":"label"}`, `{"cancel":"cancel"}`)
+    send_layers(lia, draft, "card", layers, replacements)
+    expect told(lia, draft) == "Confirmar lost, blocked"
+  })
+}
+
+test "the preview lists a drafted card's changes just as it does an undrafted one's"
+    with scenarios {
+  with_labeled_card((lia, draft) => {
+    (button, replacements) = each(
+      (with_notice(), `{"label":"main"}`),
+      (button_with(Layer { ..botao(), parent: "bg" }).layers, `{"bg":"bg"}`),
+    )
+
+    send_layers(lia, draft, "button", button, replacements)
+    undrafted = lia.get("{draft}/preview").json_at("components")
+    expect undrafted.count(`"status":"moved"`) == 2
+
+    wrapped = two_buttons().layers.map(it => Layer { ..it, name: "New / {it.name}", parent: "row" })
+    send_layers(lia, draft, "card", [layer("row", "Row", :frame)] + wrapped)
+    expect lia.get("{draft}/preview").json_at("components") == undrafted
+  })
+}
+
+test "the labels that are carried are the latest release's, for as long as a replacement is stated"
+    with scenarios {
+  with_labeled_card((lia, draft) => {
+    send_layers(lia, draft, "card", swapped(), swap)
+    reworded: List<Override> = [Override { target: "pay/label", set: :text("Enviar") }]
+    release(lia, [("card", component(two_buttons().layers, reworded))])
+    expect told(lia, draft) == "Enviar moved cancel/label"
+
+    send_layers(lia, draft, "card", swapped())
+    expect told(lia, draft) == ""
+    expect overrides_in(lia.get("{draft}/components/card")) == released_labels()
+  })
+}
+
+test "a list counts as sent until the card is taken out of the draft" with scenarios {
+  with_labeled_card((lia, draft) => {
+    send_layers(lia, draft, "card", swapped(), swap)
+    restate(lia, draft, "card", component(swapped(), []), swap)
+    send_layers(lia, draft, "card", swapped(), swap)
+    expect told(lia, draft) == "pay/label removed, cancel/label removed"
+
+    expect lia.delete("{draft}/components/card").status() == 200
+    send_layers(lia, draft, "card", swapped(), swap)
+    expect told(lia, draft) == "Confirmar moved cancel/label, Cancelar moved pay/label"
+  })
+}
+
+test "a replacement for a component that the released card doesn't hold moves none of its labels"
+    with scenarios {
+  with_labeled_card((lia, draft) => {
+    release(lia, [("text", text_with("value"))])
+    send_layers(lia, draft, "text", text_with("words").layers, `{"value":"words"}`)
+    send_layers(lia, draft, "button", label_as("title").layers)
+    send_layers(lia, draft, "card", two_buttons().layers + [instance("note", "text")])
     expect told(lia, draft) == "Confirmar lost, Cancelar lost, blocked"
   })
 }

@@ -1,12 +1,48 @@
 // Works out the library that a draft would release. Components override the layers of those that
 // they contain, just as screens do, so their overrides have to be carried over too.
 import json { Json }
-import ./design { Component, Override }
+import ./design { Component, Layer, Override }
 import ./expansion { expand, has_target }
 import ./library { Components, Library, inner_first }
 import ./replacement { Stated, check_stated }
+import ./replacing { Versions }
 import ./tracked { Tracked }
-import ./update { Change, Update }
+import ./update { Change, Update, carry_own }
+
+// What a draft holds. `unsent` names those of its components that were never sent with overrides.
+pub data Edits { components: Components, stated: Stated = Map(), unsent: Set<Text> = Set() }
+
+// Whether replacements are stated for a released component, or for one that's inside it there.
+fn Edits.restates(self, before: Library, name: Str) -> Bool {
+  not @stated.is_empty()
+    and before.get(name) is not none
+    and before.components_in(name).any(inner => @stated.has(inner))
+}
+
+// Whether a drafted component has the latest release's overrides, in place of the draft's copy.
+fn Edits.inherits(self, before: Library, name: Str) -> Bool {
+  @unsent.has(name) and @restates(before, name)
+}
+
+// Every component as the draft has it, before any override is carried. Fails if there's a flaw.
+pub fn Edits.laid_over(self, released: Components) -> Components {
+  var components = overlaid(released, @components)
+  if @stated.is_empty() {
+    _ = Library.of(components)
+    return components
+  }
+
+  before = Library.of(released)
+  for name, drafted in @components {
+    if @inherits(before, name) {
+      components[name] =
+        Frozen.of(Component { layers: drafted.layers, overrides: released[name].overrides })
+    }
+  }
+
+  check_stated(@stated, before, Library.of(components))
+  components
+}
 
 // What a draft does to one component's overrides, apart from those that are simply kept. `removed`
 // has the released ones that a maintainer has taken out.
@@ -20,11 +56,10 @@ pub fn Effect.is_blocking(self) -> Bool { @changes.any(change => change.to is no
 // among them, even if it's otherwise the same.
 pub data Proposal { library: Library, changed: Components, stated: Stated, effects: List<Effect> }
 
-pub fn propose(released: Components, drafted: Components, stated: Stated) -> Proposal {
-  (before, components) = (Library.of(released), overlaid(released, drafted))
-
+pub fn propose(released: Components, edits: Edits) -> Proposal {
   // This finds any flaw before the costly work begins.
-  check_stated(stated, before, Library.of(components))
+  components = edits.laid_over(released)
+  (before, drafted, stated) = (Library.of(released), edits.components, edits.stated)
 
   var update = Update()
   for name, component in released {
@@ -35,8 +70,11 @@ pub fn propose(released: Components, drafted: Components, stated: Stated) -> Pro
   var proposal = Proposal { library: Library(), changed: Components(), stated, effects: [] }
   for name in inner_first(components) {
     component = components[name]
-    changes = if drafted.has(name) {
+    is_written = drafted.has(name) and not edits.inherits(before, name)
+    changes = if is_written {
       check_written(proposal.library, component)
+    } else if drafted.has(name) {
+      carry_released(before, proposal.library, stated, name, component.layers)
     } else {
       component.overrides.map(override => carry(update, component, override))
     }
@@ -50,7 +88,7 @@ pub fn propose(released: Components, drafted: Components, stated: Stated) -> Pro
     effect = Effect {
       component: name,
       changes: changes.filter(change => change.status != :kept),
-      removed: if released.get(name) is some(was) and drafted.has(name) {
+      removed: if released.get(name) is some(was) and is_written {
         removed_from(was, component)
       } else {
         []
@@ -76,7 +114,27 @@ fn carry(update: Update, component: Component, override: Override) -> Change {
   update.describe(component.layers, before, update.carry(component.layers, before))
 }
 
-// A drafted component's overrides are taken as the maintainer wrote them, and aren't moved.
+// Where a component's released overrides would go among its drafted layers.
+fn carry_released(
+  before: Library,
+  after: Library,
+  stated: Stated,
+  name: Str,
+  layers: [Layer],
+) -> List<Change> {
+  released = before.get(name) else panic("only a released component is restated")
+  if released.overrides.is_empty() { return [] }
+
+  versions = Versions {
+    component: name,
+    before: expand(before, released.layers, []),
+    after: expand(after, layers, []),
+  }
+
+  carry_own(versions, stated, released.overrides)
+}
+
+// These overrides are taken as they stand in the draft, and aren't moved.
 fn check_written(library: Library, component: Component) -> List<Change> {
   layers = expand(library, component.layers, [])
   component.overrides.map(override => {

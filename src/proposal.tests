@@ -19,7 +19,7 @@ fn released() -> Components {
 }
 
 fn with_button(take layers: List<Layer>) -> Proposal {
-  propose(released(), named([("button", component(layers))]), Stated())
+  propose(released(), Edits { components: named([("button", component(layers))]) })
 }
 
 fn statuses(proposal: Proposal) -> List<Text> {
@@ -51,7 +51,7 @@ test "an override inside a component that has no sure destination blocks the rel
 
 test "a drafted component's overrides have to have targets as they're written" {
   button = component([Layer { ..label(), id: "new" }])
-  proposal =
-    propose(released(), named([("button", button), ("card", released()["card"].value)]), Stated())
+  components = named([("button", button), ("card", released()["card"].value)])
+  proposal = propose(released(), Edits { components })
   expect proposal.effects[0].component == "card" and proposal.effects[0].is_blocking()
 }

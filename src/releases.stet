@@ -23,9 +23,7 @@ pub fn add_routes(edit router: http.Router<Text>) {
 pub fn proposal_for(state: State, draft: Str) -> Proposal {
   _ = error.found(state.drafts.get(draft))
   released = state.components_at(state.latest_release())
-  propose(released, state.components_in_draft(draft), state.stated_in_draft(draft)) catch flaw {
-    fail flaw.to_error()
-  }
+  propose(released, state.edits_in(draft)) catch flaw { fail flaw.to_error() }
 }
 
 // The draft's components that someone else has changed since its base, and that it would overwrite.

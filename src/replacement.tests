@@ -163,16 +163,13 @@ test "a replacement gives a component's own override somewhere to go" with scena
   })
 }
 
-test "a drafted component's own overrides are taken as written, even with replacements"
-    with scenarios {
+test "overrides that are sent are taken as written, even with replacements" with scenarios {
   with_draft((lia, draft) => {
     ok = Override { target: "pay/label", set: :text("OK") }
-    release(lia, [("card", component(two_buttons().layers, [ok]))])
+    card = component(two_buttons().layers, [ok])
+    release(lia, [("card", card)])
     expect lia.put("{draft}/base", `{"release":2}`).status() == 200
-    swapped = json.object()
-      .put("layers", two_buttons().layers)
-      .object("replacements", json.object().put("pay", "cancel").put("cancel", "pay"))
-    expect lia.put("{draft}/components/card", swapped.finish()).status() == 200
+    restate(lia, draft, "card", card, `{"pay":"cancel","cancel":"pay"}`)
 
     expect publish(lia, draft).status() == 201
     expect lia.get("/releases/3/components/card").text_at("overrides.0.target") == "pay/label"

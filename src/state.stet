@@ -5,7 +5,7 @@ import ./access { Role }
 import ./design { Component, Title }
 import ./library { Components, Library, cycle_through, never_contains_itself }
 import ./paths { can_set }
-import ./proposal { overlaid }
+import ./proposal { Edits, overlaid }
 import ./replacement { Replacements, Stated }
 import ./screen { Screen }
 
@@ -68,8 +68,13 @@ pub fn State.components_in_draft(self, draft: Str) -> Components {
   Map.of(@drafted.all().under(draft).to_list(), (((_, name), component)) => (name, component))
 }
 
-pub fn State.stated_in_draft(self, draft: Str) -> Stated {
-  Map.of(@drafted_replacements.all().under(draft).to_list(), (((_, name), its)) => (name, its))
+pub fn State.edits_in(self, draft: Str) -> Edits {
+  stated = @drafted_replacements.all().under(draft).to_list()
+  Edits {
+    components: @components_in_draft(draft),
+    stated: Map.of(stated, (((_, name), its)) => (name, its)),
+    unsent: Set.of(@unsent_overrides.all().under(draft).keys().map(key => key.1)),
+  }
 }
 
 // The latest release's components, with the draft's laid over them.

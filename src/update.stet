@@ -1,7 +1,7 @@
 // Carries overrides from one library to another. Previews, releases and adoptions all use this.
 import json { Json }
-import ./design { Layer, Setting }
-import ./expansion { Expansion, location_of }
+import ./design { Layer, Override, Setting }
+import ./expansion { Expansion, location_inside, location_of }
 import ./library { Library }
 import ./matching {
   Match, fits_another_better, follows_its_instance, is_best, lists_tie, max_candidates,
@@ -19,6 +19,11 @@ fn Located.at(layers: Expansion, path: Str) -> Located {
 
 // What became of one of a component's layers. `now` is its successor, if one was found.
 data Fate { successor: Match, was: Located, now: Located? }
+
+fn Fate.of(versions: Versions, path: Str, take successor: Match) -> Fate {
+  now: Located? = if successor is :found(to) { Located.at(versions.after, to) } else { none }
+  Fate { successor, was: Located.at(versions.before, path), now }
+}
 
 // Matching a component is the costly part, so it's done once for all who use it, and only the fates
 // that somebody needs are kept. Call `watch` for each override, then `learn`, and then `carry`.
@@ -96,9 +101,7 @@ pub fn Update.learn(edit self, before: Library, after: Library, stated: Stated, 
   versions = Versions.of(component, before, after)
   matches = match_as_stated(versions, stated).matches
   for path in paths {
-    successor = matches[path]
-    now: Located? = if successor is :found(to) { Located.at(versions.after, to) } else { none }
-    @fates[(component, path)] = Fate { successor, was: Located.at(versions.before, path), now }
+    @fates[(component, path)] = Fate.of(versions, path, matches[path])
   }
 }
 
@@ -229,9 +232,13 @@ pub fn Update.carry(self, layers: [Layer], override: Tracked) -> Tracked {
     return Tracked { ..override, doubt: Doubt { ..doubt, candidates } }
   }
 
-  fate = @fate_of(layers, override.target)
-  doubt = match fate.successor {
-    :found(target) => return Tracked { ..override, target, doubt: conflict_of(override, fate) }
+  @fate_of(layers, override.target).carry(override)
+}
+
+// What becomes of an override that was showing on this layer.
+fn Fate.carry(self, override: Tracked) -> Tracked {
+  doubt = match @successor {
+    :found(target) => return Tracked { ..override, target, doubt: conflict_of(override, self) }
     :ambiguous(candidates) => Doubt { reason: :ambiguous, candidates }
     :uncertain(candidate) => Doubt { reason: :uncertain, candidates: [candidate] }
     :lost => Doubt { reason: :lost }
@@ -310,6 +317,22 @@ pub fn Update.locate(self, layers: [Layer], override: Tracked) -> Locations {
 // `after` is what `carry` returned for `before`.
 pub fn Update.describe(self, layers: [Layer], before: Tracked, after: Tracked) -> Change {
   Change.of(before, after, @locate(layers, before))
+}
+
+// Carries the overrides of the very component that's matched, whose instances may have changed too.
+// `versions` has its layers as they are without those overrides.
+pub fn carry_own(versions: Versions, stated: Stated, overrides: [Override]) -> List<Change> {
+  matches = match_as_stated(versions, stated).matches
+  overrides.map(override => {
+    // A component can't override one of its own layers.
+    is_own = matches[override.target] is :found(to) and not to.has('/')
+    successor: Match = if is_own { :lost } else { matches[override.target] }
+    before = Tracked.of(override)
+    Change.of(before, Fate.of(versions, before.target, successor).carry(before), Locations {
+      from: location_inside(versions.before, before.target),
+      to: if successor is :found(to) { location_inside(versions.after, to) } else { none },
+    })
+  })
 }
 
 pub fn Change.of(before: Tracked, after: Tracked, locations: Locations) -> Change {
