@@ -8,6 +8,7 @@ import ./design { Component, Layers, Overrides, Title }
 import ./flaw { Flaw }
 import ./library { cycle_through }
 import ./paging { Page, Wanted }
+import ./proposal { shown_overrides }
 import ./replacement { Replacements }
 import ./slug { Slug }
 import ./state { database, Draft, State, Unsent }
@@ -83,10 +84,22 @@ pub fn ComponentView.of(component: Component, take replacements: Replacements?) 
   ComponentView { layers, overrides, replacements: replacements else Map() }
 }
 
-fn show_component(_: Maintainer, draft: Str, component: Slug) -> ComponentView {
-  state = database.state()
-  drafted = error.found(state.drafted.get((draft, component)))
-  ComponentView.of(drafted.value, state.drafted_replacements.get((draft, component)))
+fn show_component(_: Maintainer, request: Request, draft: Str, component: Slug) -> ComponentView {
+  database.read(request, state => {
+    drafted = error.found(state.drafted.get((draft, component)))
+
+    // This spares most reads the loading of the whole library.
+    may_inherit = state.unsent_overrides.has((draft, component))
+      and state.drafted_replacements.count_under(draft) > 0
+    overrides = if may_inherit {
+      shown_overrides(state.components_at(state.latest_release()), state.edits_in(draft), component)
+    } else {
+      drafted.overrides
+    }
+
+    shown = Component { layers: drafted.layers, overrides }
+    ComponentView.of(shown, state.drafted_replacements.get((draft, component)))
+  })
 }
 
 // Without `overrides`, the component keeps its own, so that a client can't drop them by accident.

@@ -80,6 +80,8 @@ test "buttons that swap ids keep their labels" with scenarios {
 
       expect told(lia, draft) == "Confirmar moved cancel/label, Cancelar moved pay/label"
       expect fates(lia.get("{draft}/preview/screens")) == "moved c/cancel/label, moved c/pay/label"
+      expect overrides_in(lia.get("{draft}/components/card"))
+        == labels_at("cancel/label", "pay/label")
     }
 
     expect publish(lia, draft).status() == 201
@@ -143,6 +145,8 @@ test "a label whose button is in another's way blocks the release" with scenario
     send_layers(lia, draft, "card", two_buttons().layers, `{"pay":"cancel"}`)
     expect told(lia, draft)
       == "Confirmar moved cancel/label, Cancelar uncertain cancel/label, blocked"
+    expect overrides_in(lia.get("{draft}/components/card"))
+      == labels_at("cancel/label", "cancel/label")
     expect publish(lia, draft).text_at("error") == "blocked"
   })
 }
@@ -190,10 +194,27 @@ test "the labels that are carried are the latest release's, for as long as a rep
     reworded: List<Override> = [Override { target: "pay/label", set: :text("Enviar") }]
     release(lia, [("card", component(two_buttons().layers, reworded))])
     expect told(lia, draft) == "Enviar moved cancel/label"
+    expect overrides_in(lia.get("{draft}/components/card"))
+      == [Override { ..reworded[0], target: "cancel/label" }]
 
     send_layers(lia, draft, "card", swapped())
     expect told(lia, draft) == ""
     expect overrides_in(lia.get("{draft}/components/card")) == released_labels()
+  })
+}
+
+test "while the draft has a flaw, the card is read with its labels at their released targets"
+    with scenarios {
+  with_labeled_card((lia, draft) => {
+    send_layers(lia, draft, "card", swapped(), `{"pay":"cancel","cancel":"pay","pay/bg":null}`)
+    release(lia, [("button", component([Layer { ..botao(), id: "title" }]))])
+    expect lia.get("{draft}/preview").text_at("error") == "bad_replacement"
+    expect overrides_in(lia.get("{draft}/components/card"))
+      == labels_at("pay/title", "cancel/title")
+
+    send_layers(lia, draft, "card", swapped(), swap)
+    expect overrides_in(lia.get("{draft}/components/card"))
+      == labels_at("cancel/title", "pay/title")
   })
 }
 
@@ -291,6 +312,7 @@ test "however ids are restated, each component's overrides stay on their layers 
     is_stranding = dropped is some(it)
       and latest.has(it.level)
       and it != Place { level: 2, layer: 2 }
+    read = Map.of(latest.keys(), level => (level, lia.get("{draft}/components/c{level}").body))
     reply = publish(lia, draft)
     if is_stranding {
       expect reply.text_at("error") == "blocked"
@@ -298,6 +320,10 @@ test "however ids are restated, each component's overrides stay on their layers 
     }
 
     expect reply.status() == 201
+    for level, body in read {
+      expect lia.get("/releases/2/components/c{level}").body == body
+    }
+
     for level in 1..3 {
       expect overrides_in(lia.get("/releases/2/components/c{level}"))
         == labels_of(level, it => latest.get(it.level)?.id_of(it.layer) else it.layer)

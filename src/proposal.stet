@@ -1,7 +1,7 @@
 // Works out the library that a draft would release. Components override the layers of those that
 // they contain, just as screens do, so their overrides have to be carried over too.
 import json { Json }
-import ./design { Component, Layer, Override }
+import ./design { Component, Layer, Override, Overrides }
 import ./expansion { expand, has_target }
 import ./library { Components, Library, inner_first }
 import ./replacement { Stated, check_stated }
@@ -101,6 +101,20 @@ pub fn propose(released: Components, edits: Edits) -> Proposal {
   }
 
   proposal
+}
+
+// A drafted component's overrides, each where it would go. One stays at its released target if it
+// has nowhere to go, or the draft has a flaw.
+pub fn shown_overrides(released: Components, edits: Edits, name: Str) -> Overrides {
+  before = Library.of(released) catch _ { panic("a release has no flaws") }
+  if not edits.inherits(before, name) { return edits.components[name].overrides }
+
+  effects = propose(released, edits).effects catch _ { return released[name].overrides }
+  changes = effects.first_where(effect => effect.component == name)?.changes else []
+  released[name].overrides.map(override => {
+    change = changes.first_where(it => it.from == override.target and it.set == override.set)
+    Override { ..override, target: change?.to else override.target }
+  })
 }
 
 pub fn overlaid(released: Components, drafted: Components) -> Components {
