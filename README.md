@@ -84,9 +84,10 @@ that's gone into another button, or likewise for any component, unless the first
 | `lost` | No layer fits, or the best ones fit other old layers better | It's unresolved |
 
 Components' own overrides are carried in the same way as a draft is published. One that has nowhere
-to go blocks the release, until a maintainer rewrites its component in the draft. A component that's
-sent without `overrides` keeps those that it has. If it's sent with a list that leaves out a
-released one, the draft's preview lists that as `removed`.
+to go blocks the release, until a maintainer rewrites its component in the draft. A drafted component
+that's sent without `overrides` keeps those that it has, and only replacements move them (below). A
+list that's sent is never moved, even if it's a copy of the released one. If it leaves out a released
+override, the draft's preview lists that as `removed`.
 
 ### Replacements
 A maintainer can overrule all of that matching, by sending a drafted component with up to 200
@@ -106,9 +107,18 @@ changed. They belong to that one release, and reading it at any other shows `{}`
    it wasn't in, is `uncertain` with that candidate, unless a winning entry puts it there.
 
 These also apply to the candidates of waiting overrides, which still wait, and to components' own
-overrides. But a drafted component's are taken as written, so its maintainer has to move those. A
-component's `unmatched` lists its released layers that would be `ambiguous`, `uncertain` or `lost`,
-in drawing order, apart from those that are lost by a `null`.
+overrides. A component's `unmatched` lists its released layers that would be `ambiguous`,
+`uncertain` or `lost`, in drawing order, apart from those that are lost by a `null`.
+
+If a draft states replacements for one of its components, or for one that's inside it in the latest
+release, then what becomes of that component's own overrides depends on how it was sent.
+- **Never with `overrides`:** it has the latest release's, and each goes where its layer goes. Layers
+  and their values are compared without those overrides. The preview lists the changes, and one with
+  nowhere to go blocks the release. Reading the component shows each where it would go, or at its
+  released target if it has nowhere to go or the draft has a flaw.
+- **With `overrides`,** at any time since it was put in the draft: that list stays as it's written.
+  The preview lists as `removed` each released override whose layer isn't found at its old path,
+  even if the list has one at that path.
 
 A screen that skips releases is matched straight from its own to the one that it adopts. But a
 release on the way, or a previewed draft, may have replacements for an instance's component, or for

@@ -151,6 +151,32 @@ test "a label whose button is in another's way blocks the release" with scenario
   })
 }
 
+test "a label whose layer has no replacement blocks the release, until a list is sent"
+    with scenarios {
+  with_labeled_card((lia, draft) => {
+    (layers, replacements) = (two_buttons().layers, `{"pay/label":null}`)
+    send_layers(lia, draft, "card", layers, replacements)
+    expect told(lia, draft) == "Confirmar lost, blocked"
+    expect overrides_in(lia.get("{draft}/components/card")) == released_labels()
+
+    restate(lia, draft, "card", component(layers, released_labels()), replacements)
+    expect told(lia, draft) == "pay/label removed"
+    send_layers(lia, draft, "card", layers, replacements)
+    expect told(lia, draft) == "pay/label removed"
+  })
+}
+
+test "a copy of the released list isn't moved, and is listed as removed" with scenarios {
+  with_labeled_card((lia, draft) => {
+    restate(lia, draft, "card", component(swapped(), released_labels()), swap)
+    expect told(lia, draft) == "pay/label removed, cancel/label removed"
+    expect overrides_in(lia.get("{draft}/components/card")) == released_labels()
+
+    expect publish(lia, draft).status() == 201
+    expect overrides_in(lia.get("/releases/2/components/card")) == released_labels()
+  })
+}
+
 test "with nothing stated, a drafted card's labels aren't moved" with scenarios {
   with_labeled_card((lia, draft) => {
     send_layers(lia, draft, "card", framed())

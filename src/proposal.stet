@@ -1,7 +1,7 @@
 // Works out the library that a draft would release. Components override the layers of those that
 // they contain, just as screens do, so their overrides have to be carried over too.
 import json { Json }
-import ./design { Component, Layer, Override, Overrides }
+import ./design { Component, Override, Overrides }
 import ./expansion { expand, has_target }
 import ./library { Components, Library, inner_first }
 import ./replacement { Stated, check_stated }
@@ -45,7 +45,7 @@ pub fn Edits.laid_over(self, released: Components) -> Components {
 }
 
 // What a draft does to one component's overrides, apart from those that are simply kept. `removed`
-// has the released ones that a maintainer has taken out.
+// has the released ones that a maintainer's list doesn't keep on their layers.
 pub data Effect is Json { component: Text, changes: List<Change>, removed: List<Override> }
 
 // An override that has nowhere to go blocks the release until a maintainer rewrites its component.
@@ -70,13 +70,14 @@ pub fn propose(released: Components, edits: Edits) -> Proposal {
   var proposal = Proposal { library: Library(), changed: Components(), stated, effects: [] }
   for name in inner_first(components) {
     component = components[name]
-    is_written = drafted.has(name) and not edits.inherits(before, name)
-    changes = if is_written {
-      check_written(proposal.library, component)
-    } else if drafted.has(name) {
-      carry_released(before, proposal.library, stated, name, component.layers)
-    } else {
+    var removed = List<Override>()
+    changes = if not drafted.has(name) {
       component.overrides.map(override => carry(update, component, override))
+    } else if edits.inherits(before, name) {
+      edits.carry_released(before, proposal.library, name)
+    } else {
+      removed = edits.removed_from(before, proposal.library, name)
+      check_written(proposal.library, component)
     }
 
     overrides = changes.filter_map(change => Override { target: try change.to, set: change.set })
@@ -85,16 +86,8 @@ pub fn propose(released: Components, edits: Edits) -> Proposal {
     update.learn(before, proposal.library, stated, name)
 
     if released.get(name) != next or stated.has(name) { proposal.changed[name] = next }
-    effect = Effect {
-      component: name,
-      changes: changes.filter(change => change.status != :kept),
-      removed: if released.get(name) is some(was) and is_written {
-        removed_from(was, component)
-      } else {
-        []
-      },
-    }
-
+    listed = changes.filter(change => change.status != :kept)
+    effect = Effect { component: name, changes: listed, removed }
     if not effect.changes.is_empty() or not effect.removed.is_empty() {
       proposal.effects.push(effect)
     }
@@ -129,23 +122,17 @@ fn carry(update: Update, component: Component, override: Override) -> Change {
 }
 
 // Where a component's released overrides would go among its drafted layers.
-fn carry_released(
-  before: Library,
-  after: Library,
-  stated: Stated,
-  name: Str,
-  layers: [Layer],
-) -> List<Change> {
+fn Edits.carry_released(self, before: Library, after: Library, name: Str) -> List<Change> {
   released = before.get(name) else panic("only a released component is restated")
   if released.overrides.is_empty() { return [] }
 
   versions = Versions {
     component: name,
     before: expand(before, released.layers, []),
-    after: expand(after, layers, []),
+    after: expand(after, @components[name].layers, []),
   }
 
-  carry_own(versions, stated, released.overrides)
+  carry_own(versions, @stated, released.overrides)
 }
 
 // These overrides are taken as they stand in the draft, and aren't moved.
@@ -164,8 +151,16 @@ fn check_written(library: Library, component: Component) -> List<Change> {
   })
 }
 
-// An override that has only been given a new value is still there.
-fn removed_from(released: Component, drafted: Component) -> List<Override> {
-  written = Set.of(drafted.overrides.map(it => (it.target, it.set.property())))
-  released.overrides.filter(it => not written.has((it.target, it.set.property())))
+// An override that has only been given a new value is still there. But where replacements are
+// stated, one whose layer isn't found at its old path is gone, whatever is written at that path.
+fn Edits.removed_from(self, before: Library, after: Library, name: Str) -> List<Override> {
+  released = before.get(name) else return []
+  var kept = Set.of(@components[name].overrides.map(it => (it.target, it.set.property())))
+  if @restates(before, name) {
+    for change in @carry_released(before, after, name) {
+      if change.to != change.from { _ = kept.swap_remove((change.from, change.set.property())) }
+    }
+  }
+
+  released.overrides.filter(it => not kept.has((it.target, it.set.property())))
 }

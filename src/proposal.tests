@@ -1,5 +1,5 @@
 import ./design { Layer }
-import ./samples { component, instance, layer, named }
+import ./samples { Nesting, Picks, component, instance, layer, named, picked }
 
 fn label() -> Layer { layer("label", "Label", :text("Botão")) }
 
@@ -54,4 +54,71 @@ test "a drafted component's overrides have to have targets as they're written" {
   components = named([("button", button), ("card", released()["card"].value)])
   proposal = propose(released(), Edits { components })
   expect proposal.effects[0].component == "card" and proposal.effects[0].is_blocking()
+}
+
+// The library's four components, with a color of their own on each layer inside their instances.
+fn colored(library: Library) -> Components {
+  Map.of(["c0", "c1", "c2", "c3"], name => {
+    layers = library.get(name)?.layers else panic("a nesting has all four")
+    targets = expand(library, layers, []).keys().filter(path => path.has('/'))
+    overrides = targets.map(target => Override { target, set: :color("of {name} on {target}") })
+    (Text(name), Frozen.of(component(layers, overrides)))
+  })
+}
+
+// Where a screen's override of each of these layers of "c3" would show. Its instance is left out.
+fn places_on_screen(before: Library, proposal: Proposal, overrides: [Override]) -> List<Text?> {
+  layers: List<Layer> = [instance("i", "c3")]
+  probes = overrides.map(it => Tracked { target: "i/{it.target}", set: it.set })
+  var update = Update()
+  for probe in probes { update.watch(layers, probe) }
+  update.learn_all(before, proposal.library, proposal.stated)
+  probes.map(probe => {
+    now = update.carry(layers, probe)
+    if now.is_showing() { some(Text(now.target.trim_prefix("i/"))) } else { none }
+  })
+}
+
+test "under any replacements, unsent overrides go where a screen's do, and sent ones stay" (
+  nesting: Nesting,
+  picks: Picks,
+  is_sent: Bool,
+) {
+  (before, after) = nesting.libraries()
+  (first, names) = (colored(before), ["c0", "c1", "c2", "c3"])
+  components = Map.of(names, name => {
+    layers = after.get(name)?.layers else panic("a nesting has all four")
+    (Text(name), Frozen.of(component(layers, first[name].overrides)))
+  })
+
+  edits = Edits {
+    components,
+    stated: picked(picks, names, before, after),
+    unsent: Set.of(if is_sent { [] } else { components.keys() }),
+  }
+
+  (proposal, overrides) = (propose(first, edits), first["c3"].overrides)
+  places = places_on_screen(Library.of(first), proposal, overrides)
+  inside = expand(before, first["c3"].layers, []).filter_map((_, it) => it.layer.component())
+  is_restated = edits.stated.any((name, _) => name == "c3" or inside.has(name))
+  drafted_layers = expand(after, components["c3"].layers, [])
+
+  var expected = List<Override>(), shown = List<Override>(), removed = List<Override>()
+  for at, override in overrides {
+    place: Text? = if is_restated and not is_sent { places[at] } else { override.target }
+    if place is some(target) and target.has('/') and drafted_layers.has(target) {
+      expected.push(Override { ..override, target })
+      shown.push(Override { ..override, target })
+    } else {
+      shown.push(override)
+    }
+
+    if is_restated and is_sent and places[at] != override.target { removed.push(override) }
+  }
+
+  effect = proposal.effects.first_where(it => it.component == "c3")
+  expect proposal.library.get("c3")?.overrides == expected
+  expect (effect?.is_blocking() else false) == (expected.size < overrides.size)
+  expect (effect?.removed else []) == removed
+  expect shown_overrides(first, edits, "c3") == shown
 }
