@@ -322,6 +322,17 @@ pub fn Update.describe(self, layers: [Layer], before: Tracked, after: Tracked) -
 // Carries the overrides of the very component that's matched, whose instances may have changed too.
 // `versions` has its layers as they are without those overrides.
 pub fn carry_own(versions: Versions, stated: Stated, overrides: [Override]) -> List<Change> {
+  // Each is listed with its value. It shows where its layer was found, and otherwise nowhere.
+  claim result.size == overrides.size
+  claim every i in 0..overrides.size {
+    result[i].from == overrides[i].target
+      and result[i].set == overrides[i].set
+      and any successor: Match {
+        is_as_stated(versions, stated, overrides[i].target, successor)
+          and result[i].to == if successor is :found(to) and to.has('/') { some(to) } else { none }
+      }
+  }
+
   matches = match_as_stated(versions, stated).matches
   overrides.map(override => {
     // A component can't override one of its own layers.
