@@ -2,17 +2,18 @@
 import json
 import server/scenarios { Reply, TestClient, kill, start }
 import ./design { Component, Content, Layer, Override }
-import ./proposal { Effect }
-import ./replacement { Checkout, fates }
+import ./proposal { Effect, propose }
+import ./replacement { Checkout, Replacements, fates }
 import ./samples {
   Few, botao, button_with, cancel_button, component, instance, label_as, label_rebuilt, layer,
-  pay_button, text_with, two_buttons,
+  named, pay_button, text_with, two_buttons,
 }
 import ./scenes {
   draft_of, new_designer, new_maintainer, new_screen, publish, release, restate, send_layers,
   with_server,
 }
 import ./screens { Rendered }
+import ./state { empty_state }
 
 fn labels_at(confirm: Str, cancel: Str) -> List<Override> {
   [
@@ -257,6 +258,19 @@ test "a list counts as sent until the card is taken out of the draft" with scena
   })
 }
 
+test "in a draft that was saved before unsent lists were marked, a list counts as sent" {
+  var state = empty_state()
+  state.drafted.put(("d", "card"), Frozen.of(component(swapped(), released_labels())))
+  state.drafted_replacements.put(("d", "card"), json.decode<Replacements>(swap))
+  released = named([
+    ("button", button_with(botao())),
+    ("card", component(two_buttons().layers, released_labels())),
+  ])
+  proposal = propose(released, state.edits_in("d"))
+  expect proposal.changed["card"].overrides == released_labels()
+  expect proposal.effects[0].removed == released_labels()
+}
+
 test "a replacement for a component that the released card doesn't hold moves none of its labels"
     with scenarios {
   with_labeled_card((lia, draft) => {
@@ -339,6 +353,7 @@ test "however ids are restated, each component's overrides stay on their layers 
       and latest.has(it.level)
       and it != Place { level: 2, layer: 2 }
     read = Map.of(latest.keys(), level => (level, lia.get("{draft}/components/c{level}").body))
+    effects = json.decode<List<Effect>>(lia.get("{draft}/preview").json_at("components"))
     reply = publish(lia, draft)
     if is_stranding {
       expect reply.text_at("error") == "blocked"
@@ -351,8 +366,14 @@ test "however ids are restated, each component's overrides stay on their layers 
     }
 
     for level in 1..3 {
-      expect overrides_in(lia.get("/releases/2/components/c{level}"))
+      published = overrides_in(lia.get("/releases/2/components/c{level}"))
+      expect published
         == labels_of(level, it => latest.get(it.level)?.id_of(it.layer) else it.layer)
+
+      // The preview listed just those that moved.
+      listed = effects.filter(it => it.component == "c{level}").flat_map(it => it.changes)
+      expect listed.filter_map(it => Override { target: try it.to, set: it.set })
+        == published.filter(it => not nested(level).overrides.has(it))
     }
   })
 }
