@@ -1,6 +1,6 @@
 // Runs the built server at its limits, on real sockets and files: a library of 100,000 layers that
-// are all replaced at once, a team with 500 screens of 200 overrides, and then a release that
-// states 20,000 replacements.
+// are all replaced at once, a team with 500 screens of 200 overrides, a release that states 20,000
+// replacements, and one whose replacements move 9,900 of the components' own overrides.
 import exec
 import json
 import web
@@ -47,14 +47,21 @@ fn add_screen(api: web.Client, team: Str, number: Int, words: Str) -> Text {
 }
 
 // Sends a released component again, with each of these paths replaced by the next in its group.
-fn rotate(api: web.Client, draft: Str, name: Str, groups: [List<Text>]) {
+fn rotate(
+  api: web.Client,
+  draft: Str,
+  name: Str,
+  groups: [List<Text>],
+  with_overrides: Bool = false,
+) {
   var replacements = Map<Text, Text>()
   for paths in groups {
     for at, path in paths { replacements[path] = paths[(at + 1) % paths.size] }
   }
 
-  layers = fetch(api, "/releases/2/components/{name}").at("layers").decode<List<Layer>>()
-  body = json.object().put("layers", layers).put("replacements", replacements)
+  released = fetch(api, "/releases/2/components/{name}").root().decode<Component>()
+  var body = json.object().put("layers", released.layers).put("replacements", replacements)
+  if with_overrides { body = body.put("overrides", released.overrides) }
   _ = send(api, "PUT", "/drafts/{draft}/components/{name}", body.finish())
 }
 
@@ -63,7 +70,7 @@ fn adopt_replacements(api: web.Client, screens: [Text]) {
   draft = send(api, "POST", "/drafts", `{"title":"Shifted"}`).at("id").text()
   rotate(api, draft, "block", [List.filled_by(199, i => "new{i}")])
   groups = [List.filled_by(5, i => "new{i}"), List.filled_by(195, i => "new1/new{i}")]
-  for i in 0..99 { rotate(api, draft, "c{i}", groups) }
+  for i in 0..99 { rotate(api, draft, "c{i}", groups, with_overrides: true) }
 
   unmatched = fetch(api, "/drafts/{draft}/components/c0/unmatched?limit=100")
   ensure(unmatched.at("items").items().count() == 100, "the displaced texts aren't listed")
@@ -80,6 +87,26 @@ fn adopt_replacements(api: web.Client, screens: [Text]) {
   last = saved.at("unresolved").item(199)
   ensure(last.at("target").text() == "i1/new0/new23", "a replacement wasn't followed")
   ensure(last.at("doubt").at("reason").text() == "conflict", "a new value isn't a conflict")
+}
+
+// The same shifts take the 9,900 overrides that the components have of their own along.
+fn carry_own_overrides(api: web.Client) {
+  draft = send(api, "POST", "/drafts", `{"title":"Shifted again"}`).at("id").text()
+  rotate(api, draft, "block", [List.filled_by(199, i => "new{i}")])
+  for i in 0..99 {
+    rotate(api, draft, "c{i}", [List.filled_by(5, n => "new{n}")])
+  }
+
+  effects = fetch(api, "/drafts/{draft}/preview").at("components").items()
+  ensure(effects.map(it => it.at("changes").items().count()).sum() == 9_900, "a move isn't listed")
+
+  shifted = List.filled_by(100, i => Override { target: "new1/new{i + 1}", set: :hidden(true) })
+  read = fetch(api, "/drafts/{draft}/components/c98").root().decode<Component>()
+  ensure(read.overrides == shifted, "an override isn't read where it would go")
+
+  _ = send(api, "POST", "/drafts/{draft}/publish", `{"revision":101}`)
+  released = fetch(api, "/releases/4/components/c98").root().decode<Component>()
+  ensure(released == read, "the release isn't what was read in the draft")
 }
 
 fn main() {
@@ -136,5 +163,6 @@ fn main() {
   }
 
   adopt_replacements(api, screens)
+  carry_own_overrides(api)
   ensure(exec.stop(server, :term, 10s) is :exited(0), "the server didn't stop cleanly")
 }
