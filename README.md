@@ -84,10 +84,10 @@ that's gone into another button, or likewise for any component, unless the first
 | `lost` | No layer fits, or the best ones fit other old layers better | It's unresolved |
 
 Components' own overrides are carried in the same way as a draft is published. One that has nowhere
-to go blocks the release, until a maintainer rewrites its component in the draft. A drafted component
-that's sent without `overrides` keeps those that it has, and only replacements move them (below). A
-list that's sent is never moved, even if it's a copy of the released one. If it leaves out a released
-override, the draft's preview lists that as `removed`.
+to go blocks the release, until a maintainer rewrites its component in the draft. A drafted
+component that's sent without `overrides` keeps those that it has, and only replacements move them
+(below). A list that's sent is never moved, even if it's a copy of the released one. If it leaves
+out a released override, the draft's preview lists that as `removed`.
 
 ### Replacements
 A maintainer can overrule all of that matching, by sending a drafted component with up to 200
@@ -112,10 +112,10 @@ overrides. A component's `unmatched` lists its released layers that would be `am
 
 If a draft states replacements for one of its components, or for one that's inside it in the latest
 release, then what becomes of that component's own overrides depends on how it was sent.
-- **Never with `overrides`:** it has the latest release's, and each goes where its layer goes. Layers
-  and their values are compared without those overrides. The preview lists the changes, and one with
-  nowhere to go blocks the release. Reading the component shows each where it would go, or at its
-  released target if it has nowhere to go or the draft has a flaw.
+- **Never with `overrides`:** it has the latest release's, and each goes where its layer goes.
+  Layers and their values are compared without those overrides. The preview lists the changes, and
+  one with nowhere to go blocks the release. Reading the component shows each where it would go, or
+  at its released target if it has nowhere to go or the draft has a flaw.
 - **With `overrides`,** at any time since it was put in the draft: that list stays as it's written.
   The preview lists as `removed` each released override whose layer isn't found at its old path,
   even if the list has one at that path.
@@ -208,7 +208,7 @@ rows that an earlier version saved.
 - Only tested: the names, contents and parents that an instance's layers are given before they're
   compared, that it doesn't matter how those were typed, that the route saves the screen as it was
   worked out, following candidates through later releases, conflicts, and carrying components' own
-  overrides.
+  overrides, apart from what rule 11 says.
 
 **3. No component contains itself.**
 - Checked on every change: a new release is read back, and isn't saved unless it's a library in
@@ -243,7 +243,8 @@ rows that an earlier version saved.
   instance where that was found, or out into one that was around it or into the component itself.
   Unless it follows its instance, it enters no instance of the same component as one that's gone
   from around it, but for the one where that was found.
-- Only tested: the same of components' own overrides, and of those inside a listed instance.
+- Only tested: the same of components' own overrides, apart from what rule 11 says, and of those
+  inside a listed instance.
 
 **8. A replacement is heeded.**
 - Proved for each leg: if any replacement applies to a layer, its showing override goes where one of
@@ -263,8 +264,18 @@ rows that an earlier version saved.
 - Proved: in a leg that has none, rules 2 and 7 hold for every layer with no such allowance, and an
   instance that no release was found to concern gets a single leg.
 
+**11. A replacement takes a component's own overrides along.**
+- Proved, as far as rules 2, 7 and 8 are: given a drafted component's old and new layers, each of
+  its released overrides is listed with its value. It gets a place just if its layer is found inside
+  an instance, and that's the place.
+- Only tested: which components this is done for, the layers that are compared, that an override
+  with no place blocks the release, what reading shows, and what's `removed` from a sent list.
+  src/own_overrides.tests restates ids at random, and src/proposal.tests compares with a screen.
+
+**12. What's published is what the preview said.** This is only tested.
+
 **Also only tested:** that valid requests are accepted, who may read what, that no reply to another
 team depends on what's in a screen, the limits, retries, and requests that race or meet a crash.
 test/run.stet runs the built server with 100,000 layers replaced under 500 screens of 200 overrides
-each, and then with 20,000 stated replacements. test/memory.stet runs it on the libraries that take
-the most memory.
+each, then with 20,000 stated replacements, and then with 9,900 of the components' own overrides to
+move. test/memory.stet runs it on the libraries that take the most memory.
