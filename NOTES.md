@@ -1,12 +1,11 @@
 # Notes
 
 ## Open questions about the spec
-1. Should a drafted component's unsent overrides follow replacements that *another* draft has
-   released since? For now they don't, unless its own draft states some for it, since a draft with
-   none has to behave as before. The draft is `outdated`, and once its base is moved it has the copy
-   from when it was drafted, and its preview lists the ones that were moved as `removed`.
-2. What if a component's override follows its layer out into that component's own layers, as with
-   `{"pay/label":"title"}`? It can't override those, so for now it's `lost` and blocks the release.
+1. What should accepting do if a suggested layer is taken? Another override may already show on that
+   property, or be suggested for it too, and one would hide the other. For now such an override
+   stays `uncertain`, as do all that share a suggestion, and the rest are accepted.
+2. What if an `uncertain` override no longer has one suggested layer? A later release or edit can
+   remove its candidate, or split it in two. For now accepting leaves it for a designer.
 
 ## Rules that must always hold
 1. None of my overrides silently disappears. Each is carried over or listed as unresolved.
@@ -27,6 +26,10 @@
 11. Unless I write a component's overrides myself, my draft's replacement takes each to its layer's
     new place, or the release is blocked. It never shows on another layer.
 12. What's published is what the draft's preview said, at that revision and over that release.
+13. Until I send a drafted component's overrides, it has the latest release's, never an older copy.
+14. Accepting a screen's suggestions changes no override's id or value, and no other screen.
+15. An override that's accepted is then just as if I had settled it by hand.
+16. I never accept a suggestion that came up after the revision that I sent.
 
 ## Other rules
 - Doubtful cases don't hold up an adoption. An override in conflict goes on showing, and any other
@@ -71,6 +74,8 @@
 - A released component can't be removed or renamed, since screens may use it.
 - Any maintainer may edit or publish any draft, and an admin is a maintainer too. An override that a
   maintainer has moved by hand is listed as `removed` from its old target.
+- A component can't override its own layers. So an override whose layer becomes one of those, as
+  with `{"pay/label":"title"}`, is `lost` and blocks the release.
 - In a draft that was saved before unsent overrides were carried, each list counts as sent.
 - Taking a component out of a draft takes its replacements too. A new component can have none.
 - Taking an override out of a component is listed as `removed`, and needs no confirmation.
