@@ -85,9 +85,11 @@ that's gone into another button, or likewise for any component, unless the first
 
 Components' own overrides are carried in the same way as a draft is published. One that has nowhere
 to go blocks the release, until a maintainer rewrites its component in the draft. A drafted
-component that's sent without `overrides` keeps those that it has, and only replacements move them
-(below). A list that's sent is never moved, even if it's a copy of the released one. If it leaves
-out a released override, the draft's preview lists that as `removed`.
+component that has never been sent with `overrides` in its draft always has the latest release's.
+Unless the draft's replacements move them (below), they stay at their released paths, and one whose
+path isn't there blocks the release. A list that's sent is kept until another is, and is never
+moved, even if it's a copy of the released one. If it leaves out a released override, the draft's
+preview lists that as `removed`.
 
 ### Replacements
 A maintainer can overrule all of that matching, by sending a drafted component with up to 200

@@ -88,13 +88,13 @@ fn show_component(_: Maintainer, request: Request, draft: Str, component: Slug) 
   database.read(request, state => {
     drafted = error.found(state.drafted.get((draft, component)))
 
-    // This spares most reads the loading of the whole library.
-    may_inherit = state.unsent_overrides.has((draft, component))
-      and state.drafted_replacements.count_under(draft) > 0
-    overrides = if may_inherit {
-      shown_overrides(state.components_at(state.latest_release()), state.edits_in(draft), component)
-    } else {
+    // Only replacements move an override, so most reads needn't load the whole library.
+    overrides = if not state.unsent_overrides.has((draft, component)) {
       drafted.overrides
+    } else if state.drafted_replacements.count_under(draft) == 0 {
+      state.latest_version(component)?.overrides else []
+    } else {
+      shown_overrides(state.components_at(state.latest_release()), state.edits_in(draft), component)
     }
 
     shown = Component { layers: drafted.layers, overrides }
@@ -116,7 +116,7 @@ fn put_component(
 ) -> Response {
   database.write(request, by.caller, (state, _) => {
     _ = error.found(state.drafts.get(draft))
-    overrides = new.overrides else state.components_with(draft).get(component)?.overrides else []
+    overrides = new.overrides else state.drafted.get((draft, component))?.overrides else []
     drafted = Frozen.of(Component { layers: new.layers, overrides })
     replacements =
       new.replacements else state.drafted_replacements.get((draft, component)) else Map()

@@ -1,8 +1,8 @@
-// What a draft's replacements do to the overrides that a drafted component has of its own.
+// What replacements and newer releases do to the overrides that a drafted component has of its own.
 import json
 import server/scenarios { Reply, TestClient, kill, start }
 import ./design { Component, Content, Layer, Override }
-import ./proposal { Effect, propose }
+import ./proposal { Effect, propose, shown_overrides }
 import ./replacement { Checkout, Replacements, fates }
 import ./samples {
   Few, botao, button_with, cancel_button, component, instance, label_as, label_rebuilt, layer,
@@ -13,7 +13,7 @@ import ./scenes {
   with_server,
 }
 import ./screens { Rendered }
-import ./state { empty_state }
+import ./state { Unsent, empty_state }
 
 fn labels_at(confirm: Str, cancel: Str) -> List<Override> {
   [
@@ -214,7 +214,7 @@ test "the preview lists a drafted card's changes just as it does an undrafted on
   })
 }
 
-test "the labels that are carried are the latest release's, for as long as a replacement is stated"
+test "the card's labels are the latest release's, whether or not a replacement is stated"
     with scenarios {
   with_labeled_card((lia, draft) => {
     send_layers(lia, draft, "card", swapped(), swap)
@@ -226,8 +226,100 @@ test "the labels that are carried are the latest release's, for as long as a rep
 
     send_layers(lia, draft, "card", swapped())
     expect told(lia, draft) == ""
+    expect overrides_in(lia.get("{draft}/components/card")) == reworded
+  })
+}
+
+// Another draft gives the label's id to a legal notice, and states where the label went.
+fn release_notice(lia: TestClient) {
+  other = draft_of(lia, [])
+  send_layers(lia, other, "button", with_notice(), `{"label":"main"}`)
+  expect publish(lia, other).status() == 201
+}
+
+fn publish_over(lia: TestClient, draft: Str, base: Int) -> Reply {
+  expect lia.put("{draft}/base", json.object().put("release", base).finish()).status() == 200
+  publish(lia, draft)
+}
+
+test "a drafted card's label follows a replacement that another draft has released" with scenarios {
+  with_server(() => {
+    (lia, confirmar) = (new_maintainer("lia"), released_labels()[0])
+    release(lia, [
+      ("button", button_with(botao())),
+      ("card", component(two_buttons().layers, [confirmar])),
+    ])
+    draft = draft_of(lia, [])
+    layers_only = json.object().put("layers", framed()).finish()
+    expect lia.put("{draft}/components/card", layers_only).status() == 200
+    release_notice(lia)
+
+    moved: List<Override> = [Override { ..confirmar, target: "pay/main" }]
+    expect lia.get("{draft}/preview").json_at("outdated") == `["card"]`
+    expect publish(lia, draft).text_at("error") == "outdated"
+    expect overrides_in(lia.get("{draft}/components/card")) == moved
+    expect told(lia, draft) == ""
+
+    expect publish_over(lia, draft, 2).status() == 201
+    expect overrides_in(lia.get("/releases/3/components/card")) == moved
+  })
+}
+
+test "a list that was sent doesn't follow another draft's release" with scenarios {
+  with_labeled_card((lia, draft) => {
+    restate(lia, draft, "card", component(framed(), released_labels()), `{}`)
+    release_notice(lia)
+    send_layers(lia, draft, "card", framed())
+    expect told(lia, draft) == "pay/main removed, cancel/main removed"
     expect overrides_in(lia.get("{draft}/components/card")) == released_labels()
   })
+}
+
+test "a newly released label blocks the release if the drafted card hasn't its path"
+    with scenarios {
+  with_labeled_card((lia, draft) => {
+    send_layers(lia, draft, "card", framed())
+    labels = released_labels() + [Override { target: "help/label", set: :text("Ajuda") }]
+    card = component(two_buttons().layers + [instance("help", "button")], labels)
+    release(lia, [("card", card), ("text", text_with("value"))])
+
+    // A replacement for a component that the card doesn't hold makes no difference.
+    if each(true, false) {
+      send_layers(lia, draft, "text", text_with("words").layers, `{"value":"words"}`)
+    }
+
+    expect told(lia, draft) == "Ajuda lost, blocked"
+    expect overrides_in(lia.get("{draft}/components/card")) == labels
+    expect publish_over(lia, draft, 2).text_at("error") == "blocked"
+  })
+}
+
+test "a new component has no overrides, until another draft releases one of its name"
+    with scenarios {
+  with_server(() => {
+    lia = new_maintainer("lia")
+    draft = draft_of(lia, [("button", button_with(botao()))])
+    send_layers(lia, draft, "card", framed())
+    expect overrides_in(lia.get("{draft}/components/card")).is_empty()
+
+    card = component(two_buttons().layers, released_labels())
+    release(lia, [("button", button_with(botao())), ("card", card)])
+    expect overrides_in(lia.get("{draft}/components/card")) == released_labels()
+    expect publish_over(lia, draft, 1).status() == 201
+    expect overrides_in(lia.get("/releases/2/components/card")) == released_labels()
+  })
+}
+
+test "the copy that an older server saved with an unsent card is ignored" {
+  var state = empty_state()
+  state.drafted.put(("d", "card"), Frozen.of(component(framed(), released_labels())))
+  state.unsent_overrides.put(("d", "card"), Unsent {})
+  latest = labels_at("pay/main", "cancel/main")
+  released =
+    named([("button", component(with_notice())), ("card", component(two_buttons().layers, latest))])
+  proposal = propose(released, state.edits_in("d"))
+  expect proposal.changed["card"].overrides == latest and proposal.effects.is_empty()
+  expect shown_overrides(released, state.edits_in("d"), "card") == latest
 }
 
 test "while the draft has a flaw, the card is read with its labels at their released targets"

@@ -10,6 +10,7 @@ import ./tracked { Tracked }
 import ./update { Change, Update, carry_own }
 
 // What a draft holds. `unsent` names those of its components that were never sent with overrides.
+// They have the latest release's, whatever list is in `components`.
 pub data Edits { components: Components, stated: Stated = Map(), unsent: Set<Text> = Set() }
 
 // Whether replacements are stated for a released component, or for one that's inside it there.
@@ -19,28 +20,18 @@ fn Edits.restates(self, before: Library, name: Str) -> Bool {
     and before.components_in(name).any(inner => @stated.has(inner))
 }
 
-// Whether a drafted component has the latest release's overrides, in place of the draft's copy.
-fn Edits.inherits(self, before: Library, name: Str) -> Bool {
-  @unsent.has(name) and @restates(before, name)
-}
-
 // Every component as the draft has it, before any override is carried. Fails if there's a flaw.
 pub fn Edits.laid_over(self, released: Components) -> Components {
   var components = overlaid(released, @components)
-  if @stated.is_empty() {
-    _ = Library.of(components)
-    return components
-  }
-
-  before = Library.of(released)
   for name, drafted in @components {
-    if @inherits(before, name) {
-      components[name] =
-        Frozen.of(Component { layers: drafted.layers, overrides: released[name].overrides })
+    if @unsent.has(name) {
+      overrides = released.get(name)?.overrides else []
+      components[name] = Frozen.of(Component { layers: drafted.layers, overrides })
     }
   }
 
-  check_stated(@stated, before, Library.of(components))
+  after = Library.of(components)
+  if not @stated.is_empty() { check_stated(@stated, Library.of(released), after) }
   components
 }
 
@@ -73,10 +64,12 @@ pub fn propose(released: Components, edits: Edits) -> Proposal {
     var removed = List<Override>()
     changes = if not drafted.has(name) {
       component.overrides.map(override => carry(update, component, override))
-    } else if edits.inherits(before, name) {
+    } else if not edits.unsent.has(name) {
+      removed = edits.removed_from(before, proposal.library, name)
+      check_written(proposal.library, component)
+    } else if edits.restates(before, name) {
       edits.carry_released(before, proposal.library, name)
     } else {
-      removed = edits.removed_from(before, proposal.library, name)
       check_written(proposal.library, component)
     }
 
@@ -99,8 +92,10 @@ pub fn propose(released: Components, edits: Edits) -> Proposal {
 // A drafted component's overrides, each where it would go. One stays at its released target if it
 // has nowhere to go, or the draft has a flaw.
 pub fn shown_overrides(released: Components, edits: Edits, name: Str) -> Overrides {
+  if not edits.unsent.has(name) { return edits.components[name].overrides }
+
   before = Library.of(released) catch _ { panic("a release has no flaws") }
-  if not edits.inherits(before, name) { return edits.components[name].overrides }
+  if not edits.restates(before, name) { return released.get(name)?.overrides else [] }
 
   effects = propose(released, edits).effects catch _ { return released[name].overrides }
   changes = effects.first_where(effect => effect.component == name)?.changes else []

@@ -88,7 +88,7 @@ test "under any replacements, unsent overrides go where a screen's do, and sent 
   (first, names) = (colored(before), ["c0", "c1", "c2", "c3"])
   components = Map.of(names, name => {
     layers = after.get(name)?.layers else panic("a nesting has all four")
-    (Text(name), Frozen.of(component(layers, first[name].overrides)))
+    (Text(name), Frozen.of(component(layers, if is_sent { first[name].overrides } else { [] })))
   })
 
   edits = Edits {

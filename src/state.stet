@@ -22,7 +22,8 @@ pub SeatIndexes is store.Indexes<(Text, Text), Seat> {
 // known to have seen, or 0 for none, and `revision` goes up with each edit.
 pub data Draft { title: Title, base: Int, revision: Int = 1 }
 
-// Marks a drafted component that has never been sent with `overrides` in its draft.
+// Marks a drafted component that has never been sent with `overrides` in its draft. It has the
+// latest release's, so the list that's saved with it is ignored.
 pub data Unsent {}
 
 // `versions` gives each component the number of the release that last changed it.
@@ -123,6 +124,12 @@ pub fn State.components_at(self, number: Int) -> Components {
   }
 
   components
+}
+
+// This reads just the one component.
+pub fn State.latest_version(self, name: Str) -> Frozen<Component>? {
+  version = try @releases.get(@latest_release())?.versions.get(name)
+  @versions.get((name, version)) else panic("versions are never removed")
 }
 
 pub fn State.stated_at(self, number: Int) -> Stated {
