@@ -1,6 +1,6 @@
 // A product team's screen, which is built on one release of the library.
 import bytes { Bytes }
-import ./design { Layer, Layers, Override, Title }
+import ./design { Layer, Layers, Override, Property, Title }
 import ./expansion { Expansion, expand, has_target }
 import ./flaw { Flaw }
 import ./library { Library, are_distinct, check_distinct, has_distinct_ids }
@@ -155,4 +155,30 @@ fn retargeted(override: Tracked, expansion: Expansion) -> Tracked {
   // Its instance may be of another component now, so a conflict has to give that one's value.
   library_value = expansion[override.target].layer.setting(override.set.property())
   Tracked { ..override, doubt: override.doubt.map(conflict => Doubt { ..conflict, library_value }) }
+}
+
+// Returns the screen with each override settled on its suggested layer, unless that's contested.
+// The revision only goes up if one is settled.
+pub fn Screen.with_suggestions(self) -> Screen {
+  var overrides = @overrides
+  for id, override in @overrides {
+    target = override.suggestion() else continue
+    if override.is_showing() or not @is_contested(id, target, override.set.property()) {
+      overrides[id] = Tracked { target, set: override.set }
+    }
+  }
+
+  if overrides == @overrides { return self }
+
+  Screen { ..self, overrides, revision: @revision + 1 }
+}
+
+// Whether another override shows on this property of this layer, or is suggested for it. One would
+// hide the other, so a designer has to choose.
+fn Screen.is_contested(self, id: Str, target: Str, property: Property) -> Bool {
+  @overrides.any((other_id, other) => {
+    other_id != id
+      and other.set.property() == property
+      and if other.is_showing() { other.target == target } else { other.suggestion() == target }
+  })
 }

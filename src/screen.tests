@@ -1,4 +1,6 @@
+import ./design { Setting }
 import ./samples { component, instance, layer, library_of }
+import ./tracked { Reason }
 
 fn screen_with(take layers: List<Layer>, override: Tracked) -> Screen {
   Screen { name: "Checkout", release: 1, layers, overrides: Map.of_pairs([(Text("o"), override)]) }
@@ -58,4 +60,66 @@ test "a screen is refused if an override or a candidate has no place, or two sha
   expect screen.check(library) succeeds
   screen.overrides["twin"].doubt = Doubt { reason: :conflict }
   expect screen.check(library) fails Flaw { kind: :duplicate_override, .. }
+}
+
+fn waiting(reason: Reason, take candidates: List<Text>, set: Setting = :text("Pagar")) -> Tracked {
+  Tracked { target: "ok/label", set, doubt: Doubt { reason, candidates } }
+}
+
+fn in_conflict(target: Str) -> Tracked {
+  doubt = Doubt { reason: :conflict, library_value: :text("Enviar") }
+  Tracked { target, set: :text("Voltar"), doubt }
+}
+
+fn screen_of(overrides: [Tracked]) -> Screen {
+  by_id = Map.of_pairs(List.filled_by(overrides.size, at => (Text("o{at}"), overrides[at])))
+  Screen { name: "Checkout", release: 1, layers: [], overrides: by_id }
+}
+
+test "an uncertain override is accepted on its candidate, and a conflict where it is" {
+  before = screen_of([waiting(:uncertain, ["ok/title"]), in_conflict("no/label")])
+  after = screen_of([
+    Tracked { target: "ok/title", set: :text("Pagar") },
+    Tracked { target: "no/label", set: :text("Voltar") },
+  ])
+
+  expect before.with_suggestions() == Screen { ..after, revision: 2 }
+}
+
+test "an override that has no single suggestion isn't accepted" {
+  screen = screen_of([
+    each(
+      waiting(:uncertain, []),
+      waiting(:uncertain, ["ok/top", "ok/bottom"]),
+      waiting(:ambiguous, ["ok/top"]),
+      waiting(:lost, []),
+      Tracked { target: "ok/label", set: :text("Pagar") },
+    ),
+  ])
+
+  expect screen.with_suggestions() == screen
+}
+
+test "a suggestion isn't accepted if another override has that place, or is suggested for it" {
+  (mine, shown) =
+    (waiting(:uncertain, ["ok/title"]), Tracked { target: "ok/title", set: :text("Voltar") })
+  rival = each(shown, waiting(:uncertain, ["ok/title"], :text("Voltar")))
+  screen = screen_of(each([mine, rival], [rival, mine]))
+  expect screen.with_suggestions() == screen
+
+  // A conflict already has its place, so it's still settled.
+  expect screen_of([mine, in_conflict("ok/title")]).with_suggestions().overrides
+    == screen_of([mine, shown]).overrides
+}
+
+test "another property, a tie or an override that has stopped showing there isn't in the way" {
+  other = each(
+    waiting(:uncertain, ["ok/label"], :color("red")),
+    Tracked { target: "ok/label", set: :color("red") },
+    waiting(:ambiguous, ["ok/label", "ok/title"]),
+    waiting(:lost, []),
+  )
+
+  expect screen_of([waiting(:uncertain, ["ok/label"]), other]).with_suggestions().overrides["o0"]
+    == Tracked { target: "ok/label", set: :text("Pagar") }
 }

@@ -32,6 +32,17 @@ pub fn Tracked.places(self) -> List<Text> {
   if @doubt is some(doubt) and not @is_showing() { doubt.candidates } else { [@target] }
 }
 
+// The layer that its doubt comes with as an answer, if any. A later release or edit may have left an
+// uncertain one with no candidate, or with several.
+pub fn Tracked.suggestion(self) -> Str? {
+  doubt = try @doubt
+  match doubt.reason {
+    :conflict => @target
+    :uncertain if doubt.candidates.size == 1 => doubt.candidates[0]
+    :uncertain | :ambiguous | :lost => none
+  }
+}
+
 // Whether this has the value that `earlier` had, is still unresolved if that was, and still waits
 // for the same reason if that wasn't showing.
 pub fn Tracked.continues(self, earlier: Tracked) -> Bool {
