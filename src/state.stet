@@ -8,6 +8,7 @@ import ./paths { can_set }
 import ./proposal { Edits, overlaid }
 import ./replacement { Replacements, Stated }
 import ./screen { Screen }
+import ./tracked { Tracked }
 
 // A member's place in a product team. A team exists as soon as it has one.
 pub data Seat {}
@@ -277,8 +278,10 @@ pub State is saved_state.Stored {
       spares_overrides(was, now)
     })
 
-    kept_nothing_dropped =
-      tx.keeps_rule("an override is only dropped, rewritten or settled by itself", nothing_dropped)
+    kept_nothing_dropped = tx.keeps_rule(
+      "an override is only dropped, rewritten or settled by itself, or accepted as suggested",
+      nothing_dropped,
+    )
     proved require kept_nothing_dropped
 
     // So a screen that's still at the revision that was previewed is the one that was previewed.
@@ -303,14 +306,15 @@ pub State is saved_state.Stored {
 }
 
 // Adopting or rearranging keeps every override, and renaming doesn't touch them. Any other edit is
-// to a single override.
+// to a single override, or only accepts suggestions.
 fn spares_overrides(was: Screen, now: Screen) -> Bool {
   if now.release != was.release or now.layers != was.layers { return now.keeps_overrides_of(was) }
   if now.overrides == was.overrides { return true }
 
   now.name == was.name
     and (was.overrides.any((id, _) => edits_only(was, now, id))
-      or now.overrides.any((id, _) => edits_only(was, now, id)))
+      or now.overrides.any((id, _) => edits_only(was, now, id))
+      or accepts_only(was, now))
 }
 
 // Whether this override was added, discarded, given a value or settled, and no other was touched.
@@ -324,4 +328,21 @@ fn edits_only(was: Screen, now: Screen, id: Str) -> Bool {
 
   was.overrides.all((other, override) => other == id or now.overrides.get(other) == override)
     and now.overrides.all((other, _) => other == id or was.overrides.has(other))
+}
+
+// Whether it has the same overrides, and each is untouched or has been accepted.
+fn accepts_only(was: Screen, now: Screen) -> Bool {
+  now.overrides.all((id, _) => was.overrides.has(id)) and was.overrides.all((id, before) => {
+    now.overrides.get(id) is some(after) and (after == before or is_accepted(before, after))
+  })
+}
+
+// This doesn't use `Tracked.suggestion`, since it's a check on that.
+fn is_accepted(before: Tracked, after: Tracked) -> Bool {
+  doubt = before.doubt else return false
+  after.set == before.set and after.doubt is none and match doubt.reason {
+    :conflict => after.target == before.target
+    :uncertain => doubt.candidates.size == 1 and after.target == doubt.candidates[0]
+    :ambiguous | :lost => false
+  }
 }

@@ -3,7 +3,7 @@
 import json
 import ./design { Layer, Override }
 import ./samples { component, instance, named }
-import ./tracked { Doubt, Tracked }
+import ./tracked { Doubt, Reason, Tracked }
 
 // Other modules can't build one.
 pub fn empty_state() -> State { State {} }
@@ -38,7 +38,10 @@ fn gone() -> Replacements { json.decode<Replacements>(`{"label":null}`) }
 
 // Returns the first rule that this member would break by making this edit to the sample.
 fn broken_rule(member: Str, rank: Int, make_edit: fn(edit State)) -> Text? {
-  before = sample_state()
+  broken_from(sample_state(), member, rank, make_edit)
+}
+
+fn broken_from(before: State, member: Str, rank: Int, make_edit: fn(edit State)) -> Text? {
   var after = copy before, tx = saved_state.fake_tx(member, Moment.epoch(), rank)
   make_edit(edit after)
   saved_state.run_rules(before, after, edit tx)
@@ -223,6 +226,42 @@ test "settling an override keeps its value, and nothing else moves it" {
   var moved = each(screen(), edited(screen(), "o", :rewrite))
   moved.overrides["o"].target = "no/label"
   expect not may_save(moved)
+}
+
+// Whether a screen whose two overrides have this doubt may be saved as another.
+fn may_follow(doubt: Doubt, next: Screen) -> Bool {
+  var doubted = Screen { ..screen(), revision: 1 }, state = sample_state()
+  for id in ["o", "p"] { doubted.overrides[id].doubt = doubt }
+  state.save_screen("pix", "s", doubted)
+  broken_from(state, "ana", 0, after => after.save_screen("pix", "s", next)) is none
+}
+
+fn both_settled_on(target: Str) -> Screen {
+  var settled = screen()
+  for id in ["o", "p"] { settled.overrides[id] = Tracked { target, set: lost().set } }
+  settled
+}
+
+test "several overrides are only settled at once where each was suggested" {
+  (reason, count, target) = (each(Reason.all), each(0..=2), each("ok/label", "ok/top", "ok/bottom"))
+  candidates: List<Text> = ["ok/top", "ok/bottom"]
+  doubt = Doubt { reason, candidates: copy candidates[..count] }
+  expect may_follow(doubt, both_settled_on(target))
+    == ((reason, count, target) is (:conflict, _, "ok/label") | (:uncertain, 1, "ok/top"))
+}
+
+test "accepting suggestions does nothing else to a screen" {
+  (doubt, accepted) = (Doubt { reason: :conflict }, both_settled_on("ok/label"))
+  expect may_follow(doubt, accepted)
+  expect not may_follow(
+    doubt,
+    each(
+      edited(accepted, "o", each(Edit.all)),
+      Screen { ..accepted, name: "Receipt" },
+      Screen { ..accepted, release: 2 },
+      Screen { ..accepted, layers: [Layer { id: "a", name: "A" }] },
+    ),
+  )
 }
 
 test "a waiting override doesn't begin to show until it's settled" {
