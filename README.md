@@ -154,6 +154,7 @@ Bodies are JSON. Lists take `from` and `limit`, and return `items` and `next`. A
 | | `GET /teams/:team/preview/:release/screens`, `…/:screen` | The same previews, of a release |
 | In the team | `POST /teams/:team/screens` | `name`, `layers`, `overrides`, and `release` if not the latest |
 | | `PUT`, `DELETE /teams/:team/screens/:screen` | `revision`, `name`, `layers` |
+| | `POST …/:screen/accept` | `revision`: the one whose suggestions you read |
 | | `POST /teams/:team/adopt` | `release`, and `revisions` or `screens` (their ids) if not all |
 | | `POST …/:screen/overrides` | `target`, `set` |
 | | `PUT …/:screen/overrides/:id` | `set` |
@@ -172,6 +173,16 @@ To retry safely, make up a new key for each adoption, such as a UUID, and send i
 every try: `curl -H "Idempotency-Key: $key" …`. Sending the same key and body again within a day
 gets the first reply and changes nothing, whatever has happened to the screens. A different request
 with that key is 409 `key_reused`. A refused adoption doesn't use up its key.
+
+### Accepting suggestions
+Accepting settles each `uncertain` override on its suggested layer, and each `conflict` where it is,
+so the designer's value stays. The reply is the screen, with what's left to settle by hand:
+- those that are `ambiguous` or `lost`
+- an `uncertain` one that a later release or edit has left with no candidate, or with several
+- an `uncertain` one whose layer has another override of that property showing, or suggested for it
+
+The screen stays on its release, and its revision goes up by one unless nothing was settled. If it
+isn't at `revision`, the reply is 409 `stale_revision`, and nothing changes.
 
 ## What's proved, and what's tested
 The numbers are those of the rules in NOTES.md. Proofs are for calls that return, and take the

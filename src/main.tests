@@ -9,13 +9,13 @@ import ./scenes {
   draft_of, log_in, new_designer, new_screen, release, restate, sign_up, with_server,
 }
 
-fn button_of(label_ids: [Str]) -> Component {
+fn button_of(label_ids: [Str], icon: Str = "arrow") -> Component {
   labels = label_ids.map(id => layer(id, "Label", :text("Botão")))
-  component(labels + [layer("icon", "Icon", :icon("arrow"))])
+  component(labels + [layer("icon", "Icon", :icon(icon))])
 }
 
-fn release_button(admin: TestClient, label_ids: [Str]) {
-  release(admin, [("button", button_of(label_ids))])
+fn release_button(admin: TestClient, label_ids: [Str], icon: Str = "arrow") {
+  release(admin, [("button", button_of(label_ids, icon))])
 }
 
 fn layers_of_each_kind() -> List<Layer> {
@@ -39,7 +39,8 @@ fn set_up_team(name: Str) -> Customer {
   overrides =
     ["ok/label", "no/label"].map(target => Override { target, set: :text("Pagar {name}") })
   screen = new_screen(designer, name, layers, overrides)
-  copies = List.filled_by(2, _ => new_screen(designer, name, layers, overrides))
+  with_icon = overrides + [Override { target: "ok/icon", set: :icon("pix") }]
+  copies = List.filled_by(2, _ => new_screen(designer, name, layers, with_icon))
 
   // Without the instance "no", its override is lost.
   kept = layers.filter(it => it.id != "no")
@@ -58,7 +59,8 @@ fn set_up_team(name: Str) -> Customer {
     expect designer.put("{screen}/overrides/{added.text_at("id")}", new_value).status() == 200
   }
 
-  release_button(admin, ["top", "bottom"])
+  // The labels become ambiguous, and the icons are in conflict.
+  release_button(admin, ["top", "bottom"], icon: "check")
   latest = admin.get("/releases").int_at("items.0.number")
   revisions = Map.of(copies, path => (designer.get(path).text_at("id"), 1))
   as_seen = json.object().put("release", latest).put("revisions", revisions).finish()
@@ -66,6 +68,7 @@ fn set_up_team(name: Str) -> Customer {
   expect designer.post("/teams/{name}/adopt", json.object().put("release", latest).finish())
       .status()
     == 200
+  expect designer.post("{copies[0]}/accept", `{"revision":2}`).int_at("revision") == 3
 
   release_button(admin, ["top"])
   of_top = ["ok/top", "no/top"].map(target => Override { target, set: :hidden(true) })

@@ -21,6 +21,7 @@ pub fn add_routes(edit router: http.Router<Text>) {
   router.read("GET /teams/:team/screens/:screen", show)
   router.read("GET /teams/:team/screens/:screen/rendered", render)
   router.write("PUT /teams/:team/screens/:screen", rearrange)
+  router.write("POST /teams/:team/screens/:screen/accept", accept)
   router.write("DELETE /teams/:team/screens/:screen", delete)
 }
 
@@ -144,6 +145,12 @@ pub fn find_to_change(state: State, tx: Tx, team: Str, id: Str) -> Screen {
   error.found(state.screens.get((team, id)))
 }
 
+fn check_revision(screen: Screen, revision: Int) {
+  if screen.revision != revision {
+    fail error.conflict("The screen has changed since that revision.", code: "stale_revision")
+  }
+}
+
 // The overrides aren't sent, so that a client can't drop one by leaving it out.
 data Rearranged is Json { revision: Int, name: Title, layers: Layers }
 
@@ -156,15 +163,38 @@ fn rearrange(
 ) -> Response {
   database.write(request, caller, (state, tx) => {
     before = find_to_change(state, tx, team, screen)
-    if before.revision != new.revision {
-      fail error.conflict("The screen has changed since that revision.", code: "stale_revision")
-    }
+    check_revision(before, new.revision)
 
     library = state.library_at(before.release)
     var after = before.with_layers(library, new.layers) catch flaw { fail flaw.to_error() }
     after.name = new.name
     after.check(library) catch flaw { fail flaw.to_error() }
     state.save_screen(team, screen, after)
+    http.json_of(200, view(screen, after))
+  })
+}
+
+// The revision is the one that was read, so that no later suggestion is accepted unseen.
+data Accept is Json { revision: Int }
+
+fn accept(
+  caller: SignedIn<Text>,
+  request: Request,
+  team: Slug,
+  screen: Str,
+  asked: Accept,
+) -> Response {
+  access.check_in_team(database.state(), caller.id, team)  // A retry skips the check below.
+  database.write(request, caller, (state, tx) => {
+    before = find_to_change(state, tx, team, screen)
+    check_revision(before, asked.revision)
+
+    after = before.with_suggestions()
+    if after.revision != before.revision {
+      after.check(state.library_at(after.release)) catch flaw { fail flaw.to_error() }
+      state.save_screen(team, screen, after)
+    }
+
     http.json_of(200, view(screen, after))
   })
 }

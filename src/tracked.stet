@@ -32,8 +32,8 @@ pub fn Tracked.places(self) -> List<Text> {
   if @doubt is some(doubt) and not @is_showing() { doubt.candidates } else { [@target] }
 }
 
-// The layer that its doubt comes with as an answer, if any. A later release or edit may have left an
-// uncertain one with no candidate, or with several.
+// The layer that its doubt comes with as an answer, if any. A later release or edit may have left
+// an uncertain one with no candidate, or with several.
 pub fn Tracked.suggestion(self) -> Str? {
   doubt = try @doubt
   match doubt.reason {

@@ -1,0 +1,183 @@
+// Accepting all of a screen's suggestions at once.
+import json
+import server/scenarios { Reply, TestClient, kill, start }
+import ./design { Layer, Override }
+import ./replacement { fates }
+import ./samples { botao, component, instance, layer, two_buttons }
+import ./scenes { new_designer, new_maintainer, new_screen, release, with_server }
+import ./screens { OverrideView, Rendered }
+
+fn bg() -> Layer { layer("bg", "Background", :frame) }
+fn icon() -> Layer { layer("icon", "Icon", :icon("arrow")) }
+fn title(id: Str = "title") -> Layer { layer(id, "Title", :text("Continuar")) }
+
+// A maintainer, and a designer in the team "pix" with the path of her screen.
+data Team { lia: TestClient, ana: TestClient, screen: Text }
+
+fn checkout(ana: TestClient, more: List<Override> = []) -> Text {
+  labels: List<Override> = [
+    Override { target: "c/pay/label", set: :text("Pagar") },
+    Override { target: "c/cancel/label", set: :text("Voltar") },
+  ]
+
+  new_screen(ana, "pix", [instance("c", "card")], labels + more)
+}
+
+fn Team.new(more: List<Override> = []) -> Team {
+  (lia, ana) = (new_maintainer("lia"), new_designer("ana", "pix"))
+  release(lia, [("button", component([bg(), botao(), icon()])), ("card", two_buttons())])
+  Team { lia, ana, screen: checkout(ana, more) }
+}
+
+// Releases a button with these layers, and adopts it.
+fn Team.adopt(self, take layers: List<Layer>) {
+  release(@lia, [("button", component(layers))])
+  latest = json.object().put("release", @lia.get("/releases").int_at("items.0.number"))
+  expect @ana.post("/teams/pix/adopt", latest.finish()).status() == 200
+}
+
+fn Team.adopt_title(self) { @adopt([bg(), title(), icon()]) }
+
+fn Team.accept(self, revision: Int) -> Reply {
+  @ana.post("{@screen}/accept", json.object().put("revision", revision).finish())
+}
+
+fn Team.read(self) -> Reply { @ana.get(@screen) }
+
+fn listed(screen: Reply, list: Str) -> List<OverrideView> {
+  json.decode<List<OverrideView>>(screen.json_at(list))
+}
+
+// Each override's value, and then where it's settled or else what it waits for.
+fn told(screen: Reply) -> Text {
+  lines = (listed(screen, "overrides") + listed(screen, "unresolved")).map(it => {
+    value = match it.set {
+      :text(words) => words
+      :icon(token) | :color(token) => token
+      :hidden(_) => panic("nothing is hidden")
+    }
+
+    doubt = it.doubt else return "{value} at {it.target}"
+    "{value} {doubt.reason} {doubt.candidates.join(" ")}".trim()
+  })
+
+  lines.join(", ")
+}
+
+const both_uncertain = "Pagar uncertain c/pay/title, Voltar uncertain c/cancel/title"
+const both_accepted = "Pagar at c/pay/title, Voltar at c/cancel/title"
+
+test "uncertain overrides are accepted on their suggested layers" with scenarios {
+  with_server(() => {
+    team = Team()
+    team.adopt_title()
+    before = team.read()
+    expect told(before) == both_uncertain and before.int_at("revision") == 2
+
+    reply = team.accept(2)
+    expect reply.status() == 200 and reply.int_at("revision") == 3 and told(reply) == both_accepted
+    expect listed(reply, "overrides").map(it => it.id)
+      == listed(before, "unresolved").map(it => it.id)
+
+    if each(false, true) {
+      kill()
+      start([])
+    }
+
+    expect team.read().body == reply.body
+    layers = json.decode<Rendered>(team.ana.get("{team.screen}/rendered").body).layers
+    drawn = Map.of(layers, it => (it.path, it.content))
+    expect drawn["c/pay/title"] == :text("Pagar") and drawn["c/cancel/title"] == :text("Voltar")
+  })
+}
+
+test "conflicts are accepted where they are" with scenarios {
+  with_server(() => {
+    team = Team()
+    team.adopt([bg(), Layer { ..botao(), content: :text("Continuar") }, icon()])
+    expect told(team.read()) == "Pagar conflict, Voltar conflict"
+
+    reply = team.accept(2)
+    expect told(reply) == "Pagar at c/pay/label, Voltar at c/cancel/label"
+    for it in listed(reply, "overrides") {
+      chosen = json.object().put("target", it.target).finish()
+      again = team.ana.post("{team.screen}/overrides/{it.id}/settle", chosen)
+      expect again.status() == 409 and again.text_at("error") == "already_settled"
+    }
+  })
+}
+
+test "ambiguous and lost overrides are left, and accepting nothing keeps the revision"
+    with scenarios {
+  with_server(() => {
+    team = Team([
+      Override { target: "c/pay/bg", set: :color("green") },
+      Override { target: "c/pay/icon", set: :icon("pix") },
+    ])
+
+    team.adopt([
+      Layer { ..bg(), color: "blue" },
+      Layer { ..botao(), id: "top" },
+      Layer { ..botao(), id: "bottom" },
+    ])
+    reply = team.accept(2)
+    expect told(reply)
+      == "green at c/pay/bg, Pagar ambiguous c/pay/top c/pay/bottom, "
+        + "Voltar ambiguous c/cancel/top c/cancel/bottom, pix lost"
+    expect reply.int_at("revision") == 3
+
+    again = team.accept(3)
+    expect again.status() == 200 and again.body == reply.body and team.read().body == reply.body
+    expect team.accept(2).text_at("error") == "stale_revision"
+  })
+}
+
+test "nothing is accepted without the screen's revision" with scenarios {
+  with_server(() => {
+    team = Team()
+    team.adopt_title()
+    voltar = "{team.screen}/overrides/{team.read().text_at("unresolved.1.id")}"
+    expect new_designer("bia", "pix").put(voltar, `{"set":{"text":"Sair"}}`).status() == 200
+
+    before = team.read()
+    for revision in [2, 4] {
+      stale = team.accept(revision)
+      expect stale.status() == 409 and stale.text_at("error") == "stale_revision"
+    }
+
+    for body in [`{}`, `{"revision":null}`] {
+      expect team.ana.post("{team.screen}/accept", body).status() == 400
+    }
+
+    expect team.read().body == before.body
+    expect told(before) == "Pagar uncertain c/pay/title, Sair uncertain c/cancel/title"
+    expect told(team.accept(3)) == "Pagar at c/pay/title, Sair at c/cancel/title"
+  })
+}
+
+test "only its team accepts a screen's suggestions, and no other screen changes" with scenarios {
+  with_server(() => {
+    team = Team()
+    second = checkout(team.ana)
+    team.adopt_title()
+    expect team.lia.post("{team.screen}/accept", `{"revision":2}`).status() == 403
+    expect team.ana.post("/teams/pix/screens/unknown/accept", `{"revision":2}`).status() == 404
+
+    expect told(team.accept(2)) == both_accepted
+    other = team.ana.get(second)
+    expect other.int_at("revision") == 2 and told(other) == both_uncertain
+  })
+}
+
+test "a screen that's behind accepts on its own release, and stays there" with scenarios {
+  with_server(() => {
+    team = Team()
+    team.adopt_title()
+    release(team.lia, [("button", component([bg(), title("caption"), icon()]))])
+
+    reply = team.accept(2)
+    expect told(reply) == both_accepted and reply.int_at("release") == 2
+    expect fates(team.ana.get("/teams/pix/preview/3/screens"))
+      == "moved c/pay/caption, moved c/cancel/caption"
+  })
+}
