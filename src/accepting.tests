@@ -1,5 +1,6 @@
 // Accepting all of a screen's suggestions at once.
 import json
+import tasks
 import server/scenarios { Reply, TestClient, kill, start }
 import ./design { Layer, Override }
 import ./replacement { fates }
@@ -179,5 +180,100 @@ test "a screen that's behind accepts on its own release, and stays there" with s
     expect told(reply) == both_accepted and reply.int_at("release") == 2
     expect fates(team.ana.get("/teams/pix/preview/3/screens"))
       == "moved c/pay/caption, moved c/cancel/caption"
+  })
+}
+
+test "a suggestion whose layer has been given another override is left, and the rest are accepted"
+    with scenarios {
+  with_server(() => {
+    team = Team()
+    team.adopt_title()
+    enviar = `{"target":"c/pay/title","set":{"text":"Enviar"}}`
+    expect team.ana.post("{team.screen}/overrides", enviar).status() == 201
+    expect told(team.accept(3))
+      == "Voltar at c/cancel/title, Enviar at c/pay/title, Pagar uncertain c/pay/title"
+  })
+}
+
+test "two overrides that are suggested for one layer are both left" with scenarios {
+  with_server(() => {
+    team = Team()
+    release(team.lia, [("card", component([layer("ok", "Ok", :instance("button"))]))])
+    expect team.ana.post("/teams/pix/adopt", `{"release":2}`).status() == 200
+    before = team.read()
+    expect told(before) == "Pagar uncertain c/ok/label, Voltar uncertain c/ok/label"
+    expect team.accept(2).body == before.body
+  })
+}
+
+test "a suggestion that a later release has split in two or removed isn't accepted" with scenarios {
+  with_server(() => {
+    team = Team()
+    team.adopt_title()
+    (count, expected) = each(
+      (0, "Pagar uncertain, Voltar uncertain"),
+      (2, "Pagar uncertain c/pay/t0 c/pay/t1, Voltar uncertain c/cancel/t0 c/cancel/t1"),
+    )
+
+    team.adopt([bg(), icon()] + List.filled_by(count, at => title("t{at}")))
+    reply = team.accept(3)
+    expect told(reply) == expected and reply.int_at("revision") == 3
+  })
+}
+
+test "a suggestion that a racing adoption brings up is never accepted unseen" with scenarios {
+  with_server(() => {
+    (team, bia) = (Team(), new_designer("bia", "pix"))
+    team.adopt([bg(), Layer { ..botao(), content: :text("Enviar") }, icon()])
+    release(team.lia, [("button", component([bg(), title(), icon()]))])
+    statuses = simulate(only: [], () => {
+      tasks.map_index(2, i => if i == 0 {
+        team.accept(2).status()
+      } else {
+        bia.post("/teams/pix/adopt", `{"release":3}`).status()
+      })
+    })
+
+    expect (statuses[0], statuses[1]) is (200, 200) | (409, 200) | (200, 409)
+    is_adopted = statuses[1] == 200
+    expect told(team.read())
+      == if is_adopted { both_uncertain } else { "Pagar at c/pay/label, Voltar at c/cancel/label" }
+  })
+}
+
+test "of several who accept at once, one does and the others are told that it's stale"
+    with scenarios {
+  with_server(() => {
+    team = Team()
+    team.adopt_title()
+    statuses = simulate(only: [], () => tasks.map_index(3, _ => team.accept(2).status()))
+    expect statuses.sorted() == [200, 409, 409] and team.read().int_at("revision") == 3
+  })
+}
+
+test "whatever fails, accepting is all or nothing" with scenarios {
+  with_server(() => {
+    team = Team()
+    team.adopt_title()
+    reply = simulate(() => team.accept(2))
+
+    after = team.read()
+    is_saved = after.int_at("revision") == 3
+    expect told(after) == if is_saved { both_accepted } else { both_uncertain }
+    if reply.end is :status(200) { expect is_saved }
+  })
+}
+
+test "a retry gets its first reply, for as long as its sender is in the team" with scenarios {
+  with_server(() => {
+    team = Team()
+    team.adopt_title()
+    keyed = Team { ..team, ana: team.ana.with_header("idempotency-key", "k") }
+    first = keyed.accept(2)
+    expect told(first) == both_accepted and keyed.accept(2).body == first.body
+
+    seat = "/teams/pix/members/{team.ana.get("/me").text_at("id")}"
+    expect scenes.log_in("root").delete(seat).status() == 204
+    expect keyed.accept(2).status() == 403
   })
 }

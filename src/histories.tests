@@ -11,7 +11,7 @@ import ./update { Change }
 type Which = Int where 0 <= it < 2
 
 // `pick` chooses among the overrides or the layers that a screen has by then.
-type Edit = settle | discard | rewrite | add | rearrange
+type Edit = settle | discard | rewrite | add | rearrange | accept
 data Step { screen: Which, how: Edit, pick: u8 }
 type Steps = List<Step> where it.size <= 3
 
@@ -241,13 +241,43 @@ fn rearrange(lia: TestClient, seen: Seen, pick: Int) -> Seen {
   now
 }
 
+// The layer that an override shows on, or else the only one that it's suggested for.
+fn wanted_by(override: OverrideView) -> Text? {
+  if is_drawn(override) { return override.target }
+
+  doubt = try override.doubt
+  if doubt.reason == :uncertain and doubt.candidates.size == 1 { doubt.candidates[0] } else { none }
+}
+
+// Expects each override to end as settling it by hand leaves it, unless another wants its place.
+fn accept(lia: TestClient, seen: Seen) -> Seen {
+  var expected = seen.overrides()
+  for it in seen.listed.unresolved {
+    target = wanted_by(it) else continue
+    wanting = seen.overrides().count((_, other) => {
+      wanted_by(other) == target and other.set.property() == it.set.property()
+    })
+
+    if is_drawn(it) or wanting == 1 { expected[it.id] = OverrideView { ..it, target, doubt: none } }
+  }
+
+  asked = json.object().put("revision", seen.listed.revision).finish()
+  expect lia.post("{seen.path()}/accept", asked).body == lia.get(seen.path()).body
+
+  now = look(lia, seen.path())
+  expect now.overrides() == expected and now.listed.release == seen.listed.release
+  expect now.listed.revision
+    == seen.listed.revision + if expected == seen.overrides() { 0 } else { 1 }
+  now
+}
+
 fn take_steps(lia: TestClient, edit screens: List<Seen>, steps: [Step]) {
   for step in steps {
     seen = screens[step.screen]
-    screens[step.screen] = if step.how == :rearrange {
-      rearrange(lia, seen, step.pick)
-    } else {
-      edit_override(lia, seen, step)
+    screens[step.screen] = match step.how {
+      :rearrange => rearrange(lia, seen, step.pick)
+      :accept => accept(lia, seen)
+      else => edit_override(lia, seen, step)
     }
   }
 }
@@ -267,6 +297,7 @@ fn run_history(first: Version, rounds: [Round]) {
   }
 
   adopt(lia, edit screens, [0, 1], rounds.size + 1, meanwhile: none)
+  for seen in screens { _ = accept(lia, seen) }
 }
 
 test "through any history, an adoption does what its preview said and no override goes missing" (
