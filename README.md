@@ -191,8 +191,9 @@ rows that an earlier version saved.
 
 **1. No override disappears.**
 - Proved of every route: adopting and rearranging keep each override and its value, and settle none.
-  Renaming doesn't touch them, and any other edit adds, discards, rewrites or settles just one. That
-  it's the edit that was asked for, and that a screen is only deleted on request, are only tested.
+  Renaming doesn't touch them. Any other edit adds, discards, rewrites or settles just one, or else
+  only settles some where they were suggested. That it's the edit that was asked for, and that a
+  screen is only deleted on request, are only tested.
 - Checked at every save, and proved that no route skips the check: each showing override has a layer
   and a property to itself in its screen's release, and a waiting one's candidates exist. That
   adopting and rearranging always pass this check is only tested.
@@ -286,6 +287,23 @@ rows that an earlier version saved.
   src/own_overrides.tests restates ids at random, and src/proposal.tests compares with a screen.
 
 **12. What's published is what the preview said.** This is only tested.
+
+**13. A drafted component's unsent overrides are the latest release's.**
+- Proved: when a draft is laid over a release's components, one that's marked as unsent gets that
+  release's overrides, and any other keeps its list.
+- Only tested: the marking, that the release is the latest, and what's then read, previewed, blocked
+  and published.
+
+**14 to 16. Accepting settles what was suggested, and nothing else.**
+- Proved: in the screen that it works out, each conflict is settled where it is. So is each
+  `uncertain` override on its only candidate, unless another shows there or is suggested for it. All
+  keep their ids and values, and the rest are untouched, as are the name, layers and release. The
+  revision goes up by one just if something changed.
+- Proved: if each showing override had a layer and a property to itself, it still has.
+- Proved: the route saves nothing but that screen, worked out from the one that's stored, and only
+  if that's at the revision that was sent.
+- Only tested: that the route does save it, its replies, and that settling by hand gives the same.
+  src/histories.tests tries both in generated histories.
 
 **Also only tested:** that valid requests are accepted, who may read what, that no reply to another
 team depends on what's in a screen, the limits, retries, and requests that race or meet a crash.

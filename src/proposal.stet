@@ -22,8 +22,19 @@ fn Edits.restates(self, before: Library, name: Str) -> Bool {
 
 // Every component as the draft has it, before any override is carried. Fails if there's a flaw.
 pub fn Edits.laid_over(self, released: Components) -> Components {
+  claim if succeeds {
+    every name, _ in @components {
+      result.get(name) is some(it) and @lays(released, name, it.value)
+    }
+  }
+
   var components = overlaid(released, @components)
   for name, drafted in @components {
+    invariant every key, was in @components {
+      components.get(key) is some(it)
+        and if _rest.has(key) { it == was } else { @lays(released, key, it.value) }
+    }
+
     if @unsent.has(name) {
       overrides = released.get(name)?.overrides else []
       components[name] = Frozen.of(Component { layers: drafted.layers, overrides })
@@ -33,6 +44,16 @@ pub fn Edits.laid_over(self, released: Components) -> Components {
   after = Library.of(components)
   if not @stated.is_empty() { check_stated(@stated, Library.of(released), after) }
   components
+}
+
+// Whether this has a drafted component's layers, with the released overrides unless it was sent
+// some.
+spec fn Edits.lays(self, released: Components, name: Str, component: Component) -> Bool {
+  drafted = @components.get(name) else return false
+  if not @unsent.has(name) { return component == drafted.value }
+
+  component.layers == drafted.layers
+    and component.overrides == (released.get(name)?.overrides else [])
 }
 
 // What a draft does to one component's overrides, apart from those that are simply kept. `removed`
@@ -106,6 +127,8 @@ pub fn shown_overrides(released: Components, edits: Edits, name: Str) -> Overrid
 }
 
 pub fn overlaid(released: Components, drafted: Components) -> Components {
+  claim every name, component in drafted { result.get(name) == component }
+
   var components = released
   for name, component in drafted { components[name] = component }
   components

@@ -160,8 +160,28 @@ fn retargeted(override: Tracked, expansion: Expansion) -> Tracked {
 // Returns the screen with each override settled on its suggested layer, unless that's contested.
 // The revision only goes up if one is settled.
 pub fn Screen.with_suggestions(self) -> Screen {
+  claim result.name == @name and result.release == @release and result.layers == @layers
+  claim result.revision == if result.overrides == @overrides { @revision } else { @revision + 1 }
+
+  // No override comes or goes, and just those with a clear answer are settled.
+  claim every id, _ in result.overrides { @overrides.has(id) }
+  claim every id, was in @overrides {
+    result.overrides.get(id) is some(now) and @accepts_as(id, was, now)
+  }
+
+  // Nor does it hide one behind another, or leave one without a layer.
+  claim every library: Library {
+    if @fits(library) { result.fits(library) }
+  }
+
   var overrides = @overrides
   for id, override in @overrides {
+    invariant every key, _ in overrides { @overrides.has(key) }
+    invariant every key, was in @overrides {
+      overrides.get(key) is some(now)
+        and if _rest.has(key) { now == was } else { @accepts_as(key, was, now) }
+    }
+
     target = override.suggestion() else continue
     if override.is_showing() or not @is_contested(id, target, override.set.property()) {
       overrides[id] = Tracked { target, set: override.set }
@@ -171,6 +191,34 @@ pub fn Screen.with_suggestions(self) -> Screen {
   if overrides == @overrides { return self }
 
   Screen { ..self, overrides, revision: @revision + 1 }
+}
+
+// Whether `now` has the same value, and is settled on its answer if that's clear, or else
+// untouched.
+spec fn Screen.accepts_as(self, id: Str, was: Tracked, now: Tracked) -> Bool {
+  if not @is_clear(id, was) { return now == was }
+
+  now.set == was.set and now.doubt is none and answers(was, now.target)
+}
+
+// Whether the override is in conflict on this layer, or is uncertain with just this candidate.
+spec fn answers(override: Tracked, target: Str) -> Bool {
+  doubt = override.doubt else return false
+  (doubt.reason == :conflict and override.target == target)
+    or (doubt.reason == :uncertain and doubt.candidates.size == 1 and doubt.candidates[0] == target)
+}
+
+// Whether it's in conflict, or is uncertain with one candidate that no other override wants.
+spec fn Screen.is_clear(self, id: Str, override: Tracked) -> Bool {
+  doubt = override.doubt else return false
+  if doubt.reason != :uncertain or doubt.candidates.size != 1 { return doubt.reason == :conflict }
+
+  target = doubt.candidates[0]
+  every other_id, other in @overrides {
+    other_id == id
+      or other.set.property() != override.set.property()
+      or not (answers(other, target) or (other.doubt is none and other.target == target))
+  }
 }
 
 // Whether another override shows on this property of this layer, or is suggested for it. One would

@@ -184,6 +184,15 @@ fn accept(
   screen: Str,
   asked: Accept,
 ) -> Response {
+  // All that's saved is this screen, with the suggestions that it had at that revision.
+  claim before State.save_screen(state, saved_team, id, saved) {
+    saved_team == team
+      and id == screen
+      and state.screens.row((team, screen)) is some(stored)
+      and stored.revision == asked.revision
+      and saved == stored.with_suggestions()
+  }
+
   access.check_in_team(database.state(), caller.id, team)  // A retry skips the check below.
   database.write(request, caller, (state, tx) => {
     before = find_to_change(state, tx, team, screen)
