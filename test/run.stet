@@ -1,6 +1,7 @@
 // Runs the built server at its limits, on real sockets and files: a library of 100,000 layers that
 // are all replaced at once, a team with 500 screens of 200 overrides, a release that states 20,000
-// replacements, and one whose replacements move 9,900 of the components' own overrides.
+// replacements, and one whose replacements move 9,900 of the components' own overrides. It also
+// accepts 200 suggestions at once.
 import exec
 import json
 import web
@@ -89,6 +90,15 @@ fn adopt_replacements(api: web.Client, screens: [Text]) {
   ensure(last.at("doubt").at("reason").text() == "conflict", "a new value isn't a conflict")
 }
 
+// Each of this screen's overrides is in conflict.
+fn accept_all(api: web.Client, screen: Str) {
+  accepted = send(api, "POST", "/teams/pix/screens/{screen}/accept", `{"revision":3}`)
+  ensure(accepted.at("overrides").items().count() == 200, "a conflict wasn't settled")
+
+  saved = fetch(api, "/teams/pix/screens/{screen}")
+  ensure(saved.at("revision").int() == 4, "the accepted screen wasn't saved")
+}
+
 // The same shifts take the 9,900 overrides that the components have of their own along.
 fn carry_own_overrides(api: web.Client) {
   draft = send(api, "POST", "/drafts", `{"title":"Shifted again"}`).at("id").text()
@@ -163,6 +173,7 @@ fn main() {
   }
 
   adopt_replacements(api, screens)
+  accept_all(api, screens[499])
   carry_own_overrides(api)
   ensure(exec.stop(server, :term, 10s) is :exited(0), "the server didn't stop cleanly")
 }
