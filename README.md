@@ -290,17 +290,17 @@ rows that an earlier version saved.
 
 **13. A drafted component's unsent overrides are the latest release's.**
 - Proved: when a draft is laid over a release's components, one that's marked as unsent gets that
-  release's overrides, and any other keeps its list.
+  release's overrides, and any other drafted one keeps its list.
 - Only tested: the marking, that the release is the latest, and what's then read, previewed, blocked
   and published.
 
 **14 to 16. Accepting settles what was suggested, and nothing else.**
 - Proved: in the screen that it works out, each conflict is settled where it is. So is each
-  `uncertain` override on its only candidate, unless another shows there or is suggested for it. All
-  keep their ids and values, and the rest are untouched, as are the name, layers and release. The
-  revision goes up by one just if something changed.
+  `uncertain` override on its only candidate, unless another of that property shows there or is
+  suggested for it. All keep their ids and values, and the rest are untouched, as are the name,
+  layers and release. The revision goes up by one just if something changed.
 - Proved: if each showing override had a layer and a property to itself, it still has.
-- Proved: the route saves nothing but that screen, worked out from the one that's stored, and only
+- Proved: the route saves no screen but that one, worked out from the one that's stored, and only
   if that's at the revision that was sent.
 - Only tested: that the route does save it, its replies, and that settling by hand gives the same.
   src/histories.tests tries both in generated histories.
