@@ -185,9 +185,17 @@ The screen stays on its release, and its revision goes up by one unless nothing 
 isn't at `revision`, the reply is 409 `stale_revision`, and nothing changes.
 
 ## What's proved, and what's tested
-The numbers are those of the rules in NOTES.md. Proofs are for calls that return, and take the
-store's word that it saves what it's given. Those about saved data cover each new change, and not
-rows that an earlier version saved.
+The numbers are those of the rules in NOTES.md. The proofs take the store's word that it saves what
+it's given, and cover each new change, but not rows that an earlier version saved. They don't rule
+out a request failing with 500, and REVIEWS.md has a case where previewing and adopting do.
+
+An adoption carries an override in *legs*, each from one release straight to another. The proofs
+about matching, in rules 2 and 7 to 10, are for one leg, given its old layers, its new layers and
+its replacements. That the legs join up, from the screen's release to the adopted one, is checked on
+every call. These are only tested:
+- that a release's replacements are saved, and that a leg is given the right ones and the right
+  layers, with their names, contents and parents
+- that the screen is saved as it was worked out
 
 **1. No override disappears.**
 - Proved of every route: adopting and rearranging keep each override and its value, and settle none.
@@ -204,14 +212,12 @@ rows that an earlier version saved.
   `removed`.
 
 **2. A tie waits for a designer.**
-- An adoption carries an override in *legs*, each from one release straight to another. These proofs
-  are for each leg. That the legs join up, from the screen's release to the adopted one, is checked
-  on every call. They leave out layers that are listed, or inside a listed instance. And in a leg
-  with replacements, they allow any layer to be `uncertain` where it would have been found.
-- Proved, from the layers of the two releases to the override that a leg works out: a showing
-  override stays with a layer that keeps its path and kind, and goes with one that follows its
-  instance. Otherwise it moves only to a layer with two clues or more, which has more than any
-  other, fits no other old layer as well, and isn't one that another has followed its instance to.
+- These proofs leave out a layer that's listed in replacements, or is inside an instance that is.
+  And if a leg has any replacements, they allow any layer to be `uncertain` instead of found.
+- Proved: a showing override stays with a layer that keeps its path and kind, and goes with one that
+  follows its instance. Otherwise it moves only to a clear winner. That's a layer with two clues or
+  more and more than any other, which fits no other old layer as well, and which no other layer has
+  reached by following its instance.
 - Proved: in a tie it stops showing, and is `ambiguous` with the tied layers, or ten of them. It may
   be `lost` instead only if all of those fit other old layers better. There's no tie for a layer
   that follows its instance.
@@ -219,10 +225,8 @@ rows that an earlier version saved.
   there. That the other then really does is only tested.
 - Proved of every route: a waiting override doesn't show again until it's settled. Working out a
   rearranged screen is proved to move no override to another path.
-- Only tested: the names, contents and parents that an instance's layers are given before they're
-  compared, that it doesn't matter how those were typed, that the route saves the screen as it was
-  worked out, following candidates through later releases, conflicts, and carrying components' own
-  overrides, apart from what rule 11 says.
+- Only tested: that it doesn't matter how names and texts were typed, following candidates through
+  later releases, conflicts, and carrying components' own overrides, apart from what rule 11 says.
 
 **3. No component contains itself.**
 - Checked on every change: a new release is read back, and isn't saved unless it's a library in
@@ -253,38 +257,40 @@ rows that an earlier version saved.
   team.
 
 **7. An override stays with its button.**
-- Proved, as far as rule 2 is: if a layer's own instance is gone, its override only moves inside the
-  instance where that was found, or out into one that was around it or into the component itself.
-  Unless it follows its instance, it enters no instance of the same component as one that's gone
-  from around it, but for the one where that was found.
+- Proved, with the same gaps as rule 2: if a layer's own instance is gone, its override moves only
+  into the instance that replaced it, or out into a component or instance that was already around
+  it. Unless it follows its instance, it never goes from a removed button into another button that
+  didn't replace that one, and likewise for any component.
+- Two clues are enough to count as "replaced". So if one button is removed and one is added in the
+  same parent, the new one gets the overrides, whatever its name. And an instance that keeps its
+  path isn't gone, even if it's now of another component.
 - Only tested: the same of components' own overrides, apart from what rule 11 says, and of those
   inside a listed instance.
 
 **8. A replacement is heeded.**
-- Proved for each leg: if any replacement applies to a layer, its showing override goes where one of
-  those says, or is unresolved. No layer is found at that place unless it's listed there, and only
-  one is.
+- Proved: if a leg's replacements list a layer, its showing override goes where one of them says, or
+  is unresolved. At most one layer is found at that place, and only one that's listed for it.
 - Only tested, against the rules written out slowly in src/replacing.tests: that the outer component
   wins, what becomes of the layers inside a listed instance, and that a layer only gives way when
   it's in another's place.
 
 **9. Skipping a release doesn't skip its replacements.**
-- Proved: given in order the releases whose replacements concern an instance, each gets a leg to
-  itself, and a leg is matched with its own libraries and replacements.
-- Finding those releases, and sending each override along its instance's legs, are only tested.
+- Proved: each release whose replacements were found to concern an instance gets a leg to itself.
+- Only tested: finding those releases in order, and sending each override along its instance's legs.
   src/adoption.tests compares generated histories with going a step at a time.
 
 **10. Without replacements, the usual matching decides.**
-- Proved: in a leg that has none, rules 2 and 7 hold for every layer with no such allowance, and an
-  instance that no release was found to concern gets a single leg.
+- Proved: in a leg with no replacements, the proofs of rules 2 and 7 cover every layer, and allow no
+  extra `uncertain`. An instance goes straight across if no replacements were found to concern it.
 
 **11. A replacement takes a component's own overrides along.**
-- Proved, as far as rules 2, 7 and 8 are: given a drafted component's old and new layers, each of
-  its released overrides is listed with its value. It gets a place just if its layer is found inside
-  an instance, and that's the place.
-- Only tested: which components this is done for, the layers that are compared, that an override
-  with no place blocks the release, what reading shows, and what's `removed` from a sent list.
-  src/own_overrides.tests restates ids at random, and src/proposal.tests compares with a screen.
+- Proved, with the same gaps as rules 2, 7 and 8: given a drafted component's old and new layers,
+  each of its released overrides keeps its value. Its new place is where its layer is found, if
+  that's inside an instance, and otherwise it has none.
+- Only tested: which components this is done for, the layers that are compared, that those places
+  are what's read, previewed and published, that an override with no place blocks the release, and
+  what's `removed` from a sent list. src/own_overrides.tests restates ids at random, and
+  src/proposal.tests compares with a screen.
 
 **12. What's published is what the preview said.** This is only tested.
 
