@@ -2,10 +2,10 @@ import server/scenarios { Reply }
 import ./design { Component, Layer, Override }
 import ./samples {
   button_with, wrapped_buttons, cancel_button, card_library, card_overrides, component, instance,
-  layer, pay_button, plain_label,
+  layer, pay_button, plain_label, arrow_library, botao, label_as, with_arrow,
 }
 import ./scenes {
-  draft_of, new_designer, new_maintainer, new_screen, publish, release, with_server,
+  draft_of, new_designer, new_maintainer, new_screen, publish, release, restate, with_server,
 }
 
 fn old_receipt() -> Component {
@@ -176,5 +176,50 @@ test "overrides that follow their buttons can still conflict" with scenarios {
     ]
 
     expect changes[..2].all(it => it.library_value == :text("Botão"))
+  })
+}
+
+// What a preview says of each override of all its screens, in the order of their values.
+fn outcomes(preview: Reply) -> List<Text> {
+  expect preview.status() == 200
+  screens = json.decode<List<ScreenPreview>>(preview.json_at("items"))
+  lines = screens.flat_map(it => it.changes).map(change => {
+    :text(words) = change.set else panic("these screens only set texts")
+    Text("{words} {outcome(change)}")
+  })
+
+  lines.sorted()
+}
+
+test "a screen that's behind is previewed and adopted along with one that uses a newer component"
+    with scenarios {
+  with_server(() => {
+    (lia, ana) = (new_maintainer("lia"), new_designer("ana", "pix"))
+    release(lia, arrow_library())
+    _ = new_screen(ana, "pix", [instance("c", "card")], copy card_overrides()[..2])
+
+    release(lia, [("chip", component([botao()]))])
+    team = each("pix", "cards")
+    ajuda = Override { target: "h/label", set: :text("Ajuda") }
+    _ = new_screen(new_designer("bia", team), team, [instance("h", "chip")], [ajuda])
+
+    expected: List<Text> = [
+      "Ajuda kept h/label",
+      "Pagar moved c/pay/title",
+      "Voltar moved c/cancel/title",
+    ]
+    draft = draft_of(lia, [])
+    restate(lia, draft, "button", with_arrow(label_as("title")), `{"label":"title"}`)
+    expect outcomes(lia.get("{draft}/preview/screens")) == expected
+    expect publish(lia, draft).status() == 201
+
+    unrelated = draft_of(lia, [("badge", component([]))])
+    expect outcomes(lia.get("{unrelated}/preview/screens")) == expected
+    if team != "pix" { return }
+
+    expect outcomes(ana.get("/teams/pix/preview/3/screens")) == expected
+    adopted = ana.post("/teams/pix/adopt", `{"release":3}`)
+    expect adopted.status() == 200 and adopted.int_at("screens.size") == 2
+    for at in 0..2 { expect adopted.int_at("screens.{at}.unresolved") == 0 }
   })
 }

@@ -187,3 +187,12 @@ pub fn label_rebuilt(words: Str) -> Component {
 }
 
 pub fn stated_of(text: Str) -> Stated { json.decode<Stated>(text) }
+
+// Gives any of those buttons an icon.
+pub fn arrow() -> Layer { layer("icon", "Icon", :icon("arrow")) }
+pub fn with_arrow(button: Component) -> Component { component(button.layers + [arrow()]) }
+
+// A button that has an icon, and a card that has two of them and these overrides.
+pub fn arrow_library(take overrides: List<Override> = []) -> List<(Str, Component)> {
+  [("button", with_arrow(label_as("label"))), ("card", component(two_buttons().layers, overrides))]
+}
