@@ -3,12 +3,16 @@ import ./design { Content, Layer, Override, Setting }
 import ./expansion { expand, has_target, location_of }
 import ./proposal { Edits, overlaid, propose }
 import ./replacement { Stated }
-import ./samples { Picks, Version, component, components_of, instance, named, picked }
+import ./samples {
+  Parts, Picks, Version, component, components_of, instance, named, nested_library, picked,
+}
 import ./state { Release, empty_state }
 
 // Overrides the color of every inner layer and the words of every text, each with its own value.
-fn fully_overridden(library: Library) -> Screen {
-  layers: List<Layer> = [instance("a", "card"), instance("b", "button")]
+fn fully_overridden(
+  library: Library,
+  take layers: List<Layer> = [instance("a", "card"), instance("b", "button")],
+) -> Screen {
   var overrides = Map<Text, Tracked>()
   for path, placed in expand(library, layers, []) {
     settings: List<Setting> = [:color("color of {path}"), :text("text of {path}")]
@@ -22,10 +26,15 @@ fn fully_overridden(library: Library) -> Screen {
   Screen { name: "Checkout", release: 1, layers, overrides }
 }
 
+// Which of the samples' components this library has.
+fn names_in(library: Library) -> List<Str> {
+  ["button", "card", "c0", "c1", "c2", "c3"].filter(name => library.get(name) is not none)
+}
+
 fn State.add_release(edit self, library: Library, stated: Stated) {
-  (number, names) = (@latest_release() + 1, ["button", "card"])
+  (number, names) = (@latest_release() + 1, names_in(library))
   for name in names {
-    @versions.put((name, number), library.get(name) else panic("each version has both"))
+    @versions.put((name, number), library.get(name) else panic("it was just found"))
   }
 
   for name, replacements in stated { @replacements.put((number, name), replacements) }
@@ -188,6 +197,44 @@ test "screens on any releases end as if they had stopped for just the replacemen
       expect adoption.after.overrides[id] == step_by_step(state, adoption.before, was)
       expect changes[at].from_location == location_in(state, adoption.before, id)
       expect changes[at].to_location == location_in(state, adoption.after, id)
+    }
+  }
+}
+
+// What a release adds or rewrites, and its replacements. Each of its components gets a screen.
+data Growth { parts: [Parts?; 4], picks: Picks }
+
+test "whenever their components came, screens get together what each would get by itself" (
+  history: [Growth; 4],
+) {
+  var state = empty_state()
+  var screens = List<Screen>()
+  var parts: List<Parts?> = [none, none, none, none]
+  var goal = Goal { release: 0, library: Library(), stated: Stated() }
+  for growth in history {
+    (before, names) = (goal.library, names_in(goal.library))
+    for name in names {
+      screens.push(Screen {
+        ..fully_overridden(before, [instance("i", name)]),
+        release: goal.release,
+      })
+    }
+
+    parts = List.filled_by(4, at => growth.parts[at] else parts[at])
+    library = nested_library(parts)
+    stated = if names.is_empty() { Stated() } else { picked(growth.picks, names, before, library) }
+    goal = Goal { release: goal.release + 1, library, stated }
+    if goal.release < history.size { state.add_release(library, stated) }
+  }
+
+  // The last one is previewed as a draft, and then released.
+  previews = plan(state, screens, goal, with_locations: true)
+  state.add_release(goal.library, goal.stated)
+  for at, together in plan(state, screens, goal) {
+    alone = plan(state, [screens[at]], goal, with_locations: true)[0]
+    expect together.after == alone.after and previews[at].changes() == alone.changes()
+    for id, was in screens[at].overrides {
+      expect together.after.overrides[id] == step_by_step(state, screens[at], was)
     }
   }
 }

@@ -61,14 +61,17 @@ pub data Part { name: Few, content: SketchId }
 pub type Parts = Map<Few, Part>
 pub data Nesting { parts: [Parts; 4], rewritten: [Parts?; 4] }
 
-fn nested_library(components: [Parts]) -> Library {
+// A component that's none isn't in the library, and the others have a text in its place.
+pub fn nested_library(components: [Parts?]) -> Library {
   var library = library_of([])
-  for level, parts in components {
+  for level, drawn_parts in components {
+    parts = drawn_parts else continue
     layers = parts.map((id, part) => {
-      content: Content = if part.content < 2 or level == 0 {
+      inner = "c{part.content % max(level, 1)}"
+      content: Content = if part.content < 2 or library.get(inner) is none {
         :text("T{part.content % 2}")
       } else {
-        :instance("c{part.content % level}")
+        :instance(inner)
       }
 
       layer("l{id}", "N{part.name}", content)
@@ -81,8 +84,8 @@ fn nested_library(components: [Parts]) -> Library {
 }
 
 pub fn Nesting.libraries(self) -> (Library, Library) {
-  rewritten = List.filled_by(4, at => @rewritten[at] else @parts[at])
-  (nested_library(@parts), nested_library(rewritten))
+  rewritten = List.filled_by(4, at => some(@rewritten[at] else @parts[at]))
+  (nested_library(@parts.map(it => some(it))), nested_library(rewritten))
 }
 
 // The outermost component's layers before and after.
