@@ -30,6 +30,8 @@
 14. Accepting a screen's suggestions changes no override's id or value, and no other screen.
 15. An override that's accepted is then just as if I had settled it by hand.
 16. I never accept a suggestion that came up after the revision that I sent.
+17. Previewing or adopting screens together gives each what it would get by itself, within the
+    limits.
 
 ## Other rules
 - Doubtful cases don't hold up an adoption. An override in conflict goes on showing, and any other

@@ -187,7 +187,7 @@ isn't at `revision`, the reply is 409 `stale_revision`, and nothing changes.
 ## What's proved, and what's tested
 The numbers are those of the rules in NOTES.md. The proofs take the store's word that it saves what
 it's given, and cover each new change, but not rows that an earlier version saved. They don't rule
-out a request failing with 500, and REVIEWS.md has a case where previewing and adopting do.
+out a request failing with 500.
 
 An adoption carries an override in *legs*, each from one release straight to another. The proofs
 about matching, in rules 2 and 7 to 10, are for one leg, given its old layers, its new layers and
@@ -310,6 +310,9 @@ every call. These are only tested:
   if that's at the revision that was sent.
 - Only tested: that the route does save it, its replies, and that settling by hand gives the same.
   src/histories.tests tries both in generated histories.
+
+**17. Screens get together what each would get by itself.** This is only tested. src/adoption.tests
+compares the two in generated histories, in which any release may add components.
 
 **Also only tested:** that valid requests are accepted, who may read what, that no reply to another
 team depends on what's in a screen, the limits, retries, and requests that race or meet a crash.

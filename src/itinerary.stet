@@ -109,6 +109,9 @@ fn stops_for(state: State, travelers: Travelers, goal: Goal) -> Map<Text, List<S
   for release in earliest..=last {
     (library, stated) = (goal.library_on_way(state, release), goal.stated_on_way(state, release))
     for name in names {
+      // Another screen may be on a release from before this component was added.
+      if library.get(name) is none { continue }
+
       edit last_held = held[name]
       for inner in library.components_in(name) { last_held[inner] = release }
       if stated.filter_map((inner, _) => last_held.get(inner)).max() is some(held_at) {

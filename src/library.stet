@@ -115,6 +115,8 @@ pub fn Library.layers_of(self, name: Str) -> [Layer]? {
 
 // This component, and all that it contains at any depth.
 pub fn Library.components_in(self, name: Str) -> Set<Text> {
+  proved require @get(name) is not none
+
   var found = Set<Text>(), pending: List<Text> = [name]
   while pending.pop() is some(next) {
     if not found.add(next) { continue }
