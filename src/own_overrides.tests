@@ -6,7 +6,7 @@ import ./proposal { Effect, propose, shown_overrides }
 import ./replacement { Checkout, Replacements, fates }
 import ./samples {
   Few, botao, button_with, cancel_button, component, instance, label_as, label_rebuilt, layer,
-  named, pay_button, text_with, two_buttons,
+  named, pay_button, text_with, two_buttons, arrow, arrow_library, with_arrow,
 }
 import ./scenes {
   draft_of, new_designer, new_maintainer, new_screen, publish, release, restate, send_layers,
@@ -34,6 +34,15 @@ fn with_labeled_card(scene: fn(TestClient, Str)) {
   })
 }
 
+// The same, but the buttons have icons and the card has these overrides.
+fn with_card(overrides: List<Override>, scene: fn(TestClient, Str)) {
+  with_server(() => {
+    lia = new_maintainer("lia")
+    release(lia, arrow_library(overrides))
+    scene(lia, draft_of(lia, []))
+  })
+}
+
 const swap = `{"pay":"cancel","cancel":"pay"}`
 
 fn swapped() -> List<Layer> {
@@ -51,14 +60,14 @@ fn overrides_in(component: Reply) -> List<Override> {
   json.decode<List<Override>>(component.json_at("overrides"))
 }
 
-// What the draft's preview says of the card's labels, and then whether the card is blocked.
+// What the draft's preview says of the card's overrides, and then whether the card is blocked.
 fn told(lia: TestClient, draft: Str) -> Text {
   preview = lia.get("{draft}/preview")
   var lines = List<Text>()
   for effect in json.decode<List<Effect>>(preview.json_at("components")) {
     for it in effect.changes {
-      :text(words) = it.set else panic("the card only sets texts")
-      lines.push("{words} {it.status} {it.to else it.candidates.join(" ")}".trim())
+      value = if it.set is :text(words) { words } else { Text(it.set.property().name) }
+      lines.push("{value} {it.status} {it.to else it.candidates.join(" ")}".trim())
     }
 
     for it in effect.removed { lines.push("{it.target} removed") }
@@ -175,6 +184,40 @@ test "a copy of the released list isn't moved, and is listed as removed" with sc
 
     expect publish(lia, draft).status() == 201
     expect overrides_in(lia.get("/releases/2/components/card")) == released_labels()
+  })
+}
+
+fn hiding(target: Str) -> List<Override> { [Override { target, set: :hidden(true) }] }
+
+// A button whose icon's id has gone to a legal notice.
+fn icon_reused() -> List<Layer> {
+  label_as("label").layers
+    + [Layer { ..arrow(), id: "glyph" }, layer("icon", "Legal", :text("Termos"))]
+}
+
+test "with nothing stated, a drafted card goes on hiding its icon, and not a notice with that id"
+    with scenarios {
+  with_card(hiding("pay/icon"), (lia, draft) => {
+    send_layers(lia, draft, "button", icon_reused())
+    send_layers(lia, draft, "card", framed())
+    expect told(lia, draft) == "hidden moved pay/glyph"
+    expect overrides_in(lia.get("{draft}/components/card")) == hiding("pay/glyph")
+
+    expect publish(lia, draft).status() == 201
+    expect overrides_in(lia.get("/releases/2/components/card")) == hiding("pay/glyph")
+  })
+}
+
+test "with nothing stated, a sent list that hides the notice stays, and is listed as removed"
+    with scenarios {
+  with_card(hiding("pay/icon"), (lia, draft) => {
+    send_layers(lia, draft, "button", icon_reused())
+    restate(lia, draft, "card", component(framed(), hiding("pay/icon")), `{}`)
+    expect told(lia, draft) == "pay/icon removed"
+    expect overrides_in(lia.get("{draft}/components/card")) == hiding("pay/icon")
+
+    expect publish(lia, draft).status() == 201
+    expect overrides_in(lia.get("/releases/2/components/card")) == hiding("pay/icon")
   })
 }
 
