@@ -5,8 +5,8 @@ import ./design { Component, Content, Layer, Override }
 import ./proposal { Effect, propose, shown_overrides }
 import ./replacement { Checkout, Replacements, fates }
 import ./samples {
-  Few, botao, button_with, cancel_button, component, instance, label_as, label_rebuilt, layer,
-  named, pay_button, text_with, two_buttons, arrow, arrow_library, with_arrow,
+  Few, botao, button_with, cancel_button, component, instance, label_as, label_rebuilt, label_split,
+  layer, named, pay_button, text_with, two_buttons, arrow, arrow_library, with_arrow,
 }
 import ./scenes {
   draft_of, new_designer, new_maintainer, new_screen, publish, release, restate, send_layers,
@@ -221,11 +221,41 @@ test "with nothing stated, a sent list that hides the notice stays, and is liste
   })
 }
 
-test "with nothing stated, a drafted card's labels aren't moved" with scenarios {
-  with_labeled_card((lia, draft) => {
+test "with nothing stated, a drafted card's conflicts are listed until a list is sent"
+    with scenarios {
+  with_card(released_labels(), (lia, draft) => {
+    reworded = button_with(Layer { ..botao(), content: :text("Continuar") })
+    send_layers(lia, draft, "button", with_arrow(reworded).layers)
     send_layers(lia, draft, "card", framed())
-    send_layers(lia, draft, "button", label_as("title").layers)
-    expect told(lia, draft) == "Confirmar lost, Cancelar lost, blocked"
+    expect told(lia, draft) == "Confirmar conflict pay/label, Cancelar conflict cancel/label"
+    for at in 0..2 {
+      expect lia.get("{draft}/preview").text_at("components.0.changes.{at}.library_value.text")
+        == "Continuar"
+    }
+
+    restate(lia, draft, "card", component(framed(), released_labels()), `{}`)
+    expect told(lia, draft) == ""
+  })
+}
+
+test "with nothing stated, a drafted card's labels move with their layers" with scenarios {
+  with_card(released_labels(), (lia, draft) => {
+    send_layers(lia, draft, "card", framed())
+    send_layers(lia, draft, "button", with_arrow(label_as("title")).layers)
+    expect told(lia, draft) == "Confirmar moved pay/title, Cancelar moved cancel/title"
+    expect publish(lia, draft).status() == 201
+  })
+}
+
+test "with nothing stated, a drafted card's labels wait in a tie, and block the release"
+    with scenarios {
+  with_card(released_labels(), (lia, draft) => {
+    send_layers(lia, draft, "card", framed())
+    send_layers(lia, draft, "button", with_arrow(label_split()).layers)
+    expect told(lia, draft)
+      == "Confirmar ambiguous pay/top pay/bottom, Cancelar ambiguous cancel/top cancel/bottom, blocked"
+    expect overrides_in(lia.get("{draft}/components/card")) == released_labels()
+    expect publish(lia, draft).text_at("error") == "blocked"
   })
 }
 
@@ -406,14 +436,14 @@ test "in a draft that was saved before unsent lists were marked, a list counts a
   expect proposal.effects[0].removed == released_labels()
 }
 
-test "a replacement for a component that the released card doesn't hold moves none of its labels"
+test "a replacement for a component that the released card doesn't hold makes no difference to it"
     with scenarios {
   with_labeled_card((lia, draft) => {
     release(lia, [("text", text_with("value"))])
     send_layers(lia, draft, "text", text_with("words").layers, `{"value":"words"}`)
     send_layers(lia, draft, "button", label_as("title").layers)
     send_layers(lia, draft, "card", two_buttons().layers + [instance("note", "text")])
-    expect told(lia, draft) == "Confirmar lost, Cancelar lost, blocked"
+    expect told(lia, draft) == "Confirmar moved pay/title, Cancelar moved cancel/title"
   })
 }
 
