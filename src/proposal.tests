@@ -1,5 +1,7 @@
 import ./design { Layer }
-import ./samples { Nesting, Picks, component, instance, layer, named, picked }
+import ./samples {
+  Nesting, Picks, Version, components_of, component, instance, layer, named, picked,
+}
 
 fn label() -> Layer { layer("label", "Label", :text("Botão")) }
 
@@ -79,7 +81,7 @@ fn places_on_screen(before: Library, proposal: Proposal, overrides: [Override]) 
   })
 }
 
-test "under any replacements, unsent overrides go where a screen's do, and sent ones stay" (
+test "with any replacements or none, unsent overrides go where a screen's do, and sent ones stay" (
   nesting: Nesting,
   picks: Picks,
   is_sent: Bool,
@@ -99,13 +101,11 @@ test "under any replacements, unsent overrides go where a screen's do, and sent 
 
   (proposal, overrides) = (propose(first, edits), first["c3"].overrides)
   places = places_on_screen(Library.of(first), proposal, overrides)
-  inside = expand(before, first["c3"].layers, []).filter_map((_, it) => it.layer.component())
-  is_restated = edits.stated.any((name, _) => name == "c3" or inside.has(name))
   drafted_layers = expand(after, components["c3"].layers, [])
 
   var expected = List<Override>(), shown = List<Override>(), removed = List<Override>()
   for at, override in overrides {
-    place: Text? = if is_restated and not is_sent { places[at] } else { override.target }
+    place: Text? = if is_sent { override.target } else { places[at] }
     if place is some(target) and target.has('/') and drafted_layers.has(target) {
       expected.push(Override { ..override, target })
       shown.push(Override { ..override, target })
@@ -113,7 +113,7 @@ test "under any replacements, unsent overrides go where a screen's do, and sent 
       shown.push(override)
     }
 
-    if is_restated and is_sent and places[at] != override.target { removed.push(override) }
+    if is_sent and places[at] != override.target { removed.push(override) }
   }
 
   effect = proposal.effects.first_where(it => it.component == "c3")
@@ -121,4 +121,63 @@ test "under any replacements, unsent overrides go where a screen's do, and sent 
   expect (effect?.is_blocking() else false) == (expected.size < overrides.size)
   expect (effect?.removed else []) == removed
   expect shown_overrides(first, edits, "c3") == shown
+}
+
+// These components, each with words of its own on every inner text and a color on the other layers.
+fn customized(library: Library, names: [Str]) -> Components {
+  Map.of(names, name => {
+    layers = library.get(name)?.layers else panic("it has those that are named")
+    overrides = expand(library, layers, []).filter_map((target, placed) => {
+      if not target.has('/') { return none }
+
+      is_text = placed.layer.content is :text(_)
+      Override { target, set: if is_text { :text("of {name}") } else { :color("of {name}") } }
+    })
+
+    (Text(name), Frozen.of(component(layers, overrides)))
+  })
+}
+
+// Drafts the components that differ between the libraries or have replacements, and then puts each
+// of the others in that draft too, with just its released layers.
+fn expect_drafting_to_change_nothing(before: Library, after: Library, names: [Str], picks: Picks) {
+  first = customized(before, names)
+  var edits = Edits { components: Components(), stated: picked(picks, names, before, after) }
+  for name in names {
+    if before.get(name) != after.get(name) or edits.stated.has(name) {
+      edits.components[name] = after.get(name) else panic("it has those that are named")
+      _ = edits.unsent.add(name)
+    }
+  }
+
+  proposal = propose(first, edits)
+  for name in names {
+    if edits.components.has(name) { continue }
+
+    edits.components[name] = Frozen.of(component(first[name].layers))
+    _ = edits.unsent.add(name)
+    expect propose(first, edits) == proposal
+  }
+}
+
+test "putting a nested component in a draft as it is doesn't change what becomes of its overrides" (
+  nesting: Nesting,
+  picks: Picks?,
+) {
+  (before, after) = nesting.libraries()
+  expect_drafting_to_change_nothing(before, after, ["c0", "c1", "c2", "c3"], picks else [])
+}
+
+test "putting a page in a draft as it is changes nothing, whatever kinds and frames change inside it" (
+  versions: [Version; 2],
+  picks: Picks?,
+) {
+  page = named([("page", component([instance("a", "card"), instance("b", "button")]))])
+  libraries = versions.map(it => Library.of(overlaid(components_of(it), page)))
+  expect_drafting_to_change_nothing(
+    libraries[0],
+    libraries[1],
+    ["button", "card", "page"],
+    picks else [],
+  )
 }
