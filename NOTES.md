@@ -23,8 +23,8 @@
    unresolved. It never shows it on another layer, or gives that place to another layer's override.
 9. Skipping a release never skips its replacements.
 10. Where no replacements are stated, layers are matched by their paths, instances and clues alone.
-11. Unless I write a component's overrides myself, my draft's replacement takes each to its layer's
-    new place, or the release is blocked. It never shows on another layer.
+11. Unless I write a component's overrides myself, each goes where its layer goes, or the release is
+    blocked, whether or not my draft states replacements. It never shows on another layer.
 12. What's published is what the draft's preview said, at that revision and over that release.
 13. Until I send a drafted component's overrides, it has the latest release's, never an older copy.
 14. Accepting a screen's suggestions changes no override's id or value, and no other screen.
@@ -32,6 +32,8 @@
 16. I never accept a suggestion that came up after the revision that I sent.
 17. Previewing or adopting screens together gives each what it would get by itself, within the
     limits.
+18. Putting a component in my draft with its released layers, and nothing else, doesn't change what
+    becomes of its overrides.
 
 ## Other rules
 - Doubtful cases don't hold up an adoption. An override in conflict goes on showing, and any other

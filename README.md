@@ -84,12 +84,16 @@ that's gone into another button, or likewise for any component, unless the first
 | `lost` | No layer fits, or the best ones fit other old layers better | It's unresolved |
 
 Components' own overrides are carried in the same way as a draft is published. One that has nowhere
-to go blocks the release, until a maintainer rewrites its component in the draft. A drafted
-component that has never been sent with `overrides` in its draft always has the latest release's.
-Unless the draft's replacements move them (below), they stay at their released paths, and one whose
-path isn't there blocks the release. A list that's sent is kept until another is, and is never
-moved, even if it's a copy of the released one. If it leaves out a released override, the draft's
-preview lists that as `removed`.
+to go blocks the release, until a maintainer rewrites its component in the draft. If the component is
+in the draft, what becomes of its overrides depends on how it was sent.
+- **Never with `overrides`:** it has the latest release's, and each goes where its layer goes.
+  Layers and their values are compared without those overrides. The preview lists the changes,
+  including conflicts. Reading the component shows each where it would go, or at its released target
+  if it has nowhere to go or the draft has a flaw.
+- **With `overrides`,** at any time since it was put in the draft: that list stays as it's written
+  until another is sent, even if it's a copy of the released one. It has no conflicts. The preview
+  lists as `removed` each released override that it leaves out, and each whose layer isn't found at
+  its old path, even if the list has one at that path.
 
 ### Replacements
 A maintainer can overrule all of that matching, by sending a drafted component with up to 200
@@ -111,16 +115,6 @@ changed. They belong to that one release, and reading it at any other shows `{}`
 These also apply to the candidates of waiting overrides, which still wait, and to components' own
 overrides. A component's `unmatched` lists its released layers that would be `ambiguous`,
 `uncertain` or `lost`, in drawing order, apart from those that are lost by a `null`.
-
-If a draft states replacements for one of its components, or for one that's inside it in the latest
-release, then what becomes of that component's own overrides depends on how it was sent.
-- **Never with `overrides`:** it has the latest release's, and each goes where its layer goes.
-  Layers and their values are compared without those overrides. The preview lists the changes, and
-  one with nowhere to go blocks the release. Reading the component shows each where it would go, or
-  at its released target if it has nowhere to go or the draft has a flaw.
-- **With `overrides`,** at any time since it was put in the draft: that list stays as it's written.
-  The preview lists as `removed` each released override whose layer isn't found at its old path,
-  even if the list has one at that path.
 
 A screen that skips releases is matched straight from its own to the one that it adopts. But a
 release on the way, or a previewed draft, may have replacements for an instance's component, or for
@@ -283,7 +277,7 @@ every call. These are only tested:
 - Proved: in a leg with no replacements, the proofs of rules 2 and 7 cover every layer, and allow no
   extra `uncertain`. An instance goes straight across if no replacements were found to concern it.
 
-**11. A replacement takes a component's own overrides along.**
+**11. A component's own overrides go where their layers go.**
 - Proved, with the same gaps as rules 2, 7 and 8: given a drafted component's old and new layers,
   each of its released overrides keeps its value. Its new place is where its layer is found, if
   that's inside an instance, and otherwise it has none.
@@ -313,6 +307,9 @@ every call. These are only tested:
 
 **17. Screens get together what each would get by itself.** This is only tested. src/adoption.tests
 compares the two in generated histories, in which any release may add components.
+
+**18. Being in a draft doesn't change what becomes of a component's overrides.** This is only
+tested. src/proposal.tests compares generated drafts with and without it.
 
 **Also only tested:** that valid requests are accepted, who may read what, that no reply to another
 team depends on what's in a screen, the limits, retries, and requests that race or meet a crash.

@@ -88,11 +88,11 @@ fn show_component(_: Maintainer, request: Request, draft: Str, component: Slug) 
   database.read(request, state => {
     drafted = error.found(state.drafted.get((draft, component)))
 
-    // Only replacements move an override, so most reads needn't load the whole library.
+    // The whole library is only loaded if there's an override that may have moved.
     overrides = if not state.unsent_overrides.has((draft, component)) {
       drafted.overrides
-    } else if state.drafted_replacements.count_under(draft) == 0 {
-      state.latest_version(component)?.overrides else []
+    } else if (state.latest_version(component)?.overrides else []).is_empty() {
+      []
     } else {
       shown_overrides(state.components_at(state.latest_release()), state.edits_in(draft), component)
     }

@@ -13,13 +13,6 @@ import ./update { Change, Update, carry_own }
 // They have the latest release's, whatever list is in `components`.
 pub data Edits { components: Components, stated: Stated = Map(), unsent: Set<Text> = Set() }
 
-// Whether replacements are stated for a released component, or for one that's inside it there.
-fn Edits.restates(self, before: Library, name: Str) -> Bool {
-  not @stated.is_empty()
-    and before.get(name) is not none
-    and before.components_in(name).any(inner => @stated.has(inner))
-}
-
 // Every component as the draft has it, before any override is carried. Fails if there's a flaw.
 pub fn Edits.laid_over(self, released: Components) -> Components {
   claim if succeeds {
@@ -85,12 +78,10 @@ pub fn propose(released: Components, edits: Edits) -> Proposal {
     var removed = List<Override>()
     changes = if not drafted.has(name) {
       component.overrides.map(override => carry(update, component, override))
-    } else if not edits.unsent.has(name) {
-      removed = edits.removed_from(before, proposal.library, name)
-      check_written(proposal.library, component)
-    } else if edits.restates(before, name) {
+    } else if edits.unsent.has(name) {
       edits.carry_released(before, proposal.library, name)
     } else {
+      removed = edits.removed_from(before, proposal.library, name)
       check_written(proposal.library, component)
     }
 
@@ -115,12 +106,10 @@ pub fn propose(released: Components, edits: Edits) -> Proposal {
 pub fn shown_overrides(released: Components, edits: Edits, name: Str) -> Overrides {
   if not edits.unsent.has(name) { return edits.components[name].overrides }
 
-  before = Library.of(released) catch _ { panic("a release has no flaws") }
-  if not edits.restates(before, name) { return released.get(name)?.overrides else [] }
-
-  effects = propose(released, edits).effects catch _ { return released[name].overrides }
+  overrides = released.get(name)?.overrides else []
+  effects = propose(released, edits).effects catch _ { return overrides }
   changes = effects.first_where(effect => effect.component == name)?.changes else []
-  released[name].overrides.map(override => {
+  overrides.map(override => {
     change = changes.first_where(it => it.from == override.target and it.set == override.set)
     Override { ..override, target: change?.to else override.target }
   })
@@ -141,7 +130,7 @@ fn carry(update: Update, component: Component, override: Override) -> Change {
 
 // Where a component's released overrides would go among its drafted layers.
 fn Edits.carry_released(self, before: Library, after: Library, name: Str) -> List<Change> {
-  released = before.get(name) else panic("only a released component is restated")
+  released = before.get(name) else return []
   if released.overrides.is_empty() { return [] }
 
   versions = Versions {
@@ -169,15 +158,13 @@ fn check_written(library: Library, component: Component) -> List<Change> {
   })
 }
 
-// An override that has only been given a new value is still there. But where replacements are
-// stated, one whose layer isn't found at its old path is gone, whatever is written at that path.
+// An override that has only been given a new value is still there. But one whose layer isn't found
+// at its old path is gone, whatever is written at that path.
 fn Edits.removed_from(self, before: Library, after: Library, name: Str) -> List<Override> {
   released = before.get(name) else return []
   var kept = Set.of(@components[name].overrides.map(it => (it.target, it.set.property())))
-  if @restates(before, name) {
-    for change in @carry_released(before, after, name) {
-      if change.to != change.from { _ = kept.swap_remove((change.from, change.set.property())) }
-    }
+  for change in @carry_released(before, after, name) {
+    if change.to != change.from { _ = kept.swap_remove((change.from, change.set.property())) }
   }
 
   released.overrides.filter(it => not kept.has((it.target, it.set.property())))
