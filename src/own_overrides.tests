@@ -390,7 +390,7 @@ test "the copy that an older server saved with an unsent card is ignored" {
   latest = labels_at("pay/main", "cancel/main")
   released =
     named([("button", component(with_notice())), ("card", component(two_buttons().layers, latest))])
-  proposal = propose(released, state.edits_in("d"))
+  proposal = propose(released, state.edits_in("d"), with_removed: true)
   expect proposal.changed["card"].overrides == latest and proposal.effects.is_empty()
   expect shown_overrides(released, state.edits_in("d"), "card") == latest
 }
@@ -431,7 +431,7 @@ test "in a draft that was saved before unsent lists were marked, a list counts a
     ("button", button_with(botao())),
     ("card", component(two_buttons().layers, released_labels())),
   ])
-  proposal = propose(released, state.edits_in("d"))
+  proposal = propose(released, state.edits_in("d"), with_removed: true)
   expect proposal.changed["card"].overrides == released_labels()
   expect proposal.effects[0].removed == released_labels()
 }

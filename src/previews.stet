@@ -37,7 +37,7 @@ data LibraryPreview is Json {
 // This reply has no pages, so it's turned into JSON inside the read, where others needn't wait.
 fn draft_on_library(_: Maintainer, request: Request, draft: Str) -> Response {
   database.read(request, state => {
-    proposal = proposal_for(state, draft)
+    proposal = proposal_for(state, draft, with_removed: true)
     http.json_of(200, LibraryPreview {
       revision: error.found(state.drafts.get(draft)).revision,
       changed: proposal.changed.keys(),

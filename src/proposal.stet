@@ -61,7 +61,8 @@ pub fn Effect.is_blocking(self) -> Bool { @changes.any(change => change.to is no
 // among them, even if it's otherwise the same.
 pub data Proposal { library: Library, changed: Components, stated: Stated, effects: List<Effect> }
 
-pub fn propose(released: Components, edits: Edits) -> Proposal {
+// Finding what's `removed` takes as much matching as carrying does, and only one preview lists it.
+pub fn propose(released: Components, edits: Edits, with_removed: Bool = false) -> Proposal {
   // This finds any flaw before the costly work begins.
   components = edits.laid_over(released)
   (before, drafted, stated) = (Library.of(released), edits.components, edits.stated)
@@ -81,7 +82,7 @@ pub fn propose(released: Components, edits: Edits) -> Proposal {
     } else if edits.unsent.has(name) {
       edits.carry_released(before, proposal.library, name)
     } else {
-      removed = edits.removed_from(before, proposal.library, name)
+      if with_removed { removed = edits.removed_from(before, proposal.library, name) }
       check_written(proposal.library, component)
     }
 

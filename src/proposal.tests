@@ -99,7 +99,7 @@ test "with any replacements or none, unsent overrides go where a screen's do, an
     unsent: Set.of(if is_sent { [] } else { components.keys() }),
   }
 
-  (proposal, overrides) = (propose(first, edits), first["c3"].overrides)
+  (proposal, overrides) = (propose(first, edits, with_removed: true), first["c3"].overrides)
   places = places_on_screen(Library.of(first), proposal, overrides)
   drafted_layers = expand(after, components["c3"].layers, [])
 

@@ -20,10 +20,10 @@ pub fn add_routes(edit router: http.Router<Text>) {
 }
 
 // What releasing the draft now would do. It's always laid over the latest release.
-pub fn proposal_for(state: State, draft: Str) -> Proposal {
+pub fn proposal_for(state: State, draft: Str, with_removed: Bool = false) -> Proposal {
   _ = error.found(state.drafts.get(draft))
   released = state.components_at(state.latest_release())
-  propose(released, state.edits_in(draft)) catch flaw { fail flaw.to_error() }
+  propose(released, state.edits_in(draft), with_removed) catch flaw { fail flaw.to_error() }
 }
 
 // The draft's components that someone else has changed since its base, and that it would overwrite.
