@@ -315,5 +315,5 @@ tested. src/proposal.tests compares generated drafts with and without it.
 team depends on what's in a screen, the limits, retries, and requests that race or meet a crash.
 test/run.stet runs the built server with 100,000 layers replaced under 500 screens of 200 overrides
 each, then with 20,000 stated replacements, and then with 9,900 of the components' own overrides to
-move. It also accepts 200 conflicts at once. test/memory.stet runs it on the libraries that take the
-most memory.
+move. It also accepts 200 conflicts at once. test/carrying.stet moves those 9,900 with nothing
+stated, and test/memory.stet runs it on the libraries that take the most memory.

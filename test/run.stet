@@ -6,30 +6,7 @@ import exec
 import json
 import web
 import /src/design { Component, Layer, Override }
-import ./served { ensure, fetch, log_in, send, start }
-
-// Drafts a block of 199 texts, and 99 components of 1,000 layers. Every id has `version` in it.
-fn draft_library(api: web.Client, version: Str) -> Text {
-  draft = send(api, "POST", "/drafts", `{"title":"Everything"}`).at("id").text()
-  texts = List.filled_by(199, i => Layer {
-    id: "{version}{i}",
-    name: "L{i}",
-    content: :text("{i}".pad_start(2_000)),
-  })
-
-  _ = send(api, "PUT", "/drafts/{draft}/components/block", json.encode(Component { layers: texts }))
-
-  blocks =
-    List.filled_by(5, i => Layer { id: "{version}{i}", name: "B{i}", content: :instance("block") })
-  hidden =
-    List.filled_by(100, i => Override { target: "{version}0/{version}{i}", set: :hidden(true) })
-  largest = json.encode(Component { layers: blocks, overrides: hidden })
-  for i in 0..99 {
-    _ = send(api, "PUT", "/drafts/{draft}/components/c{i}", largest)
-  }
-
-  draft
-}
+import ./served { draft_library, ensure, fetch, log_in, send, start }
 
 fn add_screen(api: web.Client, team: Str, number: Int, words: Str) -> Text {
   layers = List.filled_by(9, i => Layer {

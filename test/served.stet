@@ -4,6 +4,7 @@ import exec
 import json
 import settings
 import web
+import /src/design { Component, Layer, Override }
 
 // Starts the server, and waits until it says that it's ready.
 pub fn start(data: Setting = "data") -> exec.Child {
@@ -50,4 +51,29 @@ pub fn log_in(teams: [Str]) -> web.Client {
   }
 
   api
+}
+
+// Drafts a block of 199 texts, and 99 components of 1,000 layers. Every id has `version` in it.
+pub fn draft_library(api: web.Client, version: Str, with_overrides: Bool = true) -> Text {
+  draft = send(api, "POST", "/drafts", `{"title":"Everything"}`).at("id").text()
+  texts = List.filled_by(199, i => Layer {
+    id: "{version}{i}",
+    name: "L{i}",
+    content: :text("{i}".pad_start(2_000)),
+  })
+
+  _ = send(api, "PUT", "/drafts/{draft}/components/block", json.encode(Component { layers: texts }))
+
+  blocks =
+    List.filled_by(5, i => Layer { id: "{version}{i}", name: "B{i}", content: :instance("block") })
+  hidden =
+    List.filled_by(100, i => Override { target: "{version}0/{version}{i}", set: :hidden(true) })
+  var body = json.object().put("layers", blocks)
+  if with_overrides { body = body.put("overrides", hidden) }
+  largest = body.finish()
+  for i in 0..99 {
+    _ = send(api, "PUT", "/drafts/{draft}/components/c{i}", largest)
+  }
+
+  draft
 }
