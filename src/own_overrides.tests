@@ -6,7 +6,7 @@ import ./proposal { Effect, propose, shown_overrides }
 import ./replacement { Checkout, Replacements, fates }
 import ./samples {
   Few, botao, button_with, cancel_button, component, instance, label_as, label_rebuilt, label_split,
-  layer, named, pay_button, text_with, two_buttons, arrow, arrow_library, with_arrow,
+  layer, named, pay_button, text_with, two_buttons, arrow, arrow_library, with_arrow, with_notice,
 }
 import ./scenes {
   draft_of, new_designer, new_maintainer, new_screen, publish, release, restate, send_layers,
@@ -35,7 +35,7 @@ fn with_labeled_card(scene: fn(TestClient, Str)) {
 }
 
 // The same, but the buttons have icons and the card has these overrides.
-fn with_card(overrides: List<Override>, scene: fn(TestClient, Str)) {
+pub fn with_card(overrides: List<Override>, scene: fn(TestClient, Str)) {
   with_server(() => {
     lia = new_maintainer("lia")
     release(lia, arrow_library(overrides))
@@ -49,14 +49,9 @@ fn swapped() -> List<Layer> {
   [Layer { ..pay_button(), id: "cancel" }, Layer { ..cancel_button(), id: "pay" }]
 }
 
-fn framed() -> List<Layer> { two_buttons().layers + [layer("row", "Row", :frame)] }
+pub fn framed() -> List<Layer> { two_buttons().layers + [layer("row", "Row", :frame)] }
 
-// A button whose label's id has gone to a legal notice.
-fn with_notice() -> List<Layer> {
-  button_with(layer("label", "Legal", :text("Termos"))).layers + [Layer { ..botao(), id: "main" }]
-}
-
-fn overrides_in(component: Reply) -> List<Override> {
+pub fn overrides_in(component: Reply) -> List<Override> {
   json.decode<List<Override>>(component.json_at("overrides"))
 }
 
@@ -304,13 +299,13 @@ test "the card's labels are the latest release's, whether or not a replacement i
 }
 
 // Another draft gives the label's id to a legal notice, and states where the label went.
-fn release_notice(lia: TestClient) {
+pub fn release_notice(lia: TestClient) {
   other = draft_of(lia, [])
-  send_layers(lia, other, "button", with_notice(), `{"label":"main"}`)
+  send_layers(lia, other, "button", with_notice() + [arrow()], `{"label":"main"}`)
   expect publish(lia, other).status() == 201
 }
 
-fn publish_over(lia: TestClient, draft: Str, base: Int) -> Reply {
+pub fn publish_over(lia: TestClient, draft: Str, base: Int) -> Reply {
   expect lia.put("{draft}/base", json.object().put("release", base).finish()).status() == 200
   publish(lia, draft)
 }

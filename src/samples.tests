@@ -189,6 +189,11 @@ pub fn label_rebuilt(words: Str) -> Component {
   button_with(layer("rotulo", "Rótulo", :text(words), "bg"))
 }
 
+// A button whose label's id has gone to a legal notice.
+pub fn with_notice() -> List<Layer> {
+  button_with(layer("label", "Legal", :text("Termos"))).layers + [Layer { ..botao(), id: "main" }]
+}
+
 pub fn stated_of(text: Str) -> Stated { json.decode<Stated>(text) }
 
 // Gives any of those buttons an icon.
