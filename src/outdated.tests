@@ -1,9 +1,18 @@
 // A release that changes what's inside a drafted component can change what the draft's paths mean.
+import json
 import server/scenarios { TestClient }
 import ./design { Component, Layer, Override }
+import ./expansion { Expansion, expand }
+import ./library { Components, Library }
 import ./own_overrides { framed, overrides_in, publish_over, release_notice, with_card }
-import ./samples { botao, button_with, cancel_button, component, instance, layer, with_arrow }
+import ./proposal { overlaid }
+import ./releases { outdated_in }
+import ./replacement { Replacements }
+import ./samples {
+  Parts, botao, button_with, cancel_button, component, instance, layer, nested_library, with_arrow,
+}
 import ./scenes { publish, release, restate, send_layers }
+import ./state { Draft, Release, State, Unsent, empty_state }
 
 fn offer(target: Str) -> Component {
   component([instance("c", "card")], [Override { target, set: :text("Confirmar") }])
@@ -75,4 +84,99 @@ test "a card for which I wrote no paths isn't outdated by a change to its button
     release_notice(lia)
     expect outdated(lia, draft) == `[]` and publish(lia, draft).status() == 201
   })
+}
+
+// How a component was put in a draft. An older server saved a copy of the list with an unsent one.
+type Sent = layers_only | unsent_copy | empty_list | list | replacements
+data Drafted { parts: Parts, sent: Sent }
+type Base = Int where 0 <= it <= 3
+
+const names: List<Text> = ["c0", "c1", "c2", "c3"]
+
+fn components_in(library: Library) -> Components {
+  Map.of_pairs(names.filter_map(name => (name, try library.get(name))))
+}
+
+// Saves the next release as publishing does, with a new version of just what has changed.
+fn State.add_changes(edit self, library: Library) {
+  number = @latest_release() + 1
+  var versions = @releases.get(number - 1)?.versions else Map()
+  for name, component in components_in(library) {
+    if @latest_version(name) == component { continue }
+
+    @versions.put((name, number), component)
+    versions[name] = number
+  }
+
+  @releases.put(number, Release {
+    title: "Next",
+    published_by: "lia",
+    published_at: Moment.epoch(),
+    versions,
+  })
+}
+
+fn State.add_drafted(edit self, name: Str, layers: List<Layer>, sent: Sent) {
+  overrides: List<Override> = if sent is :unsent_copy | :list {
+    offer("l0/l0").overrides
+  } else {
+    []
+  }
+
+  @drafted.put(("d", name), Frozen.of(component(layers, overrides)))
+  if sent is :layers_only | :unsent_copy | :replacements {
+    @unsent_overrides.put(("d", name), Unsent {})
+  }
+
+  if sent == :replacements {
+    @drafted_replacements.put(("d", name), json.decode<Replacements>(`{"l0":null}`))
+  }
+}
+
+// A component's layers without any overrides, or none if these don't make a library that has it.
+fn drawing_of(components: Components, name: Str) -> Expansion? {
+  bare = Map.of_pairs(components.map((key, it) => (key, Frozen.of(component(it.layers)))))
+  library = Library.of(bare) catch _ { return none }
+  expand(library, try library.layers_of(name), [])
+}
+
+test "whatever is released, the paths that I wrote mean what they did at my base, or are outdated" (
+  history: [[Parts?; 4]; 3],
+  base: Base,
+  drafted: [Drafted?; 4],
+) {
+  var state = empty_state(), parts: List<Parts?> = [none, none, none, none]
+  for rewritten in history {
+    parts = List.filled_by(4, at => rewritten[at] else parts[at])
+    state.add_changes(nested_library(parts))
+  }
+
+  state.drafts.put("d", Draft { title: "Mine", base })
+  mine = components_in(nested_library(List.filled_by(4, at => drafted[at]?.parts else parts[at])))
+  for at, name in names {
+    if drafted[at] is some(it) { state.add_drafted(name, mine[name].layers, it.sent) }
+  }
+
+  (released, edits) =
+    (List.filled_by(4, it => state.components_at(it)), state.components_in_draft("d"))
+  changed = names.filter(
+    name => [1, 2, 3].any(it => it > base and released[it].get(name) != released[it - 1].get(name))
+  )
+  (listed, at_base, at_latest) = (outdated_in(state, "d"), released[base], released[3])
+  for at, name in names {
+    has_paths = drafted[at]?.sent is some(:list | :replacements)
+    drawings = [overlaid(at_latest, edits), at_latest].filter_map(it => drawing_of(it, name))
+    inside = drawings.flat_map(it => it.filter_map((_, placed) => placed.layer.component()))
+    expect listed.has(name)
+      == (edits.has(name) and changed.any(it => it == name or (has_paths and inside.has(it))))
+
+    // What matters is that a path leads to the layer that it led to, both before and after the
+    // draft.
+    if has_paths and not listed.has(name) {
+      expect drawing_of(at_latest, name) == drawing_of(at_base, name)
+      if drawing_of(overlaid(at_base, edits), name) is some(meant) {
+        expect drawing_of(overlaid(at_latest, edits), name) == meant
+      }
+    }
+  }
 }
