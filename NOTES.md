@@ -34,6 +34,8 @@
     limits.
 18. Putting a component in my draft with its released layers, and nothing else, doesn't change what
     becomes of its overrides.
+19. Another release never changes what the paths that I wrote in a draft mean without warning. The
+    draft is outdated, and isn't published until I move its base.
 
 ## Other rules
 - Doubtful cases don't hold up an adoption. An override in conflict goes on showing, and any other
@@ -83,10 +85,9 @@
 - In a draft that was saved before unsent overrides were carried, each list counts as sent.
 - Taking a component out of a draft takes its replacements too. A new component can have none.
 - Taking an override out of a component is listed as `removed`, and needs no confirmation.
-- A draft is laid over the latest release. If a release after its base changed one of its
-  components, it's outdated until its base is moved.
-- Publishing isn't refused because another draft has released other components since its preview. It
-  does what a new preview would say.
+- Publishing a draft that's outdated and also has a flaw is 409 `outdated`, until its base is moved.
+- Publishing isn't refused because another draft has been released since its preview, unless that
+  made it outdated. It does what a new preview would say.
 - An edit that would give a draft a flaw, such as a cycle, is refused. If a newer release has
   already given it one, its components can still be edited or taken out, one at a time. It can't be
   previewed or published, or list what's `unmatched`, until it's mended.

@@ -122,6 +122,16 @@ one that has been inside it since the screen's release. That instance's override
 team had adopted the release before, then that one, and then gone on, settling nothing. Only the
 final screen has to fit the limits.
 
+### Outdated drafts
+A draft is laid over the latest release. One of its components is `outdated` if a release after the
+draft's base changed or added:
+- that component, or
+- a component that's inside it, if it has replacements or a sent list with at least one override.
+  That's at any depth, in the draft or in the latest release.
+
+Publishing is then 409 `outdated` until the base is moved. Moving it rewrites nothing, so first check
+that the paths that you wrote still lead to the layers that you meant.
+
 ## Routes
 Bodies are JSON. Lists take `from` and `limit`, and return `items` and `next`. A failure has an
 `error` code and a `message`, and a flaw such as a cycle also has `at`.
@@ -310,6 +320,9 @@ compares the two in generated histories, in which any release may add components
 
 **18. Being in a draft doesn't change what becomes of a component's overrides.** This is only
 tested. src/proposal.tests compares generated drafts with and without it.
+
+**19. A draft is outdated if its paths may have changed their meaning.** This is only tested, in
+src/outdated.tests, with generated releases and drafts.
 
 **Also only tested:** that valid requests are accepted, who may read what, that no reply to another
 team depends on what's in a screen, the limits, retries, and requests that race or meet a crash.

@@ -68,6 +68,18 @@ pub fn cycle_through(components: Components, name: Str) -> List<Text>? {
   (try holds.shortest_path(start, at => at == start)).map(at => names[at])
 }
 
+// These names, and those of the components that contain one at any depth. Flaws are ignored.
+pub fn components_around(components: Components, names: [Text]) -> Set<Text> {
+  var holders = Map<Text, List<Text>>()
+  for name, component in components {
+    for layer in component.layers {
+      if layer.component() is some(inner) { holders.get_or_insert(inner, []).push(name) }
+    }
+  }
+
+  graph.reachable(names, inner => holders.get(inner) else [])
+}
+
 pub fn Library.of(components: Components) -> Library {
   // So components that have a cycle are refused, and not left out.
   claim if succeeds {

@@ -86,6 +86,17 @@ test "a card for which I wrote no paths isn't outdated by a change to its button
   })
 }
 
+test "a component is outdated even if the release has also put it in a cycle" with scenarios {
+  with_card([], (lia, draft) => {
+    release(lia, [("chip", component([botao()]))])
+    labeled = Override { target: "h/label", set: :text("Ajuda") }
+    restate(lia, draft, "button", component([instance("h", "chip")], [labeled]), `{}`)
+    release(lia, [("chip", component([botao(), instance("b", "button")]))])
+    expect publish(lia, draft).text_at("error") == "outdated"
+    expect publish_over(lia, draft, 3).text_at("error") == "contains_itself"
+  })
+}
+
 // How a component was put in a draft. An older server saved a copy of the list with an unsent one.
 type Sent = layers_only | unsent_copy | empty_list | list | replacements
 data Drafted { parts: Parts, sent: Sent }

@@ -13,6 +13,11 @@ import ./update { Change, Update, carry_own }
 // They have the latest release's, whatever list is in `components`.
 pub data Edits { components: Components, stated: Stated = Map(), unsent: Set<Text> = Set() }
 
+// Whether a maintainer has written paths for this drafted component, in replacements or overrides.
+pub fn Edits.has_written_paths(self, name: Str) -> Bool {
+  @stated.has(name) or (not @unsent.has(name) and not @components[name].overrides.is_empty())
+}
+
 // Every component as the draft has it, before any override is carried. Fails if there's a flaw.
 pub fn Edits.laid_over(self, released: Components) -> Components {
   claim if succeeds {

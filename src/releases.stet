@@ -5,9 +5,9 @@ import server/http { Created, Reply, Request, Response, SignedIn }
 import server/verbs { Verbs }
 import ./access { Maintainer }
 import ./drafts { ComponentView }
-import ./library { Components }
+import ./library { Components, components_around }
 import ./paging { Page, Wanted }
-import ./proposal { Proposal, propose }
+import ./proposal { Proposal, overlaid, propose }
 import ./replacement { Stated }
 import ./slug { Slug }
 import ./state { database, Release, State }
@@ -27,11 +27,19 @@ pub fn proposal_for(state: State, draft: Str, with_removed: Bool = false) -> Pro
 }
 
 // The draft's components that someone else has changed since its base, and that it would overwrite.
+// Also those with written paths, which may lead to other layers if anything inside has changed.
 pub fn outdated_in(state: State, draft: Str) -> List<Text> {
   base = error.found(state.drafts.get(draft)).base
   latest = state.releases.get(state.latest_release()) else return []
-  names = state.components_in_draft(draft).keys()
-  names.filter(name => latest.versions.get(name) is some(version) and version > base)
+  changed = latest.versions.keys().filter(name => latest.versions[name] > base)
+  if changed.is_empty() { return [] }
+
+  (released, edits) = (state.components_at(state.latest_release()), state.edits_in(draft))
+  affected = components_around(released, changed)
+    .union(components_around(overlaid(released, edits.components), changed))
+  edits.components.keys().filter(name => {
+    if edits.has_written_paths(name) { affected.has(name) } else { changed.has(name) }
+  })
 }
 
 // The next release, worked out before the change that saves it so that other writers needn't wait.
@@ -40,7 +48,10 @@ data Plan { number: Int, changed: Components, stated: Stated }
 fn plan_release(state: State, draft: Str, revision: Int) -> Plan {
   check_revision(state, draft, revision)
   if not outdated_in(state, draft).is_empty() {
-    fail error.conflict("A newer release has changed some of these components.", code: "outdated")
+    fail error.conflict(
+      "A newer release has changed some of these components, or what's inside them.",
+      code: "outdated",
+    )
   }
 
   Proposal { changed, stated, effects, .. } = proposal_for(state, draft)

@@ -110,6 +110,9 @@ test "a newer release can spoil a replacement, until the draft is mended" with s
   with_draft((lia, draft) => {
     restate(lia, draft, "card", two_buttons(), `{"pay/label":"cancel/label"}`)
     release(lia, [("button", label_as("title"))])
+    expect publish(lia, draft).text_at("error") == "outdated"
+
+    expect lia.put("{draft}/base", `{"release":2}`).status() == 200
     for reply in [
       lia.get("{draft}/components/card/unmatched"),
       lia.get("{draft}/preview"),
