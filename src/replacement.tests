@@ -188,13 +188,13 @@ pub fn Checkout.new(team: Str) -> Checkout {
   Checkout { designer, path }
 }
 
-fn Checkout.adopt(self, number: Int) {
+pub fn Checkout.adopt(self, number: Int) {
   asked = json.object().put("release", number).finish()
   expect @designer.post("{@path.cut_text("/screens/").0}/adopt", asked).status() == 200
 }
 
 // The paths of the layers that say this.
-fn Checkout.saying(self, words: Str) -> List<Text> {
+pub fn Checkout.saying(self, words: Str) -> List<Text> {
   rendered = json.decode<Rendered>(@designer.get("{@path}/rendered").body)
   rendered.layers.filter(it => it.content == :text(words)).map(it => it.path)
 }
