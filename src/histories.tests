@@ -109,6 +109,17 @@ fn publish_next(lia: TestClient, screens: [Seen], version: Version, number: Int)
   }
 }
 
+// Whatever has changed a screen since it was read, nothing is settled with the revision of then.
+fn expect_stale_if_changed(lia: TestClient, was: Seen, now: Seen) {
+  if now == was { return }
+
+  it = was.listed.unresolved.first() else return
+  asked = json.object().put("target", it.target).put("revision", was.listed.revision).finish()
+  expect lia.post("{was.path()}/overrides/{it.id}/settle", asked).text_at("error")
+    == "stale_revision"
+  expect json.decode<Listed>(lia.get(now.path()).body) == now.listed
+}
+
 fn adopt(
   lia: TestClient,
   edit screens: List<Seen>,
@@ -150,6 +161,7 @@ fn adopt(
       expect now == was
     }
 
+    expect_stale_if_changed(lia, was, now)
     screens[at] = now
   }
 }
@@ -279,6 +291,8 @@ fn take_steps(lia: TestClient, edit screens: List<Seen>, steps: [Step]) {
       :accept => accept(lia, seen)
       else => edit_override(lia, seen, step)
     }
+
+    expect_stale_if_changed(lia, seen, screens[step.screen])
   }
 }
 

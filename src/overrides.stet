@@ -61,7 +61,9 @@ fn change_value(
 }
 
 // Any layer with the property will do. To keep one's own value in a conflict, name the same layer.
-data Settlement is Json { target: Target }
+// `revision` is the one that was read, since the target may be another layer's path by now.
+data Settlement { target: Target, revision: Int? }
+Settlement is Json { null_is_none = false }
 
 fn settle(
   caller: SignedIn<Text>,
@@ -71,6 +73,14 @@ fn settle(
   id: Str,
   chosen: Settlement,
 ) -> Response {
+  // Only this screen is saved, and only over the revision that was sent, if one was.
+  claim before State.save_screen(state, saved_team, saved_id, _) {
+    saved_team == team
+      and saved_id == screen
+      and state.screens.row((team, screen)) is some(stored)
+      and (chosen.revision is none or chosen.revision == stored.revision)
+  }
+
   database.write(request, caller, (state, tx) => {
     var edited = find_to_change(state, tx, team, screen)
     before = error.found(edited.overrides.get(id))
