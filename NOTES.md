@@ -36,6 +36,7 @@
     becomes of its overrides.
 19. Another release never changes what the paths that I wrote in a draft mean without warning. The
     draft is outdated, and isn't published until I move its base.
+20. If I settle with the revision that I read, I never settle on a screen that has changed since.
 
 ## Other rules
 - Doubtful cases don't hold up an adoption. An override in conflict goes on showing, and any other

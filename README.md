@@ -38,8 +38,11 @@ api POST /drafts/$draft/publish '{"revision":2}'
 
 revision=$(api GET /teams/pix/preview/2/screens | field "['items'][0]['revision']")
 api POST /teams/pix/adopt '{"release":2,"revisions":{"'$screen'":'$revision'}}'
-id=$(api GET /teams/pix/screens/$screen | field "['unresolved'][0]['id']")
-api POST /teams/pix/screens/$screen/overrides/$id/settle '{"target":"pay/top"}'
+seen=$(api GET /teams/pix/screens/$screen)
+id=$(echo "$seen" | field "['unresolved'][0]['id']")
+revision=$(echo "$seen" | field "['revision']")
+api POST /teams/pix/screens/$screen/overrides/$id/settle \
+  '{"target":"pay/top","revision":'$revision'}'
 
 draft=$(api POST /drafts '{"title":"A caption"}' | field "['id']")
 layers='[{"id":"caption","name":"Caption","content":{"text":"Botão"}}]'
@@ -162,7 +165,7 @@ Bodies are JSON. Lists take `from` and `limit`, and return `items` and `next`. A
 | | `POST /teams/:team/adopt` | `release`, and `revisions` or `screens` (their ids) if not all |
 | | `POST …/:screen/overrides` | `target`, `set` |
 | | `PUT …/:screen/overrides/:id` | `set` |
-| | `POST …/:screen/overrides/:id/settle` | `target`: any layer that has the property |
+| | `POST …/:screen/overrides/:id/settle` | `target`: any layer that has the property, and optionally `revision` |
 | | `DELETE …/:screen/overrides/:id` | Discards it, so the library's value shows |
 
 ### Adopting
@@ -177,6 +180,13 @@ To retry safely, make up a new key for each adoption, such as a UUID, and send i
 every try: `curl -H "Idempotency-Key: $key" …`. Sending the same key and body again within a day
 gets the first reply and changes nothing, whatever has happened to the screens. A different request
 with that key is 409 `key_reused`. A refused adoption doesn't use up its key.
+
+### Settling by hand
+Send the `revision` at which you read the screen, since a teammate's adoption can give your `target`
+to another layer. If the screen is at another, the reply is 409 `stale_revision`, and nothing changes.
+That comes after checking access and finding the screen, and before looking at the override or its
+target. A `revision` that isn't a whole number, even `null`, is 400. Without one, the override is
+settled on the screen as it is by then.
 
 ### Accepting suggestions
 Accepting settles each `uncertain` override on its suggested layer, and each `conflict` where it is,
@@ -323,6 +333,11 @@ tested. src/proposal.tests compares generated drafts with and without it.
 
 **19. A draft is outdated if its paths may have changed their meaning.** This is only tested, in
 src/outdated.tests, with generated releases and drafts.
+
+**20. Settling with a revision never touches a screen that has changed.**
+- Proved: the route saves no screen but the one that it names, and if a `revision` was sent, only if
+  the stored screen is at it. Each change to a screen raises its revision (rule 5).
+- Only tested: that it does settle when the revision is right, its replies and the order of its checks.
 
 **Also only tested:** that valid requests are accepted, who may read what, that no reply to another
 team depends on what's in a screen, the limits, retries, and requests that race or meet a crash.

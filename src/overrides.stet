@@ -5,7 +5,7 @@ import server/http { Created, Reply, Request, Response, SignedIn }
 import server/verbs { Verbs }
 import ./design { Override, Setting, Target, max_overrides }
 import ./screen { Screen }
-import ./screens { OverrideView, find_to_change }
+import ./screens { OverrideView, check_revision, find_to_change }
 import ./slug { Slug }
 import ./state { database, State }
 import ./tracked { Tracked }
@@ -83,6 +83,8 @@ fn settle(
 
   database.write(request, caller, (state, tx) => {
     var edited = find_to_change(state, tx, team, screen)
+    if chosen.revision is some(revision) { check_revision(edited, revision) }
+
     before = error.found(edited.overrides.get(id))
     if before.doubt is none { fail error.conflict(code: "already_settled") }
 

@@ -145,7 +145,7 @@ pub fn find_to_change(state: State, tx: Tx, team: Str, id: Str) -> Screen {
   error.found(state.screens.get((team, id)))
 }
 
-fn check_revision(screen: Screen, revision: Int) {
+pub fn check_revision(screen: Screen, revision: Int) {
   if screen.revision != revision {
     fail error.conflict("The screen has changed since that revision.", code: "stale_revision")
   }
