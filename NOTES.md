@@ -1,11 +1,7 @@
 # Notes
 
 ## Open questions about the spec
-1. What should accepting do if a suggested layer is taken? Another override may already show on that
-   property, or be suggested for it too, and one would hide the other. For now such an override
-   stays `uncertain`, as do all that share a suggestion, and the rest are accepted.
-2. What if an `uncertain` override no longer has one suggested layer? A later release or edit can
-   remove its candidate, or split it in two. For now accepting leaves it for a designer.
+None.
 
 ## Rules that must always hold
 1. None of my overrides silently disappears. Each is carried over or listed as unresolved.

@@ -132,8 +132,8 @@ draft's base changed or added:
 - a component that's inside it, if it has replacements or a sent list with at least one override.
   That's at any depth, in the draft or in the latest release.
 
-Publishing is then 409 `outdated` until the base is moved. Moving it rewrites nothing, so first check
-that the paths that you wrote still lead to the layers that you meant.
+Publishing is then 409 `outdated` until the base is moved. Moving it rewrites nothing, so first
+check that the paths that you wrote still lead to the layers that you meant.
 
 ## Routes
 Bodies are JSON. Lists take `from` and `limit`, and return `items` and `next`. A failure has an
@@ -179,14 +179,14 @@ is 409 `stale_revision` with its id as `at`, and no screen changes. An unknown s
 To retry safely, make up a new key for each adoption, such as a UUID, and send it in a header with
 every try: `curl -H "Idempotency-Key: $key" …`. Sending the same key and body again within a day
 gets the first reply and changes nothing, whatever has happened to the screens. A different request
-with that key is 409 `key_reused`. A refused adoption doesn't use up its key.
+with that key is 409 `key_reused`. A refused adoption doesn't use up its key. See also Limits.
 
 ### Settling by hand
 Send the `revision` at which you read the screen, since a teammate's adoption can give your `target`
-to another layer. If the screen is at another, the reply is 409 `stale_revision`, and nothing changes.
-That comes after checking access and finding the screen, and before looking at the override or its
-target. A `revision` that isn't a whole number, even `null`, is 400. Without one, the override is
-settled on the screen as it is by then.
+to another layer. If the screen is at another revision, the reply is 409 `stale_revision`, and
+nothing changes. That comes after checking access and finding the screen, and before looking at the
+override or its target. A `revision` that isn't a whole number, even `null`, is 400. Without one,
+the override is settled on the screen as it is by then.
 
 ### Accepting suggestions
 Accepting settles each `uncertain` override on its suggested layer, and each `conflict` where it is,
@@ -197,6 +197,16 @@ so the designer's value stays. The reply is the screen, with what's left to sett
 
 The screen stays on its release, and its revision goes up by one unless nothing was settled. If it
 isn't at `revision`, the reply is 409 `stale_revision`, and nothing changes.
+
+## Limits
+- A retry may get 409 in place of its first reply if its sender's role has changed, or they've left
+  another team. Nothing is done twice.
+- A release saves at most 64 MiB, counting the components whose overrides it moves. Its preview
+  doesn't check that, and publishing more is 413 `too_large`.
+- `kept` doesn't mean that a layer can be seen, or that a hidden frame still holds the same layers.
+- Sending back a released component with its `replacements` states them again.
+
+NOTES.md has the limits on sizes and counts.
 
 ## What's proved, and what's tested
 The numbers are those of the rules in NOTES.md. The proofs take the store's word that it saves what
@@ -337,7 +347,7 @@ src/outdated.tests, with generated releases and drafts.
 **20. Settling with a revision never touches a screen that has changed.**
 - Proved: the route saves no screen but the one that it names, and if a `revision` was sent, only if
   the stored screen is at it. Each change to a screen raises its revision (rule 5).
-- Only tested: that it does settle when the revision is right, its replies and the order of its checks.
+- Only tested: that it does settle if the revision is right, its replies and their order.
 
 **Also only tested:** that valid requests are accepted, who may read what, that no reply to another
 team depends on what's in a screen, the limits, retries, and requests that race or meet a crash.

@@ -1,4 +1,6 @@
 # Reviews
+The bugs below have been fixed, apart from the refused retry, which README.md gives as a limit. The
+owner has decided all the other points.
 
 ## 2027-01-09, at dc44ee9: one bug
 All of this was tried on the built server.
