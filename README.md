@@ -77,6 +77,10 @@ path, the layer only moves to somewhere inside the instance where that was found
 component or instance that was already around it. The clues also never take a layer from a button
 that's gone into another button, or likewise for any component, unless the first was found there.
 
+Two clues are enough to find an instance too. So if one button is removed and one is added in the
+same parent, the new one gets the overrides, whatever its name. And an instance that keeps its path
+isn't gone, even if it's now of another component.
+
 | Status | When | Afterward |
 |-|-|-|
 | `kept` | Its layer is where it was | It shows |
@@ -209,149 +213,105 @@ isn't at `revision`, the reply is 409 `stale_revision`, and nothing changes.
 NOTES.md has the limits on sizes and counts.
 
 ## What's proved, and what's tested
-The numbers are those of the rules in NOTES.md. The proofs take the store's word that it saves what
-it's given, and cover each new change, but not rows that an earlier version saved. They don't rule
-out a request failing with 500.
+Something is *proved* if `stet prove` shows that it holds for every input. It's *checked* if the
+server tests it as it runs, and saves nothing when it fails. Whatever this section doesn't call
+proved or checked is only tested.
 
-An adoption carries an override in *legs*, each from one release straight to another. The proofs
-about matching, in rules 2 and 7 to 10, are for one leg, given its old layers, its new layers and
-its replacements. That the legs join up, from the screen's release to the adopted one, is checked on
-every call. These are only tested:
-- that a release's replacements are saved, and that a leg is given the right ones and the right
-  layers, with their names, contents and parents
-- that the screen is saved as it was worked out
+The proofs trust the store to save what it's given. They cover each new change, but not rows that an
+earlier version saved, and they don't rule out a request failing with 500.
 
-**1. No override disappears.**
-- Proved of every route: adopting and rearranging keep each override and its value, and settle none.
-  Renaming doesn't touch them. Any other edit adds, discards, rewrites or settles just one, or else
-  only settles some where they were suggested. That it's the edit that was asked for, and that a
-  screen is only deleted on request, are only tested.
-- Checked at every save, and proved that no route skips the check: each showing override has a layer
-  and a property to itself in its screen's release, and a waiting one's candidates exist. That
-  adopting and rearranging always pass this check is only tested.
-- Proved: drawing such a screen finds the layer of each showing override, and gives it that value.
-  A screen's reply lists each override, as settled or unresolved. That drawing doesn't panic for
-  another reason, and turning either into JSON, are only tested.
-- Only tested: that a component's own overrides are released, block the release or are listed as
-  `removed`.
+### No override disappears
+It's proved of every route that adopting and rearranging keep each override and its value, and
+settle none, and that renaming a screen doesn't touch them. Any other edit adds, discards, rewrites
+or settles just one override, or else settles some where they were suggested. A waiting override
+doesn't show again until it's settled.
 
-**2. A tie waits for a designer.**
-- These proofs leave out a layer that's listed in replacements, or is inside an instance that is.
-  And if a leg has any replacements, they allow any layer to be `uncertain` instead of found.
-- Proved: a showing override stays with a layer that keeps its path and kind, and goes with one that
-  follows its instance. Otherwise it moves only to a clear winner. That's a layer with two clues or
-  more and more than any other, which fits no other old layer as well, and which no other layer has
-  reached by following its instance.
-- Proved: in a tie it stops showing, and is `ambiguous` with the tied layers, or ten of them. It may
-  be `lost` instead only if all of those fit other old layers better. There's no tie for a layer
-  that follows its instance.
-- Proved: a clear winner is only held back by rule 7, or if another layer could follow its instance
-  there. That the other then really does is only tested.
-- Proved of every route: a waiting override doesn't show again until it's settled. Working out a
-  rearranged screen is proved to move no override to another path.
-- Only tested: that it doesn't matter how names and texts were typed, following candidates through
-  later releases, conflicts, and carrying components' own overrides, apart from what rule 11 says.
+Each screen is checked before it's saved, and it's proved that no route skips this. The check is
+that each showing override has a layer and a property to itself, and that each waiting one's
+candidates exist. It's proved that drawing such a screen gives each showing override's layer its
+value, and that a screen's reply lists every override.
 
-**3. No component contains itself.**
-- Checked on every change: a new release is read back, and isn't saved unless it's a library in
-  which every override has a target. An edit of a draft isn't saved if it leaves the edited
-  component in a cycle. Finding that cycle is only tested.
-- Proved: a release that passes has no cycle, however indirect, and nor has any library that a
-  screen is drawn from. That a maintainer is told of a cycle, and that other drafts are published,
-  are only tested.
+It's only tested that an edit is the one that was asked for, that a screen is only deleted on
+request, and that adopting and rearranging always pass the check. So is turning replies into JSON.
 
-**4. A screen stays as it is.**
-- Proved of every route: no release is changed, removed or given other replacements, and a change to
-  the library or a team changes no screen. A change edits one screen, or else takes screens to a
-  later release and keeps their names and layers.
-- The compiler lets only the modules for screens, overrides and adoptions save a screen.
-- That a screen therefore looks the same after a release is only tested.
+### An override goes to the right layer, or waits
+These proofs are about one matching of a component's old layers to its new ones.
 
-**5. Adopting does what the preview said.**
-- Proved: a preview lists each override with the value, place and doubt that it has in the screen
-  that the preview worked out.
-- Proved of every route: each change to a screen raises its revision.
-- That adopting later gives that same screen, or with stale `revisions` changes none, is only
-  tested. src/histories.tests compares them in generated histories, with skipped releases, and with
-  edits between adoptions and between a preview and its adoption.
+Where no replacements are stated, it's proved that a showing override stays with a layer that keeps
+its path and kind, and goes with one that follows its instance. Otherwise it only moves to a clear
+winner. That's a layer with at least two clues and more than any other, which fits no other old
+layer as well, and which no other layer has reached by following its instance. In a tie the override
+stops showing, and is `ambiguous` with up to ten of the tied layers. It may be `lost` instead only if
+they all fit other old layers better.
 
-**6. Who changes what.**
-- Proved of every route: only a member of a screen's team changes it.
-- Checked on every change: only maintainers change the library, and only admins change who is in a
-  team.
+It's also proved that an override stays with its button. If its layer's own instance is gone, it
+only moves into the instance that replaced that one, or out into something that was already around
+it. Unless it follows its instance, it never goes from a removed button into another button that
+didn't replace it, and likewise for any component. A clear winner is only held back for these
+reasons, or because another layer could follow its instance there.
 
-**7. An override stays with its button.**
-- Proved, with the same gaps as rule 2: if a layer's own instance is gone, its override moves only
-  into the instance that replaced it, or out into a component or instance that was already around
-  it. Unless it follows its instance, it never goes from a removed button into another button that
-  didn't replace that one, and likewise for any component.
-- Two clues are enough to count as "replaced". So if one button is removed and one is added in the
-  same parent, the new one gets the overrides, whatever its name. And an instance that keeps its
-  path isn't gone, even if it's now of another component.
-- Only tested: the same of components' own overrides, apart from what rule 11 says, and of those
-  inside a listed instance.
+Where replacements are stated, it's proved that a listed layer's showing override goes where one of
+them says or is unresolved, and that no other layer is found at that place. The proofs above still
+cover each layer that isn't listed or inside a listed instance, but they allow it to be `uncertain`
+instead of found. It's only tested that a layer gives way just when another takes its place, that
+the outer component wins, and what becomes of the layers inside a listed instance.
 
-**8. A replacement is heeded.**
-- Proved: if a leg's replacements list a layer, its showing override goes where one of them says, or
-  is unresolved. At most one layer is found at that place, and only one that's listed for it.
-- Only tested, against the rules written out slowly in src/replacing.tests: that the outer component
-  wins, what becomes of the layers inside a listed instance, and that a layer only gives way when
-  it's in another's place.
+Conflicts, the way that candidates follow later releases, and that it doesn't matter how a name or a
+text was typed are only tested. So is giving each matching the right layers and replacements.
 
-**9. Skipping a release doesn't skip its replacements.**
-- Proved: each release whose replacements were found to concern an instance gets a leg to itself.
-- Only tested: finding those releases in order, and sending each override along its instance's legs.
-  src/adoption.tests compares generated histories with going a step at a time.
+### Adopting does what the preview said
+It's proved that a preview lists each override with the value, place and doubt that it has in the
+screen that the preview worked out, and that every change to a screen raises its revision. It's only
+tested that adopting then saves that same screen, that stale `revisions` change nothing, and that
+screens get together what each would get by itself.
 
-**10. Without replacements, the usual matching decides.**
-- Proved: in a leg with no replacements, the proofs of rules 2 and 7 cover every layer, and allow no
-  extra `uncertain`. An instance goes straight across if no replacements were found to concern it.
+For a screen that skips releases, it's proved that each release whose replacements were found to
+concern an instance is matched by itself, and that with none the instance goes straight across. That
+an override's matchings lead from the screen's release to the adopted one is checked on every call.
+Finding those releases, and sending each override through its instance's matchings, are only tested.
 
-**11. A component's own overrides go where their layers go.**
-- Proved, with the same gaps as rules 2, 7 and 8: given a drafted component's old and new layers,
-  each of its released overrides keeps its value. Its new place is where its layer is found, if
-  that's inside an instance, and otherwise it has none.
-- Only tested: which components this is done for, the layers that are compared, that those places
-  are what's read, previewed and published, that an override with no place blocks the release, and
-  what's `removed` from a sent list. src/own_overrides.tests restates ids at random, and
-  src/proposal.tests compares with a screen.
+### Accepting and settling only touch the screen that you read
+It's proved that accepting works out a screen in which each conflict is settled where it is, and
+each `uncertain` override on its only candidate, unless another of that property shows there or is
+suggested for it. Nothing else changes but the revision, which goes up by one if something was
+settled, and no override is hidden by another or left without a layer. The route saves only that
+screen, and only over the revision that was sent.
 
-**12. What's published is what the preview said.** This is only tested.
+It's proved that settling by hand saves only the screen that it names, and only over the `revision`
+that was sent, if one was. That either route does save, what it replies, and that accepting gives
+the same as settling by hand are only tested.
 
-**13. A drafted component's unsent overrides are the latest release's.**
-- Proved: when a draft is laid over a release's components, one that's marked as unsent gets that
-  release's overrides, and any other drafted one keeps its list.
-- Only tested: the marking, that the release is the latest, and what's then read, previewed, blocked
-  and published.
+### A component's own overrides go where their layers go
+It's proved that a drafted component that's marked as never sent with overrides gets those of the
+release that it's laid over, and that any other keeps its list. Given its old and new layers, each
+of its released overrides keeps its value, and its new place is where the matching finds its layer.
+It has no place if that layer isn't found inside an instance.
 
-**14 to 16. Accepting settles what was suggested, and nothing else.**
-- Proved: in the screen that it works out, each conflict is settled where it is. So is each
-  `uncertain` override on its only candidate, unless another of that property shows there or is
-  suggested for it. All keep their ids and values, and the rest are untouched, as are the name,
-  layers and release. The revision goes up by one just if something changed.
-- Proved: if each showing override had a layer and a property to itself, it still has.
-- Proved: the route saves no screen but that one, worked out from the one that's stored, and only
-  if that's at the revision that was sent.
-- Only tested: that the route does save it, its replies, and that settling by hand gives the same.
-  src/histories.tests tries both in generated histories.
+The rest of drafting is only tested. That includes the marking, using the latest release, carrying
+the overrides of components that aren't in the draft, what's `blocked`, `removed` or `outdated`, and
+that what's read and previewed is what's published.
 
-**17. Screens get together what each would get by itself.** This is only tested. src/adoption.tests
-compares the two in generated histories, in which any release may add components.
+### No component contains itself
+Each new release is checked before it's saved, to see that it's a library in which every override
+has a target. It's proved that a release that passes has no cycle, however indirect, and nor has any
+library that a screen is drawn from. Each edit of a draft is checked too, and isn't saved if it
+leaves the edited component in a cycle. Finding that cycle, and reporting it, are only tested.
 
-**18. Being in a draft doesn't change what becomes of a component's overrides.** This is only
-tested. src/proposal.tests compares generated drafts with and without it.
+### A screen stays as it is until its team changes it
+It's proved of every route that only a member of a screen's team changes it, that a release and its
+replacements are never changed or removed, and that a change to the library or a team changes no
+screen. A change edits one screen, or else takes screens to a later release and keeps their names
+and layers. Rearranging is proved to work out a screen in which no override has another path. That a
+screen looks the same after a release is only tested.
 
-**19. A draft is outdated if its paths may have changed their meaning.** This is only tested, in
-src/outdated.tests, with generated releases and drafts.
+Every change is checked to see that only maintainers change the library, and that only admins change
+who is in a team. Who may read what is only tested.
 
-**20. Settling with a revision never touches a screen that has changed.**
-- Proved: the route saves no screen but the one that it names, and if a `revision` was sent, only if
-  the stored screen is at it. Each change to a screen raises its revision (rule 5).
-- Only tested: that it does settle if the revision is right, its replies and their order.
+### How it's tested
+`stet test` runs the server on a simulated network and disk, with generated libraries and histories,
+and with requests that race, are retried or meet a crash. It also tests that valid requests are
+accepted, that the limits hold, and that no reply to another team depends on what's in a screen.
 
-**Also only tested:** that valid requests are accepted, who may read what, that no reply to another
-team depends on what's in a screen, the limits, retries, and requests that race or meet a crash.
-test/run.stet runs the built server with 100,000 layers replaced under 500 screens of 200 overrides
-each, then with 20,000 stated replacements, and then with 9,900 of the components' own overrides to
-move. It also accepts 200 conflicts at once. test/carrying.stet moves those 9,900 with nothing
-stated, and test/memory.stet runs it on the libraries that take the most memory.
+`stet test --scripts` also runs the built server at its limits. The scripts in test/ replace 100,000
+layers under 500 screens of 200 overrides each, state 20,000 replacements, move 9,900 of the
+components' own overrides, and use the libraries that take the most memory.
