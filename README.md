@@ -86,7 +86,7 @@ isn't gone, even if it's now of another component.
 | `kept` | Its layer is where it was | It shows |
 | `moved` | Its layer was renamed or wrapped or followed its instance, or one new layer has two clues or more and beats all the others | It shows there |
 | `conflict` | Its layer was found, but the library changed the value that it overrides | It shows, and is unresolved |
-| `ambiguous` | Several layers are equally good | It's unresolved, with `candidates` |
+| `ambiguous` | Several layers tie for the most clues | It's unresolved, with `candidates` |
 | `uncertain` | The best layer has one clue, fits another old layer just as well, is where another followed its instance to, or is in an instance that didn't clearly replace its own | It's unresolved, with that candidate |
 | `lost` | No layer fits, or the best ones fit other old layers better | It's unresolved |
 
