@@ -209,6 +209,14 @@ isn't at `revision`, the reply is 409 `stale_revision`, and nothing changes.
   doesn't check that, and publishing more is 413 `too_large`.
 - `kept` doesn't mean that a layer can be seen, or that a hidden frame still holds the same layers.
 - Sending back a released component with its `replacements` states them again.
+- Moving a draft's base over a release that swapped a card's ids can swap the card's labels, and
+  `outdated` is the only warning. The draft still has the old ids, while the card's overrides are at
+  the new ones.
+- Skipping a release can show an override on a reused id. If one release changes `label` to `main`
+  without stating a replacement, and the next gives `label` to a legal notice, a screen that skips
+  the first shows its override on the notice.
+- Retyping an accent in the library's text is a conflict, as when "ã" becomes "a" and a combining
+  tilde, though matching counts the two texts as the same.
 
 NOTES.md has the limits on sizes and counts.
 
