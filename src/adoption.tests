@@ -4,7 +4,8 @@ import ./expansion { expand, has_target, location_of }
 import ./proposal { Edits, overlaid, propose }
 import ./replacement { Stated }
 import ./samples {
-  Parts, Picks, Version, component, components_of, instance, named, nested_library, picked,
+  Parts, Picks, Version, add_release, component, components_of, instance, named, nested_library,
+  picked, sample_names_in,
 }
 import ./state { Release, empty_state }
 
@@ -26,30 +27,9 @@ fn fully_overridden(
   Screen { name: "Checkout", release: 1, layers, overrides }
 }
 
-// Which of the samples' components this library has.
-fn names_in(library: Library) -> List<Str> {
-  ["button", "card", "c0", "c1", "c2", "c3"].filter(name => library.get(name) is not none)
-}
-
-fn State.add_release(edit self, library: Library, stated: Stated) {
-  (number, names) = (@latest_release() + 1, names_in(library))
-  for name in names {
-    @versions.put((name, number), library.get(name) else panic("it was just found"))
-  }
-
-  for name, replacements in stated { @replacements.put((number, name), replacements) }
-  versions = Map.of(names, name => (Text(name), number))
-  @releases.put(number, Release {
-    title: "Next",
-    published_by: "lia",
-    published_at: Moment.epoch(),
-    versions,
-  })
-}
-
 fn adopted(screen: Screen, before: Library, after: Library) -> Screen {
   var state = empty_state()
-  state.add_release(before, Stated())
+  add_release(edit state, before)
   goal = Goal { release: 2, library: after, stated: Stated() }
   plan(state, [Screen { ..screen, release: 1 }], goal)[0].after
 }
@@ -180,11 +160,11 @@ test "screens on any releases end as if they had stopped for just the replacemen
   later: [(Version, Picks?); 4],
 ) {
   var state = empty_state(), library = Library.of(components_of(first)), screens = List<Screen>()
-  state.add_release(library, Stated())
+  add_release(edit state, library)
   for (version, picks) in later {
     screens.push(Screen { ..fully_overridden(library), release: state.latest_release() })
     next = Library.of(components_of(version))
-    state.add_release(next, picked(picks else [], ["button", "card"], library, next))
+    add_release(edit state, next, picked(picks else [], ["button", "card"], library, next))
     library = next
   }
 
@@ -212,7 +192,7 @@ test "whenever their components came, screens get together what each would get b
   var parts: List<Parts?> = [none, none, none, none]
   var goal = Goal { release: 0, library: Library(), stated: Stated() }
   for growth in history {
-    (before, names) = (goal.library, names_in(goal.library))
+    (before, names) = (goal.library, sample_names_in(goal.library))
     for name in names {
       screens.push(Screen {
         ..fully_overridden(before, [instance("i", name)]),
@@ -224,12 +204,12 @@ test "whenever their components came, screens get together what each would get b
     library = nested_library(parts)
     stated = if names.is_empty() { Stated() } else { picked(growth.picks, names, before, library) }
     goal = Goal { release: goal.release + 1, library, stated }
-    if goal.release < history.size { state.add_release(library, stated) }
+    if goal.release < history.size { add_release(edit state, library, stated) }
   }
 
   // The last one is previewed as a draft, and then released.
   previews = plan(state, screens, goal, with_locations: true)
-  state.add_release(goal.library, goal.stated)
+  add_release(edit state, goal.library, goal.stated)
   for at, together in plan(state, screens, goal) {
     alone = plan(state, [screens[at]], goal, with_locations: true)[0]
     expect together.after == alone.after and previews[at].changes() == alone.changes()

@@ -2,7 +2,7 @@ import tasks
 import server/scenarios { Reply, TestClient, kill, start }
 import ./design { Layer, Override }
 import ./samples {
-  button_with, card_library, card_overrides, component, instance, layer, plain_label,
+  card_library, component, green_background, instance, label_as, layer, screen_labels,
 }
 import ./scenes { new_designer, new_maintainer, new_screen, release, with_server }
 
@@ -123,9 +123,9 @@ test "whatever fails, an adoption is all or nothing, and a retry finishes it" wi
 fn cards_behind(count: Size) -> (TestClient, List<Text>) {
   (lia, ana) = (new_maintainer("lia"), new_designer("ana", "pix"))
   release(lia, card_library())
-  paths =
-    List.filled_by(count, _ => new_screen(ana, "pix", [instance("c", "card")], card_overrides()))
-  release(lia, [("button", button_with(Layer { ..plain_label(), id: "title" }))])
+  overrides = screen_labels() + [green_background()]
+  paths = List.filled_by(count, _ => new_screen(ana, "pix", [instance("c", "card")], overrides))
+  release(lia, [("button", label_as("title"))])
   (ana, paths.map(path => ana.get(path).text_at("id")))
 }
 

@@ -1,7 +1,7 @@
 import server/scenarios
 import ./design { Layer, Override }
 import ./samples {
-  Few, cancel_button, card_library, component, instance, layer, pay_button, plain_label,
+  Few, botao, cancel_button, card_library, chip, component, instance, layer, pay_button,
 }
 import ./scenes { draft_of, new_maintainer, sign_up, stating, with_server }
 
@@ -77,11 +77,11 @@ test "a draft that a release has given a flaw still refuses a component that con
     with scenarios {
   with_server(() => {
     lia = new_maintainer("lia")
-    scenes.release(lia, card_library())
-    first = draft_of(lia, [("button", component([plain_label(), instance("chip", "chip")]))])
+    scenes.release(lia, card_library() + [("chip", chip())])
+    first = draft_of(lia, [("button", component([botao(), instance("chip", "chip")]))])
     card = component([Layer { ..pay_button(), name: "Pay now" }, cancel_button()])
-    chip = component([plain_label(), instance("button", "button")])
-    second = draft_of(lia, [("chip", chip), ("card", card)])
+    holding_button = component([botao(), instance("button", "button")])
+    second = draft_of(lia, [("chip", holding_button), ("card", card)])
     expect scenes.publish(lia, first).status() == 201
 
     path = "{second}/components/card"

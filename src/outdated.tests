@@ -4,14 +4,15 @@ import server/scenarios { TestClient }
 import ./design { Component, Layer, Override }
 import ./expansion { Expansion, expand }
 import ./library { Components, Library }
-import ./own_overrides { framed, overrides_in, publish_over, release_notice, with_card }
+import ./own_overrides { overrides_in }
 import ./proposal { overlaid }
 import ./releases { outdated_in }
 import ./replacement { Replacements }
 import ./samples {
-  Parts, botao, button_with, cancel_button, component, instance, layer, nested_library, with_arrow,
+  Parts, add_release, botao, cancel_button, card_library, chip, component, components_in, framed,
+  instance, label_saying, layer, nested_library,
 }
-import ./scenes { publish, release, restate, send_layers }
+import ./scenes { publish, publish_over, release, release_notice, restate, send_layers, with_draft }
 import ./state { Draft, Release, State, Unsent, empty_state }
 
 fn offer(target: Str) -> Component {
@@ -22,7 +23,7 @@ fn outdated(lia: TestClient, draft: Str) -> Text { lia.get("{draft}/preview").js
 
 test "a list that I sent is outdated once a release gives its layer's id to a notice"
     with scenarios {
-  with_card([], (lia, draft) => {
+  with_draft(card_library(), (lia, draft) => {
     restate(lia, draft, "offer", offer("c/pay/label"), `{}`)
     release_notice(lia)
     for target in ["c/pay/label", "c/pay/main"] {
@@ -38,7 +39,7 @@ test "a list that I sent is outdated once a release gives its layer's id to a no
 }
 
 test "moving the base of an outdated draft rewrites nothing" with scenarios {
-  with_card([], (lia, draft) => {
+  with_draft(card_library(), (lia, draft) => {
     restate(lia, draft, "offer", offer("c/pay/label"), `{}`)
     release_notice(lia)
     expect outdated(lia, draft) == `["offer"]`
@@ -49,7 +50,7 @@ test "moving the base of an outdated draft rewrites nothing" with scenarios {
 
 test "my replacements are outdated once a release gives their layer's id to a notice"
     with scenarios {
-  with_card([], (lia, draft) => {
+  with_draft(card_library(), (lia, draft) => {
     // Without "cancel", only the released card has a button.
     title = layer("title", "Title", :text("Botão"))
     layers: List<Layer> = if each(true, false) { [title, cancel_button()] } else { [title] }
@@ -61,20 +62,18 @@ test "my replacements are outdated once a release gives their layer's id to a no
 
 test "a list that I sent is outdated by any change inside its component, and by no other"
     with scenarios {
-  with_card([], (lia, draft) => {
+  with_draft(card_library(), (lia, draft) => {
     restate(lia, draft, "offer", offer("c/pay/label"), `{}`)
-    release(lia, [("chip", component([botao()]))])
+    release(lia, [("chip", chip())])
     expect outdated(lia, draft) == `[]`
 
-    release(lia, [
-      ("button", with_arrow(button_with(Layer { ..botao(), content: :text("Continuar") }))),
-    ])
+    release(lia, [("button", label_saying("Continuar"))])
     expect outdated(lia, draft) == `["offer"]`
   })
 }
 
 test "a card for which I wrote no paths isn't outdated by a change to its buttons" with scenarios {
-  with_card([], (lia, draft) => {
+  with_draft(card_library(), (lia, draft) => {
     if each(true, false) {
       send_layers(lia, draft, "card", framed())
     } else {
@@ -87,8 +86,8 @@ test "a card for which I wrote no paths isn't outdated by a change to its button
 }
 
 test "a component is outdated even if the release has also put it in a cycle" with scenarios {
-  with_card([], (lia, draft) => {
-    release(lia, [("chip", component([botao()]))])
+  with_draft(card_library(), (lia, draft) => {
+    release(lia, [("chip", chip())])
     labeled = Override { target: "h/label", set: :text("Ajuda") }
     restate(lia, draft, "button", component([instance("h", "chip")], [labeled]), `{}`)
     release(lia, [("chip", component([botao(), instance("b", "button")]))])
@@ -103,29 +102,6 @@ data Drafted { parts: Parts, sent: Sent }
 type Base = Int where 0 <= it <= 3
 
 const names: List<Text> = ["c0", "c1", "c2", "c3"]
-
-fn components_in(library: Library) -> Components {
-  Map.of_pairs(names.filter_map(name => (name, try library.get(name))))
-}
-
-// Saves the next release as publishing does, with a new version of just what has changed.
-fn State.add_changes(edit self, library: Library) {
-  number = @latest_release() + 1
-  var versions = @releases.get(number - 1)?.versions else Map()
-  for name, component in components_in(library) {
-    if @latest_version(name) == component { continue }
-
-    @versions.put((name, number), component)
-    versions[name] = number
-  }
-
-  @releases.put(number, Release {
-    title: "Next",
-    published_by: "lia",
-    published_at: Moment.epoch(),
-    versions,
-  })
-}
 
 fn State.add_drafted(edit self, name: Str, layers: List<Layer>, sent: Sent) {
   overrides: List<Override> = if sent is :unsent_copy | :list {
@@ -159,7 +135,7 @@ test "whatever is released, the paths that I wrote mean what they did at my base
   var state = empty_state(), parts: List<Parts?> = [none, none, none, none]
   for rewritten in history {
     parts = List.filled_by(4, at => rewritten[at] else parts[at])
-    state.add_changes(nested_library(parts))
+    add_release(edit state, nested_library(parts))
   }
 
   state.drafts.put("d", Draft { title: "Mine", base })

@@ -5,51 +5,16 @@ import ./design { Component, Content, Layer, Override }
 import ./proposal { Effect, propose, shown_overrides }
 import ./replacement { Checkout, Replacements, fates }
 import ./samples {
-  Few, botao, button_with, cancel_button, component, instance, label_as, label_rebuilt, label_split,
-  layer, named, pay_button, text_with, two_buttons, arrow, arrow_library, with_arrow, with_notice,
+  Few, arrow, botao, button_with, cancel_button, card_labels, card_library, component, framed,
+  instance, label_as, label_rebuilt, label_saying, label_split, layer, named, pay_button, swap,
+  swapped, text_with, two_buttons, with_arrow, with_notice,
 }
 import ./scenes {
-  draft_of, new_designer, new_maintainer, new_screen, publish, release, restate, send_layers,
-  with_server,
+  draft_of, new_designer, new_maintainer, new_screen, publish, publish_over, release,
+  release_notice, restate, send_layers, with_draft, with_server,
 }
 import ./screens { Rendered }
 import ./state { Unsent, empty_state }
-
-fn labels_at(confirm: Str, cancel: Str) -> List<Override> {
-  [
-    Override { target: confirm, set: :text("Confirmar") },
-    Override { target: cancel, set: :text("Cancelar") },
-  ]
-}
-
-fn released_labels() -> List<Override> { labels_at("pay/label", "cancel/label") }
-
-// Gives the scene a maintainer, and an empty draft over a release whose card labels its buttons.
-fn with_labeled_card(scene: fn(TestClient, Str)) {
-  with_server(() => {
-    lia = new_maintainer("lia")
-    card = component(two_buttons().layers, released_labels())
-    release(lia, [("button", button_with(botao())), ("card", card)])
-    scene(lia, draft_of(lia, []))
-  })
-}
-
-// The same, but the buttons have icons and the card has these overrides.
-pub fn with_card(overrides: List<Override>, scene: fn(TestClient, Str)) {
-  with_server(() => {
-    lia = new_maintainer("lia")
-    release(lia, arrow_library(overrides))
-    scene(lia, draft_of(lia, []))
-  })
-}
-
-const swap = `{"pay":"cancel","cancel":"pay"}`
-
-fn swapped() -> List<Layer> {
-  [Layer { ..pay_button(), id: "cancel" }, Layer { ..cancel_button(), id: "pay" }]
-}
-
-pub fn framed() -> List<Layer> { two_buttons().layers + [layer("row", "Row", :frame)] }
 
 pub fn overrides_in(component: Reply) -> List<Override> {
   json.decode<List<Override>>(component.json_at("overrides"))
@@ -73,7 +38,7 @@ fn told(lia: TestClient, draft: Str) -> Text {
 }
 
 test "buttons that swap ids keep their labels" with scenarios {
-  with_labeled_card((lia, draft) => {
+  with_draft(card_library(card_labels()), (lia, draft) => {
     _ = Checkout("pix")
     for step in ["send", "send again", "restart"] {
       if step == "restart" {
@@ -86,17 +51,17 @@ test "buttons that swap ids keep their labels" with scenarios {
       expect told(lia, draft) == "Confirmar moved cancel/label, Cancelar moved pay/label"
       expect fates(lia.get("{draft}/preview/screens")) == "moved c/cancel/label, moved c/pay/label"
       expect overrides_in(lia.get("{draft}/components/card"))
-        == labels_at("cancel/label", "pay/label")
+        == card_labels("cancel/label", "pay/label")
     }
 
     expect publish(lia, draft).status() == 201
     expect overrides_in(lia.get("/releases/2/components/card"))
-      == labels_at("cancel/label", "pay/label")
+      == card_labels("cancel/label", "pay/label")
   })
 }
 
 test "a drafted card's labels leave an id that's reused, whichever is sent first" with scenarios {
-  with_labeled_card((lia, draft) => {
+  with_draft(card_library(card_labels()), (lia, draft) => {
     is_card_first = each(true, false)
     if is_card_first { send_layers(lia, draft, "card", framed()) }
     send_layers(lia, draft, "button", with_notice(), `{"label":"main"}`)
@@ -114,17 +79,17 @@ test "a drafted card's labels leave an id that's reused, whichever is sent first
 }
 
 test "the labels are back where they were once the replacement is taken out" with scenarios {
-  with_labeled_card((lia, draft) => {
+  with_draft(card_library(card_labels()), (lia, draft) => {
     send_layers(lia, draft, "button", with_notice(), `{"label":"main"}`)
     send_layers(lia, draft, "card", framed())
     expect lia.delete("{draft}/components/button").status() == 200
     expect told(lia, draft) == ""
-    expect overrides_in(lia.get("{draft}/components/card")) == released_labels()
+    expect overrides_in(lia.get("{draft}/components/card")) == card_labels()
   })
 }
 
 test "a button that's given a new id keeps its label" with scenarios {
-  with_labeled_card((lia, draft) => {
+  with_draft(card_library(card_labels()), (lia, draft) => {
     layers: List<Layer> = [Layer { ..pay_button(), id: "primary" }, cancel_button()]
     send_layers(lia, draft, "card", layers, `{"pay":"primary"}`)
     expect told(lia, draft) == "Confirmar moved primary/label"
@@ -133,7 +98,7 @@ test "a button that's given a new id keeps its label" with scenarios {
 }
 
 test "a conflict in a drafted card's label is listed, and doesn't block" with scenarios {
-  with_labeled_card((lia, draft) => {
+  with_draft(card_library(card_labels()), (lia, draft) => {
     _ = Checkout("pix")
     send_layers(lia, draft, "card", framed())
     send_layers(lia, draft, "button", label_rebuilt("Continuar").layers, `{"label":"rotulo"}`)
@@ -146,25 +111,25 @@ test "a conflict in a drafted card's label is listed, and doesn't block" with sc
 }
 
 test "a label whose button is in another's way blocks the release" with scenarios {
-  with_labeled_card((lia, draft) => {
+  with_draft(card_library(card_labels()), (lia, draft) => {
     send_layers(lia, draft, "card", two_buttons().layers, `{"pay":"cancel"}`)
     expect told(lia, draft)
       == "Confirmar moved cancel/label, Cancelar uncertain cancel/label, blocked"
     expect overrides_in(lia.get("{draft}/components/card"))
-      == labels_at("cancel/label", "cancel/label")
+      == card_labels("cancel/label", "cancel/label")
     expect publish(lia, draft).text_at("error") == "blocked"
   })
 }
 
 test "a label whose layer has no replacement blocks the release, until a list is sent"
     with scenarios {
-  with_labeled_card((lia, draft) => {
+  with_draft(card_library(card_labels()), (lia, draft) => {
     (layers, replacements) = (two_buttons().layers, `{"pay/label":null}`)
     send_layers(lia, draft, "card", layers, replacements)
     expect told(lia, draft) == "Confirmar lost, blocked"
-    expect overrides_in(lia.get("{draft}/components/card")) == released_labels()
+    expect overrides_in(lia.get("{draft}/components/card")) == card_labels()
 
-    restate(lia, draft, "card", component(layers, released_labels()), replacements)
+    restate(lia, draft, "card", component(layers, card_labels()), replacements)
     expect told(lia, draft) == "pay/label removed"
     send_layers(lia, draft, "card", layers, replacements)
     expect told(lia, draft) == "pay/label removed"
@@ -172,17 +137,22 @@ test "a label whose layer has no replacement blocks the release, until a list is
 }
 
 test "a copy of the released list isn't moved, and is listed as removed" with scenarios {
-  with_labeled_card((lia, draft) => {
-    restate(lia, draft, "card", component(swapped(), released_labels()), swap)
+  with_draft(card_library(card_labels()), (lia, draft) => {
+    restate(lia, draft, "card", component(swapped(), card_labels()), swap)
     expect told(lia, draft) == "pay/label removed, cancel/label removed"
-    expect overrides_in(lia.get("{draft}/components/card")) == released_labels()
+    expect overrides_in(lia.get("{draft}/components/card")) == card_labels()
 
     expect publish(lia, draft).status() == 201
-    expect overrides_in(lia.get("/releases/2/components/card")) == released_labels()
+    expect overrides_in(lia.get("/releases/2/components/card")) == card_labels()
   })
 }
 
 fn hiding(target: Str) -> List<Override> { [Override { target, set: :hidden(true) }] }
+
+// A button that has an icon, and a card that hides Pay's.
+fn icon_hidden() -> List<(Str, Component)> {
+  card_library(hiding("pay/icon"), button: with_arrow(button_with(botao())))
+}
 
 // A button whose icon's id has gone to a legal notice.
 fn icon_reused() -> List<Layer> {
@@ -192,7 +162,7 @@ fn icon_reused() -> List<Layer> {
 
 test "with nothing stated, a drafted card goes on hiding its icon, and not a notice with that id"
     with scenarios {
-  with_card(hiding("pay/icon"), (lia, draft) => {
+  with_draft(icon_hidden(), (lia, draft) => {
     send_layers(lia, draft, "button", icon_reused())
     send_layers(lia, draft, "card", framed())
     expect told(lia, draft) == "hidden moved pay/glyph"
@@ -205,7 +175,7 @@ test "with nothing stated, a drafted card goes on hiding its icon, and not a not
 
 test "with nothing stated, a sent list that hides the notice stays, and is listed as removed"
     with scenarios {
-  with_card(hiding("pay/icon"), (lia, draft) => {
+  with_draft(icon_hidden(), (lia, draft) => {
     send_layers(lia, draft, "button", icon_reused())
     restate(lia, draft, "card", component(framed(), hiding("pay/icon")), `{}`)
     expect told(lia, draft) == "pay/icon removed"
@@ -218,9 +188,8 @@ test "with nothing stated, a sent list that hides the notice stays, and is liste
 
 test "with nothing stated, a drafted card's conflicts are listed until a list is sent"
     with scenarios {
-  with_card(released_labels(), (lia, draft) => {
-    reworded = button_with(Layer { ..botao(), content: :text("Continuar") })
-    send_layers(lia, draft, "button", with_arrow(reworded).layers)
+  with_draft(card_library(card_labels()), (lia, draft) => {
+    send_layers(lia, draft, "button", label_saying("Continuar").layers)
     send_layers(lia, draft, "card", framed())
     expect told(lia, draft) == "Confirmar conflict pay/label, Cancelar conflict cancel/label"
     for at in 0..2 {
@@ -228,15 +197,15 @@ test "with nothing stated, a drafted card's conflicts are listed until a list is
         == "Continuar"
     }
 
-    restate(lia, draft, "card", component(framed(), released_labels()), `{}`)
+    restate(lia, draft, "card", component(framed(), card_labels()), `{}`)
     expect told(lia, draft) == ""
   })
 }
 
 test "with nothing stated, a drafted card's labels move with their layers" with scenarios {
-  with_card(released_labels(), (lia, draft) => {
+  with_draft(card_library(card_labels()), (lia, draft) => {
     send_layers(lia, draft, "card", framed())
-    send_layers(lia, draft, "button", with_arrow(label_as("title")).layers)
+    send_layers(lia, draft, "button", label_as("title").layers)
     expect told(lia, draft) == "Confirmar moved pay/title, Cancelar moved cancel/title"
     expect publish(lia, draft).status() == 201
   })
@@ -244,18 +213,18 @@ test "with nothing stated, a drafted card's labels move with their layers" with 
 
 test "with nothing stated, a drafted card's labels wait in a tie, and block the release"
     with scenarios {
-  with_card(released_labels(), (lia, draft) => {
+  with_draft(card_library(card_labels()), (lia, draft) => {
     send_layers(lia, draft, "card", framed())
-    send_layers(lia, draft, "button", with_arrow(label_split()).layers)
+    send_layers(lia, draft, "button", label_split().layers)
     expect told(lia, draft)
       == "Confirmar ambiguous pay/top pay/bottom, Cancelar ambiguous cancel/top cancel/bottom, blocked"
-    expect overrides_in(lia.get("{draft}/components/card")) == released_labels()
+    expect overrides_in(lia.get("{draft}/components/card")) == card_labels()
     expect publish(lia, draft).text_at("error") == "blocked"
   })
 }
 
 test "a label whose layer becomes one of the card's own has nowhere to go" with scenarios {
-  with_labeled_card((lia, draft) => {
+  with_draft(card_library(card_labels()), (lia, draft) => {
     // Either a replacement or the clues find Pay's label, once it's taken out of its button.
     layers: List<Layer> = [botao(), cancel_button()]
     replacements = each(`{"pay/label":"label"}`, `{"cancel":"cancel"}`)
@@ -266,7 +235,7 @@ test "a label whose layer becomes one of the card's own has nowhere to go" with 
 
 test "the preview lists a drafted card's changes just as it does an undrafted one's"
     with scenarios {
-  with_labeled_card((lia, draft) => {
+  with_draft(card_library(card_labels()), (lia, draft) => {
     (button, replacements) = each(
       (with_notice(), `{"label":"main"}`),
       (button_with(Layer { ..botao(), parent: "bg" }).layers, `{"bg":"bg"}`),
@@ -284,7 +253,7 @@ test "the preview lists a drafted card's changes just as it does an undrafted on
 
 test "the card's labels are the latest release's, whether or not a replacement is stated"
     with scenarios {
-  with_labeled_card((lia, draft) => {
+  with_draft(card_library(card_labels()), (lia, draft) => {
     send_layers(lia, draft, "card", swapped(), swap)
     reworded: List<Override> = [Override { target: "pay/label", set: :text("Enviar") }]
     release(lia, [("card", component(two_buttons().layers, reworded))])
@@ -298,26 +267,9 @@ test "the card's labels are the latest release's, whether or not a replacement i
   })
 }
 
-// Another draft gives the label's id to a legal notice, and states where the label went.
-pub fn release_notice(lia: TestClient) {
-  other = draft_of(lia, [])
-  send_layers(lia, other, "button", with_notice() + [arrow()], `{"label":"main"}`)
-  expect publish(lia, other).status() == 201
-}
-
-pub fn publish_over(lia: TestClient, draft: Str, base: Int) -> Reply {
-  expect lia.put("{draft}/base", json.object().put("release", base).finish()).status() == 200
-  publish(lia, draft)
-}
-
 test "a drafted card's label follows a replacement that another draft has released" with scenarios {
-  with_server(() => {
-    (lia, confirmar) = (new_maintainer("lia"), released_labels()[0])
-    release(lia, [
-      ("button", button_with(botao())),
-      ("card", component(two_buttons().layers, [confirmar])),
-    ])
-    draft = draft_of(lia, [])
+  confirmar = card_labels()[0]
+  with_draft(card_library([confirmar]), (lia, draft) => {
     layers_only = json.object().put("layers", framed()).finish()
     expect lia.put("{draft}/components/card", layers_only).status() == 200
     release_notice(lia)
@@ -334,20 +286,20 @@ test "a drafted card's label follows a replacement that another draft has releas
 }
 
 test "a list that was sent doesn't follow another draft's release" with scenarios {
-  with_labeled_card((lia, draft) => {
-    restate(lia, draft, "card", component(framed(), released_labels()), `{}`)
+  with_draft(card_library(card_labels()), (lia, draft) => {
+    restate(lia, draft, "card", component(framed(), card_labels()), `{}`)
     release_notice(lia)
     send_layers(lia, draft, "card", framed())
     expect told(lia, draft) == "pay/main removed, cancel/main removed"
-    expect overrides_in(lia.get("{draft}/components/card")) == released_labels()
+    expect overrides_in(lia.get("{draft}/components/card")) == card_labels()
   })
 }
 
 test "a newly released label blocks the release if the drafted card hasn't its path"
     with scenarios {
-  with_labeled_card((lia, draft) => {
+  with_draft(card_library(card_labels()), (lia, draft) => {
     send_layers(lia, draft, "card", framed())
-    labels = released_labels() + [Override { target: "help/label", set: :text("Ajuda") }]
+    labels = card_labels() + [Override { target: "help/label", set: :text("Ajuda") }]
     card = component(two_buttons().layers + [instance("help", "button")], labels)
     release(lia, [("card", card), ("text", text_with("value"))])
 
@@ -370,21 +322,19 @@ test "a new component has no overrides, until another draft releases one of its 
     send_layers(lia, draft, "card", framed())
     expect overrides_in(lia.get("{draft}/components/card")).is_empty()
 
-    card = component(two_buttons().layers, released_labels())
-    release(lia, [("button", button_with(botao())), ("card", card)])
-    expect overrides_in(lia.get("{draft}/components/card")) == released_labels()
+    release(lia, card_library(card_labels()))
+    expect overrides_in(lia.get("{draft}/components/card")) == card_labels()
     expect publish_over(lia, draft, 1).status() == 201
-    expect overrides_in(lia.get("/releases/2/components/card")) == released_labels()
+    expect overrides_in(lia.get("/releases/2/components/card")) == card_labels()
   })
 }
 
 test "the copy that an older server saved with an unsent card is ignored" {
   var state = empty_state()
-  state.drafted.put(("d", "card"), Frozen.of(component(framed(), released_labels())))
+  state.drafted.put(("d", "card"), Frozen.of(component(framed(), card_labels())))
   state.unsent_overrides.put(("d", "card"), Unsent {})
-  latest = labels_at("pay/main", "cancel/main")
-  released =
-    named([("button", component(with_notice())), ("card", component(two_buttons().layers, latest))])
+  latest = card_labels("pay/main", "cancel/main")
+  released = named(card_library(latest, button: component(with_notice())))
   proposal = propose(released, state.edits_in("d"), with_removed: true)
   expect proposal.changed["card"].overrides == latest and proposal.effects.is_empty()
   expect shown_overrides(released, state.edits_in("d"), "card") == latest
@@ -392,21 +342,21 @@ test "the copy that an older server saved with an unsent card is ignored" {
 
 test "while the draft has a flaw, the card is read with its labels at their released targets"
     with scenarios {
-  with_labeled_card((lia, draft) => {
+  with_draft(card_library(card_labels()), (lia, draft) => {
     send_layers(lia, draft, "card", swapped(), `{"pay":"cancel","cancel":"pay","pay/bg":null}`)
     release(lia, [("button", component([Layer { ..botao(), id: "title" }]))])
     expect lia.get("{draft}/preview").text_at("error") == "bad_replacement"
     expect overrides_in(lia.get("{draft}/components/card"))
-      == labels_at("pay/title", "cancel/title")
+      == card_labels("pay/title", "cancel/title")
 
     send_layers(lia, draft, "card", swapped(), swap)
     expect overrides_in(lia.get("{draft}/components/card"))
-      == labels_at("cancel/title", "pay/title")
+      == card_labels("cancel/title", "pay/title")
   })
 }
 
 test "a list counts as sent until the card is taken out of the draft" with scenarios {
-  with_labeled_card((lia, draft) => {
+  with_draft(card_library(card_labels()), (lia, draft) => {
     send_layers(lia, draft, "card", swapped(), swap)
     restate(lia, draft, "card", component(swapped(), []), swap)
     send_layers(lia, draft, "card", swapped(), swap)
@@ -420,20 +370,17 @@ test "a list counts as sent until the card is taken out of the draft" with scena
 
 test "in a draft that was saved before unsent lists were marked, a list counts as sent" {
   var state = empty_state()
-  state.drafted.put(("d", "card"), Frozen.of(component(swapped(), released_labels())))
+  state.drafted.put(("d", "card"), Frozen.of(component(swapped(), card_labels())))
   state.drafted_replacements.put(("d", "card"), json.decode<Replacements>(swap))
-  released = named([
-    ("button", button_with(botao())),
-    ("card", component(two_buttons().layers, released_labels())),
-  ])
+  released = named(card_library(card_labels()))
   proposal = propose(released, state.edits_in("d"), with_removed: true)
-  expect proposal.changed["card"].overrides == released_labels()
-  expect proposal.effects[0].removed == released_labels()
+  expect proposal.changed["card"].overrides == card_labels()
+  expect proposal.effects[0].removed == card_labels()
 }
 
 test "a replacement for a component that the released card doesn't hold makes no difference to it"
     with scenarios {
-  with_labeled_card((lia, draft) => {
+  with_draft(card_library(card_labels()), (lia, draft) => {
     release(lia, [("text", text_with("value"))])
     send_layers(lia, draft, "text", text_with("words").layers, `{"value":"words"}`)
     send_layers(lia, draft, "button", label_as("title").layers)

@@ -1,8 +1,8 @@
 import server/scenarios { Reply }
 import ./design { Component, Layer, Override }
 import ./samples {
-  button_with, wrapped_buttons, cancel_button, card_library, card_overrides, component, instance,
-  layer, pay_button, plain_label, arrow_library, botao, label_as, with_arrow,
+  botao, cancel_button, card_library, chip, component, green_background, instance, label_as,
+  label_saying, layer, pay_button, screen_labels, wrapped_buttons,
 }
 import ./scenes {
   draft_of, new_designer, new_maintainer, new_screen, publish, release, restate, with_server,
@@ -112,8 +112,8 @@ fn outcome(change: Change) -> Text {
 // A component that has the same overrides has to fare the same, and an adoption has to agree.
 fn card_changes(drafted: [(Str, Component)]) -> List<Change> {
   (lia, ana) = (new_maintainer("lia"), new_designer("ana", "pix"))
-  page = component([instance("c", "card")], card_overrides())
-  release(lia, card_library() + [("page", page)])
+  page = component([instance("c", "card")], screen_labels() + [green_background()])
+  release(lia, card_library() + [("chip", chip()), ("page", page)])
   screen = new_screen(ana, "pix", page.layers, page.overrides)
 
   draft = draft_of(lia, drafted)
@@ -145,7 +145,7 @@ test "a removed button's label is only suggested for a chip" with scenarios {
 
 test "a removed button's label moves out to its card" with scenarios {
   with_server(() => {
-    expect card_changes([("card", component([plain_label(), cancel_button()]))]).map(outcome)
+    expect card_changes([("card", component([botao(), cancel_button()]))]).map(outcome)
       == ["moved c/label", "kept c/cancel/label", "lost"]
   })
 }
@@ -167,15 +167,14 @@ test "overrides follow two buttons that are wrapped at once" with scenarios {
 
 test "overrides that follow their buttons can still conflict" with scenarios {
   with_server(() => {
-    reworded = button_with(Layer { ..plain_label(), content: :text("Botão") })
-    changes = card_changes(wrapped_buttons() + [("button", reworded)])
+    changes = card_changes(wrapped_buttons() + [("button", label_saying("Continuar"))])
     expect changes.map(outcome) == [
       "conflict c/actions/pay/label",
       "conflict c/actions/cancel/label",
       "moved c/actions/pay/bg",
     ]
 
-    expect changes[..2].all(it => it.library_value == :text("Botão"))
+    expect changes[..2].all(it => it.library_value == :text("Continuar"))
   })
 }
 
@@ -195,10 +194,10 @@ test "a screen that's behind is previewed and adopted along with one that uses a
     with scenarios {
   with_server(() => {
     (lia, ana) = (new_maintainer("lia"), new_designer("ana", "pix"))
-    release(lia, arrow_library())
-    _ = new_screen(ana, "pix", [instance("c", "card")], copy card_overrides()[..2])
+    release(lia, card_library())
+    _ = new_screen(ana, "pix", [instance("c", "card")], screen_labels())
 
-    release(lia, [("chip", component([botao()]))])
+    release(lia, [("chip", chip())])
     team = each("pix", "cards")
     ajuda = Override { target: "h/label", set: :text("Ajuda") }
     _ = new_screen(new_designer("bia", team), team, [instance("h", "chip")], [ajuda])
@@ -209,7 +208,7 @@ test "a screen that's behind is previewed and adopted along with one that uses a
       "Voltar moved c/cancel/title",
     ]
     draft = draft_of(lia, [])
-    restate(lia, draft, "button", with_arrow(label_as("title")), `{"label":"title"}`)
+    restate(lia, draft, "button", label_as("title"), `{"label":"title"}`)
     expect outcomes(lia.get("{draft}/preview/screens")) == expected
     expect publish(lia, draft).status() == 201
 

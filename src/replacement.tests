@@ -2,24 +2,14 @@ import json
 import server/scenarios { Reply, TestClient }
 import ./design { Layer, Override }
 import ./samples {
-  botao, card_overrides, instance, label_split, layer, checkout_library, component, label_rebuilt,
-  label_as, label_extracted, text_with, two_buttons,
+  botao, button_with, card_library, component, instance, label_as, label_extracted, label_rebuilt,
+  label_split, layer, screen_labels, text_with, two_buttons,
 }
 import ./scenes {
-  draft_of, new_designer, new_maintainer, new_screen, publish, release, restate, stating,
-  with_server,
+  draft_of, new_designer, new_screen, publish, release, restate, stating, with_draft,
 }
 import ./screens { Rendered }
 import ./update { Change }
-
-// Gives the scene a maintainer, and an empty draft over the first release.
-pub fn with_draft(scene: fn(TestClient, Str)) {
-  with_server(() => {
-    lia = new_maintainer("lia")
-    release(lia, checkout_library())
-    scene(lia, draft_of(lia, []))
-  })
-}
 
 fn bad_key(reply: Reply) -> Text {
   expect reply.status() == 422 and reply.text_at("error") == "bad_replacement"
@@ -28,7 +18,7 @@ fn bad_key(reply: Reply) -> Text {
 
 test "a drafted component keeps its replacements until it's sent others or taken out"
     with scenarios {
-  with_draft((lia, draft) => {
+  with_draft(card_library() + [("text", text_with("value"))], (lia, draft) => {
     (path, entries) = ("{draft}/components/button", `{"label":"label/value","bg":null}`)
     restate(lia, draft, "button", label_extracted(), entries)
     expect lia.put(path, json.encode(label_extracted())).status() == 200
@@ -49,7 +39,7 @@ test "a drafted component keeps its replacements until it's sent others or taken
 }
 
 test "a missing layer, a change of kind or a shared replacement is a flaw" with scenarios {
-  with_draft((lia, draft) => {
+  with_draft(card_library(), (lia, draft) => {
     for (name, drafted, entries, key) in [
       ("button", label_as("label"), `{"nope":"label"}`, "nope"),
       ("button", label_as("label"), `{"nope":null}`, "nope"),
@@ -73,7 +63,7 @@ fn nulls(count: Size) -> Text {
 }
 
 test "a malformed path or over 200 replacements is a bad request" with scenarios {
-  with_draft((lia, draft) => {
+  with_draft(card_library(), (lia, draft) => {
     path = "{draft}/components/button"
     malformed: List<Text> = [
       `{"label":"a//b"}`,
@@ -95,7 +85,7 @@ test "a malformed path or over 200 replacements is a bad request" with scenarios
 }
 
 test "an edit that spoils another component's replacement is refused" with scenarios {
-  with_draft((lia, draft) => {
+  with_draft(card_library() + [("text", text_with("value"))], (lia, draft) => {
     text = "{draft}/components/text"
     restate(lia, draft, "button", label_extracted(), `{"label":"label/value"}`)
     expect bad_key(lia.put(text, json.encode(text_with("words")))) == "label"
@@ -107,7 +97,7 @@ test "an edit that spoils another component's replacement is refused" with scena
 }
 
 test "a newer release can spoil a replacement, until the draft is mended" with scenarios {
-  with_draft((lia, draft) => {
+  with_draft(card_library(), (lia, draft) => {
     restate(lia, draft, "card", two_buttons(), `{"pay/label":"cancel/label"}`)
     release(lia, [("button", label_as("title"))])
     expect publish(lia, draft).text_at("error") == "outdated"
@@ -128,7 +118,7 @@ test "a newer release can spoil a replacement, until the draft is mended" with s
 }
 
 test "replacements are a change by themselves, and belong to their one release" with scenarios {
-  with_draft((lia, draft) => {
+  with_draft(card_library(), (lia, draft) => {
     other = draft_of(lia, [("button", label_as("title"))])
     restate(lia, draft, "button", label_as("label"), `{"label":null}`)
     restate(lia, draft, "card", two_buttons(), `{}`)
@@ -145,7 +135,7 @@ test "replacements are a change by themselves, and belong to their one release" 
 }
 
 test "a replacement gives a component's own override somewhere to go" with scenarios {
-  with_draft((lia, draft) => {
+  with_draft(card_library(), (lia, draft) => {
     ok = Override { target: "pay/label", set: :text("OK") }
     release(lia, [("card", component(two_buttons().layers, [ok]))])
     for entries in [`{}`, `{"label":null}`] {
@@ -167,7 +157,7 @@ test "a replacement gives a component's own override somewhere to go" with scena
 }
 
 test "overrides that are sent are taken as written, even with replacements" with scenarios {
-  with_draft((lia, draft) => {
+  with_draft(card_library(), (lia, draft) => {
     ok = Override { target: "pay/label", set: :text("OK") }
     card = component(two_buttons().layers, [ok])
     release(lia, [("card", card)])
@@ -184,7 +174,7 @@ pub data Checkout { designer: TestClient, path: Text }
 
 pub fn Checkout.new(team: Str) -> Checkout {
   designer = new_designer("of-{team}", team)
-  path = new_screen(designer, team, [instance("c", "card")], copy card_overrides()[..2])
+  path = new_screen(designer, team, [instance("c", "card")], screen_labels())
   Checkout { designer, path }
 }
 
@@ -206,7 +196,7 @@ pub fn fates(preview: Reply) -> Text {
 }
 
 test "overrides follow a label into a text component, once their team adopts" with scenarios {
-  with_draft((lia, draft) => {
+  with_draft(card_library() + [("text", text_with("value"))], (lia, draft) => {
     checkout = Checkout("pix")
     restate(lia, draft, "button", label_extracted(), `{"label":"label/value"}`)
     expect fates(lia.get("{draft}/preview/screens"))
@@ -220,9 +210,9 @@ test "overrides follow a label into a text component, once their team adopts" wi
 }
 
 test "overrides leave a label whose id is reused" with scenarios {
-  with_draft((lia, draft) => {
+  with_draft(card_library(), (lia, draft) => {
     _ = Checkout("pix")
-    legal = samples.button_with(Layer { ..botao(), name: "Legal" })
+    legal = button_with(Layer { ..botao(), name: "Legal" })
     button = component(legal.layers + [layer("main", "Label", :text("Continuar"))])
     restate(lia, draft, "button", button, `{"label":"main"}`)
     preview = lia.get("{draft}/preview/screens")
@@ -236,7 +226,7 @@ test "overrides leave a label whose id is reused" with scenarios {
 
 test "overrides go with a listed button, and give way to one that takes their button's place"
     with scenarios {
-  with_draft((lia, draft) => {
+  with_draft(card_library(), (lia, draft) => {
     _ = Checkout("pix")
     restate(lia, draft, "button", label_as("title"), `{}`)
     restate(lia, draft, "card", two_buttons(), `{"pay":"cancel","cancel":"pay"}`)
@@ -249,7 +239,7 @@ test "overrides go with a listed button, and give way to one that takes their bu
 }
 
 test "a replacement settles a tie, and the card's wins over the button's" with scenarios {
-  with_draft((lia, draft) => {
+  with_draft(card_library(), (lia, draft) => {
     _ = Checkout("pix")
     restate(lia, draft, "button", label_split(), `{"label":"top"}`)
     expect fates(lia.get("{draft}/preview/screens")) == "moved c/pay/top, moved c/cancel/top"
@@ -260,7 +250,7 @@ test "a replacement settles a tie, and the card's wins over the button's" with s
 }
 
 test "a replacement only conflicts where the value that was overridden has changed" with scenarios {
-  with_draft((lia, draft) => {
+  with_draft(card_library(), (lia, draft) => {
     ok = Override { target: "pay/label", set: :text("OK") }
     release(lia, [("card", component(two_buttons().layers, [ok]))])
     _ = Checkout("pix")
@@ -271,7 +261,7 @@ test "a replacement only conflicts where the value that was overridden has chang
 }
 
 test "skipping a release doesn't skip its replacements" with scenarios {
-  with_draft((lia, _) => {
+  with_draft(card_library(), (lia, _) => {
     checkout = Checkout("pix")
     release(lia, [("button", label_as("title"))])
     (draft, layers) = (draft_of(lia, []), label_rebuilt("Botão").layers + [botao()])
@@ -290,7 +280,7 @@ test "skipping a release doesn't skip its replacements" with scenarios {
 }
 
 test "a release's replacements aren't applied again to a screen that's on it" with scenarios {
-  with_draft((lia, draft) => {
+  with_draft(card_library(), (lia, draft) => {
     checkout = Checkout("pix")
     restate(lia, draft, "card", two_buttons(), `{"pay":"cancel","cancel":"pay"}`)
     expect publish(lia, draft).status() == 201
@@ -306,7 +296,7 @@ test "a release's replacements aren't applied again to a screen that's on it" wi
 
 test "a waiting override's candidates are replaced, whether or not its team stopped for the tie"
     with scenarios {
-  with_draft((lia, _) => {
+  with_draft(card_library(), (lia, _) => {
     (prompt, late) = (Checkout("pix"), Checkout("boleto"))
     release(lia, [("button", label_split())])
     prompt.adopt(2)

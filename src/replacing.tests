@@ -1,13 +1,13 @@
 import ./design { Component, Layer }
 import ./samples {
-  Nesting, Picks, around, picked, botao, cancel_button, checkout_library, component, instance,
-  label_as, label_rebuilt, label_split, layer, library_of, pay_button, stated_of,
+  Nesting, Picks, around, botao, cancel_button, card_library, component, instance, label_rebuilt,
+  label_split, layer, library_of, pay_button, picked, stated_of, text_with,
 }
 
 // Matches a page that holds the sample card, a button and a text, after these have been drafted.
 fn page_matches(drafted: [(Str, Component)], stated: Str) -> Matches {
   page = component([instance("c", "card"), instance("b", "button"), layer("t", "T", :text("T"))])
-  released = checkout_library() + [("page", page)]
+  released = card_library() + [("text", text_with("value")), ("page", page)]
   versions = Versions.of("page", library_of(released), library_of(released + drafted))
   match_as_stated(versions, stated_of(stated)).matches
 }

@@ -4,6 +4,7 @@ import ./design { Component, Content, Layer, Override }
 import ./expansion { Expansion, expand_component }
 import ./library { Components, Library }
 import ./replacement { Stated }
+import ./state { Release, State }
 
 pub fn layer(id: Str, name: Str, content: Content, parent: Str? = none) -> Layer {
   Layer { id, name, content, parent }
@@ -130,51 +131,52 @@ pub fn around(path: Str) -> List<Text> {
   List.filled_by(ids.size - 1, up => ids[..ids.size - 1 - up].join("/"))
 }
 
-// A button and a chip that have the same label, and a card that has two buttons.
-pub fn plain_label() -> Layer { layer("label", "Label", :text("Label")) }
+// Most tests begin with a button that has a label, and a card that has two of those buttons.
+pub fn botao() -> Layer { layer("label", "Label", :text("Botão")) }
 pub fn pay_button() -> Layer { layer("pay", "Pay", :instance("button")) }
 pub fn cancel_button() -> Layer { layer("cancel", "Cancel", :instance("button")) }
+pub fn two_buttons() -> Component { component([pay_button(), cancel_button()]) }
 
 pub fn button_with(take label: Layer) -> Component {
   component([layer("bg", "Background", :frame), label])
 }
 
-pub fn card_library() -> List<(Str, Component)> {
+// `overrides` are the card's own.
+pub fn card_library(
+  take overrides: List<Override> = [],
+  take button: Component = button_with(botao()),
+) -> List<(Str, Component)> {
+  [("button", button), ("card", component(two_buttons().layers, overrides))]
+}
+
+// Some tests add these to that library.
+pub fn chip() -> Component { component([botao()]) }
+pub fn text_with(id: Str) -> Component { component([layer(id, "Text", :text("Texto"))]) }
+
+// The card's own labels for its buttons, at these targets.
+pub fn card_labels(confirm: Str = "pay/label", cancel: Str = "cancel/label") -> List<Override> {
   [
-    ("button", button_with(plain_label())),
-    ("chip", component([plain_label()])),
-    ("card", component([pay_button(), cancel_button()])),
+    Override { target: confirm, set: :text("Confirmar") },
+    Override { target: cancel, set: :text("Cancelar") },
   ]
 }
 
-// These are for an instance "c" of that card.
-pub fn card_overrides() -> List<Override> {
+// These are a screen's overrides, for an instance "c" of the card.
+pub fn screen_labels() -> List<Override> {
   [
     Override { target: "c/pay/label", set: :text("Pagar") },
     Override { target: "c/cancel/label", set: :text("Voltar") },
-    Override { target: "c/pay/bg", set: :color("green") },
   ]
 }
 
-// Moves both of the card's buttons into a new component.
-pub fn wrapped_buttons() -> List<(Str, Component)> {
-  [
-    ("actions", component([pay_button(), cancel_button()])),
-    ("card", component([layer("actions", "Actions", :instance("actions"))])),
-  ]
-}
+pub fn green_background() -> Override { Override { target: "c/pay/bg", set: :color("green") } }
 
-// The library that the tests of replacements begin with.
-pub fn botao() -> Layer { layer("label", "Label", :text("Botão")) }
-pub fn two_buttons() -> Component { component([pay_button(), cancel_button()]) }
-pub fn text_with(id: Str) -> Component { component([layer(id, "Text", :text("Texto"))]) }
-
-pub fn checkout_library() -> List<(Str, Component)> {
-  [("button", button_with(botao())), ("text", text_with("value")), ("card", two_buttons())]
-}
-
-// These are that library's button, after something has been done to its label.
+// These are the button, after something has been done to its label.
 pub fn label_as(id: Str) -> Component { button_with(Layer { ..botao(), id }) }
+
+pub fn label_saying(words: Str) -> Component {
+  button_with(Layer { ..botao(), content: :text(words) })
+}
 
 pub fn label_extracted() -> Component {
   layers = button_with(layer("label", "Label", :instance("text"))).layers
@@ -189,18 +191,60 @@ pub fn label_rebuilt(words: Str) -> Component {
   button_with(layer("rotulo", "Rótulo", :text(words), "bg"))
 }
 
-// A button whose label's id has gone to a legal notice.
+// The layers of a button whose label's id has gone to a legal notice.
 pub fn with_notice() -> List<Layer> {
   button_with(layer("label", "Legal", :text("Termos"))).layers + [Layer { ..botao(), id: "main" }]
 }
-
-pub fn stated_of(text: Str) -> Stated { json.decode<Stated>(text) }
 
 // Gives any of those buttons an icon.
 pub fn arrow() -> Layer { layer("icon", "Icon", :icon("arrow")) }
 pub fn with_arrow(button: Component) -> Component { component(button.layers + [arrow()]) }
 
-// A button that has an icon, and a card that has two of them and these overrides.
-pub fn arrow_library(take overrides: List<Override> = []) -> List<(Str, Component)> {
-  [("button", with_arrow(label_as("label"))), ("card", component(two_buttons().layers, overrides))]
+// The card's layers, with an empty frame added.
+pub fn framed() -> List<Layer> { two_buttons().layers + [layer("row", "Row", :frame)] }
+
+// The card's layers with their ids swapped, and the replacements that say so.
+pub fn swapped() -> List<Layer> {
+  [Layer { ..pay_button(), id: "cancel" }, Layer { ..cancel_button(), id: "pay" }]
+}
+
+pub const swap = `{"pay":"cancel","cancel":"pay"}`
+
+// Moves both of the card's buttons into a new component.
+pub fn wrapped_buttons() -> List<(Str, Component)> {
+  [
+    ("actions", two_buttons()),
+    ("card", component([layer("actions", "Actions", :instance("actions"))])),
+  ]
+}
+
+pub fn stated_of(text: Str) -> Stated { json.decode<Stated>(text) }
+
+// Those of the components above that this library has.
+pub fn sample_names_in(library: Library) -> List<Str> {
+  ["button", "card", "c0", "c1", "c2", "c3"].filter(name => library.get(name) is not none)
+}
+
+pub fn components_in(library: Library) -> Components {
+  Map.of_pairs(sample_names_in(library).filter_map(name => (Text(name), try library.get(name))))
+}
+
+// Saves the next release as publishing does, with a new version of just what has changed.
+pub fn add_release(edit state: State, library: Library, stated: Stated = Stated()) {
+  number = state.latest_release() + 1
+  var versions = state.releases.get(number - 1)?.versions else Map()
+  for name, next in components_in(library) {
+    if state.latest_version(name) == next and not stated.has(name) { continue }
+
+    state.versions.put((name, number), next)
+    versions[name] = number
+  }
+
+  for name, replacements in stated { state.replacements.put((number, name), replacements) }
+  state.releases.put(number, Release {
+    title: "Next",
+    published_by: "lia",
+    published_at: Moment.epoch(),
+    versions,
+  })
 }

@@ -3,6 +3,7 @@ import json
 import server/scenarios { Reply, TestClient, anonymous, as_user }
 import ./design { Component, Layer, Override }
 import ./main
+import ./samples { with_notice }
 
 pub fn with_server(scene: fn()) {
   scenarios.run(main.main, settings: ["ADMIN_NAME=root", "ADMIN_PASSWORD=root password"], scene)
@@ -69,6 +70,29 @@ pub fn publish(maintainer: TestClient, draft: Str) -> Reply {
 
 pub fn release(maintainer: TestClient, components: [(Str, Component)]) {
   expect publish(maintainer, draft_of(maintainer, components)).status() == 201
+}
+
+// Moves the draft's base first.
+pub fn publish_over(maintainer: TestClient, draft: Str, base: Int) -> Reply {
+  asked = json.object().put("release", base).finish()
+  expect maintainer.put("{draft}/base", asked).status() == 200
+  publish(maintainer, draft)
+}
+
+// Gives the id of the sample button's label to a legal notice, and states where the label went.
+pub fn release_notice(maintainer: TestClient) {
+  draft = draft_of(maintainer, [])
+  send_layers(maintainer, draft, "button", with_notice(), `{"label":"main"}`)
+  expect publish(maintainer, draft).status() == 201
+}
+
+// Gives the scene a maintainer, and an empty draft over a first release of this library.
+pub fn with_draft(library: [(Str, Component)], scene: fn(TestClient, Str)) {
+  with_server(() => {
+    lia = new_maintainer("lia")
+    release(lia, library)
+    scene(lia, draft_of(lia, []))
+  })
 }
 
 pub fn new_designer(name: Str, team: Str) -> TestClient {

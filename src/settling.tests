@@ -2,20 +2,16 @@
 import json
 import tasks
 import server/scenarios { Reply, TestClient }
-import ./design { Layer }
-import ./own_overrides { release_notice, with_card }
 import ./replacement { Checkout }
-import ./samples { botao, button_with, with_arrow }
-import ./scenes { new_designer, release }
+import ./samples { card_library, label_saying }
+import ./scenes { new_designer, release, release_notice, with_draft }
 
 // Gives the scene a maintainer, and a screen at revision 2 whose labels are in conflict. Release 3,
 // which it hasn't adopted, gives the labels' id to a legal notice.
 fn with_conflicts(scene: fn(TestClient, Checkout)) {
-  with_card([], (lia, _) => {
+  with_draft(card_library(), (lia, _) => {
     checkout = Checkout("pix")
-    release(lia, [
-      ("button", with_arrow(button_with(Layer { ..botao(), content: :text("Continuar") }))),
-    ])
+    release(lia, [("button", label_saying("Continuar"))])
     checkout.adopt(2)
     expect checkout.told() == "2: Pagar conflict c/pay/label, Voltar conflict c/cancel/label"
 

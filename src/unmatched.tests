@@ -1,7 +1,8 @@
 import server/scenarios { Reply }
-import ./samples { component, label_as, label_extracted, label_split, text_with, two_buttons }
-import ./replacement { with_draft }
-import ./scenes { new_designer, restate }
+import ./samples {
+  card_library, component, label_as, label_extracted, label_split, text_with, two_buttons,
+}
+import ./scenes { new_designer, restate, with_draft }
 
 fn listed(page: Reply) -> Text {
   items = json.decode<List<Unmatched>>(page.json_at("items"))
@@ -9,7 +10,7 @@ fn listed(page: Reply) -> Text {
 }
 
 test "a layer is unmatched until its replacement is stated" with scenarios {
-  with_draft((lia, draft) => {
+  with_draft(card_library() + [("text", text_with("value"))], (lia, draft) => {
     path = "{draft}/components/button/unmatched"
     restate(lia, draft, "button", label_extracted(), `{}`)
     expect lia.get(path).body
@@ -29,7 +30,7 @@ test "a layer is unmatched until its replacement is stated" with scenarios {
 
 test "a new component has nothing unmatched, and one that isn't drafted has no list"
     with scenarios {
-  with_draft((lia, draft) => {
+  with_draft(card_library(), (lia, draft) => {
     restate(lia, draft, "new", text_with("value"), `{}`)
     expect lia.get("{draft}/components/new/unmatched").body == `{"items":[],"next":null}`
     expect lia.get("{draft}/components/button/unmatched").status() == 404
@@ -38,7 +39,7 @@ test "a new component has nothing unmatched, and one that isn't drafted has no l
 }
 
 test "layers that are lost by a null are left out, at any depth" with scenarios {
-  with_draft((lia, draft) => {
+  with_draft(card_library(), (lia, draft) => {
     path = "{draft}/components/card/unmatched"
     restate(lia, draft, "card", two_buttons(), `{"pay":null}`)
     restate(lia, draft, "button", component(label_split().layers.filter(it => it.id != "bg")), `{}`)
@@ -51,7 +52,7 @@ test "layers that are lost by a null are left out, at any depth" with scenarios 
 
 test "pages are in drawing order, and skip nothing if replacements are stated between them"
     with scenarios {
-  with_draft((lia, draft) => {
+  with_draft(card_library(), (lia, draft) => {
     path = "{draft}/components/card/unmatched"
     restate(lia, draft, "button", label_as("title"), `{}`)
     restate(lia, draft, "card", two_buttons(), `{"pay":"cancel"}`)

@@ -1,6 +1,6 @@
 import ./design { Component }
 import ./samples {
-  card_library, component, instance, layer, library_of, stated_of, wrapped_buttons,
+  card_library, chip, component, instance, layer, library_of, stated_of, wrapped_buttons,
 }
 
 fn label() -> Layer { layer("label", "Label", :text("Botão")) }
@@ -79,11 +79,8 @@ fn candidates_after(drafted: [(Str, Component)], stated: Str = `{}`) -> List<Tex
   waiting = Tracked { ..mine(), doubt: Doubt { reason: :uncertain, candidates: ["c/pay/label"] } }
   var update = Update {}
   update.watch(layers, waiting)
-  update.learn_all(
-    library_of(card_library()),
-    library_of(card_library() + drafted),
-    stated_of(stated),
-  )
+  released = card_library() + [("chip", chip())]
+  update.learn_all(library_of(released), library_of(released + drafted), stated_of(stated))
 
   later = update.carry(layers, waiting)
   expect later.doubt?.reason == :uncertain
