@@ -3,7 +3,7 @@ import json
 import tasks
 import server/scenarios { Reply, TestClient, kill, start }
 import ./design { Layer, Override }
-import ./replacement { fates }
+import ./replies { is_stale, listed_in, screen_outcomes, standing }
 import ./samples { botao, component, instance, layer, two_buttons }
 import ./scenes { new_designer, new_maintainer, new_screen, release, with_server }
 import ./screens { OverrideView, Rendered }
@@ -45,26 +45,6 @@ fn Team.accept(self, revision: Int) -> Reply {
 
 fn Team.read(self) -> Reply { @ana.get(@screen) }
 
-fn listed(screen: Reply, list: Str) -> List<OverrideView> {
-  json.decode<List<OverrideView>>(screen.json_at(list))
-}
-
-// Each override's value, and then where it's settled or else what it waits for.
-fn told(screen: Reply) -> Text {
-  lines = (listed(screen, "overrides") + listed(screen, "unresolved")).map(it => {
-    value = match it.set {
-      :text(words) => words
-      :icon(token) | :color(token) => token
-      :hidden(_) => panic("nothing is hidden")
-    }
-
-    doubt = it.doubt else return "{value} at {it.target}"
-    "{value} {doubt.reason} {doubt.candidates.join(" ")}".trim()
-  })
-
-  lines.join(", ")
-}
-
 const both_uncertain = "Pagar uncertain c/pay/title, Voltar uncertain c/cancel/title"
 const both_accepted = "Pagar at c/pay/title, Voltar at c/cancel/title"
 
@@ -73,12 +53,14 @@ test "uncertain overrides are accepted on their suggested layers" with scenarios
     team = Team()
     team.adopt_title()
     before = team.read()
-    expect told(before) == both_uncertain and before.int_at("revision") == 2
+    expect standing(before) == both_uncertain and before.int_at("revision") == 2
 
     reply = team.accept(2)
-    expect reply.status() == 200 and reply.int_at("revision") == 3 and told(reply) == both_accepted
-    expect listed(reply, "overrides").map(it => it.id)
-      == listed(before, "unresolved").map(it => it.id)
+    expect reply.status() == 200
+      and reply.int_at("revision") == 3
+      and standing(reply) == both_accepted
+    expect listed_in(reply, "overrides").map(it => it.id)
+      == listed_in(before, "unresolved").map(it => it.id)
 
     if each(false, true) {
       kill()
@@ -96,11 +78,11 @@ test "conflicts are accepted where they are" with scenarios {
   with_server(() => {
     team = Team()
     team.adopt([bg(), Layer { ..botao(), content: :text("Continuar") }, icon()])
-    expect told(team.read()) == "Pagar conflict, Voltar conflict"
+    expect standing(team.read()) == "Pagar conflict c/pay/label, Voltar conflict c/cancel/label"
 
     reply = team.accept(2)
-    expect told(reply) == "Pagar at c/pay/label, Voltar at c/cancel/label"
-    for it in listed(reply, "overrides") {
+    expect standing(reply) == "Pagar at c/pay/label, Voltar at c/cancel/label"
+    for it in listed_in(reply, "overrides") {
       chosen = json.object().put("target", it.target).finish()
       again = team.ana.post("{team.screen}/overrides/{it.id}/settle", chosen)
       expect again.status() == 409 and again.text_at("error") == "already_settled"
@@ -122,7 +104,7 @@ test "ambiguous and lost overrides are left, and accepting nothing keeps the rev
       Layer { ..botao(), id: "bottom" },
     ])
     reply = team.accept(2)
-    expect told(reply)
+    expect standing(reply)
       == "green at c/pay/bg, Pagar ambiguous c/pay/top c/pay/bottom, "
         + "Voltar ambiguous c/cancel/top c/cancel/bottom, pix lost"
     expect reply.int_at("revision") == 3
@@ -141,18 +123,15 @@ test "nothing is accepted without the screen's revision" with scenarios {
     expect new_designer("bia", "pix").put(voltar, `{"set":{"text":"Sair"}}`).status() == 200
 
     before = team.read()
-    for revision in [2, 4] {
-      stale = team.accept(revision)
-      expect stale.status() == 409 and stale.text_at("error") == "stale_revision"
-    }
+    for revision in [2, 4] { expect is_stale(team.accept(revision)) }
 
     for body in [`{}`, `{"revision":null}`] {
       expect team.ana.post("{team.screen}/accept", body).status() == 400
     }
 
     expect team.read().body == before.body
-    expect told(before) == "Pagar uncertain c/pay/title, Sair uncertain c/cancel/title"
-    expect told(team.accept(3)) == "Pagar at c/pay/title, Sair at c/cancel/title"
+    expect standing(before) == "Pagar uncertain c/pay/title, Sair uncertain c/cancel/title"
+    expect standing(team.accept(3)) == "Pagar at c/pay/title, Sair at c/cancel/title"
   })
 }
 
@@ -164,9 +143,9 @@ test "only its team accepts a screen's suggestions, and no other screen changes"
     expect team.lia.post("{team.screen}/accept", `{"revision":2}`).status() == 403
     expect team.ana.post("/teams/pix/screens/unknown/accept", `{"revision":2}`).status() == 404
 
-    expect told(team.accept(2)) == both_accepted
+    expect standing(team.accept(2)) == both_accepted
     other = team.ana.get(second)
-    expect other.int_at("revision") == 2 and told(other) == both_uncertain
+    expect other.int_at("revision") == 2 and standing(other) == both_uncertain
   })
 }
 
@@ -177,9 +156,9 @@ test "a screen that's behind accepts on its own release, and stays there" with s
     release(team.lia, [("button", component([bg(), title("caption"), icon()]))])
 
     reply = team.accept(2)
-    expect told(reply) == both_accepted and reply.int_at("release") == 2
-    expect fates(team.ana.get("/teams/pix/preview/3/screens"))
-      == "moved c/pay/caption, moved c/cancel/caption"
+    expect standing(reply) == both_accepted and reply.int_at("release") == 2
+    expect screen_outcomes(team.ana.get("/teams/pix/preview/3/screens"))
+      == "Pagar moved c/pay/caption, Voltar moved c/cancel/caption"
   })
 }
 
@@ -190,7 +169,7 @@ test "a suggestion whose layer has been given another override is left, and the 
     team.adopt_title()
     enviar = `{"target":"c/pay/title","set":{"text":"Enviar"}}`
     expect team.ana.post("{team.screen}/overrides", enviar).status() == 201
-    expect told(team.accept(3))
+    expect standing(team.accept(3))
       == "Voltar at c/cancel/title, Enviar at c/pay/title, Pagar uncertain c/pay/title"
   })
 }
@@ -201,7 +180,7 @@ test "two overrides that are suggested for one layer are both left" with scenari
     release(team.lia, [("card", component([layer("ok", "Ok", :instance("button"))]))])
     expect team.ana.post("/teams/pix/adopt", `{"release":2}`).status() == 200
     before = team.read()
-    expect told(before) == "Pagar uncertain c/ok/label, Voltar uncertain c/ok/label"
+    expect standing(before) == "Pagar uncertain c/ok/label, Voltar uncertain c/ok/label"
     expect team.accept(2).body == before.body
   })
 }
@@ -217,7 +196,7 @@ test "a suggestion that a later release has split in two or removed isn't accept
 
     team.adopt([bg(), icon()] + List.filled_by(count, at => title("t{at}")))
     reply = team.accept(3)
-    expect told(reply) == expected and reply.int_at("revision") == 3
+    expect standing(reply) == expected and reply.int_at("revision") == 3
   })
 }
 
@@ -236,7 +215,7 @@ test "a suggestion that a racing adoption brings up is never accepted unseen" wi
 
     expect (statuses[0], statuses[1]) is (200, 200) | (409, 200) | (200, 409)
     is_adopted = statuses[1] == 200
-    expect told(team.read())
+    expect standing(team.read())
       == if is_adopted { both_uncertain } else { "Pagar at c/pay/label, Voltar at c/cancel/label" }
   })
 }
@@ -259,7 +238,7 @@ test "whatever fails, accepting is all or nothing" with scenarios {
 
     after = team.read()
     is_saved = after.int_at("revision") == 3
-    expect told(after) == if is_saved { both_accepted } else { both_uncertain }
+    expect standing(after) == if is_saved { both_accepted } else { both_uncertain }
     if reply.end is :status(200) { expect is_saved }
   })
 }
@@ -270,7 +249,7 @@ test "a retry gets its first reply, for as long as its sender is in the team" wi
     team.adopt_title()
     keyed = Team { ..team, ana: team.ana.with_header("idempotency-key", "k") }
     first = keyed.accept(2)
-    expect told(first) == both_accepted and keyed.accept(2).body == first.body
+    expect standing(first) == both_accepted and keyed.accept(2).body == first.body
 
     seat = "/teams/pix/members/{team.ana.get("/me").text_at("id")}"
     expect scenes.log_in("root").delete(seat).status() == 204

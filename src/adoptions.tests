@@ -1,6 +1,7 @@
 import tasks
 import server/scenarios { Reply, TestClient, kill, start }
 import ./design { Layer, Override }
+import ./replies { is_stale }
 import ./samples {
   card_library, component, green_background, instance, label_as, layer, screen_labels,
 }
@@ -138,10 +139,6 @@ fn add_color(designer: TestClient, id: Str) -> Reply {
 fn adopt_at(designer: TestClient, revisions: [(Text, Int)]) -> Reply {
   asked = json.object().put("release", 2).put("revisions", Map.of_pairs(revisions))
   designer.post("/teams/pix/adopt", asked.finish())
-}
-
-fn is_stale(reply: Reply, id: Str) -> Bool {
-  reply.status() == 409 and reply.text_at("error") == "stale_revision" and reply.text_at("at") == id
 }
 
 test "adopting what was previewed is refused once a teammate has edited a screen" with scenarios {

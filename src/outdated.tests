@@ -4,10 +4,10 @@ import server/scenarios { TestClient }
 import ./design { Component, Layer, Override }
 import ./expansion { Expansion, expand }
 import ./library { Components, Library }
-import ./own_overrides { overrides_in }
 import ./proposal { overlaid }
 import ./releases { outdated_in }
 import ./replacement { Replacements }
+import ./replies { overrides_in }
 import ./samples {
   Parts, add_release, botao, cancel_button, card_library, chip, component, components_in, framed,
   instance, label_saying, layer, nested_library,

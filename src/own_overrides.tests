@@ -3,7 +3,8 @@ import json
 import server/scenarios { Reply, TestClient, kill, start }
 import ./design { Component, Content, Layer, Override }
 import ./proposal { Effect, propose, shown_overrides }
-import ./replacement { Checkout, Replacements, fates }
+import ./replacement { Checkout, Replacements }
+import ./replies { overrides_in, own_outcomes, screen_outcomes }
 import ./samples {
   Few, arrow, botao, button_with, cancel_button, card_labels, card_library, component, framed,
   instance, label_as, label_rebuilt, label_saying, label_split, layer, named, pay_button, swap,
@@ -16,27 +17,6 @@ import ./scenes {
 import ./screens { Rendered }
 import ./state { Unsent, empty_state }
 
-pub fn overrides_in(component: Reply) -> List<Override> {
-  json.decode<List<Override>>(component.json_at("overrides"))
-}
-
-// What the draft's preview says of the card's overrides, and then whether the card is blocked.
-fn told(lia: TestClient, draft: Str) -> Text {
-  preview = lia.get("{draft}/preview")
-  var lines = List<Text>()
-  for effect in json.decode<List<Effect>>(preview.json_at("components")) {
-    for it in effect.changes {
-      value = if it.set is :text(words) { words } else { Text(it.set.property().name) }
-      lines.push("{value} {it.status} {it.to else it.candidates.join(" ")}".trim())
-    }
-
-    for it in effect.removed { lines.push("{it.target} removed") }
-  }
-
-  if preview.json_at("blocked") == `["card"]` { lines.push("blocked") }
-  lines.join(", ")
-}
-
 test "buttons that swap ids keep their labels" with scenarios {
   with_draft(card_library(card_labels()), (lia, draft) => {
     _ = Checkout("pix")
@@ -48,8 +28,9 @@ test "buttons that swap ids keep their labels" with scenarios {
         send_layers(lia, draft, "card", swapped(), swap)
       }
 
-      expect told(lia, draft) == "Confirmar moved cancel/label, Cancelar moved pay/label"
-      expect fates(lia.get("{draft}/preview/screens")) == "moved c/cancel/label, moved c/pay/label"
+      expect own_outcomes(lia, draft) == "Confirmar moved cancel/label, Cancelar moved pay/label"
+      expect screen_outcomes(lia.get("{draft}/preview/screens"))
+        == "Pagar moved c/cancel/label, Voltar moved c/pay/label"
       expect overrides_in(lia.get("{draft}/components/card"))
         == card_labels("cancel/label", "pay/label")
     }
@@ -66,7 +47,7 @@ test "a drafted card's labels leave an id that's reused, whichever is sent first
     if is_card_first { send_layers(lia, draft, "card", framed()) }
     send_layers(lia, draft, "button", with_notice(), `{"label":"main"}`)
     if not is_card_first { send_layers(lia, draft, "card", framed()) }
-    expect told(lia, draft) == "Confirmar moved pay/main, Cancelar moved cancel/main"
+    expect own_outcomes(lia, draft) == "Confirmar moved pay/main, Cancelar moved cancel/main"
 
     expect publish(lia, draft).status() == 201
     screen = new_screen(new_designer("ana", "pix"), "pix", [instance("c", "card")], [])
@@ -83,7 +64,7 @@ test "the labels are back where they were once the replacement is taken out" wit
     send_layers(lia, draft, "button", with_notice(), `{"label":"main"}`)
     send_layers(lia, draft, "card", framed())
     expect lia.delete("{draft}/components/button").status() == 200
-    expect told(lia, draft) == ""
+    expect own_outcomes(lia, draft) == ""
     expect overrides_in(lia.get("{draft}/components/card")) == card_labels()
   })
 }
@@ -92,7 +73,7 @@ test "a button that's given a new id keeps its label" with scenarios {
   with_draft(card_library(card_labels()), (lia, draft) => {
     layers: List<Layer> = [Layer { ..pay_button(), id: "primary" }, cancel_button()]
     send_layers(lia, draft, "card", layers, `{"pay":"primary"}`)
-    expect told(lia, draft) == "Confirmar moved primary/label"
+    expect own_outcomes(lia, draft) == "Confirmar moved primary/label"
     expect publish(lia, draft).status() == 201
   })
 }
@@ -102,19 +83,21 @@ test "a conflict in a drafted card's label is listed, and doesn't block" with sc
     _ = Checkout("pix")
     send_layers(lia, draft, "card", framed())
     send_layers(lia, draft, "button", label_rebuilt("Continuar").layers, `{"label":"rotulo"}`)
-    expect told(lia, draft) == "Confirmar conflict pay/rotulo, Cancelar conflict cancel/rotulo"
+    expect own_outcomes(lia, draft)
+      == "Confirmar conflict pay/rotulo, Cancelar conflict cancel/rotulo"
     expect lia.get("{draft}/preview")
         .text_at("components.0.changes.{each(0, 1)}.library_value.text")
       == "Continuar"
-    expect fates(lia.get("{draft}/preview/screens")) == "moved c/pay/rotulo, moved c/cancel/rotulo"
+    expect screen_outcomes(lia.get("{draft}/preview/screens"))
+      == "Pagar moved c/pay/rotulo, Voltar moved c/cancel/rotulo"
   })
 }
 
 test "a label whose button is in another's way blocks the release" with scenarios {
   with_draft(card_library(card_labels()), (lia, draft) => {
     send_layers(lia, draft, "card", two_buttons().layers, `{"pay":"cancel"}`)
-    expect told(lia, draft)
-      == "Confirmar moved cancel/label, Cancelar uncertain cancel/label, blocked"
+    expect own_outcomes(lia, draft)
+      == "Confirmar moved cancel/label, Cancelar uncertain cancel/label, card blocked"
     expect overrides_in(lia.get("{draft}/components/card"))
       == card_labels("cancel/label", "cancel/label")
     expect publish(lia, draft).text_at("error") == "blocked"
@@ -126,20 +109,20 @@ test "a label whose layer has no replacement blocks the release, until a list is
   with_draft(card_library(card_labels()), (lia, draft) => {
     (layers, replacements) = (two_buttons().layers, `{"pay/label":null}`)
     send_layers(lia, draft, "card", layers, replacements)
-    expect told(lia, draft) == "Confirmar lost, blocked"
+    expect own_outcomes(lia, draft) == "Confirmar lost, card blocked"
     expect overrides_in(lia.get("{draft}/components/card")) == card_labels()
 
     restate(lia, draft, "card", component(layers, card_labels()), replacements)
-    expect told(lia, draft) == "pay/label removed"
+    expect own_outcomes(lia, draft) == "pay/label removed"
     send_layers(lia, draft, "card", layers, replacements)
-    expect told(lia, draft) == "pay/label removed"
+    expect own_outcomes(lia, draft) == "pay/label removed"
   })
 }
 
 test "a copy of the released list isn't moved, and is listed as removed" with scenarios {
   with_draft(card_library(card_labels()), (lia, draft) => {
     restate(lia, draft, "card", component(swapped(), card_labels()), swap)
-    expect told(lia, draft) == "pay/label removed, cancel/label removed"
+    expect own_outcomes(lia, draft) == "pay/label removed, cancel/label removed"
     expect overrides_in(lia.get("{draft}/components/card")) == card_labels()
 
     expect publish(lia, draft).status() == 201
@@ -165,7 +148,7 @@ test "with nothing stated, a drafted card goes on hiding its icon, and not a not
   with_draft(icon_hidden(), (lia, draft) => {
     send_layers(lia, draft, "button", icon_reused())
     send_layers(lia, draft, "card", framed())
-    expect told(lia, draft) == "hidden moved pay/glyph"
+    expect own_outcomes(lia, draft) == "hidden moved pay/glyph"
     expect overrides_in(lia.get("{draft}/components/card")) == hiding("pay/glyph")
 
     expect publish(lia, draft).status() == 201
@@ -178,7 +161,7 @@ test "with nothing stated, a sent list that hides the notice stays, and is liste
   with_draft(icon_hidden(), (lia, draft) => {
     send_layers(lia, draft, "button", icon_reused())
     restate(lia, draft, "card", component(framed(), hiding("pay/icon")), `{}`)
-    expect told(lia, draft) == "pay/icon removed"
+    expect own_outcomes(lia, draft) == "pay/icon removed"
     expect overrides_in(lia.get("{draft}/components/card")) == hiding("pay/icon")
 
     expect publish(lia, draft).status() == 201
@@ -191,14 +174,15 @@ test "with nothing stated, a drafted card's conflicts are listed until a list is
   with_draft(card_library(card_labels()), (lia, draft) => {
     send_layers(lia, draft, "button", label_saying("Continuar").layers)
     send_layers(lia, draft, "card", framed())
-    expect told(lia, draft) == "Confirmar conflict pay/label, Cancelar conflict cancel/label"
+    expect own_outcomes(lia, draft)
+      == "Confirmar conflict pay/label, Cancelar conflict cancel/label"
     for at in 0..2 {
       expect lia.get("{draft}/preview").text_at("components.0.changes.{at}.library_value.text")
         == "Continuar"
     }
 
     restate(lia, draft, "card", component(framed(), card_labels()), `{}`)
-    expect told(lia, draft) == ""
+    expect own_outcomes(lia, draft) == ""
   })
 }
 
@@ -206,7 +190,7 @@ test "with nothing stated, a drafted card's labels move with their layers" with 
   with_draft(card_library(card_labels()), (lia, draft) => {
     send_layers(lia, draft, "card", framed())
     send_layers(lia, draft, "button", label_as("title").layers)
-    expect told(lia, draft) == "Confirmar moved pay/title, Cancelar moved cancel/title"
+    expect own_outcomes(lia, draft) == "Confirmar moved pay/title, Cancelar moved cancel/title"
     expect publish(lia, draft).status() == 201
   })
 }
@@ -216,8 +200,8 @@ test "with nothing stated, a drafted card's labels wait in a tie, and block the 
   with_draft(card_library(card_labels()), (lia, draft) => {
     send_layers(lia, draft, "card", framed())
     send_layers(lia, draft, "button", label_split().layers)
-    expect told(lia, draft)
-      == "Confirmar ambiguous pay/top pay/bottom, Cancelar ambiguous cancel/top cancel/bottom, blocked"
+    expect own_outcomes(lia, draft)
+      == "Confirmar ambiguous pay/top pay/bottom, Cancelar ambiguous cancel/top cancel/bottom, card blocked"
     expect overrides_in(lia.get("{draft}/components/card")) == card_labels()
     expect publish(lia, draft).text_at("error") == "blocked"
   })
@@ -229,7 +213,7 @@ test "a label whose layer becomes one of the card's own has nowhere to go" with 
     layers: List<Layer> = [botao(), cancel_button()]
     replacements = each(`{"pay/label":"label"}`, `{"cancel":"cancel"}`)
     send_layers(lia, draft, "card", layers, replacements)
-    expect told(lia, draft) == "Confirmar lost, blocked"
+    expect own_outcomes(lia, draft) == "Confirmar lost, card blocked"
   })
 }
 
@@ -257,12 +241,12 @@ test "the card's labels are the latest release's, whether or not a replacement i
     send_layers(lia, draft, "card", swapped(), swap)
     reworded: List<Override> = [Override { target: "pay/label", set: :text("Enviar") }]
     release(lia, [("card", component(two_buttons().layers, reworded))])
-    expect told(lia, draft) == "Enviar moved cancel/label"
+    expect own_outcomes(lia, draft) == "Enviar moved cancel/label"
     expect overrides_in(lia.get("{draft}/components/card"))
       == [Override { ..reworded[0], target: "cancel/label" }]
 
     send_layers(lia, draft, "card", swapped())
-    expect told(lia, draft) == ""
+    expect own_outcomes(lia, draft) == ""
     expect overrides_in(lia.get("{draft}/components/card")) == reworded
   })
 }
@@ -278,7 +262,7 @@ test "a drafted card's label follows a replacement that another draft has releas
     expect lia.get("{draft}/preview").json_at("outdated") == `["card"]`
     expect publish(lia, draft).text_at("error") == "outdated"
     expect overrides_in(lia.get("{draft}/components/card")) == moved
-    expect told(lia, draft) == ""
+    expect own_outcomes(lia, draft) == ""
 
     expect publish_over(lia, draft, 2).status() == 201
     expect overrides_in(lia.get("/releases/3/components/card")) == moved
@@ -290,7 +274,7 @@ test "a list that was sent doesn't follow another draft's release" with scenario
     restate(lia, draft, "card", component(framed(), card_labels()), `{}`)
     release_notice(lia)
     send_layers(lia, draft, "card", framed())
-    expect told(lia, draft) == "pay/main removed, cancel/main removed"
+    expect own_outcomes(lia, draft) == "pay/main removed, cancel/main removed"
     expect overrides_in(lia.get("{draft}/components/card")) == card_labels()
   })
 }
@@ -308,7 +292,7 @@ test "a newly released label blocks the release if the drafted card hasn't its p
       send_layers(lia, draft, "text", text_with("words").layers, `{"value":"words"}`)
     }
 
-    expect told(lia, draft) == "Ajuda lost, blocked"
+    expect own_outcomes(lia, draft) == "Ajuda lost, card blocked"
     expect overrides_in(lia.get("{draft}/components/card")) == labels
     expect publish_over(lia, draft, 2).text_at("error") == "blocked"
   })
@@ -360,11 +344,11 @@ test "a list counts as sent until the card is taken out of the draft" with scena
     send_layers(lia, draft, "card", swapped(), swap)
     restate(lia, draft, "card", component(swapped(), []), swap)
     send_layers(lia, draft, "card", swapped(), swap)
-    expect told(lia, draft) == "pay/label removed, cancel/label removed"
+    expect own_outcomes(lia, draft) == "pay/label removed, cancel/label removed"
 
     expect lia.delete("{draft}/components/card").status() == 200
     send_layers(lia, draft, "card", swapped(), swap)
-    expect told(lia, draft) == "Confirmar moved cancel/label, Cancelar moved pay/label"
+    expect own_outcomes(lia, draft) == "Confirmar moved cancel/label, Cancelar moved pay/label"
   })
 }
 
@@ -385,7 +369,7 @@ test "a replacement for a component that the released card doesn't hold makes no
     send_layers(lia, draft, "text", text_with("words").layers, `{"value":"words"}`)
     send_layers(lia, draft, "button", label_as("title").layers)
     send_layers(lia, draft, "card", two_buttons().layers + [instance("note", "text")])
-    expect told(lia, draft) == "Confirmar moved pay/title, Cancelar moved cancel/title"
+    expect own_outcomes(lia, draft) == "Confirmar moved pay/title, Cancelar moved cancel/title"
   })
 }
 

@@ -1,5 +1,6 @@
 import server/scenarios { Reply }
 import ./design { Component, Layer, Override }
+import ./replies { changes_in, outcome }
 import ./samples {
   botao, cancel_button, card_library, chip, component, green_background, instance, label_as,
   label_saying, layer, pay_button, screen_labels, wrapped_buttons,
@@ -104,10 +105,6 @@ test "a draft's preview covers every team's screens, and names the components th
   })
 }
 
-fn outcome(change: Change) -> Text {
-  "{change.status} {change.to else change.candidates.join(" ")}".trim()
-}
-
 // Previews a draft on a screen that has the sample card, and says what becomes of each override.
 // A component that has the same overrides has to fare the same, and an adoption has to agree.
 fn card_changes(drafted: [(Str, Component)]) -> List<Change> {
@@ -117,7 +114,7 @@ fn card_changes(drafted: [(Str, Component)]) -> List<Change> {
   screen = new_screen(ana, "pix", page.layers, page.overrides)
 
   draft = draft_of(lia, drafted)
-  changes = json.decode<List<Change>>(lia.get("{draft}/preview/screens").json_at("items.0.changes"))
+  changes = changes_in(lia.get("{draft}/preview/screens"))
   of_page = lia.get("{draft}/preview").json_at("components.0.changes")
   expect json.decode<List<Change>>(of_page)
     == changes.filter(it => it.status != :kept).map(it => Change { ..it, id: none })
@@ -139,14 +136,14 @@ test "a removed button's label is only suggested for a chip" with scenarios {
   with_server(() => {
     card = component([layer("help", "Help", :instance("chip")), cancel_button()])
     expect card_changes([("card", card)]).map(outcome)
-      == ["uncertain c/help/label", "kept c/cancel/label", "lost"]
+      == ["Pagar uncertain c/help/label", "Voltar kept c/cancel/label", "green lost"]
   })
 }
 
 test "a removed button's label moves out to its card" with scenarios {
   with_server(() => {
     expect card_changes([("card", component([botao(), cancel_button()]))]).map(outcome)
-      == ["moved c/label", "kept c/cancel/label", "lost"]
+      == ["Pagar moved c/label", "Voltar kept c/cancel/label", "green lost"]
   })
 }
 
@@ -154,14 +151,17 @@ test "the label of a button that's split in two is ambiguous" with scenarios {
   with_server(() => {
     twins = ["pay1", "pay2"].map(id => Layer { ..pay_button(), id })
     expect outcome(card_changes([("card", component(twins + [cancel_button()]))])[0])
-      == "ambiguous c/pay1/label c/pay2/label"
+      == "Pagar ambiguous c/pay1/label c/pay2/label"
   })
 }
 
 test "overrides follow two buttons that are wrapped at once" with scenarios {
   with_server(() => {
-    expect card_changes(wrapped_buttons()).map(outcome)
-      == ["moved c/actions/pay/label", "moved c/actions/cancel/label", "moved c/actions/pay/bg"]
+    expect card_changes(wrapped_buttons()).map(outcome) == [
+      "Pagar moved c/actions/pay/label",
+      "Voltar moved c/actions/cancel/label",
+      "green moved c/actions/pay/bg",
+    ]
   })
 }
 
@@ -169,25 +169,13 @@ test "overrides that follow their buttons can still conflict" with scenarios {
   with_server(() => {
     changes = card_changes(wrapped_buttons() + [("button", label_saying("Continuar"))])
     expect changes.map(outcome) == [
-      "conflict c/actions/pay/label",
-      "conflict c/actions/cancel/label",
-      "moved c/actions/pay/bg",
+      "Pagar conflict c/actions/pay/label",
+      "Voltar conflict c/actions/cancel/label",
+      "green moved c/actions/pay/bg",
     ]
 
     expect changes[..2].all(it => it.library_value == :text("Continuar"))
   })
-}
-
-// What a preview says of each override of all its screens, in the order of their values.
-fn outcomes(preview: Reply) -> List<Text> {
-  expect preview.status() == 200
-  screens = json.decode<List<ScreenPreview>>(preview.json_at("items"))
-  lines = screens.flat_map(it => it.changes).map(change => {
-    :text(words) = change.set else panic("these screens only set texts")
-    Text("{words} {outcome(change)}")
-  })
-
-  lines.sorted()
 }
 
 test "a screen that's behind is previewed and adopted along with one that uses a newer component"
@@ -209,14 +197,14 @@ test "a screen that's behind is previewed and adopted along with one that uses a
     ]
     draft = draft_of(lia, [])
     restate(lia, draft, "button", label_as("title"), `{"label":"title"}`)
-    expect outcomes(lia.get("{draft}/preview/screens")) == expected
+    expect changes_in(lia.get("{draft}/preview/screens")).map(outcome).sorted() == expected
     expect publish(lia, draft).status() == 201
 
     unrelated = draft_of(lia, [("badge", component([]))])
-    expect outcomes(lia.get("{unrelated}/preview/screens")) == expected
+    expect changes_in(lia.get("{unrelated}/preview/screens")).map(outcome).sorted() == expected
     if team != "pix" { return }
 
-    expect outcomes(ana.get("/teams/pix/preview/3/screens")) == expected
+    expect changes_in(ana.get("/teams/pix/preview/3/screens")).map(outcome).sorted() == expected
     adopted = ana.post("/teams/pix/adopt", `{"release":3}`)
     expect adopted.status() == 200 and adopted.int_at("screens.size") == 2
     for at in 0..2 { expect adopted.int_at("screens.{at}.unresolved") == 0 }

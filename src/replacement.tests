@@ -1,6 +1,7 @@
 import json
 import server/scenarios { Reply, TestClient }
 import ./design { Layer, Override }
+import ./replies { screen_outcomes }
 import ./samples {
   botao, button_with, card_library, component, instance, label_as, label_extracted, label_rebuilt,
   label_split, layer, screen_labels, text_with, two_buttons,
@@ -9,7 +10,6 @@ import ./scenes {
   draft_of, new_designer, new_screen, publish, release, restate, stating, with_draft,
 }
 import ./screens { Rendered }
-import ./update { Change }
 
 fn bad_key(reply: Reply) -> Text {
   expect reply.status() == 422 and reply.text_at("error") == "bad_replacement"
@@ -189,18 +189,12 @@ pub fn Checkout.saying(self, words: Str) -> List<Text> {
   rendered.layers.filter(it => it.content == :text(words)).map(it => it.path)
 }
 
-// The status of each of the first screen's overrides, and then its place or its candidates.
-pub fn fates(preview: Reply) -> Text {
-  changes = json.decode<List<Change>>(preview.json_at("items.0.changes"))
-  changes.map(it => Text("{it.status} {it.to else it.candidates.join(" ")}".trim())).join(", ")
-}
-
 test "overrides follow a label into a text component, once their team adopts" with scenarios {
   with_draft(card_library() + [("text", text_with("value"))], (lia, draft) => {
     checkout = Checkout("pix")
     restate(lia, draft, "button", label_extracted(), `{"label":"label/value"}`)
-    expect fates(lia.get("{draft}/preview/screens"))
-      == "moved c/pay/label/value, moved c/cancel/label/value"
+    expect screen_outcomes(lia.get("{draft}/preview/screens"))
+      == "Pagar moved c/pay/label/value, Voltar moved c/cancel/label/value"
 
     expect publish(lia, draft).status() == 201
     expect checkout.saying("Pagar") == ["c/pay/label"]
@@ -216,11 +210,11 @@ test "overrides leave a label whose id is reused" with scenarios {
     button = component(legal.layers + [layer("main", "Label", :text("Continuar"))])
     restate(lia, draft, "button", button, `{"label":"main"}`)
     preview = lia.get("{draft}/preview/screens")
-    expect fates(preview) == "conflict c/pay/main, conflict c/cancel/main"
+    expect screen_outcomes(preview) == "Pagar conflict c/pay/main, Voltar conflict c/cancel/main"
     expect preview.text_at("items.0.changes.{each(0, 1)}.library_value.text") == "Continuar"
 
     restate(lia, draft, "button", button, `{"label":null}`)
-    expect fates(lia.get("{draft}/preview/screens")) == "lost, lost"
+    expect screen_outcomes(lia.get("{draft}/preview/screens")) == "Pagar lost, Voltar lost"
   })
 }
 
@@ -230,11 +224,12 @@ test "overrides go with a listed button, and give way to one that takes their bu
     _ = Checkout("pix")
     restate(lia, draft, "button", label_as("title"), `{}`)
     restate(lia, draft, "card", two_buttons(), `{"pay":"cancel","cancel":"pay"}`)
-    expect fates(lia.get("{draft}/preview/screens")) == "moved c/cancel/title, moved c/pay/title"
+    expect screen_outcomes(lia.get("{draft}/preview/screens"))
+      == "Pagar moved c/cancel/title, Voltar moved c/pay/title"
 
     restate(lia, draft, "card", two_buttons(), `{"pay":"cancel"}`)
-    expect fates(lia.get("{draft}/preview/screens"))
-      == "moved c/cancel/title, uncertain c/cancel/title"
+    expect screen_outcomes(lia.get("{draft}/preview/screens"))
+      == "Pagar moved c/cancel/title, Voltar uncertain c/cancel/title"
   })
 }
 
@@ -242,10 +237,12 @@ test "a replacement settles a tie, and the card's wins over the button's" with s
   with_draft(card_library(), (lia, draft) => {
     _ = Checkout("pix")
     restate(lia, draft, "button", label_split(), `{"label":"top"}`)
-    expect fates(lia.get("{draft}/preview/screens")) == "moved c/pay/top, moved c/cancel/top"
+    expect screen_outcomes(lia.get("{draft}/preview/screens"))
+      == "Pagar moved c/pay/top, Voltar moved c/cancel/top"
 
     restate(lia, draft, "card", two_buttons(), `{"pay/label":"pay/bottom"}`)
-    expect fates(lia.get("{draft}/preview/screens")) == "moved c/pay/bottom, moved c/cancel/top"
+    expect screen_outcomes(lia.get("{draft}/preview/screens"))
+      == "Pagar moved c/pay/bottom, Voltar moved c/cancel/top"
   })
 }
 
@@ -255,8 +252,8 @@ test "a replacement only conflicts where the value that was overridden has chang
     release(lia, [("card", component(two_buttons().layers, [ok]))])
     _ = Checkout("pix")
     restate(lia, draft, "button", label_rebuilt("Continuar"), `{"label":"rotulo"}`)
-    expect fates(lia.get("{draft}/preview/screens"))
-      == "moved c/pay/rotulo, conflict c/cancel/rotulo"
+    expect screen_outcomes(lia.get("{draft}/preview/screens"))
+      == "Pagar moved c/pay/rotulo, Voltar conflict c/cancel/rotulo"
   })
 }
 
@@ -272,7 +269,7 @@ test "skipping a release doesn't skip its replacements" with scenarios {
     ])
 
     preview = lia.get("/teams/pix/preview/4/screens")
-    expect fates(preview) == "moved c/pay/caption, moved c/cancel/caption"
+    expect screen_outcomes(preview) == "Pagar moved c/pay/caption, Voltar moved c/cancel/caption"
     expect preview.text_at("items.0.changes.0.from") == "c/pay/label"
     checkout.adopt(4)
     expect checkout.saying("Pagar") == ["c/pay/caption"]

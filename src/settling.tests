@@ -3,6 +3,7 @@ import json
 import tasks
 import server/scenarios { Reply, TestClient }
 import ./replacement { Checkout }
+import ./replies { is_stale, standing }
 import ./samples { card_library, label_saying }
 import ./scenes { new_designer, release, release_notice, with_draft }
 
@@ -13,22 +14,15 @@ fn with_conflicts(scene: fn(TestClient, Checkout)) {
     checkout = Checkout("pix")
     release(lia, [("button", label_saying("Continuar"))])
     checkout.adopt(2)
-    expect checkout.told() == "2: Pagar conflict c/pay/label, Voltar conflict c/cancel/label"
+    expect standing(checkout.read()) == "Pagar conflict c/pay/label, Voltar conflict c/cancel/label"
+    expect checkout.read().int_at("revision") == 2
 
     release_notice(lia)
     scene(lia, checkout)
   })
 }
 
-// The screen's revision, and its unresolved overrides.
-fn Checkout.told(self) -> Text {
-  read = @designer.get(@path)
-  lines = List.filled_by(read.int_at("unresolved.size"), at => {
-    ["set.text", "doubt.reason", "target"].map(it => read.text_at("unresolved.{at}.{it}")).join(" ")
-  })
-
-  "{read.int_at("revision")}: {lines.join(", ")}"
-}
+fn Checkout.read(self) -> Reply { @designer.get(@path) }
 
 // The route that settles its first unresolved override.
 fn Checkout.settling(self) -> Text {
@@ -39,10 +33,6 @@ fn choice(target: Str, revision: Int) -> Text {
   json.object().put("target", target).put("revision", revision).finish()
 }
 
-fn is_stale(reply: Reply) -> Bool {
-  reply.status() == 409 and reply.text_at("error") == "stale_revision"
-}
-
 test "I don't settle on a notice that a teammate's adoption has put at the path that I read"
     with scenarios {
   with_conflicts((_, checkout) => {
@@ -50,10 +40,12 @@ test "I don't settle on a notice that a teammate's adoption has put at the path 
     expect new_designer("bia", "pix").post("/teams/pix/adopt", `{"release":3}`).status() == 200
 
     expect is_stale(ana.post(pagar, choice("c/pay/label", 2)))
-    expect checkout.told() == "3: Pagar conflict c/pay/main, Voltar conflict c/cancel/main"
+    expect standing(checkout.read()) == "Pagar conflict c/pay/main, Voltar conflict c/cancel/main"
+    expect checkout.read().int_at("revision") == 3
 
     expect ana.post(pagar, choice("c/pay/main", 3)).status() == 200
-    expect checkout.told() == "4: Voltar conflict c/cancel/main"
+    expect standing(checkout.read()) == "Pagar at c/pay/main, Voltar conflict c/cancel/main"
+    expect checkout.read().int_at("revision") == 4
     expect checkout.saying("Pagar") == ["c/pay/main"]
   })
 }
@@ -82,7 +74,8 @@ test "settling checks access and finds the screen, and then its revision comes b
         == 400
     }
 
-    expect checkout.told() == "4: Voltar conflict c/cancel/main"
+    expect standing(checkout.read()) == "Pagar at c/pay/main, Voltar conflict c/cancel/main"
+    expect checkout.read().int_at("revision") == 4
     expect ana.post(voltar, `{"target":"c/cancel/main"}`).status() == 200
   })
 }
