@@ -1,10 +1,9 @@
 import tasks
 import server/scenarios { Reply, TestClient, kill, start }
+import ./checkouts { Checkout, with_checkout }
 import ./design { Layer, Override }
 import ./replies { is_stale }
-import ./samples {
-  card_library, component, green_background, instance, label_as, layer, screen_labels,
-}
+import ./samples { component, green_background, instance, label_as, layer }
 import ./scenes { new_designer, new_maintainer, new_screen, release, with_server }
 
 fn release_labels(maintainer: TestClient, ids: [Str]) {
@@ -119,21 +118,10 @@ test "whatever fails, an adoption is all or nothing, and a retry finishes it" wi
   })
 }
 
-// Gives a designer some screens of the sample card, and then releases a button whose label is
-// "title". Returns the designer and the screens' ids.
-fn cards_behind(count: Size) -> (TestClient, List<Text>) {
-  (lia, ana) = (new_maintainer("lia"), new_designer("ana", "pix"))
-  release(lia, card_library())
-  overrides = screen_labels() + [green_background()]
-  paths = List.filled_by(count, _ => new_screen(ana, "pix", [instance("c", "card")], overrides))
-  release(lia, [("button", label_as("title"))])
-  (ana, paths.map(path => ana.get(path).text_at("id")))
-}
+fn release_title(maintainer: TestClient) { release(maintainer, [("button", label_as("title"))]) }
 
-fn path_of(id: Str) -> Text { "/teams/pix/screens/{id}" }
-
-fn add_color(designer: TestClient, id: Str) -> Reply {
-  designer.post("{path_of(id)}/overrides", `{"target":"c/pay/label","set":{"color":"red"}}`)
+fn add_color(designer: TestClient, checkout: Checkout) -> Reply {
+  designer.post("{checkout.path}/overrides", `{"target":"c/pay/label","set":{"color":"red"}}`)
 }
 
 fn adopt_at(designer: TestClient, revisions: [(Text, Int)]) -> Reply {
@@ -142,35 +130,37 @@ fn adopt_at(designer: TestClient, revisions: [(Text, Int)]) -> Reply {
 }
 
 test "adopting what was previewed is refused once a teammate has edited a screen" with scenarios {
-  with_server(() => {
-    (ana, ids) = cards_behind(2)
+  with_checkout((lia, first) => {
+    (ana, second) = (first.designer, first.another([green_background()]))
+    release_title(lia)
     preview = ana.get("/teams/pix/preview/2/screens")
-    expect add_color(new_designer("bia", "pix"), ids[1]).status() == 201
-    expect is_stale(adopt_at(ana, [(ids[0], 1), (ids[1], 1)]), ids[1])
-    expect ids.all(id => ana.get(path_of(id)).int_at("release") == 1)
+    expect add_color(new_designer("bia", "pix"), second).status() == 201
+    expect is_stale(adopt_at(ana, [(first.id, 1), (second.id, 1)]), second.id)
+    expect [first, second].all(it => it.read().int_at("release") == 1)
     expect preview.int_at("items.0.revision") == 1 and preview.int_at("items.1.revision") == 1
 
     again = ana.get("/teams/pix/preview/2/screens")
     expect again.int_at("items.1.revision") == 2 and again.int_at("items.1.changes.size") == 4
-    expect adopt_at(ana, [(ids[0], 1), (ids[1], 2)]).int_at("screens.size") == 2
-    expect ana.get(path_of(ids[1])).text_at("overrides.3.target") == "c/pay/title"
+    expect adopt_at(ana, [(first.id, 1), (second.id, 2)]).int_at("screens.size") == 2
+    expect second.read().text_at("overrides.3.target") == "c/pay/title"
   })
 }
 
 test "an adoption by revisions is for just those screens, even if they aren't behind"
     with scenarios {
-  with_server(() => {
-    (ana, ids) = cards_behind(2)
+  with_checkout((lia, first) => {
+    (ana, second) = (first.designer, first.another())
+    release_title(lia)
     for body in [
       `{"release":2,"screens":["ID"],"revisions":{"ID":1}}`,
       `{"release":2,"screens":[],"revisions":{}}`,
       `{"release":2,"revisions":null}`,
     ] {
-      expect ana.post("/teams/pix/adopt", body.replace("ID", ids[0])).status() == 400
+      expect ana.post("/teams/pix/adopt", body.replace("ID", first.id)).status() == 400
     }
 
     expect adopt_at(ana, []).json_at("screens") == "[]"
-    unknown = adopt_at(ana, [(ids[0], 9), ("x", 1)])
+    unknown = adopt_at(ana, [(first.id, 9), ("x", 1)])
     expect unknown.status() == 422 and unknown.text_at("error") == "unknown_screen"
 
     // Another team can't tell that a screen exists, or what its revision is.
@@ -178,44 +168,46 @@ test "an adoption by revisions is for just those screens, even if they aren't be
     theirs = bia.get(new_screen(bia, "cards", [], [])).text_at("id")
     for revision in [1, 2] { expect adopt_at(ana, [(theirs, revision)]).status() == 422 }
 
-    expect adopt_at(ana, [(ids[0], 1)]).int_at("screens.size") == 1
-    expect is_stale(adopt_at(ana, [(ids[1], 1), (ids[0], 1)]), ids[0])
-    expect adopt_at(ana, [(ids[0], 2)]).json_at("screens") == "[]"
-    expect ana.get(path_of(ids[1])).int_at("release") == 1
+    expect adopt_at(ana, [(first.id, 1)]).int_at("screens.size") == 1
+    expect is_stale(adopt_at(ana, [(second.id, 1), (first.id, 1)]), first.id)
+    expect adopt_at(ana, [(first.id, 2)]).json_at("screens") == "[]"
+    expect second.read().int_at("release") == 1
   })
 }
 
 test "an edit that races with an adoption by revisions is never adopted unseen" with scenarios {
-  with_server(() => {
-    (ana, ids) = cards_behind(2)
+  with_checkout((lia, first) => {
+    (ana, second) = (first.designer, first.another())
+    release_title(lia)
     bia = new_designer("bia", "pix")
     replies = simulate(only: [], () => {
       tasks.map_index(2, i => if i == 0 {
-        adopt_at(ana, [(ids[0], 1), (ids[1], 1)])
+        adopt_at(ana, [(first.id, 1), (second.id, 1)])
       } else {
-        add_color(bia, ids[1])
+        add_color(bia, second)
       })
     })
 
     // The color's layer is only there before the adoption.
     is_edited = replies[1].status() == 201
-    expect if is_edited { is_stale(replies[0], ids[1]) } else { replies[0].status() == 200 }
-    for id in ids {
-      expect ana.get(path_of(id)).int_at("release") == if is_edited { 1 } else { 2 }
+    expect if is_edited { is_stale(replies[0], second.id) } else { replies[0].status() == 200 }
+    for it in [first, second] {
+      expect it.read().int_at("release") == if is_edited { 1 } else { 2 }
     }
   })
 }
 
 test "a retried adoption gets its first reply, though its screen has been deleted" with scenarios {
-  with_server(() => {
-    (ana, ids) = cards_behind(1)
+  with_checkout((lia, checkout) => {
+    release_title(lia)
     body = each(`{"release":2,"screens":["ID"]}`, `{"release":2,"revisions":{"ID":1}}`)
-    (keyed, asked) = (ana.with_header("idempotency-key", "k"), body.replace("ID", ids[0]))
+    (keyed, asked) =
+      (checkout.designer.with_header("idempotency-key", "k"), body.replace("ID", checkout.id))
     first = keyed.post("/teams/pix/adopt", asked)
     expect first.int_at("screens.size") == 1
     expect keyed.post("/teams/pix/adopt", asked).body == first.body
 
-    expect ana.delete(path_of(ids[0])).status() == 204
+    expect checkout.designer.delete(checkout.path).status() == 204
     retry = keyed.post("/teams/pix/adopt", asked)
     expect retry.status() == 200 and retry.body == first.body
   })
@@ -269,25 +261,25 @@ test "whatever happens to a team's screens, a retry gets the first reply and cha
 }
 
 test "a retry that races with the first try gets the same reply" with scenarios {
-  with_server(() => {
-    (ana, ids) = cards_behind(1)
-    keyed = ana.with_header("idempotency-key", "k")
-    replies = simulate(only: [], () => tasks.map_index(3, _ => adopt_at(keyed, [(ids[0], 1)])))
+  with_checkout((lia, checkout) => {
+    release_title(lia)
+    keyed = checkout.designer.with_header("idempotency-key", "k")
+    replies = simulate(only: [], () => tasks.map_index(3, _ => adopt_at(keyed, [(checkout.id, 1)])))
     expect replies.all(it => it.int_at("screens.size") == 1 and it.body == replies[0].body)
-    expect ana.get(path_of(ids[0])).int_at("revision") == 2
+    expect checkout.read().int_at("revision") == 2
   })
 }
 
 test "a refused adoption doesn't use up its key, and a retry is only for the team" with scenarios {
-  with_server(() => {
-    (_, ids) = cards_behind(1)
+  with_checkout((lia, checkout) => {
+    release_title(lia)
     (root, bia) = (scenes.log_in("root"), scenes.sign_up("bia"))
     (seat, keyed) = ("/teams/pix/members/{bia.id}", bia.client.with_header("idempotency-key", "k"))
     expect root.put(seat, "").status() == 204
-    expect is_stale(adopt_at(keyed, [(ids[0], 7)]), ids[0])
-    expect adopt_at(keyed, [(ids[0], 1)]).status() == 200
+    expect is_stale(adopt_at(keyed, [(checkout.id, 7)]), checkout.id)
+    expect adopt_at(keyed, [(checkout.id, 1)]).status() == 200
 
     expect root.delete(seat).status() == 204
-    expect adopt_at(keyed, [(ids[0], 1)]).status() == 403
+    expect adopt_at(keyed, [(checkout.id, 1)]).status() == 403
   })
 }

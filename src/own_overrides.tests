@@ -1,9 +1,10 @@
 // What replacements and newer releases do to the overrides that a drafted component has of its own.
 import json
 import server/scenarios { Reply, TestClient, kill, start }
+import ./checkouts { Checkout }
 import ./design { Component, Content, Layer, Override }
 import ./proposal { Effect, propose, shown_overrides }
-import ./replacement { Checkout, Replacements }
+import ./replacement { Replacements }
 import ./replies { overrides_in, own_outcomes, screen_outcomes }
 import ./samples {
   Few, arrow, botao, button_with, cancel_button, card_labels, card_library, component, framed,
@@ -19,7 +20,7 @@ import ./state { Unsent, empty_state }
 
 test "buttons that swap ids keep their labels" with scenarios {
   with_draft(card_library(card_labels()), (lia, draft) => {
-    _ = Checkout("pix")
+    _ = Checkout()
     for step in ["send", "send again", "restart"] {
       if step == "restart" {
         kill()
@@ -80,7 +81,7 @@ test "a button that's given a new id keeps its label" with scenarios {
 
 test "a conflict in a drafted card's label is listed, and doesn't block" with scenarios {
   with_draft(card_library(card_labels()), (lia, draft) => {
-    _ = Checkout("pix")
+    _ = Checkout()
     send_layers(lia, draft, "card", framed())
     send_layers(lia, draft, "button", label_rebuilt("Continuar").layers, `{"label":"rotulo"}`)
     expect own_outcomes(lia, draft)

@@ -1,4 +1,5 @@
 import server/scenarios { Reply }
+import ./checkouts { with_checkout }
 import ./design { Component, Layer, Override }
 import ./replies { changes_in, outcome }
 import ./samples {
@@ -180,11 +181,8 @@ test "overrides that follow their buttons can still conflict" with scenarios {
 
 test "a screen that's behind is previewed and adopted along with one that uses a newer component"
     with scenarios {
-  with_server(() => {
-    (lia, ana) = (new_maintainer("lia"), new_designer("ana", "pix"))
-    release(lia, card_library())
-    _ = new_screen(ana, "pix", [instance("c", "card")], screen_labels())
-
+  with_checkout((lia, checkout) => {
+    ana = checkout.designer
     release(lia, [("chip", chip())])
     team = each("pix", "cards")
     ajuda = Override { target: "h/label", set: :text("Ajuda") }

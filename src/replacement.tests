@@ -1,15 +1,13 @@
 import json
 import server/scenarios { Reply, TestClient }
+import ./checkouts { Checkout, with_checkout }
 import ./design { Layer, Override }
 import ./replies { screen_outcomes }
 import ./samples {
-  botao, button_with, card_library, component, instance, label_as, label_extracted, label_rebuilt,
-  label_split, layer, screen_labels, text_with, two_buttons,
+  botao, button_with, card_library, component, label_as, label_extracted, label_rebuilt,
+  label_split, layer, text_with, two_buttons,
 }
-import ./scenes {
-  draft_of, new_designer, new_screen, publish, release, restate, stating, with_draft,
-}
-import ./screens { Rendered }
+import ./scenes { draft_of, publish, release, restate, stating, with_draft }
 
 fn bad_key(reply: Reply) -> Text {
   expect reply.status() == 422 and reply.text_at("error") == "bad_replacement"
@@ -169,29 +167,9 @@ test "overrides that are sent are taken as written, even with replacements" with
   })
 }
 
-// A team's screen with one card, which says "Pagar" on one button and "Voltar" on the other.
-pub data Checkout { designer: TestClient, path: Text }
-
-pub fn Checkout.new(team: Str) -> Checkout {
-  designer = new_designer("of-{team}", team)
-  path = new_screen(designer, team, [instance("c", "card")], screen_labels())
-  Checkout { designer, path }
-}
-
-pub fn Checkout.adopt(self, number: Int) {
-  asked = json.object().put("release", number).finish()
-  expect @designer.post("{@path.cut_text("/screens/").0}/adopt", asked).status() == 200
-}
-
-// The paths of the layers that say this.
-pub fn Checkout.saying(self, words: Str) -> List<Text> {
-  rendered = json.decode<Rendered>(@designer.get("{@path}/rendered").body)
-  rendered.layers.filter(it => it.content == :text(words)).map(it => it.path)
-}
-
 test "overrides follow a label into a text component, once their team adopts" with scenarios {
   with_draft(card_library() + [("text", text_with("value"))], (lia, draft) => {
-    checkout = Checkout("pix")
+    checkout = Checkout()
     restate(lia, draft, "button", label_extracted(), `{"label":"label/value"}`)
     expect screen_outcomes(lia.get("{draft}/preview/screens"))
       == "Pagar moved c/pay/label/value, Voltar moved c/cancel/label/value"
@@ -205,7 +183,7 @@ test "overrides follow a label into a text component, once their team adopts" wi
 
 test "overrides leave a label whose id is reused" with scenarios {
   with_draft(card_library(), (lia, draft) => {
-    _ = Checkout("pix")
+    _ = Checkout()
     legal = button_with(Layer { ..botao(), name: "Legal" })
     button = component(legal.layers + [layer("main", "Label", :text("Continuar"))])
     restate(lia, draft, "button", button, `{"label":"main"}`)
@@ -221,7 +199,7 @@ test "overrides leave a label whose id is reused" with scenarios {
 test "overrides go with a listed button, and give way to one that takes their button's place"
     with scenarios {
   with_draft(card_library(), (lia, draft) => {
-    _ = Checkout("pix")
+    _ = Checkout()
     restate(lia, draft, "button", label_as("title"), `{}`)
     restate(lia, draft, "card", two_buttons(), `{"pay":"cancel","cancel":"pay"}`)
     expect screen_outcomes(lia.get("{draft}/preview/screens"))
@@ -235,7 +213,7 @@ test "overrides go with a listed button, and give way to one that takes their bu
 
 test "a replacement settles a tie, and the card's wins over the button's" with scenarios {
   with_draft(card_library(), (lia, draft) => {
-    _ = Checkout("pix")
+    _ = Checkout()
     restate(lia, draft, "button", label_split(), `{"label":"top"}`)
     expect screen_outcomes(lia.get("{draft}/preview/screens"))
       == "Pagar moved c/pay/top, Voltar moved c/cancel/top"
@@ -250,7 +228,7 @@ test "a replacement only conflicts where the value that was overridden has chang
   with_draft(card_library(), (lia, draft) => {
     ok = Override { target: "pay/label", set: :text("OK") }
     release(lia, [("card", component(two_buttons().layers, [ok]))])
-    _ = Checkout("pix")
+    _ = Checkout()
     restate(lia, draft, "button", label_rebuilt("Continuar"), `{"label":"rotulo"}`)
     expect screen_outcomes(lia.get("{draft}/preview/screens"))
       == "Pagar moved c/pay/rotulo, Voltar conflict c/cancel/rotulo"
@@ -258,8 +236,7 @@ test "a replacement only conflicts where the value that was overridden has chang
 }
 
 test "skipping a release doesn't skip its replacements" with scenarios {
-  with_draft(card_library(), (lia, _) => {
-    checkout = Checkout("pix")
+  with_checkout((lia, checkout) => {
     release(lia, [("button", label_as("title"))])
     (draft, layers) = (draft_of(lia, []), label_rebuilt("Botão").layers + [botao()])
     restate(lia, draft, "button", component(layers), `{"title":"rotulo"}`)
@@ -278,7 +255,7 @@ test "skipping a release doesn't skip its replacements" with scenarios {
 
 test "a release's replacements aren't applied again to a screen that's on it" with scenarios {
   with_draft(card_library(), (lia, draft) => {
-    checkout = Checkout("pix")
+    checkout = Checkout()
     restate(lia, draft, "card", two_buttons(), `{"pay":"cancel","cancel":"pay"}`)
     expect publish(lia, draft).status() == 201
     checkout.adopt(2)
@@ -293,8 +270,8 @@ test "a release's replacements aren't applied again to a screen that's on it" wi
 
 test "a waiting override's candidates are replaced, whether or not its team stopped for the tie"
     with scenarios {
-  with_draft(card_library(), (lia, _) => {
-    (prompt, late) = (Checkout("pix"), Checkout("boleto"))
+  with_checkout((lia, prompt) => {
+    late = Checkout("boleto")
     release(lia, [("button", label_split())])
     prompt.adopt(2)
     draft = draft_of(lia, [])

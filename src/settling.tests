@@ -2,16 +2,15 @@
 import json
 import tasks
 import server/scenarios { Reply, TestClient }
-import ./replacement { Checkout }
+import ./checkouts { Checkout, with_checkout }
 import ./replies { is_stale, standing }
-import ./samples { card_library, label_saying }
-import ./scenes { new_designer, release, release_notice, with_draft }
+import ./samples { label_saying }
+import ./scenes { new_designer, release, release_notice }
 
 // Gives the scene a maintainer, and a screen at revision 2 whose labels are in conflict. Release 3,
 // which it hasn't adopted, gives the labels' id to a legal notice.
 fn with_conflicts(scene: fn(TestClient, Checkout)) {
-  with_draft(card_library(), (lia, _) => {
-    checkout = Checkout("pix")
+  with_checkout((lia, checkout) => {
     release(lia, [("button", label_saying("Continuar"))])
     checkout.adopt(2)
     expect standing(checkout.read()) == "Pagar conflict c/pay/label, Voltar conflict c/cancel/label"
@@ -22,11 +21,9 @@ fn with_conflicts(scene: fn(TestClient, Checkout)) {
   })
 }
 
-fn Checkout.read(self) -> Reply { @designer.get(@path) }
-
 // The route that settles its first unresolved override.
-fn Checkout.settling(self) -> Text {
-  "{@path}/overrides/{@designer.get(@path).text_at("unresolved.0.id")}/settle"
+fn first_to_settle(checkout: Checkout) -> Text {
+  "{checkout.path}/overrides/{checkout.read().text_at("unresolved.0.id")}/settle"
 }
 
 fn choice(target: Str, revision: Int) -> Text {
@@ -36,7 +33,7 @@ fn choice(target: Str, revision: Int) -> Text {
 test "I don't settle on a notice that a teammate's adoption has put at the path that I read"
     with scenarios {
   with_conflicts((_, checkout) => {
-    (ana, pagar) = (checkout.designer, checkout.settling())
+    (ana, pagar) = (checkout.designer, first_to_settle(checkout))
     expect new_designer("bia", "pix").post("/teams/pix/adopt", `{"release":3}`).status() == 200
 
     expect is_stale(ana.post(pagar, choice("c/pay/label", 2)))
@@ -53,7 +50,7 @@ test "I don't settle on a notice that a teammate's adoption has put at the path 
 test "settling checks access and finds the screen, and then its revision comes before the rest"
     with scenarios {
   with_conflicts((lia, checkout) => {
-    (ana, pagar) = (checkout.designer, checkout.settling())
+    (ana, pagar) = (checkout.designer, first_to_settle(checkout))
     checkout.adopt(3)
     stale = choice("c/pay/main", 3)
     expect ana.post(pagar, stale).status() == 200
@@ -62,7 +59,7 @@ test "settling checks access and finds the screen, and then its revision comes b
     again = ana.post(pagar, choice("c/pay/main", 4))
     expect again.status() == 409 and again.text_at("error") == "already_settled"
 
-    voltar = checkout.settling()
+    voltar = first_to_settle(checkout)
     expect is_stale(ana.post("{checkout.path}/overrides/unknown/settle", stale))
     expect is_stale(ana.post(voltar, choice("c/cancel/unknown", 3)))
     expect ana.post(voltar.replace(checkout.path, "/teams/pix/screens/unknown"), stale).status()
@@ -82,7 +79,7 @@ test "settling checks access and finds the screen, and then its revision comes b
 
 test "settling that races with an adoption never lands on the notice" with scenarios {
   with_conflicts((_, checkout) => {
-    (pagar, bia) = (checkout.settling(), new_designer("bia", "pix"))
+    (pagar, bia) = (first_to_settle(checkout), new_designer("bia", "pix"))
     statuses = simulate(only: [], () => {
       tasks.map_index(2, i => if i == 0 {
         checkout.designer.post(pagar, choice("c/pay/label", 2)).status()
