@@ -2,8 +2,10 @@ import tasks
 import server/scenarios { Reply, TestClient, kill, start }
 import ./checkouts { Checkout, with_checkout }
 import ./design { Layer, Override }
-import ./replies { is_stale }
-import ./samples { component, green_background, instance, label_as, layer }
+import ./replies { is_stale, listed_in, refusal, standing }
+import ./samples {
+  component, green_background, instance, label_as, label_saying, layer, with_notice,
+}
 import ./scenes { new_designer, new_maintainer, new_screen, release, with_server }
 
 fn release_labels(maintainer: TestClient, ids: [Str]) {
@@ -62,6 +64,54 @@ test "a team adopts screen by screen, from different releases, and never goes ba
     for screen in [first, second] {
       expect ana.get(screen).text_at("overrides.0.target") == "ok/newest"
     }
+  })
+}
+
+// The library's text in each of a screen's conflicts.
+fn library_texts(checkout: Checkout) -> List<Text> {
+  listed_in(checkout.read(), "unresolved").map(it => {
+    some(:text(words)) = it.doubt?.library_value else panic("it's a conflict over a text")
+    words
+  })
+}
+
+const both_in_conflict = "Pagar conflict c/pay/label, Voltar conflict c/cancel/label"
+
+test "a conflict stays if the library takes up the designer's value, but doesn't begin then"
+    with scenarios {
+  with_checkout((lia, prompt) => {
+    late = prompt.another()
+    release(lia, [("button", label_saying("Continuar"))])
+    prompt.adopt_alone(2)
+    release(lia, [("button", label_saying("Pagar"))])
+    prompt.adopt(3)
+
+    expect standing(prompt.read()) == both_in_conflict
+    expect library_texts(prompt) == ["Pagar", "Pagar"]
+    expect standing(late.read()) == "Pagar at c/pay/label, Voltar conflict c/cancel/label"
+  })
+}
+
+test "retyping an accent in the library's text is a conflict" with scenarios {
+  with_checkout((lia, checkout) => {
+    retyped = "Bota\u{303}o"
+    release(lia, [("button", label_saying(retyped))])
+    checkout.adopt(2)
+    expect standing(checkout.read()) == both_in_conflict
+    expect library_texts(checkout) == [retyped, retyped]
+  })
+}
+
+test "skipping a release that states nothing can show an override on a reused id" with scenarios {
+  with_checkout((lia, prompt) => {
+    late = prompt.another()
+    release(lia, [("button", label_as("main"))])
+    prompt.adopt_alone(2)
+    release(lia, [("button", component(with_notice()))])
+    prompt.adopt(3)
+
+    expect standing(prompt.read()) == "Pagar at c/pay/main, Voltar at c/cancel/main"
+    expect standing(late.read()) == both_in_conflict and library_texts(late) == ["Termos", "Termos"]
   })
 }
 
@@ -281,5 +331,21 @@ test "a refused adoption doesn't use up its key, and a retry is only for the tea
 
     expect root.delete(seat).status() == 204
     expect adopt_at(keyed, [(checkout.id, 1)]).status() == 403
+  })
+}
+
+test "a key isn't for another request, and a retry after a promotion does nothing" with scenarios {
+  with_checkout((lia, checkout) => {
+    release(lia, [("button", label_saying("Continuar"))])
+    keyed = checkout.designer.with_header("idempotency-key", "k")
+    expect adopt_second(keyed).status() == 200
+
+    named = json.object().put("release", 2).put("screens", [checkout.id]).finish()
+    expect refusal(keyed.post("/teams/pix/adopt", named)) == "409 key_reused"
+
+    role = "/members/{checkout.designer.get("/me").text_at("id")}/role"
+    expect scenes.log_in("root").put(role, `{"role":"maintainer"}`).status() == 204
+    expect refusal(adopt_second(keyed)) == "409 already_done"
+    expect checkout.read().int_at("revision") == 2
   })
 }

@@ -46,6 +46,12 @@ pub fn Checkout.adopt(self, number: Int) {
   expect @designer.post("/teams/{@team}/adopt", asked).status() == 200
 }
 
+// Just this screen adopts it.
+pub fn Checkout.adopt_alone(self, number: Int) {
+  asked = json.object().put("release", number).put("screens", [@id]).finish()
+  expect @designer.post("/teams/{@team}/adopt", asked).status() == 200
+}
+
 pub fn Checkout.accept(self, revision: Int) -> Reply {
   @designer.post("{@path}/accept", json.object().put("revision", revision).finish())
 }

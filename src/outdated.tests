@@ -1,18 +1,21 @@
 // A release that changes what's inside a drafted component can change what the draft's paths mean.
 import json
 import server/scenarios { TestClient }
+import ./checkouts { with_checkout }
 import ./design { Component, Layer, Override }
 import ./expansion { Expansion, expand }
 import ./library { Components, Library }
 import ./proposal { overlaid }
 import ./releases { outdated_in }
 import ./replacement { Replacements }
-import ./replies { overrides_in }
+import ./replies { is_stale, overrides_in, refusal }
 import ./samples {
-  Parts, add_release, botao, cancel_button, card_library, chip, component, components_in, framed,
-  instance, label_saying, layer, nested_library,
+  Parts, add_release, botao, button_with, cancel_button, card_library, chip, component,
+  components_in, framed, instance, label_saying, layer, nested_library,
 }
-import ./scenes { publish, publish_over, release, release_notice, restate, send_layers, with_draft }
+import ./scenes {
+  draft_of, publish, publish_over, release, release_notice, restate, send_layers, with_draft,
+}
 import ./state { Draft, Release, State, Unsent, empty_state }
 
 fn offer(target: Str) -> Component {
@@ -45,6 +48,23 @@ test "moving the base of an outdated draft rewrites nothing" with scenarios {
     expect outdated(lia, draft) == `["offer"]`
     expect publish_over(lia, draft, 2).status() == 201
     expect overrides_in(lia.get("/releases/3/components/offer")) == offer("c/pay/label").overrides
+  })
+}
+
+test "moving the base is an edit, and moving it back outdates the draft again" with scenarios {
+  with_checkout((lia, _) => {
+    draft = draft_of(lia, [("button", button_with(Layer { ..botao(), name: "Caption" }))])
+    expect lia.get(draft).int_at("revision") == 2
+    release(lia, [("button", label_saying("Continuar"))])
+
+    expect lia.put("{draft}/base", `{"release":2}`).int_at("revision") == 3
+    expect outdated(lia, draft) == `[]`
+    expect lia.put("{draft}/base", `{"release":1}`).int_at("revision") == 4
+    expect outdated(lia, draft) == `["button"]`
+
+    expect is_stale(lia.post("{draft}/publish", `{"revision":3}`))
+    expect refusal(lia.post("{draft}/publish", `{"revision":4}`)) == "409 outdated"
+    expect refusal(lia.put("{draft}/base", `{"release":0}`)) == "422 unknown_release"
   })
 }
 

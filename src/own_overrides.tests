@@ -1,7 +1,7 @@
 // What replacements and newer releases do to the overrides that a drafted component has of its own.
 import json
 import server/scenarios { Reply, TestClient, kill, start }
-import ./checkouts { Checkout }
+import ./checkouts { Checkout, with_checkout }
 import ./design { Component, Content, Layer, Override }
 import ./proposal { Effect, propose, shown_overrides }
 import ./replacement { Replacements }
@@ -17,6 +17,7 @@ import ./scenes {
 }
 import ./screens { Rendered }
 import ./state { Unsent, empty_state }
+import ./update { Change }
 
 test "buttons that swap ids keep their labels" with scenarios {
   with_draft(card_library(card_labels()), (lia, draft) => {
@@ -233,6 +234,35 @@ test "the preview lists a drafted card's changes just as it does an undrafted on
     wrapped = two_buttons().layers.map(it => Layer { ..it, name: "New / {it.name}", parent: "row" })
     send_layers(lia, draft, "card", [layer("row", "Row", :frame)] + wrapped)
     expect lia.get("{draft}/preview").json_at("components") == undrafted
+  })
+}
+
+// Where the preview says that the card's first override was and would be, as a designer sees it.
+fn locations(lia: TestClient, draft: Str) -> (Text?, Text?) {
+  change = json.decode<Change>(lia.get("{draft}/preview").json_at("components.0.changes.0"))
+  (change.from_location, change.to_location)
+}
+
+test "a card's label has locations inside its button, and none if it's written and lost"
+    with scenarios {
+  with_checkout((lia, _) => {
+    released = component(two_buttons().layers, [card_labels()[0]])
+    release(lia, [("card", released)])
+    (draft, button) = (draft_of(lia, []), label_rebuilt("Botão").layers)
+    wrapped = Layer { ..pay_button(), parent: "row" }
+    send_layers(lia, draft, "card", [layer("row", "Row", :frame), wrapped, cancel_button()])
+    send_layers(lia, draft, "button", button)
+    expect own_outcomes(lia, draft) == "Confirmar uncertain pay/rotulo, card blocked"
+    expect locations(lia, draft) == (some("Label"), none)
+    expect not lia.get("{draft}/preview").contains(`"to":`)
+
+    send_layers(lia, draft, "button", button, `{"label":"rotulo"}`)
+    expect own_outcomes(lia, draft) == "Confirmar moved pay/rotulo"
+    expect locations(lia, draft) == (some("Label"), some("Background / Rótulo"))
+
+    restate(lia, draft, "card", released, `{}`)
+    expect own_outcomes(lia, draft) == "Confirmar lost, pay/label removed, card blocked"
+    expect locations(lia, draft) == (none, none)
   })
 }
 

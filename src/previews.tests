@@ -1,10 +1,10 @@
-import server/scenarios { Reply }
+import server/scenarios { Reply, TestClient }
 import ./checkouts { with_checkout }
 import ./design { Component, Layer, Override }
-import ./replies { changes_in, outcome }
+import ./replies { changes_in, outcome, refusal }
 import ./samples {
-  botao, cancel_button, card_library, chip, component, green_background, instance, label_as,
-  label_saying, layer, pay_button, screen_labels, wrapped_buttons,
+  botao, button_with, cancel_button, card_library, chip, component, green_background, instance,
+  label_as, label_saying, layer, pay_button, screen_labels, wrapped_buttons,
 }
 import ./scenes {
   draft_of, new_designer, new_maintainer, new_screen, publish, release, restate, with_server,
@@ -206,5 +206,55 @@ test "a screen that's behind is previewed and adopted along with one that uses a
     adopted = ana.post("/teams/pix/adopt", `{"release":3}`)
     expect adopted.status() == 200 and adopted.int_at("screens.size") == 2
     for at in 0..2 { expect adopted.int_at("screens.{at}.unresolved") == 0 }
+  })
+}
+
+test "a preview names a screen that would be too large, which doesn't stop the release"
+    with scenarios {
+  with_checkout((lia, checkout) => {
+    ana = checkout.designer
+    buttons = List.filled_by(200, i => instance("b{i}", "button"))
+    large = ana.get(new_screen(ana, "pix", buttons, [])).text_at("id")
+    frames = List.filled_by(48, i => layer("f{i}", "Frame", :frame))
+    draft = draft_of(lia, [("button", component(button_with(botao()).layers + frames))])
+
+    preview = lia.get("{draft}/preview/screens")
+    screens = json.decode<List<ScreenPreview>>(preview.json_at("items"))
+    expect preview.status() == 200 and screens.map(it => it.id) == [checkout.id, large]
+    expect screens[0].flaw is none and screens[1].flaw == :too_many_layers
+    (refused, picture) = (
+      lia.get("{draft}/preview/screens/pix/{large}"),
+      lia.get("{draft}/preview/screens/pix/{checkout.id}"),
+    )
+    expect refusal(refused) == "422 too_many_layers" and picture.status() == 200
+
+    expect publish(lia, draft).status() == 201
+    for (path, of_draft) in [("", preview), ("/{large}", refused), ("/{checkout.id}", picture)] {
+      of_release = ana.get("/teams/pix/preview/2/screens{path}")
+      expect of_release.status() == of_draft.status() and of_release.body == of_draft.body
+    }
+  })
+}
+
+// The field of each item of a list that's read one at a time, until its `next` is null.
+fn one_by_one(reader: TestClient, path: Str, field: Str) -> List<List<Text>> {
+  var pages = List<List<Text>>(), page = reader.get("{path}?limit=1")
+  loop {
+    pages.push(column(page, "items", field))
+    if page.json_at("next") == "null" { return pages }
+
+    page = reader.get("{path}?limit=1&from={page.text_at("next").percent_encode()}")
+  }
+}
+
+test "a preview's pages skip a screen that isn't behind, and releases are listed newest first"
+    with scenarios {
+  with_checkout((lia, first) => {
+    (second, third) = (first.another(), first.another())
+    release(lia, [("button", label_saying("Continuar"))])
+    second.adopt_alone(2)
+    expect one_by_one(first.designer, "/teams/pix/preview/2/screens", "id")
+      == [[first.id], [third.id]]
+    expect one_by_one(first.designer, "/releases", "number") == [["2"], ["1"]]
   })
 }

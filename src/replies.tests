@@ -6,6 +6,9 @@ import ./proposal { Effect }
 import ./screens { OverrideView }
 import ./update { Change }
 
+// A failure's status and code, as in "409 outdated".
+pub fn refusal(reply: Reply) -> Text { "{reply.status()} {reply.text_at("error")}" }
+
 // `at` is the screen that the reply has to name, if any.
 pub fn is_stale(reply: Reply, at: Str? = none) -> Bool {
   reply.status() == 409
