@@ -1,11 +1,12 @@
 import ./adoptions { goal_of }
 import ./design { Content, Layer, Override, Setting }
 import ./expansion { expand, has_target, location_of }
-import ./proposal { Edits, overlaid, propose }
+import ./library { overlaid }
+import ./proposal { propose }
 import ./replacement { Stated }
 import ./samples {
-  Parts, Picks, Version, add_release, component, components_of, instance, named, nested_library,
-  picked, sample_names_in,
+  Parts, Picks, Version, add_release, as_sent, component, components_of, instance, named,
+  nested_library, picked, sample_names_in,
 }
 import ./state { Release, empty_state }
 
@@ -102,8 +103,7 @@ test "a component's overrides fare just as a screen's would" (first: Version, se
   library = Library.of(components_of(first))
   screen = fully_overridden(library)
   page = named([("page", component(screen.layers, screen.showing()))])
-  proposal =
-    propose(overlaid(components_of(first), page), Edits { components: components_of(second) })
+  proposal = propose(overlaid(components_of(first), page), as_sent(components_of(second)))
 
   showing = adopted(screen, library, proposal.library).showing()
   expect proposal.library.get("page")?.overrides == showing

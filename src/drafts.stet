@@ -5,13 +5,14 @@ import server/http { Created, Reply, Request, Response }
 import server/verbs { Verbs }
 import ./access { Maintainer }
 import ./design { Component, Layers, Overrides, Title }
+import ./draft { Drafted, laid_over }
 import ./flaw { Flaw }
 import ./library { cycle_through }
 import ./paging { Page, Wanted }
 import ./proposal { shown_overrides }
 import ./replacement { Replacements }
 import ./slug { Slug }
-import ./state { database, Draft, State, Unsent }
+import ./state { database, Draft, State }
 
 const max_open_drafts = 100
 
@@ -79,26 +80,11 @@ fn set_base(by: Maintainer, request: Request, draft: Str, new: NewBase) -> Respo
 pub data ComponentView { layers: Layers, overrides: Overrides, replacements: Replacements }
 pub ComponentView is Json
 
-pub fn ComponentView.of(component: Component, take replacements: Replacements?) -> ComponentView {
-  Component { layers, overrides } = component
-  ComponentView { layers, overrides, replacements: replacements else Map() }
-}
-
 fn show_component(_: Maintainer, request: Request, draft: Str, component: Slug) -> ComponentView {
   database.read(request, state => {
-    drafted = error.found(state.drafted.get((draft, component)))
-
-    // The whole library is only loaded if there's an override that may have moved.
-    overrides = if not state.unsent_overrides.has((draft, component)) {
-      drafted.overrides
-    } else if (state.latest_version(component)?.overrides else []).is_empty() {
-      []
-    } else {
-      shown_overrides(state.components_at(state.latest_release()), state.edits_in(draft), component)
-    }
-
-    shown = Component { layers: drafted.layers, overrides }
-    ComponentView.of(shown, state.drafted_replacements.get((draft, component)))
+    drafted = error.found(state.drafted_in(draft, component))
+    overrides = shown_overrides(state, draft, component, drafted)
+    ComponentView { layers: drafted.saved.layers, overrides, replacements: drafted.replacements }
   })
 }
 
@@ -116,18 +102,10 @@ fn put_component(
 ) -> Response {
   database.write(request, by.caller, (state, _) => {
     _ = error.found(state.drafts.get(draft))
-    overrides = new.overrides else state.drafted.get((draft, component))?.overrides else []
-    drafted = Frozen.of(Component { layers: new.layers, overrides })
-    replacements =
-      new.replacements else state.drafted_replacements.get((draft, component)) else Map()
-    is_unsent = new.overrides is none
-      and (state.unsent_overrides.has((draft, component))
-        or not state.drafted.has((draft, component)))
-    edit_component(edit state, draft, component, Rewrite {
-      component: drafted,
-      replacements,
-      is_unsent,
-    })
+    earlier = state.drafted_in(draft, component)
+    sent = new.overrides else earlier?.sent()
+    replacements = new.replacements else earlier?.replacements else Map()
+    edit_component(edit state, draft, component, Drafted(new.layers, sent, replacements))
   })
 }
 
@@ -138,22 +116,12 @@ fn revert_component(by: Maintainer, request: Request, draft: Str, component: Slu
   })
 }
 
-// All that a draft holds for one component.
-data Rewrite { component: Frozen<Component>, replacements: Replacements, is_unsent: Bool }
-
 // Refuses an edit that leaves the draft with a flaw, such as a cycle. But a newer release can give
 // a draft more flaws than one edit could mend, and then the components that it has may be edited.
 // Even so, the edited one is never left in a cycle.
-fn edit_component(edit state: State, id: Str, name: Str, new: Rewrite?) -> Response {
+fn edit_component(edit state: State, id: Str, name: Str, new: Drafted?) -> Response {
   is_repair = state.drafted.has((id, name)) and flaw_in(state, id) is not none
-  state.drafted.remove((id, name))
-  state.drafted_replacements.remove((id, name))
-  state.unsent_overrides.remove((id, name))
-  if new is some(Rewrite { component, replacements, is_unsent }) {
-    state.drafted.put((id, name), component)
-    if not replacements.is_empty() { state.drafted_replacements.put((id, name), replacements) }
-    if is_unsent { state.unsent_overrides.put((id, name), Unsent {}) }
-  }
+  state.save_drafted(id, name, new)
 
   // A cycle is reported ahead of any other kind of flaw.
   flaw = if is_repair { none } else { flaw_in(state, id) }
@@ -170,6 +138,6 @@ fn edit_component(edit state: State, id: Str, name: Str, new: Rewrite?) -> Respo
 
 fn flaw_in(state: State, id: Str) -> Flaw? {
   released = state.components_at(state.latest_release())
-  _ = state.edits_in(id).laid_over(released) catch flaw { return flaw }
+  _ = laid_over(state.edits_in(id), released) catch flaw { return flaw }
   none
 }

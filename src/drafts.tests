@@ -132,7 +132,7 @@ fn is_flawed(holdings: Holdings) -> Bool {
   holdings.any((name, holds) => holds.has(3) or is_in_cycle(holdings, name))
 }
 
-fn laid_over(take released: Holdings, drafted: Holdings) -> Holdings {
+fn with_drafted(take released: Holdings, drafted: Holdings) -> Holdings {
   for name, holds in drafted { released[name] = holds }
   released
 }
@@ -159,7 +159,7 @@ test "whatever is released meanwhile, no edit leaves its component in a cycle, a
     draft = draft_of(lia, [])
     for Edit { name, holds, is_released } in flawed_start() + edits[..] {
       if is_released {
-        next = laid_over(released, Map.of_pairs([(name, holds else Set())]))
+        next = with_drafted(released, Map.of_pairs([(name, holds else Set())]))
         if next == released or is_flawed(next) { continue }
 
         scenes.release(lia, [("c{name}", holding(next[name]))])
@@ -179,8 +179,8 @@ test "whatever is released meanwhile, no edit leaves its component in a cycle, a
         lia.delete(path)
       }
 
-      after = laid_over(released, edited)
-      is_repair = drafted.has(name) and is_flawed(laid_over(released, drafted))
+      after = with_drafted(released, edited)
+      is_repair = drafted.has(name) and is_flawed(with_drafted(released, drafted))
       if is_in_cycle(after, name) or (is_flawed(after) and not is_repair) {
         expect reply.status() == 422 and lia.get(draft).body == before
         if is_in_cycle(after, name) { expect reply.text_at("error") == "contains_itself" }

@@ -14,6 +14,14 @@ pub const max_library_layers = 100_000
 // Components by name. They're frozen because many releases share each one.
 pub type Components = Map<Text, Frozen<Component>>
 
+pub fn overlaid(released: Components, drafted: Components) -> Components {
+  claim every name, component in drafted { result.get(name) == component }
+
+  var components = released
+  for name, component in drafted { components[name] = component }
+  components
+}
+
 // How many layers something has and how deep they go, counting those inside its instances.
 pub data Extent { layers: Int = 0, depth: Int = 0 }
 

@@ -4,8 +4,7 @@ import server/scenarios { TestClient }
 import ./checkouts { with_checkout }
 import ./design { Component, Layer, Override }
 import ./expansion { Expansion, expand }
-import ./library { Components, Library }
-import ./proposal { overlaid }
+import ./library { Components, Library, overlaid }
 import ./releases { outdated_in }
 import ./replacement { Replacements }
 import ./replies { is_stale, overrides_in, refusal }
@@ -164,8 +163,8 @@ test "whatever is released, the paths that I wrote mean what they did at my base
     if drafted[at] is some(it) { state.add_drafted(name, mine[name].layers, it.sent) }
   }
 
-  (released, edits) =
-    (List.filled_by(4, it => state.components_at(it)), state.components_in_draft("d"))
+  released = List.filled_by(4, it => state.components_at(it))
+  edits = Map.of_pairs(state.edits_in("d").map((name, it) => (name, it.saved)))
   changed = names.filter(
     name => [1, 2, 3].any(it => it > base and released[it].get(name) != released[it - 1].get(name))
   )

@@ -3,13 +3,14 @@ import json
 import server/scenarios { Reply, TestClient, kill, start }
 import ./checkouts { Checkout, with_checkout }
 import ./design { Component, Content, Layer, Override }
+import ./library { Library }
 import ./proposal { Effect, propose, shown_overrides }
 import ./replacement { Replacements }
 import ./replies { overrides_in, own_outcomes, screen_outcomes }
 import ./samples {
-  Few, arrow, botao, button_with, cancel_button, card_labels, card_library, component, framed,
-  instance, label_as, label_rebuilt, label_saying, label_split, layer, named, pay_button, swap,
-  swapped, text_with, two_buttons, with_arrow, with_notice,
+  Few, add_release, arrow, botao, button_with, cancel_button, card_labels, card_library, component,
+  framed, instance, label_as, label_rebuilt, label_saying, label_split, layer, named, pay_button,
+  swap, swapped, text_with, two_buttons, with_arrow, with_notice,
 }
 import ./scenes {
   draft_of, new_designer, new_maintainer, new_screen, publish, publish_over, release,
@@ -352,7 +353,9 @@ test "the copy that an older server saved with an unsent card is ignored" {
   released = named(card_library(latest, button: component(with_notice())))
   proposal = propose(released, state.edits_in("d"), with_removed: true)
   expect proposal.changed["card"].overrides == latest and proposal.effects.is_empty()
-  expect shown_overrides(released, state.edits_in("d"), "card") == latest
+
+  add_release(edit state, Library.of(released))
+  expect shown_overrides(state, "d", "card", state.edits_in("d")["card"]) == latest
 }
 
 test "while the draft has a flaw, the card is read with its labels at their released targets"

@@ -1,7 +1,10 @@
 import ./design { Layer }
+import ./library { overlaid }
 import ./samples {
-  Nesting, Picks, Version, components_of, component, instance, layer, named, picked,
+  Nesting, Picks, Version, add_release, as_sent, component, components_of, instance, layer, named,
+  picked,
 }
+import ./state { empty_state }
 
 fn label() -> Layer { layer("label", "Label", :text("Botão")) }
 
@@ -21,7 +24,7 @@ fn released() -> Components {
 }
 
 fn with_button(take layers: List<Layer>) -> Proposal {
-  propose(released(), Edits { components: named([("button", component(layers))]) })
+  propose(released(), as_sent(named([("button", component(layers))])))
 }
 
 fn statuses(proposal: Proposal) -> List<Text> {
@@ -54,7 +57,7 @@ test "an override inside a component that has no sure destination blocks the rel
 test "a drafted component's overrides have to have targets as they're written" {
   button = component([Layer { ..label(), id: "new" }])
   components = named([("button", button), ("card", released()["card"].value)])
-  proposal = propose(released(), Edits { components })
+  proposal = propose(released(), as_sent(components))
   expect proposal.effects[0].component == "card" and proposal.effects[0].is_blocking()
 }
 
@@ -88,20 +91,19 @@ test "with any replacements or none, unsent overrides go where a screen's do, an
 ) {
   (before, after) = nesting.libraries()
   (first, names) = (colored(before), ["c0", "c1", "c2", "c3"])
-  components = Map.of(names, name => {
+  stated = picked(picks, names, before, after)
+  var state = empty_state()
+  add_release(edit state, Library.of(first))
+  for name in names {
     layers = after.get(name)?.layers else panic("a nesting has all four")
-    (Text(name), Frozen.of(component(layers, if is_sent { first[name].overrides } else { [] })))
-  })
-
-  edits = Edits {
-    components,
-    stated: picked(picks, names, before, after),
-    unsent: Set.of(if is_sent { [] } else { components.keys() }),
+    sent = if is_sent { some(first[name].overrides) } else { none }
+    state.save_drafted("d", name, Drafted(layers, sent, stated.get(name) else Map()))
   }
 
+  edits = state.edits_in("d")
   (proposal, overrides) = (propose(first, edits, with_removed: true), first["c3"].overrides)
   places = places_on_screen(Library.of(first), proposal, overrides)
-  drafted_layers = expand(after, components["c3"].layers, [])
+  drafted_layers = expand(after, edits["c3"].saved.layers, [])
 
   var expected = List<Override>(), shown = List<Override>(), removed = List<Override>()
   for at, override in overrides {
@@ -120,7 +122,7 @@ test "with any replacements or none, unsent overrides go where a screen's do, an
   expect proposal.library.get("c3")?.overrides == expected
   expect (effect?.is_blocking() else false) == (expected.size < overrides.size)
   expect (effect?.removed else []) == removed
-  expect shown_overrides(first, edits, "c3") == shown
+  expect shown_overrides(state, "d", "c3", edits["c3"]) == shown
 }
 
 // These components, each with words of its own on every inner text and a color on the other layers.
@@ -142,20 +144,20 @@ fn customized(library: Library, names: [Str]) -> Components {
 // of the others in that draft too, with just its released layers.
 fn expect_drafting_to_change_nothing(before: Library, after: Library, names: [Str], picks: Picks) {
   first = customized(before, names)
-  var edits = Edits { components: Components(), stated: picked(picks, names, before, after) }
+  stated = picked(picks, names, before, after)
+  var edits = Edits()
   for name in names {
-    if before.get(name) != after.get(name) or edits.stated.has(name) {
-      edits.components[name] = after.get(name) else panic("it has those that are named")
-      _ = edits.unsent.add(name)
+    if before.get(name) != after.get(name) or stated.has(name) {
+      layers = after.get(name)?.layers else panic("it has those that are named")
+      edits[name] = Drafted(layers, sent: none, replacements: stated.get(name) else Map())
     }
   }
 
   proposal = propose(first, edits)
   for name in names {
-    if edits.components.has(name) { continue }
+    if edits.has(name) { continue }
 
-    edits.components[name] = Frozen.of(component(first[name].layers))
-    _ = edits.unsent.add(name)
+    edits[name] = Drafted(first[name].layers, sent: none)
     expect propose(first, edits) == proposal
   }
 }

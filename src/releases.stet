@@ -5,9 +5,9 @@ import server/http { Created, Reply, Request, Response, SignedIn }
 import server/verbs { Verbs }
 import ./access { Maintainer }
 import ./drafts { ComponentView }
-import ./library { Components, components_around }
+import ./library { Components, components_around, overlaid }
 import ./paging { Page, Wanted }
-import ./proposal { Proposal, overlaid, propose }
+import ./proposal { Proposal, propose }
 import ./replacement { Stated }
 import ./slug { Slug }
 import ./state { database, Release, State }
@@ -35,10 +35,10 @@ pub fn outdated_in(state: State, draft: Str) -> List<Text> {
   if changed.is_empty() { return [] }
 
   (released, edits) = (state.components_at(state.latest_release()), state.edits_in(draft))
-  affected = components_around(released, changed)
-    .union(components_around(overlaid(released, edits.components), changed))
-  edits.components.keys().filter(name => {
-    if edits.has_written_paths(name) { affected.has(name) } else { changed.has(name) }
+  with_draft = overlaid(released, Map.of_pairs(edits.map((name, it) => (name, it.saved))))
+  affected = components_around(released, changed).union(components_around(with_draft, changed))
+  edits.keys().filter(name => {
+    if edits[name].has_written_paths() { affected.has(name) } else { changed.has(name) }
   })
 }
 
@@ -138,5 +138,6 @@ fn show_component(caller: SignedIn<Text>, release: Int, component: Slug) -> Comp
   state = database.state()
   version = error.found(find_release(state, caller, release).versions.get(component))
   saved = state.versions.get((component, version)) else panic("versions are never removed")
-  ComponentView.of(saved.value, state.replacements.get((release, component)))
+  replacements = state.replacements.get((release, component)) else Map()
+  ComponentView { layers: saved.layers, overrides: saved.overrides, replacements }
 }

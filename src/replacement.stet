@@ -20,21 +20,19 @@ pub type Replacements = Map<LayerPath, LayerPath?> where it.size <= max_replacem
 // The replacements of one draft or release, by component. It leaves out those that have none.
 pub type Stated = Map<Text, Replacements>
 
-// Fails unless each entry is for an old layer, and gives it a new one of its kind to itself, or
-// none.
-pub fn check_stated(stated: Stated, before: Library, after: Library) {
-  for name, replacements in stated {
-    old_layers = before.layers_of(name) else []  // A new component had none.
-    new_layers = after.layers_of(name) else panic("only a drafted component has replacements")
-    var taken = Set<Text>()
-    for from, replacement in replacements {
-      kind = find_kind(before, old_layers, from)
-      is_valid = kind is not none and match replacement {
-        some(to) => find_kind(after, new_layers, to) == kind and taken.add(to)
-        none => true
-      }
-
-      if not is_valid { fail Flaw { kind: :bad_replacement, at: from } }
+// Fails unless each of the component's entries is for an old layer, and gives it a new one of its
+// kind to itself, or none.
+pub fn check_replacements(name: Str, replacements: Replacements, before: Library, after: Library) {
+  old_layers = before.layers_of(name) else []  // A new component had none.
+  new_layers = after.layers_of(name) else panic("only a drafted component has replacements")
+  var taken = Set<Text>()
+  for from, replacement in replacements {
+    kind = find_kind(before, old_layers, from)
+    is_valid = kind is not none and match replacement {
+      some(to) => find_kind(after, new_layers, to) == kind and taken.add(to)
+      none => true
     }
+
+    if not is_valid { fail Flaw { kind: :bad_replacement, at: from } }
   }
 }

@@ -1,6 +1,7 @@
 // Short ways to write layers and libraries in tests.
 import json
 import ./design { Component, Content, Layer, Override }
+import ./draft { Drafted, Edits }
 import ./expansion { Expansion, expand_component }
 import ./library { Components, Library }
 import ./replacement { Stated }
@@ -18,6 +19,11 @@ pub fn component(take layers: List<Layer>, take overrides: List<Override> = []) 
 
 pub fn named(components: [(Str, Component)]) -> Components {
   Map.of(components, ((name, each)) => (Text(name), Frozen.of(each)))
+}
+
+// A draft in which each of these was sent with its overrides.
+pub fn as_sent(components: Components) -> Edits {
+  Map.of_pairs(components.map((name, it) => (name, Drafted(it.layers, it.overrides))))
 }
 
 pub fn library_of(components: [(Str, Component)]) -> Library { Library.of(named(components)) }

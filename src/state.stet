@@ -3,9 +3,9 @@ import server/saved_state { Tx }
 import server/store
 import ./access { Role }
 import ./design { Component, Title }
-import ./library { Components, Library, cycle_through, never_contains_itself }
+import ./draft { Drafted, Edits }
+import ./library { Components, Library, cycle_through, never_contains_itself, overlaid }
 import ./paths { can_set }
-import ./proposal { Edits, overlaid }
 import ./replacement { Replacements, Stated }
 import ./screen { Screen }
 import ./tracked { Tracked }
@@ -65,23 +65,45 @@ pub fn State.teams_of(self, member: Str) -> List<Text> {
   @seats.all_with_key(it => it.member, member).keys().map(key => key.0)
 }
 
-// The components that a draft adds or rewrites.
-pub fn State.components_in_draft(self, draft: Str) -> Components {
-  Map.of(@drafted.all().under(draft).to_list(), (((_, name), component)) => (name, component))
-}
-
-pub fn State.edits_in(self, draft: Str) -> Edits {
-  stated = @drafted_replacements.all().under(draft).to_list()
-  Edits {
-    components: @components_in_draft(draft),
-    stated: Map.of(stated, (((_, name), its)) => (name, its)),
-    unsent: Set.of(@unsent_overrides.all().under(draft).keys().map(key => key.1)),
+// A drafted component is kept in three tables, which these three read and write as one.
+pub fn State.drafted_in(self, draft: Str, name: Str) -> Drafted? {
+  Drafted {
+    saved: try @drafted.get((draft, name)),
+    is_sent: not @unsent_overrides.has((draft, name)),
+    replacements: @drafted_replacements.get((draft, name)) else Map(),
   }
 }
 
-// The latest release's components, with the draft's laid over them.
+pub fn State.edits_in(self, draft: Str) -> Edits {
+  var edits = Map.of(@drafted.all().under(draft).to_list(), (((_, name), saved)) => {
+    (name, Drafted { saved, is_sent: true, replacements: Map() })
+  })
+
+  for (_, name) in @unsent_overrides.all().under(draft).keys() { edits[name].is_sent = false }
+  for ((_, name), replacements) in take @drafted_replacements.all().under(draft).to_list() {
+    edits[name].replacements = replacements
+  }
+
+  edits
+}
+
+// With none, it takes the component out of the draft.
+pub fn State.save_drafted(edit self, draft: Str, name: Str, drafted: Drafted?) {
+  @drafted.remove((draft, name))
+  @drafted_replacements.remove((draft, name))
+  @unsent_overrides.remove((draft, name))
+
+  Drafted { saved, is_sent, replacements } = drafted else return
+  @drafted.put((draft, name), saved)
+  if not replacements.is_empty() { @drafted_replacements.put((draft, name), replacements) }
+  if not is_sent { @unsent_overrides.put((draft, name), Unsent {}) }
+}
+
+// The latest release's components with the draft's in their place, to see which holds which. The
+// drafted ones are as they were saved, so `laid_over` is what gives their overrides.
 pub fn State.components_with(self, draft: Str) -> Components {
-  overlaid(@components_at(@latest_release()), @components_in_draft(draft))
+  drafted = Map.of(@drafted.all().under(draft).to_list(), (((_, name), saved)) => (name, saved))
+  overlaid(@components_at(@latest_release()), drafted)
 }
 
 pub fn State.remove_draft(edit self, id: Str) {
