@@ -1,5 +1,6 @@
 // Moves screens to a newer library. A preview and a real adoption are the same work, and differ
 // only in what's done with the result.
+import ./change { Change, Locations }
 import ./flaw { Flaw }
 import ./itinerary { Goal, Leg, Travelers, legs_to }
 import ./library { Library }
@@ -7,7 +8,7 @@ import ./replacement { Stated }
 import ./screen { Screen, check_layers }
 import ./state { State }
 import ./tracked { Tracked }
-import ./update { Change, Locations, Update, is_carried }
+import ./update { Update, is_carried }
 
 // `flaw` says why `after` can't be saved, if the new components make it too large or too deep.
 pub type Adoption {

@@ -107,7 +107,7 @@ test "a component's overrides fare just as a screen's would" (first: Version, se
 
   showing = adopted(screen, library, proposal.library).showing()
   expect proposal.library.get("page")?.overrides == showing
-  expect proposal.effects.any(it => it.is_blocking()) == (showing.size < screen.overrides.size)
+  expect proposal.blocked() == if showing.size < screen.overrides.size { ["page"] } else { [] }
 }
 
 // Matches one override straight across, without any planning.

@@ -17,7 +17,7 @@ pub fn Drafted.new(
 }
 
 // The overrides that a maintainer has written for it, if it has been sent any list.
-pub fn Drafted.sent(self) -> Overrides? {
+pub fn Drafted.sent(self) -> read Overrides? {
   if @is_sent { some(@saved.overrides) } else { none }
 }
 
@@ -31,7 +31,7 @@ pub fn Drafted.over(self, released: Frozen<Component>?) -> Frozen<Component> {
 
 // Whether a maintainer has written any paths for it, in replacements or overrides.
 pub fn Drafted.has_written_paths(self) -> Bool {
-  not @replacements.is_empty() or not (@sent() else []).is_empty()
+  not @replacements.is_empty() or (@sent() is some(written) and not written.is_empty())
 }
 
 // The components that a draft adds or rewrites, by name.

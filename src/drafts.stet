@@ -103,7 +103,7 @@ fn put_component(
   database.write(request, by.caller, (state, _) => {
     _ = error.found(state.drafts.get(draft))
     earlier = state.drafted_in(draft, component)
-    sent = new.overrides else earlier?.sent()
+    sent: Overrides? = new.overrides else earlier?.sent()
     replacements = new.replacements else earlier?.replacements else Map()
     edit_component(edit state, draft, component, Drafted(new.layers, sent, replacements))
   })

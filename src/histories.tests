@@ -2,11 +2,11 @@
 // and between them the team edits its screens and adopts for some, so that others skip releases.
 import json { Json }
 import server/scenarios { TestClient }
+import ./change { Change }
 import ./design { Component, Layer, Override, Setting }
 import ./samples { Version, component, components_of, instance, layer }
 import ./scenes { draft_of, log_in, new_screen, publish, release, with_server }
 import ./screens { OverrideView, Rendered, RenderedLayer }
-import ./update { Change }
 
 type Which = Int where 0 <= it < 2
 

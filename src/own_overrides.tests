@@ -1,6 +1,7 @@
 // What replacements and newer releases do to the overrides that a drafted component has of its own.
 import json
 import server/scenarios { Reply, TestClient, kill, start }
+import ./change { Change }
 import ./checkouts { Checkout, with_checkout }
 import ./design { Component, Content, Layer, Override }
 import ./library { Library }
@@ -18,7 +19,6 @@ import ./scenes {
 }
 import ./screens { Rendered }
 import ./state { Unsent, empty_state }
-import ./update { Change }
 
 test "buttons that swap ids keep their labels" with scenarios {
   with_draft(card_library(card_labels()), (lia, draft) => {
@@ -351,8 +351,8 @@ test "the copy that an older server saved with an unsent card is ignored" {
   state.unsent_overrides.put(("d", "card"), Unsent {})
   latest = card_labels("pay/main", "cancel/main")
   released = named(card_library(latest, button: component(with_notice())))
-  proposal = propose(released, state.edits_in("d"), with_removed: true)
-  expect proposal.changed["card"].overrides == latest and proposal.effects.is_empty()
+  proposal = propose(released, state.edits_in("d"))
+  expect proposal.changed["card"].overrides == latest and proposal.into_effects().is_empty()
 
   add_release(edit state, Library.of(released))
   expect shown_overrides(state, "d", "card", state.edits_in("d")["card"]) == latest
@@ -391,9 +391,9 @@ test "in a draft that was saved before unsent lists were marked, a list counts a
   state.drafted.put(("d", "card"), Frozen.of(component(swapped(), card_labels())))
   state.drafted_replacements.put(("d", "card"), json.decode<Replacements>(swap))
   released = named(card_library(card_labels()))
-  proposal = propose(released, state.edits_in("d"), with_removed: true)
+  proposal = propose(released, state.edits_in("d"))
   expect proposal.changed["card"].overrides == card_labels()
-  expect proposal.effects[0].removed == card_labels()
+  expect proposal.into_effects()[0].removed == card_labels()
 }
 
 test "a replacement for a component that the released card doesn't hold makes no difference to it"

@@ -6,6 +6,7 @@ import server/verbs { Verbs }
 import ./access { Maintainer }
 import ./adoption
 import ./adoptions { goal_of }
+import ./change { Change }
 import ./flaw { Kind }
 import ./itinerary { Goal }
 import ./paging { Page, Wanted }
@@ -15,7 +16,6 @@ import ./screen { Screen }
 import ./screens { Rendered }
 import ./slug { Slug }
 import ./state { database, State }
-import ./update { Change }
 
 pub fn add_routes(edit router: http.Router<Text>) {
   router.read("GET /drafts/:draft/preview", draft_on_library)
@@ -37,13 +37,13 @@ data LibraryPreview is Json {
 // This reply has no pages, so it's turned into JSON inside the read, where others needn't wait.
 fn draft_on_library(_: Maintainer, request: Request, draft: Str) -> Response {
   database.read(request, state => {
-    proposal = proposal_for(state, draft, with_removed: true)
+    proposal = proposal_for(state, draft)
     http.json_of(200, LibraryPreview {
       revision: error.found(state.drafts.get(draft)).revision,
       changed: proposal.changed.keys(),
       outdated: outdated_in(state, draft),
-      blocked: proposal.effects.filter(it => it.is_blocking()).map(it => it.component),
-      components: proposal.effects,
+      blocked: proposal.blocked(),
+      components: proposal.into_effects(),
     })
   })
 }

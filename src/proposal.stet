@@ -1,33 +1,38 @@
 // Works out the library that a draft would release. Components override the layers of those that
 // they contain, just as screens do, so their overrides have to be carried over too.
 import json { Json }
-import ./design { Component, Override, Overrides }
+import ./change { Change }
+import ./design { Component, Layer, Layers, Override, Overrides }
 import ./draft { Drafted, Edits, laid_over, stated_in }
 import ./expansion { expand, has_target }
+import ./fate { carry_own }
 import ./library { Components, Library, inner_first }
 import ./replacement { Stated }
 import ./replacing { Versions }
 import ./state { State }
 import ./tracked { Tracked }
-import ./update { Change, Update, carry_own }
+import ./update { Update }
 
-// What a draft does to one component's overrides, apart from those that are simply kept. `removed`
-// has the released ones that a maintainer's list doesn't keep on their layers.
-pub data Effect is Json { component: Text, changes: List<Change>, removed: List<Override> }
+// What releasing `edits` over the library `before` would do.
+pub data Proposal {
+  before: Library,
+  edits: Edits,
+  stated: Stated,
 
-// An override that has nowhere to go blocks the release until a maintainer rewrites its component.
-// Until then `library` leaves it out, so that screens can still be previewed.
-pub fn Effect.is_blocking(self) -> Bool { @changes.any(change => change.to is none) }
+  // This leaves out any override that has nowhere to go, so that screens can still be previewed.
+  library: Library = Library(),
 
-// `changed` has the components that the release would have to save. One that states replacements is
-// among them, even if it's otherwise the same.
-pub data Proposal { library: Library, changed: Components, stated: Stated, effects: List<Effect> }
+  // The components that the release would have to save. One that states replacements is among them,
+  // even if it's otherwise the same.
+  changed: Components = Map(),
 
-// Finding what's `removed` takes as much matching as carrying does, and only one preview lists it.
-pub fn propose(released: Components, edits: Edits, with_removed: Bool = false) -> Proposal {
+  // What becomes of each component's overrides, apart from those that are simply kept.
+  override_changes: Map<Text, List<Change>> = Map(),
+}
+
+pub fn propose(released: Components, take edits: Edits) -> Proposal {
   // This finds any flaw before the costly work begins.
   components = laid_over(edits, released)
-  (before, stated) = (Library.of(released), stated_in(edits))
 
   var update = Update()
   for name, component in released {
@@ -35,54 +40,23 @@ pub fn propose(released: Components, edits: Edits, with_removed: Bool = false) -
     for override in component.overrides { update.watch(component.layers, Tracked.of(override)) }
   }
 
-  var proposal = Proposal { library: Library(), changed: Components(), stated, effects: [] }
+  var proposal = Proposal { before: Library.of(released), stated: stated_in(edits), edits }
   for name in inner_first(components) {
     component = components[name]
-    var removed = List<Override>()
-    changes = match edits.get(name)?.is_sent {
-      none => component.overrides.map(override => carry(update, component, override))
-      some(false) => carry_released(before, proposal.library, stated, name, component)
-      some(true) => {
-        if with_removed {
-          removed = removed_from(before, proposal.library, stated, name, component)
-        }
-
-        check_written(proposal.library, component)
-      }
-    }
-
-    overrides = changes.filter_map(change => Override { target: try change.to, set: change.set })
-    next = Frozen.of(Component { layers: component.layers, overrides })
-    proposal.library.add(name, next)
-    update.learn(before, proposal.library, stated, name)
-
-    if released.get(name) != next or stated.has(name) { proposal.changed[name] = next }
-    listed = changes.filter(change => change.status != :kept)
-    effect = Effect { component: name, changes: listed, removed }
-    if not effect.changes.is_empty() or not effect.removed.is_empty() {
-      proposal.effects.push(effect)
-    }
+    proposal.add(name, component.layers, proposal.changes_to(name, component, update))
+    update.learn(proposal.before, proposal.library, proposal.stated, name)
   }
 
   proposal
 }
 
-// A drafted component's overrides, each where it would go. One stays at its released target if it
-// has nowhere to go, or the draft has a flaw.
-pub fn shown_overrides(state: State, draft: Str, name: Str, drafted: Drafted) -> Overrides {
-  if drafted.sent() is some(written) { return written }
+// What becomes of each of a component's overrides, once the components inside it have been added.
+fn Proposal.changes_to(self, name: Str, component: Component, update: Update) -> List<Change> {
+  // If it isn't drafted, its instances stay as they are, just as a screen's do.
+  drafted = @edits.get(name)
+    else return component.overrides.map(override => carry(update, component, override))
 
-  // The whole library is only loaded if there's an override that may have moved.
-  overrides = drafted.over(state.latest_version(name)).overrides
-  if overrides.is_empty() { return overrides }
-
-  released = state.components_at(state.latest_release())
-  effects = propose(released, state.edits_in(draft)).effects catch _ { return overrides }
-  changes = effects.first_where(effect => effect.component == name)?.changes else []
-  overrides.map(override => {
-    change = changes.first_where(it => it.from == override.target and it.set == override.set)
-    Override { ..override, target: change?.to else override.target }
-  })
+  if drafted.is_sent { @check_written(component) } else { @carry_released(name, component.layers) }
 }
 
 fn carry(update: Update, component: Component, override: Override) -> Change {
@@ -90,29 +64,9 @@ fn carry(update: Update, component: Component, override: Override) -> Change {
   update.describe(component.layers, before, update.carry(component.layers, before))
 }
 
-// Where a component's released overrides would go among its drafted layers.
-fn carry_released(
-  before: Library,
-  after: Library,
-  stated: Stated,
-  name: Str,
-  drafted: Component,
-) -> List<Change> {
-  released = before.get(name) else return []
-  if released.overrides.is_empty() { return [] }
-
-  versions = Versions {
-    component: name,
-    before: expand(before, released.layers, []),
-    after: expand(after, drafted.layers, []),
-  }
-
-  carry_own(versions, stated, released.overrides)
-}
-
 // These overrides are taken as they stand in the draft, and aren't moved.
-fn check_written(library: Library, component: Component) -> List<Change> {
-  layers = expand(library, component.layers, [])
+fn Proposal.check_written(self, component: Component) -> List<Change> {
+  layers = expand(@library, component.layers, [])
   component.overrides.map(override => {
     is_found = has_target(layers, override)
     Change {
@@ -126,20 +80,85 @@ fn check_written(library: Library, component: Component) -> List<Change> {
   })
 }
 
-// An override that has only been given a new value is still there. But one whose layer isn't found
-// at its old path is gone, whatever is written at that path.
-fn removed_from(
-  before: Library,
-  after: Library,
-  stated: Stated,
-  name: Str,
-  drafted: Component,
-) -> List<Override> {
-  released = before.get(name) else return []
-  var kept = Set.of(drafted.overrides.map(it => (it.target, it.set.property())))
-  for change in carry_released(before, after, stated, name, drafted) {
+// Where a component's released overrides would go among its drafted layers.
+fn Proposal.carry_released(self, name: Str, layers: [Layer]) -> List<Change> {
+  released = @before.get(name) else return []
+  if released.overrides.is_empty() { return [] }
+
+  versions = Versions {
+    component: name,
+    before: expand(@before, released.layers, []),
+    after: expand(@library, layers, []),
+  }
+
+  carry_own(versions, @stated, released.overrides)
+}
+
+// Adds a component, with those of its overrides that have somewhere to go.
+fn Proposal.add(edit self, name: Str, layers: Layers, take changes: List<Change>) {
+  overrides = changes.filter_map(change => Override { target: try change.to, set: change.set })
+  next = Frozen.of(Component { layers, overrides })
+  @library.add(name, next)
+  if @before.get(name) != next or @stated.has(name) { @changed[name] = next }
+
+  changes.retain(change => change.status != :kept)
+  @override_changes[name] = changes
+}
+
+// The components that have an override with nowhere to go. Each blocks the release, until a
+// maintainer rewrites it.
+pub fn Proposal.blocked(self) -> List<Text> {
+  @override_changes.keys().filter(name => @override_changes[name].any(it => it.to is none))
+}
+
+// The released overrides that a sent list doesn't keep on their layers. One that has only been
+// given a new value is still there. But one whose layer isn't found at its old path is gone,
+// whatever is written at that path.
+fn Proposal.removed_from(self, name: Str) -> List<Override> {
+  drafted = @edits.get(name) else return []
+  written = drafted.sent() else return []
+  released = @before.get(name) else return []
+
+  var kept = Set.of(written.map(it => (it.target, it.set.property())))
+  for change in @carry_released(name, drafted.saved.layers) {
     if change.to != change.from { _ = kept.swap_remove((change.from, change.set.property())) }
   }
 
   released.overrides.filter(it => not kept.has((it.target, it.set.property())))
+}
+
+// All that a preview lists of one component's overrides.
+pub data Effect is Json { component: Text, changes: List<Change>, removed: List<Override> }
+
+// Finding what's `removed` takes as much matching as carrying does, so `propose` leaves it to this.
+// The changes can take hundreds of megabytes, so they're moved and not copied.
+pub fn Proposal.into_effects(take self) -> List<Effect> {
+  var effects = @override_changes.map((component, _) => {
+    Effect { component, changes: [], removed: @removed_from(component) }
+  })
+
+  for edit effect in effects {
+    swap(edit effect.changes, edit @override_changes[effect.component])
+  }
+
+  effects.retain(it => not it.changes.is_empty() or not it.removed.is_empty())
+  effects
+}
+
+// A drafted component's overrides, each where it would go. One stays at its released target if it
+// has nowhere to go, or the draft has a flaw.
+pub fn shown_overrides(state: State, draft: Str, name: Str, drafted: Drafted) -> Overrides {
+  if drafted.sent() is some(written) { return written }
+
+  // The whole library is only loaded if there's an override that may have moved.
+  overrides = drafted.over(state.latest_version(name)).overrides
+  if overrides.is_empty() { return overrides }
+
+  released = state.components_at(state.latest_release())
+  proposal = propose(released, state.edits_in(draft)) catch _ { return overrides }
+  changes = proposal.override_changes[name]
+  overrides.map(override => {
+    change = changes.first_where(it => it.from == override.target and it.set == override.set)
+    Override { ..override, target: change?.to else override.target }
+  })
 }

@@ -28,7 +28,8 @@ fn with_button(take layers: List<Layer>) -> Proposal {
 }
 
 fn statuses(proposal: Proposal) -> List<Text> {
-  proposal.effects.flat_map(effect => effect.changes.map(it => "{effect.component} {it.status}"))
+  proposal.into_effects()
+    .flat_map(effect => effect.changes.map(it => "{effect.component} {it.status}"))
 }
 
 test "overrides inside components move, at any depth" {
@@ -37,12 +38,12 @@ test "overrides inside components move, at any depth" {
   expect proposal.changed["card"].overrides == [Override { target: "ok/new", set: :text("Pagar") }]
   expect proposal.changed["dialog"].overrides
     == [Override { target: "c/ok/new", set: :color("red") }]
-  expect not proposal.effects.any(effect => effect.is_blocking())
+  expect proposal.blocked().is_empty()
 }
 
 test "a conflict inside a component is listed, and its override stays" {
   proposal = with_button([Layer { ..label(), content: :text("Enviar") }])
-  expect statuses(proposal) == ["card conflict"] and not proposal.effects[0].is_blocking()
+  expect statuses(proposal) == ["card conflict"] and proposal.blocked().is_empty()
   expect proposal.changed.keys() == ["button"]
 }
 
@@ -51,14 +52,14 @@ test "an override inside a component that has no sure destination blocks the rel
 
   split = with_button([Layer { ..label(), id: "left" }, Layer { ..label(), id: "right" }])
   expect statuses(split) == ["card ambiguous", "dialog ambiguous"]
-  expect split.effects.all(effect => effect.is_blocking())
+  expect split.blocked() == ["card", "dialog"]
 }
 
 test "a drafted component's overrides have to have targets as they're written" {
   button = component([Layer { ..label(), id: "new" }])
   components = named([("button", button), ("card", released()["card"].value)])
   proposal = propose(released(), as_sent(components))
-  expect proposal.effects[0].component == "card" and proposal.effects[0].is_blocking()
+  expect proposal.into_effects()[0].component == "card" and proposal.blocked().has("card")
 }
 
 // The library's four components, with a color of their own on each layer inside their instances.
@@ -101,7 +102,7 @@ test "with any replacements or none, unsent overrides go where a screen's do, an
   }
 
   edits = state.edits_in("d")
-  (proposal, overrides) = (propose(first, edits, with_removed: true), first["c3"].overrides)
+  (proposal, overrides) = (propose(first, edits), first["c3"].overrides)
   places = places_on_screen(Library.of(first), proposal, overrides)
   drafted_layers = expand(after, edits["c3"].saved.layers, [])
 
@@ -118,9 +119,10 @@ test "with any replacements or none, unsent overrides go where a screen's do, an
     if is_sent and places[at] != override.target { removed.push(override) }
   }
 
-  effect = proposal.effects.first_where(it => it.component == "c3")
+  effects = proposal.into_effects()
+  effect = effects.first_where(it => it.component == "c3")
   expect proposal.library.get("c3")?.overrides == expected
-  expect (effect?.is_blocking() else false) == (expected.size < overrides.size)
+  expect proposal.blocked().has("c3") == (expected.size < overrides.size)
   expect (effect?.removed else []) == removed
   expect shown_overrides(state, "d", "c3", edits["c3"]) == shown
 }
@@ -158,7 +160,7 @@ fn expect_drafting_to_change_nothing(before: Library, after: Library, names: [St
     if edits.has(name) { continue }
 
     edits[name] = Drafted(first[name].layers, sent: none)
-    expect propose(first, edits) == proposal
+    expect propose(first, edits) == Proposal { ..proposal, edits }
   }
 }
 

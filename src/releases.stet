@@ -20,10 +20,10 @@ pub fn add_routes(edit router: http.Router<Text>) {
 }
 
 // What releasing the draft now would do. It's always laid over the latest release.
-pub fn proposal_for(state: State, draft: Str, with_removed: Bool = false) -> Proposal {
+pub fn proposal_for(state: State, draft: Str) -> Proposal {
   _ = error.found(state.drafts.get(draft))
   released = state.components_at(state.latest_release())
-  propose(released, state.edits_in(draft), with_removed) catch flaw { fail flaw.to_error() }
+  propose(released, state.edits_in(draft)) catch flaw { fail flaw.to_error() }
 }
 
 // The draft's components that someone else has changed since its base, and that it would overwrite.
@@ -54,11 +54,12 @@ fn plan_release(state: State, draft: Str, revision: Int) -> Plan {
     )
   }
 
-  Proposal { changed, stated, effects, .. } = proposal_for(state, draft)
-  if effects.any(effect => effect.is_blocking()) {
+  proposal = proposal_for(state, draft)
+  if not proposal.blocked().is_empty() {
     fail error.conflict("Some components have overrides with nowhere to go.", code: "blocked")
   }
 
+  Proposal { changed, stated, .. } = take proposal
   if changed.is_empty() { fail error.conflict(code: "nothing_to_release") }
 
   Plan { number: state.latest_release() + 1, changed, stated }

@@ -1,10 +1,10 @@
 // Helpers that put the server's replies into a few words, for tests to compare.
 import json
 import server/scenarios { Reply, TestClient }
+import ./change { Change }
 import ./design { Override, Setting }
 import ./proposal { Effect }
 import ./screens { OverrideView }
-import ./update { Change }
 
 // A failure's status and code, as in "409 outdated".
 pub fn refusal(reply: Reply) -> Text { "{reply.status()} {reply.text_at("error")}" }

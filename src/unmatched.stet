@@ -36,10 +36,10 @@ fn list(
 ) -> Page<Unmatched> {
   database.read(request, state => {
     _ = error.found(state.drafted.get((draft, component)))
-    (released, proposal) = (state.library_at(state.latest_release()), proposal_for(state, draft))
-    if released.get(component) is none { return Page<Unmatched> { items: [], next: none } }
+    proposal = proposal_for(state, draft)
+    if proposal.before.get(component) is none { return Page<Unmatched> { items: [], next: none } }
 
-    versions = Versions.of(component, released, proposal.library)
+    versions = Versions.of(component, proposal.before, proposal.library)
     page_of(match_as_stated(versions, proposal.stated), wanted)
   })
 }
