@@ -15,18 +15,22 @@ pub type Expansion = Map<Text, Placed>
 
 // Where a designer would look for a layer, as in "Card / Row / Label".
 pub fn location_of(expansion: Expansion, path: Str) -> Text {
+  names_down_to(expansion, path, below: none)
+}
+
+// The same, but starting inside the instance that the target starts at, as in "Row / Label".
+pub fn location_inside(expansion: Expansion, target: Str) -> Text {
+  names_down_to(expansion, target, below: target.cut('/').0)
+}
+
+fn names_down_to(expansion: Expansion, path: Str, below: Str?) -> Text {
   var names = List<Str>(), next: Str? = path
-  while next is some(current) {
+  while next is some(current) and below != current {
     names.push(expansion[current].layer.name)
     next = expansion[current].parent
   }
 
   names.reversed().join(" / ")
-}
-
-// The same, but starting inside the instance that the target starts at.
-pub fn location_inside(expansion: Expansion, target: Str) -> Text {
-  location_of(expansion, target).trim_prefix("{location_of(expansion, target.cut('/').0)} / ")
 }
 
 // The layers have to have passed `Library.measure`, and each override has to have a target.

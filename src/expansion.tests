@@ -17,6 +17,7 @@ test "a path passes through instances, and a location through frames too" {
   card = expand_component(card_library(), "card")
   expect card.keys() == ["ok", "ok/row", "ok/label", "no", "no/row", "no/label"]
   expect location_of(card, "ok/label") == "Primary / Row / Label"
+  expect location_inside(card, "ok/label") == "Row / Label"
   expect card["ok/label"].parent == "ok/row" and card["ok/row"].parent == "ok"
   expect card["ok"].parent is none
 }

@@ -3,22 +3,37 @@ import ./change { Change, Locations }
 import ./design { Layer, Override }
 import ./expansion { Expansion, location_inside, location_of }
 import ./matching { Match }
-import ./replacement { Stated }
-import ./replacing { Versions, is_as_stated, match_as_stated }
+import ./replacing { Versions }
 import ./tracked { Doubt, Tracked }
 
 pub data Located { layer: Layer, location: Text }
 
-fn Located.at(layers: Expansion, path: Str) -> Located {
-  Located { layer: layers[path].layer, location: location_of(layers, path) }
-}
-
-// What became of one of a component's layers. `now` is its successor, if one was found.
+// `now` is the layer's successor, if one was found. Locations start inside the instance that an
+// override's target starts at.
 pub data Fate { successor: Match, was: Located, now: Located? }
 
+// `versions` is of the component that's inside that instance.
 pub fn Fate.of(versions: Versions, path: Str, take successor: Match) -> Fate {
-  now: Located? = if successor is :found(to) { Located.at(versions.after, to) } else { none }
-  Fate { successor, was: Located.at(versions.before, path), now }
+  located_by(location_of, versions, path, successor)
+}
+
+// `versions` is of the very component that has the override, whose instances may have changed too.
+pub fn Fate.of_own(versions: Versions, target: Str, take successor: Match) -> Fate {
+  // A component can't override one of its own layers.
+  is_own = successor is :found(to) and not to.has('/')
+  located_by(location_inside, versions, target, if is_own { :lost } else { successor })
+}
+
+fn located_by(
+  locate: fn(Expansion, Str) -> Text,
+  versions: Versions,
+  path: Str,
+  take successor: Match,
+) -> Fate {
+  was = Located { layer: versions.before[path].layer, location: locate(versions.before, path) }
+  :found(to) = successor else return Fate { successor, was, now: none }
+  now = Located { layer: versions.after[to].layer, location: locate(versions.after, to) }
+  Fate { successor, was, now }
 }
 
 // What becomes of an override that was showing on this layer.
@@ -33,6 +48,14 @@ pub fn Fate.carry(self, override: Tracked) -> Tracked {
   Tracked { ..override, doubt }
 }
 
+pub fn Fate.locations(self) -> Locations { Locations { from: @was.location, to: @now?.location } }
+
+// Carries an override that has no doubt, as a component's never has, and says what happened to it.
+pub fn Fate.change_to(self, override: Override) -> Change {
+  before = Tracked.of(override)
+  Change.of(before, @carry(before), @locations())
+}
+
 // There's a conflict if the library now has a new value, which isn't the designer's either. One
 // from an earlier update stays until it's settled.
 fn conflict_of(override: Tracked, fate: Fate) -> Doubt? {
@@ -44,31 +67,4 @@ fn conflict_of(override: Tracked, fate: Fate) -> Doubt? {
   } else {
     none
   }
-}
-
-// Carries the overrides of the very component that's matched, whose instances may have changed too.
-// `versions` has its layers as they are without those overrides.
-pub fn carry_own(versions: Versions, stated: Stated, overrides: [Override]) -> List<Change> {
-  // Each is listed with its value. It shows where its layer was found, and otherwise nowhere.
-  claim result.size == overrides.size
-  claim every i in 0..overrides.size {
-    result[i].from == overrides[i].target
-      and result[i].set == overrides[i].set
-      and any successor: Match {
-        is_as_stated(versions, stated, overrides[i].target, successor)
-          and result[i].to == if successor is :found(to) and to.has('/') { some(to) } else { none }
-      }
-  }
-
-  matches = match_as_stated(versions, stated).matches
-  overrides.map(override => {
-    // A component can't override one of its own layers.
-    is_own = matches[override.target] is :found(to) and not to.has('/')
-    successor: Match = if is_own { :lost } else { matches[override.target] }
-    before = Tracked.of(override)
-    Change.of(before, Fate.of(versions, before.target, successor).carry(before), Locations {
-      from: location_inside(versions.before, before.target),
-      to: if successor is :found(to) { location_inside(versions.after, to) } else { none },
-    })
-  })
 }

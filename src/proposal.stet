@@ -1,16 +1,17 @@
 // Works out the library that a draft would release. Components override the layers of those that
 // they contain, just as screens do, so their overrides have to be carried over too.
 import json { Json }
-import ./change { Change }
+import ./change { Change, Locations }
 import ./design { Component, Layer, Layers, Override, Overrides }
 import ./draft { Drafted, Edits, laid_over, stated_in }
 import ./expansion { expand, has_target }
-import ./fate { carry_own }
+import ./fate { Fate }
 import ./library { Components, Library, inner_first }
+import ./matching { Match }
 import ./replacement { Stated }
-import ./replacing { Versions }
+import ./replacing { Versions, is_as_stated, match_as_stated }
 import ./state { State }
-import ./tracked { Tracked }
+import ./tracked { Doubt, Tracked }
 import ./update { Update }
 
 // What releasing `edits` over the library `before` would do.
@@ -53,30 +54,20 @@ pub fn propose(released: Components, take edits: Edits) -> Proposal {
 // What becomes of each of a component's overrides, once the components inside it have been added.
 fn Proposal.changes_to(self, name: Str, component: Component, update: Update) -> List<Change> {
   // If it isn't drafted, its instances stay as they are, just as a screen's do.
-  drafted = @edits.get(name)
-    else return component.overrides.map(override => carry(update, component, override))
+  drafted = @edits.get(name) else return component.overrides.map(
+    it => update.fate_of(component.layers, it.target).change_to(it)
+  )
 
   if drafted.is_sent { @check_written(component) } else { @carry_released(name, component.layers) }
-}
-
-fn carry(update: Update, component: Component, override: Override) -> Change {
-  before = Tracked.of(override)
-  update.describe(component.layers, before, update.carry(component.layers, before))
 }
 
 // These overrides are taken as they stand in the draft, and aren't moved.
 fn Proposal.check_written(self, component: Component) -> List<Change> {
   layers = expand(@library, component.layers, [])
   component.overrides.map(override => {
-    is_found = has_target(layers, override)
-    Change {
-      status: if is_found { :kept } else { :lost },
-      set: override.set,
-      from: override.target,
-      from_location: none,
-      to: if is_found { override.target } else { none },
-      to_location: none,
-    }
+    written = Tracked.of(override)
+    doubt: Doubt? = if has_target(layers, override) { none } else { Doubt { reason: :lost } }
+    Change.of(written, Tracked { ..written, doubt }, Locations {})
   })
 }
 
@@ -91,7 +82,24 @@ fn Proposal.carry_released(self, name: Str, layers: [Layer]) -> List<Change> {
     after: expand(@library, layers, []),
   }
 
-  carry_own(versions, @stated, released.overrides)
+  changes_between(versions, @stated, released.overrides)
+}
+
+// `versions` has a component's old and new layers, as they are without these overrides of its own.
+fn changes_between(versions: Versions, stated: Stated, overrides: [Override]) -> List<Change> {
+  // Each is listed with its value. It shows where its layer was found, and otherwise nowhere.
+  claim result.size == overrides.size
+  claim every i in 0..overrides.size {
+    result[i].from == overrides[i].target
+      and result[i].set == overrides[i].set
+      and any successor: Match {
+        is_as_stated(versions, stated, overrides[i].target, successor)
+          and result[i].to == if successor is :found(to) and to.has('/') { some(to) } else { none }
+      }
+  }
+
+  matches = match_as_stated(versions, stated).matches
+  overrides.map(it => Fate.of_own(versions, it.target, matches[it.target]).change_to(it))
 }
 
 // Adds a component, with those of its overrides that have somewhere to go.

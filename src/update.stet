@@ -2,7 +2,7 @@
 // they can all be carried. Previews, releases and adoptions all use this.
 part update/rules
 
-import ./change { Change, Locations }
+import ./change { Locations }
 import ./design { Layer }
 import ./fate { Fate }
 import ./library { Library }
@@ -63,7 +63,7 @@ pub fn Update.learn_all(edit self, before: Library, after: Library, stated: Stat
 }
 
 // The fate of a target, with paths that start at its instance.
-fn Update.fate_of(self, layers: [Layer], target: Str) -> Fate {
+pub fn Update.fate_of(self, layers: [Layer], target: Str) -> Fate {
   Inside { instance, component, path } = split_target(layers, target)
   fate = @fates.get((component, path)) else panic("it was watched and learned")
   successor: Match = match fate.successor {
@@ -121,13 +121,5 @@ fn Update.follow_all(self, layers: [Layer], targets: [Text]) -> List<Text> {
 }
 
 pub fn Update.locate(self, layers: [Layer], override: Tracked) -> Locations {
-  if not override.is_showing() { return Locations {} }
-
-  fate = @fate_of(layers, override.target)
-  Locations { from: fate.was.location, to: fate.now?.location }
-}
-
-// `after` is what `carry` returned for `before`.
-pub fn Update.describe(self, layers: [Layer], before: Tracked, after: Tracked) -> Change {
-  Change.of(before, after, @locate(layers, before))
+  if override.is_showing() { @fate_of(layers, override.target).locations() } else { Locations {} }
 }

@@ -1,3 +1,4 @@
+import ./change { Change }
 import ./design { Component }
 import ./samples {
   card_library, chip, component, instance, layer, library_of, stated_of, wrapped_buttons,
@@ -17,7 +18,7 @@ fn carried(override: Tracked, before: [Layer], after: [Layer]) -> (Tracked, Chan
     Stated(),
   )
   carried_over = update.carry(layers, override)
-  (carried_over, update.describe(layers, override, carried_over))
+  (carried_over, Change.of(override, carried_over, update.locate(layers, override)))
 }
 
 test "an override is kept if only other properties of its layer change" {
