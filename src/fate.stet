@@ -38,14 +38,8 @@ fn located_by(
 
 // What becomes of an override that was showing on this layer.
 pub fn Fate.carry(self, override: Tracked) -> Tracked {
-  doubt = match @successor {
-    :found(target) => return Tracked { ..override, target, doubt: conflict_of(override, self) }
-    :ambiguous(candidates) => Doubt { reason: :ambiguous, candidates }
-    :uncertain(candidate) => Doubt { reason: :uncertain, candidates: [candidate] }
-    :lost => Doubt { reason: :lost }
-  }
-
-  Tracked { ..override, doubt }
+  :found(target) = @successor else return Tracked { ..override, doubt: Doubt.of(@successor) }
+  Tracked { ..override, target, doubt: conflict_of(override, self) }
 }
 
 pub fn Fate.locations(self) -> Locations { Locations { from: @was.location, to: @now?.location } }

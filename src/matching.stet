@@ -21,6 +21,16 @@ pub type Match =
   | uncertain(Text)        // One fits best, but not well enough to act on.
   | lost
 
+// The same match, with each of its paths written another way.
+pub fn Match.map_paths(self, rewrite: fn(Str) -> Text) -> Match {
+  match self {
+    :found(to) => :found(rewrite(to))
+    :ambiguous(paths) => :ambiguous(paths.map(to => rewrite(to)))
+    :uncertain(to) => :uncertain(rewrite(to))
+    :lost => :lost
+  }
+}
+
 // By the old layer's path.
 pub type Matches = Map<Text, Match>
 

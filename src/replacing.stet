@@ -191,12 +191,8 @@ fn follow(versions: Versions, entry: Entry, path: Str, edit insides: Insides) ->
       match_layers(by_itself(versions.before, entry.from), by_itself(versions.after, home))
   }
 
-  match insides[(entry.from, home)][rebased(path, entry.from, stand_in)] {
-    :found(to) => :found(rebased(to, stand_in, home))
-    :ambiguous(paths) => :ambiguous(paths.map(to => rebased(to, stand_in, home)))
-    :uncertain(to) => :uncertain(rebased(to, stand_in, home))
-    :lost => :lost
-  }
+  inside = insides[(entry.from, home)][rebased(path, entry.from, stand_in)]
+  inside.map_paths(to => rebased(to, stand_in, home))
 }
 
 // Just this instance and the layers inside it.

@@ -1,6 +1,7 @@
 // An override, along with any doubt about it that a designer has yet to settle.
 import json { Json }
 import ./design { Override, Setting }
+import ./matching { Match }
 
 pub type Reason =
   | conflict   // The library changed the very value that it overrides.
@@ -11,6 +12,16 @@ pub type Reason =
 // `candidates` are paths of layers that it could go to. Only a conflict has a `library_value`.
 pub data Doubt { reason: Reason, candidates: List<Text> = [], library_value: Setting? = none }
 pub Doubt is Json
+
+// The doubt that this match leaves about where its layer went, if it wasn't found.
+pub fn Doubt.of(successor: Match) -> Doubt? {
+  match successor {
+    :found(_) => none
+    :ambiguous(candidates) => Doubt { reason: :ambiguous, candidates }
+    :uncertain(candidate) => Doubt { reason: :uncertain, candidates: [candidate] }
+    :lost => Doubt { reason: :lost }
+  }
+}
 
 // If it isn't showing, `target` is the path that its layer last had.
 pub data Tracked { target: Text, set: Setting, doubt: Doubt? = none }

@@ -10,7 +10,7 @@ import ./releases { proposal_for }
 import ./replacing { Outcome, Versions, match_as_stated }
 import ./slug { Slug }
 import ./state { database }
-import ./tracked { Reason }
+import ./tracked { Doubt, Reason }
 
 pub fn add_routes(edit router: http.Router<Text>) {
   router.read("GET /drafts/:draft/components/:component/unmatched", list)
@@ -19,12 +19,8 @@ pub fn add_routes(edit router: http.Router<Text>) {
 data Unmatched is Json { from: Text, status: Reason, candidates: List<Text> }
 
 fn Unmatched.of(from: Str, successor: Match) -> Unmatched? {
-  match successor {
-    :found(_) => none
-    :ambiguous(candidates) => Unmatched { from, status: :ambiguous, candidates }
-    :uncertain(candidate) => Unmatched { from, status: :uncertain, candidates: [candidate] }
-    :lost => Unmatched { from, status: :lost, candidates: [] }
-  }
+  Doubt { reason, candidates, .. } = try Doubt.of(successor)
+  Unmatched { from, status: reason, candidates }
 }
 
 fn list(

@@ -66,14 +66,7 @@ pub fn Update.learn_all(edit self, before: Library, after: Library, stated: Stat
 pub fn Update.fate_of(self, layers: [Layer], target: Str) -> Fate {
   Inside { instance, component, path } = split_target(layers, target)
   fate = @fates.get((component, path)) else panic("it was watched and learned")
-  successor: Match = match fate.successor {
-    :found(to) => :found("{instance}/{to}")
-    :ambiguous(paths) => :ambiguous(paths.map(to => "{instance}/{to}"))
-    :uncertain(to) => :uncertain("{instance}/{to}")
-    :lost => :lost
-  }
-
-  Fate { ..fate, successor }
+  Fate { ..fate, successor: fate.successor.map_paths(to => "{instance}/{to}") }
 }
 
 // Returns the override as it is after the update.
