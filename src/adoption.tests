@@ -1,4 +1,3 @@
-import ./adoptions { goal_of }
 import ./design { Content, Layer, Override, Setting }
 import ./expansion { expand, has_target, location_of }
 import ./library { overlaid }
@@ -168,7 +167,7 @@ test "screens on any releases end as if they had stopped for just the replacemen
     library = next
   }
 
-  for adoption in plan(state, screens, goal_of(state, 5), with_locations: true) {
+  for adoption in plan(state, screens, Goal.of_release(state, 5), with_locations: true) {
     adoption.after.check(library)
     changes = adoption.changes()
     expect changes.filter_map(it => it.id) == adoption.before.overrides.keys()

@@ -10,9 +10,9 @@ import ./adoption { Adoption }
 import ./flaw { Flaw }
 import ./itinerary { Goal }
 import ./screen { Screen }
-import ./screens { ScreenSummary }
 import ./slug { Slug }
 import ./state { database, State }
+import ./views { ScreenSummary }
 
 // An adoption is saved in one change, which the store limits to 64 MiB. Screens grow as their
 // doubts are added, and even small ones can take a lot of memory to match.
@@ -33,12 +33,6 @@ data Adopt { release: Int, screens: List<Text>?, revisions: Revisions? }
 Adopt is Json { null_is_none = false }
 
 data Adopted is Json { screens: List<ScreenSummary> }
-
-pub fn goal_of(state: State, release: Int) -> Goal {
-  if not state.releases.has(release) { fail error.new(422, code: "unknown_release") }
-
-  Goal { release, library: state.library_at(release), stated: state.stated_at(release) }
-}
 
 // An adoption for each screen that's behind, by its id, and the library that they all fit.
 type Plan { goal: Goal, adoptions: Map<Text, Adoption> }
@@ -72,7 +66,7 @@ fn check_revisions(state: State, team: Str, asked: Adopt) {
 }
 
 fn plan_for_team(state: State, team: Str, asked: Adopt) -> Plan {
-  goal = goal_of(state, asked.release)
+  goal = Goal.of_release(state, asked.release)
   check_revisions(state, team, asked)
   wanted = match asked.revisions {
     some(revisions) => revisions.keys()

@@ -4,7 +4,7 @@ import server/scenarios { Reply, TestClient }
 import ./design { Override }
 import ./samples { card_library, instance, screen_labels }
 import ./scenes { new_designer, new_maintainer, new_screen, release, with_server }
-import ./screens { Rendered }
+import ./views { Rendered }
 
 pub data Checkout { designer: TestClient, team: Text, id: Text, path: Text }
 

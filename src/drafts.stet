@@ -13,6 +13,7 @@ import ./proposal { shown_overrides }
 import ./replacement { Replacements }
 import ./slug { Slug }
 import ./state { database, Draft, State }
+import ./views { ComponentView }
 
 const max_open_drafts = 100
 
@@ -76,9 +77,6 @@ fn set_base(by: Maintainer, request: Request, draft: Str, new: NewBase) -> Respo
     http.json_of(200, view(state, draft))
   })
 }
-
-pub data ComponentView { layers: Layers, overrides: Overrides, replacements: Replacements }
-pub ComponentView is Json
 
 fn show_component(_: Maintainer, request: Request, draft: Str, component: Slug) -> ComponentView {
   database.read(request, state => {

@@ -6,7 +6,7 @@ import ./change { Change }
 import ./design { Component, Layer, Override, Setting }
 import ./samples { Version, component, components_of, instance, layer }
 import ./scenes { draft_of, log_in, new_screen, publish, release, with_server }
-import ./screens { OverrideView, Rendered, RenderedLayer }
+import ./views { OverrideView, Rendered, RenderedLayer }
 
 type Which = Int where 0 <= it < 2
 

@@ -1,6 +1,8 @@
 // Works out where screens' instances have to stop on their way to a newer library. Replacements are
 // only about the release before their own, so an instance that they may concern stops at both.
+import error
 import ./library { Library }
+import ./proposal { Proposal, proposal_for }
 import ./replacement { Stated }
 import ./screen { Screen }
 import ./state { State }
@@ -8,6 +10,17 @@ import ./state { State }
 // The library that screens are moving to, the number that it has or would have as a release, and
 // the replacements that come with it.
 pub data Goal { release: Int, library: Library, stated: Stated }
+
+pub fn Goal.of_release(state: State, release: Int) -> Goal {
+  if not state.releases.has(release) { fail error.new(422, code: "unknown_release") }
+
+  Goal { release, library: state.library_at(release), stated: state.stated_at(release) }
+}
+
+pub fn Goal.of_draft(state: State, draft: Str) -> Goal {
+  Proposal { library, stated, .. } = proposal_for(state, draft)
+  Goal { release: state.latest_release() + 1, library, stated }
+}
 
 pub fn Goal.library_on_way(self, state: State, release: Int) -> Library {
   if release == @release { @library } else { state.library_at(release) }

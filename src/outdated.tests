@@ -5,7 +5,6 @@ import ./checkouts { with_checkout }
 import ./design { Component, Layer, Override }
 import ./expansion { Expansion, expand }
 import ./library { Components, Library, overlaid }
-import ./releases { outdated_in }
 import ./replacement { Replacements }
 import ./replies { is_stale, overrides_in, refusal }
 import ./samples {

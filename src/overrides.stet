@@ -5,10 +5,11 @@ import server/http { Created, Reply, Request, Response, SignedIn }
 import server/verbs { Verbs }
 import ./design { Override, Setting, Target, max_overrides }
 import ./screen { Screen }
-import ./screens { OverrideView, check_revision, find_to_change }
+import ./screens { check_revision, find_to_change }
 import ./slug { Slug }
 import ./state { database, State }
 import ./tracked { Tracked }
+import ./views { OverrideView }
 
 pub fn add_routes(edit router: http.Router<Text>) {
   router.write("POST /teams/:team/screens/:screen/overrides", add)

@@ -17,8 +17,8 @@ import ./scenes {
   draft_of, new_designer, new_maintainer, new_screen, publish, publish_over, release,
   release_notice, restate, send_layers, with_draft, with_server,
 }
-import ./screens { Rendered }
 import ./state { Unsent, empty_state }
+import ./views { Rendered }
 
 test "buttons that swap ids keep their labels" with scenarios {
   with_draft(card_library(card_labels()), (lia, draft) => {

@@ -5,17 +5,17 @@ import server/http { Request, Response, SignedIn }
 import server/verbs { Verbs }
 import ./access { Maintainer }
 import ./adoption
-import ./adoptions { goal_of }
 import ./change { Change }
 import ./flaw { Kind }
 import ./itinerary { Goal }
+import ./outdated { outdated_in }
 import ./paging { Page, Wanted }
-import ./proposal { Effect, Proposal }
-import ./releases { outdated_in, proposal_for }
+import ./proposal { Effect, proposal_for }
 import ./screen { Screen }
-import ./screens { Rendered }
+import ./screens
 import ./slug { Slug }
 import ./state { database, State }
+import ./views { Rendered }
 
 pub fn add_routes(edit router: http.Router<Text>) {
   router.read("GET /drafts/:draft/preview", draft_on_library)
@@ -78,11 +78,6 @@ fn render_adopted(state: State, screen: Screen, goal: Goal) -> Rendered {
   Rendered.of(adopted.after, goal.library)
 }
 
-fn goal_of_draft(state: State, draft: Str) -> Goal {
-  Proposal { library, stated, .. } = proposal_for(state, draft)
-  Goal { release: state.latest_release() + 1, library, stated }
-}
-
 fn draft_on_screens(
   _: Maintainer,
   request: Request,
@@ -92,7 +87,7 @@ fn draft_on_screens(
   database.read(request, state => {
     page = state.screens.all()
       .page(wanted.from, wanted.limit, ((team, id), screen) => Row { team, id, screen })
-    Page { items: preview_all(state, page.items, goal_of_draft(state, draft)), next: page.next }
+    Page { items: preview_all(state, page.items, Goal.of_draft(state, draft)), next: page.next }
   })
 }
 
@@ -107,7 +102,7 @@ fn render_with_draft(
     render_adopted(
       state,
       error.found(state.screens.get((team, screen))),
-      goal_of_draft(state, draft),
+      Goal.of_draft(state, draft),
     )
   })
 }
@@ -122,7 +117,7 @@ fn release_on_screens(
 ) -> Page<ScreenPreview> {
   database.read(request, state => {
     access.check_may_see_screens(state, caller, team)
-    goal = goal_of(state, release)
+    goal = Goal.of_release(state, release)
     page = state.screens.all().under(team).page(wanted.from, wanted.limit, ((_, id), screen) => {
       if screen.release < release { some(Row { team, id, screen }) } else { none }
     })
@@ -140,7 +135,7 @@ fn render_with_release(
 ) -> Rendered {
   database.read(request, state => {
     found = screens.find_to_see(state, caller, team, screen)
-    goal = goal_of(state, release)
+    goal = Goal.of_release(state, release)
     if found.release > release { fail error.conflict(code: "older_release") }
 
     render_adopted(state, found, goal)

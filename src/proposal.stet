@@ -1,5 +1,6 @@
 // Works out the library that a draft would release. Components override the layers of those that
 // they contain, just as screens do, so their overrides have to be carried over too.
+import error
 import json { Json }
 import ./change { Change, Locations }
 import ./design { Component, Layer, Layers, Override, Overrides }
@@ -49,6 +50,13 @@ pub fn propose(released: Components, take edits: Edits) -> Proposal {
   }
 
   proposal
+}
+
+// What releasing the draft now would do. It's always laid over the latest release.
+pub fn proposal_for(state: State, draft: Str) -> Proposal {
+  _ = error.found(state.drafts.get(draft))
+  released = state.components_at(state.latest_release())
+  propose(released, state.edits_in(draft)) catch flaw { fail flaw.to_error() }
 }
 
 // What becomes of each of a component's overrides, once the components inside it have been added.

@@ -4,42 +4,20 @@ import json { Json }
 import server/http { Created, Reply, Request, Response, SignedIn }
 import server/verbs { Verbs }
 import ./access { Maintainer }
-import ./drafts { ComponentView }
-import ./library { Components, components_around, overlaid }
+import ./library { Components }
+import ./outdated { outdated_in }
 import ./paging { Page, Wanted }
-import ./proposal { Proposal, propose }
+import ./proposal { Proposal, proposal_for }
 import ./replacement { Stated }
 import ./slug { Slug }
 import ./state { database, Release, State }
+import ./views { ComponentView }
 
 pub fn add_routes(edit router: http.Router<Text>) {
   router.write("POST /drafts/:draft/publish", publish)
   router.read("GET /releases", list)
   router.read("GET /releases/:release", show)
   router.read("GET /releases/:release/components/:component", show_component)
-}
-
-// What releasing the draft now would do. It's always laid over the latest release.
-pub fn proposal_for(state: State, draft: Str) -> Proposal {
-  _ = error.found(state.drafts.get(draft))
-  released = state.components_at(state.latest_release())
-  propose(released, state.edits_in(draft)) catch flaw { fail flaw.to_error() }
-}
-
-// The draft's components that someone else has changed since its base, and that it would overwrite.
-// Also those with written paths, which may lead to other layers if anything inside has changed.
-pub fn outdated_in(state: State, draft: Str) -> List<Text> {
-  base = error.found(state.drafts.get(draft)).base
-  latest = state.releases.get(state.latest_release()) else return []
-  changed = latest.versions.keys().filter(name => latest.versions[name] > base)
-  if changed.is_empty() { return [] }
-
-  (released, edits) = (state.components_at(state.latest_release()), state.edits_in(draft))
-  with_draft = overlaid(released, Map.of_pairs(edits.map((name, it) => (name, it.saved))))
-  affected = components_around(released, changed).union(components_around(with_draft, changed))
-  edits.keys().filter(name => {
-    if edits[name].has_written_paths() { affected.has(name) } else { changed.has(name) }
-  })
 }
 
 // The next release, worked out before the change that saves it so that other writers needn't wait.

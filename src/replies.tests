@@ -4,7 +4,7 @@ import server/scenarios { Reply, TestClient }
 import ./change { Change }
 import ./design { Override, Setting }
 import ./proposal { Effect }
-import ./screens { OverrideView }
+import ./views { OverrideView }
 
 // A failure's status and code, as in "409 outdated".
 pub fn refusal(reply: Reply) -> Text { "{reply.status()} {reply.text_at("error")}" }

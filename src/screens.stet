@@ -12,6 +12,7 @@ import ./screen { Screen }
 import ./slug { Slug }
 import ./state { database, State }
 import ./tracked { Doubt, Tracked }
+import ./views { OverrideView, Rendered, ScreenSummary }
 
 const max_screens_in_team = 500
 
@@ -23,12 +24,6 @@ pub fn add_routes(edit router: http.Router<Text>) {
   router.write("PUT /teams/:team/screens/:screen", rearrange)
   router.write("POST /teams/:team/screens/:screen/accept", accept)
   router.write("DELETE /teams/:team/screens/:screen", delete)
-}
-
-pub data OverrideView is Json { id: Text, target: Text, set: Setting, doubt: Doubt? }
-
-pub fn OverrideView.of(id: Str, override: Tracked) -> OverrideView {
-  OverrideView { id, target: override.target, set: override.set, doubt: override.doubt }
 }
 
 // Each override is in exactly one of the two lists.
@@ -79,17 +74,6 @@ fn create(caller: SignedIn<Text>, request: Request, team: Slug, new: NewScreen) 
   })
 }
 
-pub data ScreenSummary is Json { id: Text, name: Text, release: Int, unresolved: Int }
-
-pub fn ScreenSummary.of(id: Str, screen: Screen) -> ScreenSummary {
-  ScreenSummary {
-    id,
-    name: screen.name,
-    release: screen.release,
-    unresolved: screen.count_unresolved(),
-  }
-}
-
 fn list(
   caller: SignedIn<Text>,
   request: Request,
@@ -111,26 +95,6 @@ pub fn find_to_see(state: State, caller: SignedIn<Text>, team: Str, id: Str) -> 
 
 fn show(caller: SignedIn<Text>, team: Slug, screen: Str) -> ScreenView {
   view(screen, find_to_see(database.state(), caller, team, screen))
-}
-
-pub data RenderedLayer {
-  path: Text,
-  parent: Text?,
-  name: Text,
-  content: Content,
-  color: Text,
-  hidden: Bool,
-}
-
-pub data Rendered is Json { release: Int, layers: List<RenderedLayer> }
-
-pub fn Rendered.of(screen: Screen, library: Library) -> Rendered {
-  layers = screen.render(library).map((path, placed) => {
-    Layer { name, content, color, hidden, .. } = placed.layer
-    RenderedLayer { path, parent: placed.parent, name, content, color, hidden }
-  })
-
-  Rendered { release: screen.release, layers }
 }
 
 fn render(caller: SignedIn<Text>, request: Request, team: Slug, screen: Str) -> Rendered {

@@ -6,7 +6,7 @@ import server/verbs { Verbs }
 import ./access { Maintainer }
 import ./matching { Match }
 import ./paging { Page, Wanted }
-import ./releases { proposal_for }
+import ./proposal { proposal_for }
 import ./replacing { Outcome, Versions, match_as_stated }
 import ./slug { Slug }
 import ./state { database }
