@@ -7,6 +7,7 @@ limits src/main.stet
   // `including` lets an operator link a subfolder to another disk, which they name in MORE_DATA.
   may edit ($DATA or data) including $MORE_DATA
   // A screen stays as it is until its team edits it or adopts an update.
-  only src/screens, src/overrides, src/adoptions may use src/state.State.save_screen
+  only src/stored_screens, src/adoptions may use src/state.State.save_screen
+  only src/screens, src/overrides may use src/stored_screens.save, src/stored_screens.save_with_library
   only src/screens may use src/state.State.remove_screen
   nobody may use saved_state.Tx.skip_proof

@@ -4,10 +4,9 @@ import json { Json }
 import server/http { Created, Reply, Request, Response, SignedIn }
 import server/verbs { Verbs }
 import ./design { Override, Setting, Target, max_overrides }
-import ./screen { Screen }
-import ./screens { check_revision, find_to_change }
 import ./slug { Slug }
 import ./state { database, State }
+import ./stored_screens { check_revision, find_to_change, save }
 import ./tracked { Tracked }
 import ./views { OverrideView }
 
@@ -18,22 +17,20 @@ pub fn add_routes(edit router: http.Router<Text>) {
   router.write("DELETE /teams/:team/screens/:screen/overrides/:id", discard)
 }
 
-data NewOverride is Json { target: Target, set: Setting }
-
 fn add(
   caller: SignedIn<Text>,
   request: Request,
   team: Slug,
   screen: Str,
-  new: NewOverride,
+  new: Override,
 ) -> Response {
   database.write(request, caller, (state, tx) => {
-    var edited = find_to_change(state, tx, team, screen)
-    if edited.overrides.size >= max_overrides { fail error.conflict(code: "too_many_overrides") }
+    found = find_to_change(state, tx, team, screen)
+    if found.overrides.size >= max_overrides { fail error.conflict(code: "too_many_overrides") }
 
-    (id, override) = (tx.new_id(), Tracked { target: new.target, set: new.set })
-    if edited.overrides.put(id, override) is not none { panic("a new id isn't in use") }
-    save(edit state, team, screen, edited)
+    (id, override) = (tx.new_id(), Tracked.of(new))
+    if found.overrides.has(id) { panic("a new id isn't in use") }
+    save(edit state, team, screen, found.with_override(id, override))
     Created(OverrideView.of(id, override)).respond()
   })
 }
@@ -50,13 +47,12 @@ fn change_value(
   new: NewValue,
 ) -> Response {
   database.write(request, caller, (state, tx) => {
-    var edited = find_to_change(state, tx, team, screen)
-    before = error.found(edited.overrides.get(id))
+    found = find_to_change(state, tx, team, screen)
+    before = error.found(found.overrides.get(id))
     if before.set.property() != new.set.property() { fail error.new(422, code: "other_property") }
 
     after = Tracked { ..before, set: new.set }
-    edited.overrides[id] = after
-    save(edit state, team, screen, edited)
+    save(edit state, team, screen, found.with_override(id, after))
     http.json_of(200, OverrideView.of(id, after))
   })
 }
@@ -83,30 +79,23 @@ fn settle(
   }
 
   database.write(request, caller, (state, tx) => {
-    var edited = find_to_change(state, tx, team, screen)
-    if chosen.revision is some(revision) { check_revision(edited, revision) }
+    found = find_to_change(state, tx, team, screen)
+    if chosen.revision is some(revision) { check_revision(found, revision) }
 
-    before = error.found(edited.overrides.get(id))
+    before = error.found(found.overrides.get(id))
     if before.doubt is none { fail error.conflict(code: "already_settled") }
 
     after = Tracked { target: chosen.target, set: before.set }
-    edited.overrides[id] = after
-    save(edit state, team, screen, edited)
+    save(edit state, team, screen, found.with_override(id, after))
     http.json_of(200, OverrideView.of(id, after))
   })
 }
 
 fn discard(caller: SignedIn<Text>, request: Request, team: Slug, screen: Str, id: Str) -> Response {
   database.write(request, caller, (state, tx) => {
-    var edited = find_to_change(state, tx, team, screen)
-    _ = error.found(edited.overrides.get(id))
-    edited.overrides.retain((key, _) => key != id)
-    save(edit state, team, screen, edited)
+    found = find_to_change(state, tx, team, screen)
+    _ = error.found(found.overrides.get(id))
+    save(edit state, team, screen, found.without_override(id))
     http.empty(204)
   })
-}
-
-fn save(edit state: State, team: Str, id: Str, screen: Screen) {
-  screen.check(state.library_at(screen.release)) catch flaw { fail flaw.to_error() }
-  state.save_screen(team, id, Screen { ..screen, revision: screen.revision + 1 })
 }

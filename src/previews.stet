@@ -12,9 +12,9 @@ import ./outdated { outdated_in }
 import ./paging { Page, Wanted }
 import ./proposal { Effect, proposal_for }
 import ./screen { Screen }
-import ./screens
 import ./slug { Slug }
 import ./state { database, State }
+import ./stored_screens { find_to_see }
 import ./views { Rendered }
 
 pub fn add_routes(edit router: http.Router<Text>) {
@@ -134,7 +134,7 @@ fn render_with_release(
   screen: Str,
 ) -> Rendered {
   database.read(request, state => {
-    found = screens.find_to_see(state, caller, team, screen)
+    found = find_to_see(state, caller, team, screen)
     goal = Goal.of_release(state, release)
     if found.release > release { fail error.conflict(code: "older_release") }
 

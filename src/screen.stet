@@ -10,7 +10,7 @@ import ./tracked { Doubt, Tracked }
 // This counts the layers inside its instances.
 pub const max_screen_layers = 10_000
 
-// `revision` goes up with each change. The overrides are found by their ids.
+// Each method that edits a screen raises its `revision`. The overrides are found by their ids.
 pub data Screen {
   name: Title,
   release: Int,
@@ -111,6 +111,19 @@ pub fn check_layers(library: Library, layers: [Layer]) {
   if library.measure(layers).layers > max_screen_layers {
     fail Flaw { kind: :too_many_layers, at: "screen" }
   }
+}
+
+// Returns the screen with this override added, or in place of the one that has its id.
+pub fn Screen.with_override(take self, id: Str, take override: Tracked) -> Screen {
+  @overrides[id] = override
+  @revision += 1
+  self
+}
+
+pub fn Screen.without_override(take self, id: Str) -> Screen {
+  @overrides.retain((key, _) => key != id)
+  @revision += 1
+  self
 }
 
 // Returns the screen with other layers. An override whose layer is no longer there becomes lost.

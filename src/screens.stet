@@ -2,7 +2,6 @@
 import error
 import json { Json }
 import server/http { Created, Reply, Request, Response, SignedIn }
-import server/saved_state { Tx }
 import server/verbs { Verbs }
 import ./access
 import ./design { Content, Layer, Layers, Overrides, Setting, Title }
@@ -11,6 +10,7 @@ import ./paging { Page, Wanted }
 import ./screen { Screen }
 import ./slug { Slug }
 import ./state { database, State }
+import ./stored_screens { check_revision, find_to_change, find_to_see, save, save_with_library }
 import ./tracked { Doubt, Tracked }
 import ./views { OverrideView, Rendered, ScreenSummary }
 
@@ -65,11 +65,10 @@ fn create(caller: SignedIn<Text>, request: Request, team: Slug, new: NewScreen) 
 
     var screen = Screen { name: new.name, release, layers: new.layers, overrides: Map() }
     for override in new.overrides { screen.overrides[tx.new_id()] = Tracked.of(override) }
-    screen.check(state.library_at(release)) catch flaw { fail flaw.to_error() }
 
     id = tx.new_id()
     if state.screens.has((team, id)) { panic("a new id isn't in use") }
-    state.save_screen(team, id, screen)
+    save(edit state, team, id, screen)
     Created(view(id, screen)).respond()
   })
 }
@@ -88,11 +87,6 @@ fn list(
   })
 }
 
-pub fn find_to_see(state: State, caller: SignedIn<Text>, team: Str, id: Str) -> Screen {
-  access.check_may_see_screens(state, caller, team)
-  error.found(state.screens.get((team, id)))
-}
-
 fn show(caller: SignedIn<Text>, team: Slug, screen: Str) -> ScreenView {
   view(screen, find_to_see(database.state(), caller, team, screen))
 }
@@ -102,17 +96,6 @@ fn render(caller: SignedIn<Text>, request: Request, team: Slug, screen: Str) -> 
     found = find_to_see(state, caller, team, screen)
     Rendered.of(found, state.library_at(found.release))
   })
-}
-
-pub fn find_to_change(state: State, tx: Tx, team: Str, id: Str) -> Screen {
-  access.check_may_change_screens(state, tx, team)
-  error.found(state.screens.get((team, id)))
-}
-
-pub fn check_revision(screen: Screen, revision: Int) {
-  if screen.revision != revision {
-    fail error.conflict("The screen has changed since that revision.", code: "stale_revision")
-  }
 }
 
 // The overrides aren't sent, so that a client can't drop one by leaving it out.
@@ -132,8 +115,7 @@ fn rearrange(
     library = state.library_at(before.release)
     var after = before.with_layers(library, new.layers) catch flaw { fail flaw.to_error() }
     after.name = new.name
-    after.check(library) catch flaw { fail flaw.to_error() }
-    state.save_screen(team, screen, after)
+    save_with_library(edit state, team, screen, library, after)
     http.json_of(200, view(screen, after))
   })
 }
@@ -163,11 +145,7 @@ fn accept(
     check_revision(before, asked.revision)
 
     after = before.with_suggestions()
-    if after.revision != before.revision {
-      after.check(state.library_at(after.release)) catch flaw { fail flaw.to_error() }
-      state.save_screen(team, screen, after)
-    }
-
+    if after.revision != before.revision { save(edit state, team, screen, after) }
     http.json_of(200, view(screen, after))
   })
 }
