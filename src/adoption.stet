@@ -46,7 +46,7 @@ fn Adoption.overrides_of(self, travelers: Travelers) -> Set<Text> {
   }
 
   for id, override in @before.overrides {
-    if instances.has(override.instance()) { _ = ids.add(id) }
+    if instances.has(override.outermost_instance()) { _ = ids.add(id) }
   }
 
   ids

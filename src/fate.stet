@@ -3,7 +3,7 @@ import ./change { Change, Locations }
 import ./design { Layer, Override }
 import ./expansion { Expansion, location_inside, location_of }
 import ./matching { Match }
-import ./replacing { Versions }
+import ./stated_matching { Comparison }
 import ./tracked { Doubt, Tracked }
 
 pub data Located { layer: Layer, location: Text }
@@ -12,27 +12,28 @@ pub data Located { layer: Layer, location: Text }
 // override's target starts at.
 pub data Fate { successor: Match, was: Located, now: Located? }
 
-// `versions` is of the component that's inside that instance.
-pub fn Fate.of(versions: Versions, path: Str, take successor: Match) -> Fate {
-  located_by(location_of, versions, path, successor)
+// `comparison` is of the component that's inside that instance.
+pub fn Fate.of(comparison: Comparison, path: Str, take successor: Match) -> Fate {
+  located_by(location_of, comparison, path, successor)
 }
 
-// `versions` is of the very component that has the override, whose instances may have changed too.
-pub fn Fate.of_own(versions: Versions, target: Str, take successor: Match) -> Fate {
+// `comparison` is of the very component that has the override, whose instances may have changed
+// too.
+pub fn Fate.of_own(comparison: Comparison, target: Str, take successor: Match) -> Fate {
   // A component can't override one of its own layers.
   is_own = successor is :found(to) and not to.has('/')
-  located_by(location_inside, versions, target, if is_own { :lost } else { successor })
+  located_by(location_inside, comparison, target, if is_own { :lost } else { successor })
 }
 
 fn located_by(
   locate: fn(Expansion, Str) -> Text,
-  versions: Versions,
+  comparison: Comparison,
   path: Str,
   take successor: Match,
 ) -> Fate {
-  was = Located { layer: versions.before[path].layer, location: locate(versions.before, path) }
+  was = Located { layer: comparison.before[path].layer, location: locate(comparison.before, path) }
   :found(to) = successor else return Fate { successor, was, now: none }
-  now = Located { layer: versions.after[to].layer, location: locate(versions.after, to) }
+  now = Located { layer: comparison.after[to].layer, location: locate(comparison.after, to) }
   Fate { successor, was, now }
 }
 

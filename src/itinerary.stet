@@ -45,7 +45,7 @@ pub type Travelers = Map<Int, Set<Text>>
 pub fn legs_to(state: State, screens: [Screen], goal: Goal) -> Map<Leg, Travelers> {
   var everyone = Travelers(), legs = Map<Leg, Travelers>()
   for screen in screens {
-    overridden = Set.of(screen.overrides.map((_, it) => Text(it.instance())))
+    overridden = Set.of(screen.overrides.map((_, it) => Text(it.outermost_instance())))
     for layer in screen.layers {
       if overridden.has(layer.id) and layer.component() is some(name) {
         _ = everyone.get_or_insert(screen.release, Set()).add(name)

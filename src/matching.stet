@@ -78,7 +78,7 @@ fn match_in_order(
     // Each match so far stays right, since it only rests on those of the instances around it.
     invariant all_agree(before, after, matches)
 
-    if instance_of(path) is some(own) and not matches.has(own) {
+    if innermost_instance(path) is some(own) and not matches.has(own) {
       panic("an instance comes before its layers")
     }
 
@@ -152,7 +152,7 @@ fn intruders_in(before: Expansion, after: Expansion, matches: Matches) -> Map<Te
 }
 
 // The path of the instance that a layer is directly in, unless it's one of the component's own.
-pub fn instance_of(path: Str) -> Str? {
+pub fn innermost_instance(path: Str) -> Str? {
   if path.cut_last('/') is (instance, some(_)) { instance } else { none }
 }
 
@@ -163,7 +163,7 @@ fn would_stray(before: Expansion, after: Expansion, matches: Matches, from: Str,
   if is_in(after, from, before[from]) { return false }
 
   (origins, destinations) = (instances_around(before, from), instances_around(after, to))
-  if (instance_of(from), instance_of(to)) is (some(own), some(holder))
+  if (innermost_instance(from), innermost_instance(to)) is (some(own), some(holder))
       and not is_in(after, own, before[own]) {
     goes_inside = matches[own] is :found(home) and to.starts_with("{home}/")
     goes_out = origins.any((outer, _) => matches[outer] == :found(holder))

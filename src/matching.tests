@@ -308,7 +308,7 @@ test "a button's label is only found in the button that its own was found at" (
 test "a layer only moves into where its instance was found, or out into one that was around it" (
   nesting: Nesting,
 ) {
-  (before, after) = nesting.versions()
+  (before, after) = nesting.expansions()
   matches = match_layers(before, after)
   for path, each in matches {
     :found(to) = each else continue
@@ -359,6 +359,6 @@ fn expect_as_described(before: Expansion, after: Expansion) {
 test "layers follow their instance, others keep out, and the rest go by their clues" (
   nesting: Nesting,
 ) {
-  (before, after) = nesting.versions()
+  (before, after) = nesting.expansions()
   expect_as_described(before, after)
 }

@@ -10,7 +10,7 @@ import ./fate { Fate }
 import ./library { Components, Library, inner_first }
 import ./matching { Match }
 import ./replacement { Stated }
-import ./replacing { Versions, is_as_stated, match_as_stated }
+import ./stated_matching { Comparison, is_as_stated, match_as_stated }
 import ./state { State }
 import ./tracked { Doubt, Tracked }
 import ./update { Update }
@@ -84,30 +84,31 @@ fn Proposal.carry_released(self, name: Str, layers: [Layer]) -> List<Change> {
   released = @before.get(name) else return []
   if released.overrides.is_empty() { return [] }
 
-  versions = Versions {
+  comparison = Comparison {
     component: name,
     before: expand(@before, released.layers, []),
     after: expand(@library, layers, []),
   }
 
-  changes_between(versions, @stated, released.overrides)
+  changes_between(comparison, @stated, released.overrides)
 }
 
-// `versions` has a component's old and new layers, as they are without these overrides of its own.
-fn changes_between(versions: Versions, stated: Stated, overrides: [Override]) -> List<Change> {
+// `comparison` has a component's old and new layers, as they are without these overrides of its
+// own.
+fn changes_between(comparison: Comparison, stated: Stated, overrides: [Override]) -> List<Change> {
   // Each is listed with its value. It shows where its layer was found, and otherwise nowhere.
   claim result.size == overrides.size
   claim every i in 0..overrides.size {
     result[i].from == overrides[i].target
       and result[i].set == overrides[i].set
       and any successor: Match {
-        is_as_stated(versions, stated, overrides[i].target, successor)
+        is_as_stated(comparison, stated, overrides[i].target, successor)
           and result[i].to == if successor is :found(to) and to.has('/') { some(to) } else { none }
       }
   }
 
-  matches = match_as_stated(versions, stated).matches
-  overrides.map(it => Fate.of_own(versions, it.target, matches[it.target]).change_to(it))
+  matches = match_as_stated(comparison, stated).matches
+  overrides.map(it => Fate.of_own(comparison, it.target, matches[it.target]).change_to(it))
 }
 
 // Adds a component, with those of its overrides that have somewhere to go.

@@ -1,4 +1,4 @@
-// What maintainers state about which layer replaces which.
+// What maintainers state about which layer replaces which. stated_matching.stet acts on it.
 import ./design { max_depth_of_layers }
 import ./flaw { Flaw }
 import ./library { Library }

@@ -96,7 +96,7 @@ pub fn Nesting.libraries(self) -> (Library, Library) {
 }
 
 // The outermost component's layers before and after.
-pub fn Nesting.versions(self) -> (Expansion, Expansion) {
+pub fn Nesting.expansions(self) -> (Expansion, Expansion) {
   (before, after) = @libraries()
   (expand_component(before, "c3"), expand_component(after, "c3"))
 }

@@ -33,7 +33,7 @@ pub fn Tracked.of(override: Override) -> Tracked {
 pub fn Tracked.to_override(self) -> Override { Override { target: @target, set: @set } }
 
 // The id of the instance that its target starts at, as its candidates do.
-pub fn Tracked.instance(self) -> Str { @target.cut('/').0 }
+pub fn Tracked.outermost_instance(self) -> Str { @target.cut('/').0 }
 
 // In a conflict there's no doubt about the layer, so the designer's value stays on the screen.
 pub fn Tracked.is_showing(self) -> Bool { @doubt is none or @doubt?.reason == :conflict }

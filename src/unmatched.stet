@@ -7,7 +7,7 @@ import ./access { Maintainer }
 import ./matching { Match }
 import ./paging { Page, Wanted }
 import ./proposal { proposal_for }
-import ./replacing { Outcome, Versions, match_as_stated }
+import ./stated_matching { Outcome, Comparison, match_as_stated }
 import ./slug { Slug }
 import ./state { database }
 import ./tracked { Doubt, Reason }
@@ -35,8 +35,8 @@ fn list(
     proposal = proposal_for(state, draft)
     if proposal.before.get(component) is none { return Page<Unmatched> { items: [], next: none } }
 
-    versions = Versions.of(component, proposal.before, proposal.library)
-    page_of(match_as_stated(versions, proposal.stated), wanted)
+    comparison = Comparison.of(component, proposal.before, proposal.library)
+    page_of(match_as_stated(comparison, proposal.stated), wanted)
   })
 }
 

@@ -11,7 +11,9 @@ import ./matching {
   ties_are_respected,
 }
 import ./replacement { Stated }
-import ./replacing { Versions, is_as_stated, is_replaced, match_as_stated, others_are_usual }
+import ./stated_matching {
+  Comparison, is_as_stated, is_replaced, match_as_stated, others_are_usual,
+}
 import ./tracked { Doubt, Reason, Tracked }
 
 // Matching a component is the costly part, so it's done once for all who use it, and only the fates
@@ -49,10 +51,10 @@ pub fn Update.learn(edit self, before: Library, after: Library, stated: Stated, 
   claim @adds_to(old self, before, after, stated)
 
   paths = @watched.get(component) else return
-  versions = Versions.of(component, before, after)
-  matches = match_as_stated(versions, stated).matches
+  comparison = Comparison.of(component, before, after)
+  matches = match_as_stated(comparison, stated).matches
   for path in paths {
-    @fates[(component, path)] = Fate.of(versions, path, matches[path])
+    @fates[(component, path)] = Fate.of(comparison, path, matches[path])
   }
 }
 

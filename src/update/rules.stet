@@ -30,13 +30,13 @@ spec fn is_right_for(
   after: Library,
   stated: Stated,
 ) -> Bool {
-  known_versions(name, before, after) is some(versions)
-    and is_as_stated(versions, stated, path, fate.successor)
+  known_comparison(name, before, after) is some(comparison)
+    and is_as_stated(comparison, stated, path, fate.successor)
 }
 
 // To a proof, this is none if the call doesn't return.
-fn known_versions(name: Str, before: Library, after: Library) -> Versions? {
-  Versions.of(name, before, after)
+fn known_comparison(name: Str, before: Library, after: Library) -> Comparison? {
+  Comparison.of(name, before, after)
 }
 
 fn known_inside(layers: [Layer], target: Str) -> Inside? { split_target(layers, target) }
@@ -53,9 +53,9 @@ pub spec fn is_carried(
   opaque
 
   inside = known_inside(layers, was.target) else return false
-  versions = known_versions(inside.component, before, after) else return false
+  comparison = known_comparison(inside.component, before, after) else return false
   any successor: Match {
-    is_as_stated(versions, stated, inside.path, successor)
+    is_as_stated(comparison, stated, inside.path, successor)
       and follows(now, inside.instance, successor)
   }
 }
@@ -91,29 +91,29 @@ pub proof fn a_tie_waits(
 ) {
   require is_carried(was, now, layers, before, after, stated), one != other
   claim if known_inside(layers, was.target) is some(inside)
-      and known_versions(inside.component, before, after) is some(versions)
-      and not is_replaced(versions, stated, inside.path)
-      and is_best(versions.before, versions.after, inside.path, one)
-      and is_best(versions.before, versions.after, inside.path, other) {
+      and known_comparison(inside.component, before, after) is some(comparison)
+      and not is_replaced(comparison, stated, inside.path)
+      and is_best(comparison.before, comparison.after, inside.path, one)
+      and is_best(comparison.before, comparison.after, inside.path, other) {
     (any tied: List<Text> {
-      lists_tie(versions.before, versions.after, inside.path, tied)
+      lists_tie(comparison.before, comparison.after, inside.path, tied)
         and waits(now, :ambiguous, inside.instance, tied)
     })
       or (waits(now, :lost, inside.instance, [])
-        and fits_another_better(versions.before, versions.after, inside.path, one)
-        and fits_another_better(versions.before, versions.after, inside.path, other))
+        and fits_another_better(comparison.before, comparison.after, inside.path, one)
+        and fits_another_better(comparison.before, comparison.after, inside.path, other))
       or any to: Text {
-        follows_its_instance(versions.before, versions.after, inside.path, to)
+        follows_its_instance(comparison.before, comparison.after, inside.path, to)
           and (follows(now, inside.instance, :found(to))
             or (not stated.is_empty() and follows(now, inside.instance, :uncertain(to))))
       }
   }
 
   if known_inside(layers, was.target) is some(inside)
-      and known_versions(inside.component, before, after) is some(versions)
-      and is_best(versions.before, versions.after, inside.path, one)
-      and is_best(versions.before, versions.after, inside.path, other) {
-    others_are_usual(versions, stated, inside.path)
-    ties_are_respected(versions.before, versions.after, inside.path, one, other)
+      and known_comparison(inside.component, before, after) is some(comparison)
+      and is_best(comparison.before, comparison.after, inside.path, one)
+      and is_best(comparison.before, comparison.after, inside.path, other) {
+    others_are_usual(comparison, stated, inside.path)
+    ties_are_respected(comparison.before, comparison.after, inside.path, one, other)
   }
 }

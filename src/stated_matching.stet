@@ -2,20 +2,20 @@
 //
 // A listed layer goes to its replacement, and those inside it are only matched with those inside
 // that. Any other is matched as usual. A layer that then ends up in another's place is uncertain.
-part replacing/rules, replacing/proofs
+part stated_matching/rules, stated_matching/proofs
 
 import ./expansion { Expansion, Placed, expand_component }
 import ./library { Library }
 import ./matching {
-  Match, Matches, has_all_around, instance_of, is_in, is_inside, is_right, match_layers,
+  Match, Matches, has_all_around, innermost_instance, is_in, is_inside, is_right, match_layers,
 }
 import ./replacement { Stated }
 
 // One component's layers in two libraries.
-pub data Versions { component: Text, before: Expansion, after: Expansion }
+pub data Comparison { component: Text, before: Expansion, after: Expansion }
 
-pub fn Versions.of(component: Str, before: Library, after: Library) -> Versions {
-  Versions {
+pub fn Comparison.of(component: Str, before: Library, after: Library) -> Comparison {
+  Comparison {
     component,
     before: expand_component(before, component),
     after: expand_component(after, component),
@@ -37,7 +37,7 @@ fn innermost(entries: Entries, path: Str) -> Entry? {
   while not entries.has(place) {
     invariant place == path or (is_inside(path, place) and not entries.has(path))
 
-    place = try instance_of(place)
+    place = try innermost_instance(place)
   }
 
   entries[place]
@@ -52,24 +52,24 @@ pub fn Outcome.is_stated_lost(self, path: Str) -> Bool {
 }
 
 // Returns a match for each old layer. No two are found at the same new layer.
-pub fn match_as_stated(versions: Versions, stated: Stated) -> Outcome {
-  claim stated.is_empty() or heeds_all(versions, stated, result)
+pub fn match_as_stated(comparison: Comparison, stated: Stated) -> Outcome {
+  claim stated.is_empty() or heeds_all(comparison, stated, result)
   claim if stated.is_empty() {
     every from, successor in result.matches {
-      is_right(versions.before, versions.after, from, successor)
+      is_right(comparison.before, comparison.after, from, successor)
     }
   }
 
-  usual = match_layers(versions.before, versions.after)
+  usual = match_layers(comparison.before, comparison.after)
   if stated.is_empty() { return Outcome { matches: usual, listed: Entries() } }
 
   var barred = Set<(Text, Text)>(), insides = Insides()
   loop {
-    outcome = match_in_order(versions, stated, usual, barred, edit insides)
+    outcome = match_in_order(comparison, stated, usual, barred, edit insides)
     clashes = clashes_in(outcome)
 
     // Each entry is obeyed already, and with no clashes each replacement has just its own layer.
-    prove if clashes.is_empty() { heeds_all(versions, stated, outcome) }
+    prove if clashes.is_empty() { heeds_all(comparison, stated, outcome) }
     if clashes.is_empty() { return outcome }
 
     // A barred instance isn't found, so a clash with an entry that's stated inside it may go away.
@@ -84,35 +84,37 @@ pub fn match_as_stated(versions: Versions, stated: Stated) -> Outcome {
 
 // Matches each layer after the instances around it. A move that's `barred` is only suggested.
 fn match_in_order(
-  versions: Versions,
+  comparison: Comparison,
   stated: Stated,
   usual: Matches,
   barred: Set<(Text, Text)>,
   edit insides: Insides,
 ) -> Outcome {
   proved require every path, successor in usual {
-    is_right(versions.before, versions.after, path, successor)
+    is_right(comparison.before, comparison.after, path, successor)
   }
 
-  claim every path, _ in versions.before { result.matches.has(path) }
-  claim lists_all(versions, stated, result.matches, result.listed)
-  claim every from, successor in result.matches { heeds(versions, result.listed, from, successor) }
+  claim every path, _ in comparison.before { result.matches.has(path) }
+  claim lists_all(comparison, stated, result.matches, result.listed)
+  claim every from, successor in result.matches {
+    heeds(comparison, result.listed, from, successor)
+  }
 
   var matches = Matches(), listed = Entries()
-  add_entries(edit listed, stated, versions.component, start: "", home: "")
-  prove is_use(versions, matches, versions.component, "", "")
-  for path, placed in versions.before {
+  add_entries(edit listed, stated, comparison.component, start: "", home: "")
+  prove is_use(comparison, matches, comparison.component, "", "")
+  for path, placed in comparison.before {
     invariant every key, _ in matches { not _rest.has(key) and has_all_around(matches, key) }
-    invariant every key, _ in versions.before { _rest.has(key) or matches.has(key) }
-    invariant lists_all(versions, stated, matches, listed)
-    invariant every from, its in matches { heeds(versions, listed, from, its) }
+    invariant every key, _ in comparison.before { _rest.has(key) or matches.has(key) }
+    invariant lists_all(comparison, stated, matches, listed)
+    invariant every from, its in matches { heeds(comparison, listed, from, its) }
 
-    if instance_of(path) is some(own) and not matches.has(own) {
+    if innermost_instance(path) is some(own) and not matches.has(own) {
       panic("an instance comes before its layers")
     }
 
     unhindered = match innermost(listed, path) {
-      some(entry) => follow(versions, entry, path, edit insides)
+      some(entry) => follow(comparison, entry, path, edit insides)
       none => usual[path]
     }
 
@@ -122,15 +124,15 @@ fn match_in_order(
       unhindered
     }
 
-    prove heeds(versions, listed, path, successor)
+    prove heeds(comparison, listed, path, successor)
     spec earlier = Outcome { matches, listed }
     matches[path] = successor
     if successor is :found(to)
         and placed.layer.component() is some(component)
-        and versions.after[to].layer.component() == component {
+        and comparison.after[to].layer.component() == component {
       add_entries(edit listed, stated, component, start: "{path}/", home: "{to}/")
       proof one_more_use(
-        versions,
+        comparison,
         stated,
         earlier,
         matches,
@@ -142,10 +144,10 @@ fn match_in_order(
         "{to}/",
       )
     } else {
-      proof no_more_uses(versions, stated, earlier, matches, path, successor)
+      proof no_more_uses(comparison, stated, earlier, matches, path, successor)
     }
 
-    proof one_more_heeds(versions, earlier, matches, listed, path, successor)
+    proof one_more_heeds(comparison, earlier, matches, listed, path, successor)
   }
 
   Outcome { matches, listed }
@@ -176,7 +178,7 @@ type Insides = Map<(Text, Text), Matches>
 const stand_in = "i"
 
 // Matches the entry's layer, or an unlisted one inside it.
-fn follow(versions: Versions, entry: Entry, path: Str, edit insides: Insides) -> Match {
+fn follow(comparison: Comparison, entry: Entry, path: Str, edit insides: Insides) -> Match {
   claim if path == entry.from { obeys(entry, result) }
 
   home = entry.to else return :lost
@@ -184,11 +186,11 @@ fn follow(versions: Versions, entry: Entry, path: Str, edit insides: Insides) ->
 
   // Most keep their path within the instance, which takes no comparing.
   namesake = rebased(path, entry.from, home)
-  if is_in(versions.after, namesake, versions.before[path]) { return :found(namesake) }
+  if is_in(comparison.after, namesake, comparison.before[path]) { return :found(namesake) }
 
   if not insides.has((entry.from, home)) {
     insides[(entry.from, home)] =
-      match_layers(by_itself(versions.before, entry.from), by_itself(versions.after, home))
+      match_layers(by_itself(comparison.before, entry.from), by_itself(comparison.after, home))
   }
 
   inside = insides[(entry.from, home)][rebased(path, entry.from, stand_in)]

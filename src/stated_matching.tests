@@ -8,8 +8,8 @@ import ./samples {
 fn page_matches(drafted: [(Str, Component)], stated: Str) -> Matches {
   page = component([instance("c", "card"), instance("b", "button"), layer("t", "T", :text("T"))])
   released = card_library() + [("text", text_with("value")), ("page", page)]
-  versions = Versions.of("page", library_of(released), library_of(released + drafted))
-  match_as_stated(versions, stated_of(stated)).matches
+  comparison = Comparison.of("page", library_of(released), library_of(released + drafted))
+  match_as_stated(comparison, stated_of(stated)).matches
 }
 
 test "a listed layer goes to its replacement at any depth, even if its path is still there" {
@@ -88,12 +88,12 @@ test "a listed instance takes its layers inside another's replacement" {
 data Said { home: Text, to: Text? }
 
 // What's said of each listed layer, given where the instances were found.
-fn all_said(versions: Versions, stated: Stated, matches: Matches) -> Map<Text, Said> {
-  var uses: List<(Text, Text, Text)> = [(versions.component, "", "")]
-  for path, placed in versions.before {
+fn all_said(comparison: Comparison, stated: Stated, matches: Matches) -> Map<Text, Said> {
+  var uses: List<(Text, Text, Text)> = [(comparison.component, "", "")]
+  for path, placed in comparison.before {
     if placed.layer.component() is some(name)
         and matches[path] is :found(to)
-        and versions.after[to].layer.component() == name {
+        and comparison.after[to].layer.component() == name {
       uses.push((name, "{path}/", "{to}/"))
     }
   }
@@ -122,8 +122,8 @@ fn as_kept(layers: Expansion, instance: Str) -> Expansion {
   })
 }
 
-fn match_inside(versions: Versions, path: Str, instance: Str, home: Str) -> Match {
-  matches = match_layers(as_kept(versions.before, instance), as_kept(versions.after, home))
+fn match_inside(comparison: Comparison, path: Str, instance: Str, home: Str) -> Match {
+  matches = match_layers(as_kept(comparison.before, instance), as_kept(comparison.after, home))
   match matches["kept{path.trim_prefix(instance)}"] {
     :found(to) => :found(to.replace("kept", home))
     :uncertain(to) => :uncertain(to.replace("kept", home))
@@ -142,17 +142,17 @@ fn holder_of(said: Map<Text, Said>, to: Str) -> Text? {
   none
 }
 
-fn expect_as_stated(versions: Versions, stated: Stated) {
-  matches = match_as_stated(versions, stated).matches
-  said = all_said(versions, stated, matches)
+fn expect_as_stated(comparison: Comparison, stated: Stated) {
+  matches = match_as_stated(comparison, stated).matches
+  said = all_said(comparison, stated, matches)
   var taken = Set<Text>()
-  for path, usual in match_layers(versions.before, versions.after) {
+  for path, usual in match_layers(comparison.before, comparison.after) {
     lineage = [path] + around(path)
     listed: Text? = lineage.first_where(it => said.has(it))
     unhindered: Match = match listed {
       none => usual
       some(outer) => if said[outer].to is some(home) {
-        match_inside(versions, path, outer, home)
+        match_inside(comparison, path, outer, home)
       } else {
         :lost
       }
@@ -165,7 +165,8 @@ fn expect_as_stated(versions: Versions, stated: Stated) {
     }
 
     if matches[path] is :found(to) {
-      expect taken.add(to) and versions.after[to].layer.kind() == versions.before[path].layer.kind()
+      expect taken.add(to)
+        and comparison.after[to].layer.kind() == comparison.before[path].layer.kind()
     }
   }
 }
@@ -176,7 +177,7 @@ test "each layer goes where it's listed, inside its listed instance or as usual,
 ) {
   (before, after) = nesting.libraries()
   expect_as_stated(
-    Versions.of("c3", before, after),
+    Comparison.of("c3", before, after),
     picked(picks, ["c0", "c1", "c2", "c3"], before, after),
   )
 }

@@ -1,5 +1,5 @@
 // Why matching one more layer, and listing its component's entries, keeps the rest right.
-part of replacing
+part of stated_matching
 
 spec fn only_adds(
   now: Entries,
@@ -39,7 +39,7 @@ spec fn adds_match(now: Matches, earlier: Matches, path: Text, successor: Match)
 }
 
 proof fn one_more_use(
-  versions: Versions,
+  comparison: Comparison,
   stated: Stated,
   earlier: Outcome,
   matches: Matches,
@@ -50,19 +50,19 @@ proof fn one_more_use(
   start: Text,
   home: Text,
 ) {
-  require lists_all(versions, stated, earlier.matches, earlier.listed)
+  require lists_all(comparison, stated, earlier.matches, earlier.listed)
   require adds_match(matches, earlier.matches, path, :found(to))
   require start == path.bytes + "/", home == to.bytes + "/"
-  require versions.before.get(path)?.layer.component() == name
-  require versions.after.get(to)?.layer.component() == name
+  require comparison.before.get(path)?.layer.component() == name
+  require comparison.after.get(to)?.layer.component() == name
   require adds_entries(listed, earlier.listed, stated, name, start, home)
-  claim lists_all(versions, stated, matches, listed)
+  claim lists_all(comparison, stated, matches, listed)
 
   prove every other: Text {
     every at: Text {
       every its_home: Text {
-        is_use(versions, matches, other, at, its_home)
-          == (is_use(versions, earlier.matches, other, at, its_home)
+        is_use(comparison, matches, other, at, its_home)
+          == (is_use(comparison, earlier.matches, other, at, its_home)
             or (other == name and at == start and its_home == home))
       }
     }
@@ -70,45 +70,45 @@ proof fn one_more_use(
 
   prove every at: Text {
     every entry: Entry {
-      says(versions, stated, matches, at, entry)
-        == (says(versions, stated, earlier.matches, at, entry)
+      says(comparison, stated, matches, at, entry)
+        == (says(comparison, stated, earlier.matches, at, entry)
           or (at == start and entry.home == home and is_entry_of(stated, name, start, entry)))
     }
   }
 
   prove every from, entry in listed {
-    earlier.listed.has(from) or says(versions, stated, matches, start, entry)
+    earlier.listed.has(from) or says(comparison, stated, matches, start, entry)
   }
 }
 
 proof fn no_more_uses(
-  versions: Versions,
+  comparison: Comparison,
   stated: Stated,
   earlier: Outcome,
   matches: Matches,
   path: Text,
   successor: Match,
 ) {
-  require lists_all(versions, stated, earlier.matches, earlier.listed)
+  require lists_all(comparison, stated, earlier.matches, earlier.listed)
   require adds_match(matches, earlier.matches, path, successor)
   require if successor is :found(to)
-      and versions.before.get(path)?.layer.component() is some(name) {
-    versions.after.get(to)?.layer.component() != name
+      and comparison.before.get(path)?.layer.component() is some(name) {
+    comparison.after.get(to)?.layer.component() != name
   }
 
-  claim lists_all(versions, stated, matches, earlier.listed)
+  claim lists_all(comparison, stated, matches, earlier.listed)
 
   prove every start: Text {
     every entry: Entry {
-      says(versions, stated, matches, start, entry)
-        == says(versions, stated, earlier.matches, start, entry)
+      says(comparison, stated, matches, start, entry)
+        == says(comparison, stated, earlier.matches, start, entry)
     }
   }
 }
 
 // The new entries are for layers inside this one, and none of those has been matched yet.
 proof fn one_more_heeds(
-  versions: Versions,
+  comparison: Comparison,
   earlier: Outcome,
   matches: Matches,
   listed: Entries,
@@ -116,17 +116,17 @@ proof fn one_more_heeds(
   successor: Match,
 ) {
   require every from, its in earlier.matches {
-    heeds(versions, earlier.listed, from, its) and has_all_around(earlier.matches, from)
+    heeds(comparison, earlier.listed, from, its) and has_all_around(earlier.matches, from)
   }
 
-  require heeds(versions, earlier.listed, path, successor)
+  require heeds(comparison, earlier.listed, path, successor)
   require adds_match(matches, earlier.matches, path, successor)
   require if path.cut_last('/') is (own, some(_)) { earlier.matches.has(own) }
   require every from: Text {
     is_inside(from, path) or listed.get(from) == earlier.listed.get(from)
   }
 
-  claim every from, its in matches { heeds(versions, listed, from, its) }
+  claim every from, its in matches { heeds(comparison, listed, from, its) }
   claim every from, _ in matches { has_all_around(matches, from) }
 
   prove has_all_around(earlier.matches, path)
@@ -134,10 +134,11 @@ proof fn one_more_heeds(
 }
 
 // A layer that no replacement covers is matched as usual, unless it has to give way.
-pub proof fn others_are_usual(versions: Versions, stated: Stated, from: Text) {
+pub proof fn others_are_usual(comparison: Comparison, stated: Stated, from: Text) {
   claim every successor: Match {
-    if is_as_stated(versions, stated, from, successor) and not is_replaced(versions, stated, from) {
-      is_usual(versions, from, successor)
+    if is_as_stated(comparison, stated, from, successor)
+        and not is_replaced(comparison, stated, from) {
+      is_usual(comparison, from, successor)
     }
   }
 }
