@@ -397,6 +397,8 @@ fn count_clues(gone: Profile, new: Profile) -> Int {
   if clues > 0 and new.path.starts_with(gone.scope) { clues } else { 0 }
 }
 
+// Whether this new layer has two clues or more, and more than any other has. No other vanished
+// layer may have as many for it, either.
 spec fn is_clear_winner(gone: Profile, vanished: [Profile], appeared: [Newcomer], at: Int) -> Bool {
   new = appeared.get(at) else return false
   clues = count_clues(gone, new.profile)
@@ -413,15 +415,7 @@ fn choose(gone: Profile, vanished: [Profile], appeared: [Newcomer]) -> Match {
     every i in 0..j { appeared[i].profile.path != appeared[j].profile.path }
   }
 
-  // A layer is only found at one that has two clues, and more than any other has. No other vanished
-  // layer may have as many for it, either.
-  claim if result is :found(path) {
-    any at in 0..appeared.size {
-      appeared[at].profile.path == path and is_clear_winner(gone, vanished, appeared, at)
-    }
-  }
-
-  // And such a layer is always found.
+  // A clear winner is always found, and by `is_chosen` nothing else is.
   claim every at in 0..appeared.size {
     if is_clear_winner(gone, vanished, appeared, at) { result == :found(appeared[at].profile.path) }
   }
