@@ -1,24 +1,52 @@
-// What replacements and newer releases do to the overrides that a drafted component has of its own.
+// A draft carries a component's own overrides to where their layers go, or else is blocked. Those
+// that a maintainer has sent are tested in sent_overrides.tests.
 import json
-import server/scenarios { Reply, TestClient, kill, start }
+import server/scenarios { TestClient, kill, start }
 import ./change { Change }
 import ./checkouts { Checkout, with_checkout }
 import ./design { Component, Content, Layer, Override }
-import ./library { Library }
-import ./proposal { Effect, propose, shown_overrides }
-import ./replacement { Replacements }
+import ./proposal { Effect }
 import ./replies { overrides_in, own_outcomes, screen_outcomes }
 import ./samples {
-  Few, add_release, arrow, botao, button_with, cancel_button, card_labels, card_library, component,
-  framed, instance, label_as, label_rebuilt, label_saying, label_split, layer, named, pay_button,
-  swap, swapped, text_with, two_buttons, with_arrow, with_notice,
+  Few, botao, button_with, cancel_button, card_labels, card_library, component, framed, hiding,
+  icon_hidden, icon_reused, instance, label_as, label_rebuilt, label_split, layer, pay_button, swap,
+  swapped, text_with, two_buttons, with_notice,
 }
 import ./scenes {
-  draft_of, new_designer, new_maintainer, new_screen, publish, publish_over, release,
-  release_notice, restate, send_layers, with_draft, with_server,
+  draft_of, new_designer, new_screen, publish, release, restate, send_layers, with_draft,
+  with_server,
 }
-import ./state { Unsent, empty_state }
 import ./views { Rendered }
+
+test "a drafted card's labels move with layers that the clues find" with scenarios {
+  with_draft(card_library(card_labels()), (lia, draft) => {
+    send_layers(lia, draft, "card", framed())
+    send_layers(lia, draft, "button", label_as("title").layers)
+    expect own_outcomes(lia, draft) == "Confirmar moved pay/title, Cancelar moved cancel/title"
+    expect publish(lia, draft).status() == 201
+  })
+}
+
+test "a drafted card goes on hiding its icon, and not a notice with that id" with scenarios {
+  with_draft(icon_hidden(), (lia, draft) => {
+    send_layers(lia, draft, "button", icon_reused())
+    send_layers(lia, draft, "card", framed())
+    expect own_outcomes(lia, draft) == "hidden moved pay/glyph"
+    expect overrides_in(lia.get("{draft}/components/card")) == hiding("pay/glyph")
+
+    expect publish(lia, draft).status() == 201
+    expect overrides_in(lia.get("/releases/2/components/card")) == hiding("pay/glyph")
+  })
+}
+
+test "a button that's given a new id keeps its label" with scenarios {
+  with_draft(card_library(card_labels()), (lia, draft) => {
+    layers: List<Layer> = [Layer { ..pay_button(), id: "primary" }, cancel_button()]
+    send_layers(lia, draft, "card", layers, `{"pay":"primary"}`)
+    expect own_outcomes(lia, draft) == "Confirmar moved primary/label"
+    expect publish(lia, draft).status() == 201
+  })
+}
 
 test "buttons that swap ids keep their labels" with scenarios {
   with_draft(card_library(card_labels()), (lia, draft) => {
@@ -72,12 +100,68 @@ test "the labels are back where they were once the replacement is taken out" wit
   })
 }
 
-test "a button that's given a new id keeps its label" with scenarios {
+test "a replacement for a component that the released card doesn't hold makes no difference to it"
+    with scenarios {
   with_draft(card_library(card_labels()), (lia, draft) => {
-    layers: List<Layer> = [Layer { ..pay_button(), id: "primary" }, cancel_button()]
-    send_layers(lia, draft, "card", layers, `{"pay":"primary"}`)
-    expect own_outcomes(lia, draft) == "Confirmar moved primary/label"
+    release(lia, [("text", text_with("value"))])
+    send_layers(lia, draft, "text", text_with("words").layers, `{"value":"words"}`)
+    send_layers(lia, draft, "button", label_as("title").layers)
+    send_layers(lia, draft, "card", two_buttons().layers + [instance("note", "text")])
+    expect own_outcomes(lia, draft) == "Confirmar moved pay/title, Cancelar moved cancel/title"
+  })
+}
+
+test "a drafted card's labels wait in a tie, and block the release" with scenarios {
+  with_draft(card_library(card_labels()), (lia, draft) => {
+    send_layers(lia, draft, "card", framed())
+    send_layers(lia, draft, "button", label_split().layers)
+    expect own_outcomes(lia, draft)
+      == "Confirmar ambiguous pay/top pay/bottom, Cancelar ambiguous cancel/top cancel/bottom, card blocked"
+    expect overrides_in(lia.get("{draft}/components/card")) == card_labels()
+    expect publish(lia, draft).text_at("error") == "blocked"
+  })
+}
+
+test "a label whose button is in another's way blocks the release" with scenarios {
+  with_draft(card_library(card_labels()), (lia, draft) => {
+    send_layers(lia, draft, "card", two_buttons().layers, `{"pay":"cancel"}`)
+    expect own_outcomes(lia, draft)
+      == "Confirmar moved cancel/label, Cancelar uncertain cancel/label, card blocked"
+    expect overrides_in(lia.get("{draft}/components/card"))
+      == card_labels("cancel/label", "cancel/label")
+    expect publish(lia, draft).text_at("error") == "blocked"
+  })
+}
+
+test "a label whose layer becomes one of the card's own has nowhere to go" with scenarios {
+  with_draft(card_library(card_labels()), (lia, draft) => {
+    // Either a replacement or the clues find Pay's label, once it's taken out of its button.
+    layers: List<Layer> = [botao(), cancel_button()]
+    replacements = each(`{"pay/label":"label"}`, `{"cancel":"cancel"}`)
+    send_layers(lia, draft, "card", layers, replacements)
+    expect own_outcomes(lia, draft) == "Confirmar lost, card blocked"
+  })
+}
+
+test "a replacement gives a component's own override somewhere to go" with scenarios {
+  with_draft(card_library(), (lia, draft) => {
+    ok = Override { target: "pay/label", set: :text("OK") }
+    release(lia, [("card", component(two_buttons().layers, [ok]))])
+    for entries in [`{}`, `{"label":null}`] {
+      restate(lia, draft, "button", label_rebuilt("Continuar"), entries)
+      expect lia.get("{draft}/preview").json_at("blocked") == `["card"]`
+    }
+
+    restate(lia, draft, "button", label_rebuilt("Continuar"), `{"label":"rotulo"}`)
+    preview = lia.get("{draft}/preview")
+    expect preview.json_at("blocked") == "[]"
+    expect preview.text_at("components.0.changes.0.status") == "conflict"
+    expect preview.text_at("components.0.changes.0.to") == "pay/rotulo"
+
     expect publish(lia, draft).status() == 201
+    card = lia.get("/releases/3/components/card")
+    expect card.text_at("overrides.0.target") == "pay/rotulo"
+      and card.json_at("replacements") == `{}`
   })
 }
 
@@ -93,130 +177,6 @@ test "a conflict in a drafted card's label is listed, and doesn't block" with sc
       == "Continuar"
     expect screen_outcomes(lia.get("{draft}/preview/screens"))
       == "Pagar moved c/pay/rotulo, Voltar moved c/cancel/rotulo"
-  })
-}
-
-test "a label whose button is in another's way blocks the release" with scenarios {
-  with_draft(card_library(card_labels()), (lia, draft) => {
-    send_layers(lia, draft, "card", two_buttons().layers, `{"pay":"cancel"}`)
-    expect own_outcomes(lia, draft)
-      == "Confirmar moved cancel/label, Cancelar uncertain cancel/label, card blocked"
-    expect overrides_in(lia.get("{draft}/components/card"))
-      == card_labels("cancel/label", "cancel/label")
-    expect publish(lia, draft).text_at("error") == "blocked"
-  })
-}
-
-test "a label whose layer has no replacement blocks the release, until a list is sent"
-    with scenarios {
-  with_draft(card_library(card_labels()), (lia, draft) => {
-    (layers, replacements) = (two_buttons().layers, `{"pay/label":null}`)
-    send_layers(lia, draft, "card", layers, replacements)
-    expect own_outcomes(lia, draft) == "Confirmar lost, card blocked"
-    expect overrides_in(lia.get("{draft}/components/card")) == card_labels()
-
-    restate(lia, draft, "card", component(layers, card_labels()), replacements)
-    expect own_outcomes(lia, draft) == "pay/label removed"
-    send_layers(lia, draft, "card", layers, replacements)
-    expect own_outcomes(lia, draft) == "pay/label removed"
-  })
-}
-
-test "a copy of the released list isn't moved, and is listed as removed" with scenarios {
-  with_draft(card_library(card_labels()), (lia, draft) => {
-    restate(lia, draft, "card", component(swapped(), card_labels()), swap)
-    expect own_outcomes(lia, draft) == "pay/label removed, cancel/label removed"
-    expect overrides_in(lia.get("{draft}/components/card")) == card_labels()
-
-    expect publish(lia, draft).status() == 201
-    expect overrides_in(lia.get("/releases/2/components/card")) == card_labels()
-  })
-}
-
-fn hiding(target: Str) -> List<Override> { [Override { target, set: :hidden(true) }] }
-
-// A button that has an icon, and a card that hides Pay's.
-fn icon_hidden() -> List<(Str, Component)> {
-  card_library(hiding("pay/icon"), button: with_arrow(button_with(botao())))
-}
-
-// A button whose icon's id has gone to a legal notice.
-fn icon_reused() -> List<Layer> {
-  label_as("label").layers
-    + [Layer { ..arrow(), id: "glyph" }, layer("icon", "Legal", :text("Termos"))]
-}
-
-test "with nothing stated, a drafted card goes on hiding its icon, and not a notice with that id"
-    with scenarios {
-  with_draft(icon_hidden(), (lia, draft) => {
-    send_layers(lia, draft, "button", icon_reused())
-    send_layers(lia, draft, "card", framed())
-    expect own_outcomes(lia, draft) == "hidden moved pay/glyph"
-    expect overrides_in(lia.get("{draft}/components/card")) == hiding("pay/glyph")
-
-    expect publish(lia, draft).status() == 201
-    expect overrides_in(lia.get("/releases/2/components/card")) == hiding("pay/glyph")
-  })
-}
-
-test "with nothing stated, a sent list that hides the notice stays, and is listed as removed"
-    with scenarios {
-  with_draft(icon_hidden(), (lia, draft) => {
-    send_layers(lia, draft, "button", icon_reused())
-    restate(lia, draft, "card", component(framed(), hiding("pay/icon")), `{}`)
-    expect own_outcomes(lia, draft) == "pay/icon removed"
-    expect overrides_in(lia.get("{draft}/components/card")) == hiding("pay/icon")
-
-    expect publish(lia, draft).status() == 201
-    expect overrides_in(lia.get("/releases/2/components/card")) == hiding("pay/icon")
-  })
-}
-
-test "with nothing stated, a drafted card's conflicts are listed until a list is sent"
-    with scenarios {
-  with_draft(card_library(card_labels()), (lia, draft) => {
-    send_layers(lia, draft, "button", label_saying("Continuar").layers)
-    send_layers(lia, draft, "card", framed())
-    expect own_outcomes(lia, draft)
-      == "Confirmar conflict pay/label, Cancelar conflict cancel/label"
-    for at in 0..2 {
-      expect lia.get("{draft}/preview").text_at("components.0.changes.{at}.library_value.text")
-        == "Continuar"
-    }
-
-    restate(lia, draft, "card", component(framed(), card_labels()), `{}`)
-    expect own_outcomes(lia, draft) == ""
-  })
-}
-
-test "with nothing stated, a drafted card's labels move with their layers" with scenarios {
-  with_draft(card_library(card_labels()), (lia, draft) => {
-    send_layers(lia, draft, "card", framed())
-    send_layers(lia, draft, "button", label_as("title").layers)
-    expect own_outcomes(lia, draft) == "Confirmar moved pay/title, Cancelar moved cancel/title"
-    expect publish(lia, draft).status() == 201
-  })
-}
-
-test "with nothing stated, a drafted card's labels wait in a tie, and block the release"
-    with scenarios {
-  with_draft(card_library(card_labels()), (lia, draft) => {
-    send_layers(lia, draft, "card", framed())
-    send_layers(lia, draft, "button", label_split().layers)
-    expect own_outcomes(lia, draft)
-      == "Confirmar ambiguous pay/top pay/bottom, Cancelar ambiguous cancel/top cancel/bottom, card blocked"
-    expect overrides_in(lia.get("{draft}/components/card")) == card_labels()
-    expect publish(lia, draft).text_at("error") == "blocked"
-  })
-}
-
-test "a label whose layer becomes one of the card's own has nowhere to go" with scenarios {
-  with_draft(card_library(card_labels()), (lia, draft) => {
-    // Either a replacement or the clues find Pay's label, once it's taken out of its button.
-    layers: List<Layer> = [botao(), cancel_button()]
-    replacements = each(`{"pay/label":"label"}`, `{"cancel":"cancel"}`)
-    send_layers(lia, draft, "card", layers, replacements)
-    expect own_outcomes(lia, draft) == "Confirmar lost, card blocked"
   })
 }
 
@@ -264,146 +224,6 @@ test "a card's label has locations inside its button, and none if it's written a
     restate(lia, draft, "card", released, `{}`)
     expect own_outcomes(lia, draft) == "Confirmar lost, pay/label removed, card blocked"
     expect locations(lia, draft) == (none, none)
-  })
-}
-
-test "the card's labels are the latest release's, whether or not a replacement is stated"
-    with scenarios {
-  with_draft(card_library(card_labels()), (lia, draft) => {
-    send_layers(lia, draft, "card", swapped(), swap)
-    reworded: List<Override> = [Override { target: "pay/label", set: :text("Enviar") }]
-    release(lia, [("card", component(two_buttons().layers, reworded))])
-    expect own_outcomes(lia, draft) == "Enviar moved cancel/label"
-    expect overrides_in(lia.get("{draft}/components/card"))
-      == [Override { ..reworded[0], target: "cancel/label" }]
-
-    send_layers(lia, draft, "card", swapped())
-    expect own_outcomes(lia, draft) == ""
-    expect overrides_in(lia.get("{draft}/components/card")) == reworded
-  })
-}
-
-test "a drafted card's label follows a replacement that another draft has released" with scenarios {
-  confirmar = card_labels()[0]
-  with_draft(card_library([confirmar]), (lia, draft) => {
-    layers_only = json.object().put("layers", framed()).finish()
-    expect lia.put("{draft}/components/card", layers_only).status() == 200
-    release_notice(lia)
-
-    moved: List<Override> = [Override { ..confirmar, target: "pay/main" }]
-    expect lia.get("{draft}/preview").json_at("outdated") == `["card"]`
-    expect publish(lia, draft).text_at("error") == "outdated"
-    expect overrides_in(lia.get("{draft}/components/card")) == moved
-    expect own_outcomes(lia, draft) == ""
-
-    expect publish_over(lia, draft, 2).status() == 201
-    expect overrides_in(lia.get("/releases/3/components/card")) == moved
-  })
-}
-
-test "a list that was sent doesn't follow another draft's release" with scenarios {
-  with_draft(card_library(card_labels()), (lia, draft) => {
-    restate(lia, draft, "card", component(framed(), card_labels()), `{}`)
-    release_notice(lia)
-    send_layers(lia, draft, "card", framed())
-    expect own_outcomes(lia, draft) == "pay/main removed, cancel/main removed"
-    expect overrides_in(lia.get("{draft}/components/card")) == card_labels()
-  })
-}
-
-test "a newly released label blocks the release if the drafted card hasn't its path"
-    with scenarios {
-  with_draft(card_library(card_labels()), (lia, draft) => {
-    send_layers(lia, draft, "card", framed())
-    labels = card_labels() + [Override { target: "help/label", set: :text("Ajuda") }]
-    card = component(two_buttons().layers + [instance("help", "button")], labels)
-    release(lia, [("card", card), ("text", text_with("value"))])
-
-    // A replacement for a component that the card doesn't hold makes no difference.
-    if each(true, false) {
-      send_layers(lia, draft, "text", text_with("words").layers, `{"value":"words"}`)
-    }
-
-    expect own_outcomes(lia, draft) == "Ajuda lost, card blocked"
-    expect overrides_in(lia.get("{draft}/components/card")) == labels
-    expect publish_over(lia, draft, 2).text_at("error") == "blocked"
-  })
-}
-
-test "a new component has no overrides, until another draft releases one of its name"
-    with scenarios {
-  with_server(() => {
-    lia = new_maintainer("lia")
-    draft = draft_of(lia, [("button", button_with(botao()))])
-    send_layers(lia, draft, "card", framed())
-    expect overrides_in(lia.get("{draft}/components/card")).is_empty()
-
-    release(lia, card_library(card_labels()))
-    expect overrides_in(lia.get("{draft}/components/card")) == card_labels()
-    expect publish_over(lia, draft, 1).status() == 201
-    expect overrides_in(lia.get("/releases/2/components/card")) == card_labels()
-  })
-}
-
-test "the copy that an older server saved with an unsent card is ignored" {
-  var state = empty_state()
-  state.drafted.put(("d", "card"), Frozen.of(component(framed(), card_labels())))
-  state.unsent_overrides.put(("d", "card"), Unsent {})
-  latest = card_labels("pay/main", "cancel/main")
-  released = named(card_library(latest, button: component(with_notice())))
-  proposal = propose(released, state.edits_in("d"))
-  expect proposal.changed["card"].overrides == latest and proposal.into_effects().is_empty()
-
-  add_release(edit state, Library.of(released))
-  expect shown_overrides(state, "d", "card", state.edits_in("d")["card"]) == latest
-}
-
-test "while the draft has a flaw, the card is read with its labels at their released targets"
-    with scenarios {
-  with_draft(card_library(card_labels()), (lia, draft) => {
-    send_layers(lia, draft, "card", swapped(), `{"pay":"cancel","cancel":"pay","pay/bg":null}`)
-    release(lia, [("button", component([Layer { ..botao(), id: "title" }]))])
-    expect lia.get("{draft}/preview").text_at("error") == "bad_replacement"
-    expect overrides_in(lia.get("{draft}/components/card"))
-      == card_labels("pay/title", "cancel/title")
-
-    send_layers(lia, draft, "card", swapped(), swap)
-    expect overrides_in(lia.get("{draft}/components/card"))
-      == card_labels("cancel/title", "pay/title")
-  })
-}
-
-test "a list counts as sent until the card is taken out of the draft" with scenarios {
-  with_draft(card_library(card_labels()), (lia, draft) => {
-    send_layers(lia, draft, "card", swapped(), swap)
-    restate(lia, draft, "card", component(swapped(), []), swap)
-    send_layers(lia, draft, "card", swapped(), swap)
-    expect own_outcomes(lia, draft) == "pay/label removed, cancel/label removed"
-
-    expect lia.delete("{draft}/components/card").status() == 200
-    send_layers(lia, draft, "card", swapped(), swap)
-    expect own_outcomes(lia, draft) == "Confirmar moved cancel/label, Cancelar moved pay/label"
-  })
-}
-
-test "in a draft that was saved before unsent lists were marked, a list counts as sent" {
-  var state = empty_state()
-  state.drafted.put(("d", "card"), Frozen.of(component(swapped(), card_labels())))
-  state.drafted_replacements.put(("d", "card"), json.decode<Replacements>(swap))
-  released = named(card_library(card_labels()))
-  proposal = propose(released, state.edits_in("d"))
-  expect proposal.changed["card"].overrides == card_labels()
-  expect proposal.into_effects()[0].removed == card_labels()
-}
-
-test "a replacement for a component that the released card doesn't hold makes no difference to it"
-    with scenarios {
-  with_draft(card_library(card_labels()), (lia, draft) => {
-    release(lia, [("text", text_with("value"))])
-    send_layers(lia, draft, "text", text_with("words").layers, `{"value":"words"}`)
-    send_layers(lia, draft, "button", label_as("title").layers)
-    send_layers(lia, draft, "card", two_buttons().layers + [instance("note", "text")])
-    expect own_outcomes(lia, draft) == "Confirmar moved pay/title, Cancelar moved cancel/title"
   })
 }
 

@@ -1,5 +1,5 @@
 import json
-import server/scenarios { Reply, TestClient }
+import server/scenarios { Reply }
 import ./checkouts { Checkout, with_checkout }
 import ./design { Layer, Override }
 import ./replies { screen_outcomes }
@@ -129,41 +129,6 @@ test "replacements are a change by themselves, and belong to their one release" 
       expect lia.get("/releases/{number}/components/button").body
         == stating(label_as("label"), entries)
     }
-  })
-}
-
-test "a replacement gives a component's own override somewhere to go" with scenarios {
-  with_draft(card_library(), (lia, draft) => {
-    ok = Override { target: "pay/label", set: :text("OK") }
-    release(lia, [("card", component(two_buttons().layers, [ok]))])
-    for entries in [`{}`, `{"label":null}`] {
-      restate(lia, draft, "button", label_rebuilt("Continuar"), entries)
-      expect lia.get("{draft}/preview").json_at("blocked") == `["card"]`
-    }
-
-    restate(lia, draft, "button", label_rebuilt("Continuar"), `{"label":"rotulo"}`)
-    preview = lia.get("{draft}/preview")
-    expect preview.json_at("blocked") == "[]"
-    expect preview.text_at("components.0.changes.0.status") == "conflict"
-    expect preview.text_at("components.0.changes.0.to") == "pay/rotulo"
-
-    expect publish(lia, draft).status() == 201
-    card = lia.get("/releases/3/components/card")
-    expect card.text_at("overrides.0.target") == "pay/rotulo"
-      and card.json_at("replacements") == `{}`
-  })
-}
-
-test "overrides that are sent are taken as written, even with replacements" with scenarios {
-  with_draft(card_library(), (lia, draft) => {
-    ok = Override { target: "pay/label", set: :text("OK") }
-    card = component(two_buttons().layers, [ok])
-    release(lia, [("card", card)])
-    expect lia.put("{draft}/base", `{"release":2}`).status() == 200
-    restate(lia, draft, "card", card, `{"pay":"cancel","cancel":"pay"}`)
-
-    expect publish(lia, draft).status() == 201
-    expect lia.get("/releases/3/components/card").text_at("overrides.0.target") == "pay/label"
   })
 }
 

@@ -206,6 +206,19 @@ pub fn with_notice() -> List<Layer> {
 pub fn arrow() -> Layer { layer("icon", "Icon", :icon("arrow")) }
 pub fn with_arrow(button: Component) -> Component { component(button.layers + [arrow()]) }
 
+pub fn hiding(target: Str) -> List<Override> { [Override { target, set: :hidden(true) }] }
+
+// The library with an icon in its button, and a card that hides Pay's.
+pub fn icon_hidden() -> List<(Str, Component)> {
+  card_library(hiding("pay/icon"), button: with_arrow(button_with(botao())))
+}
+
+// The layers of a button whose icon's id has gone to a legal notice.
+pub fn icon_reused() -> List<Layer> {
+  label_as("label").layers
+    + [Layer { ..arrow(), id: "glyph" }, layer("icon", "Legal", :text("Termos"))]
+}
+
 // The card's layers, with an empty frame added.
 pub fn framed() -> List<Layer> { two_buttons().layers + [layer("row", "Row", :frame)] }
 
