@@ -4,7 +4,7 @@ import exec
 import json
 import web
 import /src/design { Component, Layer, Override }
-import ./served { ensure, fetch, log_in, send, start }
+import ./served { draft_of, ensure, fetch, log_in, publish, send, start }
 
 // A narrow library's screens all override the same layers, so only the screens grow. A wide one's
 // override the most layers, and a deep one has the longest paths and locations.
@@ -92,21 +92,6 @@ fn add_screens(api: web.Client, shape: Shape) -> List<Text> {
       .put("overrides", overrides_in(shape, inside, "Pagar"))
     Text(send(api, "POST", "/teams/pix/screens", body.finish()).at("id").text())
   })
-}
-
-fn draft_of(api: web.Client, components: Map<Text, Component>) -> Text {
-  draft = send(api, "POST", "/drafts", `{"title":"Changes"}`).at("id").text()
-  for name, component in components {
-    _ = send(api, "PUT", "/drafts/{draft}/components/{name}", json.encode(component))
-  }
-
-  draft
-}
-
-fn publish(api: web.Client, draft: Str) -> Int {
-  revision = send(api, "GET", "/drafts/{draft}").at("revision").int()
-  asked = json.object().put("revision", revision).finish()
-  send(api, "POST", "/drafts/{draft}/publish", asked).at("number").int()
 }
 
 // Adopts for as many of the screens as it's allowed to.

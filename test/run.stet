@@ -6,7 +6,9 @@ import exec
 import json
 import web
 import /src/design { Component, Layer, Override }
-import ./served { draft_library, ensure, fetch, log_in, send, start }
+import ./served {
+  draft_library, draft_of, ensure, fetch, log_in, publish, publish_moving_overrides, send, start,
+}
 
 fn add_screen(api: web.Client, team: Str, number: Int, words: Str) -> Text {
   layers = List.filled_by(9, i => Layer {
@@ -45,14 +47,14 @@ fn rotate(
 
 // Each block takes the place of the next, and so does each text within a block.
 fn adopt_replacements(api: web.Client, screens: [Text]) {
-  draft = send(api, "POST", "/drafts", `{"title":"Shifted"}`).at("id").text()
+  draft = draft_of(api)
   rotate(api, draft, "block", [List.filled_by(199, i => "new{i}")])
   groups = [List.filled_by(5, i => "new{i}"), List.filled_by(195, i => "new1/new{i}")]
   for i in 0..99 { rotate(api, draft, "c{i}", groups, with_overrides: true) }
 
   unmatched = fetch(api, "/drafts/{draft}/components/c0/unmatched?limit=100")
   ensure(unmatched.at("items").items().count() == 100, "the displaced texts aren't listed")
-  _ = send(api, "POST", "/drafts/{draft}/publish", `{"revision":101}`)
+  _ = publish(api, draft)
 
   // Each conflict keeps the library's 2,000 bytes, so these are too much for one change.
   for batch in screens.chunks(100) {
@@ -78,28 +80,20 @@ fn accept_all(api: web.Client, screen: Str) {
 
 // The same shifts take the 9,900 overrides that the components have of their own along.
 fn carry_own_overrides(api: web.Client) {
-  draft = send(api, "POST", "/drafts", `{"title":"Shifted again"}`).at("id").text()
+  draft = draft_of(api)
   rotate(api, draft, "block", [List.filled_by(199, i => "new{i}")])
   for i in 0..99 {
     rotate(api, draft, "c{i}", [List.filled_by(5, n => "new{n}")])
   }
 
-  effects = fetch(api, "/drafts/{draft}/preview").at("components").items()
-  ensure(effects.map(it => it.at("changes").items().count()).sum() == 9_900, "a move isn't listed")
-
   shifted = List.filled_by(100, i => Override { target: "new1/new{i + 1}", set: :hidden(true) })
-  read = fetch(api, "/drafts/{draft}/components/c98").root().decode<Component>()
-  ensure(read.overrides == shifted, "an override isn't read where it would go")
-
-  _ = send(api, "POST", "/drafts/{draft}/publish", `{"revision":101}`)
-  released = fetch(api, "/releases/4/components/c98").root().decode<Component>()
-  ensure(released == read, "the release isn't what was read in the draft")
+  publish_moving_overrides(api, draft, shifted)
 }
 
 fn main() {
   var server = start()
   api = log_in(["pix", "wordy"])
-  _ = send(api, "POST", "/drafts/{draft_library(api, "old")}/publish", `{"revision":101}`)
+  _ = publish(api, draft_library(api, "old"))
   screens = List.filled_by(500, i => add_screen(api, "pix", i, "Pagar com Pix"))
   wordy = List.filled_by(50, i => add_screen(api, "wordy", i, "a".repeat(2_000)))
 
@@ -114,7 +108,7 @@ fn main() {
     ensure(moved.size == 200, "an override didn't move")
   }
 
-  _ = send(api, "POST", "/drafts/{draft}/publish", `{"revision":101}`)
+  _ = publish(api, draft)
   _ = send(api, "POST", "/teams/pix/adopt", `{"release":2}`)
 
   // A whole team's revisions are checked, even though none of its screens is behind now.

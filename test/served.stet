@@ -53,9 +53,27 @@ pub fn log_in(teams: [Str]) -> web.Client {
   api
 }
 
-// Drafts a block of 199 texts, and 99 components of 1,000 layers. Every id has `version` in it.
+// Opens a draft with these components, and returns its id.
+pub fn draft_of(api: web.Client, components: Map<Text, Component> = Map()) -> Text {
+  draft = send(api, "POST", "/drafts", `{"title":"Changes"}`).at("id").text()
+  for name, component in components {
+    _ = send(api, "PUT", "/drafts/{draft}/components/{name}", json.encode(component))
+  }
+
+  draft
+}
+
+// Publishes the draft at whatever revision it has, and returns the release's number.
+pub fn publish(api: web.Client, draft: Str) -> Int {
+  revision = send(api, "GET", "/drafts/{draft}").at("revision").int()
+  asked = json.object().put("revision", revision).finish()
+  send(api, "POST", "/drafts/{draft}/publish", asked).at("number").int()
+}
+
+// Drafts a block of 199 texts, and 99 components of 1,000 layers, each with 100 overrides unless
+// they're left out. Every id has `version` in it.
 pub fn draft_library(api: web.Client, version: Str, with_overrides: Bool = true) -> Text {
-  draft = send(api, "POST", "/drafts", `{"title":"Everything"}`).at("id").text()
+  draft = draft_of(api)
   texts = List.filled_by(199, i => Layer {
     id: "{version}{i}",
     name: "L{i}",
@@ -76,4 +94,18 @@ pub fn draft_library(api: web.Client, version: Str, with_overrides: Bool = true)
   }
 
   draft
+}
+
+// Publishes a draft that moves all 9,900 of that library's own overrides. They have to be listed in
+// its preview, and its last component has to have `expected`, both in the draft and once released.
+pub fn publish_moving_overrides(api: web.Client, draft: Str, expected: List<Override>) {
+  effects = fetch(api, "/drafts/{draft}/preview").at("components").items()
+  ensure(effects.map(it => it.at("changes").items().count()).sum() == 9_900, "a move isn't listed")
+
+  read = fetch(api, "/drafts/{draft}/components/c98").root().decode<Component>()
+  ensure(read.overrides == expected, "an override isn't read where it would go")
+
+  number = publish(api, draft)
+  released = fetch(api, "/releases/{number}/components/c98").root().decode<Component>()
+  ensure(released == read, "the release isn't what was read in the draft")
 }
