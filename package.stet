@@ -8,6 +8,7 @@ limits src/main.stet
   may edit ($DATA or data) including $MORE_DATA
   // A screen stays as it is until its team edits it or adopts an update.
   only src/stored_screens, src/adoptions may use src/state.State.save_screen
-  only src/screens, src/overrides may use src/stored_screens.save, src/stored_screens.save_with_library
+  only src/screens, src/overrides may use src/stored_screens.save
+  only src/screens may use src/stored_screens.save_with_library
   only src/screens may use src/state.State.remove_screen
   nobody may use saved_state.Tx.skip_proof

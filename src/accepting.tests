@@ -1,7 +1,7 @@
 // Accepting all of a screen's suggestions at once.
 import json
 import tasks
-import server/scenarios { Reply, TestClient, kill, start }
+import server/scenarios { TestClient, kill, start }
 import ./checkouts { Checkout, with_checkout }
 import ./design { Layer, Override }
 import ./replies { is_stale, listed_in, screen_outcomes, standing }

@@ -1,4 +1,4 @@
-import ./design { Content, Layer, Override, Setting }
+import ./design { Layer, Override, Setting }
 import ./expansion { expand, has_target, location_of }
 import ./library { overlaid }
 import ./proposal { propose }
@@ -7,7 +7,7 @@ import ./samples {
   Parts, Picks, Version, add_release, as_sent, component, components_of, instance, named,
   nested_library, picked, sample_names_in,
 }
-import ./state { Release, empty_state }
+import ./state { empty_state }
 
 // Overrides the color of every inner layer and the words of every text, each with its own value.
 fn fully_overridden(

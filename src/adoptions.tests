@@ -1,7 +1,7 @@
 import tasks
 import server/scenarios { Reply, TestClient, kill, start }
 import ./checkouts { Checkout, with_checkout }
-import ./design { Layer, Override }
+import ./design { Override }
 import ./replies { is_stale, listed_in, refusal, standing }
 import ./samples {
   component, green_background, instance, label_as, label_saying, layer, with_notice,

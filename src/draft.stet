@@ -1,6 +1,6 @@
 // What a draft holds, and the components that it gives when it's laid over a release.
 import ./design { Component, Layers, Overrides }
-import ./library { Components, Library, overlaid }
+import ./library { Components, Library }
 import ./replacement { Replacements, Stated, check_replacements }
 
 // All that a draft holds for one component. The list of overrides in `saved` only counts if it

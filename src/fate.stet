@@ -17,8 +17,7 @@ pub fn Fate.of(comparison: Comparison, path: Str, take successor: Match) -> Fate
   located_by(location_of, comparison, path, successor)
 }
 
-// `comparison` is of the very component that has the override, whose instances may have changed
-// too.
+// `comparison` is of the component that has the override, so its instances may have changed too.
 pub fn Fate.of_own(comparison: Comparison, target: Str, take successor: Match) -> Fate {
   // A component can't override one of its own layers.
   is_own = successor is :found(to) and not to.has('/')

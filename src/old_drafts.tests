@@ -1,6 +1,5 @@
 // Drafts that earlier versions of the server saved.
 import json
-import server/scenarios
 import ./library { Library }
 import ./proposal { propose, shown_overrides }
 import ./replacement { Replacements }

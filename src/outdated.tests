@@ -14,7 +14,7 @@ import ./samples {
 import ./scenes {
   draft_of, publish, publish_over, release, release_notice, restate, send_layers, with_draft,
 }
-import ./state { Draft, Release, State, Unsent, empty_state }
+import ./state { Draft, State, Unsent, empty_state }
 
 fn offer(target: Str) -> Component {
   component([instance("c", "card")], [Override { target, set: :text("Confirmar") }])

@@ -10,8 +10,8 @@ import ./fate { Fate }
 import ./library { Components, Library, inner_first }
 import ./matching { Match }
 import ./replacement { Stated }
-import ./stated_matching { Comparison, is_as_stated, match_as_stated }
 import ./state { State }
+import ./stated_matching { Comparison, is_as_stated, match_as_stated }
 import ./tracked { Doubt, Tracked }
 import ./update { Update }
 
@@ -61,12 +61,13 @@ pub fn proposal_for(state: State, draft: Str) -> Proposal {
 
 // What becomes of each of a component's overrides, once the components inside it have been added.
 fn Proposal.changes_to(self, name: Str, component: Component, update: Update) -> List<Change> {
-  // If it isn't drafted, its instances stay as they are, just as a screen's do.
-  drafted = @edits.get(name) else return component.overrides.map(
-    it => update.fate_of(component.layers, it.target).change_to(it)
-  )
+  if @edits.get(name) is some(drafted) {
+    if drafted.is_sent { return @check_written(component) }
+    return @carry_released(name, component.layers)
+  }
 
-  if drafted.is_sent { @check_written(component) } else { @carry_released(name, component.layers) }
+  // Its instances stay as they are, just as a screen's do.
+  component.overrides.map(it => update.fate_of(component.layers, it.target).change_to(it))
 }
 
 // These overrides are taken as they stand in the draft, and aren't moved.
@@ -93,8 +94,7 @@ fn Proposal.carry_released(self, name: Str, layers: [Layer]) -> List<Change> {
   changes_between(comparison, @stated, released.overrides)
 }
 
-// `comparison` has a component's old and new layers, as they are without these overrides of its
-// own.
+// `comparison` has a component's old and new layers, without these overrides of its own.
 fn changes_between(comparison: Comparison, stated: Stated, overrides: [Override]) -> List<Change> {
   // Each is listed with its value. It shows where its layer was found, and otherwise nowhere.
   claim result.size == overrides.size

@@ -4,14 +4,13 @@ import json { Json }
 import server/http { Created, Reply, Request, Response, SignedIn }
 import server/verbs { Verbs }
 import ./access
-import ./design { Content, Layer, Layers, Overrides, Setting, Title }
-import ./library { Library }
+import ./design { Layer, Layers, Overrides, Title }
 import ./paging { Page, Wanted }
 import ./screen { Screen }
 import ./slug { Slug }
 import ./state { database, State }
 import ./stored_screens { check_revision, find_to_change, find_to_see, save, save_with_library }
-import ./tracked { Doubt, Tracked }
+import ./tracked { Tracked }
 import ./views { OverrideView, Rendered, ScreenSummary }
 
 const max_screens_in_team = 500

@@ -1,7 +1,7 @@
 // Settling an override by hand, at the revision that was read.
 import json
 import tasks
-import server/scenarios { Reply, TestClient }
+import server/scenarios { TestClient }
 import ./checkouts { Checkout, with_checkout }
 import ./replies { is_stale, standing }
 import ./samples { label_saying }

@@ -23,8 +23,7 @@ pub fn check_revision(screen: Screen, revision: Int) {
   }
 }
 
-// Refuses a screen that has a flaw. The method of Screen that made the edit has raised its
-// revision.
+// Refuses a screen that has a flaw. Screen's methods have already raised an edited one's revision.
 pub fn save(edit state: State, team: Str, id: Str, take screen: Screen) {
   save_with_library(edit state, team, id, state.library_at(screen.release), screen)
 }

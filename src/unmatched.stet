@@ -7,9 +7,9 @@ import ./access { Maintainer }
 import ./matching { Match }
 import ./paging { Page, Wanted }
 import ./proposal { proposal_for }
-import ./stated_matching { Outcome, Comparison, match_as_stated }
 import ./slug { Slug }
 import ./state { database }
+import ./stated_matching { Comparison, Outcome, match_as_stated }
 import ./tracked { Doubt, Reason }
 
 pub fn add_routes(edit router: http.Router<Text>) {

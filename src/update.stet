@@ -17,7 +17,7 @@ import ./stated_matching {
 import ./tracked { Doubt, Reason, Tracked }
 
 // Matching a component is the costly part, so it's done once for all who use it, and only the fates
-// that somebody needs are kept. Call `watch` for each override, then `learn`, and then `carry`.
+// that somebody needs are kept. Call `watch` for each override and then `learn`, before the rest.
 pub type Update {
   watched: Map<Text, Set<Text>> = Map(),   // paths, by component
   fates: Map<(Text, Text), Fate> = Map(),  // by component and path
