@@ -1,60 +1,113 @@
 # Component releases that keep overrides
-An HTTP service that publishes a design team's nested components, and shows which overrides would
-survive in every screen that uses them. Maintainers draft changes, preview them on every screen and
-publish a numbered release. Each product team then adopts it when it's ready, and settles its own
-doubtful cases.
+This is an HTTP service for a design team's library of nested components, such as buttons and cards.
+Designers build screens from those components, and override a label here and an icon there. When the
+library's maintainers rename, wrap, replace or remove the layers inside a component, the service
+works out where each override should go, and never drops one silently.
+
+Maintainers draft their changes, preview them on every screen and publish a numbered release. Each
+product team then adopts that release when it's ready, and settles its own doubtful cases.
 
 ## Running it
-Build it with `stet build`, and start it with the first admin's name and password:
+Build the server, and start it with a name and a password for its first admin:
 
+    stet build
     ADMIN_NAME=root ADMIN_PASSWORD='a long password' tmp/main
 
 It listens on `HOST` and `PORT` (127.0.0.1:8080), and keeps its data in `DATA` (data/). At the
-library's limits, one preview or release can take up to 1 GiB of memory. In another shell,
-release a button, use it in a screen, split its label in two, and then rebuild it:
+library's limits, one preview or release can take up to 1 GiB of memory.
+
+## An example
+This follows one override through a release. Run the steps in order in another shell, against a
+server that has no data yet. They need curl 7.82 or later, and Python 3.
+
+**1. Sign in, and join the team "pix".** The admin is a maintainer too, so one account can play every
+part. `api` sends a request, and `field` picks a field out of its reply.
 
 ```sh
-field() { python3 -c "import json, sys; print(json.load(sys.stdin)$1)"; }
 url=127.0.0.1:8080
+field() { python3 -c "import json, sys; print(json.load(sys.stdin)$1)"; }
 token=$(curl -s $url/login --json '{"name":"root","password":"a long password"}' | field "['token']")
 api() { curl -s -X "$1" "$url$2" -H "Authorization: Bearer $token" ${3:+--json} ${3:+"$3"}; echo; }
 api PUT "/teams/pix/members/$(api GET /me | field "['id']")"
+```
 
+**2. Release a button.** A draft begins at revision 1, and each edit adds one. You publish it by
+naming the revision that you mean.
+
+```sh
 draft=$(api POST /drafts '{"title":"A button"}' | field "['id']")
 api PUT /drafts/$draft/components/button '{"layers":[
-  {"id":"label","name":"Label","content":{"text":"Botão"}}]}'
-api POST /drafts/$draft/publish '{"revision":2}'
+  {"id":"label","name":"Label","content":{"text":"Botão"}}]}' | field "['revision']"
+api POST /drafts/$draft/publish '{"revision":2}' | field "['number']"
+```
 
+This prints the draft's revision, `2`, and then the release's number, `1`.
+
+**3. Use the button in a screen, and override its label.**
+
+```sh
 screen=$(api POST /teams/pix/screens '{"name":"Checkout",
   "layers":[{"id":"pay","name":"Pay","content":{"instance":"button"}}],
   "overrides":[{"target":"pay/label","set":{"text":"Pagar com Pix"}}]}' | field "['id']")
+api GET /teams/pix/screens/$screen/rendered
+```
 
+The screen's button shows the designer's words. The replies here are laid out for reading, and `…`
+stands for an id.
+
+```json
+{"release":1,"layers":[
+  {"path":"pay","name":"Pay","content":{"instance":"button"},"color":"inherit","hidden":false},
+  {"path":"pay/label","parent":"pay","name":"Label","content":{"text":"Pagar com Pix"},
+   "color":"inherit","hidden":false}]}
+```
+
+**4. Draft a button whose label is split in two, and preview it on every screen.**
+
+```sh
 draft=$(api POST /drafts '{"title":"Two lines"}' | field "['id']")
 api PUT /drafts/$draft/components/button '{"layers":[
   {"id":"top","name":"Label","content":{"text":"Botão"}},
-  {"id":"bottom","name":"Label","content":{"text":"Botão"}}]}'
-api GET /drafts/$draft/preview/screens    # "ambiguous", between pay/top and pay/bottom
-api POST /drafts/$draft/publish '{"revision":2}'
-
-revision=$(api GET /teams/pix/preview/2/screens | field "['items'][0]['revision']")
-api POST /teams/pix/adopt '{"release":2,"revisions":{"'$screen'":'$revision'}}'
-seen=$(api GET /teams/pix/screens/$screen)
-id=$(echo "$seen" | field "['unresolved'][0]['id']")
-revision=$(echo "$seen" | field "['revision']")
-api POST /teams/pix/screens/$screen/overrides/$id/settle \
-  '{"target":"pay/top","revision":'$revision'}'
-
-draft=$(api POST /drafts '{"title":"A caption"}' | field "['id']")
-layers='[{"id":"caption","name":"Caption","content":{"text":"Botão"}}]'
-api PUT /drafts/$draft/components/button '{"layers":'$layers'}'
-api GET /drafts/$draft/components/button/unmatched    # top and bottom are "uncertain"
-api PUT /drafts/$draft/components/button '{"layers":'$layers',
-  "replacements":{"top":"caption","bottom":null}}'
-api POST /drafts/$draft/publish '{"revision":3}'
-
-api POST /teams/pix/adopt '{"release":3}'
-api GET /teams/pix/screens/$screen/rendered    # pay/caption says "Pagar com Pix"
+  {"id":"bottom","name":"Label","content":{"text":"Botão"}}]}' > /dev/null
+api GET /drafts/$draft/preview/screens
 ```
+
+Both new layers fit equally well, so the override would be `ambiguous`.
+
+```json
+{"items":[{"team":"pix","id":"…","name":"Checkout","release":1,"revision":1,"changes":[
+  {"id":"…","status":"ambiguous","set":{"text":"Pagar com Pix"},"from":"pay/label",
+   "from_location":"Label","candidates":["pay/top","pay/bottom"]}]}],"next":null}
+```
+
+**5. Publish the draft, and adopt it.** The screen doesn't change until its team adopts the release.
+
+```sh
+api POST /drafts/$draft/publish '{"revision":2}' > /dev/null
+api POST /teams/pix/adopt '{"release":2}'
+```
+
+The screen is now on release 2, with one override that's waiting for a designer.
+
+```json
+{"screens":[{"id":"…","name":"Checkout","release":2,"unresolved":1}]}
+```
+
+**6. Settle the override on the top line.** Adopting took the screen to revision 2.
+
+```sh
+id=$(api GET /teams/pix/screens/$screen | field "['unresolved'][0]['id']")
+api POST /teams/pix/screens/$screen/overrides/$id/settle '{"target":"pay/top","revision":2}'
+```
+
+The screen says "Pagar com Pix" again, in its new place.
+
+```json
+{"id":"…","target":"pay/top","set":{"text":"Pagar com Pix"}}
+```
+
+The maintainer could have spared every team this step, by sending the button in step 4 with
+`"replacements":{"label":"top"}`. [Replacements](#replacements) explains those.
 
 ## Layers and overrides
 A component or a screen is a list of `layers` and a list of `overrides`.
@@ -312,6 +365,7 @@ screen. A change edits one screen, or else takes screens to a later release and 
 and layers. Rearranging is proved to work out a screen in which no override has another path. That a
 screen looks the same after a release is only tested.
 
+The compiler lets a screen be saved only from the routes for screens, overrides and adoptions.
 Every change is checked to see that only maintainers change the library, and that only admins change
 who is in a team. Who may read what is only tested.
 
