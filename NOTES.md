@@ -36,9 +36,9 @@
   the others' clues are compared. But the layers inside a listed instance have no rivals from
   outside it.
 - An instance that was around a layer still counts as such if it's found at a new path.
-- A layer that's `uncertain` for being in another's way stays so, even if a later clash displaces
-  that other. Whether the other followed its instance there or has it as a replacement, the
-  outermost clash is decided first.
+- A layer that's `uncertain` for being in the way, of one that follows its instance or of a
+  replacement, stays so even if a later clash removes the cause. The outermost clashes come first,
+  which for replacements are those with the outermost component's entries.
 
 ### Replacements
 - Two components disagree only if they list the same layer, or give two layers the same replacement.
@@ -55,8 +55,8 @@
 ### Drafts and releases
 - Any maintainer may edit or publish any draft. A released component can't be removed or renamed,
   since screens may use it.
-- A conflict in a component's own override doesn't block the release, and nor does one that's
-  `removed`. An override that a maintainer has moved by hand is `removed` from its old target.
+- A component's own override that's in conflict or `removed` is listed, and doesn't block the
+  release. One that a maintainer has moved by hand is `removed` from its old target.
 - A component can't override its own layers. So an override whose layer becomes one of those, as
   with `{"pay/label":"title"}`, is `lost` and blocks the release.
 - In a draft that was saved before unsent overrides were carried, each list counts as sent.

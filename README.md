@@ -296,7 +296,8 @@ It's only tested that an edit is the one that was asked for, that a screen is on
 request, and that adopting and rearranging always pass the check. So is turning replies into JSON.
 
 ### An override goes to the right layer, or waits
-These proofs are about one matching of a component's old layers to its new ones.
+These proofs are about a screen's override, in one matching of a component's old layers to its new
+ones. A screen that skips releases may take several matchings.
 
 Where no replacements are stated, it's proved that a showing override stays with a layer that keeps
 its path and kind, and goes with one that follows its instance. Otherwise it only moves to a clear
@@ -312,10 +313,11 @@ didn't replace it, and likewise for any component. A clear winner is only held b
 reasons, or because another layer could follow its instance there.
 
 Where replacements are stated, it's proved that a listed layer's showing override goes where one of
-them says or is unresolved, and that no other layer is found at that place. The proofs above still
-cover each layer that isn't listed or inside a listed instance, but they allow it to be `uncertain`
-instead of found. It's only tested that a layer gives way just when another takes its place, that
-the outer component wins, and what becomes of the layers inside a listed instance.
+them says or is unresolved. At most one layer is found at that place, and only one that's listed for
+it. The proofs above still cover each layer that isn't listed or inside a listed instance, but they
+allow it to be `uncertain` instead of found. It's only tested that a layer gives way just when
+another takes its place, that the outer component wins, and what becomes of the layers inside a
+listed instance.
 
 Conflicts, the way that candidates follow later releases, and that it doesn't matter how a name or a
 text was typed are only tested. So is giving each matching the right layers and replacements.
@@ -348,8 +350,8 @@ release that it's laid over, and that any other keeps its list. Given its old an
 of its released overrides keeps its value, and its new place is where the matching finds its layer.
 It has no place if that layer isn't found inside an instance.
 
-The rest of drafting is only tested. That includes the marking, using the latest release, carrying
-the overrides of components that aren't in the draft, what's `blocked`, `removed` or `outdated`, and
+The rest of this is only tested. That includes the marking, using the latest release, carrying the
+overrides of components that aren't in the draft, what's `blocked`, `removed` or `outdated`, and
 that what's read and previewed is what's published.
 
 ### No component contains itself
